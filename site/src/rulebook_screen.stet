@@ -1,0 +1,76 @@
+// The staff's table of what the bank accepts.
+import fields
+import extra/data_table { DataTable }
+import ../../share/papers { Accepted, Proof }
+import ../../src/rulebook { Entry }
+import ./layout { Shell }
+
+view RulebookScreen() at "/rulebook" in Shell {
+  live entries = await Server.rulebook.entries()
+
+  <title>"Rulebook"</title>
+  <header>
+    <hgroup>
+      <h1>"Rulebook"</h1>
+      <p>"The kinds of document that the bank knows, and what it accepts each one as."</p>
+    </hgroup>
+  </header>
+  if @entries.is_empty() {
+    <div class="empty"><h2>"The rulebook is empty"</h2></div>
+  } else {
+    <KindTable entries={@entries}/>
+  }
+}
+
+// An entry as the table sorts, searches and filters it.
+data KindRow {
+  id: Text,
+  name: Text,
+  group: Text,
+  accepted: Accepted,
+  condition: Text,
+  is_listed: Bool,
+}
+
+KindRow is fields.Fields
+
+fn KindRow.new(entry: Entry) -> KindRow {
+  papers.Kind { name, group, accepted, condition, is_listed } = entry.kind
+  KindRow { id: entry.id, name, group: group.label, accepted, condition, is_listed }
+}
+
+view KindTable(entries: List<Entry>) {
+  live columns = [
+    data_table.column("name", "Document"),
+    data_table.column("group", "Heading", filter: true),
+    data_table.column("accepted.identity", "Identity"),
+    data_table.column("accepted.address", "Address"),
+    data_table.column("accepted.income", "Income"),
+    data_table.column("condition", "Condition", sortable: false, cell_class: "wrap"),
+  ]
+  live rows = entries.map(entry => KindRow(entry))
+  live table = data_table.table(@rows, row => row.id, @columns, default_sort: "name")
+
+  <DataTable table={@table} label="Kinds of document">
+    view cell(row, field) {
+      match field {
+        "name" => {
+          {row.name}
+          if not row.is_listed { " " <span class="badge">"Off the checklist"</span> }
+        }
+        "accepted.identity" => <Mark accepted={row.accepted} proof={:identity}/>
+        "accepted.address" => <Mark accepted={row.accepted} proof={:address}/>
+        "accepted.income" => <Mark accepted={row.accepted} proof={:income}/>
+        else => "{@table.cell_text(row, field)}"
+      }
+    }
+  </DataTable>
+}
+
+view Mark(accepted: Accepted, proof: Proof) {
+  if accepted.has(proof) {
+    <span class="badge proof-{proof.name}">"Yes"</span>
+  } else {
+    <span class="muted">"No"</span>
+  }
+}
