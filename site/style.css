@@ -30,6 +30,35 @@
   .with-aside { grid-template-columns: minmax(0, 1fr) 24rem; gap: 2.5rem }
 }
 
+.back a { display: inline-flex; align-items: center; gap: 0.375rem; text-decoration: none }
+.proof-badges { display: inline-flex; flex-wrap: wrap; gap: 0.25rem }
+
+/* A checkbox or a radio button that's drawn as a tile. */
+.choices { display: grid; gap: 0.5rem; grid-template-columns: repeat(auto-fill, minmax(min(100%, 17rem), 1fr)) }
+.choices.three { grid-template-columns: repeat(auto-fit, minmax(9rem, 1fr)) }
+label.choice {
+  display: flex;
+  align-items: center;
+  gap: 0.75rem;
+  width: auto;
+  padding: 0.75rem 0.875rem;
+  border: 1px solid var(--border);
+  border-radius: var(--radius);
+  background: var(--card);
+  cursor: pointer;
+}
+label.choice:hover { border-color: var(--primary) }
+label.choice:has(:checked) {
+  border-color: var(--proof, var(--primary));
+  background: color-mix(in srgb, var(--proof, var(--primary)) 7%, var(--card));
+}
+label.choice > input { flex: none; margin: 0 }
+label.choice > svg { flex: none; color: var(--proof) }
+
+.history { display: grid; gap: 1rem; margin: 0; padding: 0; list-style: none }
+.history li { display: grid; gap: 0.25rem; padding-inline-start: 1rem; border-inline-start: 3px solid var(--border) }
+.history li:first-child { border-color: var(--primary) }
+
 /* Signing in */
 .sign-in { width: 100%; max-width: 24rem; margin-inline: auto }
 .signed-out { visibility: hidden }

@@ -49,7 +49,7 @@ fn set_up_users(name: Str) -> Customer {
     staff_only: ["/_calls/people/* /_calls/rulebook/*"],
     refused: [
       (signed_out, "/_calls/account/me"),
-      (clerk, all_but("/_calls/rulebook/entries")),
+      (clerk, all_but("/_calls/rulebook/entries /_calls/rulebook/entry")),
       (specialist, all_but("/_calls/rulebook/*")),
     ],
     leavers: [(leaver, admin.new_call(Server.people.set_disabled(leaver_id, true)))],

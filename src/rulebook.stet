@@ -1,12 +1,76 @@
 // The kinds of document that the bank knows, and what it accepts each one as.
-import server/backend { User }
+import calls { Edit }
+import unicode
+import server/backend { Tx, User }
 import ../share/papers { Kind }
 import ./access
-import ./state { State }
+import ./account
+import ./state { Ruling, State }
 
 pub data Entry { key id: Text, kind: Kind }
+pub data ShownRuling { key revision: Int, kind: Kind, specialist: Text, at: Moment }
+
+// `history` has the newest ruling first.
+pub data EntryPage { kind: Kind, history: List<ShownRuling> }
 
 export query entries(user: User, db: State) -> List<Entry> {
   access.permit(user, :read_rulebook)
   db.rulings.all().map(row => Entry { id: row.key(), kind: row.value().kind })
+}
+
+export query entry(user: User, db: State, id: Text) -> EntryPage {
+  access.permit(user, :read_rulebook)
+  history = db.history.all().under(id).reversed().values().map(ruling => ShownRuling {
+    revision: ruling.revision,
+    kind: ruling.kind,
+    specialist: account.name_of(db, ruling.specialist_id),
+    at: ruling.at,
+  })
+
+  EntryPage { kind: kind_of(db, id), history }
+}
+
+export mutation add(user: User, edit db: State, edit tx: Tx, kind: Kind) -> Text {
+  access.permit(user, :rule)
+  add_kind(edit db, edit tx, kind)
+}
+
+export mutation change(
+  user: User,
+  edit db: State,
+  edit tx: Tx,
+  id: Text,
+  kind: Edit<Kind>,
+) -> Kind {
+  access.permit(user, :rule)
+  saved = kind_of(db, id)
+  edited = kind.over(saved)
+  if edited != saved { record(edit db, tx, id, edited) }
+  edited
+}
+
+pub fn kind_of(db: State, id: Str) -> Kind {
+  db.rulings.get(id)?.kind else fail calls.not_found("That kind of document isn't in the rulebook.")
+}
+
+// Returns the new kind's id.
+pub fn add_kind(edit db: State, edit tx: Tx, kind: Kind) -> Text {
+  id = tx.new_id()
+  record(edit db, tx, id, kind)
+  id
+}
+
+fn record(edit db: State, tx: Tx, id: Str, kind: Kind) {
+  if id_named(db, kind.name) is some(other_id) and other_id != id {
+    fail calls.invalid("The rulebook already has a kind with that name.", field: "name")
+  }
+
+  revision = (db.rulings.get(id)?.revision else 0) + 1
+  ruling = Ruling { kind, revision, specialist_id: tx.user_id, at: tx.now }
+  db.history.insert((id, revision), ruling)
+  db.rulings.put(id, ruling)
+}
+
+fn id_named(db: State, name: Str) -> Text? {
+  db.rulings.find(it => it.name, unicode.name_key(name)).map(((id, _)) => id)
 }

@@ -1,18 +1,92 @@
-import test_tabs
-import server/scenarios { anonymous }
+import test_tabs { css }
+import server/scenarios { TestClient, anonymous }
+import ../share/papers { Accepted }
 import ./account { joined }
 import ./main { play }
 import ./people { invited }
 
 with scenarios
 
+pub fn kind_id(staff: TestClient, name: Str) -> Text {
+  found = staff.send(Server.rulebook.entries()).first_where(entry => entry.kind.name == name)
+  copy (found else panic("it isn't in the rulebook")).id
+}
+
+pub fn change_kind(specialist: TestClient, name: Str, make_edit: fn(edit Kind)) {
+  id = kind_id(specialist, name)
+  saved = specialist.send(Server.rulebook.entry(id)).kind
+  var edited = copy saved
+  make_edit(edit edited)
+  _ = specialist.send(Server.rulebook.change(id, Edit.of(saved, edited)))
+}
+
+const visa = Kind { name: "Visa", accepted: Accepted { identity: true } }
+
 test "the rulebook starts empty, and only staff can open it" with test_tabs {
   play(() => {
     tab = invited("cleo", :clerk).0.open_tab("/rulebook")
     expect tab.is_visible("The rulebook is empty")
-    expect joined("ann")
-      .open_tab("/rulebook")
-      .is_visible("Only the bank's staff can open the rulebook.")
+    outsider = joined("ann").open_tab("/rulebook")
+    expect outsider.is_visible("Only the bank's staff can open the rulebook.")
     expect anonymous().send(Server.rulebook.entries()) fails e and e.kind is :signed_out
+  })
+}
+
+test "a specialist adds a kind and changes it, and both rulings are shown" with test_tabs {
+  play(() => {
+    tab = invited("sam", :specialist).0.open_tab("/rulebook")
+    tab.click("Add a kind")
+    tab.type("Name", "Bank statement")
+    tab.click("Address")
+    tab.type("Condition, if any", "Recent")
+    tab.type("Heading on the checklist", "money")
+    tab.click("Add to the rulebook")
+    expect tab.texts(css("tbody td"))
+      == ["Bank statement", "Work and money", "No", "Yes", "No", "Recent"]
+
+    tab.click("Bank statement")
+    tab.click("Address")
+    tab.click("Income")
+    tab.click("Save the ruling")
+    tab.click("Save the ruling")
+    expect tab.texts(css(".history .badge")) == ["Income", "Address"]
+    expect tab.texts(css(".history small")).all(line => line.starts_with("sam, Mar 1, 2027"))
+  })
+}
+
+test "two kinds can't have one name, however it's typed" {
+  play(() => {
+    (sam, _) = invited("sam", :specialist)
+    _ = sam.send(Server.rulebook.add(visa))
+    _ = sam.send(Server.rulebook.add(Kind { name: "Lease" }))
+    taken = "The rulebook already has a kind with that name."
+    expect sam.send(Server.rulebook.add(Kind { name: " VISA" })) fails e and e.message == taken
+    expect change_kind(sam, "Lease", kind => kind.name = "visa") fails e and e.message == taken
+  })
+}
+
+test "a specialist can't overwrite a ruling that they haven't seen" {
+  play(() => {
+    ((sam, _), (sue, _)) = (invited("sam", :specialist), invited("sue", :specialist))
+    id = sam.send(Server.rulebook.add(visa))
+    change_kind(sue, "Visa", kind => kind.accepted.identity = false)
+    late = Edit.of(visa, Kind { ..visa, condition: "In date" })
+    expect sam.send(Server.rulebook.change(id, late)) fails e and e.code == "changed_elsewhere"
+  })
+}
+
+test "a clerk can read a ruling, but can't make one" with test_tabs {
+  play(() => {
+    ((sam, _), (cleo, _)) = (invited("sam", :specialist), invited("cleo", :clerk))
+    id = sam.send(Server.rulebook.add(visa))
+    tab = cleo.open_tab("/rulebook")
+    expect not tab.is_visible("Add a kind")
+    tab.click("Visa")
+    expect tab.is_visible("Identity") and not tab.is_visible("Save the ruling")
+
+    refusal = "Only a specialist can rule on documents."
+    expect cleo.send(Server.rulebook.add(Kind { name: "Lease" })) fails e and e.message == refusal
+    expect cleo.send(Server.rulebook.change(id, Edit.of(visa, visa))) fails e
+      and e.message == refusal
   })
 }

@@ -12,8 +12,8 @@ import ./roles { Role }
 pub type UserName = Text
   where not it.is_blank() and it.char_count() <= 100, "Enter a name of up to 100 characters."
 
-// What a specialist has decided about a kind of document.
-pub data Ruling { kind: Kind, specialist_id: Text, at: Moment }
+// What a specialist has decided about a kind of document. A kind's revisions count from 1.
+pub data Ruling { kind: Kind, revision: Int, specialist_id: Text, at: Moment }
 
 // If two kinds had one name, a customer could tick both for one document.
 pub data RulingIndexes { name: store.Index<Text> }
@@ -27,6 +27,9 @@ pub RulingIndexes is store.Indexes<Text, Ruling> {
 pub type State {
   pub names: store.Table<Text, UserName> = store.Table(),  // by user id
   // by kind id
+
+  // Every ruling, including the current ones, by kind id and revision.
+  pub history: store.Table<(Text, Int), Ruling> = store.Table(),
   pub rulings: store.Table<Text, Ruling, store.InMemory, RulingIndexes> = store.Table(),
 }
 
@@ -51,7 +54,7 @@ pub State is saved_state.Stored {
   // This runs after every change, whichever mutation, job or sign-up made it. If a rule is broken,
   // nothing is saved. state.tests breaks each one on purpose.
   fn rules(before: State, after: State, edit tx: saved_state.Tx) {
-    State { names, rulings } = after
+    State { names, rulings, history } = after
     role = roles.with_rank(tx.role)
 
     only_own_name = names.all_changes(before.names, (member_id, _, _) => member_id == tx.user_id)
@@ -59,5 +62,16 @@ pub State is saved_state.Stored {
 
     by_specialist = rulings.all_changes(before.rulings, (_, _, _) => access.may(role, :rule))
     tx.guard_rule("only a specialist says what the bank accepts", by_specialist)
+
+    is_recorded = rulings.all_changes(before.rulings, (id, _, ruling) => {
+      ruling is some(made)
+        and made.specialist_id == tx.user_id
+        and history.get((id, made.revision)) == made
+    })
+
+    tx.guard_rule("each ruling is recorded with who made it", is_recorded)
+
+    history_is_fixed = history.all_old_rows(before.history, _ => false)
+    tx.guard_rule("the record of rulings is never changed", history_is_fixed)
   }
 }

@@ -1,9 +1,22 @@
 // These tests break each rule in `State.rules` on purpose. The mutations never do, so nothing else
 // would notice if a rule were weakened or removed.
 
+fn sample() -> State {
+  var db = State {}
+  force_ruling(edit db, "passport", "sam")
+  db
+}
+
+fn force_ruling(edit db: State, id: Str, specialist_id: Str, revision: Int = 1) {
+  kind = Kind { name: id, accepted: papers.Accepted { identity: true } }
+  ruling = Ruling { kind, revision, specialist_id, at: Moment.epoch() }
+  db.history.put((id, revision), ruling)
+  db.rulings.put(id, ruling)
+}
+
 // Returns the name of the rule that stops this edit, or "" if it's allowed.
 fn broken_rule(user_id: Str, role: Role, make_edit: fn(edit State)) -> Text {
-  before = State {}
+  before = sample()
   var after = copy before, tx = saved_state.fake_tx(user_id, Moment.epoch(), role.rank())
   make_edit(edit after)
   saved_state.run_rules(before, after, edit tx)
@@ -18,8 +31,24 @@ test "only an admin can set someone else's name" {
 }
 
 test "only a specialist says what the bank accepts" {
-  visa = Ruling { kind: Kind { name: "Visa" }, specialist_id: "sam", at: Moment.epoch() }
-  expect broken_rule("sam", each(:specialist, :admin), db => db.rulings.put("visa", visa)) == ""
-  expect broken_rule("sam", each(:customer, :clerk), db => db.rulings.put("visa", visa))
+  expect broken_rule("sam", each(:specialist, :admin), db => force_ruling(edit db, "visa", "sam"))
+    == ""
+  expect broken_rule("sam", each(:customer, :clerk), db => force_ruling(edit db, "visa", "sam"))
     == "only a specialist says what the bank accepts"
+}
+
+test "each ruling is recorded with who made it" {
+  rule = "each ruling is recorded with who made it"
+  expect broken_rule("sue", :specialist, db => force_ruling(edit db, "passport", "sue", 2)) == ""
+  expect broken_rule("sue", :specialist, db => force_ruling(edit db, "passport", "sam", 2)) == rule
+  expect broken_rule("sam", :specialist, db => db.rulings.remove("passport")) == rule
+  expect rule == broken_rule("sam", :specialist, db => {
+    _ = db.rulings.update("passport", ruling => ruling.kind.accepted.income = true)
+  })
+}
+
+test "the record of rulings is never changed" {
+  rule = "the record of rulings is never changed"
+  expect broken_rule("sue", :admin, db => force_ruling(edit db, "passport", "sue")) == rule
+  expect broken_rule("sue", :admin, db => db.history.remove(("passport", 1))) == rule
 }

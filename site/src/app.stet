@@ -5,6 +5,7 @@ import site
 import ../../src/account
 import ./layout { Brand, Layout, Shell }
 import ./account_screen
+import ./kind_screens
 import ./people_screen
 import ./reset_screens
 import ./rulebook_screen

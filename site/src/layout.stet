@@ -65,6 +65,10 @@ pub view Brand() {
   <a class="brand" href="/"><Icon name={icons.stamp}/>"What Papers Will Do"</a>
 }
 
+pub view BackLink(children: view(), ...a) {
+  <p class="back"><a ...><Icon name={icons.arrow_left}/>children()</a></p>
+}
+
 // An input and its label. If what's typed is refused, Stet puts the reason after the label, inside
 // the div.
 pub view Field(label: Str, ...input) {<div><label>{label} <input .../></label></div>}

@@ -1,12 +1,15 @@
 // The staff's table of what the bank accepts.
 import fields
+import icons { Icon }
 import extra/data_table { DataTable }
 import ../../share/papers { Accepted, Proof }
+import ../../src/account
 import ../../src/rulebook { Entry }
 import ./layout { Shell }
 
 view RulebookScreen() at "/rulebook" in Shell {
   live entries = await Server.rulebook.entries()
+  live me = await Server.account.me()
 
   <title>"Rulebook"</title>
   <header>
@@ -14,6 +17,9 @@ view RulebookScreen() at "/rulebook" in Shell {
       <h1>"Rulebook"</h1>
       <p>"The kinds of document that the bank knows, and what it accepts each one as."</p>
     </hgroup>
+    if @me.allowed.has(:rule) {
+      <a class="button primary" href="/rulebook/new"><Icon name={icons.plus}/>"Add a kind"</a>
+    }
   </header>
   if @entries.is_empty() {
     <div class="empty"><h2>"The rulebook is empty"</h2></div>
@@ -55,7 +61,7 @@ view KindTable(entries: List<Entry>) {
     view cell(row, field) {
       match field {
         "name" => {
-          {row.name}
+          <a class="row-link" href="/rulebook/{row.id}">{row.name}</a>
           if not row.is_listed { " " <span class="badge">"Off the checklist"</span> }
         }
         "accepted.identity" => <Mark accepted={row.accepted} proof={:identity}/>
