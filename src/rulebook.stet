@@ -5,6 +5,7 @@ import server/backend { Tx, User }
 import ../share/papers { Kind }
 import ./access
 import ./account
+import ./common_kinds { common_kinds }
 import ./state { Ruling, State }
 
 pub data Entry { key id: Text, kind: Kind }
@@ -33,6 +34,14 @@ export query entry(user: User, db: State, id: Text) -> EntryPage {
 export mutation add(user: User, edit db: State, edit tx: Tx, kind: Kind) -> Text {
   access.permit(user, :rule)
   add_kind(edit db, edit tx, kind)
+}
+
+// A kind that the rulebook already has keeps its ruling.
+export mutation add_common(user: User, edit db: State, edit tx: Tx) {
+  access.permit(user, :rule)
+  for kind in common_kinds {
+    if id_named(db, kind.name) is none { _ = add_kind(edit db, edit tx, kind) }
+  }
 }
 
 export mutation change(

@@ -7,6 +7,13 @@ import ./people { invited }
 
 with scenarios
 
+// Returns a specialist, who has filled the rulebook with the common kinds.
+pub fn open_rulebook() -> TestClient {
+  (sam, _) = invited("sam", :specialist)
+  sam.send(Server.rulebook.add_common())
+  sam
+}
+
 pub fn kind_id(staff: TestClient, name: Str) -> Text {
   found = staff.send(Server.rulebook.entries()).first_where(entry => entry.kind.name == name)
   copy (found else panic("it isn't in the rulebook")).id
@@ -54,6 +61,20 @@ test "a specialist adds a kind and changes it, and both rulings are shown" with 
   })
 }
 
+test "the common kinds are added once, and never replace a ruling" with test_tabs {
+  play(() => {
+    (sam, _) = invited("sam", :specialist)
+    tab = sam.open_tab("/rulebook")
+    tab.click("Start from common documents")
+    expect tab.count(css("tbody tr")) == 16
+
+    change_kind(sam, "Passport", kind => kind.accepted.address = true)
+    sam.send(Server.rulebook.add_common())
+    expect sam.send(Server.rulebook.entries()).size == 16
+    expect sam.send(Server.rulebook.entry(kind_id(sam, "Passport"))).kind.accepted.address
+  })
+}
+
 test "two kinds can't have one name, however it's typed" {
   play(() => {
     (sam, _) = invited("sam", :specialist)
@@ -85,6 +106,7 @@ test "a clerk can read a ruling, but can't make one" with test_tabs {
     expect tab.is_visible("Identity") and not tab.is_visible("Save the ruling")
 
     refusal = "Only a specialist can rule on documents."
+    expect cleo.send(Server.rulebook.add_common()) fails e and e.message == refusal
     expect cleo.send(Server.rulebook.add(Kind { name: "Lease" })) fails e and e.message == refusal
     expect cleo.send(Server.rulebook.change(id, Edit.of(visa, visa))) fails e
       and e.message == refusal

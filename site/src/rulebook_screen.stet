@@ -22,10 +22,25 @@ view RulebookScreen() at "/rulebook" in Shell {
     }
   </header>
   if @entries.is_empty() {
-    <div class="empty"><h2>"The rulebook is empty"</h2></div>
+    <EmptyRulebook may_rule={@me.allowed.has(:rule)}/>
   } else {
     <KindTable entries={@entries}/>
   }
+}
+
+view EmptyRulebook(may_rule: Bool) {
+  <div class="empty">
+    <Icon name={icons.book_open}/>
+    <h2>"The rulebook is empty"</h2>
+    if may_rule {
+      <p>
+        "Customers have nothing to tick yet. Add kinds one at a time, or start from common ones and check each ruling against the bank's policy."
+      </p>
+      <button on.click={await Server.rulebook.add_common()}>"Start from common documents"</button>
+    } else {
+      <p>"A specialist hasn't added any kinds of document yet."</p>
+    }
+  </div>
 }
 
 // An entry as the table sorts, searches and filters it.
