@@ -1,0 +1,41 @@
+// What a customer is told: a document to bring for each proof, or else what would fill the gap. It
+// has its own copy of every name and condition, so it still reads the same after a ruling changes.
+import ./papers { Proof }
+
+pub data Paper { key kind_id: Text, name: Text, condition: Text }
+
+// A document that the customer holds, and the proof that it would serve as instead.
+pub data Move { key to: Proof, name: Text }
+
+// Any of `papers` would fill a gap by serving as `proof`. If that isn't the gap itself, `moves` says
+// how the customer's own documents would shift along to cover it.
+pub data Remedy { key proof: Proof, papers: List<Paper>, moves: List<Move> }
+
+pub type Answer = bring(Paper) | gap(List<Remedy>)
+
+pub fn Answer.kind_id(self) -> Text? {
+  if self is :bring(paper) { paper.kind_id } else { none }
+}
+
+// No document serves as two proofs.
+pub data Advice { identity: Answer, address: Answer, income: Answer }
+  where are_apart(identity, address) and are_apart(identity, income) and are_apart(address, income)
+
+pub fn are_apart(first: Answer, second: Answer) -> Bool {
+  first.kind_id() is none or first.kind_id() != second.kind_id()
+}
+
+pub fn Advice.get(self, proof: Proof) -> read Answer {
+  match proof {
+    :identity => @identity
+    :address => @address
+    :income => @income
+  }
+}
+
+pub fn Advice.covers(self, proof: Proof) -> Bool { @get(proof) is :bring(_) }
+pub fn Advice.gaps(self) -> List<Proof> { Proof.all.filter(proof => not @covers(proof)) }
+
+pub fn Advice.is_complete(self) -> Bool {
+  @covers(:identity) and @covers(:address) and @covers(:income)
+}

@@ -1,0 +1,111 @@
+// Works out a customer's advice from the kinds of document that they hold.
+import ../share/advice { Advice, Answer, Move, Paper, Remedy }
+import ../share/papers { Accepted, Kind, Proof }
+import ./matching { Assignment }
+
+// Kinds of document, by id.
+pub type Kinds = Map<Text, Kind>
+
+// `suggestible` has the kinds that may be suggested for a gap.
+pub fn advise(held: Kinds, suggestible: Kinds) -> Advice {
+  // The customer holds each document that they're told to bring, and the bank accepts it.
+  claim every proof: Proof {
+    if result.get(proof) is :bring(paper) {
+      held.get(paper.kind_id) is some(kind)
+        and kind.accepted.has(proof)
+        and paper.name == kind.name
+        and paper.condition == kind.condition
+    }
+  }
+
+  // No document serves as two proofs.
+  claim every first: Proof {
+    every second: Proof {
+      if first != second and result.covers(first) {
+        result.get(first).kind_id() != result.get(second).kind_id()
+      }
+    }
+  }
+
+  // Nobody is told that something is missing when three of their documents would cover everything.
+  claim every a, for_identity in held {
+    every b, for_address in held {
+      every c, for_income in held {
+        if a != b
+            and a != c
+            and b != c
+            and for_identity.accepted.identity
+            and for_address.accepted.address
+            and for_income.accepted.income {
+          result.is_complete()
+        }
+      }
+    }
+  }
+
+  hand = Hand { ids: held.keys(), kinds: held.values() }
+  chosen = matching.best(hand.documents())
+
+  // The claims speak of ids, and `best` of positions.
+  prove every a in 0..held.size {
+    every b in 0..held.size {
+      every c in 0..held.size {
+        if Assignment { identity: a, address: b, income: c }.is_valid(hand.documents()) {
+          chosen.covered_count() == 3
+        }
+      }
+    }
+  }
+
+  Advice {
+    identity: hand.answer(chosen, :identity, suggestible),
+    address: hand.answer(chosen, :address, suggestible),
+    income: hand.answer(chosen, :income, suggestible),
+  }
+}
+
+// The kinds that a customer holds, in the order that an Assignment counts them.
+data Hand { ids: List<Text>, kinds: List<Kind> } where ids.size == kinds.size
+
+fn Hand.documents(self) -> List<Accepted> { @kinds.map(kind => kind.accepted) }
+
+fn Hand.answer(self, chosen: Assignment, proof: Proof, suggestible: Kinds) -> Answer {
+  proved require chosen.is_best(@documents())
+  claim (result is :bring(_)) == chosen.covers(proof)
+
+  match chosen.get(proof) {
+    some(at) => :bring(paper(@ids[at], @kinds[at]))
+    none => :gap(@remedies(chosen, proof, suggestible))
+  }
+}
+
+// Each kind is suggested once, and for the gap itself if it's accepted as that.
+fn Hand.remedies(self, chosen: Assignment, gap: Proof, suggestible: Kinds) -> List<Remedy> {
+  proved require chosen.is_best(@documents()) and not chosen.covers(gap)
+
+  var remedies = List<Remedy>(), known = Set.of(@ids)
+  for proof in [gap] + Proof.all.filter(other => other != gap) {
+    moved = matching.make_room(@documents(), chosen, gap, proof) else continue
+    var papers = List<Paper>()
+    for id, kind in suggestible {
+      if kind.accepted.has(proof) and known.add(id) { papers.push(paper(id, kind)) }
+    }
+
+    if not papers.is_empty() {
+      remedies.push(Remedy { proof, papers, moves: @moves(chosen, moved) })
+    }
+  }
+
+  remedies
+}
+
+fn Hand.moves(self, before: Assignment, after: Assignment) -> List<Move> {
+  Proof.all.filter_map(to => {
+    at = try after.get(to)
+    if before.get(to) == at { none } else { Move { to, name: @kinds[at].name } }
+  })
+}
+
+fn paper(kind_id: Str, kind: Kind) -> Paper {
+  Paper { kind_id, name: kind.name, condition: kind.condition }
+}

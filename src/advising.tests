@@ -1,0 +1,100 @@
+import ./common_kinds { common_kinds }
+
+// The advice for someone who holds these of the common kinds, whose ids are their names.
+fn advice_for(names: [Str]) -> Advice {
+  everything: Kinds = Map.of(common_kinds, kind => (Text(kind.name), kind))
+  var held = copy everything
+  held.retain((name, _) => names.has(name))
+  advise(held, everything)
+}
+
+fn remedies(answer: Answer) -> List<Remedy> {
+  if answer is :gap(found) { found } else { [] }
+}
+
+fn names(remedy: Remedy) -> List<Text> { remedy.papers.map(paper => paper.name) }
+
+test "a passport fills a gap in address, by freeing a license" {
+  advice = advice_for(["Driving license", "Payslip"])
+  expect advice.identity.kind_id() == "Driving license" and advice.gaps() == [Proof.address]
+  [direct, by_moving] = remedies(advice.address) else never
+  expect direct.proof is :address and direct.moves.is_empty() and names(direct).has("Utility bill")
+  expect names(by_moving) == ["Passport", "National ID card", "Refugee travel document"]
+  expect by_moving.moves == [Move { to: :address, name: "Driving license" }]
+}
+
+test "a passport can fill a gap in income, if two documents move along" {
+  [_, by_moving_both, by_moving_one] =
+    remedies(advice_for(["Driving license", "Bank statement"]).income) else never
+  expect by_moving_both.proof is :identity and names(by_moving_both).has("Passport")
+  expect by_moving_both.moves == [
+    Move { to: :address, name: "Driving license" },
+    Move { to: :income, name: "Bank statement" },
+  ]
+  expect by_moving_one.proof is :address and names(by_moving_one).has("Utility bill")
+}
+
+test "a gap has no remedies if the bank accepts nothing for it" {
+  expect advise(Map(), Map()) == Advice { identity: :gap([]), address: :gap([]), income: :gap([]) }
+}
+
+// ## A slow model, which shares no code with the matching
+
+fn can_cover(documents: [Accepted], proofs: [Proof]) -> Bool {
+  proof = proofs.first() else return true
+  for at, document in documents {
+    if document.has(proof) and can_cover(documents[..at] + documents[at + 1..], proofs[1..]) {
+      return true
+    }
+  }
+
+  false
+}
+
+fn numbered(prefix: Str, documents: [Accepted]) -> Kinds {
+  var kinds: Kinds = Map()
+  for at, accepted in documents {
+    kinds["{prefix} {at}"] = Kind { name: "{prefix} {at}", accepted }
+  }
+
+  kinds
+}
+
+const every_ruling: List<Accepted> = List.filled_by(8, bits => Accepted {
+  identity: bits & 1 != 0,
+  address: bits & 2 != 0,
+  income: bits & 4 != 0,
+})
+
+test "nothing more could be covered, and just the kinds that would fill a gap are suggested" {
+  documents = [each(every_ruling), each(every_ruling), each(every_ruling), each(every_ruling)]
+  (held, unheld) = (numbered("held", documents), numbered("unheld", every_ruling))
+  var suggestible = copy held
+  for id, kind in unheld { suggestible[id] = kind }
+
+  advice = advise(held, suggestible)
+  covered = Proof.all.filter(proof => advice.covers(proof))
+  for gap in advice.gaps() {
+    expect not can_cover(documents, covered + [gap])
+    suggested = remedies(advice.get(gap)).flat_map(names)
+    would_fill =
+      unheld.keys().filter(id => can_cover(documents + [unheld[id].accepted], covered + [gap]))
+    expect suggested.sorted() == would_fill
+    for remedy in remedies(advice.get(gap)) { check_moves(advice, gap, remedy, suggestible) }
+  }
+}
+
+// Follows a remedy as a customer would, and checks what they'd end up with.
+fn check_moves(advice: Advice, gap: Proof, remedy: Remedy, kinds: Kinds) {
+  for suggested in remedy.papers {
+    var serving = Proof.all.map(proof => advice.get(proof).kind_id())
+    for move in remedy.moves { serving[Int(move.to)] = move.name }
+    serving[Int(remedy.proof)] = suggested.kind_id
+
+    used = serving.filter_map(id => id)
+    expect Set.of(used).size == used.size and serving[Int(gap)] is not none
+    for proof in Proof.all {
+      if serving[Int(proof)] is some(id) { expect kinds[id].accepted.has(proof) }
+    }
+  }
+}
