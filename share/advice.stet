@@ -7,8 +7,8 @@ pub data Paper { key kind_id: Text, name: Text, condition: Text }
 // A document that the customer holds, and the proof that it would serve as instead.
 pub data Move { key to: Proof, name: Text }
 
-// Any of `papers` would fill a gap by serving as `proof`. If that isn't the gap itself, `moves` says
-// how the customer's own documents would shift along to cover it.
+// Any of `papers` would fill a gap by serving as `proof`. If that isn't the gap itself, `moves`
+// says how the customer's own documents would shift along to cover it.
 pub data Remedy { key proof: Proof, papers: List<Paper>, moves: List<Move> }
 
 pub type Answer = bring(Paper) | gap(List<Remedy>)

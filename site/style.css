@@ -59,6 +59,74 @@ label.choice > svg { flex: none; color: var(--proof) }
 .history li { display: grid; gap: 0.25rem; padding-inline-start: 1rem; border-inline-start: 3px solid var(--border) }
 .history li:first-child { border-color: var(--primary) }
 
+/* The checklist */
+.roomy { --gap: 2rem }
+.roomy > * { --gap: 0.75rem }
+.roomy legend { margin-bottom: 0.5rem; font: 600 1.2rem var(--font-heading) }
+label.choice:has(.described) { align-items: start }
+label.choice:has(.described) > input { margin-top: 0.2rem }
+.described { display: grid; gap: 0.2rem; min-width: 0; font-weight: 400; overflow-wrap: anywhere }
+.described b { font-weight: 600 }
+
+/* The answer, proof by proof */
+.answer { background: var(--paper); --gap: 1rem }
+.answer > h2 { font-size: 1.4rem }
+.complete { color: var(--covered) }
+.answers { display: grid; gap: 1rem; margin: 0; padding: 0; list-style: none }
+.answers > li { display: grid; grid-template-columns: auto minmax(0, 1fr); gap: 0.875rem; overflow-wrap: anywhere }
+.answers h3 {
+  color: var(--proof);
+  font: 600 0.75rem/1.4 var(--font-sans);
+  letter-spacing: 0.06em;
+  text-transform: uppercase;
+}
+.answers p { margin: 0 }
+.answers .muted, .answer > .muted { font-size: 0.875rem }
+.outcome { display: flex; align-items: center; gap: 0.375rem; font-weight: 600 }
+.outcome svg { flex: none; order: 1; color: var(--covered) }
+.gap .outcome { color: var(--gap-color) }
+.seal {
+  display: grid;
+  place-items: center;
+  width: 2.5rem;
+  height: 2.5rem;
+  border: 2px solid var(--proof);
+  border-radius: 50%;
+  color: var(--card);
+  background: var(--proof);
+  transition: background 0.2s, color 0.2s;
+  print-color-adjust: exact;
+}
+.gap > .seal, .gap.seal { border-style: dashed; color: var(--proof); background: none }
+.answers .remedy { margin-top: 0.5rem; font-size: 0.875rem }
+.remedy > p:first-child { color: var(--muted-foreground) }
+.remedy ul { margin: 0.25rem 0 0; padding-inline-start: 1.1rem; columns: 16rem }
+.remedy li { margin: 0 0 0.25rem; break-inside: avoid }
+.remedy small { display: block; color: var(--muted-foreground) }
+
+/* Beside the checklist the answer stays in view. Below it, a tally that does leads there. */
+.tally {
+  position: sticky;
+  bottom: 4.5rem;
+  display: flex;
+  align-items: center;
+  gap: 0.375rem;
+  width: fit-content;
+  margin-inline: auto;
+  padding: 0.375rem 1rem 0.375rem 0.375rem;
+  border: 1px solid var(--border);
+  border-radius: 2rem;
+  background: var(--card);
+  box-shadow: 0 4px 16px #0003;
+  font-weight: 600;
+  text-decoration: none;
+}
+.tally .seal { width: 2rem; height: 2rem }
+@media (min-width: 60rem) {
+  .tally { display: none }
+  #answer { position: sticky; top: 5rem; max-height: calc(100dvh - 6rem); overflow-y: auto }
+}
+
 /* Signing in */
 .sign-in { width: 100%; max-width: 24rem; margin-inline: auto }
 .signed-out { visibility: hidden }

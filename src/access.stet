@@ -2,6 +2,7 @@
 // themselves.
 import calls
 import server/backend { User }
+import server/private_rows { Reader }
 import ../share/actions { Action }
 import ./roles { Role }
 
@@ -33,4 +34,14 @@ pub fn permit(user: User, action: Action) {
 // The page offers only these, so it needn't test roles itself.
 pub fn allowed(user: User) -> List<Action> {
   Action.all.filter(action => may(roles.with_rank(user.role), action))
+}
+
+// ## Private rows
+// main.stet claims that these are the only ways to look inside one.
+
+pub fn own_reader(user: User) -> Reader {
+  claim if succeeds { result.owner == user.id }
+
+  permit(user, :inquire)
+  private_rows.read_as(user.id)
 }

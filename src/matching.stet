@@ -105,16 +105,28 @@ fn first_spare(documents: [Accepted], proof: Proof, used: Size?, also_used: Size
 
 // Moves documents along so that they cover `gap` and leave `opened` for a new document to fill. It
 // returns none if they can't. If `opened` is the gap itself, nothing has to move.
-pub fn make_room(documents: [Accepted], current: Assignment, gap: Proof, opened: Proof) -> Assignment? {
+pub fn make_room(
+  documents: [Accepted],
+  current: Assignment,
+  gap: Proof,
+  opened: Proof,
+) -> Assignment? {
   proved require current.is_best(documents) and not current.covers(gap)
-  claim if result is some(moved) { moved.is_valid(documents) and moved.trades(current, gap, opened) }
+  claim if result is some(moved) {
+    moved.is_valid(documents) and moved.trades(current, gap, opened)
+  }
+
   claim if result is none {
-    every other: Assignment { not (other.is_valid(documents) and other.trades(current, gap, opened)) }
+    every other: Assignment {
+      not (other.is_valid(documents) and other.trades(current, gap, opened))
+    }
   }
 
   // No spare document is accepted for the gap, or `current` wouldn't be the best.
   prove every at in 0..documents.size {
-    if documents[at].has(gap) { any proof: Proof { current.get(proof) == some(at) } }
+    if documents[at].has(gap) {
+      any proof: Proof { current.get(proof) == some(at) }
+    }
   } by {
     prove not current.replacing(gap, at).is_valid(documents)
   }
@@ -160,7 +172,7 @@ fn Assignment.replacing(self, proof: Proof, document: Size?) -> Assignment {
 }
 
 table third_proof(first: Proof, second: Proof) -> Proof {
-  :address or :income | :address or :income => :identity
+  :address or :income  | :address or :income  => :identity
   :identity or :income | :identity or :income => :address
-  _ | _ => :income
+  _                    | _                    => :income
 }

@@ -2,6 +2,7 @@
 // synced to a log on disk before the reply is sent.
 import unicode
 import server/members
+import server/private_rows { Private }
 import server/saved_state
 import server/store
 import ../share/papers { Kind }
@@ -24,16 +25,27 @@ pub RulingIndexes is store.Indexes<Text, Ruling> {
   }
 }
 
+// The kinds of document that a customer says they hold.
+pub data Ticks { kind_ids: List<Text> }
+
+// A private row's owner is its customer, whose id is its key or begins it.
 pub type State {
   pub names: store.Table<Text, UserName> = store.Table(),  // by user id
   // by kind id
 
   // Every ruling, including the current ones, by kind id and revision.
   pub history: store.Table<(Text, Int), Ruling> = store.Table(),
+
+  pub ticks: store.Table<Text, Private<Ticks>> = store.Table(),
   pub rulings: store.Table<Text, Ruling, store.InMemory, RulingIndexes> = store.Table(),
 }
 
 pub State is store.Tables
+
+// The rulings in force, by kind id, in the order that the kinds were added.
+pub fn State.kinds(self) -> Map<Text, Kind> {
+  Map.of(@rulings.all().to_list(), ((id, ruling)) => (id, ruling.kind))
+}
 
 pub const database = saved_state.Database<State>.new()
 
@@ -54,7 +66,7 @@ pub State is saved_state.Stored {
   // This runs after every change, whichever mutation, job or sign-up made it. If a rule is broken,
   // nothing is saved. state.tests breaks each one on purpose.
   fn rules(before: State, after: State, edit tx: saved_state.Tx) {
-    State { names, rulings, history } = after
+    State { names, rulings, history, ticks } = after
     role = roles.with_rank(tx.role)
 
     only_own_name = names.all_changes(before.names, (member_id, _, _) => member_id == tx.user_id)
@@ -73,5 +85,11 @@ pub State is saved_state.Stored {
 
     history_is_fixed = history.all_old_rows(before.history, _ => false)
     tx.guard_rule("the record of rulings is never changed", history_is_fixed)
+
+    only_own_ticks = ticks.all_changes(before.ticks, (id, _, row) => {
+      id == tx.user_id and (row is none or row?.owner == id)
+    })
+
+    tx.guard_rule("only a customer says which documents they hold", only_own_ticks)
   }
 }

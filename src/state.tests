@@ -52,3 +52,10 @@ test "the record of rulings is never changed" {
   expect broken_rule("sue", :admin, db => force_ruling(edit db, "passport", "sue")) == rule
   expect broken_rule("sue", :admin, db => db.history.remove(("passport", 1))) == rule
 }
+
+test "only a customer says which documents they hold" {
+  rule = "only a customer says which documents they hold"
+  anns = Private("ann", Ticks { kind_ids: ["passport"] })
+  expect broken_rule("ann", :customer, db => db.ticks.put("ann", anns)) == ""
+  expect broken_rule("bo", each(Role.all), db => db.ticks.put(each("ann", "bo"), anns)) == rule
+}

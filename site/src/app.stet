@@ -5,6 +5,7 @@ import site
 import ../../src/account
 import ./layout { Brand, Layout, Shell }
 import ./account_screen
+import ./inquiry_screen
 import ./kind_screens
 import ./people_screen
 import ./reset_screens
@@ -18,7 +19,7 @@ view Home() at "/" in Shell {
   live me = await Server.account.me()
 
   task go_to_work {
-    if @me.role is not :customer { router.replace("/rulebook") }
+    if @me.role is :customer { router.replace("/inquiry") } else { router.replace("/rulebook") }
   }
 }
 

@@ -36,6 +36,11 @@ pub view Shell(children: view()) in Layout {
     <header>
       <Brand/>
       <nav aria-label="Main">
+        if @me.allowed.has(:inquire) {
+          <a href="/inquiry" aria-current={current("inquiry")}>
+            <Icon name={icons.files}/>"Your papers"
+          </a>
+        }
         if @me.allowed.has(:read_rulebook) {
           <a href="/rulebook" aria-current={current("rulebook")}>
             <Icon name={icons.book_open}/>"Rulebook"

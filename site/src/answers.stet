@@ -1,0 +1,66 @@
+// A customer's advice, proof by proof.
+import icons { Icon }
+import ../../share/advice { Advice, Remedy }
+import ../../share/papers { Proof }
+import ./proof_parts { ProofIcon }
+
+pub fn headline(advice: Advice) -> Text {
+  if advice.is_complete() { return "Your papers will do" }
+  "{Proof.all.size - advice.gaps().size} of {Proof.all.size} proofs covered"
+}
+
+// `is_brief` lists what would fill a gap by name alone, to fit in a narrow column.
+pub view Answers(advice: Advice, is_brief: Bool = false) {
+  <ul class="answers">
+    for proof in Proof.all {
+      <li class="proof-{proof.name}" class.gap={not advice.covers(proof)}>
+        <span class="seal"><ProofIcon proof={proof}/></span>
+        <div>
+          <h3>{proof.label}</h3>
+          match advice.get(proof) {
+            :bring(paper) => {
+              <p class="outcome"><Icon name={icons.check}/>{paper.name}</p>
+              if not paper.condition.is_blank() { <p class="muted">{paper.condition}</p> }
+            }
+            :gap(remedies) => {
+              <p class="outcome">"Missing"</p>
+              <Remedies remedies={remedies} is_brief={is_brief}/>
+            }
+          }
+        </div>
+      </li>
+    }
+  </ul>
+  if advice.gaps().size > 1 {
+    <p class="muted">
+      "Each gap needs a document of its own, since one can't serve as two proofs."
+    </p>
+  }
+}
+
+view Remedies(remedies: List<Remedy>, is_brief: Bool) {
+  if remedies.is_empty() {
+    <p class="remedy">
+      "Nothing else on our checklist would fill this gap. Describe any other document that you hold."
+    </p>
+  }
+  for position, remedy in remedies {
+    <div class="remedy">
+      <p>{introduction(remedy, is_first: position == 0)}</p>
+      if is_brief {
+        <p class="names">{remedy.papers.map(paper => paper.name).join(" · ")}</p>
+      } else {
+        <ul>
+          for paper in remedy.papers { <li>{paper.name} <small>{paper.condition}</small></li> }
+        </ul>
+      }
+    </div>
+  }
+}
+
+fn introduction(remedy: Remedy, is_first: Bool) -> Text {
+  if remedy.moves.is_empty() { return "Any one of these would do:" }
+  moves = remedy.moves.map(move => "{move.name} for {move.to.name}").join(" and your ")
+  opening = if is_first { "Use" } else { "Or use" }
+  "{opening} your {moves}, and prove {remedy.proof.name} with one of these:"
+}

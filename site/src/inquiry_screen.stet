@@ -1,0 +1,86 @@
+// A customer's screen: what they hold on one side, and what that comes to on the other.
+import ../../share/papers { Group, Proof }
+import ../../src/inquiry { ChecklistItem, OwnInquiry }
+import ./answers { Answers }
+import ./layout { Shell }
+import ./proof_parts { ProofBadges, ProofIcon }
+
+view InquiryScreen() at "/inquiry" in Shell {
+  live mine = await Server.inquiry.mine()
+
+  <title>"Your papers"</title>
+  <hgroup>
+    <h1>"Which papers do you have?"</h1>
+    <p>
+      "To open an account you need three proofs, each from a different document. Tick all that you hold, and we'll find the best way to use them. We never ask for their numbers."
+    </p>
+  </hgroup>
+  <div class="with-aside">
+    <div class="stack roomy">
+      <Checklist items={@mine.checklist}/>
+    </div>
+    <aside id="answer" class="card stack answer" aria-label="Your answer">
+      <AnswerSoFar mine={@mine}/>
+    </aside>
+  </div>
+  <a class="tally" href="#answer">
+    for proof in Proof.all {
+      <span class="seal proof-{proof.name}" class.gap={not @mine.advice.covers(proof)}>
+        <ProofIcon proof={proof}/>
+      </span>
+    }
+    "See your answer"
+  </a>
+}
+
+view Checklist(items: List<ChecklistItem>) {
+  if items.is_empty() {
+    <p class="empty">"The bank hasn't listed any documents yet."</p>
+  }
+  for group in Group.all if items.any(item => item.kind.group == group) {
+    <fieldset>
+      <legend>{group.label}</legend>
+      <div class="choices">
+        for item in items if item.kind.group == group { <ChecklistBox item={item}/> }
+      </div>
+    </fieldset>
+  }
+}
+
+view ChecklistBox(item: ChecklistItem) {
+  // The tick shows at once, and goes back if the server refuses it.
+  live is_ticked = Server.inquiry.tick.pending_for(item.id)?.is_ticked else item.is_ticked
+
+  <label class="choice">
+    <input
+      type="checkbox"
+      aria-label={item.kind.name}
+      checked={@is_ticked}
+      on.change={Server.inquiry.tick(item.id, checked)}
+    />
+    <span class="described">
+      <b>{item.kind.name}</b>
+      if not item.kind.condition.is_blank() { <small>{item.kind.condition}</small> }
+      <ProofBadges accepted={item.kind.accepted}/>
+    </span>
+  </label>
+}
+
+view AnswerSoFar(mine: OwnInquiry) {
+  if mine.checklist.any(item => item.is_ticked) {
+    <h2 role="status" class.complete={mine.advice.is_complete()}>
+      {answers.headline(mine.advice)}
+    </h2>
+    <Answers advice={mine.advice} is_brief={true}/>
+  } else {
+    <h2 role="status">"Tick a document to begin"</h2>
+    <ul class="answers">
+      for proof in Proof.all {
+        <li class="gap proof-{proof.name}">
+          <span class="seal"><ProofIcon proof={proof}/></span>
+          <div><h3>{proof.label}</h3><p class="muted">{proof.question}</p></div>
+        </li>
+      }
+    </ul>
+  }
+}

@@ -1,0 +1,38 @@
+// A customer's own inquiry. Nothing here takes a customer's id, so it can't reach anyone else's.
+import calls
+import server/backend { User }
+import server/private_rows { Private }
+import ../share/advice { Advice }
+import ../share/papers { Kind }
+import ./access
+import ./folders
+import ./state { State, Ticks }
+
+pub data ChecklistItem { key id: Text, kind: Kind, is_ticked: Bool }
+pub data OwnInquiry { checklist: List<ChecklistItem>, advice: Advice }
+
+export query mine(user: User, db: State) -> OwnInquiry {
+  folder = folders.open(db, access.own_reader(user))
+  kinds = db.kinds()
+
+  // A kind that has been taken off the checklist stays there for those who had ticked it.
+  var checklist =
+    kinds.map((id, kind) => ChecklistItem { id, kind, is_ticked: folder.ticked.has(id) })
+  checklist.retain(item => item.kind.is_listed or item.is_ticked)
+  OwnInquiry { checklist, advice: folder.advice(kinds) }
+}
+
+export mutation tick(user: User, edit db: State, kind_id: Text, is_ticked: Bool) {
+  var kind_ids = folders.open(db, access.own_reader(user)).ticked
+  if kind_ids.has(kind_id) == is_ticked { return }
+
+  if not is_ticked {
+    kind_ids.retain(id => id != kind_id)
+  } else if db.rulings.get(kind_id)?.kind.is_listed == true {
+    kind_ids.push(kind_id)
+  } else {
+    fail calls.invalid("That document is no longer on the checklist. You can describe it instead.")
+  }
+
+  db.ticks.put(user.id, Private(user.id, Ticks { kind_ids }))
+}
