@@ -68,6 +68,13 @@ label.choice:has(.described) > input { margin-top: 0.2rem }
 .described { display: grid; gap: 0.2rem; min-width: 0; font-weight: 400; overflow-wrap: anywhere }
 .described b { font-weight: 600 }
 
+/* A described document */
+.description { display: grid; gap: 0.625rem; overflow-wrap: anywhere }
+.description > * { margin: 0 }
+.description > header { justify-content: space-between }
+.written { white-space: pre-line; unicode-bidi: plaintext }
+.verdict { padding: 0.625rem 0.875rem; border-radius: var(--radius); background: var(--muted) }
+
 /* The answer, proof by proof */
 .answer { background: var(--paper); --gap: 1rem }
 .answer > h2 { font-size: 1.4rem }

@@ -2,6 +2,7 @@ import server/access_test { Customer }
 import server/scenarios { anonymous }
 import server/two_worlds
 import ./account { joined, signed_in }
+import ./descriptions { describe }
 import ./main { play }
 import ./people { invited }
 
@@ -43,6 +44,7 @@ fn set_up_users(name: Str) -> Customer {
   (clerk, _) = invited("clerk-{name}", :clerk)
   (specialist, _) = invited("specialist-{name}", :specialist)
   (leaver, leaver_id) = invited("left-{name}", :clerk)
+  describe(user, "Card of {name}")
   Customer {
     people: [user],
     staff: [copy admin, copy clerk, copy specialist],

@@ -3,17 +3,28 @@
 import server/private_rows { Private, Reader }
 import ../share/advice { Advice }
 import ./advising { Kinds }
-import ./state { State }
+import ./state { Description, State }
 
-// What a customer has told the bank about their documents.
-pub data Folder { ticked: List<Text> }
+// What a customer has told the bank about their documents. Descriptions go by their numbers.
+pub data Folder { ticked: List<Text>, descriptions: Map<Int, Description> }
 
 pub fn open(db: State, reader: Reader) -> Folder {
-  Folder { ticked: db.ticks.get(reader.owner).map(row => inside(row, reader).kind_ids) else [] }
+  described = db.descriptions.all().under(reader.owner).to_list()
+  Folder {
+    ticked: db.ticks.get(reader.owner).map(row => inside(row, reader).kind_ids) else [],
+    descriptions: Map.of(described, ((key, row)) => (key.1, inside(row, reader))),
+  }
 }
 
 fn inside<T: Copy + Owned>(row: Private<T>, reader: Reader) -> T {
   row.read(reader) else panic("a row's key begins with its owner")
+}
+
+pub fn Folder.is_empty(self) -> Bool { @ticked.is_empty() and @descriptions.is_empty() }
+
+// Whether a described document might still fill a gap.
+pub fn Folder.awaits_verdict(self) -> Bool {
+  @descriptions.any((_, description) => not description.verdict.is_settled())
 }
 
 pub fn Folder.held(self, kinds: Kinds) -> Kinds {

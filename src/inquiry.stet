@@ -5,11 +5,19 @@ import server/private_rows { Private }
 import ../share/advice { Advice }
 import ../share/papers { Kind }
 import ./access
+import ./descriptions { Described }
 import ./folders
 import ./state { State, Ticks }
 
 pub data ChecklistItem { key id: Text, kind: Kind, is_ticked: Bool }
-pub data OwnInquiry { checklist: List<ChecklistItem>, advice: Advice }
+
+pub data OwnInquiry {
+  checklist: List<ChecklistItem>,
+  descriptions: List<Described>,
+  advice: Advice,
+  awaits_verdict: Bool,
+  has_begun: Bool,
+}
 
 export query mine(user: User, db: State) -> OwnInquiry {
   folder = folders.open(db, access.own_reader(user))
@@ -19,7 +27,13 @@ export query mine(user: User, db: State) -> OwnInquiry {
   var checklist =
     kinds.map((id, kind) => ChecklistItem { id, kind, is_ticked: folder.ticked.has(id) })
   checklist.retain(item => item.kind.is_listed or item.is_ticked)
-  OwnInquiry { checklist, advice: folder.advice(kinds) }
+  OwnInquiry {
+    checklist,
+    descriptions: descriptions.all_shown(db, folder),
+    advice: folder.advice(kinds),
+    awaits_verdict: folder.awaits_verdict(),
+    has_begun: not folder.is_empty(),
+  }
 }
 
 export mutation tick(user: User, edit db: State, kind_id: Text, is_ticked: Bool) {

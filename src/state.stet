@@ -6,6 +6,7 @@ import server/private_rows { Private }
 import server/saved_state
 import server/store
 import ../share/papers { Kind }
+import ../share/unlisted { Verdict, Wording }
 import ./access
 import ./roles { Role }
 
@@ -28,6 +29,8 @@ pub RulingIndexes is store.Indexes<Text, Ruling> {
 // The kinds of document that a customer says they hold.
 pub data Ticks { kind_ids: List<Text> }
 
+pub data Description { wording: Wording, written_at: Moment, verdict: Verdict = :waiting }
+
 // A private row's owner is its customer, whose id is its key or begins it.
 pub type State {
   pub names: store.Table<Text, UserName> = store.Table(),  // by user id
@@ -37,6 +40,7 @@ pub type State {
   pub history: store.Table<(Text, Int), Ruling> = store.Table(),
 
   pub ticks: store.Table<Text, Private<Ticks>> = store.Table(),
+  pub descriptions: store.Table<(Text, Int), Private<Description>> = store.Table(),
   pub rulings: store.Table<Text, Ruling, store.InMemory, RulingIndexes> = store.Table(),
 }
 
@@ -66,7 +70,7 @@ pub State is saved_state.Stored {
   // This runs after every change, whichever mutation, job or sign-up made it. If a rule is broken,
   // nothing is saved. state.tests breaks each one on purpose.
   fn rules(before: State, after: State, edit tx: saved_state.Tx) {
-    State { names, rulings, history, ticks } = after
+    State { names, rulings, history, ticks, descriptions } = after
     role = roles.with_rank(tx.role)
 
     only_own_name = names.all_changes(before.names, (member_id, _, _) => member_id == tx.user_id)
@@ -90,6 +94,13 @@ pub State is saved_state.Stored {
       id == tx.user_id and (row is none or row?.owner == id)
     })
 
-    tx.guard_rule("only a customer says which documents they hold", only_own_ticks)
+    only_own_wording = descriptions.all_changes(before.descriptions, (key, _, row) => {
+      key.0 == tx.user_id and (row is none or row?.owner == key.0)
+    })
+
+    tx.guard_rule(
+      "only a customer says which documents they hold",
+      only_own_ticks and only_own_wording,
+    )
   }
 }

@@ -4,6 +4,7 @@
 fn sample() -> State {
   var db = State {}
   force_ruling(edit db, "passport", "sam")
+  force_description(edit db, "Anmeldung", :waiting)
   db
 }
 
@@ -12,6 +13,16 @@ fn force_ruling(edit db: State, id: Str, specialist_id: Str, revision: Int = 1) 
   ruling = Ruling { kind, revision, specialist_id, at: Moment.epoch() }
   db.history.put((id, revision), ruling)
   db.rulings.put(id, ruling)
+}
+
+// Sets Ann's first description.
+fn force_description(edit db: State, title: Str, verdict: Verdict) {
+  wording = Wording { title, details: "It's blue." }
+  db.descriptions.put(("ann", 1), Private("ann", Description {
+    wording,
+    written_at: Moment.epoch(),
+    verdict,
+  }))
 }
 
 // Returns the name of the rule that stops this edit, or "" if it's allowed.
@@ -58,4 +69,9 @@ test "only a customer says which documents they hold" {
   anns = Private("ann", Ticks { kind_ids: ["passport"] })
   expect broken_rule("ann", :customer, db => db.ticks.put("ann", anns)) == ""
   expect broken_rule("bo", each(Role.all), db => db.ticks.put(each("ann", "bo"), anns)) == rule
+
+  expect broken_rule("ann", :customer, db => force_description(edit db, "Card", :waiting)) == ""
+  expect broken_rule("bo", each(Role.all), db => force_description(edit db, "Card", :waiting))
+    == rule
+  expect broken_rule("bo", each(Role.all), db => db.descriptions.remove(("ann", 1))) == rule
 }

@@ -9,8 +9,9 @@ pub fn headline(advice: Advice) -> Text {
   "{Proof.all.size - advice.gaps().size} of {Proof.all.size} proofs covered"
 }
 
-// `is_brief` lists what would fill a gap by name alone, to fit in a narrow column.
-pub view Answers(advice: Advice, is_brief: Bool = false) {
+// `is_brief` lists what would fill a gap by name alone, to fit in a narrow column. While a
+// described document `awaits_verdict`, nothing is called missing, since that may be the one.
+pub view Answers(advice: Advice, awaits_verdict: Bool = false, is_brief: Bool = false) {
   <ul class="answers">
     for proof in Proof.all {
       <li class="proof-{proof.name}" class.gap={not advice.covers(proof)}>
@@ -23,7 +24,9 @@ pub view Answers(advice: Advice, is_brief: Bool = false) {
               if not paper.condition.is_blank() { <p class="muted">{paper.condition}</p> }
             }
             :gap(remedies) => {
-              <p class="outcome">"Missing"</p>
+              <p class="outcome">
+                if awaits_verdict { "Not covered yet" } else { "Missing" }
+              </p>
               <Remedies remedies={remedies} is_brief={is_brief}/>
             }
           }

@@ -3,6 +3,7 @@ import ../../share/papers { Group, Proof }
 import ../../src/inquiry { ChecklistItem, OwnInquiry }
 import ./answers { Answers }
 import ./layout { Shell }
+import ./own_descriptions { OwnDescriptions }
 import ./proof_parts { ProofBadges, ProofIcon }
 
 view InquiryScreen() at "/inquiry" in Shell {
@@ -18,6 +19,7 @@ view InquiryScreen() at "/inquiry" in Shell {
   <div class="with-aside">
     <div class="stack roomy">
       <Checklist items={@mine.checklist}/>
+      <OwnDescriptions all={@mine.descriptions}/>
     </div>
     <aside id="answer" class="card stack answer" aria-label="Your answer">
       <AnswerSoFar mine={@mine}/>
@@ -67,11 +69,11 @@ view ChecklistBox(item: ChecklistItem) {
 }
 
 view AnswerSoFar(mine: OwnInquiry) {
-  if mine.checklist.any(item => item.is_ticked) {
+  if mine.has_begun {
     <h2 role="status" class.complete={mine.advice.is_complete()}>
       {answers.headline(mine.advice)}
     </h2>
-    <Answers advice={mine.advice} is_brief={true}/>
+    <Answers advice={mine.advice} awaits_verdict={mine.awaits_verdict} is_brief={true}/>
   } else {
     <h2 role="status">"Tick a document to begin"</h2>
     <ul class="answers">

@@ -1,0 +1,18 @@
+test "a document's number is noticed, however it's written" {
+  expect has_number(
+    each(
+      "No. 12345",
+      "C01X00T47",
+      "QQ 12 34 56 C",
+      "123 - 45 - 67",
+      "born 3/4/1990",
+      "12\n345",
+      "رقم ١٢٣٤٥٦",
+      "１２３４５",
+    )
+  )
+}
+
+test "a year or a form's name isn't a document's number" {
+  expect not has_number(each("", "Form I-94", "My P60 for 2024", "From 2019 to 2024"))
+}

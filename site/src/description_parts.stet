@@ -1,0 +1,36 @@
+// A described document and its verdict, as customers and staff both see them.
+import ../../share/unlisted { Verdict }
+import ../../src/descriptions { Described }
+import ./proof_parts { ProofBadges }
+
+// `children` is drawn at the foot, for buttons.
+pub view DescriptionCard(described: Described, children: view()) {
+  <article class="card description">
+    <header class="row">
+      <h3>{described.wording.title}</h3>
+      <VerdictBadge verdict={described.verdict}/>
+    </header>
+    <p class="written">{described.wording.details}</p>
+    match described.verdict {
+      :unclear(question) => <p class="verdict"><b>"The specialist asks: "</b>{question}</p>
+      :answered(question) => <p class="verdict"><b>"The specialist had asked: "</b>{question}</p>
+      :declined(reason) => <p class="verdict"><b>"Why not: "</b>{reason}</p>
+      else => {}
+    }
+    if described.kind is some(kind) {
+      <p class="verdict">
+        <b>"Counts as: "</b>"{kind.name} " <ProofBadges accepted={kind.accepted}/>
+      </p>
+    }
+    children()
+  </article>
+}
+
+pub view VerdictBadge(verdict: Verdict) {
+  match verdict {
+    :waiting | :answered(_) => <span class="status primary">"With the specialist"</span>
+    :unclear(_) => <span class="status warning">"More detail needed"</span>
+    :counts_as(_) => <span class="status success">"Recognized"</span>
+    :declined(_) => <span class="status danger">"Not accepted"</span>
+  }
+}
