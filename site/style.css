@@ -28,6 +28,7 @@
 .with-aside { display: grid; gap: 2rem; grid-template-columns: minmax(0, 1fr); align-items: start }
 @media (min-width: 60rem) {
   .with-aside { grid-template-columns: minmax(0, 1fr) 24rem; gap: 2.5rem }
+  .with-aside.first { grid-template-columns: 24rem minmax(0, 1fr) }
 }
 
 .back a { display: inline-flex; align-items: center; gap: 0.375rem; text-decoration: none }

@@ -2,9 +2,10 @@
 // themselves.
 import calls
 import server/backend { User }
-import server/private_rows { Reader }
+import server/private_rows { Private, Reader }
 import ../share/actions { Action }
 import ./roles { Role }
+import ./state { Description }
 
 // The first row that matches wins.
 pub table may(role: Role, action: Action) -> Bool {
@@ -44,4 +45,12 @@ pub fn own_reader(user: User) -> Reader {
 
   permit(user, :inquire)
   private_rows.read_as(user.id)
+}
+
+// A specialist can read any description, but no other row of a customer's.
+pub fn referred(user: User, stored: Private<Description>) -> Description {
+  claim if succeeds { roles.with_rank(user.role) is :specialist | :admin }
+
+  permit(user, :rule)
+  stored.read(private_rows.read_as(stored.owner)) else panic("that's its owner")
 }

@@ -1,10 +1,16 @@
+import calls { Edit, Seen }
 import server/access_test { Customer }
-import server/scenarios { anonymous }
+import server/scenarios { TestClient, anonymous }
 import server/two_worlds
+import ../share/papers { Kind }
+import ../share/unlisted { Wording }
 import ./account { joined, signed_in }
-import ./descriptions { describe }
+import ./descriptions { Described, describe, described_by }
+import ./referrals { Referral, next_referral, recognize_next }
+import ./inquiry { set_ticks }
 import ./main { play }
 import ./people { invited }
+import ./rulebook
 
 // This fails if a user can see or change what's another's, or use what's only for staff. It finds
 // each export by itself.
@@ -13,6 +19,7 @@ test "each route keeps users apart" with scenarios {
   access_test.run(play, set_up_users, [
     :shared("/_calls/account/join"),
     :shared("/_calls/reset/*"),
+    :shared_input("POST /_calls/inquiry/tick", "kind_id"),  // The checklist is everyone's.
   ])
 }
 
@@ -28,7 +35,17 @@ test "only an admin can tell what someone's email address is" with scenarios {
       () => admin.post_call(Server.people.invite("Ann", "ann@example.com", :customer)),
       () => admin.post_call(Server.people.invite("Ann", "amy@example.com", :customer)),
     )
+    for outsider in [bo, anonymous()] { try_staff_calls(outsider, "nobody") }
   })
+}
+
+// two_worlds can't make up these calls' arguments by itself.
+fn try_staff_calls(outsider: TestClient, customer_id: Str) {
+  wording = Wording { title: "Card", details: "From the town hall." }
+  described = Described { number: 1, wording, verdict: :waiting, kind: none }
+  seen = Seen.of(Referral { customer_id, described, ruled_by: none })
+  _ = outsider.post_call(Server.referrals.recognize(seen, "passport"))
+  _ = outsider.post_call(Server.referrals.recognize_as_new(seen, Kind { name: "Card" }))
 }
 
 // Refuses a role every route but those of its own account and its `work`, so that a route that's
@@ -44,16 +61,34 @@ fn set_up_users(name: Str) -> Customer {
   (clerk, _) = invited("clerk-{name}", :clerk)
   (specialist, _) = invited("specialist-{name}", :specialist)
   (leaver, leaver_id) = invited("left-{name}", :clerk)
-  describe(user, "Card of {name}")
+  use_each_export(name, user, specialist)
   Customer {
     people: [user],
     staff: [copy admin, copy clerk, copy specialist],
-    staff_only: ["/_calls/people/* /_calls/rulebook/*"],
+    staff_only: ["/_calls/people/* /_calls/rulebook/* /_calls/referrals/*"],
     refused: [
       (signed_out, "/_calls/account/me"),
       (clerk, all_but("/_calls/rulebook/entries /_calls/rulebook/entry")),
-      (specialist, all_but("/_calls/rulebook/*")),
+      (specialist, all_but("/_calls/rulebook/* /_calls/referrals/*")),
     ],
     leavers: [(leaver, admin.new_call(Server.people.set_disabled(leaver_id, true)))],
   }
+}
+
+// The test can't make up the calls that depend on what a page has seen, so this shows it one of
+// each.
+fn use_each_export(name: Str, user: TestClient, specialist: TestClient) {
+  specialist.send(Server.rulebook.add_common())
+  set_ticks(user, ["Passport"])
+  for title in ["Card", "Permit", "Letter", "Form", "Spare"] { describe(user, "{title} of {name}") }
+  spare = copy described_by(user)[4]
+  reworded = Wording { ..spare.wording, details: "It belongs to {name}." }
+  _ = user.send(Server.descriptions.reword(spare.number, Edit.of(spare.wording, reworded)))
+  user.send(Server.descriptions.remove(Seen.of(described_by(user)[4])))
+
+  one_off = Kind { name: "Kind of {name}", is_listed: false }
+  specialist.send(Server.referrals.recognize_as_new(next_referral(specialist), one_off))
+  recognize_next(specialist, "Kind of {name}")
+  specialist.send(Server.referrals.ask(next_referral(specialist), "Is it yours, {name}?"))
+  specialist.send(Server.referrals.decline(next_referral(specialist), "No, {name}."))
 }

@@ -27,9 +27,14 @@ pub fn Folder.awaits_verdict(self) -> Bool {
   @descriptions.any((_, description) => not description.verdict.is_settled())
 }
 
+// A kind is here once, however often it's ticked or described, since that may all be one document.
 pub fn Folder.held(self, kinds: Kinds) -> Kinds {
-  var held = copy kinds
-  held.retain((id, _) => @ticked.has(id))
+  var ids = Set.of(@ticked), held = copy kinds
+  for _, description in @descriptions {
+    if description.verdict is :counts_as(id) { ids.add(id) }
+  }
+
+  held.retain((id, _) => ids.has(id))
   held
 }
 

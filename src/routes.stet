@@ -6,6 +6,7 @@ import ./account_mail
 import ./descriptions
 import ./inquiry
 import ./people
+import ./referrals
 import ./reset
 import ./rulebook
 import ./state { database }
@@ -23,6 +24,7 @@ pub fn add(edit router: backend.Router) {
   descriptions.add_routes(edit router)
   inquiry.add_routes(edit router)
   people.add_routes(edit router)
+  referrals.add_routes(edit router)
   reset.add_routes(edit router)
   rulebook.add_routes(edit router)
   backend.add_sign_out(edit router, database)

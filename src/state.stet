@@ -29,7 +29,12 @@ pub RulingIndexes is store.Indexes<Text, Ruling> {
 // The kinds of document that a customer says they hold.
 pub data Ticks { kind_ids: List<Text> }
 
-pub data Description { wording: Wording, written_at: Moment, verdict: Verdict = :waiting }
+pub data Description {
+  wording: Wording,
+  written_at: Moment,
+  verdict: Verdict = :waiting,
+  specialist_id: Text? = none,
+}
 
 // A private row's owner is its customer, whose id is its key or begins it.
 pub type State {
@@ -94,13 +99,25 @@ pub State is saved_state.Stored {
       id == tx.user_id and (row is none or row?.owner == id)
     })
 
-    only_own_wording = descriptions.all_changes(before.descriptions, (key, _, row) => {
-      key.0 == tx.user_id and (row is none or row?.owner == key.0)
+    only_own_wording = descriptions.all_changes(before.descriptions, (key, old_row, new_row) => {
+      was = old_row?.read(private_rows.read_as(key.0))
+      now = new_row?.read(private_rows.read_as(key.0))
+      (new_row is none or new_row?.owner == key.0)
+        and (key.0 == tx.user_id or was?.wording == now?.wording)
     })
 
     tx.guard_rule(
       "only a customer says which documents they hold",
       only_own_ticks and only_own_wording,
     )
+
+    // Whatever a customer writes goes to a specialist, and can't keep an earlier verdict.
+    verdicts_by_specialist = descriptions.all_changes(before.descriptions, (key, _, row) => {
+      now = row?.read(private_rows.read_as(key.0)) else return true
+      now.verdict.needs_specialist()
+        or (access.may(role, :rule) and now.specialist_id == tx.user_id)
+    })
+
+    tx.guard_rule("only a specialist gives a verdict", verdicts_by_specialist)
   }
 }

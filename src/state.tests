@@ -22,6 +22,7 @@ fn force_description(edit db: State, title: Str, verdict: Verdict) {
     wording,
     written_at: Moment.epoch(),
     verdict,
+    specialist_id: "sam",
   }))
 }
 
@@ -74,4 +75,16 @@ test "only a customer says which documents they hold" {
   expect broken_rule("bo", each(Role.all), db => force_description(edit db, "Card", :waiting))
     == rule
   expect broken_rule("bo", each(Role.all), db => db.descriptions.remove(("ann", 1))) == rule
+}
+
+test "only a specialist gives a verdict" {
+  verdict: Verdict = each(:counts_as("passport"), :declined("No."), :unclear("Which?"))
+  rule = "only a specialist gives a verdict"
+  expect broken_rule("sam", :specialist, db => force_description(edit db, "Anmeldung", verdict))
+    == ""
+  expect broken_rule("sue", :specialist, db => force_description(edit db, "Anmeldung", verdict))
+    == rule
+  expect broken_rule("sam", :clerk, db => force_description(edit db, "Anmeldung", verdict)) == rule
+  expect broken_rule("ann", :customer, db => force_description(edit db, "Anmeldung", verdict))
+    == rule
 }

@@ -8,6 +8,8 @@ import ./account_screen
 import ./inquiry_screen
 import ./kind_screens
 import ./people_screen
+import ./referral_screen
+import ./referrals_screen
 import ./reset_screens
 import ./rulebook_screen
 import ./sign_in { SignInForm }
@@ -19,7 +21,11 @@ view Home() at "/" in Shell {
   live me = await Server.account.me()
 
   task go_to_work {
-    if @me.role is :customer { router.replace("/inquiry") } else { router.replace("/rulebook") }
+    match @me.role {
+      :customer => router.replace("/inquiry")
+      :specialist => router.replace("/referrals")
+      :clerk | :admin => router.replace("/rulebook")
+    }
   }
 }
 

@@ -41,6 +41,11 @@ pub view Shell(children: view()) in Layout {
             <Icon name={icons.files}/>"Your papers"
           </a>
         }
+        if @me.allowed.has(:rule) {
+          <a href="/referrals" aria-current={current("referrals")}>
+            <Icon name={icons.file_search}/>"Unfamiliar"
+          </a>
+        }
         if @me.allowed.has(:read_rulebook) {
           <a href="/rulebook" aria-current={current("rulebook")}>
             <Icon name={icons.book_open}/>"Rulebook"

@@ -1,0 +1,142 @@
+import calls { Edit }
+import tasks
+import test_tabs { css }
+import server/scenarios { TestClient, becomes_true }
+import ../share/unlisted { Wording }
+import ./account { joined }
+import ./descriptions { describe, described_by }
+import ./inquiry { holding, outcomes }
+import ./main { play }
+import ./people { invited }
+import ./rulebook { change_kind, kind_id, open_rulebook }
+
+with scenarios
+
+// The description that has waited longest, as a specialist sees it.
+pub fn next_referral(specialist: TestClient) -> Seen<Referral> {
+  row = copy specialist.send(Server.referrals.list(:waiting, Query {})).page.rows[0]
+  Seen.of(specialist.send(Server.referrals.one(row.customer_id, row.number)))
+}
+
+pub fn recognize_next(specialist: TestClient, kind_name: Str) {
+  id = kind_id(specialist, kind_name)
+  specialist.send(Server.referrals.recognize(next_referral(specialist), id))
+}
+
+fn reword_first(customer: TestClient) {
+  saved = copy described_by(customer)[0]
+  edited = Wording { ..saved.wording, details: "It has my photo." }
+  _ = customer.send(Server.descriptions.reword(saved.number, Edit.of(saved.wording, edited)))
+}
+
+test "a document that's recognized fills a gap, and follows its kind's ruling" with test_tabs {
+  play(() => {
+    (sam, ann) = (open_rulebook(), holding("ann", ["Passport", "Payslip"]))
+    describe(ann, "Mietvertrag")
+    (anns_tab, tab) = (ann.open_tab("/"), sam.open_tab("/"))
+    tab.click("Mietvertrag")
+    expect not tab.screen().contains("ann")
+    tab.type("It counts as", "tenancy")
+    tab.click("Tenancy agreement (address)")
+    tab.click("Recognize it")
+    expect tab.texts(css("[role=tab] .badge")) == ["0", "0", "1"]
+    expect becomes_true(15s, () => outcomes(anns_tab)[1] == "Tenancy agreement")
+
+    change_kind(sam, "Tenancy agreement", kind => kind.accepted.address = false)
+    expect becomes_true(15s, () => outcomes(anns_tab)[1] == "Missing")
+  })
+}
+
+test "a document that's both ticked and described is still one proof" with test_tabs {
+  play(() => {
+    (sam, ann) = (open_rulebook(), holding("ann", ["Driving license"]))
+    describe(ann, "Führerschein")
+    recognize_next(sam, "Driving license")
+    expect outcomes(ann.open_tab("/")) == ["Driving license", "Missing", "Missing"]
+  })
+}
+
+test "a new kind counts for its customer, and is offered to others only if it's listed"
+    with test_tabs {
+  play(() => {
+    (sam, ann, is_listed) = (open_rulebook(), joined("ann"), each(true, false))
+    describe(ann, "Anmeldung")
+    tab = sam.open_tab("/")
+    tab.click("Anmeldung")
+    tab.click("A new kind")
+    tab.type("Name", "Town registration")
+    tab.click("Address")
+    if not is_listed { tab.click("Show it on every customer's checklist") }
+    tab.click("Add it and recognize it")
+    expect outcomes(ann.open_tab("/")) == ["Missing", "Town registration", "Missing"]
+    expect joined("bo").open_tab("/").is_visible("Town registration") == is_listed
+  })
+}
+
+test "a specialist asks for more, reads the answer, and declines" with test_tabs {
+  play(() => {
+    (sam, ann) = (open_rulebook(), joined("ann"))
+    describe(ann, "Club card")
+    tab = sam.open_tab("/")
+    tab.click("Club card")
+    tab.click("Ask for more")
+    tab.type("What do you need to know?", "Has it a photo?")
+    tab.click("Ask the customer")
+    expect tab.texts(css("[role=tab] .badge")) == ["0", "1", "0"]
+    expect ann.open_tab("/").is_visible("The specialist asks: Has it a photo?")
+
+    reword_first(ann)
+    tab.reload()
+    tab.click("Club card")
+    expect tab.is_visible("The specialist had asked: Has it a photo?")
+    tab.click("Don't accept it")
+    tab.type("Tell the customer why", "Anyone can print one.")
+    tab.click("Decline it")
+    expect ann.open_tab("/").is_visible("Why not: Anyone can print one.")
+  })
+}
+
+test "rewording a recognized document stops it counting" {
+  play(() => {
+    (sam, ann) = (open_rulebook(), joined("ann"))
+    describe(ann, "Reisepass")
+    recognize_next(sam, "Passport")
+    reword_first(ann)
+    expect not ann.send(Server.inquiry.mine()).advice.covers(:identity)
+    expect next_referral(sam).value.described.wording.details == "It has my photo."
+  })
+}
+
+test "a verdict on a description that has changed or gone saves nothing" {
+  play(() => {
+    (sam, ann) = (open_rulebook(), joined("ann"))
+    describe(ann, "Reisepass")
+    late = Server.referrals.recognize_as_new(next_referral(sam), Kind { name: "Reisepass" })
+    reword_first(ann)
+    expect sam.send(late) fails e and e.code == "changed_elsewhere"
+    ann.send(Server.descriptions.remove(Seen.of(described_by(ann)[0])))
+    expect sam.send(late) fails e and e.message == "The customer has removed that description."
+    expect sam.send(Server.rulebook.entries()).size == 16
+  })
+}
+
+test "of two specialists who rule at once, one succeeds" {
+  play(() => {
+    specialists = [open_rulebook(), invited("sue", :specialist).0]
+    describe(joined("ann"), "Club card")
+    declining = Server.referrals.decline(next_referral(specialists[0]), "No.")
+    replies = tasks.map_index(2, i => specialists[i].post_call(declining))
+    expect replies.count(reply => reply.status() == 200) == 1
+  })
+}
+
+test "neither its customer nor a clerk can rule on a document" {
+  play(() => {
+    (sam, ann, (cleo, _)) = (open_rulebook(), joined("ann"), invited("cleo", :clerk))
+    describe(ann, "Club card")
+    recognizing = Server.referrals.recognize(next_referral(sam), kind_id(sam, "Passport"))
+    for outsider in [ann, cleo] {
+      expect outsider.send(recognizing) fails e and e.kind is :forbidden
+    }
+  })
+}
