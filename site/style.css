@@ -105,12 +105,17 @@ label.choice:has(.described) > input { margin-top: 0.2rem }
   transition: background 0.2s, color 0.2s;
   print-color-adjust: exact;
 }
-.gap > .seal, .gap.seal { border-style: dashed; color: var(--proof); background: none }
+.seals { display: inline-flex; gap: 0.25rem; vertical-align: middle }
+.seals .seal { width: 1.875rem; height: 1.875rem }
+.seal.gap { border-style: dashed; color: var(--proof); background: none }
 .answers .remedy { margin-top: 0.5rem; font-size: 0.875rem }
 .remedy > p:first-child { color: var(--muted-foreground) }
 .remedy ul { margin: 0.25rem 0 0; padding-inline-start: 1.1rem; columns: 16rem }
 .remedy li { margin: 0 0 0.25rem; break-inside: avoid }
 .remedy small { display: block; color: var(--muted-foreground) }
+
+.next-step { padding-top: 1rem; border-top: 1px solid var(--border); --gap: 0.5rem }
+.next-step p { margin: 0 }
 
 /* Beside the checklist the answer stays in view. Below it, a tally that does leads there. */
 .tally {

@@ -5,7 +5,7 @@ import server/backend { User }
 import server/private_rows { Private, Reader }
 import ../share/actions { Action }
 import ./roles { Role }
-import ./state { Description }
+import ./state { Description, State }
 
 // The first row that matches wins.
 pub table may(role: Role, action: Action) -> Bool {
@@ -45,6 +45,17 @@ pub fn own_reader(user: User) -> Reader {
 
   permit(user, :inquire)
   private_rows.read_as(user.id)
+}
+
+// Until a customer asks for a list, a clerk can't tell that they have an inquiry.
+pub fn desk_reader(db: State, user: User, customer_id: Str) -> Reader {
+  claim if succeeds {
+    roles.with_rank(user.role) is :clerk | :admin and db.requests.row(result.owner) is not none
+  }
+
+  permit(user, :work_desk)
+  if not db.requests.has(customer_id) { fail calls.not_found("That inquiry isn't at the desk.") }
+  private_rows.read_as(customer_id)
 }
 
 // A specialist can read any description, but no other row of a customer's.

@@ -65,10 +65,10 @@ fn set_up_users(name: Str) -> Customer {
   Customer {
     people: [user],
     staff: [copy admin, copy clerk, copy specialist],
-    staff_only: ["/_calls/people/* /_calls/rulebook/* /_calls/referrals/*"],
+    staff_only: ["/_calls/people/* /_calls/desk/* /_calls/rulebook/* /_calls/referrals/*"],
     refused: [
       (signed_out, "/_calls/account/me"),
-      (clerk, all_but("/_calls/rulebook/entries /_calls/rulebook/entry")),
+      (clerk, all_but("/_calls/rulebook/entries /_calls/rulebook/entry /_calls/desk/*")),
       (specialist, all_but("/_calls/rulebook/* /_calls/referrals/*")),
     ],
     leavers: [(leaver, admin.new_call(Server.people.set_disabled(leaver_id, true)))],
@@ -80,6 +80,7 @@ fn set_up_users(name: Str) -> Customer {
 fn use_each_export(name: Str, user: TestClient, specialist: TestClient) {
   specialist.send(Server.rulebook.add_common())
   set_ticks(user, ["Passport"])
+  user.send(Server.inquiry.ask_for_list())
   for title in ["Card", "Permit", "Letter", "Form", "Spare"] { describe(user, "{title} of {name}") }
   spare = copy described_by(user)[4]
   reworded = Wording { ..spare.wording, details: "It belongs to {name}." }

@@ -1,13 +1,14 @@
 // A customer's own inquiry. Nothing here takes a customer's id, so it can't reach anyone else's.
 import calls
-import server/backend { User }
+import server/backend { Now, User }
 import server/private_rows { Private }
 import ../share/advice { Advice }
 import ../share/papers { Kind }
 import ./access
 import ./descriptions { Described }
 import ./folders
-import ./state { State, Ticks }
+import ./standing { Tray }
+import ./state { Request, State, Ticks }
 
 pub data ChecklistItem { key id: Text, kind: Kind, is_ticked: Bool }
 
@@ -17,6 +18,7 @@ pub data OwnInquiry {
   advice: Advice,
   awaits_verdict: Bool,
   has_begun: Bool,
+  tray: Tray?,  // none until they ask for a list
 }
 
 export query mine(user: User, db: State) -> OwnInquiry {
@@ -27,12 +29,15 @@ export query mine(user: User, db: State) -> OwnInquiry {
   var checklist =
     kinds.map((id, kind) => ChecklistItem { id, kind, is_ticked: folder.ticked.has(id) })
   checklist.retain(item => item.kind.is_listed or item.is_ticked)
+  advice = folder.advice(kinds)
+  is_held_back = standing.is_held_back(advice, folder.awaits_verdict())
   OwnInquiry {
     checklist,
     descriptions: descriptions.all_shown(db, folder),
-    advice: folder.advice(kinds),
+    advice,
     awaits_verdict: folder.awaits_verdict(),
     has_begun: not folder.is_empty(),
+    tray: db.requests.get(user.id).map(request => standing.tray(request.stage, is_held_back)),
   }
 }
 
@@ -49,4 +54,14 @@ export mutation tick(user: User, edit db: State, kind_id: Text, is_ticked: Bool)
   }
 
   db.ticks.put(user.id, Private(user.id, Ticks { kind_ids }))
+}
+
+// Asking twice doesn't cost a customer their place in the queue.
+export mutation ask_for_list(user: User, edit db: State, now: Now) {
+  if folders.open(db, access.own_reader(user)).is_empty() {
+    fail calls.invalid("Tick or describe at least one document first.")
+  }
+
+  if db.requests.get(user.id)?.stage == :asked { return }
+  db.requests.put(user.id, Request { stage: :asked, asked_at: now })
 }

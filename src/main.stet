@@ -19,7 +19,12 @@ import ./state { database }
 
 // Only these functions can look inside a customer's rows. Those in access.stet claim whom they do
 // that for, and the rules can't reply to anyone.
-claim never uses private_rows.read_as except [access.own_reader, access.referred, state.State.rules]
+claim never uses private_rows.read_as except [
+  access.own_reader,
+  access.desk_reader,
+  access.referred,
+  state.State.rules,
+]
 
 fn main() {
   system.private_file_modes()  // so that this machine's other users can't read what it saves

@@ -4,6 +4,7 @@ import server/http
 import ./account
 import ./account_mail
 import ./descriptions
+import ./desk
 import ./inquiry
 import ./people
 import ./referrals
@@ -22,6 +23,7 @@ pub fn config() -> http.Config {
 pub fn add(edit router: backend.Router) {
   account.add_routes(edit router)
   descriptions.add_routes(edit router)
+  desk.add_routes(edit router)
   inquiry.add_routes(edit router)
   people.add_routes(edit router)
   referrals.add_routes(edit router)

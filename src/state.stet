@@ -9,6 +9,7 @@ import ../share/papers { Kind }
 import ../share/unlisted { Verdict, Wording }
 import ./access
 import ./roles { Role }
+import ./standing { Stage }
 
 // A form shows the message that follows each `where`.
 pub type UserName = Text
@@ -36,6 +37,9 @@ pub data Description {
   specialist_id: Text? = none,
 }
 
+// A customer's request for a list, which is what lets clerks see their inquiry.
+pub data Request { stage: Stage, asked_at: Moment }
+
 // A private row's owner is its customer, whose id is its key or begins it.
 pub type State {
   pub names: store.Table<Text, UserName> = store.Table(),  // by user id
@@ -46,6 +50,7 @@ pub type State {
 
   pub ticks: store.Table<Text, Private<Ticks>> = store.Table(),
   pub descriptions: store.Table<(Text, Int), Private<Description>> = store.Table(),
+  pub requests: store.Table<Text, Request> = store.Table(),  // by customer id
   pub rulings: store.Table<Text, Ruling, store.InMemory, RulingIndexes> = store.Table(),
 }
 
@@ -75,7 +80,7 @@ pub State is saved_state.Stored {
   // This runs after every change, whichever mutation, job or sign-up made it. If a rule is broken,
   // nothing is saved. state.tests breaks each one on purpose.
   fn rules(before: State, after: State, edit tx: saved_state.Tx) {
-    State { names, rulings, history, ticks, descriptions } = after
+    State { names, rulings, history, ticks, descriptions, requests } = after
     role = roles.with_rank(tx.role)
 
     only_own_name = names.all_changes(before.names, (member_id, _, _) => member_id == tx.user_id)
@@ -119,5 +124,18 @@ pub State is saved_state.Stored {
     })
 
     tx.guard_rule("only a specialist gives a verdict", verdicts_by_specialist)
+
+    opened_by_customer = requests.all_changes(before.requests, (id, old_request, request) => {
+      if request?.stage == :asked {
+        id == tx.user_id
+      } else {
+        old_request is not none and request is not none and access.may(role, :work_desk)
+      }
+    })
+
+    tx.guard_rule(
+      "only its customer opens an inquiry to the desk, and only a clerk answers it",
+      opened_by_customer,
+    )
   }
 }

@@ -5,6 +5,7 @@ fn sample() -> State {
   var db = State {}
   force_ruling(edit db, "passport", "sam")
   force_description(edit db, "Anmeldung", :waiting)
+  set_stage(edit db, "ann", :asked)
   db
 }
 
@@ -24,6 +25,10 @@ fn force_description(edit db: State, title: Str, verdict: Verdict) {
     verdict,
     specialist_id: "sam",
   }))
+}
+
+fn set_stage(edit db: State, customer_id: Str, stage: Stage) {
+  db.requests.put(customer_id, Request { stage, asked_at: Moment.epoch() })
 }
 
 // Returns the name of the rule that stops this edit, or "" if it's allowed.
@@ -87,4 +92,13 @@ test "only a specialist gives a verdict" {
   expect broken_rule("sam", :clerk, db => force_description(edit db, "Anmeldung", verdict)) == rule
   expect broken_rule("ann", :customer, db => force_description(edit db, "Anmeldung", verdict))
     == rule
+}
+
+test "only its customer opens an inquiry to the desk, and only a clerk answers it" {
+  rule = "only its customer opens an inquiry to the desk, and only a clerk answers it"
+  expect broken_rule("bo", :customer, db => set_stage(edit db, "bo", :asked)) == ""
+  expect broken_rule("cleo", :clerk, db => set_stage(edit db, "ann", :closed)) == ""
+  expect broken_rule("cleo", :clerk, db => set_stage(edit db, "bo", each(Stage.all))) == rule
+  expect broken_rule("ann", :customer, db => set_stage(edit db, "ann", :answered)) == rule
+  expect broken_rule("sam", :specialist, db => set_stage(edit db, "ann", :closed)) == rule
 }

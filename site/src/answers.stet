@@ -2,10 +2,13 @@
 import icons { Icon }
 import ../../share/advice { Advice, Remedy }
 import ../../share/papers { Proof }
-import ./proof_parts { ProofIcon }
+import ./proof_parts { Seal }
 
 pub fn headline(advice: Advice) -> Text {
-  if advice.is_complete() { return "Your papers will do" }
+  if advice.is_complete() { "Your papers will do" } else { tally(advice) }
+}
+
+pub fn tally(advice: Advice) -> Text {
   "{Proof.all.size - advice.gaps().size} of {Proof.all.size} proofs covered"
 }
 
@@ -15,7 +18,7 @@ pub view Answers(advice: Advice, awaits_verdict: Bool = false, is_brief: Bool = 
   <ul class="answers">
     for proof in Proof.all {
       <li class="proof-{proof.name}" class.gap={not advice.covers(proof)}>
-        <span class="seal"><ProofIcon proof={proof}/></span>
+        <Seal proof={proof} is_covered={advice.covers(proof)}/>
         <div>
           <h3>{proof.label}</h3>
           match advice.get(proof) {

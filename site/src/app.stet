@@ -5,6 +5,8 @@ import site
 import ../../src/account
 import ./layout { Brand, Layout, Shell }
 import ./account_screen
+import ./desk_inquiry_screen
+import ./desk_screen
 import ./inquiry_screen
 import ./kind_screens
 import ./people_screen
@@ -24,7 +26,7 @@ view Home() at "/" in Shell {
     match @me.role {
       :customer => router.replace("/inquiry")
       :specialist => router.replace("/referrals")
-      :clerk | :admin => router.replace("/rulebook")
+      :clerk | :admin => router.replace("/desk")
     }
   }
 }

@@ -3,8 +3,9 @@ import ../../share/papers { Group, Proof }
 import ../../src/inquiry { ChecklistItem, OwnInquiry }
 import ./answers { Answers }
 import ./layout { Shell }
+import ./next_step { NextStep }
 import ./own_descriptions { OwnDescriptions }
-import ./proof_parts { ProofBadges, ProofIcon }
+import ./proof_parts { ProofBadges, Seal }
 
 view InquiryScreen() at "/inquiry" in Shell {
   live mine = await Server.inquiry.mine()
@@ -27,9 +28,7 @@ view InquiryScreen() at "/inquiry" in Shell {
   </div>
   <a class="tally" href="#answer">
     for proof in Proof.all {
-      <span class="seal proof-{proof.name}" class.gap={not @mine.advice.covers(proof)}>
-        <ProofIcon proof={proof}/>
-      </span>
+      <Seal proof={proof} is_covered={@mine.advice.covers(proof)}/>
     }
     "See your answer"
   </a>
@@ -74,12 +73,13 @@ view AnswerSoFar(mine: OwnInquiry) {
       {answers.headline(mine.advice)}
     </h2>
     <Answers advice={mine.advice} awaits_verdict={mine.awaits_verdict} is_brief={true}/>
+    <NextStep mine={mine}/>
   } else {
     <h2 role="status">"Tick a document to begin"</h2>
     <ul class="answers">
       for proof in Proof.all {
         <li class="gap proof-{proof.name}">
-          <span class="seal"><ProofIcon proof={proof}/></span>
+          <Seal proof={proof} is_covered={false}/>
           <div><h3>{proof.label}</h3><p class="muted">{proof.question}</p></div>
         </li>
       }

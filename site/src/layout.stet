@@ -41,6 +41,9 @@ pub view Shell(children: view()) in Layout {
             <Icon name={icons.files}/>"Your papers"
           </a>
         }
+        if @me.allowed.has(:work_desk) {
+          <a href="/desk" aria-current={current("desk")}><Icon name={icons.inbox}/>"Desk"</a>
+        }
         if @me.allowed.has(:rule) {
           <a href="/referrals" aria-current={current("referrals")}>
             <Icon name={icons.file_search}/>"Unfamiliar"

@@ -10,6 +10,11 @@ pub view ProofIcon(proof: Proof) {
   }
 }
 
+// A proof's icon in a ring, which is filled once that proof is covered.
+pub view Seal(proof: Proof, is_covered: Bool) {
+  <span class="seal proof-{proof.name}" class.gap={not is_covered}><ProofIcon proof={proof}/></span>
+}
+
 pub view ProofBadges(accepted: Accepted) {
   <span class="proof-badges">
     for proof in accepted.proofs() {

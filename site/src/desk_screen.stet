@@ -1,0 +1,92 @@
+// The clerks' trays of inquiries.
+import extra/data_table { Query }
+import widgets/relative_time { RelativeTime }
+import widgets/tabs
+import ../../share/papers { Proof }
+import ../../src/desk { DeskRow }
+import ../../src/standing { Tray }
+import ./layout { Shell }
+import ./proof_parts { Seal }
+
+pub table tray_label(tray: Tray) -> Str {
+  :to_send => "To send"
+  :waiting => "Awaiting a ruling"
+  :sent    => "Sent"
+  :closed  => "Closed"
+}
+
+view DeskScreen(
+  edit tray: Tray = :to_send,
+  edit search: Text = "",
+  edit sort: Text = "",
+  edit page: Int = 1,
+  edit page_size: Int = 25,
+) at "/desk" in Shell {
+  live query = Query { search: @search, sort: @sort, page: @page, page_size: @page_size }
+  live found = await Server.desk.list(@tray, Query {
+    search: @search,
+    sort: @sort,
+    page: @page,
+    page_size: @page_size,
+  })
+
+  live columns = [
+    data_table.column("name", "Customer"),
+    data_table.column("covered", "Covered", has_data: false),
+    data_table.column("gaps", "Still needed", has_data: false),
+    data_table.column("asked_at", "Asked"),
+  ]
+  live table = data_table.table(
+    @found.page.rows,
+    row => row.customer_id,
+    @columns,
+    @query,
+    default_sort: "asked_at",
+    server_total: @found.page.total,
+    is_loading: @found.page.query != @query,
+    on.query: (@search, _, @sort, @page, @page_size) = value.parts(),
+  )
+
+  <title>"Inquiry desk"</title>
+  <hgroup>
+    <h1>"Inquiry desk"</h1>
+    <p>"Customers who have asked for a list of what to bring."</p>
+  </hgroup>
+  <tabs.Tabs
+    id="trays"
+    aria-label="Trays"
+    items={Tray.all}
+    selected={@tray}
+    on.select={(@tray, @page) = (value, 1)}
+  >
+    view label(each_tray) {
+      "{tray_label(each_tray)} " <span class="badge">"{@found.counts[Int(each_tray)]}"</span>
+    }
+  </tabs.Tabs>
+  <tabs.Panel id="trays" class="stack">
+    <data_table.Search table={@table}/>
+    <data_table.Table table={@table} label="Inquiries" empty="There's nothing in this tray.">
+      view cell(row, field) { <DeskCell row={row} field={field}/> }
+    </data_table.Table>
+    <data_table.Footer table={@table}/>
+  </tabs.Panel>
+}
+
+view DeskCell(row: DeskRow, field: Str) {
+  live gaps = Proof.all.filter(proof => not row.covered.has(proof)).map(proof => proof.label)
+
+  match field {
+    "name" => <a class="row-link" href="/desk/{row.customer_id}">{row.name}</a>
+    "covered" => <span class="seals" role="img" aria-label="{row.covered.proofs().size} of 3">
+      for proof in Proof.all {
+        <Seal proof={proof} is_covered={row.covered.has(proof)}/>
+      }
+    </span>
+    "gaps" => if @gaps.is_empty() {
+      <span class="muted">"Nothing"</span>
+    } else {
+      {@gaps.join(", ")}
+    }
+    else => <RelativeTime at={row.asked_at} is_past={true}/>
+  }
+}

@@ -1,0 +1,21 @@
+// What happens next in a customer's inquiry, and the button that asks for a list.
+import ../../src/inquiry { OwnInquiry }
+
+pub view NextStep(mine: OwnInquiry) {
+  <div class="stack next-step">
+    match mine.tray {
+      some(:to_send) => <p role="status">"You've asked for your list. A clerk will send it."</p>
+      some(:waiting) => <p role="status">
+        "A clerk will send your list once the specialist has ruled on what you described."
+      </p>
+      else => {
+        <button class="primary" on.click={await Server.inquiry.ask_for_list()}>
+          "Ask for my list"
+        </button>
+        <small class="muted">
+          "A clerk will look this over, and send you a list of what to bring."
+        </small>
+      }
+    }
+  </div>
+}

@@ -1,0 +1,86 @@
+import test_tabs { BrowserTab, css }
+import server/scenarios { TestClient, becomes_true, wait }
+import ./account { joined }
+import ./descriptions { describe }
+import ./inquiry { holding, outcomes }
+import ./main { play }
+import ./people { invited }
+import ./referrals { next_referral, recognize_next }
+import ./rulebook { open_rulebook }
+
+with scenarios
+
+// A new customer, who has ticked these and asked for a list.
+pub fn asking(name: Str, kind_names: [Str]) -> TestClient {
+  customer = holding(name, kind_names)
+  customer.send(Server.inquiry.ask_for_list())
+  customer
+}
+
+pub fn clerk(name: Str = "cleo") -> TestClient { invited(name, :clerk).0 }
+
+// How many inquiries are to send, awaiting a ruling, sent and closed.
+pub fn tray_counts(clerk: TestClient) -> List<Int> {
+  clerk.send(Server.desk.list(:to_send, Query {})).counts
+}
+
+fn column(tab: BrowserTab, number: Int) -> List<Text> {
+  tab.texts(css("tbody td")).chunks(4).map(cells => cells[number])
+}
+
+test "the desk lists those who have asked, oldest first, with what each still needs"
+    with test_tabs {
+  play(() => {
+    (_, ann, _) = (open_rulebook(), holding("ann", ["Passport"]), holding("cy", ["Payslip"]))
+    _ = asking("bo", ["Passport", "Driving license", "Bank statement"])
+    wait(1m)
+    anns_tab = ann.open_tab("/")
+    anns_tab.click("Ask for my list")
+    expect anns_tab.is_visible("You've asked for your list. A clerk will send it.")
+
+    tab = clerk().open_tab("/")
+    expect column(tab, 0) == ["bo", "ann"] and column(tab, 2) == ["Nothing", "Address, Income"]
+    expect tab.count(css("tbody .seal.gap")) == 2
+    expect tab.texts(css("[role=tab] .badge")) == ["2", "0", "0", "0"]
+    tab.click("Customer")
+    expect column(tab, 0) == ["ann", "bo"]
+    tab.type("Search", "BO")
+    expect becomes_true(5s, () => column(tab, 0) == ["bo"])
+    tab.click("bo")
+    expect outcomes(tab) == ["Passport", "Driving license", "Bank statement"]
+  })
+}
+
+test "an inquiry with a gap waits for the specialist, and one with none doesn't" {
+  play(() => {
+    (sam, cleo) = (open_rulebook(), clerk())
+    describe(asking("ann", ["Passport"]), "Mietvertrag")
+    describe(asking("bo", ["Passport", "Utility bill", "Payslip"]), "Club card")
+    expect tray_counts(cleo) == [1, 1, 0, 0]
+    recognize_next(sam, "Tenancy agreement")
+    expect tray_counts(cleo) == [2, 0, 0, 0]
+  })
+}
+
+test "nobody can ask for a list before they've named a document" with test_tabs {
+  play(() => {
+    ann = joined("ann")
+    expect not ann.open_tab("/").is_visible("Ask for my list")
+    expect ann.send(Server.inquiry.ask_for_list()) fails e
+      and e.message == "Tick or describe at least one document first."
+  })
+}
+
+test "only a clerk can open an inquiry, and only once its customer has asked" {
+  play(() => {
+    (sam, cleo, ann, bo) = (open_rulebook(), clerk(), joined("ann"), joined("bo"))
+    describe(ann, "Club card")
+    opening = Server.desk.one(next_referral(sam).value.customer_id)
+    expect cleo.send(opening) fails e and e.kind is :not_found
+    ann.send(Server.inquiry.ask_for_list())
+    expect cleo.send(opening).name == "ann"
+    for outsider in [sam, bo] {
+      expect outsider.send(opening) fails e and e.kind is :forbidden
+    }
+  })
+}
