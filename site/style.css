@@ -140,6 +140,45 @@ label.choice:has(.described) > input { margin-top: 0.2rem }
   #answer { position: sticky; top: 5rem; max-height: calc(100dvh - 6rem); overflow-y: auto }
 }
 
+/* A list that has been sent */
+.letter {
+  display: grid;
+  gap: 1.5rem;
+  padding: clamp(1.25rem, 4vw, 2.75rem);
+  border: 1px solid var(--border);
+  border-top: 5px solid var(--primary);
+  border-radius: 3px;
+  background: var(--card);
+  box-shadow: 0 2px 12px #0001;
+  overflow-wrap: anywhere;
+}
+.letter > * { margin: 0 }
+.letter > header { display: flex; flex-wrap: wrap; align-items: center; justify-content: space-between; gap: 1rem }
+.letter h2 { font-size: 1.9rem }
+.letter .answers > li { padding-top: 1rem; border-top: 1px solid var(--border) }
+.letter .outcome { font-size: 1.15rem }
+.letter > footer { color: var(--muted-foreground); font-size: 0.875rem }
+.stamp {
+  padding: 0.35rem 0.75rem;
+  border: 4px double;
+  border-radius: 6px;
+  color: var(--gap-color);
+  font-size: 0.8rem;
+  font-weight: 700;
+  letter-spacing: 0.08em;
+  text-transform: uppercase;
+  rotate: -4deg;
+}
+.stamp.complete { color: var(--covered) }
+.letter-dialog { width: 46rem; max-width: calc(100vw - 2rem) }
+.list a[aria-current] { color: inherit; font-weight: 600; text-decoration: none }
+
+@media print {
+  .screen-only, .tally, .shell > header > .row { display: none !important }
+  .with-aside { display: block }
+  .letter { border: 0; box-shadow: none; padding: 0.5rem }
+}
+
 /* Signing in */
 .sign-in { width: 100%; max-width: 24rem; margin-inline: auto }
 .signed-out { visibility: hidden }

@@ -6,8 +6,9 @@ import ../share/papers { Kind }
 import ../share/unlisted { Wording }
 import ./account { joined, signed_in }
 import ./descriptions { Described, describe, described_by }
-import ./referrals { Referral, next_referral, recognize_next }
+import ./referrals { Referral, next_referral }
 import ./inquiry { set_ticks }
+import ./lists { send_list }
 import ./main { play }
 import ./people { invited }
 import ./rulebook
@@ -61,14 +62,21 @@ fn set_up_users(name: Str) -> Customer {
   (clerk, _) = invited("clerk-{name}", :clerk)
   (specialist, _) = invited("specialist-{name}", :specialist)
   (leaver, leaver_id) = invited("left-{name}", :clerk)
-  use_each_export(name, user, specialist)
+  use_each_export(name, user, clerk, specialist)
   Customer {
     people: [user],
     staff: [copy admin, copy clerk, copy specialist],
-    staff_only: ["/_calls/people/* /_calls/desk/* /_calls/rulebook/* /_calls/referrals/*"],
+    staff_only: [
+      "/_calls/people/* /_calls/desk/* /_calls/lists/send /_calls/rulebook/* /_calls/referrals/*",
+    ],
     refused: [
       (signed_out, "/_calls/account/me"),
-      (clerk, all_but("/_calls/rulebook/entries /_calls/rulebook/entry /_calls/desk/*")),
+      (
+        clerk,
+        all_but(
+          "/_calls/rulebook/entries /_calls/rulebook/entry /_calls/desk/* /_calls/lists/send"
+        ),
+      ),
       (specialist, all_but("/_calls/rulebook/* /_calls/referrals/*")),
     ],
     leavers: [(leaver, admin.new_call(Server.people.set_disabled(leaver_id, true)))],
@@ -77,19 +85,19 @@ fn set_up_users(name: Str) -> Customer {
 
 // The test can't make up the calls that depend on what a page has seen, so this shows it one of
 // each.
-fn use_each_export(name: Str, user: TestClient, specialist: TestClient) {
+fn use_each_export(name: Str, user: TestClient, clerk: TestClient, specialist: TestClient) {
   specialist.send(Server.rulebook.add_common())
   set_ticks(user, ["Passport"])
   user.send(Server.inquiry.ask_for_list())
-  for title in ["Card", "Permit", "Letter", "Form", "Spare"] { describe(user, "{title} of {name}") }
-  spare = copy described_by(user)[4]
+  send_list(clerk, name, "Welcome, {name}.")
+  for title in ["Card", "Permit", "Spare"] { describe(user, "{title} of {name}") }
+  spare = copy described_by(user)[2]
   reworded = Wording { ..spare.wording, details: "It belongs to {name}." }
   _ = user.send(Server.descriptions.reword(spare.number, Edit.of(spare.wording, reworded)))
-  user.send(Server.descriptions.remove(Seen.of(described_by(user)[4])))
+  user.send(Server.descriptions.remove(Seen.of(described_by(user)[2])))
 
   one_off = Kind { name: "Kind of {name}", is_listed: false }
-  specialist.send(Server.referrals.recognize_as_new(next_referral(specialist), one_off))
-  recognize_next(specialist, "Kind of {name}")
-  specialist.send(Server.referrals.ask(next_referral(specialist), "Is it yours, {name}?"))
-  specialist.send(Server.referrals.decline(next_referral(specialist), "No, {name}."))
+  specialist.send(
+    Server.referrals.recognize_as_new(next_referral(specialist, "Card of {name}"), one_off)
+  )
 }

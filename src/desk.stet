@@ -4,13 +4,13 @@ import text_search
 import extra/data_table { Query, ServerPage }
 import extra/text_order
 import server/backend { User }
-import ../share/advice { Advice }
 import ../share/papers { Accepted }
 import ./access
 import ./account
 import ./advising { Kinds }
 import ./descriptions { Described }
 import ./folders
+import ./lists { Letter, Proposal }
 import ./rulebook { Entry }
 import ./standing { Tray }
 import ./state { State }
@@ -28,8 +28,9 @@ pub data Inquiry {
   tray: Tray,
   held: List<Entry>,
   descriptions: List<Described>,
-  advice: Advice,
-  awaits_verdict: Bool,
+  proposal: Proposal,
+  is_held_back: Bool,
+  letters: List<Letter>,
 }
 
 // Whoever asked first comes first, unless the query says otherwise.
@@ -58,7 +59,7 @@ export query list(user: User, db: State, tray: Tray, query: Query) -> Desk {
 
 fn summarize(db: State, user: User, customer_id: Str, kinds: Kinds) -> (Tray, DeskRow) {
   inquiry = look_at(db, user, customer_id, kinds)
-  advice = inquiry.advice
+  advice = inquiry.proposal.advice
   covered = Accepted {
     identity: advice.covers(:identity),
     address: advice.covers(:address),
@@ -73,16 +74,19 @@ export query one(user: User, db: State, customer_id: Text) -> Inquiry {
 }
 
 fn look_at(db: State, user: User, customer_id: Str, kinds: Kinds) -> Inquiry {
-  folder = folders.open(db, access.desk_reader(db, user, customer_id))
+  reader = access.desk_reader(db, user, customer_id)
+  (folder, letters) = (folders.open(db, reader), lists.letters(db, reader))
   request = db.requests.get(customer_id) else panic("desk_reader has found it")
   advice = folder.advice(kinds)
+  is_held_back = standing.is_held_back(advice, folder.awaits_verdict())
   Inquiry {
     name: account.name_of(db, customer_id),
     asked_at: request.asked_at,
-    tray: standing.tray(request.stage, standing.is_held_back(advice, folder.awaits_verdict())),
+    tray: standing.tray(request.stage, is_held_back),
     held: folder.held(kinds).map((id, kind) => Entry { id, kind }),
     descriptions: descriptions.all_shown(db, folder),
-    advice,
-    awaits_verdict: folder.awaits_verdict(),
+    proposal: Proposal { customer_id, advice, sent_count: letters.size },
+    is_held_back,
+    letters,
   }
 }

@@ -16,7 +16,7 @@ pub fn open(db: State, reader: Reader) -> Folder {
   }
 }
 
-fn inside<T: Copy + Owned>(row: Private<T>, reader: Reader) -> T {
+pub fn inside<T: Copy + Owned>(row: Private<T>, reader: Reader) -> T {
   row.read(reader) else panic("a row's key begins with its owner")
 }
 

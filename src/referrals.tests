@@ -13,8 +13,8 @@ import ./rulebook { change_kind, kind_id, open_rulebook }
 with scenarios
 
 // The description that has waited longest, as a specialist sees it.
-pub fn next_referral(specialist: TestClient) -> Seen<Referral> {
-  row = copy specialist.send(Server.referrals.list(:waiting, Query {})).page.rows[0]
+pub fn next_referral(specialist: TestClient, search: Str = "") -> Seen<Referral> {
+  row = copy specialist.send(Server.referrals.list(:waiting, Query { search })).page.rows[0]
   Seen.of(specialist.send(Server.referrals.one(row.customer_id, row.number)))
 }
 

@@ -6,6 +6,7 @@ import ./account_mail
 import ./descriptions
 import ./desk
 import ./inquiry
+import ./lists
 import ./people
 import ./referrals
 import ./reset
@@ -25,6 +26,7 @@ pub fn add(edit router: backend.Router) {
   descriptions.add_routes(edit router)
   desk.add_routes(edit router)
   inquiry.add_routes(edit router)
+  lists.add_routes(edit router)
   people.add_routes(edit router)
   referrals.add_routes(edit router)
   reset.add_routes(edit router)

@@ -5,9 +5,11 @@ import server/members
 import server/private_rows { Private }
 import server/saved_state
 import server/store
-import ../share/papers { Kind }
+import ../share/advice { Advice }
+import ../share/papers { Kind, Remark }
 import ../share/unlisted { Verdict, Wording }
 import ./access
+import ./folders
 import ./roles { Role }
 import ./standing { Stage }
 
@@ -40,6 +42,8 @@ pub data Description {
 // A customer's request for a list, which is what lets clerks see their inquiry.
 pub data Request { stage: Stage, asked_at: Moment }
 
+pub data SentList { advice: Advice, note: Remark, clerk_id: Text, sent_at: Moment }
+
 // A private row's owner is its customer, whose id is its key or begins it.
 pub type State {
   pub names: store.Table<Text, UserName> = store.Table(),  // by user id
@@ -51,6 +55,7 @@ pub type State {
   pub ticks: store.Table<Text, Private<Ticks>> = store.Table(),
   pub descriptions: store.Table<(Text, Int), Private<Description>> = store.Table(),
   pub requests: store.Table<Text, Request> = store.Table(),  // by customer id
+  pub lists: store.Table<(Text, Int), Private<SentList>> = store.Table(),
   pub rulings: store.Table<Text, Ruling, store.InMemory, RulingIndexes> = store.Table(),
 }
 
@@ -80,7 +85,7 @@ pub State is saved_state.Stored {
   // This runs after every change, whichever mutation, job or sign-up made it. If a rule is broken,
   // nothing is saved. state.tests breaks each one on purpose.
   fn rules(before: State, after: State, edit tx: saved_state.Tx) {
-    State { names, rulings, history, ticks, descriptions, requests } = after
+    State { names, rulings, history, ticks, descriptions, requests, lists } = after
     role = roles.with_rank(tx.role)
 
     only_own_name = names.all_changes(before.names, (member_id, _, _) => member_id == tx.user_id)
@@ -137,5 +142,24 @@ pub State is saved_state.Stored {
       "only its customer opens an inquiry to the desk, and only a clerk answers it",
       opened_by_customer,
     )
+
+    lists_are_fixed = lists.all_old_rows(before.lists, _ => false)
+    tx.guard_rule("a list that has been sent is never changed or removed", lists_are_fixed)
+
+    by_clerk = lists.all_changes(before.lists, (key, _, row) => {
+      access.may(role, :work_desk)
+        and row?.read(private_rows.read_as(key.0))?.clerk_id == tx.user_id
+    })
+
+    tx.guard_rule("only a clerk sends a list", by_clerk)
+
+    lists_are_true = lists.all_changes(before.lists, (key, _, row) => {
+      reader = private_rows.read_as(key.0)
+      folder = folders.open(before, reader)
+      advice = folder.advice(before.kinds())
+      row?.read(reader)?.advice == advice and (advice.is_complete() or not folder.awaits_verdict())
+    })
+
+    tx.guard_rule("a list says what the customer's documents come to", lists_are_true)
   }
 }

@@ -1,11 +1,16 @@
 // These tests break each rule in `State.rules` on purpose. The mutations never do, so nothing else
 // would notice if a rule were weakened or removed.
 
+import ../share/advice { Paper }
+
+// Ann holds a passport and a document that Sam has declined, and has been sent a list.
 fn sample() -> State {
   var db = State {}
   force_ruling(edit db, "passport", "sam")
-  force_description(edit db, "Anmeldung", :waiting)
+  force_description(edit db, "Anmeldung", :declined("Too old."))
+  db.ticks.put("ann", Private("ann", Ticks { kind_ids: ["passport"] }))
   set_stage(edit db, "ann", :asked)
+  force_list(edit db, 1, with_passport)
   db
 }
 
@@ -31,9 +36,23 @@ fn set_stage(edit db: State, customer_id: Str, stage: Stage) {
   db.requests.put(customer_id, Request { stage, asked_at: Moment.epoch() })
 }
 
+// Sends Ann a list from Cleo, without any of the mutation's checks.
+fn force_list(edit db: State, number: Int, advice: Advice) {
+  list = SentList { advice, note: "", clerk_id: "cleo", sent_at: Moment.epoch() }
+  db.lists.put(("ann", number), Private("ann", list))
+}
+
+const passport = Paper { kind_id: "passport", name: "passport", condition: "" }
+const with_passport = Advice { identity: :bring(passport), address: :gap([]), income: :gap([]) }
+const with_nothing = Advice { ..with_passport, identity: :gap([]) }
+
 // Returns the name of the rule that stops this edit, or "" if it's allowed.
-fn broken_rule(user_id: Str, role: Role, make_edit: fn(edit State)) -> Text {
-  before = sample()
+fn broken_rule(
+  user_id: Str,
+  role: Role,
+  before: State = sample(),
+  make_edit: fn(edit State),
+) -> Text {
   var after = copy before, tx = saved_state.fake_tx(user_id, Moment.epoch(), role.rank())
   make_edit(edit after)
   saved_state.run_rules(before, after, edit tx)
@@ -72,7 +91,7 @@ test "the record of rulings is never changed" {
 
 test "only a customer says which documents they hold" {
   rule = "only a customer says which documents they hold"
-  anns = Private("ann", Ticks { kind_ids: ["passport"] })
+  anns = Private("ann", Ticks { kind_ids: [] })
   expect broken_rule("ann", :customer, db => db.ticks.put("ann", anns)) == ""
   expect broken_rule("bo", each(Role.all), db => db.ticks.put(each("ann", "bo"), anns)) == rule
 
@@ -101,4 +120,31 @@ test "only its customer opens an inquiry to the desk, and only a clerk answers i
   expect broken_rule("cleo", :clerk, db => set_stage(edit db, "bo", each(Stage.all))) == rule
   expect broken_rule("ann", :customer, db => set_stage(edit db, "ann", :answered)) == rule
   expect broken_rule("sam", :specialist, db => set_stage(edit db, "ann", :closed)) == rule
+}
+
+test "a list that has been sent is never changed or removed" {
+  rule = "a list that has been sent is never changed or removed"
+  expect broken_rule("cleo", each(Role.all), db => force_list(edit db, 1, with_nothing)) == rule
+  expect broken_rule("ann", each(Role.all), db => db.lists.remove(("ann", 1))) == rule
+}
+
+test "only a clerk sends a list" {
+  rule = "only a clerk sends a list"
+  expect broken_rule("cleo", each(:clerk, :admin), db => force_list(edit db, 2, with_passport))
+    == ""
+  expect broken_rule(
+    "cleo",
+    each(:customer, :specialist),
+    db => force_list(edit db, 2, with_passport),
+  ) == rule
+  expect broken_rule("cy", :clerk, db => force_list(edit db, 2, with_passport)) == rule
+}
+
+test "a list says what the customer's documents come to" {
+  rule = "a list says what the customer's documents come to"
+  expect broken_rule("cleo", :clerk, db => force_list(edit db, 2, with_nothing)) == rule
+
+  var unsettled = sample()
+  force_description(edit unsettled, "Anmeldung", each(:waiting, :unclear("Which?")))
+  expect broken_rule("cleo", :clerk, unsettled, db => force_list(edit db, 2, with_passport)) == rule
 }

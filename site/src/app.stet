@@ -9,6 +9,7 @@ import ./desk_inquiry_screen
 import ./desk_screen
 import ./inquiry_screen
 import ./kind_screens
+import ./lists_screen
 import ./people_screen
 import ./referral_screen
 import ./referrals_screen

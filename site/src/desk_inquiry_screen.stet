@@ -1,10 +1,16 @@
 // One customer's inquiry, as a clerk sees it.
+import calls
 import locale
+import router
+import widgets/dialog
+import widgets/toasts
 import ../../src/desk { Inquiry }
+import ../../src/lists { Letter }
 import ./answers { Answers }
 import ./description_parts { DescriptionCard }
 import ./desk_screen { tray_label }
 import ./layout { BackLink, Shell }
+import ./letter { LetterLine, LetterSheet, PrintButton }
 import ./proof_parts { ProofBadges }
 
 view DeskInquiryScreen(customer_id: Text) at "/desk/{customer_id}" in Shell {
@@ -24,11 +30,9 @@ view DeskInquiryScreen(customer_id: Text) at "/desk/{customer_id}" in Shell {
   <div class="with-aside">
     <div class="stack roomy">
       <Holdings inquiry={@inquiry}/>
+      if not @inquiry.letters.is_empty() { <SentLists letters={@inquiry.letters}/> }
     </div>
-    <aside class="card stack answer" aria-label="The list to send">
-      <h2 class.complete={@inquiry.advice.is_complete()}>{answers.tally(@inquiry.advice)}</h2>
-      <Answers advice={@inquiry.advice} awaits_verdict={@inquiry.awaits_verdict} is_brief={true}/>
-    </aside>
+    <ListToSend inquiry={@inquiry}/>
   </div>
 }
 
@@ -47,5 +51,64 @@ view Holdings(inquiry: Inquiry) {
       <h2>"What they described"</h2>
       for described in inquiry.descriptions { <DescriptionCard described={described}/> }
     </section>
+  }
+}
+
+view ListToSend(inquiry: Inquiry) {
+  live advice = inquiry.proposal.advice
+  live decision = calls.deciding_on(inquiry.proposal)
+
+  <aside class="card stack answer" aria-label="The list to send">
+    <h2 class.complete={@advice.is_complete()}>{answers.tally(@advice)}</h2>
+    <Answers advice={@advice} awaits_verdict={inquiry.is_held_back} is_brief={true}/>
+    if inquiry.is_held_back {
+      <p class="next-step">
+        "A document that they described might fill a gap, so the list waits for its ruling."
+      </p>
+    } else {
+      <form
+        class="next-step"
+        on.submit={
+          await Server.lists.send(@decision.seen, form)
+          toasts.show("The list has been sent to {inquiry.name}.", kind: :success)
+          router.push("/desk")
+        }
+      >
+        <div>
+          <label>"Add a note, if you like" <textarea name="note" rows="2"></textarea></label>
+        </div>
+        <button class.primary={inquiry.tray is :to_send}>
+          if inquiry.letters.is_empty() { "Send the list" } else { "Send a new list" }
+        </button>
+      </form>
+    }
+  </aside>
+}
+
+view SentLists(letters: List<Letter>) {
+  var opened: Letter? = none
+
+  <section class="stack">
+    <h2>"Lists sent"</h2>
+    <ul class="list">
+      for letter in letters {
+        <LetterLine letter={letter}>
+          <button class="link" on.click={@opened = letter}>"List {letter.number}"</button>
+        </LetterLine>
+      }
+    </ul>
+  </section>
+  if @opened is some(opened) {
+    <dialog.Dialog
+      class="letter-dialog"
+      aria-label="List {opened.number}"
+      on.close={@opened = none}
+    >
+      <div class="row screen-only">
+        <PrintButton/>
+        <button class="end" on.click={@opened = none}>"Done"</button>
+      </div>
+      <LetterSheet letter={opened}/>
+    </dialog.Dialog>
   }
 }

@@ -40,6 +40,7 @@ pub view Shell(children: view()) in Layout {
           <a href="/inquiry" aria-current={current("inquiry")}>
             <Icon name={icons.files}/>"Your papers"
           </a>
+          <a href="/lists" aria-current={current("lists")}><Icon name={icons.mail}/>"Your list"</a>
         }
         if @me.allowed.has(:work_desk) {
           <a href="/desk" aria-current={current("desk")}><Icon name={icons.inbox}/>"Desk"</a>

@@ -8,6 +8,7 @@ pub view NextStep(mine: OwnInquiry) {
       some(:waiting) => <p role="status">
         "A clerk will send your list once the specialist has ruled on what you described."
       </p>
+      some(:sent) => <a class="button primary" href="/lists">"Read your list"</a>
       else => {
         <button class="primary" on.click={await Server.inquiry.ask_for_list()}>
           "Ask for my list"

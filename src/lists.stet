@@ -1,0 +1,54 @@
+// The lists of what to bring, which clerks send and customers keep.
+import calls { Seen }
+import server/backend { Tx, User }
+import server/private_rows { Private, Reader }
+import ../share/advice { Advice }
+import ../share/papers { Remark }
+import ./access
+import ./account
+import ./folders
+import ./standing
+import ./state { SentList, State }
+
+// A list as it was sent. A customer's lists are numbered from 1.
+pub data Letter {
+  key number: Int,
+  customer: Text,
+  clerk: Text,
+  sent_at: Moment,
+  advice: Advice,
+  note: Text,
+}
+
+// What a clerk is about to send. It has the count of earlier lists so that two clerks can't both
+// send the same one.
+pub data Proposal { customer_id: Text, advice: Advice, sent_count: Int }
+
+export query mine(user: User, db: State) -> List<Letter> { letters(db, access.own_reader(user)) }
+
+// The newest comes first.
+pub fn letters(db: State, reader: Reader) -> List<Letter> {
+  db.lists.all().under(reader.owner).reversed().map(row => {
+    SentList { advice, note, clerk_id, sent_at } = folders.inside(row.value(), reader)
+    (customer, clerk) = (account.name_of(db, reader.owner), account.name_of(db, clerk_id))
+    Letter { number: row.key().1, customer, clerk, sent_at, advice, note }
+  })
+}
+
+// The advice that's saved is worked out here. The browser's copy is only compared with it.
+export mutation send(user: User, edit db: State, edit tx: Tx, seen: Seen<Proposal>, note: Remark) {
+  customer_id = seen.value.customer_id
+  folder = folders.open(db, access.desk_reader(db, user, customer_id))
+  advice = folder.advice(db.kinds())
+  sent_count = db.lists.count_under(customer_id)
+  seen.check_unchanged(Proposal { customer_id, advice, sent_count })
+  if standing.is_held_back(advice, folder.awaits_verdict()) {
+    fail calls.invalid(
+      "A document that the customer described might fill a gap. Wait for its ruling."
+    )
+  }
+
+  list = SentList { advice, note, clerk_id: user.id, sent_at: tx.now }
+  db.lists.insert((customer_id, sent_count + 1), Private(customer_id, list))
+  _ = db.requests.update(customer_id, request => request.stage = :answered)
+}

@@ -1,0 +1,138 @@
+import tasks
+import test_tabs { css }
+import extra/data_table { Query }
+import server/scenarios { TestClient, becomes_true, kill, start, wait }
+import ./account { joined }
+import ./descriptions { describe }
+import ./desk { asking, clerk, tray_counts }
+import ./inquiry { outcomes, set_ticks }
+import ./main { play }
+import ./rulebook { change_kind, open_rulebook }
+
+with scenarios
+
+pub const complete_set: [Str] = ["Passport", "Utility bill", "Payslip"]
+
+pub fn customer_id(clerk: TestClient, name: Str) -> Text {
+  rows = standing.Tray.all.flat_map(tray => clerk.send(Server.desk.list(tray, Query {})).page.rows)
+  copy (rows.first_where(row => row.name == name) else panic("they haven't asked")).customer_id
+}
+
+// What this clerk would see on opening the customer's inquiry now.
+pub fn proposal_for(clerk: TestClient, name: Str) -> Seen<Proposal> {
+  Seen.of(clerk.send(Server.desk.one(customer_id(clerk, name))).proposal)
+}
+
+pub fn send_list(clerk: TestClient, name: Str, note: Remark = "") {
+  clerk.send(Server.lists.send(proposal_for(clerk, name), note))
+}
+
+test "a clerk sends a list, and its customer alone can read it" with test_tabs {
+  play(() => {
+    (_, ann) = (open_rulebook(), asking("ann", ["Passport", "Utility bill"]))
+    (anns_tab, tab) = (ann.open_tab("/"), clerk().open_tab("/"))
+    tab.click("ann")
+    tab.type("Add a note, if you like", "We open at nine.")
+    tab.click("Send the list")
+    expect tab.texts(css("[role=tab] .badge")) == ["0", "0", "1", "0"]
+
+    expect becomes_true(15s, () => anns_tab.is_visible("Read your list"))
+    anns_tab.click("Read your list")
+    expect outcomes(anns_tab) == ["Passport", "Utility bill", "Missing"]
+    expect anns_tab.texts(css(".summary"))[0].starts_with("You still need proof of income.")
+    expect anns_tab.count(css(".remedy li")) == 6
+    expect anns_tab.texts(css(".remedy li small"))[0] == "From the last three months"
+    expect anns_tab.is_visible("From cleo: We open at nine.")
+    expect joined("bo").open_tab("/lists?number=1").is_visible("No list yet")
+  })
+}
+
+test "a list reads the same after its rulings change, a new one is sent, and a restart"
+    with test_tabs {
+  play(() => {
+    (sam, cleo, ann) = (open_rulebook(), clerk(), asking("ann", complete_set))
+    send_list(cleo, "ann")
+    tab = ann.open_tab("/lists")
+    as_sent = tab.texts(css(".letter"))
+    change_kind(sam, "Utility bill", kind => kind = papers.Kind {
+      name: "Old bill",
+      is_listed: false,
+    })
+
+    change_kind(sam, "Passport", kind => kind.condition = "Biometric")
+    send_list(cleo, "ann")
+    kill()
+    start([])
+
+    tab.reload()
+    expect outcomes(tab) == ["Passport", "Missing", "Payslip"]
+    tab.click("List 1")
+    expect tab.texts(css(".letter")) == as_sent
+      and outcomes(tab) == ["Passport", "Utility bill", "Payslip"]
+
+    desk = cleo.open_tab("/desk/{customer_id(cleo, "ann")}")
+    desk.click("List 1")
+    expect desk.texts(css(".letter")) == as_sent
+  })
+}
+
+test "a list isn't sent if the ticks or a ruling have changed since the clerk saw it" {
+  play(() => {
+    (sam, cleo, ann) = (open_rulebook(), clerk(), asking("ann", complete_set))
+    seen = proposal_for(cleo, "ann")
+    if each(true, false) {
+      set_ticks(ann, ["Payslip"], is_ticked: false)
+    } else {
+      change_kind(sam, "Payslip", kind => kind.accepted.income = false)
+    }
+
+    expect cleo.send(Server.lists.send(seen, "")) fails e and e.code == "changed_elsewhere"
+    expect ann.send(Server.lists.mine()).is_empty()
+  })
+}
+
+test "a list with a gap isn't sent while a described document might fill it" with test_tabs {
+  play(() => {
+    (_, cleo, ann) = (open_rulebook(), clerk(), asking("ann", ["Passport", "Payslip"]))
+    seen = proposal_for(cleo, "ann")
+    describe(ann, "Mietvertrag")
+    expect not cleo.open_tab("/desk/{customer_id(cleo, "ann")}").is_visible("Send the list")
+    expect cleo.send(Server.lists.send(seen, "")) fails e
+      and e.message.contains("Wait for its ruling.")
+
+    set_ticks(ann, ["Utility bill"])
+    send_list(cleo, "ann")
+  })
+}
+
+test "of three clerks who send at once, one succeeds" {
+  play(() => {
+    (_, ann, clerks) =
+      (open_rulebook(), asking("ann", complete_set), [clerk("al"), clerk("bo"), clerk("cy")])
+    sending = Server.lists.send(proposal_for(clerks[0], "ann"), "")
+    replies = tasks.map_index(3, i => clerks[i].post_call(sending))
+    expect replies.count(reply => reply.status() == 200) == 1
+    expect ann.send(Server.lists.mine()).size == 1
+  })
+}
+
+test "a list is sent once, even if the server crashes or its disk fails" {
+  play(() => {
+    (_, cleo, ann) = (open_rulebook(), clerk(), asking("ann", complete_set))
+    sending = Server.lists.send(proposal_for(cleo, "ann"), "")
+    same_call = cleo.with_header("idempotency-key", "first-list")
+    _ = simulate(() => same_call.post_call(sending))
+    same_call.send(sending)
+    expect ann.send(Server.lists.mine()).size == 1 and tray_counts(cleo) == [0, 0, 1, 0]
+  })
+}
+
+test "neither its customer nor a specialist can send a list" {
+  play(() => {
+    (sam, cleo, ann) = (open_rulebook(), clerk(), asking("ann", complete_set))
+    sending = Server.lists.send(proposal_for(cleo, "ann"), "")
+    for outsider in [ann, sam] {
+      expect outsider.send(sending) fails e and e.message == "Only a clerk can work on inquiries."
+    }
+  })
+}
