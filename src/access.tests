@@ -8,7 +8,7 @@ import ./account { joined, signed_in }
 import ./descriptions { Described, describe, described_by }
 import ./referrals { Referral, next_referral }
 import ./inquiry { set_ticks }
-import ./lists { send_list }
+import ./lists { complete_set, send_list }
 import ./main { play }
 import ./people { invited }
 import ./rulebook
@@ -87,9 +87,8 @@ fn set_up_users(name: Str) -> Customer {
 // each.
 fn use_each_export(name: Str, user: TestClient, clerk: TestClient, specialist: TestClient) {
   specialist.send(Server.rulebook.add_common())
-  set_ticks(user, ["Passport"])
+  set_ticks(user, complete_set)
   user.send(Server.inquiry.ask_for_list())
-  send_list(clerk, name, "Welcome, {name}.")
   for title in ["Card", "Permit", "Spare"] { describe(user, "{title} of {name}") }
   spare = copy described_by(user)[2]
   reworded = Wording { ..spare.wording, details: "It belongs to {name}." }
@@ -100,4 +99,5 @@ fn use_each_export(name: Str, user: TestClient, clerk: TestClient, specialist: T
   specialist.send(
     Server.referrals.recognize_as_new(next_referral(specialist, "Card of {name}"), one_off)
   )
+  send_list(clerk, name, "Welcome, {name}.")
 }

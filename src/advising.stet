@@ -6,8 +6,8 @@ import ./matching { Assignment }
 // Kinds of document, by id.
 pub type Kinds = Map<Text, Kind>
 
-// `suggestible` has the kinds that may be suggested for a gap.
-pub fn advise(held: Kinds, suggestible: Kinds) -> Advice {
+// A gap's suggestions come from the kinds in `rulebook` that are on the checklist.
+pub fn advise(held: Kinds, rulebook: Kinds) -> Advice {
   // The customer holds each document that they're told to bring, and the bank accepts it.
   claim every proof: Proof {
     if result.get(proof) is :bring(paper) {
@@ -58,9 +58,9 @@ pub fn advise(held: Kinds, suggestible: Kinds) -> Advice {
   }
 
   Advice {
-    identity: hand.answer(chosen, :identity, suggestible),
-    address: hand.answer(chosen, :address, suggestible),
-    income: hand.answer(chosen, :income, suggestible),
+    identity: hand.answer(chosen, :identity, rulebook),
+    address: hand.answer(chosen, :address, rulebook),
+    income: hand.answer(chosen, :income, rulebook),
   }
 }
 
@@ -69,26 +69,28 @@ data Hand { ids: List<Text>, kinds: List<Kind> } where ids.size == kinds.size
 
 fn Hand.documents(self) -> List<Accepted> { @kinds.map(kind => kind.accepted) }
 
-fn Hand.answer(self, chosen: Assignment, proof: Proof, suggestible: Kinds) -> Answer {
+fn Hand.answer(self, chosen: Assignment, proof: Proof, rulebook: Kinds) -> Answer {
   proved require chosen.is_best(@documents())
   claim (result is :bring(_)) == chosen.covers(proof)
 
   match chosen.get(proof) {
     some(at) => :bring(paper(@ids[at], @kinds[at]))
-    none => :gap(@remedies(chosen, proof, suggestible))
+    none => :gap(@remedies(chosen, proof, rulebook))
   }
 }
 
 // Each kind is suggested once, and for the gap itself if it's accepted as that.
-fn Hand.remedies(self, chosen: Assignment, gap: Proof, suggestible: Kinds) -> List<Remedy> {
+fn Hand.remedies(self, chosen: Assignment, gap: Proof, rulebook: Kinds) -> List<Remedy> {
   proved require chosen.is_best(@documents()) and not chosen.covers(gap)
 
   var remedies = List<Remedy>(), known = Set.of(@ids)
   for proof in [gap] + Proof.all.filter(other => other != gap) {
     moved = matching.make_room(@documents(), chosen, gap, proof) else continue
     var papers = List<Paper>()
-    for id, kind in suggestible {
-      if kind.accepted.has(proof) and known.add(id) { papers.push(paper(id, kind)) }
+    for id, kind in rulebook {
+      if kind.is_listed and kind.accepted.has(proof) and known.add(id) {
+        papers.push(paper(id, kind))
+      }
     }
 
     if not papers.is_empty() {

@@ -1,35 +1,51 @@
 // The clerks' desk, which has the inquiries whose customers have asked for a list.
+import calls { Seen }
 import fields
 import text_search
 import extra/data_table { Query, ServerPage }
 import extra/text_order
 import server/backend { User }
-import ../share/papers { Accepted }
+import ../share/papers { Proof }
 import ./access
 import ./account
 import ./advising { Kinds }
 import ./descriptions { Described }
-import ./folders
+import ./folders { Assessment, Folder }
 import ./lists { Letter, Proposal }
 import ./rulebook { Entry }
 import ./standing { Tray }
 import ./state { State }
 
-pub data DeskRow { key customer_id: Text, name: Text, covered: Accepted, asked_at: Moment }
+pub data DeskRow {
+  key customer_id: Text,
+  name: Text,
+  gaps: List<Proof>,
+  asked_at: Moment,
+  is_out_of_date: Bool,
+}
 
 pub DeskRow is fields.Fields
 
 // `counts` has the size of each tray, in the order of `Tray.all`.
 pub data Desk { page: ServerPage<DeskRow>, counts: List<Int> }
 
+// An inquiry's place at the desk, which is what a clerk goes by in closing it.
+pub data Ticket { customer_id: Text, asked_at: Moment, tray: Tray }
+
+fn Ticket.new(customer_id: Str, folder: Folder, today: Assessment) -> Ticket {
+  (some(request), some(tray)) =
+    (folder.request, today.tray) else panic("a clerk only opens a folder that has a request")
+  Ticket { customer_id, asked_at: request.asked_at, tray }
+}
+
 pub data Inquiry {
   name: Text,
-  asked_at: Moment,
-  tray: Tray,
+  ticket: Ticket,
   held: List<Entry>,
   descriptions: List<Described>,
   proposal: Proposal,
   is_held_back: Bool,
+  is_out_of_date: Bool,
   letters: List<Letter>,
 }
 
@@ -58,35 +74,42 @@ export query list(user: User, db: State, tray: Tray, query: Query) -> Desk {
 }
 
 fn summarize(db: State, user: User, customer_id: Str, kinds: Kinds) -> (Tray, DeskRow) {
-  inquiry = look_at(db, user, customer_id, kinds)
-  advice = inquiry.proposal.advice
-  covered = Accepted {
-    identity: advice.covers(:identity),
-    address: advice.covers(:address),
-    income: advice.covers(:income),
-  }
-
-  (inquiry.tray, DeskRow { customer_id, name: inquiry.name, covered, asked_at: inquiry.asked_at })
+  folder = folders.open(db, access.desk_reader(db, user, customer_id))
+  today = folder.assess(kinds)
+  Ticket { tray, asked_at, .. } = Ticket(customer_id, folder, today)
+  name = account.name_of(db, customer_id)
+  (
+    tray,
+    DeskRow {
+      customer_id,
+      name,
+      gaps: today.advice.gaps(),
+      asked_at,
+      is_out_of_date: today.is_out_of_date,
+    },
+  )
 }
 
 export query one(user: User, db: State, customer_id: Text) -> Inquiry {
-  look_at(db, user, customer_id, db.kinds())
-}
-
-fn look_at(db: State, user: User, customer_id: Str, kinds: Kinds) -> Inquiry {
   reader = access.desk_reader(db, user, customer_id)
   (folder, letters) = (folders.open(db, reader), lists.letters(db, reader))
-  request = db.requests.get(customer_id) else panic("desk_reader has found it")
-  advice = folder.advice(kinds)
-  is_held_back = standing.is_held_back(advice, folder.awaits_verdict())
+  today = folder.assess(db.kinds())
   Inquiry {
     name: account.name_of(db, customer_id),
-    asked_at: request.asked_at,
-    tray: standing.tray(request.stage, is_held_back),
-    held: folder.held(kinds).map((id, kind) => Entry { id, kind }),
+    ticket: Ticket(customer_id, folder, today),
+    held: today.held.map((id, kind) => Entry { id, kind }),
     descriptions: descriptions.all_shown(db, folder),
-    proposal: Proposal { customer_id, advice, sent_count: letters.size },
-    is_held_back,
+    proposal: Proposal { customer_id, advice: today.advice, sent_count: letters.size },
+    is_held_back: today.is_held_back,
+    is_out_of_date: today.is_out_of_date,
     letters,
   }
+}
+
+// A closed inquiry no longer comes back to the desk when its list goes out of date.
+export mutation close(user: User, edit db: State, seen: Seen<Ticket>) {
+  customer_id = seen.value.customer_id
+  folder = folders.open(db, access.desk_reader(db, user, customer_id))
+  seen.check_unchanged(Ticket(customer_id, folder, folder.assess(db.kinds())))
+  _ = db.requests.update(customer_id, request => request.stage = :closed)
 }

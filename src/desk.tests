@@ -1,8 +1,10 @@
+import calls { Seen }
 import test_tabs { BrowserTab, css }
 import server/scenarios { TestClient, becomes_true, wait }
 import ./account { joined }
 import ./descriptions { describe }
-import ./inquiry { holding, outcomes }
+import ./inquiry { holding, outcomes, set_ticks }
+import ./lists { complete_set, customer_id, proposal_for, send_list }
 import ./main { play }
 import ./people { invited }
 import ./referrals { next_referral, recognize_next }
@@ -36,7 +38,7 @@ test "the desk lists those who have asked, oldest first, with what each still ne
     wait(1m)
     anns_tab = ann.open_tab("/")
     anns_tab.click("Ask for my list")
-    expect anns_tab.is_visible("You've asked for your list. A clerk will send it.")
+    expect anns_tab.is_visible("A clerk will send your list soon.")
 
     tab = clerk().open_tab("/")
     expect column(tab, 0) == ["bo", "ann"] and column(tab, 2) == ["Nothing", "Address, Income"]
@@ -82,5 +84,50 @@ test "only a clerk can open an inquiry, and only once its customer has asked" {
     for outsider in [sam, bo] {
       expect outsider.send(opening) fails e and e.kind is :forbidden
     }
+  })
+}
+
+test "a closed inquiry keeps its list, and stays closed until its customer asks again"
+    with test_tabs {
+  play(() => {
+    (_, cleo, ann) = (open_rulebook(), clerk(), asking("ann", complete_set))
+    send_list(cleo, "ann")
+    tab = cleo.open_tab("/desk/{customer_id(cleo, "ann")}")
+    tab.click("Close the inquiry")
+    tab.click("Close it")
+    set_ticks(ann, ["Payslip"], is_ticked: false)
+    expect tray_counts(cleo) == [0, 0, 0, 1]
+    expect send_list(cleo, "ann") fails e and e.message.starts_with("This inquiry has been closed")
+    expect outcomes(ann.open_tab("/lists")) == ["Passport", "Utility bill", "Payslip"]
+
+    ann.open_tab("/").click("Ask for my list")
+    expect tray_counts(cleo) == [1, 0, 0, 0]
+  })
+}
+
+test "a late Close doesn't undo a customer's newer request" {
+  play(() => {
+    (_, cleo, ann) = (open_rulebook(), clerk(), asking("ann", complete_set))
+    closing =
+      Server.desk.close(Seen.of(cleo.send(Server.desk.one(customer_id(cleo, "ann"))).ticket))
+    expect ann.send(closing) fails e and e.kind is :forbidden
+    cleo.send(closing)
+    wait(1m)
+    ann.send(Server.inquiry.ask_for_list())
+    expect cleo.send(closing) fails e and e.code == "changed_elsewhere"
+  })
+}
+
+test "asking again keeps a customer's place, and doesn't call for a list that they have" {
+  play(() => {
+    (_, cleo, ann) = (open_rulebook(), clerk(), asking("ann", complete_set))
+    opening = Server.desk.one(customer_id(cleo, "ann"))
+    ticket = cleo.send(opening).ticket
+    wait(1m)
+    ann.send(Server.inquiry.ask_for_list())
+    expect cleo.send(opening).ticket == ticket
+    send_list(cleo, "ann")
+    ann.send(Server.inquiry.ask_for_list())
+    expect tray_counts(cleo) == [0, 0, 1, 0]
   })
 }

@@ -1,18 +1,36 @@
-// Reads one customer's private rows. Each function takes a Reader, which only access.stet gives
-// out.
+// Reads one customer's private rows, and works out what they come to. That takes a Reader, which
+// only access.stet gives out.
 import server/private_rows { Private, Reader }
 import ../share/advice { Advice }
 import ./advising { Kinds }
-import ./state { Description, State }
+import ./standing { Tray }
+import ./state { Description, Request, SentList, State }
 
-// What a customer has told the bank about their documents. Descriptions go by their numbers.
-pub data Folder { ticked: List<Text>, descriptions: Map<Int, Description> }
+// All that the bank has on a customer's inquiry. Descriptions go by their numbers.
+pub data Folder {
+  ticked: List<Text>,
+  descriptions: Map<Int, Description>,
+  request: Request?,
+  newest_list: SentList?,
+}
+
+// What a folder comes to under today's rulings.
+pub data Assessment {
+  held: Kinds,
+  advice: Advice,
+  is_held_back: Bool,
+  is_out_of_date: Bool,  // whether the newest list is
+  tray: Tray?,           // none until the customer asks for a list
+}
 
 pub fn open(db: State, reader: Reader) -> Folder {
-  described = db.descriptions.all().under(reader.owner).to_list()
+  id = reader.owner
+  described = db.descriptions.all().under(id).to_list()
   Folder {
-    ticked: db.ticks.get(reader.owner).map(row => inside(row, reader).kind_ids) else [],
+    ticked: db.ticks.get(id).map(row => inside(row, reader).kind_ids) else [],
     descriptions: Map.of(described, ((key, row)) => (key.1, inside(row, reader))),
+    request: db.requests.get(id),
+    newest_list: db.lists.get((id, db.lists.count_under(id))).map(row => inside(row, reader)),
   }
 }
 
@@ -22,24 +40,31 @@ pub fn inside<T: Copy + Owned>(row: Private<T>, reader: Reader) -> T {
 
 pub fn Folder.is_empty(self) -> Bool { @ticked.is_empty() and @descriptions.is_empty() }
 
-// Whether a described document might still fill a gap.
-pub fn Folder.awaits_verdict(self) -> Bool {
+pub fn Folder.assess(self, kinds: Kinds) -> Assessment {
+  held = @held(kinds)
+  advice = advising.advise(held, kinds)
+  is_held_back = standing.is_held_back(advice, @awaits_verdict())
+  is_out_of_date =
+    @newest_list is some(list) and not standing.still_holds(list.advice, advice, held)
+  tray = @request.map(request => standing.tray(request.stage, is_out_of_date, is_held_back))
+  Assessment { held, advice, is_held_back, is_out_of_date, tray }
+}
+
+fn Folder.awaits_verdict(self) -> Bool {
   @descriptions.any((_, description) => not description.verdict.is_settled())
 }
 
 // A kind is here once, however often it's ticked or described, since that may all be one document.
-pub fn Folder.held(self, kinds: Kinds) -> Kinds {
-  var ids = Set.of(@ticked), held = copy kinds
+// They're in the rulebook's order, so that the advice doesn't depend on the order of the ticks.
+fn Folder.held(self, kinds: Kinds) -> Kinds {
+  var ids = Set.of(@ticked), held: Kinds = Map()
   for _, description in @descriptions {
     if description.verdict is :counts_as(id) { ids.add(id) }
   }
 
-  held.retain((id, _) => ids.has(id))
-  held
-}
+  for id, kind in kinds {
+    if ids.has(id) { held[id] = kind }
+  }
 
-pub fn Folder.advice(self, kinds: Kinds) -> Advice {
-  var listed = copy kinds
-  listed.retain((_, kind) => kind.is_listed)
-  advising.advise(@held(kinds), listed)
+  held
 }

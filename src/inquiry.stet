@@ -6,7 +6,7 @@ import ../share/advice { Advice }
 import ../share/papers { Kind }
 import ./access
 import ./descriptions { Described }
-import ./folders
+import ./folders { Assessment }
 import ./standing { Tray }
 import ./state { Request, State, Ticks }
 
@@ -16,7 +16,8 @@ pub data OwnInquiry {
   checklist: List<ChecklistItem>,
   descriptions: List<Described>,
   advice: Advice,
-  awaits_verdict: Bool,
+  is_held_back: Bool,
+  is_out_of_date: Bool,
   has_begun: Bool,
   tray: Tray?,  // none until they ask for a list
 }
@@ -29,15 +30,15 @@ export query mine(user: User, db: State) -> OwnInquiry {
   var checklist =
     kinds.map((id, kind) => ChecklistItem { id, kind, is_ticked: folder.ticked.has(id) })
   checklist.retain(item => item.kind.is_listed or item.is_ticked)
-  advice = folder.advice(kinds)
-  is_held_back = standing.is_held_back(advice, folder.awaits_verdict())
+  Assessment { advice, is_held_back, is_out_of_date, tray, .. } = folder.assess(kinds)
   OwnInquiry {
     checklist,
     descriptions: descriptions.all_shown(db, folder),
     advice,
-    awaits_verdict: folder.awaits_verdict(),
+    is_held_back,
+    is_out_of_date,
     has_begun: not folder.is_empty(),
-    tray: db.requests.get(user.id).map(request => standing.tray(request.stage, is_held_back)),
+    tray,
   }
 }
 
@@ -56,12 +57,12 @@ export mutation tick(user: User, edit db: State, kind_id: Text, is_ticked: Bool)
   db.ticks.put(user.id, Private(user.id, Ticks { kind_ids }))
 }
 
-// Asking twice doesn't cost a customer their place in the queue.
+// An inquiry that's open keeps its place in the queue, and gets a new list whenever it needs one.
 export mutation ask_for_list(user: User, edit db: State, now: Now) {
   if folders.open(db, access.own_reader(user)).is_empty() {
     fail calls.invalid("Tick or describe at least one document first.")
   }
 
-  if db.requests.get(user.id)?.stage == :asked { return }
+  if db.requests.get(user.id)?.stage is some(:asked | :answered) { return }
   db.requests.put(user.id, Request { stage: :asked, asked_at: now })
 }

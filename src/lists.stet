@@ -6,8 +6,7 @@ import ../share/advice { Advice }
 import ../share/papers { Remark }
 import ./access
 import ./account
-import ./folders
-import ./standing
+import ./folders { Assessment }
 import ./state { SentList, State }
 
 // A list as it was sent. A customer's lists are numbered from 1.
@@ -24,7 +23,18 @@ pub data Letter {
 // send the same one.
 pub data Proposal { customer_id: Text, advice: Advice, sent_count: Int }
 
-export query mine(user: User, db: State) -> List<Letter> { letters(db, access.own_reader(user)) }
+// `is_out_of_date` is about the newest letter.
+pub data OwnLetters { letters: List<Letter>, is_out_of_date: Bool, is_closed: Bool }
+
+export query mine(user: User, db: State) -> OwnLetters {
+  reader = access.own_reader(user)
+  today = folders.open(db, reader).assess(db.kinds())
+  OwnLetters {
+    letters: letters(db, reader),
+    is_out_of_date: today.is_out_of_date,
+    is_closed: today.tray == :closed,
+  }
+}
 
 // The newest comes first.
 pub fn letters(db: State, reader: Reader) -> List<Letter> {
@@ -39,10 +49,14 @@ pub fn letters(db: State, reader: Reader) -> List<Letter> {
 export mutation send(user: User, edit db: State, edit tx: Tx, seen: Seen<Proposal>, note: Remark) {
   customer_id = seen.value.customer_id
   folder = folders.open(db, access.desk_reader(db, user, customer_id))
-  advice = folder.advice(db.kinds())
+  Assessment { advice, is_held_back, tray, .. } = folder.assess(db.kinds())
+  if tray == :closed {
+    fail calls.invalid("This inquiry has been closed, so nothing was sent.")
+  }
+
   sent_count = db.lists.count_under(customer_id)
   seen.check_unchanged(Proposal { customer_id, advice, sent_count })
-  if standing.is_held_back(advice, folder.awaits_verdict()) {
+  if is_held_back {
     fail calls.invalid(
       "A document that the customer described might fill a gap. Wait for its ruling."
     )

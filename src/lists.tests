@@ -8,6 +8,7 @@ import ./desk { asking, clerk, tray_counts }
 import ./inquiry { outcomes, set_ticks }
 import ./main { play }
 import ./rulebook { change_kind, open_rulebook }
+import ./standing
 
 with scenarios
 
@@ -76,6 +77,28 @@ test "a list reads the same after its rulings change, a new one is sent, and a r
   })
 }
 
+test "a list that goes out of date says so, and comes back to the desk" with test_tabs {
+  play(() => {
+    (sam, cleo, ann) = (open_rulebook(), clerk(), asking("ann", complete_set))
+    _ = asking("bo", ["Passport", "Tenancy agreement", "Payslip"])
+    for name in ["ann", "bo"] { send_list(cleo, name) }
+    tab = ann.open_tab("/lists")
+    expect tab.count(css(".alert")) == 0
+
+    change_kind(sam, "Utility bill", kind => kind.accepted.address = false)
+    expect becomes_true(15s, () => tab.screen().contains("This list is out of date"))
+    expect outcomes(tab) == ["Passport", "Utility bill", "Payslip"]
+    expect tray_counts(cleo) == [1, 0, 1, 0]
+    expect cleo.open_tab("/").texts(css("tbody td"))[0] == "ann List out of date"
+
+    send_list(cleo, "ann")
+    expect becomes_true(15s, () => tab.count(css(".alert")) == 0)
+      and tray_counts(cleo) == [0, 0, 2, 0]
+    tab.click("List 1")
+    expect tab.screen().contains("A newer list has replaced this one.")
+  })
+}
+
 test "a list isn't sent if the ticks or a ruling have changed since the clerk saw it" {
   play(() => {
     (sam, cleo, ann) = (open_rulebook(), clerk(), asking("ann", complete_set))
@@ -87,7 +110,7 @@ test "a list isn't sent if the ticks or a ruling have changed since the clerk sa
     }
 
     expect cleo.send(Server.lists.send(seen, "")) fails e and e.code == "changed_elsewhere"
-    expect ann.send(Server.lists.mine()).is_empty()
+    expect ann.send(Server.lists.mine()).letters.is_empty()
   })
 }
 
@@ -112,7 +135,7 @@ test "of three clerks who send at once, one succeeds" {
     sending = Server.lists.send(proposal_for(clerks[0], "ann"), "")
     replies = tasks.map_index(3, i => clerks[i].post_call(sending))
     expect replies.count(reply => reply.status() == 200) == 1
-    expect ann.send(Server.lists.mine()).size == 1
+    expect ann.send(Server.lists.mine()).letters.size == 1
   })
 }
 
@@ -123,7 +146,7 @@ test "a list is sent once, even if the server crashes or its disk fails" {
     same_call = cleo.with_header("idempotency-key", "first-list")
     _ = simulate(() => same_call.post_call(sending))
     same_call.send(sending)
-    expect ann.send(Server.lists.mine()).size == 1 and tray_counts(cleo) == [0, 0, 1, 0]
+    expect ann.send(Server.lists.mine()).letters.size == 1 and tray_counts(cleo) == [0, 0, 1, 0]
   })
 }
 

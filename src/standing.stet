@@ -1,6 +1,8 @@
 // Where an inquiry stands. This is worked out afresh each time, so a change of ruling moves
 // inquiries from tray to tray without anyone having to find them.
-import ../share/advice { Advice }
+import ../share/advice { Advice, Paper, Remedy }
+import ../share/papers { Proof }
+import ./advising { Kinds }
 
 pub type Stage = asked | answered | closed
 pub type Tray = to_send | waiting | sent | closed
@@ -10,9 +12,47 @@ pub fn is_held_back(advice: Advice, awaits_verdict: Bool) -> Bool {
   awaits_verdict and not advice.is_complete()
 }
 
-pub table tray(stage: Stage, is_held_back: Bool) -> Tray {
-  :closed   | _     => :closed
-  :answered | _     => :sent
-  :asked    | true  => :waiting
-  :asked    | false => :to_send
+pub table tray(stage: Stage, is_out_of_date: Bool, is_held_back: Bool) -> Tray {
+  :closed   | _     | _     => :closed
+  :answered | false | _     => :sent
+  _         | _     | true  => :waiting
+  _         | _     | false => :to_send
+}
+
+// Whether a customer can still rely on a list, given the advice that they'd get today. The two may
+// differ harmlessly, as when the bank has come to accept one more kind.
+pub fn still_holds(sent: Advice, today: Advice, held: Kinds) -> Bool {
+  // Nobody is left to bring a document that won't be accepted, or to look for one that they don't
+  // need.
+  claim every proof: Proof {
+    if result {
+      match sent.get(proof) {
+        :bring(paper) => held.get(paper.kind_id)?.accepted.has(proof) == true
+        :gap(_) => not today.covers(proof)
+      }
+    }
+  }
+
+  Proof.all.all(proof => match sent.get(proof) {
+    :bring(paper) => is_still_accepted(paper, proof, held)
+    :gap(remedies) =>
+      today.get(proof) is :gap(remedies_today) and still_offered(remedies, remedies_today)
+  })
+}
+
+fn is_still_accepted(paper: Paper, proof: Proof, held: Kinds) -> Bool {
+  kind = held.get(paper.kind_id) else return false
+  kind.accepted.has(proof) and kind.name == paper.name and kind.condition == paper.condition
+}
+
+fn still_offered(sent: [Remedy], today: [Remedy]) -> Bool {
+  // The list said that nothing would fill this gap.
+  if sent.is_empty() { return today.is_empty() }
+  sent.all(remedy => today.any(other => includes(other, remedy)))
+}
+
+fn includes(whole: Remedy, part: Remedy) -> Bool {
+  whole.proof == part.proof
+    and whole.moves == part.moves
+    and part.papers.all(paper => whole.papers.has(paper))
 }

@@ -155,9 +155,8 @@ pub State is saved_state.Stored {
 
     lists_are_true = lists.all_changes(before.lists, (key, _, row) => {
       reader = private_rows.read_as(key.0)
-      folder = folders.open(before, reader)
-      advice = folder.advice(before.kinds())
-      row?.read(reader)?.advice == advice and (advice.is_complete() or not folder.awaits_verdict())
+      today = folders.open(before, reader).assess(before.kinds())
+      row?.read(reader)?.advice == today.advice and not today.is_held_back
     })
 
     tx.guard_rule("a list says what the customer's documents come to", lists_are_true)

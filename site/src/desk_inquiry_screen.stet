@@ -4,7 +4,7 @@ import locale
 import router
 import widgets/dialog
 import widgets/toasts
-import ../../src/desk { Inquiry }
+import ../../src/desk { Inquiry, Ticket }
 import ../../src/lists { Letter }
 import ./answers { Answers }
 import ./description_parts { DescriptionCard }
@@ -22,11 +22,17 @@ view DeskInquiryScreen(customer_id: Text) at "/desk/{customer_id}" in Shell {
     <hgroup>
       <h1>{@inquiry.name}</h1>
       <p>
-        "Asked on {locale.date_time(@inquiry.asked_at)} "
-        <span class="badge">{tray_label(@inquiry.tray)}</span>
+        "Asked on {locale.date_time(@inquiry.ticket.asked_at)} "
+        <span class="badge">{tray_label(@inquiry.ticket.tray)}</span>
       </p>
     </hgroup>
+    <CloseButton ticket={@inquiry.ticket}/>
   </header>
+  if @inquiry.is_out_of_date {
+    <p class="alert warning">
+      "Their last list is out of date, because a ruling or their documents have changed."
+    </p>
+  }
   <div class="with-aside">
     <div class="stack roomy">
       <Holdings inquiry={@inquiry}/>
@@ -34,6 +40,24 @@ view DeskInquiryScreen(customer_id: Text) at "/desk/{customer_id}" in Shell {
     </div>
     <ListToSend inquiry={@inquiry}/>
   </div>
+}
+
+view CloseButton(ticket: Ticket) {
+  live decision = calls.deciding_on(ticket)
+
+  if ticket.tray is not :closed {
+    <button
+      on.click={
+        detail = "Do this once their account is open, or if they no longer need a list. They keep the lists that they were sent."
+        if await dialog.confirm("Close this inquiry?", detail: detail, accept: "Close it") {
+          await Server.desk.close(@decision.seen)
+          router.push("/desk")
+        }
+      }
+    >
+      "Close the inquiry"
+    </button>
+  }
 }
 
 view Holdings(inquiry: Inquiry) {
@@ -61,7 +85,11 @@ view ListToSend(inquiry: Inquiry) {
   <aside class="card stack answer" aria-label="The list to send">
     <h2 class.complete={@advice.is_complete()}>{answers.tally(@advice)}</h2>
     <Answers advice={@advice} awaits_verdict={inquiry.is_held_back} is_brief={true}/>
-    if inquiry.is_held_back {
+    if inquiry.ticket.tray is :closed {
+      <p class="next-step">
+        "This inquiry is closed. It opens again if the customer asks for a list."
+      </p>
+    } else if inquiry.is_held_back {
       <p class="next-step">
         "A document that they described might fill a gap, so the list waits for its ruling."
       </p>
@@ -77,7 +105,7 @@ view ListToSend(inquiry: Inquiry) {
         <div>
           <label>"Add a note, if you like" <textarea name="note" rows="2"></textarea></label>
         </div>
-        <button class.primary={inquiry.tray is :to_send}>
+        <button class.primary={inquiry.ticket.tray is :to_send}>
           if inquiry.letters.is_empty() { "Send the list" } else { "Send a new list" }
         </button>
       </form>

@@ -73,19 +73,26 @@ view DeskScreen(
 }
 
 view DeskCell(row: DeskRow, field: Str) {
-  live gaps = Proof.all.filter(proof => not row.covered.has(proof)).map(proof => proof.label)
-
   match field {
-    "name" => <a class="row-link" href="/desk/{row.customer_id}">{row.name}</a>
-    "covered" => <span class="seals" role="img" aria-label="{row.covered.proofs().size} of 3">
-      for proof in Proof.all {
-        <Seal proof={proof} is_covered={row.covered.has(proof)}/>
-      }
-    </span>
-    "gaps" => if @gaps.is_empty() {
-      <span class="muted">"Nothing"</span>
+    "name" => {
+      <a class="row-link" href="/desk/{row.customer_id}">{row.name}</a>
+      if row.is_out_of_date { " " <span class="badge warning">"List out of date"</span> }
+    }
+    "covered" => {
+      <span
+        class="seals"
+        role="img"
+        aria-label="{Proof.all.size - row.gaps.size} of {Proof.all.size}"
+      >
+        for proof in Proof.all {
+          <Seal proof={proof} is_covered={not row.gaps.has(proof)}/>
+        }
+      </span>
+    }
+    "gaps" => if row.gaps.is_empty() {
+      "Nothing"
     } else {
-      {@gaps.join(", ")}
+      {row.gaps.map(proof => proof.label).join(", ")}
     }
     else => <RelativeTime at={row.asked_at} is_past={true}/>
   }

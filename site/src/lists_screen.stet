@@ -2,10 +2,11 @@
 import icons { Icon }
 import ./layout { Shell }
 import ./letter { LetterLine, LetterSheet, PrintButton }
-import ../../src/lists
+import ../../src/lists { OwnLetters }
 
 view ListsScreen(number: Int? = none) at "/lists" in Shell {
-  live letters = await Server.lists.mine()
+  live mine = await Server.lists.mine()
+  live letters = @mine.letters
   live shown = @letters.first_where(letter => letter.number == number) else @letters.first()
 
   <title>"Your list"</title>
@@ -14,6 +15,7 @@ view ListsScreen(number: Int? = none) at "/lists" in Shell {
     if @shown is not none { <PrintButton/> }
   </header>
   if @shown is some(shown) {
+    <Warning mine={@mine} number={shown.number}/>
     <div class="with-aside">
       <LetterSheet letter={shown}/>
       <section class="stack screen-only">
@@ -41,5 +43,22 @@ view ListsScreen(number: Int? = none) at "/lists" in Shell {
       </p>
       <a class="button" href="/inquiry">"Go to your papers"</a>
     </div>
+  }
+}
+
+// This is printed too, so that nobody takes an old list to the branch unawares.
+view Warning(mine: OwnLetters, number: Int) {
+  if number < mine.letters.size {
+    <p class="alert warning">
+      <span>"A newer list has replaced this one. " <a href="/lists">"Read the newest"</a></span>
+    </p>
+  } else if mine.is_out_of_date {
+    <p class="alert warning">
+      <span>
+        "This list is out of date, because your documents or the bank's rules have changed. "
+        if not mine.is_closed { "A clerk will send you a new one. " }
+        <a href="/inquiry">"See today's answer"</a>
+      </span>
+    </p>
   }
 }

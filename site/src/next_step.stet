@@ -3,13 +3,19 @@ import ../../src/inquiry { OwnInquiry }
 
 pub view NextStep(mine: OwnInquiry) {
   <div class="stack next-step">
+    if mine.is_out_of_date {
+      <p class="warning">"Your last list is out of date."</p>
+    }
     match mine.tray {
-      some(:to_send) => <p role="status">"You've asked for your list. A clerk will send it."</p>
+      some(:to_send) => <p role="status">"A clerk will send your list soon."</p>
       some(:waiting) => <p role="status">
         "A clerk will send your list once the specialist has ruled on what you described."
       </p>
       some(:sent) => <a class="button primary" href="/lists">"Read your list"</a>
-      else => {
+      none | some(:closed) => {
+        if mine.tray is not none {
+          <p>"The desk has closed your inquiry. You can ask again."</p>
+        }
         <button class="primary" on.click={await Server.inquiry.ask_for_list()}>
           "Ask for my list"
         </button>

@@ -1,0 +1,55 @@
+import ../share/papers { Accepted, Kind }
+import ./common_kinds { common_kinds }
+
+// Whether a list that was sent to someone who held `then` still holds, after an edit of the
+// rulebook.
+fn holds(then: [Str], now: [Str], make_edit: fn(edit Kinds)) -> Bool {
+  var kinds: Kinds = Map.of(common_kinds, kind => (Text(kind.name), kind))
+  sent = advising.advise(only(kinds, then), kinds)
+  make_edit(edit kinds)
+  still_holds(sent, advising.advise(only(kinds, now), kinds), only(kinds, now))
+}
+
+fn only(kinds: Kinds, names: [Str]) -> Kinds {
+  var found = copy kinds
+  found.retain((name, _) => names.has(name))
+  found
+}
+
+const enough: [Str] = ["National ID card", "Utility bill", "Payslip"]
+const no_income: [Str] = ["National ID card", "Utility bill"]
+
+test "a list holds if nothing in it has become wrong" {
+  expect holds(enough, enough + ["Passport"], _ => {})
+  expect holds(enough, enough, kinds => kinds["Passport"].accepted = Accepted {})
+  expect holds(no_income, no_income, kinds => kinds["Student card"].accepted.income = true)
+
+  // The bill is needed for the address, so the gap is still there.
+  expect holds(no_income, no_income, kinds => kinds["Utility bill"].accepted.income = true)
+}
+
+test "a list is out of date if a document to bring has gone, or its ruling has changed" {
+  expect not holds(enough, no_income, _ => {})
+  expect not holds(
+    enough,
+    enough + ["Tax notice"],
+    kinds => kinds["Payslip"].accepted.income = false,
+  )
+  expect not holds(enough, enough, kinds => kinds["Payslip"].condition = "From last month")
+  expect not holds(enough, enough, kinds => kinds["Payslip"].name = "Paper payslip")
+}
+
+test "a list is out of date if a gap is now covered, or a suggestion would no longer fill it" {
+  expect not holds(no_income, enough, _ => {})
+  with_card = no_income + ["Student card"]
+  expect not holds(with_card, with_card, kinds => kinds["Student card"].accepted.income = true)
+  expect not holds(no_income, no_income, kinds => kinds["Tax notice"].accepted.income = false)
+}
+
+test "a list that had nothing to suggest is out of date once there is something" {
+  kinds: Kinds = Map.of(
+    [Kind { name: "Payslip", accepted: Accepted { income: true } }],
+    kind => (Text(kind.name), kind),
+  )
+  expect not still_holds(advising.advise(Map(), Map()), advising.advise(Map(), kinds), Map())
+}
