@@ -38,7 +38,7 @@ test "the desk lists those who have asked, oldest first, with what each still ne
     wait(1m)
     anns_tab = ann.open_tab("/")
     anns_tab.click("Ask for my list")
-    expect anns_tab.is_visible("A clerk will send your list soon.")
+    expect anns_tab.is_visible("A clerk will send your list, and we'll email you when it's here.")
 
     tab = clerk().open_tab("/")
     expect column(tab, 0) == ["bo", "ann"] and column(tab, 2) == ["Nothing", "Address, Income"]

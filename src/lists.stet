@@ -7,6 +7,7 @@ import ../share/papers { Remark }
 import ./access
 import ./account
 import ./folders { Assessment }
+import ./notices
 import ./state { SentList, State }
 
 // A list as it was sent. A customer's lists are numbered from 1.
@@ -65,4 +66,5 @@ export mutation send(user: User, edit db: State, edit tx: Tx, seen: Seen<Proposa
   list = SentList { advice, note, clerk_id: user.id, sent_at: tx.now }
   db.lists.insert((customer_id, sent_count + 1), Private(customer_id, list))
   _ = db.requests.update(customer_id, request => request.stage = :answered)
+  notices.queue(edit tx, customer_id, :list)
 }

@@ -11,6 +11,7 @@ import ../share/unlisted { Verdict }
 import ./access
 import ./account
 import ./descriptions { Described }
+import ./notices
 import ./rulebook
 import ./state { Description, State }
 
@@ -88,8 +89,15 @@ export mutation recognize_as_new(
   decide(edit db, user, seen, :counts_as(kind_id))
 }
 
-export mutation ask(user: User, edit db: State, seen: Seen<Referral>, question: Reply) {
+export mutation ask(
+  user: User,
+  edit db: State,
+  edit tx: Tx,
+  seen: Seen<Referral>,
+  question: Reply,
+) {
   decide(edit db, user, seen, :unclear(question))
+  notices.queue(edit tx, seen.value.customer_id, :question)
 }
 
 export mutation decline(user: User, edit db: State, seen: Seen<Referral>, reason: Reply) {

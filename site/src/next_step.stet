@@ -7,7 +7,9 @@ pub view NextStep(mine: OwnInquiry) {
       <p class="warning">"Your last list is out of date."</p>
     }
     match mine.tray {
-      some(:to_send) => <p role="status">"A clerk will send your list soon."</p>
+      some(:to_send) => <p role="status">
+        "A clerk will send your list, and we'll email you when it's here."
+      </p>
       some(:waiting) => <p role="status">
         "A clerk will send your list once the specialist has ruled on what you described."
       </p>

@@ -1,0 +1,40 @@
+import server/scenarios { Checkpoint, becomes_true, checkpoint, last_as_reply }
+import ./descriptions { describe }
+import ./desk { asking, clerk }
+import ./lists { complete_set, send_list }
+import ./main { play }
+import ./referrals { next_referral }
+import ./rulebook { open_rulebook }
+
+with scenarios
+
+fn mail_to_ann(since: Checkpoint) -> Text {
+  expect becomes_true(20s, () => not since.outgoing_calls("MAIL ann@example.com").is_empty())
+  expect since.outgoing_calls("MAIL ann@example.com").size == 1
+  copy last_as_reply(since.outgoing_calls("MAIL ann@example.com")).body
+}
+
+test "a customer is mailed a link to their list, and none of what's in it" {
+  play(() => {
+    (_, cleo, _) = (open_rulebook(), clerk(), asking("ann", complete_set))
+    since = checkpoint()
+    send_list(cleo, "ann", "Bring your passport.")
+    expect mail_to_ann(since).lines() == [
+      "A clerk has sent you a list of what to bring to open your account. Sign in to read it:",
+      "",
+      "https://app.example/lists",
+    ]
+  })
+}
+
+test "a customer is mailed when the specialist has a question" {
+  play(() => {
+    sam = open_rulebook()
+    describe(asking("ann", ["Passport"]), "Club card")
+    since = checkpoint()
+    sam.send(Server.referrals.ask(next_referral(sam), "Which club?"))
+    text = mail_to_ann(since)
+    expect text.contains("https://app.example/inquiry#unlisted")
+      and not text.lower_ascii().contains("club")
+  })
+}
