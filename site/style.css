@@ -179,7 +179,16 @@ label.choice:has(.described) > input { margin-top: 0.2rem }
   .letter { border: 0; box-shadow: none; padding: 0.5rem }
 }
 
-/* Signing in */
+/* The welcome page, and signing in */
+.welcome { display: grid; gap: 2rem 5rem; max-width: 68rem; margin-inline: auto; padding: clamp(1.25rem, 5vw, 3.5rem) 1.25rem }
+.welcome h1 { margin-top: 1rem; font-size: clamp(2rem, 5vw, 3.1rem); line-height: 1.1 }
+.lead { color: var(--muted-foreground); font-size: 1.15rem }
+.steps { display: grid; gap: 0.5rem; margin: 0 0 0.75rem; padding-inline-start: 1.4rem }
+.steps li::marker { color: var(--primary-text); font-weight: 700 }
+@media (min-width: 60rem) {
+  .welcome { grid-template-columns: minmax(0, 1fr) 24rem; row-gap: 1rem }
+  .welcome > .sign-in { grid-area: 1 / 2 / 3; align-self: center }
+}
 .sign-in { width: 100%; max-width: 24rem; margin-inline: auto }
 .signed-out { visibility: hidden }
 .sign-in-again { width: 26rem; border: 0; background: none; box-shadow: none }

@@ -53,6 +53,24 @@ test "the desk lists those who have asked, oldest first, with what each still ne
   })
 }
 
+test "the diagram joins each document to the proofs that it's accepted as" with test_tabs {
+  play(() => {
+    (_, cleo) = (open_rulebook(), clerk())
+    _ = asking("ann", ["Student card", "Payslip", "Driving license", "Scholarship letter"])
+    tab = cleo.open_tab("/desk/{customer_id(cleo, "ann")}")
+    expect tab.texts(css(".diagram b"))
+      == ["Driving license", "Payslip", "Student card", "Scholarship letter"]
+    expect tab.texts(css(".diagram small"))
+      == ["Used for identity", "Used for income", "Not accepted", "Spare"]
+    expect tab.count(css(".diagram .seal.gap")) == 1
+      and tab.count(css(".diagram .seal.gap.proof-address")) == 1
+
+    expect tab.count(css(".diagram > svg path")) == 4 and tab.count(css("path.used")) == 2
+    expect tab.attribute(css("path.used.proof-income"), "d") == "M0 37.5 C50 37.5 50 83.3 100 83.3"
+    expect tab.attribute(css("path.proof-address"), "d") == "M0 12.5 C50 12.5 50 50 100 50"
+  })
+}
+
 test "an inquiry with a gap waits for the specialist, and one with none doesn't" {
   play(() => {
     (sam, cleo) = (open_rulebook(), clerk())

@@ -4,14 +4,17 @@ import locale
 import router
 import widgets/dialog
 import widgets/toasts
+import ../../share/advice { Advice }
+import ../../share/papers { Proof }
 import ../../src/desk { Inquiry, Ticket }
 import ../../src/lists { Letter }
+import ../../src/rulebook { Entry }
 import ./answers { Answers }
 import ./description_parts { DescriptionCard }
 import ./desk_screen { tray_label }
+import ./diagram { Diagram, Drawn }
 import ./layout { BackLink, Shell }
 import ./letter { LetterLine, LetterSheet, PrintButton }
-import ./proof_parts { ProofBadges }
 
 view DeskInquiryScreen(customer_id: Text) at "/desk/{customer_id}" in Shell {
   live inquiry = await Server.desk.one(customer_id)
@@ -63,12 +66,12 @@ view CloseButton(ticket: Ticket) {
 view Holdings(inquiry: Inquiry) {
   <section class="stack">
     <h2>"What they hold"</h2>
-    if inquiry.held.is_empty() { <p class="muted">"Nothing that the rulebook has."</p> }
-    <ul class="list">
-      for entry in inquiry.held {
-        <li><div>{entry.kind.name}</div><ProofBadges accepted={entry.kind.accepted}/></li>
-      }
-    </ul>
+    if inquiry.held.is_empty() {
+      <p class="muted">"Nothing that the rulebook has."</p>
+    } else {
+      <Diagram documents={inquiry.held.map(entry => drawn(entry, inquiry.proposal.advice))}/>
+      <small class="muted">"A dotted line shows what else a document is accepted as."</small>
+    }
   </section>
   if not inquiry.descriptions.is_empty() {
     <section class="stack">
@@ -76,6 +79,11 @@ view Holdings(inquiry: Inquiry) {
       for described in inquiry.descriptions { <DescriptionCard described={described}/> }
     </section>
   }
+}
+
+fn drawn(entry: Entry, advice: Advice) -> Drawn {
+  used_for = Proof.all.first_where(proof => advice.get(proof).kind_id() == entry.id)
+  Drawn { name: entry.kind.name, accepted: entry.kind.accepted, used_for }
 }
 
 view ListToSend(inquiry: Inquiry) {
