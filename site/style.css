@@ -108,13 +108,15 @@ label.choice:has(.described) > input { margin-top: 0.2rem }
 .seals { display: inline-flex; gap: 0.25rem; vertical-align: middle }
 .seals .seal { width: 1.875rem; height: 1.875rem }
 .seal.gap { border-style: dashed; color: var(--proof); background: none }
-.answers .remedy { margin-top: 0.5rem; font-size: 0.875rem }
-.remedy > p:first-child { color: var(--muted-foreground) }
-.remedy ul { margin: 0.25rem 0 0; padding-inline-start: 1.1rem; columns: 16rem }
-.remedy li { margin: 0 0 0.25rem; break-inside: avoid }
-.remedy small { display: block; color: var(--muted-foreground) }
-
-.next-step { padding-top: 1rem; border-top: 1px solid var(--border); --gap: 0.5rem }
+.answers .remedy, .answers details { margin-top: 0.5rem; font-size: 0.9rem }
+.answers details { padding: 0; border: 0 }
+.answers summary { padding: 0.125rem 0; color: var(--primary-text) }
+.names { display: flex; flex-wrap: wrap; gap: 0.25rem; margin: 0.375rem 0 0; padding: 0; list-style: none }
+.names li { margin: 0; padding: 0.05rem 0.5rem; border: 1px solid var(--border); border-radius: 1rem; background: var(--card) }
+.with-conditions { margin: 0.375rem 0 0.875rem; padding-inline-start: 1.1rem; columns: 15rem; list-style: disc }
+.with-conditions li { margin: 0 0 0.25rem; font-weight: 600; break-inside: avoid }
+.with-conditions small { display: block; color: var(--muted-foreground); font-size: 0.85rem; font-weight: 400 }
+.next-step { padding-top: 1rem; border-top: 1px solid var(--border); --gap: 0.625rem }
 .next-step p { margin: 0 }
 
 /* Beside the checklist the answer stays in view. Below it, a tally that does leads there. */

@@ -79,25 +79,26 @@ fn Hand.answer(self, chosen: Assignment, proof: Proof, rulebook: Kinds) -> Answe
   }
 }
 
-// Each kind is suggested once, and for the gap itself if it's accepted as that.
+// Each kind is suggested once, in the way that moves the fewest documents.
 fn Hand.remedies(self, chosen: Assignment, gap: Proof, rulebook: Kinds) -> List<Remedy> {
   proved require chosen.is_best(@documents()) and not chosen.covers(gap)
 
   var remedies = List<Remedy>(), known = Set.of(@ids)
-  for proof in [gap] + Proof.all.filter(other => other != gap) {
+  for proof in Proof.all {
     moved = matching.make_room(@documents(), chosen, gap, proof) else continue
-    var papers = List<Paper>()
-    for id, kind in rulebook {
-      if kind.is_listed and kind.accepted.has(proof) and known.add(id) {
-        papers.push(paper(id, kind))
-      }
-    }
+    remedies.push(Remedy { proof, papers: [], moves: @moves(chosen, moved) })
+  }
 
-    if not papers.is_empty() {
-      remedies.push(Remedy { proof, papers, moves: @moves(chosen, moved) })
+  remedies.sort_by(remedy => remedy.moves.size)
+  for edit remedy in remedies {
+    for id, kind in rulebook {
+      if kind.is_listed and kind.accepted.has(remedy.proof) and known.add(id) {
+        remedy.papers.push(paper(id, kind))
+      }
     }
   }
 
+  remedies.retain(remedy => not remedy.papers.is_empty())
   remedies
 }
 

@@ -24,7 +24,7 @@ test "a passport fills a gap in address, by freeing a license" {
 }
 
 test "a passport can fill a gap in income, if two documents move along" {
-  [_, by_moving_both, by_moving_one] =
+  [_, by_moving_one, by_moving_both] =
     remedies(advice_for(["Driving license", "Bank statement"]).income) else never
   expect by_moving_both.proof is :identity and names(by_moving_both).has("Passport")
   expect by_moving_both.moves == [

@@ -33,14 +33,28 @@ test "the answer follows each tick, and documents are rearranged to cover more" 
     tab.click("Bank statement")
     expect tab.is_visible("2 of 3 proofs covered")
     expect outcomes(tab) == ["Driving license", "Bank statement", "Missing"]
+    tab.click("More ways, by rearranging")
     expect tab.texts(css(".remedy p")) == [
       "Any one of these would do:",
-      "Payslip · Employment contract · Benefits letter · Scholarship letter · Tax notice",
-      "Or use your Driving license for address and your Bank statement for income, and prove identity with one of these:",
-      "Passport · National ID card · Residence permit · Refugee travel document",
       "Or use your Bank statement for income, and prove address with one of these:",
-      "Tenancy agreement · Utility bill · Letter from a hostel or shelter",
+      "Or use your Driving license for address and your Bank statement for income, and prove identity with one of these:",
     ]
+
+    for_income: List<Text> = [
+      "Payslip",
+      "Employment contract",
+      "Benefits letter",
+      "Scholarship letter",
+      "Tax notice",
+    ]
+    for_address: List<Text> = [
+      "Residence permit",
+      "Tenancy agreement",
+      "Utility bill",
+      "Letter from a hostel or shelter",
+    ]
+    for_identity: List<Text> = ["Passport", "National ID card", "Refugee travel document"]
+    expect tab.texts(css(".remedy li")) == for_income + for_address + for_identity
 
     tab.click("Passport")
     expect tab.is_visible("Your papers will do")

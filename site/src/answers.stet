@@ -45,23 +45,34 @@ pub view Answers(advice: Advice, awaits_verdict: Bool = false, is_brief: Bool = 
 }
 
 view Remedies(remedies: List<Remedy>, is_brief: Bool) {
-  if remedies.is_empty() {
+  if remedies.first() is some(simplest) {
+    <Suggestions remedy={simplest} is_first={true} is_brief={is_brief}/>
+    if is_brief and remedies.size > 1 {
+      <details>
+        <summary>"More ways, by rearranging"</summary>
+        for remedy in remedies[1..] { <Suggestions remedy={remedy} is_brief={true}/> }
+      </details>
+    } else {
+      for remedy in remedies[1..] { <Suggestions remedy={remedy} is_brief={false}/> }
+    }
+  } else {
     <p class="remedy">
       "Nothing else on our checklist would fill this gap. Describe any other document that you hold."
     </p>
   }
-  for position, remedy in remedies {
-    <div class="remedy">
-      <p>{introduction(remedy, is_first: position == 0)}</p>
-      if is_brief {
-        <p class="names">{remedy.papers.map(paper => paper.name).join(" · ")}</p>
-      } else {
-        <ul>
-          for paper in remedy.papers { <li>{paper.name} <small>{paper.condition}</small></li> }
-        </ul>
+}
+
+view Suggestions(remedy: Remedy, is_brief: Bool, is_first: Bool = false) {
+  <div class="remedy">
+    <p>{introduction(remedy, is_first)}</p>
+    <ul class={if is_brief { "names" } else { "with-conditions" }}>
+      for paper in remedy.papers {
+        <li>
+          {paper.name} if not is_brief { <small>{paper.condition}</small> }
+        </li>
       }
-    </div>
-  }
+    </ul>
+  </div>
 }
 
 fn introduction(remedy: Remedy, is_first: Bool) -> Text {
