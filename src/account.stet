@@ -12,10 +12,17 @@ pub type UserName = state.UserName
 
 pub fn name_of(db: State, user_id: Str) -> Text { db.names.get(user_id) else "" }
 
-pub data Me { name: Text, role: Role, allowed: List<Action> }
+// `should_set_up` is for someone who can start the rulebook, while it's still empty.
+pub data Me { name: Text, role: Role, allowed: List<Action>, should_set_up: Bool }
 
 export query me(user: User, db: State) -> Me {
-  Me { name: name_of(db, user.id), role: roles.with_rank(user.role), allowed: access.allowed(user) }
+  allowed = access.allowed(user)
+  Me {
+    name: name_of(db, user.id),
+    role: roles.with_rank(user.role),
+    allowed,
+    should_set_up: allowed.has(:rule) and db.rulings.size() == 0,
+  }
 }
 
 // The page calls this twice: the first call mails a code, and the second brings it. Without that, a

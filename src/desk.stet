@@ -26,7 +26,8 @@ pub data DeskRow {
 
 pub DeskRow is fields.Fields
 
-// `counts` has the size of each tray, in the order of `Tray.all`.
+// `counts` has how many match the search in each tray, in the order of `Tray.all`, so that a clerk
+// can find someone without knowing which they're in.
 pub data Desk { page: ServerPage<DeskRow>, counts: List<Int> }
 
 // An inquiry's place at the desk, which is what a clerk goes by in closing it.
@@ -54,12 +55,19 @@ export query list(user: User, db: State, tray: Tray, query: Query) -> Desk {
   access.permit(user, :work_desk)
   (kinds, words) = (db.kinds(), query.search_words())
   var rows = List<DeskRow>(), counts = Tray.all.map(_ => 0)
-  for customer_id in db.requests.all().keys() {
+  for customer_id, request in db.requests.all().to_map() {
+    name = account.name_of(db, customer_id)
+    if not words.all(word => text_search.contains(name, word)) { continue }
+
+    // Closed inquiries pile up for good, so they're only assessed when they're asked for.
+    if request.stage is :closed and tray is not :closed {
+      counts[Int(Tray.closed)] += 1
+      continue
+    }
+
     (its_tray, row) = summarize(db, user, customer_id, kinds)
     counts[Int(its_tray)] += 1
-    if its_tray == tray and words.all(word => text_search.contains(row.name, word)) {
-      rows.push(row)
-    }
+    if its_tray == tray { rows.push(row) }
   }
 
   order = query.order("asked_at")

@@ -48,6 +48,7 @@ test "the desk lists those who have asked, oldest first, with what each still ne
     expect column(tab, 0) == ["ann", "bo"]
     tab.type("Search", "BO")
     expect becomes_true(5s, () => column(tab, 0) == ["bo"])
+    expect tab.texts(css("[role=tab] .badge")) == ["1", "0", "0", "0"]
     tab.click("bo")
     expect outcomes(tab) == ["Passport", "Driving license", "Bank statement"]
   })

@@ -83,9 +83,15 @@ test "a specialist asks for more, reads the answer, and declines" with test_tabs
     tab.type("What do you need to know?", "Has it a photo?")
     tab.click("Ask the customer")
     expect tab.texts(css("[role=tab] .badge")) == ["0", "1", "0"]
-    expect ann.open_tab("/").is_visible("The specialist asks: Has it a photo?")
+    anns_tab = ann.open_tab("/")
+    expect anns_tab.texts(css(".alert"))
+      == ["The specialist has a question about “Club card”. Read it"]
+    expect anns_tab.is_visible("The specialist asks: Has it a photo?")
 
-    reword_first(ann)
+    anns_tab.click("Answer Club card")
+    anns_tab.type("Who issued it, and what does it show?", "It has my photo.")
+    anns_tab.click("Send to the specialist")
+    expect anns_tab.count(css(".alert")) == 0
     tab.reload()
     tab.click("Club card")
     expect tab.is_visible("The specialist had asked: Has it a photo?")

@@ -64,7 +64,7 @@ test "a specialist adds a kind and changes it, and both rulings are shown" with 
 test "the common kinds are added once, and never replace a ruling" with test_tabs {
   play(() => {
     (sam, _) = invited("sam", :specialist)
-    tab = sam.open_tab("/rulebook")
+    tab = sam.open_tab("/")
     tab.click("Start from common documents")
     expect tab.count(css("tbody tr")) == 16
 

@@ -25,6 +25,7 @@ view Home() at "/" in Shell {
 
   task go_to_work {
     match @me.role {
+      _ if @me.should_set_up => router.replace("/rulebook")
       :customer => router.replace("/inquiry")
       :specialist => router.replace("/referrals")
       :clerk | :admin => router.replace("/desk")

@@ -14,9 +14,18 @@ view InquiryScreen() at "/inquiry" in Shell {
   <hgroup>
     <h1>"Which papers do you have?"</h1>
     <p>
-      "To open an account you need three proofs, each from a different document. Tick all that you hold, and we'll find the best way to use them. We never ask for their numbers."
+      "To open an account you need three proofs, each from a different document. Tick all that you hold, and we'll find the best way to use them. We never ask for their numbers. "
+      <a href="#unlisted">"Can't find yours?"</a>
     </p>
   </hgroup>
+  for described in @mine.descriptions if described.verdict is :unclear(_) {
+    <p class="alert warning">
+      <span>
+        "The specialist has a question about “{described.wording.title}”. "
+        <a href="#unlisted">"Read it"</a>
+      </span>
+    </p>
+  }
   <div class="with-aside">
     <div class="stack roomy">
       <Checklist items={@mine.checklist}/>

@@ -6,12 +6,15 @@ pub view NextStep(mine: OwnInquiry) {
     if mine.is_out_of_date {
       <p class="warning">"Your last list is out of date."</p>
     }
+    if mine.is_held_back {
+      <p class="muted">"A document that you described may still fill a gap."</p>
+    }
     match mine.tray {
       some(:to_send) => <p role="status">
         "A clerk will send your list, and we'll email you when it's here."
       </p>
       some(:waiting) => <p role="status">
-        "A clerk will send your list once the specialist has ruled on what you described."
+        "A clerk will send your list once the specialist has ruled on it."
       </p>
       some(:sent) => <a class="button primary" href="/lists">"Read your list"</a>
       none | some(:closed) => {
