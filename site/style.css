@@ -20,7 +20,15 @@
   background: color-mix(in srgb, var(--proof) 12%, transparent);
 }
 
+h2 { font-family: var(--font-heading); font-size: 1.25rem }
 .brand { font-family: var(--font-heading) }
+main .brand { display: flex; align-items: center; gap: 0.5rem; color: inherit; font-size: 1.2rem; font-weight: 700; text-decoration: none }
+main .brand svg { box-sizing: content-box; padding: 0.35rem; border-radius: 6px; color: var(--primary-foreground); background: var(--primary) }
+main > hgroup, main > .alert { margin-bottom: 1.5rem }
+main > .alert, .with-aside form { max-width: none }
+[role=tablist] { flex-wrap: wrap; row-gap: 0 }
+form > p { margin: 0 }
+.back + * { margin-top: 0.5rem }
 .me { color: inherit; text-decoration: none; --gap: 0.5rem }
 .short-form { max-width: 28rem }
 
@@ -58,12 +66,13 @@ label.choice > svg { flex: none; color: var(--proof) }
 
 .history { display: grid; gap: 1rem; margin: 0; padding: 0; list-style: none }
 .history li { display: grid; gap: 0.25rem; padding-inline-start: 1rem; border-inline-start: 3px solid var(--border) }
+.history p { margin: 0 }
 .history li:first-child { border-color: var(--primary) }
 
 /* The checklist */
 .roomy { --gap: 2rem }
 .roomy > * { --gap: 0.75rem }
-.roomy legend { margin-bottom: 0.5rem; font: 600 1.2rem var(--font-heading) }
+.roomy legend { margin-bottom: 0.5rem; font: 600 1.25rem var(--font-heading) }
 label.choice:has(.described) { align-items: start }
 label.choice:has(.described) > input { margin-top: 0.2rem }
 .described { display: grid; gap: 0.2rem; min-width: 0; font-weight: 400; overflow-wrap: anywhere }
@@ -107,6 +116,7 @@ label.choice:has(.described) > input { margin-top: 0.2rem }
 }
 .seals { display: inline-flex; gap: 0.25rem; vertical-align: middle }
 .seals .seal { width: 1.875rem; height: 1.875rem }
+.seals svg { width: 1rem; height: 1rem }
 .seal.gap { border-style: dashed; color: var(--proof); background: none }
 .answers .remedy, .answers details { margin-top: 0.5rem; font-size: 0.9rem }
 .answers details { padding: 0; border: 0 }
@@ -137,9 +147,11 @@ label.choice:has(.described) > input { margin-top: 0.2rem }
   text-decoration: none;
 }
 .tally .seal { width: 2rem; height: 2rem }
+#answer, #unlisted { scroll-margin-top: 4.5rem }
 @media (min-width: 60rem) {
   .tally { display: none }
   #answer { position: sticky; top: 5rem; max-height: calc(100dvh - 6rem); overflow-y: auto }
+  #answer .next-step { position: sticky; bottom: 0; background: var(--paper); box-shadow: 0 2rem var(--paper) }
 }
 
 /* A list that has been sent */
@@ -173,6 +185,7 @@ label.choice:has(.described) > input { margin-top: 0.2rem }
 }
 .stamp.complete { color: var(--covered) }
 .letter-dialog { width: 46rem; max-width: calc(100vw - 2rem) }
+.sent-list small { white-space: normal }
 .list a[aria-current] { color: inherit; font-weight: 600; text-decoration: none }
 
 @media print {
@@ -191,6 +204,7 @@ label.choice:has(.described) > input { margin-top: 0.2rem }
   .welcome { grid-template-columns: minmax(0, 1fr) 24rem; row-gap: 1rem }
   .welcome > .sign-in { grid-area: 1 / 2 / 3; align-self: center }
 }
+.sign-in button { width: 100% }
 .sign-in { width: 100%; max-width: 24rem; margin-inline: auto }
 .signed-out { visibility: hidden }
 .sign-in-again { width: 26rem; border: 0; background: none; box-shadow: none }

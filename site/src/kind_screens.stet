@@ -86,7 +86,7 @@ pub view KindFields(edit kind: Draft<Kind>) {
   <Field
     label="Condition, if any"
     value={edit @kind.condition}
-    placeholder="From the last three months"
+    placeholder="Such as how recent it has to be"
   />
   <label>
     "Heading on the checklist"

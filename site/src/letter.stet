@@ -38,7 +38,7 @@ pub view PrintButton() {
 
 // A line in a list of letters. `children` is the link or the button that opens it.
 pub view LetterLine(letter: Letter, children: view()) {
-  <li>
+  <li class="sent-list">
     <div>children()<small>"{locale.date_time(letter.sent_at)}, from {letter.clerk}"</small></div>
     <span class="muted">{answers.tally(letter.advice)}</span>
   </li>

@@ -9,7 +9,7 @@ pub view SignInForm() {
 
   <div class="card stack sign-in">
     <h2>
-      if @is_joining { "Create your account" } else { "Welcome" }
+      if @is_joining { "Start your inquiry" } else { "Welcome" }
     </h2>
     if @is_joining {
       <JoinForm/>
@@ -23,15 +23,18 @@ pub view SignInForm() {
           required
           autocomplete="current-password"
         />
-        <button class="primary">"Sign in"</button>
+        <button>"Sign in"</button>
         // This loads a new page, so that SignInAgain doesn't stay over it.
         <a href="/forgot-password" rel="external">"Forgot your password?"</a>
       </form>
     }
     if anyone_may_join {
-      <button on.click={@is_joining = not @is_joining}>
-        if @is_joining { "Back" } else { "Create an account" }
-      </button>
+      <div class="stack next-step">
+        if not @is_joining { <p>"Is this your first visit?"</p> }
+        <button class.primary={not @is_joining} on.click={@is_joining = not @is_joining}>
+          if @is_joining { "Back" } else { "Start an inquiry" }
+        </button>
+      </div>
     }
   </div>
 }
