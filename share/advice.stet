@@ -4,6 +4,9 @@ import ./papers { Proof }
 
 pub data Paper { key kind_id: Text, name: Text, condition: Text }
 
+// The title under which a customer described a document of this kind.
+pub data OwnName { kind_id: Text, title: Text }
+
 // A document that the customer holds, and the proof that it would serve as instead.
 pub data Move { key to: Proof, name: Text }
 

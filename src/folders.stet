@@ -1,7 +1,7 @@
 // Reads one customer's private rows, and works out what they come to. That takes a Reader, which
 // only access.stet gives out.
 import server/private_rows { Private, Reader }
-import ../share/advice { Advice }
+import ../share/advice { Advice, OwnName }
 import ./advising { Kinds }
 import ./standing { Tray }
 import ./state { Description, Request, SentList, State }
@@ -50,6 +50,14 @@ pub fn Folder.assess(self, kinds: Kinds) -> Assessment {
   Assessment { held, advice, is_held_back, is_out_of_date, tray }
 }
 
+// What the customer calls each document that a specialist has recognized.
+pub fn Folder.own_names(self) -> List<OwnName> {
+  @descriptions.values().filter_map(description => {
+    :counts_as(kind_id) = description.verdict else return none
+    OwnName { kind_id, title: description.wording.title }
+  })
+}
+
 fn Folder.awaits_verdict(self) -> Bool {
   @descriptions.any((_, description) => not description.verdict.is_settled())
 }
@@ -57,11 +65,8 @@ fn Folder.awaits_verdict(self) -> Bool {
 // A kind is here once, however often it's ticked or described, since that may all be one document.
 // They're in the rulebook's order, so that the advice doesn't depend on the order of the ticks.
 fn Folder.held(self, kinds: Kinds) -> Kinds {
-  var ids = Set.of(@ticked), held: Kinds = Map()
-  for _, description in @descriptions {
-    if description.verdict is :counts_as(id) { ids.add(id) }
-  }
-
+  ids = Set.of(@ticked + @own_names().map(own => own.kind_id))
+  var held: Kinds = Map()
   for id, kind in kinds {
     if ids.has(id) { held[id] = kind }
   }

@@ -2,7 +2,7 @@
 import calls { Seen }
 import server/backend { Tx, User }
 import server/private_rows { Private, Reader }
-import ../share/advice { Advice }
+import ../share/advice { Advice, OwnName }
 import ../share/papers { Remark }
 import ./access
 import ./account
@@ -17,6 +17,7 @@ pub data Letter {
   clerk: Text,
   sent_at: Moment,
   advice: Advice,
+  own_names: List<OwnName>,
   note: Text,
 }
 
@@ -40,9 +41,9 @@ export query mine(user: User, db: State) -> OwnLetters {
 // The newest comes first.
 pub fn letters(db: State, reader: Reader) -> List<Letter> {
   db.lists.all().under(reader.owner).reversed().map(row => {
-    SentList { advice, note, clerk_id, sent_at } = folders.inside(row.value(), reader)
+    SentList { advice, own_names, note, clerk_id, sent_at } = folders.inside(row.value(), reader)
     (customer, clerk) = (account.name_of(db, reader.owner), account.name_of(db, clerk_id))
-    Letter { number: row.key().1, customer, clerk, sent_at, advice, note }
+    Letter { number: row.key().1, customer, clerk, sent_at, advice, own_names, note }
   })
 }
 
@@ -63,7 +64,14 @@ export mutation send(user: User, edit db: State, edit tx: Tx, seen: Seen<Proposa
     )
   }
 
-  list = SentList { advice, note, clerk_id: user.id, sent_at: tx.now }
+  list = SentList {
+    advice,
+    own_names: folder.own_names(),
+    note,
+    clerk_id: user.id,
+    sent_at: tx.now,
+  }
+
   db.lists.insert((customer_id, sent_count + 1), Private(customer_id, list))
   _ = db.requests.update(customer_id, request => request.stage = :answered)
   notices.queue(edit tx, customer_id, :list)

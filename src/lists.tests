@@ -3,10 +3,11 @@ import test_tabs { css }
 import extra/data_table { Query }
 import server/scenarios { TestClient, becomes_true, kill, start, wait }
 import ./account { joined }
-import ./descriptions { describe }
+import ./descriptions { describe, described_by }
 import ./desk { asking, clerk, tray_counts }
 import ./inquiry { outcomes, set_ticks }
 import ./main { play }
+import ./referrals { recognize_next }
 import ./rulebook { change_kind, open_rulebook }
 import ./standing
 
@@ -74,6 +75,21 @@ test "a list reads the same after its rulings change, a new one is sent, and a r
     desk = cleo.open_tab("/desk/{customer_id(cleo, "ann")}")
     desk.click("List 1")
     expect desk.texts(css(".letter")) == as_sent
+  })
+}
+
+test "a list says which described document it means, even once that's removed" with test_tabs {
+  play(() => {
+    (sam, cleo, ann) = (open_rulebook(), clerk(), asking("ann", ["Passport", "Payslip"]))
+    describe(ann, "Mietvertrag")
+    recognize_next(sam, "Tenancy agreement")
+    send_list(cleo, "ann")
+    ann.send(Server.descriptions.remove(Seen.of(described_by(ann)[0])))
+    expect ann.open_tab("/lists").texts(css(".answers .proof-address p")) == [
+      "Tenancy agreement",
+      "The one that you described as “Mietvertrag”",
+      "Signed, and still running",
+    ]
   })
 }
 

@@ -5,7 +5,7 @@ import server/members
 import server/private_rows { Private }
 import server/saved_state
 import server/store
-import ../share/advice { Advice }
+import ../share/advice { Advice, OwnName }
 import ../share/papers { Kind, Remark }
 import ../share/unlisted { Verdict, Wording }
 import ./access
@@ -42,7 +42,13 @@ pub data Description {
 // A customer's request for a list, which is what lets clerks see their inquiry.
 pub data Request { stage: Stage, asked_at: Moment }
 
-pub data SentList { advice: Advice, note: Remark, clerk_id: Text, sent_at: Moment }
+pub data SentList {
+  advice: Advice,
+  own_names: List<OwnName> = [],
+  note: Remark,
+  clerk_id: Text,
+  sent_at: Moment,
+}
 
 // A private row's owner is its customer, whose id is its key or begins it.
 pub type State {

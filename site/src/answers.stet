@@ -1,6 +1,6 @@
 // A customer's advice, proof by proof.
 import icons { Icon }
-import ../../share/advice { Advice, Remedy }
+import ../../share/advice { Advice, OwnName, Remedy }
 import ../../share/papers { Proof }
 import ./proof_parts { Seal }
 
@@ -14,7 +14,12 @@ pub fn tally(advice: Advice) -> Text {
 
 // `is_brief` lists what would fill a gap by name alone, to fit in a narrow column. While a
 // described document `awaits_verdict`, nothing is called missing, since that may be the one.
-pub view Answers(advice: Advice, awaits_verdict: Bool = false, is_brief: Bool = false) {
+pub view Answers(
+  advice: Advice,
+  own_names: List<OwnName> = [],
+  awaits_verdict: Bool = false,
+  is_brief: Bool = false,
+) {
   <ul class="answers">
     for proof in Proof.all {
       <li class="proof-{proof.name}" class.gap={not advice.covers(proof)}>
@@ -24,6 +29,9 @@ pub view Answers(advice: Advice, awaits_verdict: Bool = false, is_brief: Bool = 
           match advice.get(proof) {
             :bring(paper) => {
               <p class="outcome"><Icon name={icons.check}/>{paper.name}</p>
+              if own_names.first_where(own => own.kind_id == paper.kind_id) is some(own) {
+                <p>"The one that you described as “{own.title}”"</p>
+              }
               if not paper.condition.is_blank() { <p class="muted">{paper.condition}</p> }
             }
             :gap(remedies) => {

@@ -22,7 +22,7 @@ pub view LetterSheet(letter: Letter) {
         "You still need proof of {locale.list(@gaps)}. Here is what counts so far, and what would complete it."
       }
     </p>
-    <Answers advice={letter.advice}/>
+    <Answers advice={letter.advice} own_names={letter.own_names}/>
     if not letter.note.is_blank() {
       <p class="verdict written"><b>"From {letter.clerk}: "</b>{letter.note}</p>
     }
