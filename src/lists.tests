@@ -75,6 +75,7 @@ test "a list reads the same after its rulings change, a new one is sent, and a r
     desk = cleo.open_tab("/desk/{customer_id(cleo, "ann")}")
     desk.click("List 1")
     expect desk.texts(css(".letter")) == as_sent
+      and desk.is_visible("This list is no longer current.")
   })
 }
 

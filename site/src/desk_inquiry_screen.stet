@@ -39,7 +39,7 @@ view DeskInquiryScreen(customer_id: Text) at "/desk/{customer_id}" in Shell {
   <div class="with-aside">
     <div class="stack roomy">
       <Holdings inquiry={@inquiry}/>
-      if not @inquiry.letters.is_empty() { <SentLists letters={@inquiry.letters}/> }
+      if not @inquiry.letters.is_empty() { <SentLists letters={@inquiry.letters} is_out_of_date={@inquiry.is_out_of_date}/> }
     </div>
     <ListToSend inquiry={@inquiry}/>
   </div>
@@ -121,7 +121,7 @@ view ListToSend(inquiry: Inquiry) {
   </aside>
 }
 
-view SentLists(letters: List<Letter>) {
+view SentLists(letters: List<Letter>, is_out_of_date: Bool) {
   var opened: Letter? = none
 
   <section class="stack">
@@ -144,6 +144,9 @@ view SentLists(letters: List<Letter>) {
         <PrintButton/>
         <button class="end" on.click={@opened = none}>"Done"</button>
       </div>
+      if opened.number < letters.size or is_out_of_date {
+        <p class="alert warning">"This list is no longer current."</p>
+      }
       <LetterSheet letter={opened}/>
     </dialog.Dialog>
   }
