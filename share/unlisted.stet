@@ -3,34 +3,30 @@ import unicode
 
 pub const max_descriptions = 10
 
-pub type Title = Text
+pub type WithoutNumbers = Text
+  where not has_number(it),
+    "Please leave out numbers and dates. We only need to know what kind of document it is."
+
+pub type Title = WithoutNumbers
   where not it.is_blank() and it.char_count() <= 80, "Enter a name of up to 80 characters."
 
-pub type Details = Text
+pub type Details = WithoutNumbers
   where not it.is_blank() and it.char_count() <= 1_000, "Describe it in up to 1,000 characters."
 
 pub data Wording { title: Title, details: Details }
-  where not has_number(title) and not has_number(details),
-    "Please leave out numbers and dates. We only need to know what kind of document it is."
 
 // Whether there seems to be a document's number in the text. Those are often written in groups or
 // mixed with letters, so this counts the digits in each run of words that have any. Four are
 // allowed, for a year or the name of a form.
 pub fn has_number(text: Str) -> Bool {
-  var digits_in_run = 0
-  for word in unicode.words(text) {
-    chars = word.chars.list()
-    digits = chars.count(unicode.is_digit)
-    if digits > 0 {
-      digits_in_run += digits
-    } else if chars.any(unicode.is_letter) {
-      digits_in_run = 0
-    }
+  unicode.words(text).map(digit_marks).join("").contains("#####")
+}
 
-    if digits_in_run > 4 { return true }
-  }
-
-  false
+// A # for each of a word's digits. One with only letters ends a run, and mere punctuation doesn't.
+fn digit_marks(word: Str) -> Text {
+  chars = word.chars.list()
+  digits = chars.count(unicode.is_digit)
+  if digits == 0 and chars.any(unicode.is_letter) { " " } else { "#".repeat(digits) }
 }
 
 pub type Verdict =

@@ -4,6 +4,7 @@ import calls
 import server/backend { User }
 import server/private_rows { Private, Reader }
 import ../share/actions { Action }
+import ./folders
 import ./roles { Role }
 import ./state { Description, State }
 
@@ -19,6 +20,11 @@ pub table may(role: Role, action: Action) -> Bool {
 
 // Anyone can become a customer, so that role mustn't reach the bank's side of the desk.
 claim every action: Action { may(:customer, action) == (action is :inquire) }
+
+// The rules in state.stet ask the same table as the mutations do, so only these would notice a slip
+// in it.
+claim every role: Role { may(role, :rule) == (role is :specialist | :admin) }
+claim every role: Role { may(role, :work_desk) == (role is :clerk | :admin) }
 
 table refusal(action: Action) -> Str {
   :inquire       => "Only a customer can make an inquiry."
@@ -59,9 +65,9 @@ pub fn desk_reader(db: State, user: User, customer_id: Str) -> Reader {
 }
 
 // A specialist can read any description, but no other row of a customer's.
-pub fn referred(user: User, stored: Private<Description>) -> Description {
+pub fn referred(user: User, customer_id: Str, stored: Private<Description>) -> Description {
   claim if succeeds { roles.with_rank(user.role) is :specialist | :admin }
 
   permit(user, :rule)
-  stored.read(private_rows.read_as(stored.owner)) else panic("that's its owner")
+  folders.inside(stored, private_rows.read_as(customer_id))
 }

@@ -48,7 +48,8 @@ export query list(user: User, db: State, pile: Pile, query: Query) -> Referrals 
   var rows = List<ReferralRow>(), counts = Pile.all.map(_ => 0)
   for stored in db.descriptions.all() {
     (customer_id, number) = stored.key()
-    Description { wording, written_at, verdict, .. } = access.referred(user, stored.value())
+    Description { wording, written_at, verdict, .. } =
+      access.referred(user, customer_id, stored.value())
     counts[Int(pile_of(verdict))] += 1
     if pile_of(verdict) != pile { continue }
     if words.all(word => text_search.contains("{wording.title} {wording.details}", word)) {
@@ -116,7 +117,7 @@ fn description(db: State, user: User, customer_id: Str, number: Int) -> Descript
   access.permit(user, :rule)
   stored = db.descriptions.get((customer_id, number))
     else fail calls.not_found("The customer has removed that description.")
-  access.referred(user, stored)
+  access.referred(user, customer_id, stored)
 }
 
 fn shown(db: State, customer_id: Str, number: Int, saved: Description) -> Referral {

@@ -8,9 +8,8 @@ import server/store
 import ../share/advice { Advice, OwnName }
 import ../share/papers { Kind, Remark }
 import ../share/unlisted { Verdict, Wording }
-import ./access
-import ./folders
 import ./roles { Role }
+import ./rules
 import ./standing { Stage }
 
 // A form shows the message that follows each `where`.
@@ -50,19 +49,19 @@ pub data SentList {
   sent_at: Moment,
 }
 
-// A private row's owner is its customer, whose id is its key or begins it.
 pub type State {
   pub names: store.Table<Text, UserName> = store.Table(),  // by user id
-  // by kind id
 
-  // Every ruling, including the current ones, by kind id and revision.
+  // The rulings in force go by kind id. The history has those too, by kind id and revision.
+  pub rulings: store.Table<Text, Ruling, store.InMemory, RulingIndexes> = store.Table(),
   pub history: store.Table<(Text, Int), Ruling> = store.Table(),
 
+  // Each of these keys is a customer's id, or that and a number. A private row's owner is that
+  // customer.
   pub ticks: store.Table<Text, Private<Ticks>> = store.Table(),
   pub descriptions: store.Table<(Text, Int), Private<Description>> = store.Table(),
-  pub requests: store.Table<Text, Request> = store.Table(),  // by customer id
+  pub requests: store.Table<Text, Request> = store.Table(),
   pub lists: store.Table<(Text, Int), Private<SentList>> = store.Table(),
-  pub rulings: store.Table<Text, Ruling, store.InMemory, RulingIndexes> = store.Table(),
 }
 
 pub State is store.Tables
@@ -91,80 +90,54 @@ pub State is saved_state.Stored {
   // This runs after every change, whichever mutation, job or sign-up made it. If a rule is broken,
   // nothing is saved. state.tests breaks each one on purpose.
   fn rules(before: State, after: State, edit tx: saved_state.Tx) {
-    State { names, rulings, history, ticks, descriptions, requests, lists } = after
-    role = roles.with_rank(tx.role)
+    // A new table won't compile until it's listed here. Those marked _ are tested in rules.stet.
+    State { names, history, lists, rulings: _, ticks: _, descriptions: _, requests: _ } = after
+    (user_id, role) = (copy tx.user_id, roles.with_rank(tx.role))
 
-    only_own_name = names.all_changes(before.names, (member_id, _, _) => member_id == tx.user_id)
+    only_own_name = names.all_changes(before.names, (member_id, _, _) => member_id == user_id)
     tx.guard_rule("only an admin can set someone else's name", only_own_name or role is :admin)
 
-    by_specialist = rulings.all_changes(before.rulings, (_, _, _) => access.may(role, :rule))
-    tx.guard_rule("only a specialist says what the bank accepts", by_specialist)
+    by_specialist = rules.rulings_are_by_specialist(before, after, role)
+    kept_by_specialist =
+      tx.keeps_rule("only a specialist says what the bank accepts", by_specialist)
+    proved require kept_by_specialist
 
-    is_recorded = rulings.all_changes(before.rulings, (id, _, ruling) => {
-      ruling is some(made)
-        and made.specialist_id == tx.user_id
-        and history.get((id, made.revision)) == made
-    })
+    recorded = rules.rulings_are_recorded(before, after, user_id)
+    kept_recorded = tx.keeps_rule("each ruling is recorded with who made it", recorded)
+    proved require kept_recorded
 
-    tx.guard_rule("each ruling is recorded with who made it", is_recorded)
+    history_fixed = history.all_old_rows(before.history, _ => false)
+    kept_history_fixed = tx.keeps_rule("the record of rulings is never changed", history_fixed)
+    proved require kept_history_fixed
 
-    history_is_fixed = history.all_old_rows(before.history, _ => false)
-    tx.guard_rule("the record of rulings is never changed", history_is_fixed)
+    own = rules.ticks_are_own(before, after, user_id)
+      and rules.wording_is_own(before, after, user_id, id => private_rows.read_as(id))
+    kept_own = tx.keeps_rule("only a customer says which documents they hold", own)
+    proved require kept_own
 
-    only_own_ticks = ticks.all_changes(before.ticks, (id, _, row) => {
-      id == tx.user_id and (row is none or row?.owner == id)
-    })
+    verdicts =
+      rules.verdicts_are_by_specialist(before, after, user_id, role, id => private_rows.read_as(id))
+    kept_verdicts = tx.keeps_rule("only a specialist gives a verdict", verdicts)
+    proved require kept_verdicts
 
-    only_own_wording = descriptions.all_changes(before.descriptions, (key, old_row, new_row) => {
-      was = old_row?.read(private_rows.read_as(key.0))
-      now = new_row?.read(private_rows.read_as(key.0))
-      (new_row is none or new_row?.owner == key.0)
-        and (key.0 == tx.user_id or was?.wording == now?.wording)
-    })
-
-    tx.guard_rule(
-      "only a customer says which documents they hold",
-      only_own_ticks and only_own_wording,
-    )
-
-    // Whatever a customer writes goes to a specialist, and can't keep an earlier verdict.
-    verdicts_by_specialist = descriptions.all_changes(before.descriptions, (key, _, row) => {
-      now = row?.read(private_rows.read_as(key.0)) else return true
-      now.verdict.needs_specialist()
-        or (access.may(role, :rule) and now.specialist_id == tx.user_id)
-    })
-
-    tx.guard_rule("only a specialist gives a verdict", verdicts_by_specialist)
-
-    opened_by_customer = requests.all_changes(before.requests, (id, old_request, request) => {
-      if request?.stage == :asked {
-        id == tx.user_id
-      } else {
-        old_request is not none and request is not none and access.may(role, :work_desk)
-      }
-    })
-
-    tx.guard_rule(
+    in_turn = rules.requests_are_in_turn(before, after, user_id, role)
+    kept_in_turn = tx.keeps_rule(
       "only its customer opens an inquiry to the desk, and only a clerk answers it",
-      opened_by_customer,
+      in_turn,
     )
+    proved require kept_in_turn
 
-    lists_are_fixed = lists.all_old_rows(before.lists, _ => false)
-    tx.guard_rule("a list that has been sent is never changed or removed", lists_are_fixed)
+    lists_fixed = lists.all_old_rows(before.lists, _ => false)
+    kept_lists_fixed =
+      tx.keeps_rule("a list that has been sent is never changed or removed", lists_fixed)
+    proved require kept_lists_fixed
 
-    by_clerk = lists.all_changes(before.lists, (key, _, row) => {
-      access.may(role, :work_desk)
-        and row?.read(private_rows.read_as(key.0))?.clerk_id == tx.user_id
-    })
+    by_clerk =
+      rules.lists_are_by_clerk(before, after, user_id, role, id => private_rows.read_as(id))
+    kept_by_clerk = tx.keeps_rule("only a clerk sends a list", by_clerk)
+    proved require kept_by_clerk
 
-    tx.guard_rule("only a clerk sends a list", by_clerk)
-
-    lists_are_true = lists.all_changes(before.lists, (key, _, row) => {
-      reader = private_rows.read_as(key.0)
-      today = folders.open(before, reader).assess(before.kinds())
-      row?.read(reader)?.advice == today.advice and not today.is_held_back
-    })
-
-    tx.guard_rule("a list says what the customer's documents come to", lists_are_true)
+    true_lists = rules.lists_are_true(before, after, id => private_rows.read_as(id))
+    tx.guard_rule("a list says what the customer's documents come to", true_lists)
   }
 }

@@ -39,7 +39,9 @@ view DeskInquiryScreen(customer_id: Text) at "/desk/{customer_id}" in Shell {
   <div class="with-aside">
     <div class="stack roomy">
       <Holdings inquiry={@inquiry}/>
-      if not @inquiry.letters.is_empty() { <SentLists letters={@inquiry.letters} is_out_of_date={@inquiry.is_out_of_date}/> }
+      if not @inquiry.letters.is_empty() {
+        <SentLists letters={@inquiry.letters} is_out_of_date={@inquiry.is_out_of_date}/>
+      }
     </div>
     <ListToSend inquiry={@inquiry}/>
   </div>

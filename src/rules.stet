@@ -1,0 +1,86 @@
+// The tests that `State.rules` puts to every change. Each compares the saved data before and after
+// it. Those that look inside private rows are handed `read_as`, since they may not call it.
+import server/private_rows { Reader }
+import ./access
+import ./folders
+import ./roles { Role }
+import ./state { State }
+
+// ## The rulebook
+
+pub fn rulings_are_by_specialist(before: State, after: State, role: Role) -> Bool {
+  after.rulings.all_changes(before.rulings, (_, _, _) => access.may(role, :rule))
+}
+
+pub fn rulings_are_recorded(before: State, after: State, user_id: Str) -> Bool {
+  after.rulings.all_changes(before.rulings, (id, _, ruling) => {
+    ruling is some(made)
+      and made.specialist_id == user_id
+      and after.history.get((id, made.revision)) == made
+  })
+}
+
+// ## Inquiries
+
+pub fn ticks_are_own(before: State, after: State, user_id: Str) -> Bool {
+  after.ticks.all_changes(before.ticks, (id, _, row) => {
+    id == user_id and (row is none or row?.owner == id)
+  })
+}
+
+pub fn wording_is_own(
+  before: State,
+  after: State,
+  user_id: Str,
+  read_as: fn(Str) -> Reader,
+) -> Bool {
+  after.descriptions.all_changes(before.descriptions, ((customer_id, _), old_row, new_row) => {
+    reader = read_as(customer_id)
+    (new_row is none or new_row?.owner == customer_id)
+      and (customer_id == user_id
+        or old_row?.read(reader)?.wording == new_row?.read(reader)?.wording)
+  })
+}
+
+// Whatever a customer writes goes to a specialist, and can't keep an earlier verdict.
+pub fn verdicts_are_by_specialist(
+  before: State,
+  after: State,
+  user_id: Str,
+  role: Role,
+  read_as: fn(Str) -> Reader,
+) -> Bool {
+  after.descriptions.all_changes(before.descriptions, ((customer_id, _), _, row) => {
+    saved = row?.read(read_as(customer_id)) else return true
+    saved.verdict.needs_specialist() or (access.may(role, :rule) and saved.specialist_id == user_id)
+  })
+}
+
+pub fn requests_are_in_turn(before: State, after: State, user_id: Str, role: Role) -> Bool {
+  after.requests.all_changes(before.requests, (customer_id, old_request, request) => {
+    if request?.stage == :asked { return customer_id == user_id }
+    old_request is not none and request is not none and access.may(role, :work_desk)
+  })
+}
+
+// ## Lists
+
+pub fn lists_are_by_clerk(
+  before: State,
+  after: State,
+  user_id: Str,
+  role: Role,
+  read_as: fn(Str) -> Reader,
+) -> Bool {
+  after.lists.all_changes(before.lists, ((customer_id, _), _, row) => {
+    access.may(role, :work_desk) and row?.read(read_as(customer_id))?.clerk_id == user_id
+  })
+}
+
+pub fn lists_are_true(before: State, after: State, read_as: fn(Str) -> Reader) -> Bool {
+  after.lists.all_changes(before.lists, ((customer_id, _), _, row) => {
+    reader = read_as(customer_id)
+    today = folders.open(before, reader).assess(before.kinds())
+    row?.read(reader)?.advice == today.advice and not today.is_held_back
+  })
+}
