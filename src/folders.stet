@@ -65,9 +65,19 @@ fn Folder.awaits_verdict(self) -> Bool {
 // A kind is here once, however often it's ticked or described, since that may all be one document.
 // They're in the rulebook's order, so that the advice doesn't depend on the order of the ticks.
 fn Folder.held(self, kinds: Kinds) -> Kinds {
+  claim every id: Text {
+    is_recognized = any _, description in @descriptions { description.verdict == :counts_as(id) }
+    result.get(id) == if @ticked.has(id) or is_recognized { kinds.get(id) } else { none }
+  }
+
   ids = Set.of(@ticked + @own_names().map(own => own.kind_id))
   var held: Kinds = Map()
   for id, kind in kinds {
+    invariant every other: Text {
+      held.get(other)
+        == if ids.has(other) and not _rest.has(other) { kinds.get(other) } else { none }
+    }
+
     if ids.has(id) { held[id] = kind }
   }
 
