@@ -2,16 +2,18 @@ import calls { Edit, Seen }
 import server/access_test { Customer }
 import server/scenarios { TestClient, anonymous }
 import server/two_worlds
+import ../share/advice { Advice }
 import ../share/papers { Kind }
 import ../share/unlisted { Wording }
 import ./account { joined, signed_in }
 import ./descriptions { Described, describe, described_by }
 import ./referrals { Referral, next_referral }
+import ./desk { asking, clerk }
 import ./inquiry { set_ticks }
-import ./lists { complete_set, send_list }
+import ./lists { Proposal, complete_set, customer_id, proposal_for, send_list }
 import ./main { play }
 import ./people { invited }
-import ./rulebook
+import ./rulebook { kind_id, open_rulebook }
 
 // This fails if a user can see or change what's another's, or use what's only for staff. It finds
 // each export by itself.
@@ -40,13 +42,48 @@ test "only an admin can tell what someone's email address is" with scenarios {
   })
 }
 
+test "another customer can't tell what someone holds, has described or was sent" with scenarios {
+  set_time_limit(5m)
+  two_worlds.run(play, worlds => {
+    (_, cleo, ann, bo) =
+      (open_rulebook(), clerk(), asking("ann", complete_set), asking("bo", ["Passport"]))
+    _ = worlds.secretly(owner: ann, outsiders: [bo, anonymous()], () => {
+      set_ticks(ann, ["Benefits letter"])
+      describe(ann, "Card")
+      cleo.post_call(Server.lists.send(proposal_for(cleo, "ann"), "A private note."))
+    })
+
+    for outsider in [bo, anonymous()] { try_staff_calls(outsider, customer_id(cleo, "ann")) }
+  })
+}
+
+test "a clerk can't tell what someone holds until they ask for a list" with scenarios {
+  set_time_limit(5m)
+  two_worlds.run(play, worlds => {
+    (sam, cleo, ann) = (open_rulebook(), clerk(), joined("ann"))
+    describe(ann, "Card")
+    (anns_id, passport) = (next_referral(sam).value.customer_id, kind_id(sam, "Passport"))
+    _ = worlds.secretly(
+      owner: ann,
+      outsiders: [cleo],
+      () => ann.post_call(Server.inquiry.tick(passport, true)),
+    )
+    try_staff_calls(cleo, anns_id)
+  })
+}
+
 // two_worlds can't make up these calls' arguments by itself.
-fn try_staff_calls(outsider: TestClient, customer_id: Str) {
+fn try_staff_calls(outsider: TestClient, id: Str) {
   wording = Wording { title: "Card", details: "From the town hall." }
   described = Described { number: 1, wording, verdict: :waiting, kind: none }
-  seen = Seen.of(Referral { customer_id, described, ruled_by: none })
+  seen = Seen.of(Referral { customer_id: id, described, ruled_by: none })
   _ = outsider.post_call(Server.referrals.recognize(seen, "passport"))
   _ = outsider.post_call(Server.referrals.recognize_as_new(seen, Kind { name: "Card" }))
+
+  advice = Advice { identity: :gap([]), address: :gap([]), income: :gap([]) }
+  _ = outsider.post_call(
+    Server.lists.send(Seen.of(Proposal { customer_id: id, advice, sent_count: 0 }), "")
+  )
 }
 
 // Refuses a role every route but those of its own account and its `work`, so that a route that's
@@ -59,20 +96,20 @@ fn all_but(work: Str) -> Text {
 fn set_up_users(name: Str) -> Customer {
   (user, signed_out, admin) = (joined(name), joined("old-{name}"), signed_in("admin"))
   expect signed_out.post("/_calls/sign_out", "").status() == 204
-  (clerk, _) = invited("clerk-{name}", :clerk)
+  (desk_clerk, _) = invited("clerk-{name}", :clerk)
   (specialist, _) = invited("specialist-{name}", :specialist)
   (leaver, leaver_id) = invited("left-{name}", :clerk)
-  use_each_export(name, user, clerk, specialist)
+  use_each_export(name, user, desk_clerk, specialist)
   Customer {
     people: [user],
-    staff: [copy admin, copy clerk, copy specialist],
+    staff: [copy admin, copy desk_clerk, copy specialist],
     staff_only: [
       "/_calls/people/* /_calls/desk/* /_calls/lists/send /_calls/rulebook/* /_calls/referrals/*",
     ],
     refused: [
       (signed_out, "/_calls/account/me"),
       (
-        clerk,
+        desk_clerk,
         all_but(
           "/_calls/rulebook/entries /_calls/rulebook/entry /_calls/desk/* /_calls/lists/send"
         ),
@@ -85,7 +122,7 @@ fn set_up_users(name: Str) -> Customer {
 
 // The test can't make up the calls that depend on what a page has seen, so this shows it one of
 // each.
-fn use_each_export(name: Str, user: TestClient, clerk: TestClient, specialist: TestClient) {
+fn use_each_export(name: Str, user: TestClient, desk_clerk: TestClient, specialist: TestClient) {
   specialist.send(Server.rulebook.add_common())
   set_ticks(user, complete_set)
   user.send(Server.inquiry.ask_for_list())
@@ -99,5 +136,5 @@ fn use_each_export(name: Str, user: TestClient, clerk: TestClient, specialist: T
   specialist.send(
     Server.referrals.recognize_as_new(next_referral(specialist, "Card of {name}"), one_off)
   )
-  send_list(clerk, name, "Welcome, {name}.")
+  send_list(desk_clerk, name, "Welcome, {name}.")
 }

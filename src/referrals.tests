@@ -140,9 +140,18 @@ test "neither its customer nor a clerk can rule on a document" {
   play(() => {
     (sam, ann, (cleo, _)) = (open_rulebook(), joined("ann"), invited("cleo", :clerk))
     describe(ann, "Club card")
-    recognizing = Server.referrals.recognize(next_referral(sam), kind_id(sam, "Passport"))
+    seen = next_referral(sam)
+    verdicts = [
+      Server.referrals.recognize(seen, kind_id(sam, "Passport")),
+      Server.referrals.recognize_as_new(seen, Kind { name: "Club card" }),
+      Server.referrals.ask(seen, "Which club?"),
+      Server.referrals.decline(seen, "No."),
+    ]
+
     for outsider in [ann, cleo] {
-      expect outsider.send(recognizing) fails e and e.kind is :forbidden
+      for verdict in verdicts {
+        expect outsider.send(verdict) fails e and e.kind is :forbidden
+      }
     }
   })
 }
