@@ -1,6 +1,7 @@
 import test_tabs { BrowserTab, css }
 import server/scenarios { TestClient, becomes_true, kill, start, wait }
 import ./account { joined }
+import ./common_kinds { common_kinds }
 import ./main { play }
 import ./people { invited }
 import ./rulebook { change_kind, kind_id, open_rulebook }
@@ -23,6 +24,20 @@ pub fn holding(name: Str, kind_names: [Str]) -> TestClient {
 // What the screen says for identity, address and income.
 pub fn outcomes(tab: BrowserTab) -> List<Text> { tab.texts(css(".answers .outcome")) }
 
+test "the checklist has each kind under its heading, with what it's accepted as" with test_tabs {
+  play(() => {
+    _ = open_rulebook()
+    tab = joined("ann").open_tab("/")
+    expect tab.texts(css("legend"))
+      == ["Passports and ID cards", "Home and bills", "Work and money", "Other papers"]
+    expect tab.texts(css(".choice b")) == common_kinds.map(kind => Text(kind.name))
+    expect tab.texts(css(".choice .badge"))[..8] == [
+      "Identity", "Identity", "Identity", "Address", "Identity", "Address", "Identity",
+      "Not accepted",
+    ]
+  })
+}
+
 test "the answer follows each tick, and documents are rearranged to cover more" with test_tabs {
   play(() => {
     _ = open_rulebook()
@@ -33,6 +48,8 @@ test "the answer follows each tick, and documents are rearranged to cover more" 
     tab.click("Bank statement")
     expect tab.is_visible("2 of 3 proofs covered")
     expect outcomes(tab) == ["Driving license", "Bank statement", "Missing"]
+    expect tab.count(css(".tally .gap")) == 1 and tab.count(css(".tally .gap.proof-income")) == 1
+    expect not tab.screen().contains("Each gap needs a document of its own")
     tab.click("More ways, by rearranging")
     expect tab.texts(css(".remedy p")) == [
       "Any one of these would do:",
@@ -62,6 +79,8 @@ test "the answer follows each tick, and documents are rearranged to cover more" 
 
     tab.click("Driving license")
     expect outcomes(tab) == ["Passport", "Bank statement", "Missing"]
+    tab.click("Passport")
+    expect tab.screen().contains("Each gap needs a document of its own")
   })
 }
 

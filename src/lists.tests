@@ -68,6 +68,8 @@ test "a list reads the same after its rulings change, a new one is sent, and a r
 
     tab.reload()
     expect outcomes(tab) == ["Passport", "Missing", "Payslip"]
+    expect tab.texts(css(".sent-list > .muted"))
+      == ["2 of 3 proofs covered", "3 of 3 proofs covered"]
     tab.click("List 1")
     expect tab.texts(css(".letter")) == as_sent
       and outcomes(tab) == ["Passport", "Utility bill", "Payslip"]
@@ -128,6 +130,19 @@ test "a list isn't sent if the ticks or a ruling have changed since the clerk sa
 
     expect cleo.send(Server.lists.send(seen, "")) fails e and e.code == "changed_elsewhere"
     expect ann.send(Server.lists.mine()).letters.is_empty()
+  })
+}
+
+test "a clerk whose screen has changed under them is stopped once" with test_tabs {
+  play(() => {
+    (_, cleo, ann) = (open_rulebook(), clerk(), asking("ann", complete_set))
+    tab = cleo.open_tab("/desk/{customer_id(cleo, "ann")}")
+    set_ticks(ann, ["Payslip"], is_ticked: false)
+    expect becomes_true(15s, () => outcomes(tab)[2] == "Missing")
+    tab.click("Send the list")
+    expect tab.screen().contains("has changed since") and tray_counts(cleo) == [1, 0, 0, 0]
+    tab.click("Send the list")
+    expect tray_counts(cleo) == [0, 0, 1, 0]
   })
 }
 

@@ -1,7 +1,7 @@
 import calls { Edit }
 import tasks
 import test_tabs { css }
-import server/scenarios { TestClient, becomes_true }
+import server/scenarios { TestClient, becomes_true, wait }
 import ../share/unlisted { Wording }
 import ./account { joined }
 import ./descriptions { describe, described_by }
@@ -27,6 +27,37 @@ fn reword_first(customer: TestClient) {
   saved = copy described_by(customer)[0]
   edited = Wording { ..saved.wording, details: "It has my photo." }
   _ = customer.send(Server.descriptions.reword(saved.number, Edit.of(saved.wording, edited)))
+}
+
+test "the queue has the longest wait first, and can be searched" with test_tabs {
+  play(() => {
+    (sam, ann, bo) = (open_rulebook(), joined("ann"), joined("bo"))
+    describe(bo, "Mietvertrag")
+    wait(1h)
+    describe(ann, "Anmeldung")
+    tab = sam.open_tab("/")
+    expect tab.texts(css("tbody a")) == ["Mietvertrag", "Anmeldung"]
+    expect tab.texts(css("tbody time"))[0] == "1 hour ago"
+    tab.type("Search", "meld")
+    expect becomes_true(5s, () => tab.texts(css("tbody a")) == ["Anmeldung"])
+  })
+}
+
+test "a specialist whose screen has changed under them is stopped once" with test_tabs {
+  play(() => {
+    (sam, ann) = (open_rulebook(), joined("ann"))
+    describe(ann, "Club card")
+    tab = sam.open_tab("/")
+    tab.click("Club card")
+    tab.click("Don't accept it")
+    tab.type("Tell the customer why", "It has no photo.")
+    reword_first(ann)
+    expect becomes_true(15s, () => tab.is_visible("It has my photo."))
+    tab.click("Decline it")
+    expect tab.screen().contains("has changed since") and described_by(ann)[0].verdict is :waiting
+    tab.click("Decline it")
+    expect described_by(ann)[0].verdict == :declined("It has no photo.")
+  })
 }
 
 test "a document that's recognized fills a gap, and follows its kind's ruling" with test_tabs {

@@ -67,6 +67,10 @@ test "the common kinds are added once, and never replace a ruling" with test_tab
     tab = sam.open_tab("/")
     tab.click("Start from common documents")
     expect tab.count(css("tbody tr")) == 16
+    expect tab.texts(css("tbody td")).chunks(6).map(cells => cells[..5].join(", "))[1..3] == [
+      "Benefits letter, Work and money, No, Yes, Yes",
+      "Driving license, Passports and ID cards, Yes, Yes, No",
+    ]
 
     change_kind(sam, "Passport", kind => kind.accepted.address = true)
     sam.send(Server.rulebook.add_common())
