@@ -12,9 +12,9 @@
 3. Whatever is suggested for a gap would fill it, and every kind on the checklist that would fill it is suggested.
 4. A customer sees only their own inquiry, descriptions and lists.
 5. A list that has been sent is never changed or removed, and stays readable after a ruling changes.
-6. A list says what the customer's documents and the rulings came to when it was sent.
-7. Only a specialist says what the bank accepts, and each ruling on a kind is recorded with who made it.
-8. Only a clerk sends a list.
+6. A list says what the customer's documents and the rulings came to when it was sent, and names no gap while a described document awaits a verdict.
+7. Only a specialist (or an admin) says what the bank accepts, and each ruling on a kind is recorded with who made it.
+8. Only a clerk (or an admin) sends a list.
 9. Only a customer says which documents they hold.
 10. Nobody is asked for a document's number, and a description that seems to have one isn't saved.
 
@@ -26,3 +26,16 @@
 | Clerk | The rulebook, and the inquiries whose customers have asked for a list | Sends lists, and closes inquiries |
 | Specialist | The rulebook, and descriptions without their customers' names | Records what each kind proves, and rules on descriptions |
 | Admin | What clerks and specialists see, and everyone's account | What clerks and specialists do. Invites people, gives roles and disables accounts |
+
+## Other rules
+- If not everything can be covered, identity comes first and then address. Of two kinds that would do, the one that joined the rulebook first is used.
+- A tick is taken to mean that the document meets its kind's condition, such as being recent. The branch checks that.
+- A kind is never deleted, and no two share a name. One that's taken off the checklist isn't offered or suggested, but still counts for those who hold it.
+- The common documents' rulings are examples. Loading them never replaces a ruling.
+- A specialist says that a described document is a known kind or a new one, asks about it, or declines it, and can change that later. Rewording a description takes away its verdict.
+- A customer can describe up to ten documents. A description is refused if it has more than four digits in a run of words that have digits, which rules out full dates too.
+- Asking for a list takes at least one tick or description. After that, clerks see the customer's later changes too.
+- A list is out of date once a document to bring is no longer held or accepted, a name or condition on it changes, a gap is covered, or a suggestion no longer applies as written. A newly accepted kind only makes it so if a gap had no suggestions.
+- An inquiry whose list is out of date returns to the desk, unless a clerk has closed it. Only its customer can reopen it.
+- A customer is mailed a link when they have a list or a question. The mail names no document.
+- Staff can't make inquiries, so a customer who is given a role loses sight of their own.
