@@ -16,7 +16,7 @@ NOTES.md has the rules and the open questions. In the code, start with src/match
 - **If moving documents along would let a new one fill a gap, the matching finds how,** and its moves are valid. Choosing the kinds to suggest from that is only tested.
 - **A list that has been sent is never changed or removed,** by any mutation. Unless it's judged out of date, each document that it says to bring is still held and accepted, and none of its gaps is covered today.
 - **No mutation lets the wrong person act.** Only a specialist or an admin makes a ruling or gives a verdict, and every ruling on a kind is kept with who made it. Only a clerk or an admin sends a list. Only a customer changes their own ticks and wording, or opens their inquiry to the desk.
-- **Ticks, descriptions and lists can be read only** by their customer, or by a clerk or an admin once that customer has asked for a list. Specialists and admins can also read any description, and the server's rules can read everything.
+- **Ticks, descriptions and lists can be read only** by their customer, or by a clerk or an admin once that customer has asked for a list. Specialists and admins can also read any description, and the server's rules can read everything. That doesn't cover a copy made after a row is read.
 
 The proofs take Stet's store and sign-in on trust. That a new list matches the documents and rulings of the moment, and names no gap while a verdict is awaited, is checked on every change and isn't proved.
 

@@ -22,11 +22,26 @@
 
 h2 { font-family: var(--font-heading); font-size: 1.25rem }
 .brand { font-family: var(--font-heading) }
-main .brand { display: flex; align-items: center; gap: 0.5rem; color: inherit; font-size: 1.2rem; font-weight: 700; text-decoration: none }
-main .brand svg { box-sizing: content-box; padding: 0.35rem; border-radius: 6px; color: var(--primary-foreground); background: var(--primary) }
+main .brand {
+  display: flex;
+  align-items: center;
+  gap: 0.5rem;
+  color: inherit;
+  font-size: 1.2rem;
+  font-weight: 700;
+  text-decoration: none;
+}
+main .brand svg {
+  box-sizing: content-box;
+  padding: 0.35rem;
+  border-radius: 6px;
+  color: var(--primary-foreground);
+  background: var(--primary);
+}
 main > hgroup, main > .alert { margin-bottom: 1.5rem }
 main > .alert, .with-aside form { max-width: none }
 [role=tablist] { flex-wrap: wrap; row-gap: 0 }
+form [role=combobox] { width: 100%; max-width: none }
 form > p { margin: 0 }
 .back + * { margin-top: 0.5rem }
 .me { color: inherit; text-decoration: none; --gap: 0.5rem }
@@ -43,7 +58,11 @@ form > p { margin: 0 }
 .proof-badges { display: inline-flex; flex-wrap: wrap; gap: 0.25rem }
 
 /* A checkbox or a radio button that's drawn as a tile. */
-.choices { display: grid; gap: 0.5rem; grid-template-columns: repeat(auto-fill, minmax(min(100%, 17rem), 1fr)) }
+.choices {
+  display: grid;
+  gap: 0.5rem;
+  grid-template-columns: repeat(auto-fill, minmax(min(100%, 17rem), 1fr));
+}
 .choices.three { grid-template-columns: repeat(auto-fit, minmax(9rem, 1fr)) }
 label.choice {
   display: flex;
@@ -65,7 +84,12 @@ label.choice > input { flex: none; margin: 0 }
 label.choice > svg { flex: none; color: var(--proof) }
 
 .history { display: grid; gap: 1rem; margin: 0; padding: 0; list-style: none }
-.history li { display: grid; gap: 0.25rem; padding-inline-start: 1rem; border-inline-start: 3px solid var(--border) }
+.history li {
+  display: grid;
+  gap: 0.25rem;
+  padding-inline-start: 1rem;
+  border-inline-start: 3px solid var(--border);
+}
 .history p { margin: 0 }
 .history li:first-child { border-color: var(--primary) }
 
@@ -90,7 +114,12 @@ label.choice:has(.described) > input { margin-top: 0.2rem }
 .answer > h2 { font-size: 1.4rem }
 .complete { color: var(--covered) }
 .answers { display: grid; gap: 1rem; margin: 0; padding: 0; list-style: none }
-.answers > li { display: grid; grid-template-columns: auto minmax(0, 1fr); gap: 0.875rem; overflow-wrap: anywhere }
+.answers > li {
+  display: grid;
+  grid-template-columns: auto minmax(0, 1fr);
+  gap: 0.875rem;
+  overflow-wrap: anywhere;
+}
 .answers h3 {
   color: var(--proof);
   font: 600 0.75rem/1.4 var(--font-sans);
@@ -121,11 +150,34 @@ label.choice:has(.described) > input { margin-top: 0.2rem }
 .answers .remedy, .answers details { margin-top: 0.5rem; font-size: 0.9rem }
 .answers details { padding: 0; border: 0 }
 .answers summary { padding: 0.125rem 0; color: var(--primary-text) }
-.names { display: flex; flex-wrap: wrap; gap: 0.25rem; margin: 0.375rem 0 0; padding: 0; list-style: none }
-.names li { margin: 0; padding: 0.05rem 0.5rem; border: 1px solid var(--border); border-radius: 1rem; background: var(--card) }
-.with-conditions { margin: 0.375rem 0 0.875rem; padding-inline-start: 1.1rem; columns: 15rem; list-style: disc }
+.names {
+  display: flex;
+  flex-wrap: wrap;
+  gap: 0.25rem;
+  margin: 0.375rem 0 0;
+  padding: 0;
+  list-style: none;
+}
+.names li {
+  margin: 0;
+  padding: 0.05rem 0.5rem;
+  border: 1px solid var(--border);
+  border-radius: 1rem;
+  background: var(--card);
+}
+.with-conditions {
+  margin: 0.375rem 0 0.875rem;
+  padding-inline-start: 1.1rem;
+  columns: 15rem;
+  list-style: disc;
+}
 .with-conditions li { margin: 0 0 0.25rem; font-weight: 600; break-inside: avoid }
-.with-conditions small { display: block; color: var(--muted-foreground); font-size: 0.85rem; font-weight: 400 }
+.with-conditions small {
+  display: block;
+  color: var(--muted-foreground);
+  font-size: 0.85rem;
+  font-weight: 400;
+}
 .next-step { padding-top: 1rem; border-top: 1px solid var(--border); --gap: 0.625rem }
 .next-step p { margin: 0 }
 
@@ -151,7 +203,12 @@ label.choice:has(.described) > input { margin-top: 0.2rem }
 @media (min-width: 60rem) {
   .tally { display: none }
   #answer { position: sticky; top: 5rem; max-height: calc(100dvh - 6rem); overflow-y: auto }
-  #answer .next-step { position: sticky; bottom: 0; background: var(--paper); box-shadow: 0 2rem var(--paper) }
+  #answer .next-step {
+    position: sticky;
+    bottom: 0;
+    background: var(--paper);
+    box-shadow: 0 2rem var(--paper), 0 -0.5rem 0.5rem var(--paper);
+  }
 }
 
 /* A list that has been sent */
@@ -167,7 +224,13 @@ label.choice:has(.described) > input { margin-top: 0.2rem }
   overflow-wrap: anywhere;
 }
 .letter > * { margin: 0 }
-.letter > header { display: flex; flex-wrap: wrap; align-items: center; justify-content: space-between; gap: 1rem }
+.letter > header {
+  display: flex;
+  flex-wrap: wrap;
+  align-items: center;
+  justify-content: space-between;
+  gap: 1rem;
+}
 .letter h2 { font-size: 1.9rem }
 .letter .answers > li { padding-top: 1rem; border-top: 1px solid var(--border) }
 .letter .outcome { font-size: 1.15rem }
@@ -195,7 +258,13 @@ label.choice:has(.described) > input { margin-top: 0.2rem }
 }
 
 /* The welcome page, and signing in */
-.welcome { display: grid; gap: 2rem 5rem; max-width: 68rem; margin-inline: auto; padding: clamp(1.25rem, 5vw, 3.5rem) 1.25rem }
+.welcome {
+  display: grid;
+  gap: 2rem 5rem;
+  max-width: 68rem;
+  margin-inline: auto;
+  padding: clamp(1.25rem, 5vw, 3.5rem) 1.25rem;
+}
 .welcome h1 { margin-top: 1rem; font-size: clamp(2rem, 5vw, 3.1rem); line-height: 1.1 }
 .lead { color: var(--muted-foreground); font-size: 1.15rem }
 .steps { display: grid; gap: 0.5rem; margin: 0 0 0.75rem; padding-inline-start: 1.4rem }

@@ -1,6 +1,17 @@
-.diagram { display: grid; grid-template-columns: minmax(0, 5fr) minmax(3.5rem, 4fr) auto; margin: 0 }
+.diagram {
+  display: grid;
+  grid-template-columns: minmax(0, 5fr) minmax(3.5rem, 4fr) auto;
+  margin: 0;
+}
 ul { display: grid; grid-auto-rows: 1fr; margin: 0; padding: 0; list-style: none }
-li { display: flex; align-items: center; gap: 0.625rem; margin: 0; padding-block: 0.25rem; font-weight: 600 }
+li {
+  display: flex;
+  align-items: center;
+  gap: 0.625rem;
+  margin: 0;
+  padding-block: 0.25rem;
+  font-weight: 600;
+}
 li > div {
   display: grid;
   flex: 1;
