@@ -172,6 +172,7 @@ test "of three clerks who send at once, one succeeds" {
 }
 
 test "a list is sent once, even if the server crashes or its disk fails" {
+  set_time_limit(2m)
   play(() => {
     (_, cleo, ann) = (open_rulebook(), clerk(), asking("ann", complete_set))
     sending = Server.lists.send(proposal_for(cleo, "ann"), "")
