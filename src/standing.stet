@@ -1,6 +1,6 @@
 // Where an inquiry stands. This is worked out afresh each time, so a change of ruling moves
 // inquiries from tray to tray without anyone having to find them.
-import ../share/advice { Advice, Paper, Remedy }
+import ../share/advice { Advice, Answer, Paper, Remedy }
 import ../share/papers { Proof }
 import ./advising { Kinds }
 
@@ -33,11 +33,32 @@ pub fn still_holds(sent: Advice, today: Advice, held: Kinds) -> Bool {
     }
   }
 
+  // A list goes out of date for just the reasons that NOTES.md gives.
+  claim result == every proof: Proof { reads_true(sent.get(proof), proof, today, held) }
+
   Proof.all.all(proof => match sent.get(proof) {
     :bring(paper) => is_still_accepted(paper, proof, held)
     :gap(remedies) =>
       today.get(proof) is :gap(remedies_today) and still_offered(remedies, remedies_today)
   })
+}
+
+// Whether every word that a list has for this proof is still true.
+pub spec fn reads_true(sent: Answer, proof: Proof, today: Advice, held: Kinds) -> Bool {
+  match (sent, today.get(proof)) {
+    (:bring(paper), _) => held.get(paper.kind_id) is some(kind)
+      and kind.accepted.has(proof)
+      and paper == Paper { kind_id: paper.kind_id, name: kind.name, condition: kind.condition }
+    (:gap(_), :bring(_)) => false
+    (:gap(remedies), :gap(remedies_today)) => (remedies.size > 0 or remedies_today.size == 0)
+      and every remedy in remedies {
+        any same in remedies_today {
+          same.proof == remedy.proof
+            and same.moves == remedy.moves
+            and every paper in remedy.papers { same.papers.has(paper) }
+        }
+      }
+  }
 }
 
 fn is_still_accepted(paper: Paper, proof: Proof, held: Kinds) -> Bool {

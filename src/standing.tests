@@ -46,6 +46,28 @@ test "a list is out of date if a gap is now covered, or a suggestion would no lo
   expect not holds(no_income, no_income, kinds => kinds["Tax notice"].accepted.income = false)
 }
 
+test "a list is out of date if a suggestion's name or condition changes, or it's unlisted" {
+  expect not holds(no_income, no_income, kinds => kinds["Tax notice"].name = "Tax assessment")
+  expect not holds(no_income, no_income, kinds => kinds["Tax notice"].condition = "From this year")
+  expect not holds(no_income, no_income, kinds => kinds["Tax notice"].is_listed = false)
+}
+
+test "a list is out of date if it says to move a document to a proof that it no longer gives" {
+  // The list says to use the permit for income, and to prove identity with a passport. A passport
+  // still fills that gap, but now the permit has to move to address, and the bill to income.
+  var kinds: Kinds = Map()
+  kinds["permit"] = Kind { name: "Permit", accepted: Accepted { identity: true, income: true } }
+  kinds["bill"] = Kind { name: "Bill", accepted: Accepted { address: true } }
+  kinds["passport"] = Kind { name: "Passport", accepted: Accepted { identity: true } }
+  sent = advising.advise(only(kinds, ["permit", "bill"]), kinds)
+  kinds["permit"].accepted = Accepted { identity: true, address: true }
+  kinds["bill"].accepted.income = true
+  held = only(kinds, ["permit", "bill"])
+  today = advising.advise(held, kinds)
+  expect today.identity == sent.identity and today.address == sent.address
+  expect not still_holds(sent, today, held)
+}
+
 test "a list that had nothing to suggest is out of date once there is something" {
   kinds: Kinds = Map.of(
     [Kind { name: "Payslip", accepted: Accepted { income: true } }],
