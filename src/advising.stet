@@ -2,6 +2,7 @@
 import ../share/advice { Advice, Answer, Move, Paper, Remedy }
 import ../share/papers { Accepted, Kind, Proof }
 import ./matching { Assignment }
+import ./promises { Plan }
 
 // Kinds of document, by id.
 pub type Kinds = Map<Text, Kind>
@@ -26,6 +27,9 @@ pub fn advise(held: Kinds, rulebook: Kinds) -> Advice {
       }
     }
   }
+
+  // As many proofs are covered as can be, even if that isn't all three.
+  claim promises.covers_most(result, held)
 
   // Nobody is told that something is missing when three of their documents would cover everything.
   claim every a, for_identity in held {
@@ -57,6 +61,12 @@ pub fn advise(held: Kinds, rulebook: Kinds) -> Advice {
     }
   }
 
+  prove every plan: Plan {
+    if plan.works(held) { plan.covered_count() <= chosen.covered_count() }
+  } by {
+    prove hand.positions(plan).is_valid(hand.documents())
+  }
+
   Advice {
     identity: hand.answer(chosen, :identity, rulebook),
     address: hand.answer(chosen, :address, rulebook),
@@ -68,6 +78,14 @@ pub fn advise(held: Kinds, rulebook: Kinds) -> Advice {
 data Hand { ids: List<Text>, kinds: List<Kind> } where ids.size == kinds.size
 
 fn Hand.documents(self) -> List<Accepted> { @kinds.map(kind => kind.accepted) }
+
+spec fn Hand.positions(self, plan: Plan) -> Assignment {
+  Assignment {
+    identity: if plan.identity is some(id) { @ids.find(id) } else { none },
+    address: if plan.address is some(id) { @ids.find(id) } else { none },
+    income: if plan.income is some(id) { @ids.find(id) } else { none },
+  }
+}
 
 fn Hand.answer(self, chosen: Assignment, proof: Proof, rulebook: Kinds) -> Answer {
   proved require chosen.is_best(@documents())
