@@ -47,86 +47,180 @@ pub fn advise(held: Kinds, rulebook: Kinds) -> Advice {
     }
   }
 
-  hand = Hand { ids: held.keys(), kinds: held.values() }
-  chosen = matching.best(hand.documents())
+  // Whatever is suggested for a gap would fill it, and every listed kind that would is suggested.
+  claim every gap: Proof {
+    if result.get(gap) is :gap(remedies) {
+      promises.all_would_fill(remedies, promises.plan_in(result), gap, held, rulebook)
+        and promises.none_is_left_out(remedies, promises.plan_in(result), gap, held, rulebook)
+    }
+  }
+
+  chosen = matching.best(documents(held))
 
   // The claims speak of ids, and `best` of positions.
-  prove every a in 0..held.size {
-    every b in 0..held.size {
-      every c in 0..held.size {
-        if Assignment { identity: a, address: b, income: c }.is_valid(hand.documents()) {
-          chosen.covered_count() == 3
-        }
+  prove every plan: Plan {
+    if plan.works(held) { plan.covered_count() <= chosen.covered_count() }
+  } by {
+    prove by_position(plan, held).is_valid(documents(held))
+  }
+
+  prove every a, _ in held {
+    every b, _ in held {
+      every c, _ in held {
+        if Plan { identity: a, address: b, income: c }.works(held) { chosen.covered_count() == 3 }
       }
     }
   }
 
-  prove every plan: Plan {
-    if plan.works(held) { plan.covered_count() <= chosen.covered_count() }
-  } by {
-    prove hand.positions(plan).is_valid(hand.documents())
+  advice = Advice {
+    identity: answer(held, chosen, :identity, rulebook),
+    address: answer(held, chosen, :address, rulebook),
+    income: answer(held, chosen, :income, rulebook),
   }
 
-  Advice {
-    identity: hand.answer(chosen, :identity, rulebook),
-    address: hand.answer(chosen, :address, rulebook),
-    income: hand.answer(chosen, :income, rulebook),
-  }
+  prove promises.plan_in(advice) == by_id(chosen, held)
+  advice
 }
 
-// The kinds that a customer holds, in the order that an Assignment counts them.
-data Hand { ids: List<Text>, kinds: List<Kind> } where ids.size == kinds.size
+// An Assignment counts documents in this order.
+fn documents(held: Kinds) -> List<Accepted> { held.values().map(kind => kind.accepted) }
 
-fn Hand.documents(self) -> List<Accepted> { @kinds.map(kind => kind.accepted) }
-
-spec fn Hand.positions(self, plan: Plan) -> Assignment {
-  Assignment {
-    identity: if plan.identity is some(id) { @ids.find(id) } else { none },
-    address: if plan.address is some(id) { @ids.find(id) } else { none },
-    income: if plan.income is some(id) { @ids.find(id) } else { none },
-  }
-}
-
-fn Hand.answer(self, chosen: Assignment, proof: Proof, rulebook: Kinds) -> Answer {
-  proved require chosen.is_best(@documents())
+fn answer(held: Kinds, chosen: Assignment, proof: Proof, rulebook: Kinds) -> Answer {
+  proved require chosen.is_best(documents(held))
   claim (result is :bring(_)) == chosen.covers(proof)
 
   match chosen.get(proof) {
-    some(at) => :bring(paper(@ids[at], @kinds[at]))
-    none => :gap(@remedies(chosen, proof, rulebook))
+    some(at) => :bring(paper(held.key_at(at), held.value_at(at)))
+    none => :gap(remedies_for(held, chosen, proof, rulebook))
   }
 }
 
 // Each kind is suggested once, in the way that moves the fewest documents.
-fn Hand.remedies(self, chosen: Assignment, gap: Proof, rulebook: Kinds) -> List<Remedy> {
-  proved require chosen.is_best(@documents()) and not chosen.covers(gap)
+fn remedies_for(held: Kinds, chosen: Assignment, gap: Proof, rulebook: Kinds) -> List<Remedy> {
+  proved require chosen.is_best(documents(held)) and not chosen.covers(gap)
+  claim promises.all_would_fill(result, by_id(chosen, held), gap, held, rulebook)
+  claim promises.none_is_left_out(result, by_id(chosen, held), gap, held, rulebook)
 
-  var remedies = List<Remedy>(), known = Set.of(@ids)
-  for proof in Proof.all {
-    moved = matching.make_room(@documents(), chosen, gap, proof) else continue
-    remedies.push(Remedy { proof, papers: [], moves: @moves(chosen, moved) })
+  var found = List<Remedy>(), known = Set.of(held.keys())
+  ways = ways_to_fill(held, chosen, gap)
+  for at, way in ways {
+    invariant promises.all_would_fill(found, by_id(chosen, held), gap, held, rulebook)
+    invariant every id: Text {
+      known.has(id) == (held.has(id) or promises.suggests(found, id))
+    }
+
+    invariant every done in ways[..at] {
+      every id, kind in rulebook {
+        if kind.is_listed and kind.accepted.has(done.proof) { known.has(id) }
+      }
+    }
+
+    papers = new_papers(rulebook, way.proof, edit known)
+    if not papers.is_empty() { found.push(Remedy { ..way, papers }) }
   }
 
-  remedies.sort_by(remedy => remedy.moves.size)
-  for edit remedy in remedies {
-    for id, kind in rulebook {
-      if kind.is_listed and kind.accepted.has(remedy.proof) and known.add(id) {
-        remedy.papers.push(paper(id, kind))
+  found
+}
+
+// Each proof that a new document could serve as, with no papers yet. The fewest moves come first.
+fn ways_to_fill(held: Kinds, chosen: Assignment, gap: Proof) -> List<Remedy> {
+  proved require chosen.is_best(documents(held)) and not chosen.covers(gap)
+  claim every way in result { promises.makes_room(way, by_id(chosen, held), gap, held) }
+  claim every opened: Proof {
+    every plan: Plan {
+      if plan.works(held) and plan.lacks_only(opened, by_id(chosen, held), gap) {
+        any way in result { way.proof == opened }
       }
     }
   }
 
-  remedies.retain(remedy => not remedy.papers.is_empty())
-  remedies
+  var ways = Proof.all.filter_map(proof => way_to_fill(held, chosen, gap, proof))
+  ways.sort_by(way => way.moves.size)
+  ways
 }
 
-fn Hand.moves(self, before: Assignment, after: Assignment) -> List<Move> {
+fn way_to_fill(held: Kinds, chosen: Assignment, gap: Proof, opened: Proof) -> Remedy? {
+  proved require chosen.is_best(documents(held)) and not chosen.covers(gap)
+  claim if result is some(way) {
+    way.proof == opened and promises.makes_room(way, by_id(chosen, held), gap, held)
+  }
+
+  claim if result is none {
+    every plan: Plan {
+      not (plan.works(held) and plan.lacks_only(opened, by_id(chosen, held), gap))
+    }
+  }
+
+  found = matching.make_room(documents(held), chosen, gap, opened)
+  prove every plan: Plan {
+    if plan.works(held) and plan.lacks_only(opened, by_id(chosen, held), gap) { found is not none }
+  } by {
+    prove by_position(plan, held).is_valid(documents(held))
+  }
+
+  moved = try found
+  way = Remedy { proof: opened, papers: [], moves: moves(held, chosen, moved) }
+  prove by_id(moved, held).works(held)
+  prove by_id(moved, held).lacks_only(opened, by_id(chosen, held), gap)
+  way
+}
+
+fn moves(held: Kinds, before: Assignment, after: Assignment) -> List<Move> {
+  proved require before.is_valid(documents(held)) and after.is_valid(documents(held))
+  claim by_id(after, held).comes_from(by_id(before, held), result, held)
+
   Proof.all.filter_map(to => {
     at = try after.get(to)
-    if before.get(to) == at { none } else { Move { to, name: @kinds[at].name } }
+    if before.get(to) == at { none } else { Move { to, name: held.value_at(at).name } }
   })
+}
+
+// The kinds on the checklist that are accepted as `proof`, apart from those already `known`.
+fn new_papers(rulebook: Kinds, proof: Proof, edit known: Set<Text>) -> List<Paper> {
+  claim every found in result {
+    promises.is_on_offer(found, proof, rulebook) and not (old known).has(found.kind_id)
+  }
+
+  claim every id: Text {
+    known.has(id) == ((old known).has(id) or any found in result { found.kind_id == id })
+  }
+
+  claim every id, kind in rulebook {
+    if kind.is_listed and kind.accepted.has(proof) { known.has(id) }
+  }
+
+  var papers = List<Paper>()
+  for id, kind in rulebook {
+    invariant every found in papers {
+      promises.is_on_offer(found, proof, rulebook) and not (old known).has(found.kind_id)
+    }
+
+    if kind.is_listed and kind.accepted.has(proof) and known.add(id) {
+      papers.push(paper(id, kind))
+    }
+  }
+
+  papers
 }
 
 fn paper(kind_id: Str, kind: Kind) -> Paper {
   Paper { kind_id, name: kind.name, condition: kind.condition }
+}
+
+// ## Between ids and positions, for the proofs
+
+spec fn by_position(plan: Plan, held: Kinds) -> Assignment {
+  Assignment {
+    identity: if plan.identity is some(id) { held.keys().find(id) } else { none },
+    address: if plan.address is some(id) { held.keys().find(id) } else { none },
+    income: if plan.income is some(id) { held.keys().find(id) } else { none },
+  }
+}
+
+spec fn by_id(assignment: Assignment, held: Kinds) -> Plan {
+  Plan {
+    identity: if assignment.identity is some(at) { held.keys().get(at) } else { none },
+    address: if assignment.address is some(at) { held.keys().get(at) } else { none },
+    income: if assignment.income is some(at) { held.keys().get(at) } else { none },
+  }
 }

@@ -1,6 +1,6 @@
 // What a customer is promised about their advice, for claims to use. It speaks of documents by id,
 // and shares no code with the matching, so that a slip there can't change it too.
-import ../share/advice { Advice, Paper }
+import ../share/advice { Advice, Move, Paper, Remedy }
 import ../share/papers { Proof }
 import ./advising { Kinds }
 
@@ -43,5 +43,88 @@ pub spec fn plan_in(advice: Advice) -> Plan {
 pub spec fn covers_most(advice: Advice, held: Kinds) -> Bool {
   every plan: Plan {
     if plan.works(held) { plan.covered_count() <= plan_in(advice).covered_count() }
+  }
+}
+
+// ## Filling a gap
+
+// One more document, serving as `opened`, would have this cover `gap` and all that `current` does.
+pub spec fn Plan.lacks_only(self, opened: Proof, current: Plan, gap: Proof) -> Bool {
+  @get(opened) is none and every proof: Proof {
+    if proof != opened and (proof == gap or current.get(proof) is not none) {
+      @get(proof) is not none
+    }
+  }
+}
+
+// This is what a customer has if they start from `current` and make just these moves.
+pub spec fn Plan.comes_from(self, current: Plan, moves: [Move], held: Kinds) -> Bool {
+  (every move in moves { @get(move.to) is some(id) and held.get(id)?.name == move.name })
+    and every proof: Proof {
+      @get(proof) is none or @get(proof) == current.get(proof) or any move in moves {
+        move.to == proof
+      }
+    }
+}
+
+// After the remedy's moves, a new document for its proof would fill the gap and open no other.
+pub spec fn makes_room(remedy: Remedy, current: Plan, gap: Proof, held: Kinds) -> Bool {
+  any plan: Plan {
+    plan.works(held)
+      and plan.comes_from(current, remedy.moves, held)
+      and plan.lacks_only(remedy.proof, current, gap)
+  }
+}
+
+// The paper is a kind on the checklist that's accepted as `proof`, in its ruling's own words.
+pub spec fn is_on_offer(paper: Paper, proof: Proof, rulebook: Kinds) -> Bool {
+  rulebook.get(paper.kind_id) is some(kind)
+    and kind.is_listed
+    and kind.accepted.has(proof)
+    and paper.name == kind.name
+    and paper.condition == kind.condition
+}
+
+pub spec fn suggests(remedies: [Remedy], kind_id: Text) -> Bool {
+  any remedy in remedies {
+    any paper in remedy.papers { paper.kind_id == kind_id }
+  }
+}
+
+// Whatever is suggested for the gap would fill it.
+pub spec fn all_would_fill(
+  remedies: [Remedy],
+  current: Plan,
+  gap: Proof,
+  held: Kinds,
+  rulebook: Kinds,
+) -> Bool {
+  every remedy in remedies {
+    makes_room(remedy, current, gap, held)
+      and remedy.papers.size > 0
+      and every paper in remedy.papers {
+        is_on_offer(paper, remedy.proof, rulebook) and not held.has(paper.kind_id)
+      }
+  }
+}
+
+// Every kind on the checklist that would fill the gap is suggested, whatever would have to move.
+pub spec fn none_is_left_out(
+  remedies: [Remedy],
+  current: Plan,
+  gap: Proof,
+  held: Kinds,
+  rulebook: Kinds,
+) -> Bool {
+  every opened: Proof {
+    every plan: Plan {
+      if plan.works(held) and plan.lacks_only(opened, current, gap) {
+        every id, kind in rulebook {
+          if kind.is_listed and kind.accepted.has(opened) and not held.has(id) {
+            suggests(remedies, id)
+          }
+        }
+      }
+    }
   }
 }
