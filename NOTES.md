@@ -35,7 +35,7 @@
 - A specialist says that a described document is a known kind or a new one, asks about it, or declines it, and can change that later. Rewording a description takes away its verdict.
 - A customer can describe up to ten documents. A description is refused if it has more than four digits in a run of words that have digits, which rules out full dates too.
 - Asking for a list takes at least one tick or description. After that, clerks see the customer's later changes too.
-- A list is out of date once a document to bring is no longer held or accepted, a name or condition on it changes, a gap is covered, or a suggestion no longer applies as written. A newly accepted kind only makes it so if a gap had no suggestions.
+- A list is out of date once a document to bring is no longer held or accepted, the description that it points to is removed or no longer counts as that kind, a name or condition on it changes, a gap is covered, or a suggestion no longer applies as written. A newly accepted kind only makes it so if a gap had no suggestions.
 - An inquiry whose list is out of date returns to the desk, unless a clerk has closed it. Only its customer can reopen it.
 - A customer is mailed a link when they have a list or a question. The mail names no document.
 - Staff can't make inquiries, so a customer who is given a role loses sight of their own.

@@ -7,6 +7,11 @@ pub data Paper { key kind_id: Text, name: Text, condition: Text }
 // The title under which a customer described a document of this kind.
 pub data OwnName { kind_id: Text, title: Text }
 
+// The one that a list shows beside this paper. Several descriptions may count as one kind.
+pub fn Paper.own_name(self, own_names: [OwnName]) -> OwnName? {
+  own_names.first_where(own => own.kind_id == @kind_id)
+}
+
 // A document that the customer holds, and the proof that it would serve as instead.
 pub data Move { key to: Proof, name: Text }
 

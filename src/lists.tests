@@ -96,6 +96,23 @@ test "a list says which described document it means, even once that's removed" w
   })
 }
 
+test "a list is out of date if the described document that it names stops counting" {
+  play(() => {
+    (sam, cleo, ann) = (open_rulebook(), clerk(), asking("ann", complete_set))
+    describe(ann, "Reisepass")
+    describe(ann, "Old passport")
+    for _ in 0..2 { recognize_next(sam, "Passport") }
+    send_list(cleo, "ann")
+
+    // She still holds a passport either way, but the list says to bring the first of these.
+    number = each(1, 2)
+    seen = Seen.of(sam.send(Server.referrals.one(customer_id(cleo, "ann"), number)))
+    sam.send(Server.referrals.decline(seen, "It has expired."))
+    expect ann.send(Server.lists.mine()).is_out_of_date == (number == 1)
+    expect tray_counts(cleo) == if number == 1 { [1, 0, 0, 0] } else { [0, 0, 1, 0] }
+  })
+}
+
 test "a list that goes out of date says so, and comes back to the desk" with test_tabs {
   play(() => {
     (sam, cleo, ann) = (open_rulebook(), clerk(), asking("ann", complete_set))

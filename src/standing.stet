@@ -1,6 +1,6 @@
 // Where an inquiry stands. This is worked out afresh each time, so a change of ruling moves
 // inquiries from tray to tray without anyone having to find them.
-import ../share/advice { Advice, Answer, Paper, Remedy }
+import ../share/advice { Advice, Answer, OwnName, Paper, Remedy }
 import ../share/papers { Proof }
 import ./advising { Kinds }
 
@@ -40,6 +40,16 @@ pub fn still_holds(sent: Advice, today: Advice, held: Kinds) -> Bool {
     :bring(paper) => is_still_accepted(paper, proof, held)
     :gap(remedies) =>
       today.get(proof) is :gap(remedies_today) and still_offered(remedies, remedies_today)
+  })
+}
+
+// Whether each described document that a list says to bring still counts as its kind. The customer
+// may hold that kind in another way too, but the list points to this one.
+pub fn own_names_hold(sent: Advice, sent_names: [OwnName], names_today: [OwnName]) -> Bool {
+  Proof.all.all(proof => {
+    :bring(paper) = sent.get(proof) else return true
+    own = paper.own_name(sent_names) else return true
+    names_today.has(own)
   })
 }
 

@@ -29,7 +29,7 @@ pub view Answers(
           match advice.get(proof) {
             :bring(paper) => {
               <p class="outcome"><Icon name={icons.check}/>{paper.name}</p>
-              if own_names.first_where(own => own.kind_id == paper.kind_id) is some(own) {
+              if paper.own_name(own_names) is some(own) {
                 <p>"The one that you described as “{own.title}”"</p>
               }
               if not paper.condition.is_blank() { <p class="muted">{paper.condition}</p> }
