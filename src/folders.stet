@@ -2,7 +2,9 @@
 // only access.stet gives out.
 import server/private_rows { Private, Reader }
 import ../share/advice { Advice, OwnName }
+import ../share/papers { Proof }
 import ./advising { Kinds }
+import ./promises
 import ./standing { Tray }
 import ./state { Description, Request, SentList, State }
 
@@ -41,6 +43,43 @@ pub fn inside<T: Copy + Owned>(row: Private<T>, reader: Reader) -> T {
 pub fn Folder.is_empty(self) -> Bool { @ticked.is_empty() and @descriptions.is_empty() }
 
 pub fn Folder.assess(self, kinds: Kinds) -> Assessment {
+  // The rule on new lists calls this too, so only these claims would notice a slip in it.
+  claim every id: Text {
+    result.held.get(id) == if @holds(id) { kinds.get(id) } else { none }
+  }
+
+  claim promises.is_right(result.advice, result.held, kinds)
+  claim result.is_held_back
+    == (promises.plan_in(result.advice).covered_count() < 3
+      and any _, description in @descriptions {
+        description.verdict is :waiting | :unclear(_) | :answered(_)
+      })
+
+  claim result.is_out_of_date
+    == (@newest_list is some(list) and any proof: Proof {
+      not standing.reads_true(list.advice.get(proof), proof, result.advice, result.held)
+        or @points_to_nothing(list, proof)
+    })
+
+  claim if @newest_list is some(list) and not result.is_out_of_date {
+    promises.is_safe_to_follow(list.advice, result.held, kinds)
+  }
+
+  // An open inquiry is only set aside while its list is current, or a verdict is awaited.
+  claim result.tray == match @request?.stage {
+    none => none
+    some(:closed) => some(Tray.closed)
+    some(stage) => some(
+      if stage is :answered and not result.is_out_of_date {
+        Tray.sent
+      } else if result.is_held_back {
+        Tray.waiting
+      } else {
+        Tray.to_send
+      }
+    )
+  }
+
   held = @held(kinds)
   advice = advising.advise(held, kinds)
   is_held_back = standing.is_held_back(advice, @awaits_verdict())
@@ -53,6 +92,8 @@ pub fn Folder.assess(self, kinds: Kinds) -> Assessment {
 
 // What the customer calls each document that a specialist has recognized.
 pub fn Folder.own_names(self) -> List<OwnName> {
+  claim every own: OwnName { result.has(own) == @has_recognized(own) }
+
   @descriptions.values().filter_map(description => {
     :counts_as(kind_id) = description.verdict else return none
     OwnName { kind_id, title: description.wording.title }
@@ -67,8 +108,7 @@ fn Folder.awaits_verdict(self) -> Bool {
 // They're in the rulebook's order, so that the advice doesn't depend on the order of the ticks.
 fn Folder.held(self, kinds: Kinds) -> Kinds {
   claim every id: Text {
-    is_recognized = any _, description in @descriptions { description.verdict == :counts_as(id) }
-    result.get(id) == if @ticked.has(id) or is_recognized { kinds.get(id) } else { none }
+    result.get(id) == if @holds(id) { kinds.get(id) } else { none }
   }
 
   ids = Set.of(@ticked + @own_names().map(own => own.kind_id))
@@ -83,4 +123,24 @@ fn Folder.held(self, kinds: Kinds) -> Kinds {
   }
 
   held
+}
+
+// ## What the claims mean
+
+spec fn Folder.holds(self, kind_id: Text) -> Bool {
+  @ticked.has(kind_id)
+    or any _, description in @descriptions { description.verdict == :counts_as(kind_id) }
+}
+
+spec fn Folder.has_recognized(self, own: OwnName) -> Bool {
+  any _, description in @descriptions {
+    description.wording.title == own.title and description.verdict == :counts_as(own.kind_id)
+  }
+}
+
+// The list says to bring a described document for this proof, which no longer counts as its kind.
+spec fn Folder.points_to_nothing(self, list: SentList, proof: Proof) -> Bool {
+  list.advice.get(proof) is :bring(paper)
+    and list.own_names.first_where(own => own.kind_id == paper.kind_id) is some(own)
+    and not @has_recognized(own)
 }

@@ -4,6 +4,37 @@ import ../share/advice { Advice, Move, Paper, Remedy }
 import ../share/papers { Proof }
 import ./advising { Kinds }
 
+// All that's promised of advice for someone who holds these kinds.
+pub spec fn is_right(advice: Advice, held: Kinds, rulebook: Kinds) -> Bool {
+  plan_in(advice).works(held) and covers_most(advice, held) and every proof: Proof {
+    match advice.get(proof) {
+      :bring(paper) => held.get(paper.kind_id) is some(kind)
+        and paper.name == kind.name
+        and paper.condition == kind.condition
+      :gap(remedies) => all_would_fill(remedies, plan_in(advice), proof, held, rulebook)
+        and none_is_left_out(remedies, plan_in(advice), proof, held, rulebook)
+    }
+  }
+}
+
+// Nobody who goes by an earlier list is turned away, or looks for a document in vain.
+pub spec fn is_safe_to_follow(sent: Advice, held: Kinds, rulebook: Kinds) -> Bool {
+  plan_in(sent).works(held) and covers_most(sent, held) and every proof: Proof {
+    if sent.get(proof) is :gap(remedies) {
+      every remedy in remedies {
+        (every paper in remedy.papers {
+          is_on_offer(paper, remedy.proof, rulebook) and not held.has(paper.kind_id)
+        })
+          and every move in remedy.moves {
+            any _, kind in held { kind.name == move.name and kind.accepted.has(move.to) }
+          }
+      }
+    }
+  }
+}
+
+// ## Covering the proofs
+
 // Any way at all of handing over documents: the id of the one that serves as each proof.
 pub data Plan { identity: Text?, address: Text?, income: Text? }
 
@@ -59,11 +90,13 @@ pub spec fn Plan.lacks_only(self, opened: Proof, current: Plan, gap: Proof) -> B
 
 // This is what a customer has if they start from `current` and make just these moves.
 pub spec fn Plan.comes_from(self, current: Plan, moves: [Move], held: Kinds) -> Bool {
-  (every move in moves { @get(move.to) is some(id) and held.get(id)?.name == move.name })
+  (every move in moves {
+    @get(move.to) is some(id) and held.get(id)?.name == move.name
+  })
     and every proof: Proof {
-      @get(proof) is none or @get(proof) == current.get(proof) or any move in moves {
-        move.to == proof
-      }
+      @get(proof) is none
+        or @get(proof) == current.get(proof)
+        or any move in moves { move.to == proof }
     }
 }
 

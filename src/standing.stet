@@ -46,6 +46,14 @@ pub fn still_holds(sent: Advice, today: Advice, held: Kinds) -> Bool {
 // Whether each described document that a list says to bring still counts as its kind. The customer
 // may hold that kind in another way too, but the list points to this one.
 pub fn own_names_hold(sent: Advice, sent_names: [OwnName], names_today: [OwnName]) -> Bool {
+  claim result == every proof: Proof {
+    if sent.get(proof) is :bring(paper) {
+      if sent_names.first_where(own => own.kind_id == paper.kind_id) is some(own) {
+        names_today.has(own)
+      }
+    }
+  }
+
   Proof.all.all(proof => {
     :bring(paper) = sent.get(proof) else return true
     own = paper.own_name(sent_names) else return true
