@@ -26,11 +26,37 @@ pub data Assessment {
 }
 
 pub fn open(db: State, reader: Reader) -> Folder {
+  // It has all of this customer's ticks and descriptions, and nobody else's.
+  claim result.ticked == (db.ticks.row(reader.owner)?.read(reader)?.kind_ids else [])
+  claim every number: Int {
+    result.descriptions.get(number) == db.descriptions.row((reader.owner, number))?.read(reader)
+  }
+
+  claim result.request == db.requests.row(reader.owner)
+  claim result.newest_list
+    == db.lists.row((reader.owner, db.lists.count_under(reader.owner)))?.read(reader)
+
   id = reader.owner
   described = db.descriptions.all().under(id).to_list()
+  descriptions = Map.of(described, ((key, row)) => (key.1, inside(row, reader)))
+  prove every (key, row) in described { key.0 == id and db.descriptions.row(key) == row }
+  prove every number: Int {
+    if db.descriptions.row((id, number)) is not none {
+      described.map(row => row.0).has((id, number))
+    }
+  }
+
+  prove every number: Int {
+    if db.descriptions.row((id, number)) is not none { descriptions.has(number) }
+  }
+
+  prove every number, description in descriptions {
+    db.descriptions.row((id, number))?.read(reader) == description
+  }
+
   Folder {
     ticked: db.ticks.get(id).map(row => inside(row, reader).kind_ids) else [],
-    descriptions: Map.of(described, ((key, row)) => (key.1, inside(row, reader))),
+    descriptions,
     request: db.requests.get(id),
     newest_list: db.lists.get((id, db.lists.count_under(id))).map(row => inside(row, reader)),
   }

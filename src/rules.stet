@@ -80,7 +80,9 @@ pub fn lists_are_by_clerk(
 pub fn lists_are_true(before: State, after: State, read_as: fn(Str) -> Reader) -> Bool {
   after.lists.all_changes(before.lists, ((customer_id, _), _, row) => {
     reader = read_as(customer_id)
-    today = folders.open(before, reader).assess(before.kinds())
-    row?.read(reader)?.advice == today.advice and not today.is_held_back
+    list = row?.read(reader) else return false
+    folder = folders.open(before, reader)
+    today = folder.assess(before.kinds())
+    list.advice == today.advice and list.own_names == folder.own_names() and not today.is_held_back
   })
 }

@@ -68,6 +68,8 @@ pub State is store.Tables
 
 // The rulings in force, by kind id, in the order that the kinds were added.
 pub fn State.kinds(self) -> Map<Text, Kind> {
+  claim every id: Text { result.get(id) == @rulings.row(id)?.kind }
+
   Map.of(@rulings.all().to_list(), ((id, ruling)) => (id, ruling.kind))
 }
 
@@ -138,6 +140,7 @@ pub State is saved_state.Stored {
     proved require kept_by_clerk
 
     true_lists = rules.lists_are_true(before, after, id => private_rows.read_as(id))
-    tx.guard_rule("a list says what the customer's documents come to", true_lists)
+    kept_true_lists = tx.keeps_rule("a list says what the customer's documents come to", true_lists)
+    proved require kept_true_lists
   }
 }

@@ -37,8 +37,8 @@ fn set_stage(edit db: State, customer_id: Str, stage: Stage) {
 }
 
 // Sends Ann a list from Cleo, without any of the mutation's checks.
-fn force_list(edit db: State, number: Int, advice: Advice) {
-  list = SentList { advice, note: "", clerk_id: "cleo", sent_at: Moment.epoch() }
+fn force_list(edit db: State, number: Int, advice: Advice, own_names: List<OwnName> = []) {
+  list = SentList { advice, own_names, note: "", clerk_id: "cleo", sent_at: Moment.epoch() }
   db.lists.put(("ann", number), Private("ann", list))
 }
 
@@ -147,4 +147,17 @@ test "a list says what the customer's documents come to" {
   var unsettled = sample()
   force_description(edit unsettled, "Anmeldung", each(:waiting, :unclear("Which?")))
   expect broken_rule("cleo", :clerk, unsettled, db => force_list(edit db, 2, with_passport)) == rule
+}
+
+test "a list names just the described documents that were recognized" {
+  rule = "a list says what the customer's documents come to"
+  names: List<OwnName> = [OwnName { kind_id: "passport", title: "Anmeldung" }]
+  expect broken_rule("cleo", :clerk, db => force_list(edit db, 2, with_passport, names)) == rule
+
+  var recognized = sample()
+  force_description(edit recognized, "Anmeldung", :counts_as("passport"))
+  expect broken_rule("cleo", :clerk, recognized, db => force_list(edit db, 2, with_passport, names))
+    == ""
+  expect broken_rule("cleo", :clerk, recognized, db => force_list(edit db, 2, with_passport))
+    == rule
 }
