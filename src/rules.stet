@@ -10,14 +10,24 @@ import ./state { State }
 
 pub fn rulings_are_by_specialist(before: State, after: State, role: Role) -> Bool {
   after.rulings.all_changes(before.rulings, (_, _, _) => access.may(role, :rule))
+    and after.history.all_changes(before.history, (_, _, _) => access.may(role, :rule))
 }
 
+// A revision has to be a new one, or an earlier ruling could be put back and leave no trace.
 pub fn rulings_are_recorded(before: State, after: State, user_id: Str) -> Bool {
-  after.rulings.all_changes(before.rulings, (id, _, ruling) => {
+  is_in_history = after.rulings.all_changes(before.rulings, (id, old_ruling, ruling) => {
     ruling is some(made)
       and made.specialist_id == user_id
+      and made.revision > (old_ruling?.revision else 0)
       and after.history.get((id, made.revision)) == made
   })
+
+  is_in_history
+    and after.history.all_new_values(
+      before.history,
+      made => made.specialist_id,
+      id => id == user_id,
+    )
 }
 
 // ## Inquiries
@@ -42,7 +52,8 @@ pub fn wording_is_own(
   })
 }
 
-// Whatever a customer writes goes to a specialist, and can't keep an earlier verdict.
+// Whatever a customer writes goes to a specialist, and can't keep an earlier verdict. Nobody else
+// may take one away.
 pub fn verdicts_are_by_specialist(
   before: State,
   after: State,
@@ -52,13 +63,15 @@ pub fn verdicts_are_by_specialist(
 ) -> Bool {
   after.descriptions.all_changes(before.descriptions, ((customer_id, _), _, row) => {
     saved = row?.read(read_as(customer_id)) else return true
-    saved.verdict.needs_specialist() or (access.may(role, :rule) and saved.specialist_id == user_id)
+    if saved.verdict.needs_specialist() { return customer_id == user_id or access.may(role, :rule) }
+    access.may(role, :rule) and saved.specialist_id == user_id
   })
 }
 
 pub fn requests_are_in_turn(before: State, after: State, user_id: Str, role: Role) -> Bool {
   after.requests.all_changes(before.requests, (customer_id, old_request, request) => {
     if request?.stage == :asked { return customer_id == user_id }
+    if old_request?.stage == :closed and request?.stage != :closed { return false }
     old_request is not none and request is not none and access.may(role, :work_desk)
   })
 }
@@ -74,6 +87,14 @@ pub fn lists_are_by_clerk(
 ) -> Bool {
   after.lists.all_changes(before.lists, ((customer_id, _), _, row) => {
     access.may(role, :work_desk) and row?.read(read_as(customer_id))?.clerk_id == user_id
+  })
+}
+
+// A folder finds its newest list by counting them, so a number that was skipped would hide one.
+pub fn lists_are_in_turn(before: State, after: State) -> Bool {
+  after.lists.all_changes(before.lists, ((customer_id, number), _, _) => {
+    before.requests.get(customer_id)?.stage is some(:asked | :answered)
+      and number == before.lists.count_under(customer_id) + 1
   })
 }
 

@@ -104,13 +104,13 @@ pub State is saved_state.Stored {
       tx.keeps_rule("only a specialist says what the bank accepts", by_specialist)
     proved require kept_by_specialist
 
-    recorded = rules.rulings_are_recorded(before, after, user_id)
-    kept_recorded = tx.keeps_rule("each ruling is recorded with who made it", recorded)
-    proved require kept_recorded
-
     history_fixed = history.all_old_rows(before.history, _ => false)
     kept_history_fixed = tx.keeps_rule("the record of rulings is never changed", history_fixed)
     proved require kept_history_fixed
+
+    recorded = rules.rulings_are_recorded(before, after, user_id)
+    kept_recorded = tx.keeps_rule("each ruling is recorded with who made it", recorded)
+    proved require kept_recorded
 
     own = rules.ticks_are_own(before, after, user_id)
       and rules.wording_is_own(before, after, user_id, id => private_rows.read_as(id))
@@ -138,6 +138,11 @@ pub State is saved_state.Stored {
       rules.lists_are_by_clerk(before, after, user_id, role, id => private_rows.read_as(id))
     kept_by_clerk = tx.keeps_rule("only a clerk sends a list", by_clerk)
     proved require kept_by_clerk
+
+    lists_in_turn = rules.lists_are_in_turn(before, after)
+    kept_lists_in_turn =
+      tx.keeps_rule("a list answers an open inquiry, and takes the next number", lists_in_turn)
+    proved require kept_lists_in_turn
 
     true_lists = rules.lists_are_true(before, after, id => private_rows.read_as(id))
     kept_true_lists = tx.keeps_rule("a list says what the customer's documents come to", true_lists)

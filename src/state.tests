@@ -83,6 +83,30 @@ test "each ruling is recorded with who made it" {
   })
 }
 
+test "an earlier ruling isn't put back without a record" {
+  var revised = sample()
+  force_ruling(edit revised, "passport", "sue", 2)
+  expect broken_rule("sam", :specialist, revised, db => force_ruling(edit db, "passport", "sam", 1))
+    == "each ruling is recorded with who made it"
+}
+
+test "nobody adds to the record of rulings in another's name, or without being a specialist" {
+  (user_id, role) = each(("sue", Role.specialist), ("sam", Role.clerk), ("sam", Role.customer))
+  forged = Ruling {
+    kind: Kind { name: "Visa" },
+    revision: 1,
+    specialist_id: "sam",
+    at: Moment.epoch(),
+  }
+
+  expect broken_rule(user_id, role, db => db.history.put(("visa", 1), forged))
+    == if role is :specialist {
+      "each ruling is recorded with who made it"
+    } else {
+      "only a specialist says what the bank accepts"
+    }
+}
+
 test "the record of rulings is never changed" {
   rule = "the record of rulings is never changed"
   expect broken_rule("sue", :admin, db => force_ruling(edit db, "passport", "sue")) == rule
@@ -113,6 +137,16 @@ test "only a specialist gives a verdict" {
     == rule
 }
 
+test "only a specialist takes away a verdict on someone else's document" {
+  expect broken_rule("sam", :specialist, db => force_description(edit db, "Anmeldung", :waiting))
+    == ""
+  expect broken_rule(
+    "bo",
+    each(:customer, :clerk),
+    db => force_description(edit db, "Anmeldung", :waiting),
+  ) == "only a specialist gives a verdict"
+}
+
 test "only its customer opens an inquiry to the desk, and only a clerk answers it" {
   rule = "only its customer opens an inquiry to the desk, and only a clerk answers it"
   expect broken_rule("bo", :customer, db => set_stage(edit db, "bo", :asked)) == ""
@@ -120,6 +154,16 @@ test "only its customer opens an inquiry to the desk, and only a clerk answers i
   expect broken_rule("cleo", :clerk, db => set_stage(edit db, "bo", each(Stage.all))) == rule
   expect broken_rule("ann", :customer, db => set_stage(edit db, "ann", :answered)) == rule
   expect broken_rule("sam", :specialist, db => set_stage(edit db, "ann", :closed)) == rule
+
+  var closed = sample()
+  set_stage(edit closed, "ann", :closed)
+  expect broken_rule("ann", :customer, closed, db => set_stage(edit db, "ann", :asked)) == ""
+  expect broken_rule(
+    "cleo",
+    :clerk,
+    closed,
+    db => set_stage(edit db, "ann", each(:asked, :answered)),
+  ) == rule
 }
 
 test "a list that has been sent is never changed or removed" {
@@ -138,6 +182,20 @@ test "only a clerk sends a list" {
     db => force_list(edit db, 2, with_passport),
   ) == rule
   expect broken_rule("cy", :clerk, db => force_list(edit db, 2, with_passport)) == rule
+}
+
+test "a list answers an open inquiry, and takes the next number" {
+  rule = "a list answers an open inquiry, and takes the next number"
+  expect broken_rule("cleo", :clerk, db => force_list(edit db, each(0, 3), with_passport)) == rule
+
+  var not_open = sample()
+  if each(true, false) {
+    set_stage(edit not_open, "ann", :closed)
+  } else {
+    not_open.requests.remove("ann")
+  }
+
+  expect broken_rule("cleo", :clerk, not_open, db => force_list(edit db, 2, with_passport)) == rule
 }
 
 test "a list says what the customer's documents come to" {
