@@ -1,19 +1,21 @@
 import calls { Edit, Seen }
+import extra/data_table { Query }
 import server/access_test { Customer }
-import server/scenarios { TestClient, anonymous }
+import server/scenarios { TestClient, anonymous, checkpoint }
 import server/two_worlds
 import ../share/advice { Advice }
 import ../share/papers { Kind }
 import ../share/unlisted { Wording }
-import ./account { joined, signed_in }
+import ./account { joined, mailed_code, signed_in }
 import ./descriptions { Described, describe, described_by }
-import ./referrals { Referral, next_referral }
+import ./referrals { Pile, Referral, next_referral, recognize_next }
 import ./desk { asking, clerk }
 import ./inquiry { set_ticks }
 import ./lists { Proposal, complete_set, customer_id, proposal_for, send_list }
 import ./main { play }
 import ./people { invited }
 import ./rulebook { kind_id, open_rulebook }
+import ./reset
 
 // This fails if a user can see or change what's another's, or use what's only for staff. It finds
 // each export by itself.
@@ -70,6 +72,59 @@ test "a clerk can't tell what someone holds until they ask for a list" with scen
     )
     try_staff_calls(cleo, anns_id)
   })
+}
+
+test "a specialist can't tell whose description they're reading" with scenarios {
+  set_time_limit(5m)
+  two_worlds.run(play, worlds => {
+    (sam, admin, since) = (open_rulebook(), signed_in("admin"), checkpoint())
+    _ = worlds.secretly_either(
+      owner: admin,
+      outsiders: [sam],
+      () => admin.post_call(Server.people.invite("Ann", "ann@example.com", :customer)),
+      () => admin.post_call(Server.people.invite("Amy", "ann@example.com", :customer)),
+    )
+    anonymous().send(Server.reset.set_password(mailed_code("ann", since), "a-password"))
+    ann = signed_in("ann")
+    for title in ["Card", "Permit", "Pass", "Letter", "Spare"] { describe(ann, title) }
+    ann.send(Server.inquiry.ask_for_list())
+    rule_in_each_way(sam)
+  })
+}
+
+test "a specialist can't tell what someone has ticked, asked for or been sent" with scenarios {
+  set_time_limit(5m)
+  two_worlds.run(play, worlds => {
+    (sam, cleo, ann) = (open_rulebook(), clerk(), joined("ann"))
+    for title in ["Card", "Permit", "Pass", "Letter", "Spare"] { describe(ann, title) }
+    _ = worlds.secretly(owner: ann, outsiders: [sam], () => {
+      set_ticks(ann, complete_set)
+      ann.send(Server.inquiry.ask_for_list())
+      cleo.post_call(Server.lists.send(proposal_for(cleo, "ann"), "A private note."))
+    })
+
+    rule_in_each_way(sam)
+  })
+}
+
+// Gives four descriptions a verdict each, and then reads every pile and what's in it.
+fn rule_in_each_way(specialist: TestClient) {
+  recognize_next(specialist, "Passport")
+  specialist.send(Server.referrals.recognize_as_new(next_referral(specialist), Kind {
+    name: "Permit",
+  }))
+
+  specialist.send(Server.referrals.ask(next_referral(specialist), "Has it a photo?"))
+  specialist.send(Server.referrals.decline(next_referral(specialist), "Too old."))
+  for pile in Pile.all {
+    for search in ["", "ann"] {
+      for row in specialist.send(Server.referrals.list(pile, Query { search })).page.rows {
+        _ = specialist.send(Server.referrals.one(row.customer_id, row.number))
+      }
+    }
+  }
+
+  try_staff_calls(specialist, next_referral(specialist).value.customer_id)
 }
 
 // two_worlds can't make up these calls' arguments by itself.
