@@ -1,6 +1,7 @@
 // Reads one customer's private rows, and works out what they come to. That takes a Reader, which
 // only access.stet gives out.
 import server/private_rows { Private, Reader }
+import server/store
 import ../share/advice { Advice, OwnName }
 import ../share/papers { Proof }
 import ./advising { Kinds }
@@ -32,35 +33,43 @@ pub fn open(db: State, reader: Reader) -> Folder {
     result.descriptions.get(number) == db.descriptions.row((reader.owner, number))?.read(reader)
   }
 
+  claim identical(result.descriptions, by_number(own_rows(db.descriptions, reader)))
   claim result.request == db.requests.row(reader.owner)
   claim result.newest_list
-    == db.lists.row((reader.owner, db.lists.count_under(reader.owner)))?.read(reader)
+    == db.lists.row((reader.owner, db.lists.count_in(:under(reader.owner))))?.read(reader)
 
   id = reader.owner
-  described = db.descriptions.all().under(id).to_list()
-  descriptions = Map.of(described, ((key, row)) => (key.1, inside(row, reader)))
-  prove every (key, row) in described { key.0 == id and db.descriptions.row(key) == row }
-  prove every number: Int {
-    if db.descriptions.row((id, number)) is not none {
-      described.map(row => row.0).has((id, number))
-    }
-  }
-
-  prove every number: Int {
-    if db.descriptions.row((id, number)) is not none { descriptions.has(number) }
-  }
-
-  prove every number, description in descriptions {
-    db.descriptions.row((id, number))?.read(reader) == description
-  }
-
   Folder {
     ticked: db.ticks.get(id).map(row => inside(row, reader).kind_ids) else [],
-    descriptions,
+    descriptions: by_number(own_rows(db.descriptions, reader)),
     request: db.requests.get(id),
     newest_list: db.lists.get((id, db.lists.count_under(id))).map(row => inside(row, reader)),
   }
 }
+
+// A table of descriptions or lists, by customer and number.
+pub type Numbered<T: Copy + Owned> = store.Table<(Text, Int), Private<T>>
+
+// One customer's rows with their numbers, lowest first.
+pub fn own_rows<T: Copy + Owned>(rows: Numbered<T>, reader: Reader) -> List<(Int, T)> {
+  claim result.size == rows.count_in(:under(reader.owner))
+  claim every i in 1..result.size { result[i - 1].0 < result[i].0 }
+  claim every (number, value) in result {
+    rows.row((reader.owner, number))?.read(reader) is some(saved) and identical(saved, value)
+  }
+
+  claim every number: Int {
+    if rows.row((reader.owner, number)) is not none {
+      any row in result { row.0 == number }
+    }
+  }
+
+  rows.keys_in(:under(reader.owner)).map(key => {
+    (key.1, inside(rows.get(key) else panic("it has just been listed"), reader))
+  })
+}
+
+fn by_number(rows: [(Int, Description)]) -> Map<Int, Description> { Map.of(rows, row => row) }
 
 pub fn inside<T: Copy + Owned>(row: Private<T>, reader: Reader) -> T {
   row.read(reader) else panic("a row's key begins with its owner")

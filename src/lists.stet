@@ -40,10 +40,22 @@ export query mine(user: User, db: State) -> OwnLetters {
 
 // The newest comes first.
 pub fn letters(db: State, reader: Reader) -> List<Letter> {
-  db.lists.all().under(reader.owner).reversed().map(row => {
-    SentList { advice, own_names, note, clerk_id, sent_at } = folders.inside(row.value(), reader)
+  // Every list that was sent can be read, just as it was saved, whatever the rulings are today.
+  claim every number: Int {
+    if db.lists.row((reader.owner, number))?.read(reader) is some(sent) {
+      any letter in result {
+        letter.number == number
+          and letter.advice == sent.advice
+          and letter.own_names == sent.own_names
+          and letter.note == sent.note
+      }
+    }
+  }
+
+  folders.own_rows(db.lists, reader).reversed().map(((number, sent)) => {
+    SentList { advice, own_names, note, clerk_id, sent_at } = sent
     (customer, clerk) = (account.name_of(db, reader.owner), account.name_of(db, clerk_id))
-    Letter { number: row.key().1, customer, clerk, sent_at, advice, own_names, note }
+    Letter { number, customer, clerk, sent_at, advice, own_names, note }
   })
 }
 
