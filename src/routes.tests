@@ -1,0 +1,302 @@
+// Runs generated actions on the real server and on a plain model that was written from NOTES.md.
+// The proofs stop at the functions that work out an answer. This covers the exports around them:
+// that each saves what was asked, and that every screen's query passes on the right answer.
+import calls { Seen }
+import extra/data_table { Query }
+import server/scenarios { TestClient, kill, start }
+import ../share/advice { Advice }
+import ../share/papers { Accepted, Kind, Proof }
+import ../share/unlisted { Verdict, Wording }
+import ./account { joined }
+import ./descriptions { describe, described_by }
+import ./desk { clerk }
+import ./lists { Letter, customer_id }
+import ./main { play }
+import ./people { invited }
+import ./rulebook { change_kind }
+import ./standing { Stage, Tray }
+
+with scenarios
+
+// With so few of each, actions often meet on the same one.
+type Who = ann | bo
+type Which = Int where 0 <= it < 4
+
+type Action =
+  | toggle(Which)
+  | describe
+  | reword
+  | remove
+  | ask_for_list
+  | recognize(Which)
+  | query
+  | decline
+  | accept_as(Which, Accepted)
+  | set_listed(Which, Bool)
+  | send
+  | close
+  | restart
+
+data Written { title: Text, verdict: Verdict = :waiting }
+
+data Customer {
+  client: TestClient,
+  id: Text,
+  ticked: List<Text>,
+  written: List<Written> = [],
+  stage: Stage = :asked,
+  letters: List<Letter> = [],  // as they first read, newest first
+}
+
+// `ids` and `kinds` are the rulebook, in order.
+data Bank { sam: TestClient, cleo: TestClient, ids: List<Text>, kinds: Map<Text, Kind> }
+
+// ## The model
+
+fn Customer.held(self, bank: Bank) -> List<Text> {
+  bank.ids.filter(id => @ticked.has(id) or @written.any(it => it.verdict == :counts_as(id)))
+}
+
+// The most of these proofs that the documents could cover, by trying every way.
+fn most_covered(bank: Bank, ids: [Text], proofs: [Proof]) -> Int {
+  proof = proofs.first() else return 0
+  var most = most_covered(bank, ids, proofs[1..])
+  for id in ids {
+    if bank.kinds[id].accepted.has(proof) {
+      most = max(most, 1 + most_covered(bank, ids.filter(other => other != id), proofs[1..]))
+    }
+  }
+
+  most
+}
+
+fn Customer.is_held_back(self, bank: Bank) -> Bool {
+  most_covered(bank, @held(bank), Proof.all) < 3
+    and @written.any(it => it.verdict is :waiting | :unclear(_) | :answered(_))
+}
+
+// Each suggestion for a gap, as a line of text.
+fn suggestions(advice: Advice, gap: Proof) -> List<Text> {
+  :gap(remedies) = advice.get(gap) else return []
+  remedies.flat_map(remedy => {
+    moves = remedy.moves.map(move => "{move.name} to {move.to.name}").join(", ")
+    remedy.papers.map(paper => "{paper.name} as {remedy.proof.name}, moving {moves}")
+  })
+}
+
+fn Customer.is_out_of_date(self, bank: Bank, today: Advice) -> Bool {
+  letter = @letters.first() else return false
+  Proof.all.any(proof => {
+    if letter.advice.get(proof).kind_id() is some(id) {
+      has_lost_its_name = letter.own_names.first_where(own => own.kind_id == id) is some(own)
+        and not @written.has(Written { title: own.title, verdict: :counts_as(id) })
+      return has_lost_its_name or not @held(bank).has(id) or not bank.kinds[id].accepted.has(proof)
+    }
+
+    (then, now) = (suggestions(letter.advice, proof), suggestions(today, proof))
+    today.covers(proof) or then.any(line => not now.has(line)) or then.is_empty() != now.is_empty()
+  })
+}
+
+// ## Acting on both
+
+fn act(edit bank: Bank, edit customer: Customer, action: Action, step: Int) {
+  match action {
+    :toggle(which) => {
+      (id, was_ticked) = (copy bank.ids[which], customer.ticked.has(bank.ids[which]))
+      is_allowed = was_ticked or bank.kinds[id].is_listed
+      expect is_taken(customer.client.post_call(Server.inquiry.tick(id, not was_ticked)))
+        == is_allowed
+      if was_ticked {
+        customer.ticked.retain(other => other != id)
+      } else if is_allowed {
+        customer.ticked.push(id)
+      }
+    }
+    :describe => if customer.written.size < 10 {
+      describe(customer.client, "Card {step}")
+      customer.written.push(Written { title: "Card {step}" })
+    }
+    :reword => if described_by(customer.client).last() is some(last) {
+      wording = Wording { ..last.wording, title: "Card {step}" }
+      _ = customer.client.send(
+        Server.descriptions.reword(last.number, calls.Edit.of(last.wording, wording))
+      )
+      verdict: Verdict = if last.verdict is :unclear(_) | :answered(_) {
+        :answered("Which?")
+      } else {
+        :waiting
+      }
+
+      customer.written[customer.written.size - 1] = Written { title: "Card {step}", verdict }
+    }
+    :remove => if described_by(customer.client).first() is some(first) {
+      customer.client.send(Server.descriptions.remove(Seen.of(first)))
+      customer.written.remove(0)
+    }
+    :ask_for_list => {
+      has_begun = not customer.ticked.is_empty() or not customer.written.is_empty()
+      expect is_taken(customer.client.post_call(Server.inquiry.ask_for_list())) == has_begun
+      if has_begun and customer.stage is :closed { customer.stage = :asked }
+    }
+    :recognize(which) => give_verdict(bank, edit customer, :counts_as(bank.ids[which]))
+    :query => give_verdict(bank, edit customer, :unclear("Which?"))
+    :decline => give_verdict(bank, edit customer, :declined("No."))
+    :accept_as(which, accepted) => revise(edit bank, which, kind => kind.accepted = accepted)
+    :set_listed(which, is_listed) => revise(edit bank, which, kind => kind.is_listed = is_listed)
+    :send => send(bank, edit customer, "Note {step}")
+    :close => {
+      ticket = bank.cleo.send(Server.desk.one(customer.id)).ticket
+      bank.cleo.send(Server.desk.close(Seen.of(ticket)))
+      customer.stage = :closed
+    }
+    :restart => {
+      kill()
+      start([])
+    }
+  }
+}
+
+fn is_taken(reply: scenarios.Reply) -> Bool {
+  expect reply.status() is 200 | 400
+  reply.status() == 200
+}
+
+// Rules on the customer's newest description.
+fn give_verdict(bank: Bank, edit customer: Customer, verdict: Verdict) {
+  number = described_by(customer.client).last()?.number else return
+  seen = Seen.of(bank.sam.send(Server.referrals.one(customer.id, number)))
+  match verdict {
+    :counts_as(id) => bank.sam.send(Server.referrals.recognize(seen, id))
+    :unclear(_) => bank.sam.send(Server.referrals.ask(seen, "Which?"))
+    else => bank.sam.send(Server.referrals.decline(seen, "No."))
+  }
+
+  customer.written[customer.written.size - 1].verdict = verdict
+}
+
+fn revise(edit bank: Bank, which: Which, make_edit: fn(edit Kind)) {
+  id = copy bank.ids[which]
+  change_kind(bank.sam, bank.kinds[id].name, make_edit)
+  make_edit(edit bank.kinds[id])
+}
+
+fn send(bank: Bank, edit customer: Customer, note: Text) {
+  proposal = bank.cleo.send(Server.desk.one(customer.id)).proposal
+  is_allowed = customer.stage is not :closed and not customer.is_held_back(bank)
+  expect is_taken(bank.cleo.post_call(Server.lists.send(Seen.of(proposal), note))) == is_allowed
+  if not is_allowed { return }
+
+  letter = copy customer.client.send(Server.lists.mine()).letters[0]
+  expect letter.advice == proposal.advice and letter.note == note
+  expect letter.number == customer.letters.size + 1
+  customer.letters.insert(0, letter)
+  customer.stage = :answered
+}
+
+// ## Comparing them
+
+fn compare(bank: Bank, customer: Customer) {
+  (mine, held) = (customer.client.send(Server.inquiry.mine()), customer.held(bank))
+  expect mine.checklist.map(item => (item.id, item.kind, item.is_ticked))
+    == bank.ids
+      .map(id => (id, bank.kinds[id], customer.ticked.has(id)))
+      .filter(((_, kind, is_ticked)) => kind.is_listed or is_ticked)
+  expect mine.descriptions.map(it => Written { title: it.wording.title, verdict: it.verdict })
+    == customer.written
+  expect 3 - mine.advice.gaps().size == most_covered(bank, held, Proof.all)
+  for proof in Proof.all {
+    if mine.advice.get(proof).kind_id() is some(id) {
+      expect held.has(id) and bank.kinds[id].accepted.has(proof)
+    }
+  }
+
+  (is_held_back, is_out_of_date) =
+    (customer.is_held_back(bank), customer.is_out_of_date(bank, mine.advice))
+  var tray: Tray = if is_held_back { :waiting } else { :to_send }
+  if customer.stage is :answered and not is_out_of_date { tray = :sent }
+  if customer.stage is :closed { tray = :closed }
+  expect (mine.is_held_back, mine.is_out_of_date, mine.tray)
+    == (is_held_back, is_out_of_date, some(tray))
+
+  own = customer.client.send(Server.lists.mine())
+  expect own.letters == customer.letters
+  expect own.is_out_of_date == is_out_of_date and own.is_closed == (tray is :closed)
+
+  at_desk = bank.cleo.send(Server.desk.one(customer.id))
+  expect at_desk.proposal.advice == mine.advice and at_desk.held.map(entry => entry.id) == held
+  expect at_desk.letters == customer.letters and at_desk.descriptions == mine.descriptions
+  expect (at_desk.is_held_back, at_desk.is_out_of_date, at_desk.ticket.tray)
+    == (is_held_back, is_out_of_date, tray)
+
+  rows = bank.cleo.send(Server.desk.list(tray, Query {})).page.rows
+  expect rows
+      .filter(row => row.customer_id == customer.id)
+      .map(row => (row.gaps, row.is_out_of_date))
+    == [(mine.advice.gaps(), is_out_of_date)]
+}
+
+const first_kinds: List<Kind> = [
+  Kind { name: "License", accepted: Accepted { identity: true, address: true } },
+  Kind { name: "Statement", accepted: Accepted { address: true, income: true } },
+  Kind { name: "Passport", accepted: Accepted { identity: true } },
+  Kind { name: "Payslip", accepted: Accepted { income: true } },
+]
+
+// Both customers begin with a list, which has a gap for Ann and none for Bo.
+fn play_out(actions: [(Who, Action)]) {
+  play(() => {
+    var bank = Bank { sam: invited("sam", :specialist).0, cleo: clerk(), ids: [], kinds: Map() }
+    for kind in first_kinds {
+      id = bank.sam.send(Server.rulebook.add(kind))
+      bank.ids.push(id)
+      bank.kinds[id] = kind
+    }
+
+    var customers = Who.all.map(who => {
+      (client, ticked) = (joined(who.name), bank.ids[..2 + Int(who)])
+      for id in ticked { client.send(Server.inquiry.tick(id, true)) }
+      client.send(Server.inquiry.ask_for_list())
+      Customer { client, id: customer_id(bank.cleo, who.name), ticked }
+    })
+
+    for edit customer in customers { send(bank, edit customer, "Welcome.") }
+    for step, (who, action) in actions {
+      act(edit bank, edit customers[Int(who)], action, step)
+      for customer in customers { compare(bank, customer) }
+    }
+  })
+}
+
+type Actions = List<(Who, Action)> where it.size <= 40
+
+test "the server agrees with a plain model of the desk" (actions: Actions) {
+  set_time_limit(2m)
+  play_out(actions)
+}
+
+test "the server agrees with the model through one inquiry's every turn" {
+  turns: List<Action> = [
+    :describe,
+    :send,
+    :toggle(0),
+    :query,
+    :reword,
+    :recognize(0),
+    :send,
+    :toggle(0),
+    :decline,
+    :accept_as(1, Accepted { address: true }),
+    :send,
+    :set_listed(3, false),
+    :toggle(3),
+    :close,
+    :send,
+    :restart,
+    :remove,
+    :ask_for_list,
+    :send,
+  ]
+
+  play_out(turns.map(action => (Who.ann, action)))
+}
