@@ -15,6 +15,11 @@ pub type Details = WithoutNumbers
 
 pub data Wording { title: Title, details: Details }
 
+// Whatever saves a description, neither of its parts seems to have a number.
+claim every wording: Wording {
+  not has_number(wording.title) and not has_number(wording.details)
+}
+
 // Whether there seems to be a document's number in the text. Those are often written in groups or
 // mixed with letters, so this counts the digits in each run of words that have any. Four are
 // allowed, for a year or the name of a form.

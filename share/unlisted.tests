@@ -16,3 +16,14 @@ test "a document's number is noticed, however it's written" {
 test "a year or a form's name isn't a document's number" {
   expect not has_number(each("", "Form I-94", "My P60 for 2024", "From 2019 to 2024"))
 }
+
+type Digit = Int where 0 <= it <= 9
+
+test "five digits are noticed in any text, however they're spaced" (
+  before: Text,
+  after: Text,
+  digits: [Digit; 5],
+) {
+  between: Str = each("", " ", "-", "/", ". ", " - ", "\t", "\u{a0}", "X", "X ")
+  expect has_number(before + digits.map(digit => "{digit}").join(between) + after)
+}

@@ -65,11 +65,12 @@ test "a clerk can't tell what someone holds until they ask for a list" with scen
     (sam, cleo, ann) = (open_rulebook(), clerk(), joined("ann"))
     describe(ann, "Card")
     (anns_id, passport) = (next_referral(sam).value.customer_id, kind_id(sam, "Passport"))
-    _ = worlds.secretly(
-      owner: ann,
-      outsiders: [cleo],
-      () => ann.post_call(Server.inquiry.tick(passport, true)),
-    )
+    _ = asking("bo", ["Passport"])
+    _ = worlds.secretly(owner: ann, outsiders: [cleo], () => {
+      describe(ann, "Permit")
+      ann.post_call(Server.inquiry.tick(passport, true))
+    })
+
     try_staff_calls(cleo, anns_id)
   })
 }

@@ -59,6 +59,15 @@ test "a description that has a number is refused, by the page and by the server"
   })
 }
 
+test "the server refuses a number in a title too" {
+  play(() => {
+    ann = joined("ann")
+    with_number = `{"wording": {"title": "Card 123456", "details": "It's blue."}}`
+    expect ann.post("/_calls/descriptions/add", with_number).contains("leave out numbers")
+    expect described_by(ann).is_empty()
+  })
+}
+
 test "a description is saved once, whatever the network does" with test_tabs {
   play(() => {
     ann = joined("ann")
