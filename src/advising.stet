@@ -83,7 +83,7 @@ pub fn advise(held: Kinds, rulebook: Kinds) -> Advice {
 }
 
 // An Assignment counts documents in this order.
-fn documents(held: Kinds) -> List<Accepted> { held.values().map(kind => kind.accepted) }
+fn documents(held: Kinds) -> List<Accepted> { held.map((_, kind) => kind.accepted) }
 
 fn answer(held: Kinds, chosen: Assignment, proof: Proof, rulebook: Kinds) -> Answer {
   proved require chosen.is_best(documents(held))
