@@ -6,6 +6,7 @@ import error
 import extra/data_table { Query }
 import server/backend { User }
 import server/private_rows { Reader }
+import ../share/actions { Action }
 import ./access
 import ./account { Me }
 import ./desk { Desk, Inquiry }
@@ -43,7 +44,25 @@ type Outcome =
   | refused(CallError)
   | failed(error.Error)
 
+table action_for(question: Question) -> Action? {
+  :me                                 => none
+  :own_inquiry or :own_lists          => :inquire
+  :desk(_, _) or :desk_inquiry(_)     => :work_desk
+  :referrals(_, _) or :referral(_, _) => :rule
+  :rulebook or :kind(_)               => :read_rulebook
+}
+
+spec fn refusal(user: User, action: Action) -> CallError? {
+  access.permit(user, action) catch e { return some(e) }
+  none
+}
+
 fn ask(user: User, db: State, question: Question) -> Outcome {
+  // Someone in the wrong role is turned away before any row is looked at.
+  claim if action_for(question) is some(action) and refusal(user, action) is some(e) {
+    identical(result, Outcome.refused(e))
+  }
+
   match question {
     :me => Outcome.me(account.me(user, db))
     :own_inquiry => :own_inquiry(inquiry.mine(user, db))
@@ -81,6 +100,10 @@ pub fn specialist_learns_nothing_else(
   claim result
 
   (in_a, in_b) = (ask(user, a, question), ask(user, b, question))
+
+  // Taking the queries one at a time keeps the search short.
+  prove if question is :me { identical(in_a, in_b) }
+  prove if question is :rulebook { identical(in_a, in_b) }
   prove if question is :referral(_, _) { identical(in_a, in_b) }
   prove if question is :kind(_) { identical(in_a, in_b) }
   prove if question is :referrals(_, _) { identical(in_a, in_b) }
@@ -131,6 +154,7 @@ pub fn customer_learns_nothing_else(
   prove identical(letters_a, letters_b)
 
   (in_a, in_b) = (ask(user, a, question), ask(user, b, question))
+  prove if question is :me { identical(in_a, in_b) }
   prove if question is :own_inquiry { identical(in_a, in_b) }
   prove if question is :own_lists { identical(in_a, in_b) }
   proof_only(identical(in_a, in_b))
