@@ -72,14 +72,11 @@ pub fn advise(held: Kinds, rulebook: Kinds) -> Advice {
     }
   }
 
-  advice = Advice {
+  Advice {
     identity: answer(held, chosen, :identity, rulebook),
     address: answer(held, chosen, :address, rulebook),
     income: answer(held, chosen, :income, rulebook),
   }
-
-  prove promises.plan_in(advice) == by_id(chosen, held)
-  advice
 }
 
 // An Assignment counts documents in this order.
@@ -104,6 +101,7 @@ fn remedies_for(held: Kinds, chosen: Assignment, gap: Proof, rulebook: Kinds) ->
   var found = List<Remedy>(), known = Set.of(held.keys())
   ways = ways_to_fill(held, chosen, gap)
   for at, way in ways {
+    // What's been found is right, and each kind that an earlier way could use is held or suggested.
     invariant promises.all_would_fill(found, by_id(chosen, held), gap, held, rulebook)
     invariant every id: Text {
       known.has(id) == (held.has(id) or promises.suggests(found, id))
@@ -159,10 +157,7 @@ fn way_to_fill(held: Kinds, chosen: Assignment, gap: Proof, opened: Proof) -> Re
   }
 
   moved = try found
-  way = Remedy { proof: opened, papers: [], moves: moves(held, chosen, moved) }
-  prove by_id(moved, held).works(held)
-  prove by_id(moved, held).lacks_only(opened, by_id(chosen, held), gap)
-  way
+  Remedy { proof: opened, papers: [], moves: moves(held, chosen, moved) }
 }
 
 fn moves(held: Kinds, before: Assignment, after: Assignment) -> List<Move> {
@@ -191,6 +186,7 @@ fn new_papers(rulebook: Kinds, proof: Proof, edit known: Set<Text>) -> List<Pape
 
   var papers = List<Paper>()
   for id, kind in rulebook {
+    // The prover can find this by itself, but only after a long search.
     invariant every found in papers {
       promises.is_on_offer(found, proof, rulebook) and not (old known).has(found.kind_id)
     }

@@ -33,6 +33,7 @@ pub fn open(db: State, reader: Reader) -> Folder {
     result.descriptions.get(number) == db.descriptions.row((reader.owner, number))?.read(reader)
   }
 
+  // privacy.stet needs their order too.
   claim identical(result.descriptions, by_number(own_rows(db.descriptions, reader)))
   claim result.request == db.requests.row(reader.owner)
   claim result.newest_list
