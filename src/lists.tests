@@ -2,11 +2,13 @@ import tasks
 import test_tabs { css }
 import extra/data_table { Query }
 import server/scenarios { TestClient, becomes_true, kill, start, wait }
+import ../share/papers { Accepted, Kind }
 import ./account { joined }
 import ./descriptions { describe, described_by }
 import ./desk { asking, clerk, tray_counts }
 import ./inquiry { outcomes, set_ticks }
 import ./main { play }
+import ./people { invited }
 import ./referrals { recognize_next }
 import ./rulebook { change_kind, open_rulebook }
 import ./standing
@@ -46,6 +48,35 @@ test "a clerk sends a list, and its customer alone can read it" with test_tabs {
     expect anns_tab.texts(css(".remedy li small"))[0] == "From the last three months"
     expect anns_tab.is_visible("From cleo: We open at nine.")
     expect joined("bo").open_tab("/lists?number=1").is_visible("No list yet")
+  })
+}
+
+test "a list gives each way to fill a gap, or says that there's none" with test_tabs {
+  play(() => {
+    (sam, cleo) = (invited("sam", :specialist).0, clerk())
+    rulings: List<Kind> = [
+      Kind { name: "License", accepted: Accepted { identity: true, address: true } },
+      Kind { name: "Statement", accepted: Accepted { address: true, income: true } },
+      Kind { name: "Passport", accepted: Accepted { identity: true }, condition: "In date" },
+      Kind { name: "Lease", accepted: Accepted { address: true }, condition: "Signed" },
+    ]
+
+    for kind in rulings { _ = sam.send(Server.rulebook.add(kind)) }
+    tab = asking("ann", ["License", "Statement"]).open_tab("/lists")
+    send_list(cleo, "ann")
+    tab.reload()
+    expect tab.texts(css(".remedy p")) == [
+      "Use your Statement for income, and prove address with one of these:",
+      "Or use your License for address and your Statement for income, and prove identity with one of these:",
+    ]
+    expect tab.texts(css(".remedy li small")) == ["Signed", "In date"]
+
+    change_kind(sam, "Statement", kind => kind.accepted.income = false)
+    send_list(cleo, "ann")
+    tab.reload()
+    expect tab.texts(css(".remedy")) == [
+      "Nothing else on our checklist would fill this gap. Describe any other document that you hold.",
+    ]
   })
 }
 
@@ -132,6 +163,26 @@ test "a list that goes out of date says so, and comes back to the desk" with tes
       and tray_counts(cleo) == [0, 0, 2, 0]
     tab.click("List 1")
     expect tab.screen().contains("A newer list has replaced this one.")
+  })
+}
+
+test "a customer is warned of an old list, and promised a new one unless their inquiry is closed"
+    with test_tabs {
+  play(() => {
+    (_, cleo, ann) = (open_rulebook(), clerk(), asking("ann", complete_set))
+    send_list(cleo, "ann")
+    expect not ann.open_tab("/").is_visible("Your last list is out of date.")
+    set_ticks(ann, ["Payslip"], is_ticked: false)
+    is_closed = each(true, false)
+    if is_closed {
+      ticket = cleo.send(Server.desk.one(customer_id(cleo, "ann"))).ticket
+      cleo.send(Server.desk.close(Seen.of(ticket)))
+    }
+
+    expect ann.open_tab("/").is_visible("Your last list is out of date.")
+    [warning] = ann.open_tab("/lists").texts(css(".alert")) else never
+    expect warning.starts_with("This list is out of date")
+    expect warning.contains("A clerk will send you a new one.") != is_closed
   })
 }
 
