@@ -76,6 +76,9 @@ test "nothing more could be covered, and just the kinds that would fill a gap ar
   covered = Proof.all.filter(proof => advice.covers(proof))
   for gap in advice.gaps() {
     expect not can_cover(documents, covered + [gap])
+
+    // Nor could it be covered by giving up the proofs that come after it.
+    expect not can_cover(documents, covered.filter(proof => Int(proof) < Int(gap)) + [gap])
     suggested = remedies(advice.get(gap)).flat_map(names)
     would_fill =
       unheld.keys().filter(id => can_cover(documents + [unheld[id].accepted], covered + [gap]))

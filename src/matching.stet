@@ -40,6 +40,17 @@ pub spec fn Assignment.is_best(self, documents: [Accepted]) -> Bool {
 // and then address.
 pub fn best(documents: [Accepted]) -> Assignment {
   claim result.is_best(documents)
+  claim every other: Assignment {
+    if other.is_valid(documents) and other.covers(:identity) { result.covers(:identity) }
+  }
+
+  claim every other: Assignment {
+    if other.is_valid(documents)
+        and other.covers(:address)
+        and other.covers(:identity) == result.covers(:identity) {
+      result.covers(:address)
+    }
+  }
 
   // The other proofs can use up only two documents, so it's enough to try the first three, or none.
   first = first_spare(documents, :identity, none, none)
@@ -57,6 +68,17 @@ pub fn best(documents: [Accepted]) -> Assignment {
     prove every identity in [first, second, third] {
       swapped = Assignment { ..other, identity }
       if swapped.is_valid(documents) { score(swapped) <= score(found) }
+    }
+  }
+
+  // A document would be worth more as identity than as anything else.
+  prove if first is not none { found.covers(:identity) } by {
+    prove every other in [
+      Assignment { ..found, identity: first },
+      Assignment { ..found, identity: first, address: none },
+      Assignment { ..found, identity: first, income: none },
+    ] {
+      if other.is_valid(documents) { score(other) <= score(found) }
     }
   }
 
