@@ -17,6 +17,7 @@
 8. Only a clerk (or an admin) sends a list.
 9. Only a customer says which documents they hold.
 10. Nobody is asked for a document's number, and a description that seems to have one isn't saved.
+11. A specialist isn't told whose description they're reading, or what that customer has ticked, asked for or been sent.
 
 ### Who may see and do what
 | Person | Sees | Does |
@@ -33,6 +34,7 @@
 - A kind is never deleted, and no two share a name. One that's taken off the checklist isn't offered or suggested, but still counts for those who hold it.
 - The common documents' rulings are examples. Loading them never replaces a ruling.
 - A specialist says that a described document is a known kind or a new one, asks about it, or declines it, and can change that later. Rewording a description takes away its verdict.
+- A specialist is sent an id for each description's customer, so they can tell that two are one person's. They also read any name that a customer writes in one.
 - A customer can describe up to ten documents. A description is refused if it has more than four digits in a run of words that have digits, which rules out full dates too.
 - Asking for a list takes at least one tick or description. After that, clerks see the customer's later changes too.
 - A list is out of date once a document to bring is no longer held or accepted, the description that it points to is removed or no longer counts as that kind, a name or condition on it changes, a gap is covered, or a suggestion no longer applies as written. A newly accepted kind only makes it so if a gap had no suggestions.

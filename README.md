@@ -11,21 +11,42 @@ Sign in as that admin, start the rulebook from common documents, and invite a cl
 NOTES.md has the rules and the open questions. In the code, start with src/matching.stet and src/advising.stet, which work out the answer. src/state.stet has the saved data and its rules, and src/access.stet says who may do what. site/ is the page, and share/ has what both sides use.
 
 ## What's proved
-- **No document serves as two proofs.** Each one that a customer is told to bring is of a kind that they ticked or had recognized, and is accepted as that proof.
-- **Nobody is told that something is missing when three of their documents would cover everything.** The matching never covers fewer proofs than another assignment would.
-- **If moving documents along would let a new one fill a gap, the matching finds how,** and its moves are valid. Choosing the kinds to suggest from that is only tested.
-- **A list that has been sent is never changed or removed,** by any mutation. Unless it's judged out of date, each document that it says to bring is still held and accepted, and none of its gaps is covered today.
-- **No mutation lets the wrong person act.** Only a specialist or an admin makes a ruling or gives a verdict, and every ruling on a kind is kept with who made it. Only a clerk or an admin sends a list. Only a customer changes their own ticks and wording, or opens their inquiry to the desk.
-- **Ticks, descriptions and lists can be read only** by their customer, or by a clerk or an admin once that customer has asked for a list. Specialists and admins can also read any description, and the server's rules can read everything. That doesn't cover a copy made after a row is read.
+**The answer** (src/advising.stet and src/folders.stet, in the terms of src/promises.stet)
+- **No document serves as two proofs.** Each one that a customer is told to bring is of a kind that they ticked or had recognized, and is accepted as that proof. That starts from the saved rows.
+- **As many proofs are covered as can be,** so nobody is told that something is missing when their documents would cover everything.
+- **Whatever is suggested for a gap would fill it,** after the moves that are given with it. Every kind on the checklist that would fill it is suggested.
+- **A list is judged out of date for just the reasons in NOTES.md.** Until then, each document to bring is still held and accepted, and no other assignment would cover more. Each suggestion is still on the checklist as it's worded, and each move is to a proof that the document is accepted as.
+- **An open inquiry is only out of the tray to send** while its list is current, or while it has a gap and a verdict is awaited.
 
-The proofs take Stet's store and sign-in on trust. That a new list matches the documents and rulings of the moment, and names no gap while a verdict is awaited, is checked on every change and isn't proved.
+These stop at `Folder.assess`, which the queries call. That the queries and the page pass its answer on unchanged is only tested.
+
+**Every mutation** (src/state.stet and src/rules.stet), including any that's added later
+- **A new list is that answer,** for the documents and rulings of the moment, with the customer's own names for recognized documents. It names no gap while a verdict is awaited, and only goes to an open inquiry.
+- **A list that has been sent is never changed or removed.** The function that reads a customer's lists returns each one's advice, names and note as they were saved.
+- **The wrong person can't act.** Only a specialist or an admin makes a ruling, or gives a verdict or takes one from someone else's document. Every ruling on a kind is kept with who made it. Only a clerk or an admin sends a list. Only a customer changes their own ticks and wording, or opens or reopens their inquiry.
+
+These are about changes, so rows that an earlier release saved aren't looked at again. They don't say that a mutation saves what was asked, or ever succeeds, which is only tested.
+
+**Who can learn what** (src/access.stet and src/privacy.stet)
+- **Ticks, descriptions and lists can be read only** by their customer, or by a clerk or an admin once that customer has asked for a list. Specialists and admins can also read any description, and the server's rules can read everything. That doesn't cover a copy made after a row is read.
+- **No query's reply to a customer depends on another customer's** name, ticks, descriptions, request or lists, even in a count or a refusal.
+- **No query's reply to a specialist depends on a customer's** name, ticks, request or lists.
+
+The last two cover the queries listed in `privacy.Question`, which are all but the admin's list of people. They leave out the name of someone who sent that customer a list or made a ruling, since it's shown with their work. They say nothing of a mutation's reply, mail or timing.
+
+The proofs take Stet's store and sign-in on trust, and say nothing of a call that panics.
+
+## What's checked as it runs
+- That only an admin sets someone else's name, and that no two kinds share a name.
+- That no description which seems to have a number is saved. Its type refuses one, and a claim keeps that test on both its title and its details.
 
 ## What's only tested
-- Fetching a customer's rows for those proved functions, and everything on the page, including each figure, list and diagram.
-- That just the kinds which would fill a gap are suggested. That's compared with a slow model for every hand of four documents.
-- That no count, refusal or other reply tells one customer about another's inquiry, and that each role is refused the others' calls.
+- That each mutation saves what was asked, and each query passes on the right answer. src/routes.tests compares the server with a plain model on generated actions.
+- What the page shows, including its figures, lists, warnings and diagram.
+- Which of two equally good answers is given, and that a kind is suggested only once. The matching is proved to put identity first and then address, and the advice is compared with a slow model for every hand of four documents.
+- That no mutation's reply tells a customer or a specialist what the queries don't, and that no reply tells a clerk what someone holds before they ask for a list. src/access.tests plays each scene with and without the secret, and finds new exports by itself.
 - Spotting a number in a description, which goes by its digits, so one that's spelled out gets through.
-- The trays, the mail, screens that are out of date, people who act at once, lost replies, crashes and restarts.
+- The mail, screens that are out of date, people who act at once, lost replies, crashes and restarts.
 
 ## Stet's parts
 The page uses the look, data_table, tabs, dialog, toasts, menus, combobox, relative_time, avatar and icons. The checklist has plain checkboxes and not combobox's MultiSelect, since a newcomer has to see the choices and their conditions, and may not know what to type. Short lists of letters and rulings aren't tables.
