@@ -16,7 +16,7 @@ NOTES.md has the rules and the open questions. In the code, start with src/match
 - **As many proofs are covered as can be,** so nobody is told that something is missing when their documents would cover everything.
 - **Whatever is suggested for a gap would fill it,** after the moves that are given with it. Every kind on the checklist that would fill it is suggested.
 - **A list is judged out of date for just the reasons in NOTES.md.** Until then, each document to bring is still held and accepted, and no other assignment would cover more. Each suggestion is still on the checklist as it's worded, and each move is to a proof that the document is accepted as.
-- **An open inquiry is only out of the tray to send** while its list is current, or while it has a gap and a verdict is awaited.
+- **An open inquiry is only out of the tray to send** while it's marked as answered and its list isn't out of date, or while it has a gap and a verdict is awaited.
 
 These stop at `Folder.assess`, which the queries call. That the queries and the page pass its answer on unchanged is only tested.
 
