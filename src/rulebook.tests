@@ -90,6 +90,14 @@ test "two kinds can't have one name, however it's typed" {
   })
 }
 
+test "a second space doesn't put one document on the checklist twice" {
+  play(() => {
+    twin = Kind { name: "Driving  license", accepted: Accepted { identity: true, address: true } }
+    expect open_rulebook().send(Server.rulebook.add(twin)) fails e
+      and e.message == "The rulebook already has a kind with that name."
+  })
+}
+
 test "a specialist can't overwrite a ruling that they haven't seen" {
   play(() => {
     ((sam, _), (sue, _)) = (invited("sam", :specialist), invited("sue", :specialist))
