@@ -2,8 +2,10 @@ import test_tabs { css }
 import server/scenarios { TestClient, anonymous }
 import ../share/papers { Accepted }
 import ./account { joined }
+import ./descriptions { describe }
 import ./main { play }
 import ./people { invited }
+import ./referrals { next_referral }
 
 with scenarios
 
@@ -95,6 +97,56 @@ test "a second space doesn't put one document on the checklist twice" {
     twin = Kind { name: "Driving  license", accepted: Accepted { identity: true, address: true } }
     expect open_rulebook().send(Server.rulebook.add(twin)) fails e
       and e.message == "The rulebook already has a kind with that name."
+  })
+}
+
+// What a keyboard, a paste or a house style can put in a name, and a reader would pass over.
+const marks: List<Text> = [
+  "", " ", "\t", "\u{a0}", "\u{3000}", "\u{200b}", "\u{200e}", "\u{ad}", "\u{fe0f}", "\u{3164}",
+  "'", "’", "-", "–", ".", "(",
+]
+
+// The characters of one name: small, capital and wide.
+const shapes: List<List<Text>> = [
+  ["v", "i", "s", "é", "2"],
+  ["V", "I", "S", "E\u{301}", "2"],
+  ["ｖ", "ｉ", "ｓ", "ｅ\u{301}", "２"],
+]
+
+type Mark = Int where 0 <= it < 16
+type Shape = Int where 0 <= it < 3
+type Spelling = [(Mark, Shape); 5]
+
+fn spelled(spelling: Spelling) -> Kind {
+  var name = ""
+  for at, (mark, shape) in spelling { name.add(marks[mark] + shapes[shape][at]) }
+  Kind { name }
+}
+
+test "no export gives a kind a name that reads like another's" (first: Spelling, second: Spelling) {
+  play(() => {
+    (sam, twin) = (open_rulebook(), spelled(second))
+    _ = sam.send(Server.rulebook.add(spelled(first)))
+    describe(joined("ann"), "Card")
+    taken = "The rulebook already has a kind with that name."
+    expect sam.send(Server.rulebook.add(twin)) fails e and e.message == taken
+    expect change_kind(sam, "Payslip", kind => kind.name = twin.name) fails e and e.message == taken
+    expect sam.send(Server.referrals.recognize_as_new(next_referral(sam), twin)) fails e
+      and e.message == taken
+
+    // A kind's own name can be tidied.
+    change_kind(sam, spelled(first).name, kind => kind.name = twin.name)
+  })
+}
+
+test "names that differ in a letter, an accent, a digit or a symbol are different kinds" {
+  play(() => {
+    (sam, _) = invited("sam", :specialist)
+    for name in [
+      "Visa", "Visá", "Visa B", "Visa 2", "Visa <90 days", "Visa >90 days", "护照", "驾照",
+    ] {
+      _ = sam.send(Server.rulebook.add(Kind { name }))
+    }
   })
 }
 
