@@ -23,6 +23,7 @@ These stop at `Folder.assess`, which the queries call. That the queries and the 
 **Every mutation** (src/state.stet and src/rules.stet), including any that's added later
 - **A new list is that answer,** for the documents and rulings of the moment, with the customer's own names for recognized documents. It names no gap while a verdict is awaited, and only goes to an open inquiry.
 - **A list that has been sent is never changed or removed.** The function that reads a customer's lists returns each one's advice, names and note as they were saved.
+- **No kind is given a name that another has.** Which names count as the same is only tested, and a Latin and a Cyrillic letter that look alike still make two.
 - **The wrong person can't act.** Only a specialist or an admin makes a ruling, or gives a verdict or takes one from someone else's document. Every ruling on a kind is kept with who made it. Only a clerk or an admin sends a list. Only a customer changes their own ticks and wording, or opens or reopens their inquiry.
 
 These are about changes, so rows that an earlier release saved aren't looked at again. They don't say that a mutation saves what was asked, or ever succeeds, which is only tested.
@@ -37,7 +38,7 @@ The last two cover the queries listed in `privacy.Question`, which are all but t
 The proofs take Stet's store and sign-in on trust, and say nothing of a call that panics.
 
 ## What's checked as it runs
-- That only an admin sets someone else's name, and that no two kinds share a name.
+- That only an admin sets someone else's name.
 - That no description which seems to have a number is saved. Its type refuses one, and a claim keeps that test on both its title and its details.
 
 ## What's only tested

@@ -1,6 +1,5 @@
 // The kinds of document that the bank knows, and what it accepts each one as.
 import calls { Edit }
-import unicode
 import server/backend { Tx, User }
 import ../share/papers { Kind }
 import ./access
@@ -40,7 +39,7 @@ export mutation add(user: User, edit db: State, edit tx: Tx, kind: Kind) -> Text
 export mutation add_common(user: User, edit db: State, edit tx: Tx) {
   access.permit(user, :rule)
   for kind in common_kinds {
-    if id_named(db, kind.name) is none { _ = add_kind(edit db, edit tx, kind) }
+    if not is_taken(db, kind.name, none) { _ = add_kind(edit db, edit tx, kind) }
   }
 }
 
@@ -70,16 +69,19 @@ pub fn add_kind(edit db: State, edit tx: Tx, kind: Kind) -> Text {
 }
 
 fn record(edit db: State, tx: Tx, id: Str, kind: Kind) {
-  if id_named(db, kind.name) is some(other_id) and other_id != id {
+  saved = db.rulings.get(id)
+  if saved?.kind.name != kind.name and is_taken(db, kind.name, saved?.kind.name) {
     fail calls.invalid("The rulebook already has a kind with that name.", field: "name")
   }
 
-  revision = (db.rulings.get(id)?.revision else 0) + 1
+  revision = (saved?.revision else 0) + 1
   ruling = Ruling { kind, revision, specialist_id: tx.user_id, at: tx.now }
   db.history.insert((id, revision), ruling)
   db.rulings.put(id, ruling)
 }
 
-fn id_named(db: State, name: Str) -> Text? {
-  db.rulings.find(it => it.name, unicode.name_key(name)).map(((id, _)) => id)
+// Whether a name reads like any kind's, apart from the one that has `own_name`.
+fn is_taken(db: State, name: Str, own_name: Text?) -> Bool {
+  is_own = own_name is some(own) and state.as_read(own) == state.as_read(name)
+  db.rulings.count_by(it => it.name, state.as_read(name)) > if is_own { 1 } else { 0 }
 }

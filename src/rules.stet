@@ -30,6 +30,15 @@ pub fn rulings_are_recorded(before: State, after: State, user_id: Str) -> Bool {
     )
 }
 
+// If two kinds' names read alike, a customer could tick both for one document.
+pub fn new_names_are_apart(before: State, after: State) -> Bool {
+  after.rulings.all_new_values(
+    before.rulings,
+    ruling => state.as_read(ruling.kind.name),
+    name => after.rulings.count_by(it => it.name, name) <= 1,
+  )
+}
+
 // ## Inquiries
 
 pub fn ticks_are_own(before: State, after: State, user_id: Str) -> Bool {

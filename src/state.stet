@@ -19,13 +19,25 @@ pub type UserName = Text
 // What a specialist has decided about a kind of document. A kind's revisions count from 1.
 pub data Ruling { kind: Kind, revision: Int, specialist_id: Text, at: Moment }
 
-// If two kinds had one name, a customer could tick both for one document.
+// A rule keeps new names apart. A unique index would stop the server from starting on a rulebook in
+// which an earlier release saved two that read alike.
 pub data RulingIndexes { name: store.Index<Text> }
 
 pub RulingIndexes is store.Indexes<Text, Ruling> {
-  fn add_keys(edit self, _id: Text, ruling: Ruling) {
-    @name.add_unique(unicode.name_key(ruling.kind.name))
+  fn add_keys(edit self, _id: Text, ruling: Ruling) { @name.add(as_read(ruling.kind.name)) }
+}
+
+// What's left of a kind's name without its case, spaces, punctuation and invisible characters.
+pub fn as_read(name: Str) -> Text {
+  var kept = ""
+  for c in unicode.nfkc(name).chars {
+    is_symbol = unicode.category(c) is :math_symbol | :currency_symbol | :other_symbol
+    if (unicode.is_word_char(c) or is_symbol) and not unicode.is_default_ignorable(c) {
+      kept.push_char(c)
+    }
   }
+
+  unicode.name_key(kept)
 }
 
 // The kinds of document that a customer says they hold.
@@ -111,6 +123,10 @@ pub State is saved_state.Stored {
     recorded = rules.rulings_are_recorded(before, after, user_id)
     kept_recorded = tx.keeps_rule("each ruling is recorded with who made it", recorded)
     proved require kept_recorded
+
+    names_apart = rules.new_names_are_apart(before, after)
+    kept_names_apart = tx.keeps_rule("no two kinds share a name", names_apart)
+    proved require kept_names_apart
 
     own = rules.ticks_are_own(before, after, user_id)
       and rules.wording_is_own(before, after, user_id, id => private_rows.read_as(id))

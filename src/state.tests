@@ -113,6 +113,20 @@ test "the record of rulings is never changed" {
   expect broken_rule("sue", :admin, db => db.history.remove(("passport", 1))) == rule
 }
 
+test "no two kinds share a name, but two that already do can still be ruled on" {
+  expect broken_rule("sam", :specialist, db => force_ruling(edit db, "Pass-port", "sam"))
+    == "no two kinds share a name"
+
+  var with_twins = sample()
+  force_ruling(edit with_twins, "Pass-port", "sam")
+  expect "" == broken_rule(
+    "sam",
+    :specialist,
+    with_twins,
+    db => force_ruling(edit db, "passport", "sam", 2),
+  )
+}
+
 test "only a customer says which documents they hold" {
   rule = "only a customer says which documents they hold"
   anns = Private("ann", Ticks { kind_ids: [] })
