@@ -80,6 +80,18 @@ test "a list gives each way to fill a gap, or says that there's none" with test_
   })
 }
 
+test "a list that offers one document for two gaps says that it can't fill both" with test_tabs {
+  play(() => {
+    (sam, cleo, ann) = (open_rulebook(), clerk(), asking("ann", ["Benefits letter"]))
+    change_kind(sam, "Benefits letter", kind => kind.accepted.identity = true)
+    send_list(cleo, "ann")
+    tab = ann.open_tab(each("/lists", "/inquiry"))
+    expect tab.is_visible(
+      "Your Benefits letter can serve as only one proof, so use it for at most one of these gaps."
+    )
+  })
+}
+
 test "a list reads the same after its rulings change, a new one is sent, and a restart"
     with test_tabs {
   play(() => {
