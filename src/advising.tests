@@ -8,7 +8,7 @@ fn advice_for(names: [Str]) -> Advice {
   advise(held, everything)
 }
 
-fn remedies(answer: Answer) -> List<Remedy> {
+pub fn remedies(answer: Answer) -> List<Remedy> {
   if answer is :gap(found) { found } else { [] }
 }
 
@@ -60,7 +60,7 @@ fn numbered(prefix: Str, documents: [Accepted]) -> Kinds {
   kinds
 }
 
-const every_ruling: List<Accepted> = List.filled_by(8, bits => Accepted {
+pub const every_ruling: List<Accepted> = List.filled_by(8, bits => Accepted {
   identity: bits & 1 != 0,
   address: bits & 2 != 0,
   income: bits & 4 != 0,

@@ -2,8 +2,9 @@ import tasks
 import test_tabs { css }
 import extra/data_table { Query }
 import server/scenarios { TestClient, becomes_true, kill, start, wait }
-import ../share/papers { Accepted, Kind }
+import ../share/papers { Accepted, Kind, Proof }
 import ./account { joined }
+import ./advising { every_ruling, remedies }
 import ./descriptions { describe, described_by }
 import ./desk { asking, clerk, tray_counts }
 import ./inquiry { outcomes, set_ticks }
@@ -89,6 +90,46 @@ test "a list that offers one document for two gaps says that it can't fill both"
     expect tab.is_visible(
       "Your Benefits letter can serve as only one proof, so use it for at most one of these gaps."
     )
+  })
+}
+
+// What would serve as each proof, for every way of taking one of a list's remedies for each gap. A
+// document that the customer has yet to find is none.
+fn ways_to_follow(advice: Advice) -> List<List<Text?>> {
+  var ways: List<List<Text?>> = [
+    Proof.all.map(proof => if advice.get(proof) is :bring(paper) { paper.name } else { none }),
+  ]
+  for gap in advice.gaps() {
+    ways = ways.flat_map(way => remedies(advice.get(gap)).map(remedy => {
+      var serving = copy way
+      serving[Int(remedy.proof)] = none
+      for move in remedy.moves { serving[Int(move.to)] = move.name }
+      serving
+    }))
+  }
+
+  ways
+}
+
+test "whatever a customer holds, filling all of a list's gaps never uses a document twice unawares"
+    with test_tabs {
+  set_time_limit(2m)
+  play(() => {
+    (sam, cleo, held) = (open_rulebook(), clerk(), ["Student card", "Tax notice"])
+    tab = asking("ann", held).open_tab("/lists")
+    for first in every_ruling {
+      change_kind(sam, held[0], kind => kind.accepted = first)
+      for second in every_ruling {
+        change_kind(sam, held[1], kind => kind.accepted = second)
+        ways = ways_to_follow(proposal_for(cleo, "ann").value.advice)
+        send_list(cleo, "ann")
+        tab.reload()
+        for name in held {
+          expect tab.screen().contains("Your {name} can serve as only one proof")
+            == ways.any(serving => serving.count(used => used == name) > 1)
+        }
+      }
+    }
   })
 }
 
