@@ -30,6 +30,7 @@
 
 ## Other rules
 - If not everything can be covered, identity comes first and then address. Of two kinds that would do, the one that joined the rulebook first is used.
+- Each gap's suggestions are worked out alone. If two gaps offer to move the same document, the answer and the list say that it can fill only one.
 - A tick is taken to mean that the document meets its kind's condition, such as being recent. The branch checks that.
 - A kind is never deleted, and no two share a name. Names that differ only in case, width, spaces, punctuation or invisible characters count as one. A kind that's taken off the checklist isn't offered or suggested, but still counts for those who hold it.
 - The common documents' rulings are examples. Loading them never replaces a ruling.

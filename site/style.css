@@ -127,7 +127,8 @@ label.choice:has(.described) > input { margin-top: 0.2rem }
   text-transform: uppercase;
 }
 .answers p { margin: 0 }
-.answers .muted, .answer > .muted { font-size: 0.875rem }
+.answers .muted, .answer > .muted, .answer > .verdict { font-size: 0.875rem }
+.answer > .verdict { overflow-wrap: anywhere }
 .outcome { display: flex; align-items: center; gap: 0.375rem; font-weight: 600 }
 .outcome svg { flex: none; order: 1; color: var(--covered) }
 .gap .outcome { color: var(--gap-color) }

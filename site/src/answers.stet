@@ -50,6 +50,21 @@ pub view Answers(
       "Each gap needs a document of its own, since one can't serve as two proofs."
     </p>
   }
+  for name in moved_for_two_gaps(advice) {
+    <p class="verdict">
+      "Your {name} can serve as only one proof, so use it for at most one of these gaps."
+    </p>
+  }
+}
+
+// Each gap's remedies are worked out alone, so two gaps may each say to move the same document.
+fn moved_for_two_gaps(advice: Advice) -> List<Text> {
+  Proof.all.filter_map(proof => {
+    :bring(paper) = advice.get(proof) else return none
+    gap_count = Proof.all.count(gap => advice.get(gap) is :gap(remedies)
+      and remedies.any(remedy => remedy.moves.any(move => move.name == paper.name)))
+    if gap_count > 1 { paper.name } else { none }
+  })
 }
 
 view Remedies(remedies: List<Remedy>, is_brief: Bool) {
