@@ -28,6 +28,13 @@ test "a list holds if nothing in it has become wrong" {
   expect holds(no_income, no_income, kinds => kinds["Utility bill"].accepted.income = true)
 }
 
+test "a list holds if the bank comes to accept a suggestion for more than it did" {
+  // It says to use the license for address, and to prove identity with a passport. That still
+  // works.
+  hand: [Str] = ["Driving license", "Payslip"]
+  expect holds(hand, hand, kinds => kinds["Passport"].accepted.address = true)
+}
+
 test "a list is out of date if a document to bring has gone, or its ruling has changed" {
   expect not holds(enough, no_income, _ => {})
   expect not holds(
