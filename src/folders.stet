@@ -93,7 +93,7 @@ pub fn Folder.assess(self, kinds: Kinds) -> Assessment {
 
   claim result.is_out_of_date
     == (@newest_list is some(list) and any proof: Proof {
-      not standing.reads_true(list.advice.get(proof), proof, result.advice, result.held)
+      not promises.reads_true(list.advice.get(proof), proof, result.advice, result.held, kinds)
         or @points_to_nothing(list, proof)
     })
 

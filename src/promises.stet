@@ -1,6 +1,6 @@
 // What a customer is promised about their advice, for claims to use. It speaks of documents by id,
 // and shares no code with the matching, so that a slip there can't change it too.
-import ../share/advice { Advice, Move, Paper, Remedy }
+import ../share/advice { Advice, Answer, Move, Paper, Remedy }
 import ../share/papers { Proof }
 import ./advising { Kinds }
 
@@ -21,16 +21,38 @@ pub spec fn is_right(advice: Advice, held: Kinds, rulebook: Kinds) -> Bool {
 pub spec fn is_safe_to_follow(sent: Advice, held: Kinds, rulebook: Kinds) -> Bool {
   plan_in(sent).works(held) and covers_most(sent, held) and every proof: Proof {
     if sent.get(proof) is :gap(remedies) {
-      every remedy in remedies {
-        (every paper in remedy.papers {
-          is_on_offer(paper, remedy.proof, rulebook) and not held.has(paper.kind_id)
-        })
-          and every move in remedy.moves {
-            any _, kind in held { kind.name == move.name and kind.accepted.has(move.to) }
-          }
-      }
+      every remedy in remedies { still_applies(remedy, held, rulebook) }
     }
   }
+}
+
+// Whether every word that an earlier list has for this proof is still true. That goes by the
+// rulings, and not by what would be suggested today.
+pub spec fn reads_true(
+  sent: Answer,
+  proof: Proof,
+  today: Advice,
+  held: Kinds,
+  rulebook: Kinds,
+) -> Bool {
+  match (sent, today.get(proof)) {
+    (:bring(paper), _) => held.get(paper.kind_id) is some(kind)
+      and kind.accepted.has(proof)
+      and paper == Paper { kind_id: paper.kind_id, name: kind.name, condition: kind.condition }
+    (:gap(_), :bring(_)) => false
+    (:gap(remedies), :gap(remedies_today)) => (remedies.size > 0 or remedies_today.size == 0)
+      and every remedy in remedies { still_applies(remedy, held, rulebook) }
+  }
+}
+
+// The branch would take each of a remedy's papers, and each document that it says to move.
+pub spec fn still_applies(remedy: Remedy, held: Kinds, rulebook: Kinds) -> Bool {
+  (every paper in remedy.papers {
+    is_on_offer(paper, remedy.proof, rulebook) and not held.has(paper.kind_id)
+  })
+    and every move in remedy.moves {
+      any _, kind in held { kind.name == move.name and kind.accepted.has(move.to) }
+    }
 }
 
 // ## Covering the proofs

@@ -4,10 +4,11 @@
 import calls { Seen }
 import extra/data_table { Query }
 import server/scenarios { TestClient, kill, start }
-import ../share/advice { Advice }
+import ../share/advice { Advice, Remedy }
 import ../share/papers { Accepted, Kind, Proof }
 import ../share/unlisted { Verdict, Wording }
 import ./account { joined }
+import ./advising { remedies }
 import ./descriptions { describe, described_by }
 import ./desk { clerk }
 import ./lists { Letter, customer_id }
@@ -75,12 +76,16 @@ fn Customer.is_held_back(self, bank: Bank) -> Bool {
     and @written.any(it => it.verdict is :waiting | :unclear(_) | :answered(_))
 }
 
-// Each suggestion for a gap, as a line of text.
-fn suggestions(advice: Advice, gap: Proof) -> List<Text> {
-  :gap(remedies) = advice.get(gap) else return []
-  remedies.flat_map(remedy => {
-    moves = remedy.moves.map(move => "{move.name} to {move.to.name}").join(", ")
-    remedy.papers.map(paper => "{paper.name} as {remedy.proof.name}, moving {moves}")
+// The model's kinds keep their names and conditions.
+fn Customer.can_follow(self, bank: Bank, remedy: Remedy) -> Bool {
+  held = @held(bank)
+  can_move = remedy.moves.all(move => {
+    held.any(id => bank.kinds[id].name == move.name and bank.kinds[id].accepted.has(move.to))
+  })
+
+  can_move and remedy.papers.all(paper => {
+    kind = bank.kinds[paper.kind_id]
+    kind.is_listed and kind.accepted.has(remedy.proof) and not held.has(paper.kind_id)
   })
 }
 
@@ -93,8 +98,8 @@ fn Customer.is_out_of_date(self, bank: Bank, today: Advice) -> Bool {
       return has_lost_its_name or not @held(bank).has(id) or not bank.kinds[id].accepted.has(proof)
     }
 
-    (then, now) = (suggestions(letter.advice, proof), suggestions(today, proof))
-    today.covers(proof) or then.any(line => not now.has(line)) or then.is_empty() != now.is_empty()
+    (then, now) = (remedies(letter.advice.get(proof)), remedies(today.get(proof)))
+    today.covers(proof) or then.any(remedy => not @can_follow(bank, remedy)) or then.is_empty() != now.is_empty()
   })
 }
 

@@ -1,4 +1,5 @@
 import ../share/papers { Accepted, Kind }
+import ./advising { every_ruling, remedies }
 import ./common_kinds { common_kinds }
 
 // Whether a list that was sent to someone who held `then` still holds, after an edit of the
@@ -81,4 +82,47 @@ test "a list that had nothing to suggest is out of date once there is something"
     kind => (Text(kind.name), kind),
   )
   expect not still_holds(advising.advise(Map(), Map()), advising.advise(Map(), kinds), Map())
+}
+
+// Follows a list as a customer would, and says whether the branch would take all that they bring.
+fn can_be_followed(sent: Advice, kinds: Kinds) -> Bool {
+  brought = Proof.all.map(proof => sent.get(proof).kind_id())
+  var attempts: List<List<Text?>> = [copy brought]
+  for gap in sent.gaps() {
+    for remedy in remedies(sent.get(gap)) {
+      var serving = copy brought
+      for move in remedy.moves { serving[Int(move.to)] = move.name }
+      for paper in remedy.papers {
+        serving[Int(remedy.proof)] = paper.kind_id
+        attempts.push(serving)
+      }
+    }
+  }
+
+  attempts.all(serving => Proof.all.all(proof => {
+    id = serving[Int(proof)] else return true
+    kinds[id].accepted.has(proof)
+  }))
+}
+
+test "after any one ruling changes, a list holds just if it can still be followed" {
+  (names, hand) = (["first", "second", "unheld"], ["first", "second"])
+  rulings = [each(every_ruling), each(every_ruling), each(every_ruling)]
+  var then: Kinds = Map()
+  for at, name in names { then[name] = Kind { name, accepted: rulings[at] } }
+
+  sent = advising.advise(only(then, hand), then)
+  for name in names {
+    for accepted in every_ruling {
+      var now = copy then
+      now[name].accepted = accepted
+      today = advising.advise(only(now, hand), now)
+      has_news = sent.gaps().any(
+        gap => today.covers(gap)
+          or (remedies(sent.get(gap)).is_empty() and not remedies(today.get(gap)).is_empty())
+      )
+      expect still_holds(sent, today, only(now, hand))
+        == (can_be_followed(sent, now) and not has_news)
+    }
+  }
 }
