@@ -120,7 +120,7 @@ pub fn Folder.assess(self, kinds: Kinds) -> Assessment {
   advice = advising.advise(held, kinds)
   is_held_back = standing.is_held_back(advice, @awaits_verdict())
   is_out_of_date = @newest_list is some(list)
-    and not (standing.still_holds(list.advice, advice, held)
+    and not (standing.still_holds(list.advice, advice, held, kinds)
       and standing.own_names_hold(list.advice, list.own_names, @own_names()))
   tray = @request.map(request => standing.tray(request.stage, is_out_of_date, is_held_back))
   Assessment { held, advice, is_held_back, is_out_of_date, tray }

@@ -99,7 +99,9 @@ fn Customer.is_out_of_date(self, bank: Bank, today: Advice) -> Bool {
     }
 
     (then, now) = (remedies(letter.advice.get(proof)), remedies(today.get(proof)))
-    today.covers(proof) or then.any(remedy => not @can_follow(bank, remedy)) or then.is_empty() != now.is_empty()
+    today.covers(proof)
+      or then.any(remedy => not @can_follow(bank, remedy))
+      or then.is_empty() != now.is_empty()
   })
 }
 

@@ -1,8 +1,9 @@
 // Where an inquiry stands. This is worked out afresh each time, so a change of ruling moves
 // inquiries from tray to tray without anyone having to find them.
-import ../share/advice { Advice, Answer, OwnName, Paper, Remedy }
+import ../share/advice { Advice, OwnName, Paper, Remedy }
 import ../share/papers { Proof }
 import ./advising { Kinds }
+import ./promises
 
 pub type Stage = asked | answered | closed
 pub type Tray = to_send | waiting | sent | closed
@@ -21,7 +22,7 @@ pub table tray(stage: Stage, is_out_of_date: Bool, is_held_back: Bool) -> Tray {
 
 // Whether a customer can still rely on a list, given the advice that they'd get today. The two may
 // differ harmlessly, as when the bank has come to accept one more kind.
-pub fn still_holds(sent: Advice, today: Advice, held: Kinds) -> Bool {
+pub fn still_holds(sent: Advice, today: Advice, held: Kinds, rulebook: Kinds) -> Bool {
   // Nobody is left to bring a document that won't be accepted, or to look for one that they don't
   // need.
   claim every proof: Proof {
@@ -34,12 +35,19 @@ pub fn still_holds(sent: Advice, today: Advice, held: Kinds) -> Bool {
   }
 
   // A list goes out of date for just the reasons that NOTES.md gives.
-  claim result == every proof: Proof { reads_true(sent.get(proof), proof, today, held) }
+  claim result == every proof: Proof {
+    promises.reads_true(sent.get(proof), proof, today, held, rulebook)
+  }
 
   Proof.all.all(proof => match sent.get(proof) {
     :bring(paper) => is_still_accepted(paper, proof, held)
-    :gap(remedies) =>
-      today.get(proof) is :gap(remedies_today) and still_offered(remedies, remedies_today)
+    :gap(remedies) => {
+      :gap(remedies_today) = today.get(proof) else return false
+
+      // The list said that nothing would fill this gap.
+      if remedies.is_empty() { return remedies_today.is_empty() }
+      remedies.all(remedy => still_works(remedy, held, rulebook))
+    }
   })
 }
 
@@ -61,37 +69,19 @@ pub fn own_names_hold(sent: Advice, sent_names: [OwnName], names_today: [OwnName
   })
 }
 
-// Whether every word that a list has for this proof is still true.
-pub spec fn reads_true(sent: Answer, proof: Proof, today: Advice, held: Kinds) -> Bool {
-  match (sent, today.get(proof)) {
-    (:bring(paper), _) => held.get(paper.kind_id) is some(kind)
-      and kind.accepted.has(proof)
-      and paper == Paper { kind_id: paper.kind_id, name: kind.name, condition: kind.condition }
-    (:gap(_), :bring(_)) => false
-    (:gap(remedies), :gap(remedies_today)) => (remedies.size > 0 or remedies_today.size == 0)
-      and every remedy in remedies {
-        any same in remedies_today {
-          same.proof == remedy.proof
-            and same.moves == remedy.moves
-            and every paper in remedy.papers { same.papers.has(paper) }
-        }
-      }
-  }
-}
-
-fn is_still_accepted(paper: Paper, proof: Proof, held: Kinds) -> Bool {
-  kind = held.get(paper.kind_id) else return false
+fn is_still_accepted(paper: Paper, proof: Proof, kinds: Kinds) -> Bool {
+  kind = kinds.get(paper.kind_id) else return false
   kind.accepted.has(proof) and kind.name == paper.name and kind.condition == paper.condition
 }
 
-fn still_offered(sent: [Remedy], today: [Remedy]) -> Bool {
-  // The list said that nothing would fill this gap.
-  if sent.is_empty() { return today.is_empty() }
-  sent.all(remedy => today.any(other => includes(other, remedy)))
-}
+fn still_works(remedy: Remedy, held: Kinds, rulebook: Kinds) -> Bool {
+  can_move = remedy.moves.all(move => {
+    held.any((_, kind) => kind.name == move.name and kind.accepted.has(move.to))
+  })
 
-fn includes(whole: Remedy, part: Remedy) -> Bool {
-  whole.proof == part.proof
-    and whole.moves == part.moves
-    and part.papers.all(paper => whole.papers.has(paper))
+  can_move and remedy.papers.all(paper => {
+    is_still_accepted(paper, remedy.proof, rulebook)
+      and rulebook[paper.kind_id].is_listed
+      and not held.has(paper.kind_id)
+  })
 }

@@ -8,7 +8,7 @@ fn holds(then: [Str], now: [Str], make_edit: fn(edit Kinds)) -> Bool {
   var kinds: Kinds = Map.of(common_kinds, kind => (Text(kind.name), kind))
   sent = advising.advise(only(kinds, then), kinds)
   make_edit(edit kinds)
-  still_holds(sent, advising.advise(only(kinds, now), kinds), only(kinds, now))
+  still_holds(sent, advising.advise(only(kinds, now), kinds), only(kinds, now), kinds)
 }
 
 fn only(kinds: Kinds, names: [Str]) -> Kinds {
@@ -73,7 +73,7 @@ test "a list is out of date if it says to move a document to a proof that it no 
   held = only(kinds, ["permit", "bill"])
   today = advising.advise(held, kinds)
   expect today.identity == sent.identity and today.address == sent.address
-  expect not still_holds(sent, today, held)
+  expect not still_holds(sent, today, held, kinds)
 }
 
 test "a list that had nothing to suggest is out of date once there is something" {
@@ -81,7 +81,7 @@ test "a list that had nothing to suggest is out of date once there is something"
     [Kind { name: "Payslip", accepted: Accepted { income: true } }],
     kind => (Text(kind.name), kind),
   )
-  expect not still_holds(advising.advise(Map(), Map()), advising.advise(Map(), kinds), Map())
+  expect not still_holds(advising.advise(Map(), Map()), advising.advise(Map(), kinds), Map(), kinds)
 }
 
 // Follows a list as a customer would, and says whether the branch would take all that they bring.
@@ -121,7 +121,7 @@ test "after any one ruling changes, a list holds just if it can still be followe
         gap => today.covers(gap)
           or (remedies(sent.get(gap)).is_empty() and not remedies(today.get(gap)).is_empty())
       )
-      expect still_holds(sent, today, only(now, hand))
+      expect still_holds(sent, today, only(now, hand), now)
         == (can_be_followed(sent, now) and not has_news)
     }
   }
