@@ -60,6 +60,22 @@ test "a specialist whose screen has changed under them is stopped once" with tes
   })
 }
 
+test "a specialist who looks through the known kinds keeps the question that they'd begun"
+    with test_tabs {
+  play(() => {
+    (sam, ann) = (open_rulebook(), joined("ann"))
+    describe(ann, "Club card")
+    tab = sam.open_tab("/")
+    tab.click("Club card")
+    tab.click("Ask for more")
+    tab.type("What do you need to know?", "Has it a photo?")
+    tab.click("A kind we know")
+    tab.click("Ask for more")
+    tab.click("Ask the customer")
+    expect described_by(ann)[0].verdict == :unclear("Has it a photo?")
+  })
+}
+
 test "a document that's recognized fills a gap, and follows its kind's ruling" with test_tabs {
   play(() => {
     (sam, ann) = (open_rulebook(), holding("ann", ["Passport", "Payslip"]))
