@@ -76,6 +76,37 @@ test "a specialist who looks through the known kinds keeps the question that the
   })
 }
 
+test "a ruling's screen reads the same after a look at each of its other tabs" with test_tabs {
+  play(() => {
+    sam = open_rulebook()
+    describe(joined("ann"), "Club card")
+    tab = sam.open_tab("/")
+    tab.click("Club card")
+    fill_in: List<(Text, List<Text>)> = [
+      ("A kind we know", []),
+      ("A new kind", ["Name", "Condition, if any"]),
+      ("Ask for more", ["What do you need to know?"]),
+      ("Don't accept it", ["Tell the customer why"]),
+    ]
+    expect tab.texts(css("[role=tab]")) == fill_in.map(((choice, _)) => choice)
+
+    tab.type("It counts as", "tenancy")
+    tab.click("Tenancy agreement (address)")
+    var as_left = List<Text>()
+    for (choice, labels) in fill_in {
+      tab.click(choice)
+      for label in labels { tab.type(label, "For {label}") }
+      if choice == "A new kind" { tab.click("Address") }
+      as_left.push(tab.screen())
+    }
+
+    for at, (choice, _) in fill_in {
+      tab.click(choice)
+      expect tab.screen() == as_left[at]
+    }
+  })
+}
+
 test "a document that's recognized fills a gap, and follows its kind's ruling" with test_tabs {
   play(() => {
     (sam, ann) = (open_rulebook(), holding("ann", ["Passport", "Payslip"]))
