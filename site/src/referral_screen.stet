@@ -49,12 +49,13 @@ view ReferralScreen(
         view label(option) { {option.label} }
       </tabs.Tabs>
       <tabs.Panel id="rulings">
-        match @choice {
-          :known => <KnownKindForm seen={@decision.seen} entries={@entries}/>
-          :new => <NewKindForm seen={@decision.seen}/>
-          :ask => <QuestionForm seen={@decision.seen}/>
-          :decline => <DeclineForm seen={@decision.seen}/>
-        }
+        // Each form stays drawn, so that it keeps what was typed while another is looked at.
+        <div hidden={@choice is not :known}>
+          <KnownKindForm seen={@decision.seen} entries={@entries}/>
+        </div>
+        <div hidden={@choice is not :new}><NewKindForm seen={@decision.seen}/></div>
+        <div hidden={@choice is not :ask}><QuestionForm seen={@decision.seen}/></div>
+        <div hidden={@choice is not :decline}><DeclineForm seen={@decision.seen}/></div>
       </tabs.Panel>
     </div>
   </div>
