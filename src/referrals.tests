@@ -5,6 +5,7 @@ import server/scenarios { TestClient, becomes_true, wait }
 import ../share/unlisted { Wording }
 import ./account { joined }
 import ./descriptions { describe, described_by }
+import ./desk { asking }
 import ./inquiry { holding, outcomes }
 import ./main { play }
 import ./people { invited }
@@ -177,6 +178,21 @@ test "a specialist asks for more, reads the answer, and declines" with test_tabs
     tab.type("Tell the customer why", "Anyone can print one.")
     tab.click("Decline it")
     expect ann.open_tab("/").is_visible("Why not: Anyone can print one.")
+  })
+}
+
+test "a customer who hasn't answered a question isn't told to wait for the specialist"
+    with test_tabs {
+  play(() => {
+    (sam, ann) = (open_rulebook(), asking("ann", ["Passport"]))
+    describe(ann, "Club card")
+    sam.send(Server.referrals.ask(next_referral(sam), "Has it a photo?"))
+    tab = ann.open_tab("/")
+    tab.click("Answer Club card")
+    tab.click("Send to the specialist")
+    expect tab.screen().contains("You haven't changed anything, so nothing was sent.")
+    expect tab.texts(css(".next-step [role=status]"))
+      == ["Answer the specialist's question, so that a clerk can send your list."]
   })
 }
 
