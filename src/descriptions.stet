@@ -1,7 +1,7 @@
 // A customer describes the documents that aren't on the checklist.
 import calls { Edit, Seen }
 import server/backend { Now, User }
-import server/private_rows { Private }
+import server/private_rows { Private, Reader }
 import ../share/papers { Kind }
 import ../share/unlisted { Verdict, Wording, max_descriptions }
 import ./access
@@ -42,6 +42,13 @@ export mutation reword(
   number: Int,
   wording: Edit<Wording>,
 ) -> Wording {
+  // If the customer's form says that it was sent, the specialist has it.
+  claim if succeeds {
+    any reader: Reader {
+      db.descriptions.row((user.id, number))?.read(reader)?.verdict is some(:waiting | :answered(_))
+    }
+  }
+
   saved = own_description(db, user, number)
   edited = wording.over(saved.wording)
   if edited != saved.wording {

@@ -196,6 +196,30 @@ test "a customer who hasn't answered a question isn't told to wait for the speci
   })
 }
 
+test "whatever the verdict, a customer is told to wait for the specialist only if it's their turn"
+    with test_tabs {
+  play(() => {
+    (sam, ann) = (open_rulebook(), asking("ann", ["Passport"]))
+    describe(ann, "Club card")
+    seen = next_referral(sam)
+    verdict = each(
+      none,
+      some(Server.referrals.ask(seen, "Has it a photo?")),
+      some(Server.referrals.decline(seen, "No.")),
+      some(Server.referrals.recognize(seen, kind_id(sam, "Payslip"))),
+    )
+    if verdict is some(call) { sam.send(call) }
+
+    tab = ann.open_tab("/")
+    tab.click(css(".description button:not(.ghost)"))
+    if each(true, false) { tab.type("What is it called?", "Library card") }
+    tab.click("Send to the specialist")
+    is_queued = sam.send(Server.referrals.list(:waiting, Query {})).page.total == 1
+    expect (tab.count(css("#unlisted form")) == 0) == is_queued
+    expect tab.screen().contains("once the specialist has ruled") == is_queued
+  })
+}
+
 test "rewording a recognized document stops it counting" {
   play(() => {
     (sam, ann) = (open_rulebook(), joined("ann"))
