@@ -34,7 +34,7 @@
 - A tick is taken to mean that the document meets its kind's condition, such as being recent. The branch checks that.
 - A kind is never deleted, and no two share a name. Names that differ only in case, width, spaces, punctuation or invisible characters count as one. A kind that's taken off the checklist isn't offered or suggested, but still counts for those who hold it.
 - The common documents' rulings are examples. Loading them never replaces a ruling.
-- A specialist says that a described document is a known kind or a new one, asks about it, or declines it, and can change that later. Rewording a description takes away its verdict.
+- A specialist says that a described document is a known kind or a new one, asks about it, or declines it, and can change that later. Rewording a description takes away its verdict, and is how a customer answers a question. Sending the same words again is refused, unless the specialist already has them.
 - A specialist is sent an id for each description's customer, so they can tell that two are one person's. They also read any name that a customer writes in one.
 - A customer can describe up to ten documents. A description is refused if it has more than four digits in a run of words that have digits, which rules out full dates too.
 - Asking for a list takes at least one tick or description. After that, clerks see the customer's later changes too.

@@ -59,6 +59,8 @@ export mutation reword(
     }
 
     db.descriptions.put((user.id, number), Private(user.id, reworded))
+  } else if not saved.verdict.needs_specialist() {
+    fail calls.invalid("You haven't changed anything, so nothing was sent.")
   }
 
   edited

@@ -14,7 +14,11 @@ pub view NextStep(mine: OwnInquiry) {
         "A clerk will send your list, and we'll email you when it's here."
       </p>
       some(:waiting) => <p role="status">
-        "A clerk will send your list once the specialist has ruled on it."
+        if mine.descriptions.any(described => described.verdict is :unclear(_)) {
+          "Answer the specialist's question, so that a clerk can send your list."
+        } else {
+          "A clerk will send your list once the specialist has ruled on it."
+        }
       </p>
       some(:sent) => <a class="button primary" href="/lists">"Read your list"</a>
       none | some(:closed) => {
