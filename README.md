@@ -21,9 +21,9 @@ NOTES.md has the rules and the open questions. In the code, start with src/match
 These stop at `Folder.assess`, which the queries call. That the queries and the page pass its answer on unchanged is only tested.
 
 **Every mutation** (src/state.stet and src/rules.stet), including any that's added later
-- **A new list is that answer,** for the documents and rulings of the moment, with the customer's own names for recognized documents. It names no gap while a verdict is awaited, and only goes to an open inquiry.
+- **A new list is that answer,** for the documents and rulings of the moment, with the customer's own names for recognized documents. It names no gap while a verdict is awaited, and only goes to an open inquiry. An inquiry is only marked as answered along with a new list.
 - **A list that has been sent is never changed or removed.** The function that reads a customer's lists returns each one's advice, names and note as they were saved.
-- **No kind is given a name that another has.** Which names count as the same is only tested, and a Latin and a Cyrillic letter that look alike still make two.
+- **No kind is given a name that another has,** and a described document is only recognized as a kind in the rulebook. Which names count as the same is only tested, and a Latin and a Cyrillic letter that look alike still make two.
 - **The wrong person can't act.** Only a specialist or an admin makes a ruling, or gives a verdict or takes one from someone else's document. Every ruling on a kind is kept with who made it. Only a clerk or an admin sends a list. Only a customer changes their own ticks and wording, or opens or reopens their inquiry.
 
 These are about changes, so rows that an earlier release saved aren't looked at again. They don't say that a mutation saves what was asked, or ever succeeds, which is only tested.

@@ -77,6 +77,14 @@ pub fn verdicts_are_by_specialist(
   })
 }
 
+// Otherwise a customer would see that their document was recognized, and it would prove nothing.
+pub fn verdicts_name_known_kinds(before: State, after: State, read_as: fn(Str) -> Reader) -> Bool {
+  after.descriptions.all_changes(before.descriptions, ((customer_id, _), _, row) => {
+    some(:counts_as(kind_id)) = row?.read(read_as(customer_id))?.verdict else return true
+    after.rulings.has(kind_id)
+  })
+}
+
 pub fn requests_are_in_turn(before: State, after: State, user_id: Str, role: Role) -> Bool {
   after.requests.all_changes(before.requests, (customer_id, old_request, request) => {
     if request?.stage == :asked { return customer_id == user_id }
@@ -104,6 +112,14 @@ pub fn lists_are_in_turn(before: State, after: State) -> Bool {
   after.lists.all_changes(before.lists, ((customer_id, number), _, _) => {
     before.requests.get(customer_id)?.stage is some(:asked | :answered)
       and number == before.lists.count_under(customer_id) + 1
+  })
+}
+
+// Otherwise an inquiry would leave the tray to send, and its customer would wait for good.
+pub fn answers_have_lists(before: State, after: State) -> Bool {
+  after.requests.all_changes(before.requests, (customer_id, _, request) => {
+    request?.stage != :answered
+      or after.lists.has((customer_id, before.lists.count_under(customer_id) + 1))
   })
 }
 

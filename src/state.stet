@@ -138,6 +138,10 @@ pub State is saved_state.Stored {
     kept_verdicts = tx.keeps_rule("only a specialist gives a verdict", verdicts)
     proved require kept_verdicts
 
+    known = rules.verdicts_name_known_kinds(before, after, id => private_rows.read_as(id))
+    kept_known = tx.keeps_rule("a document only counts as a kind in the rulebook", known)
+    proved require kept_known
+
     in_turn = rules.requests_are_in_turn(before, after, user_id, role)
     kept_in_turn = tx.keeps_rule(
       "only its customer opens an inquiry to the desk, and only a clerk answers it",
@@ -159,6 +163,10 @@ pub State is saved_state.Stored {
     kept_lists_in_turn =
       tx.keeps_rule("a list answers an open inquiry, and takes the next number", lists_in_turn)
     proved require kept_lists_in_turn
+
+    answered = rules.answers_have_lists(before, after)
+    kept_answered = tx.keeps_rule("an inquiry is only answered by a new list", answered)
+    proved require kept_answered
 
     true_lists = rules.lists_are_true(before, after, id => private_rows.read_as(id))
     kept_true_lists = tx.keeps_rule("a list says what the customer's documents come to", true_lists)

@@ -161,6 +161,14 @@ test "only a specialist takes away a verdict on someone else's document" {
   ) == "only a specialist gives a verdict"
 }
 
+test "a document only counts as a kind in the rulebook" {
+  expect broken_rule(
+    "sam",
+    :specialist,
+    db => force_description(edit db, "Anmeldung", :counts_as("visa")),
+  ) == "a document only counts as a kind in the rulebook"
+}
+
 test "only its customer opens an inquiry to the desk, and only a clerk answers it" {
   rule = "only its customer opens an inquiry to the desk, and only a clerk answers it"
   expect broken_rule("bo", :customer, db => set_stage(edit db, "bo", :asked)) == ""
@@ -210,6 +218,15 @@ test "a list answers an open inquiry, and takes the next number" {
   }
 
   expect broken_rule("cleo", :clerk, not_open, db => force_list(edit db, 2, with_passport)) == rule
+}
+
+test "an inquiry is only answered by a new list" {
+  expect broken_rule("cleo", :clerk, db => set_stage(edit db, "ann", :answered))
+    == "an inquiry is only answered by a new list"
+  expect "" == broken_rule("cleo", :clerk, db => {
+    force_list(edit db, 2, with_passport)
+    set_stage(edit db, "ann", :answered)
+  })
 }
 
 test "a list says what the customer's documents come to" {
