@@ -39,6 +39,7 @@ main .brand svg {
   background: var(--primary);
 }
 main > hgroup, main > .alert { margin-bottom: 1.5rem }
+.alert, .verdict { overflow-wrap: anywhere }
 main > .alert, .with-aside form { max-width: none }
 [role=tablist] { flex-wrap: wrap; row-gap: 0 }
 form [role=combobox] { width: 100%; max-width: none }
@@ -128,7 +129,6 @@ label.choice:has(.described) > input { margin-top: 0.2rem }
 }
 .answers p { margin: 0 }
 .answers .muted, .answer > .muted, .answer > .verdict { font-size: 0.875rem }
-.answer > .verdict { overflow-wrap: anywhere }
 .outcome { display: flex; align-items: center; gap: 0.375rem; font-weight: 600 }
 .outcome svg { flex: none; order: 1; color: var(--covered) }
 .gap .outcome { color: var(--gap-color) }
