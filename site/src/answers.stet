@@ -61,8 +61,10 @@ pub view Answers(
 fn moved_for_two_gaps(advice: Advice) -> List<Text> {
   Proof.all.filter_map(proof => {
     :bring(paper) = advice.get(proof) else return none
-    gap_count = Proof.all.count(gap => advice.get(gap) is :gap(remedies)
-      and remedies.any(remedy => remedy.moves.any(move => move.name == paper.name)))
+    gap_count = Proof.all.count(
+      gap => advice.get(gap) is :gap(remedies)
+        and remedies.any(remedy => remedy.moves.any(move => move.name == paper.name))
+    )
     if gap_count > 1 { paper.name } else { none }
   })
 }
