@@ -12,13 +12,15 @@ NOTES.md has the rules and the open questions. In the code, start with src/match
 
 ## What's proved
 **The answer** (src/advising.stet and src/folders.stet, in the terms of src/promises.stet)
-- **No document serves as two proofs.** Each one that a customer is told to bring is of a kind that they ticked or had recognized, and is accepted as that proof. That starts from the saved rows.
+- **No document serves as two proofs.** Each one that a customer is told to bring is of a kind that they ticked or had recognized, and is accepted as that proof. That starts from the saved rows. A document here means a kind, so it doesn't cover one paper that was entered as two kinds, or two papers of one kind (see NOTES.md).
 - **As many proofs are covered as can be,** so nobody is told that something is missing when their documents would cover everything.
-- **Whatever is suggested for a gap would fill it,** after the moves that are given with it. Every kind on the checklist that would fill it is suggested.
+- **Whatever is suggested for a gap would fill it,** after the moves that are given with it. Every kind on the checklist that would fill it is suggested. That takes one gap at a time.
 - **A list is judged out of date for just the reasons in NOTES.md.** Until then, each document to bring is still held and accepted, and no other assignment would cover more. Each suggestion is still on the checklist as it's worded, and each move is to a proof that the document is accepted as.
 - **An open inquiry is only out of the tray to send** while it's marked as answered and its list isn't out of date, or while it has a gap and a verdict is awaited.
 
 These stop at `Folder.assess`, which the queries call. That the queries and the page pass its answer on unchanged is only tested.
+
+**A reworded description** (src/descriptions.stet) is with the specialist whenever the call succeeds.
 
 **Every mutation** (src/state.stet and src/rules.stet), including any that's added later
 - **A new list is that answer,** for the documents and rulings of the moment, with the customer's own names for recognized documents. It names no gap while a verdict is awaited, and only goes to an open inquiry. An inquiry is only marked as answered along with a new list.
@@ -43,7 +45,8 @@ The proofs take Stet's store and sign-in on trust, and say nothing of a call tha
 
 ## What's only tested
 - That each mutation saves what was asked, and each query passes on the right answer. src/routes.tests compares the server with a plain model on generated actions.
-- What the page shows, including its figures, lists, warnings and diagram.
+- What the page shows, including its figures, lists, warnings and diagram. That includes the warning that a document can't be moved to two gaps, which is tried for every hand of two documents.
+- That a suggestion on a list which is still current would fill its gap. That's tried for every change of one ruling among three kinds.
 - Which of two equally good answers is given, and that a kind is suggested only once. The matching is proved to put identity first and then address, and the advice is compared with a slow model for every hand of four documents.
 - That no mutation's reply tells a customer or a specialist what the queries don't, and that no reply tells a clerk what someone holds before they ask for a list. src/access.tests plays each scene with and without the secret, and finds new exports by itself.
 - Spotting a number in a description, which goes by its digits, so one that's spelled out gets through.
