@@ -180,6 +180,23 @@ test "a list says which described document it means, even once that's removed" w
   })
 }
 
+test "a title that a list doesn't show is gone once its description is removed" {
+  play(() => {
+    (sam, cleo, gus) = (open_rulebook(), clerk(), asking("gus", complete_set))
+    describe(gus, "My clinic card")
+    recognize_next(sam, "Student card")
+    send_list(cleo, "gus")
+    at_desk = Server.desk.one(customer_id(cleo, "gus"))
+    expect cleo.post_call(at_desk).contains("My clinic card")
+
+    gus.send(Server.descriptions.remove(Seen.of(described_by(gus)[0])))
+    expect not gus.send(Server.lists.mine()).is_out_of_date
+    expect not cleo.post_call(at_desk).contains("My clinic card")
+    expect not gus.post_call(Server.lists.mine()).contains("My clinic card")
+    expect not gus.post_call(Server.inquiry.mine()).contains("My clinic card")
+  })
+}
+
 test "a list is out of date if the described document that it names stops counting" {
   play(() => {
     (sam, cleo, ann) = (open_rulebook(), clerk(), asking("ann", complete_set))
