@@ -44,6 +44,11 @@ pub fn Advice.get(self, proof: Proof) -> read Answer {
 pub fn Advice.covers(self, proof: Proof) -> Bool { @get(proof) is :bring(_) }
 pub fn Advice.gaps(self) -> List<Proof> { Proof.all.filter(proof => not @covers(proof)) }
 
+// How many papers of this kind there are to bring.
+pub fn Advice.count_of(self, kind_id: Str) -> Int {
+  Proof.all.count(proof => @get(proof) is :bring(paper) and paper.kind_id == kind_id)
+}
+
 pub fn Advice.is_complete(self) -> Bool {
   @covers(:identity) and @covers(:address) and @covers(:income)
 }

@@ -132,3 +132,15 @@ pub fn lists_are_true(before: State, after: State, read_as: fn(Str) -> Reader) -
     list.advice == today.advice and list.own_names == folder.own_names() and not today.is_held_back
   })
 }
+
+// A list is kept for good, so its customer could never take back a title that it has and doesn't
+// show. It shows at most one beside each paper to bring.
+pub fn lists_hide_no_titles(before: State, after: State, read_as: fn(Str) -> Reader) -> Bool {
+  after.lists.all_changes(before.lists, ((customer_id, _), _, row) => {
+    list = row?.read(read_as(customer_id)) else return false
+    list.own_names.all(own => {
+      list.own_names.count(other => other.kind_id == own.kind_id)
+        <= list.advice.count_of(own.kind_id)
+    })
+  })
+}

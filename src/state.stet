@@ -168,6 +168,11 @@ pub State is saved_state.Stored {
     kept_answered = tx.keeps_rule("an inquiry is only answered by a new list", answered)
     proved require kept_answered
 
+    no_hidden_titles = rules.lists_hide_no_titles(before, after, id => private_rows.read_as(id))
+    kept_no_hidden_titles =
+      tx.keeps_rule("a list keeps only the titles that it shows", no_hidden_titles)
+    proved require kept_no_hidden_titles
+
     true_lists = rules.lists_are_true(before, after, id => private_rows.read_as(id))
     kept_true_lists = tx.keeps_rule("a list says what the customer's documents come to", true_lists)
     proved require kept_true_lists

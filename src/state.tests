@@ -250,3 +250,10 @@ test "a list names just the described documents that were recognized" {
   expect broken_rule("cleo", :clerk, recognized, db => force_list(edit db, 2, with_passport))
     == rule
 }
+
+test "a list keeps only the titles that it shows" {
+  shown = OwnName { kind_id: "passport", title: "Anmeldung" }
+  hidden = OwnName { kind_id: each("passport", "visa"), title: "My clinic card" }
+  expect broken_rule("cleo", :clerk, db => force_list(edit db, 2, with_passport, [shown, hidden]))
+    == "a list keeps only the titles that it shows"
+}
