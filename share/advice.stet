@@ -49,6 +49,16 @@ pub fn Advice.count_of(self, kind_id: Str) -> Int {
   Proof.all.count(proof => @get(proof) is :bring(paper) and paper.kind_id == kind_id)
 }
 
+// Those of the names that are shown, in the order of their proofs.
+pub fn Advice.names_shown(self, own_names: [OwnName]) -> List<OwnName> {
+  claim every id: Text { result.count(own => own.kind_id == id) <= @count_of(id) }
+
+  Proof.all.filter_map(proof => {
+    :bring(paper) = @get(proof) else return none
+    paper.own_name(own_names)
+  })
+}
+
 pub fn Advice.is_complete(self) -> Bool {
   @covers(:identity) and @covers(:address) and @covers(:income)
 }

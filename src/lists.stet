@@ -78,7 +78,7 @@ export mutation send(user: User, edit db: State, edit tx: Tx, seen: Seen<Proposa
 
   list = SentList {
     advice,
-    own_names: folder.own_names(),
+    own_names: advice.names_shown(folder.own_names()),
     note,
     clerk_id: user.id,
     sent_at: tx.now,

@@ -129,7 +129,9 @@ pub fn lists_are_true(before: State, after: State, read_as: fn(Str) -> Reader) -
     list = row?.read(reader) else return false
     folder = folders.open(before, reader)
     today = folder.assess(before.kinds())
-    list.advice == today.advice and list.own_names == folder.own_names() and not today.is_held_back
+    list.advice == today.advice
+      and list.own_names == today.advice.names_shown(folder.own_names())
+      and not today.is_held_back
   })
 }
 
