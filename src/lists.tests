@@ -1,5 +1,5 @@
 import tasks
-import test_tabs { css }
+import test_tabs { BrowserTab, css }
 import extra/data_table { Query }
 import server/scenarios { TestClient, becomes_true, kill, start, wait }
 import ../share/papers { Accepted, Kind, Proof }
@@ -328,5 +328,23 @@ test "neither its customer nor a specialist can send a list" {
     for outsider in [ann, sam] {
       expect outsider.send(sending) fails e and e.message == "Only a clerk can work on inquiries."
     }
+  })
+}
+
+// Whatever the page has below its open dialog comes out as blank paper.
+fn expect_only_the_dialog_prints(tab: BrowserTab) {
+  tab.set_printing(true)
+  (page, dialog) = (tab.bounding_box(css(".shell")), tab.bounding_box(css("dialog[open]")))
+  expect page.y + page.height <= dialog.y + dialog.height
+}
+
+test "printing a list from the clerk's dialog adds no blank page" with test_tabs {
+  play(() => {
+    (_, cleo, _) = (open_rulebook(), clerk(), asking("ann", complete_set))
+    send_list(cleo, "ann")
+    tab = cleo.open_tab("/desk/{customer_id(cleo, "ann")}")
+    tab.click("List 1")
+    expect_only_the_dialog_prints(tab)
+    expect outcomes(tab) == ["Passport", "Utility bill", "Payslip"]
   })
 }
