@@ -5,6 +5,7 @@ import server/scenarios { TestClient, becomes_true, kill, start, wait }
 import ../share/papers { Accepted, Kind, Proof }
 import ./account { joined }
 import ./advising { every_ruling, remedies }
+import ./common_kinds { common_kinds }
 import ./descriptions { describe, described_by }
 import ./desk { asking, clerk, tray_counts }
 import ./inquiry { outcomes, set_ticks }
@@ -346,5 +347,22 @@ test "printing a list from the clerk's dialog adds no blank page" with test_tabs
     tab.click("List 1")
     expect_only_the_dialog_prints(tab)
     expect outcomes(tab) == ["Passport", "Utility bill", "Payslip"]
+  })
+}
+
+test "a dialog prints alone, however long the screen behind it is" with test_tabs {
+  set_time_limit(2m)
+  play(() => {
+    (_, cleo) = (open_rulebook(), clerk())
+    ann = asking("ann", common_kinds.map(kind => kind.name[..]))
+    for _ in 0..10 { describe(ann, "Card") }
+    send_list(cleo, "ann")
+    button = each("List 1", "Close the inquiry")
+    tab = cleo.open_tab("/desk/{customer_id(cleo, "ann")}")
+    tab.click(button)
+    for width in [1280, 390] {
+      tab.resize(width, 800)
+      expect_only_the_dialog_prints(tab)
+    }
   })
 }
