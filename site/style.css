@@ -256,6 +256,12 @@ label.choice:has(.described) > input { margin-top: 0.2rem }
   .screen-only, .tally, .shell > header > .row { display: none !important }
   .with-aside { display: block }
   .letter { border: 0; box-shadow: none; padding: 0.5rem }
+
+  /* The look only makes what's behind a dialog invisible, which prints as blank sheets. */
+  body:has(dialog[open]) :not(dialog[open], dialog[open] *, :has(dialog[open])) {
+    display: none !important;
+  }
+  :has(dialog[open]) { min-height: 0; margin-block: 0; padding-block: 0 }
 }
 
 /* The welcome page, and signing in */

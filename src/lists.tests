@@ -335,7 +335,7 @@ test "neither its customer nor a specialist can send a list" {
 // Whatever the page has below its open dialog comes out as blank paper.
 fn expect_only_the_dialog_prints(tab: BrowserTab) {
   tab.set_printing(true)
-  (page, dialog) = (tab.bounding_box(css(".shell")), tab.bounding_box(css("dialog[open]")))
+  (page, dialog) = (tab.bounding_box(css("body")), tab.bounding_box(css("dialog[open]")))
   expect page.y + page.height <= dialog.y + dialog.height
 }
 
