@@ -43,4 +43,5 @@ pub data Kind {
   accepted: Accepted = Accepted {},
   condition: Remark = "",  // such as how recent it has to be
   is_listed: Bool = true,  // whether it's on the checklist
+  counts_each: Bool = false,  // whether separate papers of it can serve as separate proofs
 }

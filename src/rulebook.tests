@@ -63,6 +63,30 @@ test "a specialist adds a kind and changes it, and both rulings are shown" with 
   })
 }
 
+test "whether separate papers each count starts off, and is recorded with the ruling"
+    with test_tabs {
+  play(() => {
+    tab = invited("sam", :specialist).0.open_tab("/rulebook/new")
+    expect not tab.is_checked("Separate papers of this kind each count")
+    tab.type("Name", "Reference")
+    tab.click("Add to the rulebook")
+    tab.click("Reference")
+    tab.click("Separate papers of this kind each count")
+    tab.click("Save the ruling")
+    expect tab.texts(css(".history li"))
+        .map(ruling => ruling.contains("Separate papers each count"))
+      == [true, false]
+  })
+}
+
+test "of the common kinds, only separate statements and benefits letters each count" {
+  play(() => {
+    kinds = open_rulebook().send(Server.rulebook.entries()).map(entry => entry.kind)
+    expect kinds.filter(kind => kind.counts_each).map(kind => Text(kind.name))
+      == ["Bank statement", "Benefits letter"]
+  })
+}
+
 test "the common kinds are added once, and never replace a ruling" with test_tabs {
   play(() => {
     (sam, _) = invited("sam", :specialist)

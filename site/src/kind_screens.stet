@@ -98,6 +98,10 @@ pub view KindFields(edit kind: Draft<Kind>) {
     <input type="checkbox" role="switch" checked={edit @kind.is_listed}/>
     "Show it on every customer's checklist"
   </label>
+  <label>
+    <input type="checkbox" role="switch" checked={edit @kind.counts_each}/>
+    "Separate papers of this kind each count"
+  </label>
 }
 
 view ProofBox(proof: Proof, edit is_accepted: Draft<Bool>) {
@@ -116,6 +120,7 @@ view PastRuling(ruling: ShownRuling, name_now: Str) {
     if not @kind.condition.is_blank() { <p>{@kind.condition}</p> }
     if @kind.name != name_now { <p>"Then called “{@kind.name}”"</p> }
     if not @kind.is_listed { <p>"Off the checklist"</p> }
+    if @kind.counts_each { <p>"Separate papers each count"</p> }
     <small class="muted">"{ruling.specialist}, {locale.date_time(ruling.at)}"</small>
   </li>
 }

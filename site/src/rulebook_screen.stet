@@ -56,7 +56,7 @@ data KindRow {
 KindRow is fields.Fields
 
 fn KindRow.new(entry: Entry) -> KindRow {
-  papers.Kind { name, group, accepted, condition, is_listed } = entry.kind
+  papers.Kind { name, group, accepted, condition, is_listed, counts_each: _ } = entry.kind
   KindRow { id: entry.id, name, group: group.label, accepted, condition, is_listed }
 }
 
