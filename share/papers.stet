@@ -41,7 +41,7 @@ pub data Kind {
   name: KindName,
   group: Group = :other,
   accepted: Accepted = Accepted {},
-  condition: Remark = "",  // such as how recent it has to be
-  is_listed: Bool = true,  // whether it's on the checklist
+  condition: Remark = "",     // such as how recent it has to be
+  is_listed: Bool = true,     // whether it's on the checklist
   counts_each: Bool = false,  // whether separate papers of it can serve as separate proofs
 }

@@ -15,13 +15,25 @@ pub const common_kinds: List<Kind> = [
   kind("Mobile phone bill", :home, [], ""),
   kind("Payslip", :money, [:income], "From the last three months"),
   kind("Employment contract", :money, [:address, :income], "Signed by you and your employer"),
-  kind("Bank statement", :money, [:address, :income], "From the last three months", counts_each: true),
+  kind(
+    "Bank statement",
+    :money,
+    [:address, :income],
+    "From the last three months",
+    counts_each: true,
+  ),
   kind("Benefits letter", :money, [:address, :income], "From the last year", counts_each: true),
   kind("Scholarship letter", :other, [:income], "For this academic year"),
   kind("Tax notice", :other, [:address, :income], "From the last year"),
 ]
 
-fn kind(name: KindName, group: Group, proofs: [Proof], condition: Remark, counts_each: Bool = false) -> Kind {
+fn kind(
+  name: KindName,
+  group: Group,
+  proofs: [Proof],
+  condition: Remark,
+  counts_each: Bool = false,
+) -> Kind {
   accepted = Accepted {
     identity: proofs.has(:identity),
     address: proofs.has(:address),

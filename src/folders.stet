@@ -85,6 +85,15 @@ pub fn Folder.assess(self, kinds: Kinds) -> Assessment {
   }
 
   claim promises.is_right(result.advice, result.held, kinds)
+
+  // No kind serves as more proofs than the customer has papers of it that count.
+  claim every id: Text { result.advice.count_of(id) <= @papers_that_count(id, kinds) }
+
+  // Nobody is told that something is missing when those papers would cover everything.
+  claim every ids: (Text, Text, Text) {
+    if @could_bring(ids, kinds) { result.advice.is_complete() }
+  }
+
   claim result.is_held_back
     == (promises.plan_in(result.advice).covered_count() < 3
       and any _, description in @descriptions {
@@ -166,6 +175,24 @@ fn Folder.held(self, kinds: Kinds) -> Kinds {
 spec fn Folder.holds(self, kind_id: Text) -> Bool {
   @ticked.has(kind_id)
     or any _, description in @descriptions { description.verdict == :counts_as(kind_id) }
+}
+
+spec fn Folder.papers_that_count(self, kind_id: Text, kinds: Kinds) -> Int {
+  kind = kinds.get(kind_id) else return 0
+  ticked = if @ticked.has(kind_id) { 1 } else { 0 }
+  described = @descriptions.values().count(it => it.verdict == :counts_as(kind_id))
+  if kind.counts_each { max(ticked, described) } else { min(1, ticked + described) }
+}
+
+// These kinds are accepted as identity, address and income, and there's a paper for each use.
+spec fn Folder.could_bring(self, ids: (Text, Text, Text), kinds: Kinds) -> Bool {
+  (identity, address, income) = ids
+  kinds.get(identity)?.accepted.identity == true
+    and kinds.get(address)?.accepted.address == true
+    and kinds.get(income)?.accepted.income == true
+    and every id in [identity, address, income] {
+      [identity, address, income].count(other => other == id) <= @papers_that_count(id, kinds)
+    }
 }
 
 spec fn Folder.has_recognized(self, own: OwnName) -> Bool {
