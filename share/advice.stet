@@ -2,14 +2,19 @@
 // has its own copy of every name and condition, so it still reads the same after a ruling changes.
 import ./papers { Proof }
 
-pub data Paper { key kind_id: Text, name: Text, condition: Text }
+// One of a customer's separate papers. Those of each kind count from 1.
+pub data PaperId { kind_id: Text, ordinal: Int = 1 }
+
+pub data Paper { key kind_id: Text, ordinal: Int = 1, name: Text, condition: Text }
+
+pub fn Paper.id(self) -> PaperId { PaperId { kind_id: @kind_id, ordinal: @ordinal } }
 
 // The title under which a customer described a document of this kind.
 pub data OwnName { kind_id: Text, title: Text }
 
-// The one that a list shows beside this paper. Several descriptions may count as one kind.
+// The one that's shown beside this paper. A kind's first name is for its first paper, and so on.
 pub fn Paper.own_name(self, own_names: [OwnName]) -> OwnName? {
-  own_names.first_where(own => own.kind_id == @kind_id)
+  own_names.filter(own => own.kind_id == @kind_id).get(@ordinal - 1)
 }
 
 // A document that the customer holds, and the proof that it would serve as instead.
@@ -25,12 +30,16 @@ pub fn Answer.kind_id(self) -> Text? {
   if self is :bring(paper) { paper.kind_id } else { none }
 }
 
-// No document serves as two proofs.
+// A kind's first proof has its first paper, and so on, so no paper serves as two proofs.
 pub data Advice { identity: Answer, address: Answer, income: Answer }
-  where are_apart(identity, address) and are_apart(identity, income) and are_apart(address, income)
+  where is_next_paper(identity, none, none)
+    and is_next_paper(address, identity.kind_id(), none)
+    and is_next_paper(income, identity.kind_id(), address.kind_id())
 
-pub fn are_apart(first: Answer, second: Answer) -> Bool {
-  first.kind_id() is none or first.kind_id() != second.kind_id()
+// `used` and `also_used` are the kinds that serve as the proofs before this answer's.
+pub fn is_next_paper(answer: Answer, used: Text?, also_used: Text?) -> Bool {
+  :bring(paper) = answer else return true
+  paper.ordinal == 1 + [used, also_used].count(kind_id => kind_id == paper.kind_id)
 }
 
 pub fn Advice.get(self, proof: Proof) -> read Answer {

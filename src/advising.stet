@@ -1,5 +1,5 @@
-// Works out a customer's advice from the kinds of document that they hold.
-import ../share/advice { Advice, Answer, Move, Paper, Remedy }
+// Works out a customer's advice from the papers that they hold.
+import ../share/advice { Advice, Answer, Move, Paper, PaperId, Remedy }
 import ../share/papers { Accepted, Kind, Proof }
 import ./matching { Assignment }
 import ./promises { Plan }
@@ -7,12 +7,15 @@ import ./promises { Plan }
 // Kinds of document, by id.
 pub type Kinds = Map<Text, Kind>
 
+// The papers of a customer's that count, each with its kind. A kind's papers are in their order.
+pub type Hand = Map<PaperId, Kind>
+
 // A gap's suggestions come from the kinds in `rulebook` that are on the checklist.
-pub fn advise(held: Kinds, rulebook: Kinds) -> Advice {
+pub fn advise(held: Hand, rulebook: Kinds) -> Advice {
   // The customer holds each document that they're told to bring, and the bank accepts it.
   claim every proof: Proof {
     if result.get(proof) is :bring(paper) {
-      held.get(paper.kind_id) is some(kind)
+      held.get(paper.id()) is some(kind)
         and kind.accepted.has(proof)
         and paper.name == kind.name
         and paper.condition == kind.condition
@@ -23,7 +26,7 @@ pub fn advise(held: Kinds, rulebook: Kinds) -> Advice {
   claim every first: Proof {
     every second: Proof {
       if first != second and result.covers(first) {
-        result.get(first).kind_id() != result.get(second).kind_id()
+        promises.plan_in(result).get(first) != promises.plan_in(result).get(second)
       }
     }
   }
@@ -80,9 +83,9 @@ pub fn advise(held: Kinds, rulebook: Kinds) -> Advice {
 }
 
 // An Assignment counts documents in this order.
-fn documents(held: Kinds) -> List<Accepted> { held.map((_, kind) => kind.accepted) }
+fn documents(held: Hand) -> List<Accepted> { held.map((_, kind) => kind.accepted) }
 
-fn answer(held: Kinds, chosen: Assignment, proof: Proof, rulebook: Kinds) -> Answer {
+fn answer(held: Hand, chosen: Assignment, proof: Proof, rulebook: Kinds) -> Answer {
   proved require chosen.is_best(documents(held))
   claim (result is :bring(_)) == chosen.covers(proof)
 
@@ -93,27 +96,29 @@ fn answer(held: Kinds, chosen: Assignment, proof: Proof, rulebook: Kinds) -> Ans
 }
 
 // Each kind is suggested once, in the way that moves the fewest documents.
-fn remedies_for(held: Kinds, chosen: Assignment, gap: Proof, rulebook: Kinds) -> List<Remedy> {
+fn remedies_for(held: Hand, chosen: Assignment, gap: Proof, rulebook: Kinds) -> List<Remedy> {
   proved require chosen.is_best(documents(held)) and not chosen.covers(gap)
   claim promises.all_would_fill(result, by_id(chosen, held), gap, held, rulebook)
   claim promises.none_is_left_out(result, by_id(chosen, held), gap, held, rulebook)
 
-  var found = List<Remedy>(), known = Set.of(held.keys())
+  var found = List<Remedy>(), known = Set<Text>()
   ways = ways_to_fill(held, chosen, gap)
   for at, way in ways {
     // What's been found is right, and each kind that an earlier way could use is held or suggested.
     invariant promises.all_would_fill(found, by_id(chosen, held), gap, held, rulebook)
-    invariant every id: Text {
-      known.has(id) == (held.has(id) or promises.suggests(found, id))
-    }
+    invariant every id: Text { known.has(id) == promises.suggests(found, id) }
 
     invariant every done in ways[..at] {
       every id, kind in rulebook {
-        if kind.is_listed and kind.accepted.has(done.proof) { known.has(id) }
+        if kind.is_listed
+            and kind.accepted.has(done.proof)
+            and not held.has(PaperId { kind_id: id }) {
+          known.has(id)
+        }
       }
     }
 
-    papers = new_papers(rulebook, way.proof, edit known)
+    papers = new_papers(held, rulebook, way.proof, edit known)
     if not papers.is_empty() { found.push(Remedy { ..way, papers }) }
   }
 
@@ -121,7 +126,7 @@ fn remedies_for(held: Kinds, chosen: Assignment, gap: Proof, rulebook: Kinds) ->
 }
 
 // Each proof that a new document could serve as, with no papers yet. The fewest moves come first.
-fn ways_to_fill(held: Kinds, chosen: Assignment, gap: Proof) -> List<Remedy> {
+fn ways_to_fill(held: Hand, chosen: Assignment, gap: Proof) -> List<Remedy> {
   proved require chosen.is_best(documents(held)) and not chosen.covers(gap)
   claim every way in result { promises.makes_room(way, by_id(chosen, held), gap, held) }
   claim every opened: Proof {
@@ -137,7 +142,7 @@ fn ways_to_fill(held: Kinds, chosen: Assignment, gap: Proof) -> List<Remedy> {
   ways
 }
 
-fn way_to_fill(held: Kinds, chosen: Assignment, gap: Proof, opened: Proof) -> Remedy? {
+fn way_to_fill(held: Hand, chosen: Assignment, gap: Proof, opened: Proof) -> Remedy? {
   proved require chosen.is_best(documents(held)) and not chosen.covers(gap)
   claim if result is some(way) {
     way.proof == opened and promises.makes_room(way, by_id(chosen, held), gap, held)
@@ -160,7 +165,7 @@ fn way_to_fill(held: Kinds, chosen: Assignment, gap: Proof, opened: Proof) -> Re
   Remedy { proof: opened, papers: [], moves: moves(held, chosen, moved) }
 }
 
-fn moves(held: Kinds, before: Assignment, after: Assignment) -> List<Move> {
+fn moves(held: Hand, before: Assignment, after: Assignment) -> List<Move> {
   proved require before.is_valid(documents(held)) and after.is_valid(documents(held))
   claim by_id(after, held).comes_from(by_id(before, held), result, held)
 
@@ -170,10 +175,12 @@ fn moves(held: Kinds, before: Assignment, after: Assignment) -> List<Move> {
   })
 }
 
-// The kinds on the checklist that are accepted as `proof`, apart from those already `known`.
-fn new_papers(rulebook: Kinds, proof: Proof, edit known: Set<Text>) -> List<Paper> {
+// The kinds on the checklist that are accepted as `proof`, apart from those held or `known`.
+fn new_papers(held: Hand, rulebook: Kinds, proof: Proof, edit known: Set<Text>) -> List<Paper> {
   claim every found in result {
-    promises.is_on_offer(found, proof, rulebook) and not (old known).has(found.kind_id)
+    promises.is_on_offer(found, proof, rulebook)
+      and not held.has(found.id())
+      and not (old known).has(found.kind_id)
   }
 
   claim every id: Text {
@@ -181,31 +188,35 @@ fn new_papers(rulebook: Kinds, proof: Proof, edit known: Set<Text>) -> List<Pape
   }
 
   claim every id, kind in rulebook {
-    if kind.is_listed and kind.accepted.has(proof) { known.has(id) }
+    if kind.is_listed and kind.accepted.has(proof) and not held.has(PaperId { kind_id: id }) {
+      known.has(id)
+    }
   }
 
   var papers = List<Paper>()
   for id, kind in rulebook {
     // The prover can find this by itself, but only after a long search.
     invariant every found in papers {
-      promises.is_on_offer(found, proof, rulebook) and not (old known).has(found.kind_id)
+      promises.is_on_offer(found, proof, rulebook)
+        and not held.has(found.id())
+        and not (old known).has(found.kind_id)
     }
 
-    if kind.is_listed and kind.accepted.has(proof) and known.add(id) {
-      papers.push(paper(id, kind))
-    }
+    if not kind.is_listed or not kind.accepted.has(proof) { continue }
+    next = PaperId { kind_id: id }
+    if not held.has(next) and known.add(id) { papers.push(paper(next, kind)) }
   }
 
   papers
 }
 
-fn paper(kind_id: Str, kind: Kind) -> Paper {
-  Paper { kind_id, name: kind.name, condition: kind.condition }
+fn paper(id: PaperId, kind: Kind) -> Paper {
+  Paper { kind_id: id.kind_id, ordinal: id.ordinal, name: kind.name, condition: kind.condition }
 }
 
 // ## Between ids and positions, for the proofs
 
-spec fn by_position(plan: Plan, held: Kinds) -> Assignment {
+spec fn by_position(plan: Plan, held: Hand) -> Assignment {
   Assignment {
     identity: if plan.identity is some(id) { held.keys().find(id) } else { none },
     address: if plan.address is some(id) { held.keys().find(id) } else { none },
@@ -213,7 +224,7 @@ spec fn by_position(plan: Plan, held: Kinds) -> Assignment {
   }
 }
 
-spec fn by_id(assignment: Assignment, held: Kinds) -> Plan {
+spec fn by_id(assignment: Assignment, held: Hand) -> Plan {
   Plan {
     identity: if assignment.identity is some(at) { held.keys().get(at) } else { none },
     address: if assignment.address is some(at) { held.keys().get(at) } else { none },

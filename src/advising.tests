@@ -1,11 +1,16 @@
 import ./common_kinds { common_kinds }
 
+// One paper of each of these kinds.
+pub fn one_each(kinds: Kinds) -> Hand {
+  Map.of(kinds.keys(), kind_id => (PaperId { kind_id }, kinds[kind_id]))
+}
+
 // The advice for someone who holds these of the common kinds, whose ids are their names.
 fn advice_for(names: [Str]) -> Advice {
   everything: Kinds = Map.of(common_kinds, kind => (Text(kind.name), kind))
   var held = copy everything
   held.retain((name, _) => names.has(name))
-  advise(held, everything)
+  advise(one_each(held), everything)
 }
 
 pub fn remedies(answer: Answer) -> List<Remedy> {
@@ -72,7 +77,7 @@ test "nothing more could be covered, and just the kinds that would fill a gap ar
   var suggestible = copy held
   for id, kind in unheld { suggestible[id] = kind }
 
-  advice = advise(held, suggestible)
+  advice = advise(one_each(held), suggestible)
   covered = Proof.all.filter(proof => advice.covers(proof))
   for gap in advice.gaps() {
     expect not can_cover(documents, covered + [gap])

@@ -5,14 +5,14 @@ import text_search
 import extra/data_table { Query, ServerPage }
 import extra/text_order
 import server/backend { User }
-import ../share/papers { Proof }
+import ../share/advice { PaperId }
+import ../share/papers { Kind, Proof }
 import ./access
 import ./account
 import ./advising { Kinds }
 import ./descriptions { Described }
 import ./folders { Assessment, Folder }
 import ./lists { Letter, Proposal }
-import ./rulebook { Entry }
 import ./standing { Tray }
 import ./state { State }
 
@@ -39,10 +39,12 @@ fn Ticket.new(customer_id: Str, folder: Folder, today: Assessment) -> Ticket {
   Ticket { customer_id, asked_at: request.asked_at, tray }
 }
 
+pub data HeldPaper { id: PaperId, kind: Kind }
+
 pub data Inquiry {
   name: Text,
   ticket: Ticket,
-  held: List<Entry>,
+  held: List<HeldPaper>,
   descriptions: List<Described>,
   proposal: Proposal,
   is_held_back: Bool,
@@ -105,7 +107,7 @@ export query one(user: User, db: State, customer_id: Text) -> Inquiry {
   Inquiry {
     name: account.name_of(db, customer_id),
     ticket: Ticket(customer_id, folder, today),
-    held: today.held.map((id, kind) => Entry { id, kind }),
+    held: today.held.map((id, kind) => HeldPaper { id, kind }),
     descriptions: descriptions.all_shown(db, folder),
     proposal: Proposal { customer_id, advice: today.advice, sent_count: letters.size },
     is_held_back: today.is_held_back,

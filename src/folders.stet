@@ -2,9 +2,9 @@
 // only access.stet gives out.
 import server/private_rows { Private, Reader }
 import server/store
-import ../share/advice { Advice, OwnName }
+import ../share/advice { Advice, OwnName, PaperId }
 import ../share/papers { Proof }
-import ./advising { Kinds }
+import ./advising { Hand, Kinds }
 import ./promises
 import ./standing { Tray }
 import ./state { Description, Request, SentList, State }
@@ -19,7 +19,7 @@ pub data Folder {
 
 // What a folder comes to under today's rulings.
 pub data Assessment {
-  held: Kinds,
+  held: Hand,
   advice: Advice,
   is_held_back: Bool,
   is_out_of_date: Bool,  // whether the newest list is
@@ -80,8 +80,8 @@ pub fn Folder.is_empty(self) -> Bool { @ticked.is_empty() and @descriptions.is_e
 
 pub fn Folder.assess(self, kinds: Kinds) -> Assessment {
   // The rule on new lists calls this too, so only these claims would notice a slip in it.
-  claim every id: Text {
-    result.held.get(id) == if @holds(id) { kinds.get(id) } else { none }
+  claim every id: PaperId {
+    result.held.get(id) == if @holds(id, kinds) { kinds.get(id.kind_id) } else { none }
   }
 
   claim promises.is_right(result.advice, result.held, kinds)
@@ -135,9 +135,11 @@ pub fn Folder.assess(self, kinds: Kinds) -> Assessment {
   Assessment { held, advice, is_held_back, is_out_of_date, tray }
 }
 
-// What the customer calls each document that a specialist has recognized.
+// What the customer calls each document that a specialist has recognized, earliest first.
 pub fn Folder.own_names(self) -> List<OwnName> {
-  claim every own: OwnName { result.has(own) == @has_recognized(own) }
+  claim every own: OwnName {
+    result.count(other => other == own) == @times_recognized(own)
+  }
 
   @descriptions.values().filter_map(description => {
     :counts_as(kind_id) = description.verdict else return none
@@ -149,22 +151,20 @@ fn Folder.awaits_verdict(self) -> Bool {
   @descriptions.any((_, description) => not description.verdict.is_settled())
 }
 
-// A kind is here once, however often it's ticked or described, since that may all be one document.
 // They're in the rulebook's order, so that the advice doesn't depend on the order of the ticks.
-fn Folder.held(self, kinds: Kinds) -> Kinds {
-  claim every id: Text {
-    result.get(id) == if @holds(id) { kinds.get(id) } else { none }
+fn Folder.held(self, kinds: Kinds) -> Hand {
+  claim every id: PaperId {
+    result.get(id) == if @holds(id, kinds) { kinds.get(id.kind_id) } else { none }
   }
 
-  ids = Set.of(@ticked + @own_names().map(own => own.kind_id))
-  var held: Kinds = Map()
-  for id, kind in kinds {
-    invariant every other: Text {
-      held.get(other)
-        == if ids.has(other) and not _rest.has(other) { kinds.get(other) } else { none }
-    }
-
-    if ids.has(id) { held[id] = kind }
+  own_names = @own_names()
+  var held: Hand = Map()
+  for kind_id, kind in kinds {
+    // These aren't added up, since people tick what they've also described.
+    ticked = if @ticked.has(kind_id) { 1 } else { 0 }
+    entered = max(ticked, own_names.count(own => own.kind_id == kind_id))
+    count = if kind.counts_each { entered } else { min(entered, 1) }
+    for ordinal in 1..=count { held[PaperId { kind_id, ordinal }] = kind }
   }
 
   held
@@ -172,9 +172,8 @@ fn Folder.held(self, kinds: Kinds) -> Kinds {
 
 // ## What the claims mean
 
-spec fn Folder.holds(self, kind_id: Text) -> Bool {
-  @ticked.has(kind_id)
-    or any _, description in @descriptions { description.verdict == :counts_as(kind_id) }
+spec fn Folder.holds(self, id: PaperId, kinds: Kinds) -> Bool {
+  1 <= id.ordinal <= @papers_that_count(id.kind_id, kinds)
 }
 
 spec fn Folder.papers_that_count(self, kind_id: Text, kinds: Kinds) -> Int {
@@ -195,15 +194,18 @@ spec fn Folder.could_bring(self, ids: (Text, Text, Text), kinds: Kinds) -> Bool 
     }
 }
 
-spec fn Folder.has_recognized(self, own: OwnName) -> Bool {
-  any _, description in @descriptions {
-    description.wording.title == own.title and description.verdict == :counts_as(own.kind_id)
-  }
+spec fn Folder.times_recognized(self, own: OwnName) -> Int {
+  @descriptions.values()
+    .count(it => it.wording.title == own.title and it.verdict == :counts_as(own.kind_id))
 }
 
 // The list says to bring a described document for this proof, which no longer counts as its kind.
 spec fn Folder.points_to_nothing(self, list: SentList, proof: Proof) -> Bool {
-  list.advice.get(proof) is :bring(paper)
-    and list.own_names.first_where(own => own.kind_id == paper.kind_id) is some(own)
-    and not @has_recognized(own)
+  name_for(list, proof) is some(own)
+    and @times_recognized(own) < Proof.all.count(other => name_for(list, other) == own)
+}
+
+spec fn name_for(list: SentList, proof: Proof) -> OwnName? {
+  :bring(paper) = list.advice.get(proof) else return none
+  list.own_names.filter(own => own.kind_id == paper.kind_id).get(paper.ordinal - 1)
 }

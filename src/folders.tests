@@ -1,8 +1,11 @@
 // Scenes about how many papers of a kind count.
+import calls { Seen }
+import test_tabs { css }
 import server/scenarios { TestClient }
-import ./descriptions { describe }
-import ./desk { asking }
+import ./descriptions { describe, described_by }
+import ./desk { asking, clerk }
 import ./inquiry { set_ticks }
+import ./lists { customer_id, send_list }
 import ./main { play }
 import ./referrals { recognize_next }
 import ./rulebook { open_rulebook }
@@ -33,5 +36,55 @@ test "two letters that are recognized as one kind are two proofs" {
     before = cy.send(Server.inquiry.mine()).advice
     set_ticks(cy, ["Benefits letter"])
     expect cy.send(Server.inquiry.mine()).advice == before
+  })
+}
+
+test "a list names each letter in turn, and is out of date once one is removed" with test_tabs {
+  play(() => {
+    (sam, cleo, cy) = (open_rulebook(), clerk(), asking("cy", ["Passport"]))
+    describe_as(cy, sam, "Benefits letter", two_letters)
+    send_list(cleo, "cy")
+    tab = cy.open_tab("/lists")
+    expect tab.texts(css(".proof-address p"))
+      .has("The one that you described as “Housing benefit letter”")
+    expect tab.texts(css(".proof-income p"))
+      .has("The one that you described as “Child benefit letter”")
+    expect not cy.send(Server.lists.mine()).is_out_of_date
+
+    cy.send(Server.descriptions.remove(Seen.of(described_by(cy)[1])))
+    expect cy.send(Server.lists.mine()).is_out_of_date
+    expect to_bring(cy) == ["Passport", "Benefits letter", "Missing"]
+  })
+}
+
+test "a list that gives one title twice needs two descriptions with that title" {
+  play(() => {
+    (sam, cleo, cy) = (open_rulebook(), clerk(), asking("cy", ["Passport"]))
+    describe_as(cy, sam, "Benefits letter", ["Letter", "Letter", "Spare"])
+    send_list(cleo, "cy")
+    removed = each(0, 1, 2)
+    cy.send(Server.descriptions.remove(Seen.of(described_by(cy)[removed])))
+    expect cy.send(Server.lists.mine()).is_out_of_date == (removed != 2)
+  })
+}
+
+test "a statement that's both ticked and described counts once" {
+  play(() => {
+    (sam, di) = (open_rulebook(), asking("di", ["Passport", "Bank statement"]))
+    describe_as(di, sam, "Bank statement", ["Kontoauszug"])
+    expect to_bring(di) == ["Passport", "Bank statement", "Missing"]
+  })
+}
+
+test "the clerk's diagram has a row for each paper that counts" with test_tabs {
+  play(() => {
+    (sam, cleo, cy) = (open_rulebook(), clerk(), asking("cy", ["Passport"]))
+    describe_as(cy, sam, "Benefits letter", two_letters + ["Spare"])
+    describe_as(cy, sam, "Passport", ["Reisepass", "Old passport"])
+    tab = cleo.open_tab("/desk/{customer_id(cleo, "cy")}")
+    expect tab.texts(css(".diagram b"))
+      == ["Passport", "Benefits letter", "Another Benefits letter", "Another Benefits letter"]
+    expect tab.texts(css(".diagram small"))
+      == ["Used for identity", "Used for address", "Used for income", "Spare"]
   })
 }

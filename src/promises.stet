@@ -1,14 +1,14 @@
 // What a customer is promised about their advice, for claims to use. It speaks of documents by id,
 // and shares no code with the matching, so that a slip there can't change it too.
-import ../share/advice { Advice, Answer, Move, Paper, Remedy }
+import ../share/advice { Advice, Answer, Move, Paper, PaperId, Remedy }
 import ../share/papers { Proof }
-import ./advising { Kinds }
+import ./advising { Hand, Kinds }
 
-// All that's promised of advice for someone who holds these kinds.
-pub spec fn is_right(advice: Advice, held: Kinds, rulebook: Kinds) -> Bool {
+// All that's promised of advice for someone who holds these papers.
+pub spec fn is_right(advice: Advice, held: Hand, rulebook: Kinds) -> Bool {
   plan_in(advice).works(held) and covers_most(advice, held) and every proof: Proof {
     match advice.get(proof) {
-      :bring(paper) => held.get(paper.kind_id) is some(kind)
+      :bring(paper) => held.get(paper.id()) is some(kind)
         and paper.name == kind.name
         and paper.condition == kind.condition
       :gap(remedies) => all_would_fill(remedies, plan_in(advice), proof, held, rulebook)
@@ -18,7 +18,7 @@ pub spec fn is_right(advice: Advice, held: Kinds, rulebook: Kinds) -> Bool {
 }
 
 // Nobody who goes by an earlier list is turned away, or looks for a document in vain.
-pub spec fn is_safe_to_follow(sent: Advice, held: Kinds, rulebook: Kinds) -> Bool {
+pub spec fn is_safe_to_follow(sent: Advice, held: Hand, rulebook: Kinds) -> Bool {
   plan_in(sent).works(held) and covers_most(sent, held) and every proof: Proof {
     if sent.get(proof) is :gap(remedies) {
       every remedy in remedies { still_applies(remedy, held, rulebook) }
@@ -32,13 +32,13 @@ pub spec fn reads_true(
   sent: Answer,
   proof: Proof,
   today: Advice,
-  held: Kinds,
+  held: Hand,
   rulebook: Kinds,
 ) -> Bool {
   match (sent, today.get(proof)) {
-    (:bring(paper), _) => held.get(paper.kind_id) is some(kind)
+    (:bring(paper), _) => held.get(paper.id()) is some(kind)
       and kind.accepted.has(proof)
-      and paper == Paper { kind_id: paper.kind_id, name: kind.name, condition: kind.condition }
+      and paper == Paper { ..paper, name: kind.name, condition: kind.condition }
     (:gap(_), :bring(_)) => false
     (:gap(remedies), :gap(remedies_today)) => (remedies.size > 0 or remedies_today.size == 0)
       and every remedy in remedies { still_applies(remedy, held, rulebook) }
@@ -46,9 +46,9 @@ pub spec fn reads_true(
 }
 
 // The branch would take each of a remedy's papers, and each document that it says to move.
-pub spec fn still_applies(remedy: Remedy, held: Kinds, rulebook: Kinds) -> Bool {
+pub spec fn still_applies(remedy: Remedy, held: Hand, rulebook: Kinds) -> Bool {
   (every paper in remedy.papers {
-    is_on_offer(paper, remedy.proof, rulebook) and not held.has(paper.kind_id)
+    is_on_offer(paper, remedy.proof, rulebook) and not held.has(paper.id())
   })
     and every move in remedy.moves {
       any _, kind in held { kind.name == move.name and kind.accepted.has(move.to) }
@@ -58,9 +58,9 @@ pub spec fn still_applies(remedy: Remedy, held: Kinds, rulebook: Kinds) -> Bool 
 // ## Covering the proofs
 
 // Any way at all of handing over documents: the id of the one that serves as each proof.
-pub data Plan { identity: Text?, address: Text?, income: Text? }
+pub data Plan { identity: PaperId?, address: PaperId?, income: PaperId? }
 
-pub spec fn Plan.get(self, proof: Proof) -> Text? {
+pub spec fn Plan.get(self, proof: Proof) -> PaperId? {
   match proof {
     :identity => @identity
     :address => @address
@@ -69,7 +69,7 @@ pub spec fn Plan.get(self, proof: Proof) -> Text? {
 }
 
 // The branch would take it: each document is held and accepted, and none serves as two proofs.
-pub spec fn Plan.works(self, held: Kinds) -> Bool {
+pub spec fn Plan.works(self, held: Hand) -> Bool {
   (if @identity is some(id) { held.get(id) is some(kind) and kind.accepted.identity })
     and (if @address is some(id) { held.get(id) is some(kind) and kind.accepted.address })
     and (if @income is some(id) { held.get(id) is some(kind) and kind.accepted.income })
@@ -86,14 +86,14 @@ pub spec fn Plan.covered_count(self) -> Int {
 // What the advice says to bring.
 pub spec fn plan_in(advice: Advice) -> Plan {
   Plan {
-    identity: if advice.identity is :bring(paper) { some(paper.kind_id) } else { none },
-    address: if advice.address is :bring(paper) { some(paper.kind_id) } else { none },
-    income: if advice.income is :bring(paper) { some(paper.kind_id) } else { none },
+    identity: if advice.identity is :bring(paper) { some(paper.id()) } else { none },
+    address: if advice.address is :bring(paper) { some(paper.id()) } else { none },
+    income: if advice.income is :bring(paper) { some(paper.id()) } else { none },
   }
 }
 
 // No other way of using these documents would cover more proofs.
-pub spec fn covers_most(advice: Advice, held: Kinds) -> Bool {
+pub spec fn covers_most(advice: Advice, held: Hand) -> Bool {
   every plan: Plan {
     if plan.works(held) { plan.covered_count() <= plan_in(advice).covered_count() }
   }
@@ -111,7 +111,7 @@ pub spec fn Plan.lacks_only(self, opened: Proof, current: Plan, gap: Proof) -> B
 }
 
 // This is what a customer has if they start from `current` and make just these moves.
-pub spec fn Plan.comes_from(self, current: Plan, moves: [Move], held: Kinds) -> Bool {
+pub spec fn Plan.comes_from(self, current: Plan, moves: [Move], held: Hand) -> Bool {
   (every move in moves {
     @get(move.to) is some(id) and held.get(id)?.name == move.name
   })
@@ -123,7 +123,7 @@ pub spec fn Plan.comes_from(self, current: Plan, moves: [Move], held: Kinds) -> 
 }
 
 // After the remedy's moves, a new document for its proof would fill the gap and open no other.
-pub spec fn makes_room(remedy: Remedy, current: Plan, gap: Proof, held: Kinds) -> Bool {
+pub spec fn makes_room(remedy: Remedy, current: Plan, gap: Proof, held: Hand) -> Bool {
   any plan: Plan {
     plan.works(held)
       and plan.comes_from(current, remedy.moves, held)
@@ -151,14 +151,14 @@ pub spec fn all_would_fill(
   remedies: [Remedy],
   current: Plan,
   gap: Proof,
-  held: Kinds,
+  held: Hand,
   rulebook: Kinds,
 ) -> Bool {
   every remedy in remedies {
     makes_room(remedy, current, gap, held)
       and remedy.papers.size > 0
       and every paper in remedy.papers {
-        is_on_offer(paper, remedy.proof, rulebook) and not held.has(paper.kind_id)
+        is_on_offer(paper, remedy.proof, rulebook) and not held.has(paper.id())
       }
   }
 }
@@ -168,14 +168,16 @@ pub spec fn none_is_left_out(
   remedies: [Remedy],
   current: Plan,
   gap: Proof,
-  held: Kinds,
+  held: Hand,
   rulebook: Kinds,
 ) -> Bool {
   every opened: Proof {
     every plan: Plan {
       if plan.works(held) and plan.lacks_only(opened, current, gap) {
         every id, kind in rulebook {
-          if kind.is_listed and kind.accepted.has(opened) and not held.has(id) {
+          if kind.is_listed
+              and kind.accepted.has(opened)
+              and not held.has(PaperId { kind_id: id }) {
             suggests(remedies, id)
           }
         }

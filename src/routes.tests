@@ -4,7 +4,7 @@
 import calls { Seen }
 import extra/data_table { Query }
 import server/scenarios { TestClient, kill, start }
-import ../share/advice { Advice, Remedy }
+import ../share/advice { Advice, OwnName, Remedy }
 import ../share/papers { Accepted, Kind, Proof }
 import ../share/unlisted { Verdict, Wording }
 import ./account { joined }
@@ -34,6 +34,7 @@ type Action =
   | decline
   | accept_as(Which, Accepted)
   | set_listed(Which, Bool)
+  | set_counts_each(Which, Bool)
   | send
   | close
   | restart
@@ -54,21 +55,47 @@ data Bank { sam: TestClient, cleo: TestClient, ids: List<Text>, kinds: Map<Text,
 
 // ## The model
 
+fn Customer.titles(self, id: Text) -> List<Text> {
+  @written.filter(it => it.verdict == :counts_as(id)).map(it => it.title)
+}
+
+// A kind's id is here once for each paper of it that counts.
 fn Customer.held(self, bank: Bank) -> List<Text> {
-  bank.ids.filter(id => @ticked.has(id) or @written.any(it => it.verdict == :counts_as(id)))
+  bank.ids.flat_map(id => {
+    papers = max(@ticked.count(other => other == id), @titles(id).size)
+    List.filled(if papers > 1 and not bank.kinds[id].counts_each { 1 } else { papers }, id)
+  })
+}
+
+// Each proof takes the earliest description of its kind that's left.
+fn Customer.own_names(self, advice: Advice) -> List<OwnName> {
+  var left = copy @written, names = List<OwnName>()
+  for proof in Proof.all {
+    kind_id = advice.get(proof).kind_id() else continue
+    at = left.find_where(it => it.verdict == :counts_as(kind_id)) else continue
+    names.push(OwnName { kind_id, title: left[at].title })
+    left.remove(at)
+  }
+
+  names
 }
 
 // The most of these proofs that the documents could cover, by trying every way.
 fn most_covered(bank: Bank, ids: [Text], proofs: [Proof]) -> Int {
   proof = proofs.first() else return 0
   var most = most_covered(bank, ids, proofs[1..])
-  for id in ids {
+  for at, id in ids {
     if bank.kinds[id].accepted.has(proof) {
-      most = max(most, 1 + most_covered(bank, ids.filter(other => other != id), proofs[1..]))
+      most = max(most, 1 + most_covered(bank, ids[..at] + ids[at + 1..], proofs[1..]))
     }
   }
 
   most
+}
+
+fn Customer.has_enough(self, bank: Bank, advice: Advice, id: Text) -> Bool {
+  Proof.all.count(proof => advice.get(proof).kind_id() == id)
+    <= @held(bank).count(other => other == id)
 }
 
 fn Customer.is_held_back(self, bank: Bank) -> Bool {
@@ -91,11 +118,15 @@ fn Customer.can_follow(self, bank: Bank, remedy: Remedy) -> Bool {
 
 fn Customer.is_out_of_date(self, bank: Bank, today: Advice) -> Bool {
   letter = @letters.first() else return false
+  var left = copy @written
+  for own in letter.own_names {
+    at = left.find(Written { title: own.title, verdict: :counts_as(own.kind_id) }) else return true
+    left.remove(at)
+  }
+
   Proof.all.any(proof => {
     if letter.advice.get(proof).kind_id() is some(id) {
-      has_lost_its_name = letter.own_names.first_where(own => own.kind_id == id) is some(own)
-        and not @written.has(Written { title: own.title, verdict: :counts_as(id) })
-      return has_lost_its_name or not @held(bank).has(id) or not bank.kinds[id].accepted.has(proof)
+      return not @has_enough(bank, letter.advice, id) or not bank.kinds[id].accepted.has(proof)
     }
 
     (then, now) = (remedies(letter.advice.get(proof)), remedies(today.get(proof)))
@@ -151,6 +182,7 @@ fn act(edit bank: Bank, edit customer: Customer, action: Action, step: Int) {
     :decline => give_verdict(bank, edit customer, :declined("No."))
     :accept_as(which, accepted) => revise(edit bank, which, kind => kind.accepted = accepted)
     :set_listed(which, is_listed) => revise(edit bank, which, kind => kind.is_listed = is_listed)
+    :set_counts_each(which, is_on) => revise(edit bank, which, kind => kind.counts_each = is_on)
     :send => send(bank, edit customer, "Note {step}")
     :close => {
       ticket = bank.cleo.send(Server.desk.one(customer.id)).ticket
@@ -196,6 +228,7 @@ fn send(bank: Bank, edit customer: Customer, note: Text) {
 
   letter = copy customer.client.send(Server.lists.mine()).letters[0]
   expect letter.advice == proposal.advice and letter.note == note
+  expect letter.own_names == customer.own_names(letter.advice)
   expect letter.number == customer.letters.size + 1
   customer.letters.insert(0, letter)
   customer.stage = :answered
@@ -214,7 +247,7 @@ fn compare(bank: Bank, customer: Customer) {
   expect 3 - mine.advice.gaps().size == most_covered(bank, held, Proof.all)
   for proof in Proof.all {
     if mine.advice.get(proof).kind_id() is some(id) {
-      expect held.has(id) and bank.kinds[id].accepted.has(proof)
+      expect customer.has_enough(bank, mine.advice, id) and bank.kinds[id].accepted.has(proof)
     }
   }
 
@@ -231,7 +264,7 @@ fn compare(bank: Bank, customer: Customer) {
   expect own.is_out_of_date == is_out_of_date and own.is_closed == (tray is :closed)
 
   at_desk = bank.cleo.send(Server.desk.one(customer.id))
-  expect at_desk.proposal.advice == mine.advice and at_desk.held.map(entry => entry.id) == held
+  expect at_desk.proposal.advice == mine.advice and at_desk.held.map(it => it.id.kind_id) == held
   expect at_desk.letters == customer.letters and at_desk.descriptions == mine.descriptions
   expect (at_desk.is_held_back, at_desk.is_out_of_date, at_desk.ticket.tray)
     == (is_held_back, is_out_of_date, tray)
@@ -245,7 +278,7 @@ fn compare(bank: Bank, customer: Customer) {
 
 const first_kinds: List<Kind> = [
   Kind { name: "License", accepted: Accepted { identity: true, address: true } },
-  Kind { name: "Statement", accepted: Accepted { address: true, income: true } },
+  Kind { name: "Statement", accepted: Accepted { address: true, income: true }, counts_each: true },
   Kind { name: "Passport", accepted: Accepted { identity: true } },
   Kind { name: "Payslip", accepted: Accepted { income: true } },
 ]
@@ -302,6 +335,22 @@ test "the server agrees with the model through one inquiry's every turn" {
     :restart,
     :remove,
     :ask_for_list,
+    :send,
+  ]
+
+  play_out(turns.map(action => (Who.ann, action)))
+}
+
+test "the server agrees with the model as separate papers come and go" {
+  turns: List<Action> = [
+    :describe,
+    :recognize(1),
+    :describe,
+    :recognize(1),
+    :send,
+    :set_counts_each(1, false),
+    :set_counts_each(1, true),
+    :remove,
     :send,
   ]
 

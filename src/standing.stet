@@ -1,8 +1,8 @@
 // Where an inquiry stands. This is worked out afresh each time, so a change of ruling moves
 // inquiries from tray to tray without anyone having to find them.
 import ../share/advice { Advice, OwnName, Paper, Remedy }
-import ../share/papers { Proof }
-import ./advising { Kinds }
+import ../share/papers { Kind, Proof }
+import ./advising { Hand, Kinds }
 import ./promises
 
 pub type Stage = asked | answered | closed
@@ -22,13 +22,13 @@ pub table tray(stage: Stage, is_out_of_date: Bool, is_held_back: Bool) -> Tray {
 
 // Whether a customer can still rely on a list, given the advice that they'd get today. The two may
 // differ harmlessly, as when the bank has come to accept one more kind.
-pub fn still_holds(sent: Advice, today: Advice, held: Kinds, rulebook: Kinds) -> Bool {
+pub fn still_holds(sent: Advice, today: Advice, held: Hand, rulebook: Kinds) -> Bool {
   // Nobody is left to bring a document that won't be accepted, or to look for one that they don't
   // need.
   claim every proof: Proof {
     if result {
       match sent.get(proof) {
-        :bring(paper) => held.get(paper.kind_id)?.accepted.has(proof) == true
+        :bring(paper) => held.get(paper.id())?.accepted.has(proof) == true
         :gap(_) => not today.covers(proof)
       }
     }
@@ -40,7 +40,7 @@ pub fn still_holds(sent: Advice, today: Advice, held: Kinds, rulebook: Kinds) ->
   }
 
   Proof.all.all(proof => match sent.get(proof) {
-    :bring(paper) => is_still_accepted(paper, proof, held)
+    :bring(paper) => held.get(paper.id()) is some(kind) and is_still_accepted(paper, proof, kind)
     :gap(remedies) => {
       :gap(remedies_today) = today.get(proof) else return false
 
@@ -52,36 +52,23 @@ pub fn still_holds(sent: Advice, today: Advice, held: Kinds, rulebook: Kinds) ->
 }
 
 // Whether each described document that a list says to bring still counts as its kind. The customer
-// may hold that kind in another way too, but the list points to this one.
+// may hold that kind in another way too, but the list points to this one. Two may share a title.
 pub fn own_names_hold(sent: Advice, sent_names: [OwnName], names_today: [OwnName]) -> Bool {
-  claim result == every proof: Proof {
-    if sent.get(proof) is :bring(paper) {
-      if sent_names.first_where(own => own.kind_id == paper.kind_id) is some(own) {
-        names_today.has(own)
-      }
-    }
-  }
-
-  Proof.all.all(proof => {
-    :bring(paper) = sent.get(proof) else return true
-    own = paper.own_name(sent_names) else return true
-    names_today.has(own)
-  })
+  shown = sent.names_shown(sent_names)
+  shown.all(own => shown.count(other => other == own) <= names_today.count(other => other == own))
 }
 
-fn is_still_accepted(paper: Paper, proof: Proof, kinds: Kinds) -> Bool {
-  kind = kinds.get(paper.kind_id) else return false
+fn is_still_accepted(paper: Paper, proof: Proof, kind: Kind) -> Bool {
   kind.accepted.has(proof) and kind.name == paper.name and kind.condition == paper.condition
 }
 
-fn still_works(remedy: Remedy, held: Kinds, rulebook: Kinds) -> Bool {
+fn still_works(remedy: Remedy, held: Hand, rulebook: Kinds) -> Bool {
   can_move = remedy.moves.all(move => {
     held.any((_, kind) => kind.name == move.name and kind.accepted.has(move.to))
   })
 
   can_move and remedy.papers.all(paper => {
-    is_still_accepted(paper, remedy.proof, rulebook)
-      and rulebook[paper.kind_id].is_listed
-      and not held.has(paper.kind_id)
+    kind = rulebook.get(paper.kind_id) else return false
+    kind.is_listed and is_still_accepted(paper, remedy.proof, kind) and not held.has(paper.id())
   })
 }

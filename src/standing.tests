@@ -1,5 +1,5 @@
 import ../share/papers { Accepted, Kind }
-import ./advising { every_ruling, remedies }
+import ./advising { every_ruling, one_each, remedies }
 import ./common_kinds { common_kinds }
 
 // Whether a list that was sent to someone who held `then` still holds, after an edit of the
@@ -11,10 +11,10 @@ fn holds(then: [Str], now: [Str], make_edit: fn(edit Kinds)) -> Bool {
   still_holds(sent, advising.advise(only(kinds, now), kinds), only(kinds, now), kinds)
 }
 
-fn only(kinds: Kinds, names: [Str]) -> Kinds {
+fn only(kinds: Kinds, names: [Str]) -> Hand {
   var found = copy kinds
   found.retain((name, _) => names.has(name))
-  found
+  one_each(found)
 }
 
 const enough: [Str] = ["National ID card", "Utility bill", "Payslip"]

@@ -6,9 +6,8 @@ import widgets/dialog
 import widgets/toasts
 import ../../share/advice { Advice }
 import ../../share/papers { Proof }
-import ../../src/desk { Inquiry, Ticket }
+import ../../src/desk { HeldPaper, Inquiry, Ticket }
 import ../../src/lists { Letter }
-import ../../src/rulebook { Entry }
 import ./answers { Answers }
 import ./description_parts { DescriptionCard }
 import ./desk_screen { tray_label }
@@ -71,7 +70,7 @@ view Holdings(inquiry: Inquiry) {
     if inquiry.held.is_empty() {
       <p class="muted">"Nothing that the rulebook has."</p>
     } else {
-      <Diagram documents={inquiry.held.map(entry => drawn(entry, inquiry.proposal.advice))}/>
+      <Diagram documents={inquiry.held.map(held => drawn(held, inquiry.proposal.advice))}/>
       <small class="muted">"A dotted line shows what else a document is accepted as."</small>
     }
   </section>
@@ -83,9 +82,11 @@ view Holdings(inquiry: Inquiry) {
   }
 }
 
-fn drawn(entry: Entry, advice: Advice) -> Drawn {
-  used_for = Proof.all.first_where(proof => advice.get(proof).kind_id() == entry.id)
-  Drawn { name: entry.kind.name, accepted: entry.kind.accepted, used_for }
+fn drawn(held: HeldPaper, advice: Advice) -> Drawn {
+  used_for =
+    Proof.all.first_where(proof => advice.get(proof) is :bring(paper) and paper.id() == held.id)
+  name: Text = if held.id.ordinal > 1 { "Another {held.kind.name}" } else { held.kind.name }
+  Drawn { name, accepted: held.kind.accepted, used_for }
 }
 
 view ListToSend(inquiry: Inquiry) {

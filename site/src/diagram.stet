@@ -3,7 +3,7 @@
 import ../../share/papers { Accepted, Proof }
 import ./proof_parts { Seal }
 
-pub data Drawn { key name: Text, accepted: Accepted, used_for: Proof? }
+pub data Drawn { name: Text, accepted: Accepted, used_for: Proof? }
 
 pub view Diagram(documents: List<Drawn>) {
   // Putting the documents in the order of their proofs keeps the solid lines from crossing.
@@ -12,14 +12,14 @@ pub view Diagram(documents: List<Drawn>) {
 
   <figure class="diagram">
     <ul>
-      for document in @in_order {
+      for row, document in @in_order key row {
         <li class.spare={document.used_for is none}>
           <div><b>{document.name}</b> <small>{use_of(document)}</small></div>
         </li>
       }
     </ul>
     <svg viewBox="0 0 100 100" preserveAspectRatio="none" aria-hidden="true">
-      for row, document in @in_order {
+      for row, document in @in_order key row {
         for proof in document.accepted.proofs() {
           (from, to) = (middle(row, @in_order.size), middle(Int(proof), Proof.all.size))
           <path
