@@ -36,6 +36,9 @@ pub type KindName = Text
 
 pub type Remark = Text where it.char_count() <= 500, "Keep this to 500 characters."
 
+// How many separate papers of one kind a customer says that they hold.
+pub type PaperCount = Int where 1 <= it <= 3, "Choose one, two or three."
+
 // A kind of document, and the specialist's ruling on it.
 pub data Kind {
   name: KindName,

@@ -102,6 +102,20 @@ label.choice:has(.described) { align-items: start }
 label.choice:has(.described) > input { margin-top: 0.2rem }
 .described { display: grid; gap: 0.2rem; min-width: 0; font-weight: 400; overflow-wrap: anywhere }
 .described b { font-weight: 600 }
+.tile { display: grid; grid-template: 1fr / minmax(0, 1fr) }
+.tile:has(.how-many) > .choice { border-end-start-radius: 0; border-end-end-radius: 0 }
+label.how-many {
+  display: flex;
+  align-items: center;
+  justify-content: space-between;
+  gap: 0.5rem;
+  padding: 0.5rem 0.875rem;
+  border: 1px solid var(--primary);
+  border-top: 0;
+  border-radius: 0 0 var(--radius) var(--radius);
+  font-size: 0.875rem;
+}
+.how-many select { flex: none; width: auto; min-width: 0 }
 
 /* A described document */
 .description { display: grid; gap: 0.625rem; overflow-wrap: anywhere }

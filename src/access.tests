@@ -10,7 +10,7 @@ import ./account { joined, mailed_code, signed_in }
 import ./descriptions { Described, describe, described_by }
 import ./referrals { Pile, Referral, next_referral, recognize_next }
 import ./desk { asking, clerk }
-import ./inquiry { set_ticks }
+import ./inquiry { say_how_many, set_ticks }
 import ./lists { Proposal, complete_set, customer_id, proposal_for, send_list }
 import ./main { play }
 import ./people { invited }
@@ -25,6 +25,7 @@ test "each route keeps users apart" with scenarios {
     :shared("/_calls/account/join"),
     :shared("/_calls/reset/*"),
     :shared_input("POST /_calls/inquiry/tick", "kind_id"),  // The checklist is everyone's.
+    :shared_input("POST /_calls/inquiry/set_count", "kind_id"),
   ])
 }
 
@@ -40,22 +41,25 @@ test "only an admin can tell what someone's email address is" with scenarios {
       () => admin.post_call(Server.people.invite("Ann", "ann@example.com", :customer)),
       () => admin.post_call(Server.people.invite("Ann", "amy@example.com", :customer)),
     )
-    for outsider in [bo, anonymous()] { try_staff_calls(outsider, "nobody") }
+    for outsider in [bo, anonymous()] { try_other_calls(outsider, "nobody") }
   })
 }
 
 test "another customer can't tell what someone holds, has described or was sent" with scenarios {
   set_time_limit(5m)
   two_worlds.run(play, worlds => {
-    (_, cleo, ann, bo) =
+    (sam, cleo, ann, bo) =
       (open_rulebook(), clerk(), asking("ann", complete_set), asking("bo", ["Passport"]))
     _ = worlds.secretly(owner: ann, outsiders: [bo, anonymous()], () => {
       set_ticks(ann, ["Benefits letter"])
+      say_how_many(ann, "Benefits letter", 2)
       describe(ann, "Card")
       cleo.post_call(Server.lists.send(proposal_for(cleo, "ann"), "A private note."))
     })
 
-    for outsider in [bo, anonymous()] { try_staff_calls(outsider, customer_id(cleo, "ann")) }
+    for outsider in [bo, anonymous()] {
+      try_other_calls(outsider, customer_id(cleo, "ann"), kind_id(sam, "Benefits letter"))
+    }
   })
 }
 
@@ -71,7 +75,7 @@ test "a clerk can't tell what someone holds until they ask for a list" with scen
       ann.post_call(Server.inquiry.tick(passport, true))
     })
 
-    try_staff_calls(cleo, anns_id)
+    try_other_calls(cleo, anns_id, passport)
   })
 }
 
@@ -125,11 +129,17 @@ fn rule_in_each_way(specialist: TestClient) {
     }
   }
 
-  try_staff_calls(specialist, next_referral(specialist).value.customer_id)
+  try_other_calls(
+    specialist,
+    next_referral(specialist).value.customer_id,
+    kind_id(specialist, "Passport"),
+  )
 }
 
 // two_worlds can't make up these calls' arguments by itself.
-fn try_staff_calls(outsider: TestClient, id: Str) {
+fn try_other_calls(outsider: TestClient, id: Str, ticked_id: Str = "passport") {
+  _ = outsider.post_call(Server.inquiry.set_count(ticked_id, 2))
+
   wording = Wording { title: "Card", details: "From the town hall." }
   described = Described { number: 1, wording, verdict: :waiting, kind: none }
   seen = Seen.of(Referral { customer_id: id, described, ruled_by: none })
@@ -180,7 +190,8 @@ fn set_up_users(name: Str) -> Customer {
 // each.
 fn use_each_export(name: Str, user: TestClient, desk_clerk: TestClient, specialist: TestClient) {
   specialist.send(Server.rulebook.add_common())
-  set_ticks(user, complete_set)
+  set_ticks(user, complete_set + ["Bank statement"])
+  say_how_many(user, "Bank statement", 2)
   user.send(Server.inquiry.ask_for_list())
   for title in ["Card", "Permit", "Spare"] { describe(user, "{title} of {name}") }
   spare = copy described_by(user)[2]

@@ -3,7 +3,7 @@
 import server/private_rows { Private, Reader }
 import server/store
 import ../share/advice { Advice, OwnName, PaperId }
-import ../share/papers { Proof }
+import ../share/papers { PaperCount, Proof }
 import ./advising { Hand, Kinds }
 import ./promises
 import ./standing { Tray }
@@ -11,7 +11,7 @@ import ./state { Description, Request, SentList, State }
 
 // All that the bank has on a customer's inquiry. Descriptions go by their numbers.
 pub data Folder {
-  ticked: List<Text>,
+  ticked: Map<Text, PaperCount>,
   descriptions: Map<Int, Description>,
   request: Request?,
   newest_list: SentList?,
@@ -28,7 +28,7 @@ pub data Assessment {
 
 pub fn open(db: State, reader: Reader) -> Folder {
   // It has all of this customer's ticks and descriptions, and nobody else's.
-  claim result.ticked == (db.ticks.row(reader.owner)?.read(reader)?.kind_ids else [])
+  claim result.ticked == (db.ticks.row(reader.owner)?.read(reader)?.counts else Map())
   claim every number: Int {
     result.descriptions.get(number) == db.descriptions.row((reader.owner, number))?.read(reader)
   }
@@ -41,7 +41,7 @@ pub fn open(db: State, reader: Reader) -> Folder {
 
   id = reader.owner
   Folder {
-    ticked: db.ticks.get(id).map(row => inside(row, reader).kind_ids) else [],
+    ticked: db.ticks.get(id).map(row => inside(row, reader).counts) else Map(),
     descriptions: by_number(own_rows(db.descriptions, reader)),
     request: db.requests.get(id),
     newest_list: db.lists.get((id, db.lists.count_under(id))).map(row => inside(row, reader)),
@@ -161,7 +161,7 @@ fn Folder.held(self, kinds: Kinds) -> Hand {
   var held: Hand = Map()
   for kind_id, kind in kinds {
     // These aren't added up, since people tick what they've also described.
-    ticked = if @ticked.has(kind_id) { 1 } else { 0 }
+    ticked: Int = @ticked.get(kind_id) else 0
     entered = max(ticked, own_names.count(own => own.kind_id == kind_id))
     count = if kind.counts_each { entered } else { min(entered, 1) }
     for ordinal in 1..=count { held[PaperId { kind_id, ordinal }] = kind }
@@ -178,7 +178,7 @@ spec fn Folder.holds(self, id: PaperId, kinds: Kinds) -> Bool {
 
 spec fn Folder.papers_that_count(self, kind_id: Text, kinds: Kinds) -> Int {
   kind = kinds.get(kind_id) else return 0
-  ticked = if @ticked.has(kind_id) { 1 } else { 0 }
+  ticked: Int = @ticked.get(kind_id) else 0
   described = @descriptions.values().count(it => it.verdict == :counts_as(kind_id))
   if kind.counts_each { max(ticked, described) } else { min(1, ticked + described) }
 }

@@ -3,14 +3,14 @@ import calls
 import server/backend { Now, User }
 import server/private_rows { Private }
 import ../share/advice { Advice }
-import ../share/papers { Kind }
+import ../share/papers { Kind, PaperCount }
 import ./access
 import ./descriptions { Described }
 import ./folders { Assessment }
 import ./standing { Tray }
 import ./state { Request, State, Ticks }
 
-pub data ChecklistItem { key id: Text, kind: Kind, is_ticked: Bool }
+pub data ChecklistItem { key id: Text, kind: Kind, is_ticked: Bool, count: PaperCount }
 
 pub data OwnInquiry {
   checklist: List<ChecklistItem>,
@@ -27,8 +27,13 @@ export query mine(user: User, db: State) -> OwnInquiry {
   kinds = db.kinds()
 
   // A kind that has been taken off the checklist stays there for those who had ticked it.
-  var checklist =
-    kinds.map((id, kind) => ChecklistItem { id, kind, is_ticked: folder.ticked.has(id) })
+  var checklist = kinds.map((id, kind) => ChecklistItem {
+    id,
+    kind,
+    is_ticked: folder.ticked.has(id),
+    count: folder.ticked.get(id) else 1,
+  })
+
   checklist.retain(item => item.kind.is_listed or item.is_ticked)
   Assessment { advice, is_held_back, is_out_of_date, tray, .. } = folder.assess(kinds)
   OwnInquiry {
@@ -43,18 +48,29 @@ export query mine(user: User, db: State) -> OwnInquiry {
 }
 
 export mutation tick(user: User, edit db: State, kind_id: Text, is_ticked: Bool) {
-  var kind_ids = folders.open(db, access.own_reader(user)).ticked
-  if kind_ids.has(kind_id) == is_ticked { return }
+  var counts = folders.open(db, access.own_reader(user)).ticked
+  if counts.has(kind_id) == is_ticked { return }
 
   if not is_ticked {
-    kind_ids.retain(id => id != kind_id)
+    counts.retain((id, _) => id != kind_id)
   } else if db.rulings.get(kind_id)?.kind.is_listed == true {
-    kind_ids.push(kind_id)
+    counts[kind_id] = 1
   } else {
     fail calls.invalid("That document is no longer on the checklist. You can describe it instead.")
   }
 
-  db.ticks.put(user.id, Private(user.id, Ticks { kind_ids }))
+  db.ticks.put(user.id, Private(user.id, Ticks { counts }))
+}
+
+export mutation set_count(user: User, edit db: State, kind_id: Text, count: PaperCount) {
+  var counts = folders.open(db, access.own_reader(user)).ticked
+  if not counts.has(kind_id) { fail calls.invalid("Tick that document first.") }
+  if db.rulings.get(kind_id)?.kind.counts_each != true {
+    fail calls.invalid("That kind of document counts once, however many you hold.")
+  }
+
+  counts[kind_id] = count
+  db.ticks.put(user.id, Private(user.id, Ticks { counts }))
 }
 
 // An inquiry that's open keeps its place in the queue, and gets a new list whenever it needs one.

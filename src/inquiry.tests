@@ -1,7 +1,9 @@
+import json
 import test_tabs { BrowserTab, css }
 import server/scenarios { TestClient, becomes_true, kill, start, wait }
 import ./account { joined }
 import ./common_kinds { common_kinds }
+import ./folders { describe_as }
 import ./main { play }
 import ./people { invited }
 import ./rulebook { change_kind, kind_id, open_rulebook }
@@ -11,6 +13,12 @@ with scenarios
 pub fn set_ticks(customer: TestClient, names: [Str], is_ticked: Bool = true) {
   for item in customer.send(Server.inquiry.mine()).checklist {
     if names.has(item.kind.name) { customer.send(Server.inquiry.tick(item.id, is_ticked)) }
+  }
+}
+
+pub fn say_how_many(customer: TestClient, name: Str, count: PaperCount) {
+  for item in customer.send(Server.inquiry.mine()).checklist {
+    if item.kind.name == name { customer.send(Server.inquiry.set_count(item.id, count)) }
   }
 }
 
@@ -136,5 +144,69 @@ test "staff can't make an inquiry" {
     (staff, _) = invited("cleo", each(:clerk, :specialist, :admin))
     expect staff.send(Server.inquiry.tick(passport, true)) fails e
       and e.message == "Only a customer can make an inquiry."
+  })
+}
+
+// ## Separate papers of one kind
+
+const how_many_statements = "How many separate papers? Bank statement"
+
+test "a customer says that they have two statements, and unticking forgets that" with test_tabs {
+  play(() => {
+    _ = open_rulebook()
+    tab = holding("ann", ["Passport"]).open_tab("/")
+    expect tab.count(css("select")) == 0
+    tab.click("Bank statement")
+    expect tab.value(how_many_statements) == "1"
+    expect outcomes(tab) == ["Passport", "Bank statement", "Missing"]
+
+    tab.type(how_many_statements, "2")
+    tab.reload()
+    expect tab.value(how_many_statements) == "2"
+    expect outcomes(tab) == ["Passport", "Bank statement", "Bank statement"]
+
+    for _ in 0..2 { tab.click("Bank statement") }
+    expect tab.value(how_many_statements) == "1" and outcomes(tab)[2] == "Missing"
+  })
+}
+
+test "a customer's number is kept while the choice is off" with test_tabs {
+  play(() => {
+    (sam, ann) = (open_rulebook(), holding("ann", ["Passport", "Bank statement"]))
+    say_how_many(ann, "Bank statement", 3)
+    change_kind(sam, "Bank statement", kind => kind.counts_each = false)
+    tab = ann.open_tab("/")
+    expect tab.count(css("select")) == 0 and outcomes(tab)[2] == "Missing"
+
+    change_kind(sam, "Bank statement", kind => kind.counts_each = true)
+    set_ticks(ann, ["Bank statement"])  // as from a screen that's out of date
+    tab.reload()
+    expect tab.value(how_many_statements) == "3" and outcomes(tab)[2] == "Bank statement"
+  })
+}
+
+test "a license counts once, however often it's entered" with test_tabs {
+  play(() => {
+    (sam, ed) = (open_rulebook(), holding("ed", ["Driving license"]))
+    describe_as(ed, sam, "Driving license", ["Führerschein", "Permis"])
+    tab = ed.open_tab("/")
+    expect outcomes(tab) == ["Driving license", "Missing", "Missing"]
+    expect tab.count(css("select")) == 0
+    expect not tab.texts(css(".remedy li")).any(name => name.contains("Driving license"))
+    expect say_how_many(ed, "Driving license", 2) fails e
+      and e.message == "That kind of document counts once, however many you hold."
+  })
+}
+
+test "the server takes only one, two or three" {
+  play(() => {
+    (sam, ann) = (open_rulebook(), holding("ann", ["Bank statement"]))
+    id = kind_id(sam, "Bank statement")
+    for count in 0..=4 {
+      body = json.fill(`{"kind_id": ?, "count": ?}`, id, count)
+      reply =
+        ann.with_header("idempotency-key", "count-{count}").post("/_calls/inquiry/set_count", body)
+      expect reply.status() == if 1 <= count <= 3 { 200 } else { 400 }
+    }
   })
 }

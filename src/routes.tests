@@ -5,7 +5,7 @@ import calls { Seen }
 import extra/data_table { Query }
 import server/scenarios { TestClient, kill, start }
 import ../share/advice { Advice, OwnName, Remedy }
-import ../share/papers { Accepted, Kind, Proof }
+import ../share/papers { Accepted, Kind, PaperCount, Proof }
 import ../share/unlisted { Verdict, Wording }
 import ./account { joined }
 import ./advising { remedies }
@@ -25,6 +25,7 @@ type Which = Int where 0 <= it < 4
 
 type Action =
   | toggle(Which)
+  | set_count(Which, PaperCount)
   | describe
   | reword
   | remove
@@ -44,7 +45,7 @@ data Written { title: Text, verdict: Verdict = :waiting }
 data Customer {
   client: TestClient,
   id: Text,
-  ticked: List<Text>,
+  ticked: List<Text>,  // a kind's id for each paper of it
   written: List<Written> = [],
   stage: Stage = :asked,
   letters: List<Letter> = [],  // as they first read, newest first
@@ -151,6 +152,14 @@ fn act(edit bank: Bank, edit customer: Customer, action: Action, step: Int) {
         customer.ticked.push(id)
       }
     }
+    :set_count(which, count) => {
+      id = copy bank.ids[which]
+      is_allowed = customer.ticked.has(id) and bank.kinds[id].counts_each
+      expect is_taken(customer.client.post_call(Server.inquiry.set_count(id, count))) == is_allowed
+      if is_allowed {
+        customer.ticked = customer.ticked.filter(other => other != id) + List.filled(count, id)
+      }
+    }
     :describe => if customer.written.size < 10 {
       describe(customer.client, "Card {step}")
       customer.written.push(Written { title: "Card {step}" })
@@ -242,6 +251,10 @@ fn compare(bank: Bank, customer: Customer) {
     == bank.ids
       .map(id => (id, bank.kinds[id], customer.ticked.has(id)))
       .filter(((_, kind, is_ticked)) => kind.is_listed or is_ticked)
+  for item in mine.checklist {
+    expect item.count == max(1, customer.ticked.count(id => id == item.id))
+  }
+
   expect mine.descriptions.map(it => Written { title: it.wording.title, verdict: it.verdict })
     == customer.written
   expect 3 - mine.advice.gaps().size == most_covered(bank, held, Proof.all)
@@ -352,6 +365,16 @@ test "the server agrees with the model as separate papers come and go" {
     :set_counts_each(1, true),
     :remove,
     :send,
+    :set_count(0, 2),
+    :set_count(1, 3),
+    :send,
+    :set_counts_each(1, false),
+    :set_count(1, 1),
+    :restart,
+    :set_counts_each(1, true),
+    :toggle(1),
+    :set_count(1, 2),
+    :toggle(1),
   ]
 
   play_out(turns.map(action => (Who.ann, action)))

@@ -6,7 +6,7 @@ import server/private_rows { Private }
 import server/saved_state
 import server/store
 import ../share/advice { Advice, OwnName }
-import ../share/papers { Kind, Remark }
+import ../share/papers { Kind, PaperCount, Remark }
 import ../share/unlisted { Verdict, Wording }
 import ./roles { Role }
 import ./rules
@@ -40,8 +40,19 @@ pub fn as_read(name: Str) -> Text {
   unicode.name_key(kept)
 }
 
-// The kinds of document that a customer says they hold.
-pub data Ticks { kind_ids: List<Text> }
+// The kinds of document that a customer says they hold, by id, and how many papers of each.
+pub data Ticks { counts: Map<Text, PaperCount> }
+
+pub Ticks is store.Row {
+  version = 2
+  fn upgrade(take old: TicksV1) -> Ticks {
+    Ticks { counts: Map.of(old.kind_ids, id => (id, PaperCount(1))) }
+  }
+}
+
+data TicksV1 { kind_ids: List<Text> }
+
+pub TicksV1 is store.Row
 
 pub data Description {
   wording: Wording,

@@ -8,7 +8,10 @@ fn sample() -> State {
   var db = State {}
   force_ruling(edit db, "passport", "sam")
   force_description(edit db, "Anmeldung", :declined("Too old."))
-  db.ticks.put("ann", Private("ann", Ticks { kind_ids: ["passport"] }))
+  db.ticks.put("ann", Private("ann", Ticks {
+    counts: Map.of(["passport"], id => (Text(id), PaperCount(1))),
+  }))
+
   set_stage(edit db, "ann", :asked)
   force_list(edit db, 1, with_passport)
   db
@@ -129,7 +132,7 @@ test "no two kinds share a name, but two that already do can still be ruled on" 
 
 test "only a customer says which documents they hold" {
   rule = "only a customer says which documents they hold"
-  anns = Private("ann", Ticks { kind_ids: [] })
+  anns = Private("ann", Ticks { counts: Map() })
   expect broken_rule("ann", :customer, db => db.ticks.put("ann", anns)) == ""
   expect broken_rule("bo", each(Role.all), db => db.ticks.put(each("ann", "bo"), anns)) == rule
 

@@ -60,20 +60,37 @@ view Checklist(items: List<ChecklistItem>) {
 view ChecklistBox(item: ChecklistItem) {
   // The tick shows at once, and goes back if the server refuses it.
   live is_ticked = Server.inquiry.tick.pending_for(item.id)?.is_ticked else item.is_ticked
+  live count = Server.inquiry.set_count.pending_for(item.id)?.count else item.count
 
-  <label class="choice">
-    <input
-      type="checkbox"
-      aria-label={item.kind.name}
-      checked={@is_ticked}
-      on.change={Server.inquiry.tick(item.id, checked)}
-    />
-    <span class="described">
-      <b>{item.kind.name}</b>
-      if not item.kind.condition.is_blank() { <small>{item.kind.condition}</small> }
-      <ProofBadges accepted={item.kind.accepted}/>
-    </span>
-  </label>
+  <div class="tile">
+    <label class="choice">
+      <input
+        type="checkbox"
+        aria-label={item.kind.name}
+        checked={@is_ticked}
+        on.change={Server.inquiry.tick(item.id, checked)}
+      />
+      <span class="described">
+        <b>{item.kind.name}</b>
+        if not item.kind.condition.is_blank() { <small>{item.kind.condition}</small> }
+        <ProofBadges accepted={item.kind.accepted}/>
+      </span>
+    </label>
+    if @is_ticked and item.kind.counts_each {
+      <label class="how-many">
+        "How many separate papers?"
+        <select
+          aria-label="How many separate papers? {item.kind.name}"
+          value={@count}
+          on.change={Server.inquiry.set_count(item.id, value)}
+        >
+          <option value="1">"One"</option>
+          <option value="2">"Two"</option>
+          <option value="3">"Three"</option>
+        </select>
+      </label>
+    }
+  </div>
 }
 
 view AnswerSoFar(mine: OwnInquiry) {

@@ -90,7 +90,7 @@ view KnownKindForm(seen: Seen<Referral>, entries: List<Entry>) {
       </label>
     </div>
     <p class="muted">
-      "It follows that kind's ruling from now on. If the customer has ticked that kind too, it counts once."
+      "It follows that kind's ruling from now on. If the customer has ticked that kind too, this is taken to be a paper that they ticked."
     </p>
     <footer><button class="primary">"Recognize it"</button></footer>
   </form>
