@@ -5,6 +5,7 @@ import ./papers { Proof }
 // One of a customer's separate papers. Those of each kind count from 1.
 pub data PaperId { kind_id: Text, ordinal: Int = 1 }
 
+// A paper to bring, or one to find. That's the next after those of its kind that are already held.
 pub data Paper { key kind_id: Text, ordinal: Int = 1, name: Text, condition: Text }
 
 pub fn Paper.id(self) -> PaperId { PaperId { kind_id: @kind_id, ordinal: @ordinal } }

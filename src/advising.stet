@@ -104,17 +104,13 @@ fn remedies_for(held: Hand, chosen: Assignment, gap: Proof, rulebook: Kinds) -> 
   var found = List<Remedy>(), known = Set<Text>()
   ways = ways_to_fill(held, chosen, gap)
   for at, way in ways {
-    // What's been found is right, and each kind that an earlier way could use is held or suggested.
+    // What's been found is right, and each kind that an earlier way could use is suggested.
     invariant promises.all_would_fill(found, by_id(chosen, held), gap, held, rulebook)
     invariant every id: Text { known.has(id) == promises.suggests(found, id) }
 
     invariant every done in ways[..at] {
       every id, kind in rulebook {
-        if kind.is_listed
-            and kind.accepted.has(done.proof)
-            and not held.has(PaperId { kind_id: id }) {
-          known.has(id)
-        }
+        if promises.could_add(id, kind, done.proof, held) { known.has(id) }
       }
     }
 
@@ -175,11 +171,12 @@ fn moves(held: Hand, before: Assignment, after: Assignment) -> List<Move> {
   })
 }
 
-// The kinds on the checklist that are accepted as `proof`, apart from those held or `known`.
+// One more paper of each kind on the checklist that would count as `proof`, apart from the kinds
+// that are already `known`.
 fn new_papers(held: Hand, rulebook: Kinds, proof: Proof, edit known: Set<Text>) -> List<Paper> {
   claim every found in result {
     promises.is_on_offer(found, proof, rulebook)
-      and not held.has(found.id())
+      and promises.is_one_more(found.id(), held)
       and not (old known).has(found.kind_id)
   }
 
@@ -188,9 +185,7 @@ fn new_papers(held: Hand, rulebook: Kinds, proof: Proof, edit known: Set<Text>) 
   }
 
   claim every id, kind in rulebook {
-    if kind.is_listed and kind.accepted.has(proof) and not held.has(PaperId { kind_id: id }) {
-      known.has(id)
-    }
+    if promises.could_add(id, kind, proof, held) { known.has(id) }
   }
 
   var papers = List<Paper>()
@@ -198,16 +193,25 @@ fn new_papers(held: Hand, rulebook: Kinds, proof: Proof, edit known: Set<Text>) 
     // The prover can find this by itself, but only after a long search.
     invariant every found in papers {
       promises.is_on_offer(found, proof, rulebook)
-        and not held.has(found.id())
+        and promises.is_one_more(found.id(), held)
         and not (old known).has(found.kind_id)
     }
 
     if not kind.is_listed or not kind.accepted.has(proof) { continue }
-    next = PaperId { kind_id: id }
-    if not held.has(next) and known.add(id) { papers.push(paper(next, kind)) }
+    next = next_paper(held, id)
+    if (next.ordinal == 1 or kind.counts_each) and known.add(id) { papers.push(paper(next, kind)) }
   }
 
   papers
+}
+
+fn next_paper(held: Hand, kind_id: Str) -> PaperId {
+  claim result.kind_id == kind_id and promises.is_one_more(result, held)
+  claim (result.ordinal == 1) == not held.has(PaperId { kind_id })
+
+  var next = PaperId { kind_id }
+  while held.has(next) { next.ordinal += 1 }
+  next
 }
 
 fn paper(id: PaperId, kind: Kind) -> Paper {

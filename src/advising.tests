@@ -106,3 +106,46 @@ fn check_moves(advice: Advice, gap: Proof, remedy: Remedy, kinds: Kinds) {
     }
   }
 }
+
+test "with several papers of a kind, ties go by the rulebook, and one more is suggested if it helps" {
+  set_time_limit(2m)
+  var kinds = numbered("kind", [each(every_ruling), each(every_ruling), each(every_ruling)])
+  for id in kinds.keys() { kinds[id].counts_each = true }
+  for counts in 0..64 {
+    var held: Hand = Map()
+    for at, kind_id in kinds.keys() {
+      for ordinal in 1..=counts / 4.pow(at) % 4 {
+        held[PaperId { kind_id, ordinal }] = kinds[kind_id]
+      }
+    }
+
+    check_separate_papers(held, kinds)
+  }
+}
+
+fn check_separate_papers(held: Hand, kinds: Kinds) {
+  (advice, documents) = (advise(held, kinds), held.values().map(kind => kind.accepted))
+  covered = Proof.all.filter(proof => advice.covers(proof))
+
+  // Each proof has the first paper that leaves enough for those after it.
+  var left = held.keys()
+  for at, proof in covered {
+    :bring(used) = advice.get(proof) else never
+    expect some(used.id()) == left.first_where(id => {
+      others = left.filter(other => other != id).map(other => held[other].accepted)
+      held[id].accepted.has(proof) and can_cover(others, covered[at + 1..])
+    })
+
+    left.retain(id => id != used.id())
+  }
+
+  for gap in advice.gaps() {
+    expect not can_cover(documents, covered.filter(proof => Int(proof) < Int(gap)) + [gap])
+    suggested = remedies(advice.get(gap)).flat_map(remedy => remedy.papers)
+    expect suggested.map(found => found.kind_id).sorted()
+      == kinds.keys().filter(id => can_cover(documents + [kinds[id].accepted], covered + [gap]))
+    for found in suggested {
+      expect found.ordinal == held.count((id, _) => id.kind_id == found.kind_id) + 1
+    }
+  }
+}

@@ -68,6 +68,7 @@ test "the answer follows each tick, and documents are rearranged to cover more" 
     for_income: List<Text> = [
       "Payslip",
       "Employment contract",
+      "Another Bank statement",
       "Benefits letter",
       "Scholarship letter",
       "Tax notice",
@@ -159,6 +160,7 @@ test "a customer says that they have two statements, and unticking forgets that"
     tab.click("Bank statement")
     expect tab.value(how_many_statements) == "1"
     expect outcomes(tab) == ["Passport", "Bank statement", "Missing"]
+    expect tab.texts(css(".remedy li")).has("Another Bank statement")
 
     tab.type(how_many_statements, "2")
     tab.reload()

@@ -1,7 +1,7 @@
 // What a customer is promised about their advice, for claims to use. It speaks of documents by id,
 // and shares no code with the matching, so that a slip there can't change it too.
 import ../share/advice { Advice, Answer, Move, Paper, PaperId, Remedy }
-import ../share/papers { Proof }
+import ../share/papers { Kind, Proof }
 import ./advising { Hand, Kinds }
 
 // All that's promised of advice for someone who holds these papers.
@@ -48,7 +48,7 @@ pub spec fn reads_true(
 // The branch would take each of a remedy's papers, and each document that it says to move.
 pub spec fn still_applies(remedy: Remedy, held: Hand, rulebook: Kinds) -> Bool {
   (every paper in remedy.papers {
-    is_on_offer(paper, remedy.proof, rulebook) and not held.has(paper.id())
+    is_on_offer(paper, remedy.proof, rulebook) and is_one_more(paper.id(), held)
   })
     and every move in remedy.moves {
       any _, kind in held { kind.name == move.name and kind.accepted.has(move.to) }
@@ -132,12 +132,28 @@ pub spec fn makes_room(remedy: Remedy, current: Plan, gap: Proof, held: Hand) ->
 }
 
 // The paper is a kind on the checklist that's accepted as `proof`, in its ruling's own words.
+// It's only another of its kind if that would count.
 pub spec fn is_on_offer(paper: Paper, proof: Proof, rulebook: Kinds) -> Bool {
   rulebook.get(paper.kind_id) is some(kind)
     and kind.is_listed
+    and (paper.ordinal == 1 or kind.counts_each)
     and kind.accepted.has(proof)
     and paper.name == kind.name
     and paper.condition == kind.condition
+}
+
+// The customer doesn't have this paper, and it's only called another if they have the one before.
+pub spec fn is_one_more(id: PaperId, held: Hand) -> Bool {
+  not held.has(id)
+    and (id.ordinal == 1
+      or (id.ordinal > 1 and held.has(PaperId { ..id, ordinal: id.ordinal - 1 })))
+}
+
+// One more paper of this kind would count, and could be ticked to serve as `proof`.
+pub spec fn could_add(kind_id: Text, kind: Kind, proof: Proof, held: Hand) -> Bool {
+  kind.is_listed
+    and kind.accepted.has(proof)
+    and (kind.counts_each or not held.has(PaperId { kind_id }))
 }
 
 pub spec fn suggests(remedies: [Remedy], kind_id: Text) -> Bool {
@@ -158,7 +174,7 @@ pub spec fn all_would_fill(
     makes_room(remedy, current, gap, held)
       and remedy.papers.size > 0
       and every paper in remedy.papers {
-        is_on_offer(paper, remedy.proof, rulebook) and not held.has(paper.id())
+        is_on_offer(paper, remedy.proof, rulebook) and is_one_more(paper.id(), held)
       }
   }
 }
@@ -175,11 +191,7 @@ pub spec fn none_is_left_out(
     every plan: Plan {
       if plan.works(held) and plan.lacks_only(opened, current, gap) {
         every id, kind in rulebook {
-          if kind.is_listed
-              and kind.accepted.has(opened)
-              and not held.has(PaperId { kind_id: id }) {
-            suggests(remedies, id)
-          }
+          if could_add(id, kind, opened, held) { suggests(remedies, id) }
         }
       }
     }

@@ -113,7 +113,11 @@ fn Customer.can_follow(self, bank: Bank, remedy: Remedy) -> Bool {
 
   can_move and remedy.papers.all(paper => {
     kind = bank.kinds[paper.kind_id]
-    kind.is_listed and kind.accepted.has(remedy.proof) and not held.has(paper.kind_id)
+    already = held.count(id => id == paper.kind_id)
+    kind.is_listed
+      and kind.accepted.has(remedy.proof)
+      and paper.ordinal == already + 1
+      and (already == 0 or kind.counts_each)
   })
 }
 
@@ -365,6 +369,8 @@ test "the server agrees with the model as separate papers come and go" {
     :set_counts_each(1, true),
     :remove,
     :send,
+    :set_counts_each(1, false),
+    :set_counts_each(1, true),
     :set_count(0, 2),
     :set_count(1, 3),
     :send,

@@ -1,6 +1,6 @@
 // Where an inquiry stands. This is worked out afresh each time, so a change of ruling moves
 // inquiries from tray to tray without anyone having to find them.
-import ../share/advice { Advice, OwnName, Paper, Remedy }
+import ../share/advice { Advice, OwnName, Paper, PaperId, Remedy }
 import ../share/papers { Kind, Proof }
 import ./advising { Hand, Kinds }
 import ./promises
@@ -69,6 +69,13 @@ fn still_works(remedy: Remedy, held: Hand, rulebook: Kinds) -> Bool {
 
   can_move and remedy.papers.all(paper => {
     kind = rulebook.get(paper.kind_id) else return false
-    kind.is_listed and is_still_accepted(paper, remedy.proof, kind) and not held.has(paper.id())
+    kind.is_listed
+      and is_still_accepted(paper, remedy.proof, kind)
+      and would_add_one(paper.id(), kind, held)
   })
+}
+
+fn would_add_one(id: PaperId, kind: Kind, held: Hand) -> Bool {
+  is_another = id.ordinal > 1 and held.has(PaperId { ..id, ordinal: id.ordinal - 1 })
+  not held.has(id) and (id.ordinal == 1 or (is_another and kind.counts_each))
 }

@@ -76,6 +76,16 @@ test "a list is out of date if it says to move a document to a proof that it no 
   expect not still_holds(sent, today, held, kinds)
 }
 
+test "a list that suggests another statement is out of date once that wouldn't count" {
+  hand: [Str] = ["Passport", "Bank statement"]
+  expect holds(hand, hand, kinds => kinds["Benefits letter"].counts_each = false)
+  expect not holds(hand, hand, kinds => kinds["Bank statement"].counts_each = false)
+
+  // Another notice would now fill the gap too, but so would all that the list suggests.
+  with_notice: [Str] = ["Passport", "Tax notice"]
+  expect holds(with_notice, with_notice, kinds => kinds["Tax notice"].counts_each = true)
+}
+
 test "a list that had nothing to suggest is out of date once there is something" {
   kinds: Kinds = Map.of(
     [Kind { name: "Payslip", accepted: Accepted { income: true } }],

@@ -12,6 +12,10 @@ pub fn tally(advice: Advice) -> Text {
   "{Proof.all.size - advice.gaps().size} of {Proof.all.size} proofs covered"
 }
 
+pub fn paper_label(kind_name: Str, ordinal: Int) -> Text {
+  if ordinal > 1 { "Another {kind_name}" } else { kind_name }
+}
+
 // `is_brief` lists what would fill a gap by name alone, to fit in a narrow column. While a
 // described document `awaits_verdict`, nothing is called missing, since that may be the one.
 pub view Answers(
@@ -93,7 +97,7 @@ view Suggestions(remedy: Remedy, is_brief: Bool, is_first: Bool = false) {
     <ul class={if is_brief { "names" } else { "with-conditions" }}>
       for paper in remedy.papers {
         <li>
-          {paper.name} if not is_brief { <small>{paper.condition}</small> }
+          {paper_label(paper.name, paper.ordinal)} if not is_brief { <small>{paper.condition}</small> }
         </li>
       }
     </ul>

@@ -85,7 +85,7 @@ view Holdings(inquiry: Inquiry) {
 fn drawn(held: HeldPaper, advice: Advice) -> Drawn {
   used_for =
     Proof.all.first_where(proof => advice.get(proof) is :bring(paper) and paper.id() == held.id)
-  name: Text = if held.id.ordinal > 1 { "Another {held.kind.name}" } else { held.kind.name }
+  name = answers.paper_label(held.kind.name, held.id.ordinal)
   Drawn { name, accepted: held.kind.accepted, used_for }
 }
 
