@@ -35,13 +35,15 @@ test "only an admin can tell what someone's email address is" with scenarios {
   set_time_limit(5m)
   two_worlds.run(play, worlds => {
     (admin, (bo, _)) = (signed_in("admin"), invited("bo"))
+    statement = kind_id(open_rulebook(), "Bank statement")
+    set_ticks(bo, ["Bank statement"])
     _ = worlds.secretly_either(
       owner: admin,
       outsiders: [bo, anonymous()],
       () => admin.post_call(Server.people.invite("Ann", "ann@example.com", :customer)),
       () => admin.post_call(Server.people.invite("Ann", "amy@example.com", :customer)),
     )
-    for outsider in [bo, anonymous()] { try_other_calls(outsider, "nobody") }
+    for outsider in [bo, anonymous()] { try_other_calls(outsider, "nobody", statement) }
   })
 }
 
