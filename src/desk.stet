@@ -109,7 +109,12 @@ export query one(user: User, db: State, customer_id: Text) -> Inquiry {
     ticket: Ticket(customer_id, folder, today),
     held: today.held.map((id, kind) => HeldPaper { id, kind }),
     descriptions: descriptions.all_shown(db, folder),
-    proposal: Proposal { customer_id, advice: today.advice, sent_count: letters.size },
+    proposal: Proposal {
+      customer_id,
+      advice: today.advice,
+      own_names: today.own_names,
+      sent_count: letters.size,
+    },
     is_held_back: today.is_held_back,
     is_out_of_date: today.is_out_of_date,
     letters,

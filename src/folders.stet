@@ -21,6 +21,7 @@ pub data Folder {
 pub data Assessment {
   held: Hand,
   advice: Advice,
+  own_names: List<OwnName>,  // those that the advice shows
   is_held_back: Bool,
   is_out_of_date: Bool,  // whether the newest list is
   tray: Tray?,           // none until the customer asks for a list
@@ -125,14 +126,15 @@ pub fn Folder.assess(self, kinds: Kinds) -> Assessment {
     )
   }
 
-  held = @held(kinds)
+  (held, all_names) = (@held(kinds), @own_names())
   advice = advising.advise(held, kinds)
   is_held_back = standing.is_held_back(advice, @awaits_verdict())
   is_out_of_date = @newest_list is some(list)
     and not (standing.still_holds(list.advice, advice, held, kinds)
-      and standing.own_names_hold(list.advice, list.own_names, @own_names()))
+      and standing.own_names_hold(list.advice, list.own_names, all_names))
   tray = @request.map(request => standing.tray(request.stage, is_out_of_date, is_held_back))
-  Assessment { held, advice, is_held_back, is_out_of_date, tray }
+  own_names = advice.names_shown(all_names)
+  Assessment { held, advice, own_names, is_held_back, is_out_of_date, tray }
 }
 
 // What the customer calls each document that a specialist has recognized, earliest first.

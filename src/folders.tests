@@ -1,14 +1,14 @@
 // Scenes about how many papers of a kind count.
 import calls { Seen }
-import test_tabs { css }
+import test_tabs { BrowserTab, css }
 import server/scenarios { TestClient }
 import ./descriptions { describe, described_by }
 import ./desk { asking, clerk }
-import ./inquiry { set_ticks }
+import ./inquiry { outcomes, say_how_many, set_ticks }
 import ./lists { customer_id, send_list }
 import ./main { play }
 import ./referrals { recognize_next }
-import ./rulebook { open_rulebook }
+import ./rulebook { change_kind, open_rulebook }
 
 with scenarios
 
@@ -86,5 +86,53 @@ test "the clerk's diagram has a row for each paper that counts" with test_tabs {
       == ["Passport", "Benefits letter", "Another Benefits letter", "Another Benefits letter"]
     expect tab.texts(css(".diagram small"))
       == ["Used for identity", "Used for address", "Used for income", "Spare"]
+  })
+}
+
+// The customer's answer, the clerk's copy of it, and the list that the clerk then sends.
+fn answers_and_list(customer: TestClient, name: Str) -> List<BrowserTab> {
+  cleo = clerk()
+  send_list(cleo, name)
+  [
+    customer.open_tab("/inquiry"),
+    cleo.open_tab("/desk/{customer_id(cleo, name)}"),
+    customer.open_tab("/lists"),
+  ]
+}
+
+test "an answer and a list ask for two separate statements" with test_tabs {
+  play(() => {
+    (_, ann) = (open_rulebook(), asking("ann", ["Passport", "Bank statement"]))
+    say_how_many(ann, "Bank statement", each(2, 3))
+    for tab in answers_and_list(ann, "ann") {
+      expect outcomes(tab) == ["Passport", "Bank statement", "Bank statement"]
+      expect tab.texts(css(".separate"))
+        == ["Bank statement: bring two separate papers, one for address and one for income."]
+    }
+  })
+}
+
+test "the earliest descriptions name the earliest proofs, and none names two" with test_tabs {
+  play(() => {
+    (sam, cy) = (open_rulebook(), asking("cy", ["Benefits letter"]))
+    change_kind(sam, "Benefits letter", kind => kind.accepted.identity = true)
+    say_how_many(cy, "Benefits letter", 3)
+    describe_as(cy, sam, "Benefits letter", two_letters)
+    for tab in answers_and_list(cy, "cy") {
+      named = Proof.all.map(proof => {
+        tab.texts(css(".answers .proof-{proof.name} p"))
+          .filter(line => line.contains("described"))
+          .join("")
+      })
+
+      expect named == [
+        "The one that you described as “Housing benefit letter”",
+        "The one that you described as “Child benefit letter”",
+        "",
+      ]
+      expect tab.texts(css(".separate")) == [
+        "Benefits letter: bring three separate papers, one for identity, one for address, and one for income.",
+      ]
+    }
   })
 }

@@ -2,7 +2,7 @@
 import calls
 import server/backend { Now, User }
 import server/private_rows { Private }
-import ../share/advice { Advice }
+import ../share/advice { Advice, OwnName }
 import ../share/papers { Kind, PaperCount }
 import ./access
 import ./descriptions { Described }
@@ -16,6 +16,7 @@ pub data OwnInquiry {
   checklist: List<ChecklistItem>,
   descriptions: List<Described>,
   advice: Advice,
+  own_names: List<OwnName>,
   is_held_back: Bool,
   is_out_of_date: Bool,
   has_begun: Bool,
@@ -35,11 +36,12 @@ export query mine(user: User, db: State) -> OwnInquiry {
   })
 
   checklist.retain(item => item.kind.is_listed or item.is_ticked)
-  Assessment { advice, is_held_back, is_out_of_date, tray, .. } = folder.assess(kinds)
+  Assessment { advice, own_names, is_held_back, is_out_of_date, tray, .. } = folder.assess(kinds)
   OwnInquiry {
     checklist,
     descriptions: descriptions.all_shown(db, folder),
     advice,
+    own_names,
     is_held_back,
     is_out_of_date,
     has_begun: not folder.is_empty(),

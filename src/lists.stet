@@ -23,7 +23,7 @@ pub data Letter {
 
 // What a clerk is about to send. It has the count of earlier lists so that two clerks can't both
 // send the same one.
-pub data Proposal { customer_id: Text, advice: Advice, sent_count: Int }
+pub data Proposal { customer_id: Text, advice: Advice, own_names: List<OwnName>, sent_count: Int }
 
 // `is_out_of_date` is about the newest letter.
 pub data OwnLetters { letters: List<Letter>, is_out_of_date: Bool, is_closed: Bool }
@@ -63,26 +63,20 @@ pub fn letters(db: State, reader: Reader) -> List<Letter> {
 export mutation send(user: User, edit db: State, edit tx: Tx, seen: Seen<Proposal>, note: Remark) {
   customer_id = seen.value.customer_id
   folder = folders.open(db, access.desk_reader(db, user, customer_id))
-  Assessment { advice, is_held_back, tray, .. } = folder.assess(db.kinds())
+  Assessment { advice, own_names, is_held_back, tray, .. } = folder.assess(db.kinds())
   if tray == :closed {
     fail calls.invalid("This inquiry has been closed, so nothing was sent.")
   }
 
   sent_count = db.lists.count_under(customer_id)
-  seen.check_unchanged(Proposal { customer_id, advice, sent_count })
+  seen.check_unchanged(Proposal { customer_id, advice, own_names, sent_count })
   if is_held_back {
     fail calls.invalid(
       "A document that the customer described might fill a gap. Wait for its ruling."
     )
   }
 
-  list = SentList {
-    advice,
-    own_names: advice.names_shown(folder.own_names()),
-    note,
-    clerk_id: user.id,
-    sent_at: tx.now,
-  }
+  list = SentList { advice, own_names, note, clerk_id: user.id, sent_at: tx.now }
 
   db.lists.insert((customer_id, sent_count + 1), Private(customer_id, list))
   _ = db.requests.update(customer_id, request => request.stage = :answered)

@@ -261,6 +261,7 @@ fn compare(bank: Bank, customer: Customer) {
 
   expect mine.descriptions.map(it => Written { title: it.wording.title, verdict: it.verdict })
     == customer.written
+  expect mine.own_names == customer.own_names(mine.advice)
   expect 3 - mine.advice.gaps().size == most_covered(bank, held, Proof.all)
   for proof in Proof.all {
     if mine.advice.get(proof).kind_id() is some(id) {
@@ -282,6 +283,7 @@ fn compare(bank: Bank, customer: Customer) {
 
   at_desk = bank.cleo.send(Server.desk.one(customer.id))
   expect at_desk.proposal.advice == mine.advice and at_desk.held.map(it => it.id.kind_id) == held
+  expect at_desk.proposal.own_names == mine.own_names
   expect at_desk.letters == customer.letters and at_desk.descriptions == mine.descriptions
   expect (at_desk.is_held_back, at_desk.is_out_of_date, at_desk.ticket.tray)
     == (is_held_back, is_out_of_date, tray)

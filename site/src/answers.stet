@@ -1,5 +1,6 @@
 // A customer's advice, proof by proof.
 import icons { Icon }
+import locale
 import ../../share/advice { Advice, OwnName, Remedy }
 import ../../share/papers { Proof }
 import ./proof_parts { Seal }
@@ -20,7 +21,7 @@ pub fn paper_label(kind_name: Str, ordinal: Int) -> Text {
 // described document `awaits_verdict`, nothing is called missing, since that may be the one.
 pub view Answers(
   advice: Advice,
-  own_names: List<OwnName> = [],
+  own_names: List<OwnName>,
   awaits_verdict: Bool = false,
   is_brief: Bool = false,
 ) {
@@ -49,6 +50,7 @@ pub view Answers(
       </li>
     }
   </ul>
+  <SeparatePapers advice={advice}/>
   if advice.gaps().size > 1 {
     <p class="muted">
       "Each gap needs a document of its own, since one can't serve as two proofs."
@@ -58,6 +60,20 @@ pub view Answers(
     <p class="verdict">
       "Your {name} can serve as only one proof, so use it for at most one of these gaps."
     </p>
+  }
+}
+
+// Says so if a kind serves as more than one proof.
+view SeparatePapers(advice: Advice) {
+  for proof in Proof.all {
+    if advice.get(proof) is :bring(paper) and paper.ordinal == 2 {
+      served = Proof.all.filter(other => advice.get(other).kind_id() == paper.kind_id)
+      count = if served.size == 2 { "two" } else { "three" }
+      each_use = locale.list(served.map(other => Text("one for {other.name}")))
+      <p class="verdict separate">
+        <b>"{paper.name}: bring {count} separate papers, "</b>"{each_use}."
+      </p>
+    }
   }
 }
 
