@@ -5,7 +5,7 @@ import server/scenarios { TestClient }
 import ./descriptions { describe, described_by }
 import ./desk { asking, clerk }
 import ./inquiry { outcomes, say_how_many, set_ticks }
-import ./lists { customer_id, send_list }
+import ./lists { complete_set, customer_id, send_list }
 import ./main { play }
 import ./referrals { recognize_next }
 import ./rulebook { change_kind, open_rulebook }
@@ -134,5 +134,49 @@ test "the earliest descriptions name the earliest proofs, and none names two" wi
         "Benefits letter: bring three separate papers, one for identity, one for address, and one for income.",
       ]
     }
+  })
+}
+
+// ## One paper entered as two kinds
+
+const warning = "These must all be separate papers. One that you entered twice, such as by ticking it and describing it, can serve only once."
+
+test "an answer and a list warn if they use a described document along with another"
+    with test_tabs {
+  play(() => {
+    (sam, flo) = (open_rulebook(), asking("flo", ["Employment contract"]))
+    identity = each("Passport", "Missing")
+    set_ticks(flo, [identity])
+    describe_as(flo, sam, "Payslip", ["Letter from my employer"])
+    for tab in answers_and_list(flo, "flo") {
+      expect outcomes(tab) == [identity, "Employment contract", "Payslip"]
+      expect tab.is_visible(warning) and tab.count(css(".separate")) == 0
+    }
+  })
+}
+
+test "there's no warning if no described document is used, or it's the only one" with test_tabs {
+  play(() => {
+    (sam, gus) = (open_rulebook(), asking("gus", complete_set))
+    if each(false, true) {
+      describe_as(gus, sam, "Tax notice", ["Steuerbescheid"])
+      set_ticks(gus, complete_set, is_ticked: each(true, false))
+    }
+
+    for tab in answers_and_list(gus, "gus") {
+      expect outcomes(tab).size == 3 and not tab.is_visible(warning)
+    }
+  })
+}
+
+test "the forms for a description say not to describe what's ticked" with test_tabs {
+  play(() => {
+    (_, ann) = (open_rulebook(), asking("ann", ["Passport"]))
+    describe(ann, "Card")
+    tab = ann.open_tab("/")
+    tab.click(each("Describe a document", "Edit Card"))
+    expect tab.is_visible(
+      "Don't describe a document that you've ticked. If you're unsure, untick it and describe it here."
+    )
   })
 }

@@ -51,6 +51,11 @@ pub view Answers(
     }
   </ul>
   <SeparatePapers advice={advice}/>
+  if Proof.all.count(proof => advice.covers(proof)) > 1 and not advice.names_shown(own_names).is_empty() {
+    <p class="verdict">
+      "These must all be separate papers. One that you entered twice, such as by ticking it and describing it, can serve only once."
+    </p>
+  }
   if advice.gaps().size > 1 {
     <p class="muted">
       "Each gap needs a document of its own, since one can't serve as two proofs."

@@ -106,6 +106,9 @@ view DescriptionEditor(described: Described, on.close) {
 
 // Both forms stay off the device, which may be a shared one, in case a number is typed by mistake.
 view WordingFields(edit wording: Draft<Wording>, on.cancel) {
+  <p class="muted">
+    "Don't describe a document that you've ticked. If you're unsure, untick it and describe it here."
+  </p>
   <Field
     label="What is it called?"
     value={edit @wording.title}
