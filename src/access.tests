@@ -14,7 +14,7 @@ import ./inquiry { say_how_many, set_ticks }
 import ./lists { Proposal, complete_set, customer_id, proposal_for, send_list }
 import ./main { play }
 import ./people { invited }
-import ./rulebook { kind_id, open_rulebook }
+import ./rulebook { change_kind, kind_id, open_rulebook }
 import ./reset
 
 // This fails if a user can see or change what's another's, or use what's only for staff. It finds
@@ -110,6 +110,7 @@ test "a specialist can't tell what someone has ticked, asked for or been sent" w
       cleo.post_call(Server.lists.send(proposal_for(cleo, "ann"), "A private note."))
     })
 
+    change_kind(sam, "Payslip", kind => kind.accepted.income = false)  // Her list lapses, if any.
     rule_in_each_way(sam)
   })
 }

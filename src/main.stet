@@ -19,11 +19,12 @@ import ./routes
 import ./state { database }
 
 // Only these functions can look inside a customer's rows. Those in access.stet claim whom they do
-// that for, and the rules can't reply to anyone.
+// that for, and the last two can't reply to anyone.
 claim never uses private_rows.read_as except [
   access.own_reader,
   access.desk_reader,
   access.referred,
+  state.State.add_to_change,
   state.State.rules,
 ]
 

@@ -3,7 +3,7 @@
 // that each saves what was asked, and that every screen's query passes on the right answer.
 import calls { Seen }
 import extra/data_table { Query }
-import server/scenarios { TestClient, kill, start }
+import server/scenarios { TestClient, checkpoint, kill, start, wait }
 import ../share/advice { Advice, OwnName, Remedy }
 import ../share/papers { Accepted, Kind, PaperCount, Proof }
 import ../share/unlisted { Verdict, Wording }
@@ -11,6 +11,7 @@ import ./account { joined }
 import ./advising { remedies }
 import ./descriptions { describe, described_by }
 import ./desk { clerk }
+import ./lapses { lapses_mailed }
 import ./lists { Letter, customer_id }
 import ./main { play }
 import ./people { invited }
@@ -49,6 +50,8 @@ data Customer {
   written: List<Written> = [],
   stage: Stage = :asked,
   letters: List<Letter> = [],  // as they first read, newest first
+  was_current: Bool = true,    // whether the newest was, before the latest action
+  lapsed: List<Int> = [],      // the lists that they should have been mailed about
 }
 
 // `ids` and `kinds` are the rulebook, in order.
@@ -139,6 +142,18 @@ fn Customer.is_out_of_date(self, bank: Bank, today: Advice) -> Bool {
       or then.any(remedy => not @can_follow(bank, remedy))
       or then.is_empty() != now.is_empty()
   })
+}
+
+fn Customer.note_any_lapse(edit self, bank: Bank, action: Action) {
+  is_current = not @is_out_of_date(bank, @client.send(Server.inquiry.mine()).advice)
+  is_verdict = action is :recognize(_) | :query | :decline
+  is_ruling = action is :accept_as(_, _) | :set_listed(_, _) | :set_counts_each(_, _)
+  has_lapsed = (is_verdict or is_ruling) and @was_current and not is_current
+  if has_lapsed and @stage is not :closed and not @lapsed.has(@letters.size) {
+    @lapsed.push(@letters.size)
+  }
+
+  @was_current = is_current
 }
 
 // ## Acting on both
@@ -320,9 +335,15 @@ fn play_out(actions: [(Who, Action)]) {
     })
 
     for edit customer in customers { send(bank, edit customer, "Welcome.") }
+    since = checkpoint()
     for step, (who, action) in actions {
       act(edit bank, edit customers[Int(who)], action, step)
-      for customer in customers { compare(bank, customer) }
+      for edit customer in customers { customer.note_any_lapse(bank, action) }
+      wait(2s)
+      for at, customer in customers {
+        compare(bank, customer)
+        expect lapses_mailed(since, Who.all[at].name) == customer.lapsed
+      }
     }
   })
 }

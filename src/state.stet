@@ -8,6 +8,7 @@ import server/store
 import ../share/advice { Advice, OwnName }
 import ../share/papers { Kind, PaperCount, Remark }
 import ../share/unlisted { Verdict, Wording }
+import ./lapses
 import ./roles { Role }
 import ./rules
 import ./standing { Stage }
@@ -85,6 +86,7 @@ pub type State {
   pub descriptions: store.Table<(Text, Int), Private<Description>> = store.Table(),
   pub requests: store.Table<Text, Request> = store.Table(),
   pub lists: store.Table<(Text, Int), Private<SentList>> = store.Table(),
+  pub lapse_mails: store.Table<(Text, Int), Moment> = store.Table(),  // when each list's was queued
 }
 
 pub State is store.Tables
@@ -112,11 +114,25 @@ pub State is saved_state.Stored {
   keeps_jobs = true
   staff_role = Role.admin.rank()  // Only admins can call an export that takes `Staff`.
 
+  fn add_to_change(before: State, edit after: State, edit tx: saved_state.Tx) {
+    lapses.report(before, edit after, edit tx, id => private_rows.read_as(id))
+  }
+
   // This runs after every change, whichever mutation, job or sign-up made it. If a rule is broken,
   // nothing is saved. state.tests breaks each one on purpose.
   fn rules(before: State, after: State, edit tx: saved_state.Tx) {
     // A new table won't compile until it's listed here. Those marked _ are tested in rules.stet.
-    State { names, history, lists, rulings: _, ticks: _, descriptions: _, requests: _ } = after
+    State {
+      names,
+      history,
+      lists,
+      lapse_mails,
+      rulings: _,
+      ticks: _,
+      descriptions: _,
+      requests: _,
+    } = after
+
     (user_id, role) = (copy tx.user_id, roles.with_rank(tx.role))
 
     only_own_name = names.all_changes(before.names, (member_id, _, _) => member_id == user_id)
@@ -187,5 +203,9 @@ pub State is saved_state.Stored {
     true_lists = rules.lists_are_true(before, after, id => private_rows.read_as(id))
     kept_true_lists = tx.keeps_rule("a list says what the customer's documents come to", true_lists)
     proved require kept_true_lists
+
+    mails_fixed = lapse_mails.all_old_rows(before.lapse_mails, _ => false)
+    kept_mails_fixed = tx.keeps_rule("a lapse that was mailed is never forgotten", mails_fixed)
+    proved require kept_mails_fixed
   }
 }

@@ -260,3 +260,10 @@ test "a list keeps only the titles that it shows" {
   expect broken_rule("cleo", :clerk, db => force_list(edit db, 2, with_passport, [shown, hidden]))
     == "a list keeps only the titles that it shows"
 }
+
+test "a lapse that was mailed is never forgotten" {
+  var mailed = sample()
+  mailed.lapse_mails.put(("ann", 1), Moment.epoch())
+  expect broken_rule("sam", each(Role.all), mailed, db => db.lapse_mails.remove(("ann", 1)))
+    == "a lapse that was mailed is never forgotten"
+}
