@@ -62,11 +62,39 @@ pub fn Advice.count_of(self, kind_id: Str) -> Int {
 // Those of the names that are shown, in the order of their proofs.
 pub fn Advice.names_shown(self, own_names: [OwnName]) -> List<OwnName> {
   claim every id: Text { result.count(own => own.kind_id == id) <= @count_of(id) }
+  claim every own: OwnName {
+    result.count(other => other == own) <= own_names.count(other => other == own)
+  }
 
-  Proof.all.filter_map(proof => {
+  shown = Proof.all.filter_map(proof => {
     :bring(paper) = @get(proof) else return none
     paper.own_name(own_names)
   })
+
+  // Each proof takes its name from a different place among those of its kind.
+  prove every own: OwnName {
+    shown.count(other => other == own) <= own_names.count(other => other == own)
+  } by {
+    of_kind = own_names.filter(other => other.kind_id == own.kind_id)
+    count_three(of_kind, own, place(@identity, own), place(@address, own), place(@income, own))
+    prove of_kind.count(other => other == own) <= own_names.count(other => other == own)
+  }
+
+  shown
+}
+
+spec fn place(answer: Answer, own: OwnName) -> Int {
+  if answer is :bring(paper) and paper.kind_id == own.kind_id { paper.ordinal - 1 } else { -1 }
+}
+
+// A lemma: each different place that has a name adds to its count.
+proof fn count_three(names: [OwnName], own: OwnName, a: Int, b: Int, c: Int) {
+  claim names.count(other => other == own)
+    >= (if names.get(a) == own { 1 } else { 0 })
+      + (if names.get(b) == own and b != a { 1 } else { 0 })
+      + (if names.get(c) == own and c != a and c != b { 1 } else { 0 })
+
+  if names.size > 0 { count_three(names[..names.size - 1], own, a, b, c) }
 }
 
 pub fn Advice.is_complete(self) -> Bool {

@@ -3,9 +3,9 @@
 import server/private_rows { Private, Reader }
 import server/store
 import ../share/advice { Advice, OwnName, PaperId }
-import ../share/papers { PaperCount, Proof }
+import ../share/papers { Kind, PaperCount, Proof }
 import ./advising { Hand, Kinds }
-import ./promises
+import ./promises { Plan }
 import ./standing { Tray }
 import ./state { Description, Request, SentList, State }
 
@@ -95,6 +95,12 @@ pub fn Folder.assess(self, kinds: Kinds) -> Assessment {
     if @could_bring(ids, kinds) { result.advice.is_complete() }
   }
 
+  // Each name is the title of a description that was recognized as its kind, and none is used
+  // twice.
+  claim every own: OwnName {
+    result.own_names.count(other => other == own) <= @times_recognized(own)
+  }
+
   claim result.is_held_back
     == (promises.plan_in(result.advice).covered_count() < 3
       and any _, description in @descriptions {
@@ -128,6 +134,12 @@ pub fn Folder.assess(self, kinds: Kinds) -> Assessment {
 
   (held, all_names) = (@held(kinds), @own_names())
   advice = advising.advise(held, kinds)
+  prove every ids: (Text, Text, Text) {
+    if @could_bring(ids, kinds) { advice.is_complete() }
+  } by {
+    prove first_papers(ids).works(held)
+  }
+
   is_held_back = standing.is_held_back(advice, @awaits_verdict())
   is_out_of_date = @newest_list is some(list)
     and not (standing.still_holds(list.advice, advice, held, kinds)
@@ -141,6 +153,11 @@ pub fn Folder.assess(self, kinds: Kinds) -> Assessment {
 pub fn Folder.own_names(self) -> List<OwnName> {
   claim every own: OwnName {
     result.count(other => other == own) == @times_recognized(own)
+  }
+
+  claim every id: Text {
+    result.count(own => own.kind_id == id)
+      == @descriptions.values().count(it => it.verdict == :counts_as(id))
   }
 
   @descriptions.values().filter_map(description => {
@@ -162,14 +179,36 @@ fn Folder.held(self, kinds: Kinds) -> Hand {
   own_names = @own_names()
   var held: Hand = Map()
   for kind_id, kind in kinds {
+    invariant every id: PaperId {
+      held.get(id)
+        == if @holds(id, kinds) and not _rest.has(id.kind_id) {
+          kinds.get(id.kind_id)
+        } else {
+          none
+        }
+    }
+
     // These aren't added up, since people tick what they've also described.
     ticked: Int = @ticked.get(kind_id) else 0
     entered = max(ticked, own_names.count(own => own.kind_id == kind_id))
     count = if kind.counts_each { entered } else { min(entered, 1) }
-    for ordinal in 1..=count { held[PaperId { kind_id, ordinal }] = kind }
+    add_papers(edit held, kind_id, kind, count)
   }
 
   held
+}
+
+fn add_papers(edit held: Hand, kind_id: Str, kind: Kind, count: Int) {
+  claim every id: PaperId {
+    held.get(id)
+      == if id.kind_id == kind_id and 1 <= id.ordinal <= count {
+        some(kind)
+      } else {
+        (old held).get(id)
+      }
+  }
+
+  for ordinal in 1..=count { held[PaperId { kind_id, ordinal }] = kind }
 }
 
 // ## What the claims mean
@@ -196,6 +235,18 @@ spec fn Folder.could_bring(self, ids: (Text, Text, Text), kinds: Kinds) -> Bool 
     }
 }
 
+spec fn first_papers(ids: (Text, Text, Text)) -> Plan {
+  (identity, address, income) = ids
+  Plan {
+    identity: PaperId { kind_id: identity },
+    address: PaperId { kind_id: address, ordinal: if address == identity { 2 } else { 1 } },
+    income: PaperId {
+      kind_id: income,
+      ordinal: [identity, address, income].count(id => id == income),
+    },
+  }
+}
+
 spec fn Folder.times_recognized(self, own: OwnName) -> Int {
   @descriptions.values()
     .count(it => it.wording.title == own.title and it.verdict == :counts_as(own.kind_id))
@@ -203,11 +254,6 @@ spec fn Folder.times_recognized(self, own: OwnName) -> Int {
 
 // The list says to bring a described document for this proof, which no longer counts as its kind.
 spec fn Folder.points_to_nothing(self, list: SentList, proof: Proof) -> Bool {
-  name_for(list, proof) is some(own)
-    and @times_recognized(own) < Proof.all.count(other => name_for(list, other) == own)
-}
-
-spec fn name_for(list: SentList, proof: Proof) -> OwnName? {
-  :bring(paper) = list.advice.get(proof) else return none
-  list.own_names.filter(own => own.kind_id == paper.kind_id).get(paper.ordinal - 1)
+  promises.name_for(proof, list.advice, list.own_names) is some(own)
+    and @times_recognized(own) < promises.times_named(own, list.advice, list.own_names)
 }

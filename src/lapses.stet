@@ -9,6 +9,10 @@ import ./state { State }
 
 pub fn report(before: State, edit after: State, edit tx: Tx, read_as: fn(Str) -> Reader) {
   for (customer_id, number) in lapsed_lists(before, after, tx.user_id, read_as) {
+    invariant every key: (Text, Int) {
+      if (old after).lapse_mails.row(key) is some(at) { after.lapse_mails.row(key) == at }
+    }
+
     after.lapse_mails.insert((customer_id, number), tx.now)
     notices.queue_lapse(edit tx, customer_id, number)
   }

@@ -1,6 +1,6 @@
 // What a customer is promised about their advice, for claims to use. It speaks of documents by id,
 // and shares no code with the matching, so that a slip there can't change it too.
-import ../share/advice { Advice, Answer, Move, Paper, PaperId, Remedy }
+import ../share/advice { Advice, Answer, Move, OwnName, Paper, PaperId, Remedy }
 import ../share/papers { Kind, Proof }
 import ./advising { Hand, Kinds }
 
@@ -53,6 +53,16 @@ pub spec fn still_applies(remedy: Remedy, held: Hand, rulebook: Kinds) -> Bool {
     and every move in remedy.moves {
       any _, kind in held { kind.name == move.name and kind.accepted.has(move.to) }
     }
+}
+
+// The described document that a list points to for this proof, if any.
+pub spec fn name_for(proof: Proof, sent: Advice, own_names: [OwnName]) -> OwnName? {
+  :bring(paper) = sent.get(proof) else return none
+  own_names.filter(own => own.kind_id == paper.kind_id).get(paper.ordinal - 1)
+}
+
+pub spec fn times_named(own: OwnName, sent: Advice, own_names: [OwnName]) -> Int {
+  Proof.all.count(proof => name_for(proof, sent, own_names) == own)
 }
 
 // ## Covering the proofs

@@ -128,9 +128,7 @@ pub fn lists_are_true(before: State, after: State, read_as: fn(Str) -> Reader) -
     reader = read_as(customer_id)
     list = row?.read(reader) else return false
     today = folders.open(before, reader).assess(before.kinds())
-    list.advice == today.advice
-      and list.own_names == today.own_names
-      and not today.is_held_back
+    list.advice == today.advice and list.own_names == today.own_names and not today.is_held_back
   })
 }
 

@@ -54,7 +54,17 @@ pub fn still_holds(sent: Advice, today: Advice, held: Hand, rulebook: Kinds) -> 
 // Whether each described document that a list says to bring still counts as its kind. The customer
 // may hold that kind in another way too, but the list points to this one. Two may share a title.
 pub fn own_names_hold(sent: Advice, sent_names: [OwnName], names_today: [OwnName]) -> Bool {
+  claim result == every proof: Proof {
+    if promises.name_for(proof, sent, sent_names) is some(own) {
+      promises.times_named(own, sent, sent_names) <= names_today.count(other => other == own)
+    }
+  }
+
   shown = sent.names_shown(sent_names)
+  prove every own: OwnName {
+    shown.count(other => other == own) == promises.times_named(own, sent, sent_names)
+  }
+
   shown.all(own => shown.count(other => other == own) <= names_today.count(other => other == own))
 }
 

@@ -51,7 +51,8 @@ pub view Answers(
     }
   </ul>
   <SeparatePapers advice={advice}/>
-  if Proof.all.count(proof => advice.covers(proof)) > 1 and not advice.names_shown(own_names).is_empty() {
+  if Proof.all.count(proof => advice.covers(proof)) > 1
+      and not advice.names_shown(own_names).is_empty() {
     <p class="verdict">
       "These must all be separate papers. One that you entered twice, such as by ticking it and describing it, can serve only once."
     </p>
@@ -118,7 +119,9 @@ view Suggestions(remedy: Remedy, is_brief: Bool, is_first: Bool = false) {
     <ul class={if is_brief { "names" } else { "with-conditions" }}>
       for paper in remedy.papers {
         <li>
-          {paper_label(paper.name, paper.ordinal)} if not is_brief { <small>{paper.condition}</small> }
+          {paper_label(paper.name, paper.ordinal)} if not is_brief {
+            <small>{paper.condition}</small>
+          }
         </li>
       }
     </ul>

@@ -95,7 +95,12 @@ view ListToSend(inquiry: Inquiry) {
 
   <aside class="card stack answer" aria-label="The list to send">
     <h2 class.complete={@advice.is_complete()}>{answers.tally(@advice)}</h2>
-    <Answers advice={@advice} own_names={inquiry.proposal.own_names} awaits_verdict={inquiry.is_held_back} is_brief={true}/>
+    <Answers
+      advice={@advice}
+      own_names={inquiry.proposal.own_names}
+      awaits_verdict={inquiry.is_held_back}
+      is_brief={true}
+    />
     if inquiry.ticket.tray is :closed {
       <p class="next-step">
         "This inquiry is closed. It opens again if the customer asks for a list."

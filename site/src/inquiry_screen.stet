@@ -98,7 +98,12 @@ view AnswerSoFar(mine: OwnInquiry) {
     <h2 role="status" class.complete={mine.advice.is_complete()}>
       {answers.headline(mine.advice)}
     </h2>
-    <Answers advice={mine.advice} own_names={mine.own_names} awaits_verdict={mine.is_held_back} is_brief={true}/>
+    <Answers
+      advice={mine.advice}
+      own_names={mine.own_names}
+      awaits_verdict={mine.is_held_back}
+      is_brief={true}
+    />
     <NextStep mine={mine}/>
   } else {
     <h2 role="status">"Tick a document to begin"</h2>
