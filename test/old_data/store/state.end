@@ -1,0 +1,2 @@
+
+528619759 28735 40 2 5268
