@@ -272,9 +272,7 @@ label.how-many {
   .letter { border: 0; box-shadow: none; padding: 0.5rem }
 
   /* The look only makes what's behind a dialog invisible, which prints as blank sheets. */
-  body:has(dialog[open]) :not(dialog[open], dialog[open] *, :has(dialog[open])) {
-    display: none !important;
-  }
+  :has(dialog[open]) > :not(dialog[open], :has(dialog[open])) { display: none !important }
   :has(dialog[open]) { min-height: 0; margin-block: 0; padding-block: 0 }
 }
 
