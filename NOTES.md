@@ -44,6 +44,7 @@
 - A customer can describe up to ten documents. A description is refused if it has more than four digits in a run of words that have digits, which rules out full dates too.
 - Asking for a list takes at least one tick or description. After that, clerks see the customer's later changes too.
 - A list is out of date once a document to bring is no longer held or accepted, fewer papers of a kind count than it says to bring, the description that it points to is removed or no longer counts as that kind, a name or condition on it changes, a gap is covered, or a suggestion would no longer work as written. A newly accepted kind only makes it so if a gap had no suggestions.
+- A clerk sees the titles that a list will show, and is stopped once if those change before it's sent.
 - An inquiry whose list is out of date returns to the desk, unless a clerk has closed it. Only its customer can reopen it.
 - A customer is mailed a link when they have a list or a question.
 - They're also mailed a link to their newest list when a ruling or a verdict turns it from current to out of date, unless the inquiry is closed or the change was their own. That's decided as the change is made, so reopening an inquiry sends nothing, and undoing a ruling doesn't take back a mail that has yet to go.

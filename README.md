@@ -1,6 +1,6 @@
 # What Papers Will Do
 
-A bank's inquiry desk. Newcomers tick the kinds of document that they hold, and see at once whether those cover identity, address and income. A specialist keeps the rulebook and rules on documents that aren't listed. A clerk sends each customer a list of what to bring and what would fill any gap, and an inquiry comes back to the desk if its list goes out of date.
+A bank's inquiry desk. Newcomers tick the kinds of document that they hold, and see at once whether those cover identity, address and income. A specialist keeps the rulebook and rules on documents that aren't listed. A clerk sends each customer a list of what to bring and what would fill any gap, and an inquiry comes back to the desk if its list goes out of date. If a ruling or a verdict did that, the customer is mailed.
 
     ADMIN_EMAIL=you@example.com ADMIN_PASSWORD=… stet run --watch    # http://127.0.0.1:8081
     stet test
@@ -10,11 +10,17 @@ Sign in as that admin, start the rulebook from common documents, and invite a cl
 
 NOTES.md has the rules and the open questions. In the code, start with src/matching.stet and src/advising.stet, which work out the answer. src/state.stet has the saved data and its rules, and src/access.stet says who may do what. site/ is the page, and share/ has what both sides use.
 
+## Limits
+- **One paper that's entered twice can't be detected.** Ticked as one kind and recognized as another, it can be given as two proofs. So can one that's described twice, if separate papers of its kind each count. The form says not to describe what's ticked, and an answer or a list that uses a described document along with another warns that they must be separate papers.
+- **The check for numbers goes by digits.** It lets through a number with few digits, such as ABCDE1234F, one with words between its groups, and one that's spelled out. It refuses some honest words, such as "W-2 2024" and "P60 2023/24".
+- **A mail can arrive twice** if the server stops just as the relay takes it.
+
 ## What's proved
 **The answer** (src/advising.stet and src/folders.stet, in the terms of src/promises.stet)
-- **No document serves as two proofs.** Each one that a customer is told to bring is of a kind that they ticked or had recognized, and is accepted as that proof. That starts from the saved rows. A document here means a kind, so it doesn't cover one paper that was entered as two kinds, or two papers of one kind (see NOTES.md).
-- **As many proofs are covered as can be,** so nobody is told that something is missing when their documents would cover everything.
-- **Whatever is suggested for a gap would fill it,** after the moves that are given with it. Every kind on the checklist that would fill it is suggested. That takes one gap at a time.
+- **No kind serves as more proofs than the customer has papers of it that count.** Each paper that they're told to bring is of a kind that they ticked or had recognized, and is accepted as that proof. That starts from the saved rows, so it takes their word that the papers are separate.
+- **As many proofs are covered as can be,** so nobody is told that something is missing when those papers would cover everything.
+- **Whatever is suggested for a gap would fill it,** after the moves that are given with it. Every kind on the checklist is suggested if one more paper of it would count and fill the gap, even a kind that they hold. That takes one gap at a time.
+- **No description names two papers,** and one only names a paper of the kind that it was recognized as. That the earliest ones are used, in order, is only tested.
 - **A list is judged out of date for just the reasons in NOTES.md.** Until then, each document to bring is still held and accepted, and no other assignment would cover more. Each suggestion is still on the checklist as it's worded, and each move is to a proof that the document is accepted as.
 - **An open inquiry is only out of the tray to send** while it's marked as answered and its list isn't out of date, or while it has a gap and a verdict is awaited.
 
@@ -22,9 +28,12 @@ These stop at `Folder.assess`, which the queries call. That the queries and the 
 
 **A reworded description** (src/descriptions.stet) is with the specialist whenever the call succeeds.
 
+**The lists that are picked for a mail about a lapse** (src/lapses.stet) are each their customer's newest, in an open inquiry, with no such mail on record, and never belong to whoever made the change. That just those which have lapsed are picked, and that each is then mailed and recorded, is only tested.
+
 **Every mutation** (src/state.stet and src/rules.stet), including any that's added later
-- **A new list is that answer,** for the documents and rulings of the moment, with the customer's own names for recognized documents. It names no gap while a verdict is awaited, and only goes to an open inquiry. An inquiry is only marked as answered along with a new list.
+- **A new list is that answer,** for the documents and rulings of the moment. It keeps just that answer's titles, and at most one for each paper to bring. It names no gap while a verdict is awaited, and only goes to an open inquiry. An inquiry is only marked as answered along with a new list.
 - **A list that has been sent is never changed or removed.** The function that reads a customer's lists returns each one's advice, names and note as they were saved.
+- **The record of a lapse's mail is never changed or removed.**
 - **No kind is given a name that another has,** and a described document is only recognized as a kind in the rulebook. Which names count as the same is only tested, and a Latin and a Cyrillic letter that look alike still make two.
 - **The wrong person can't act.** Only a specialist or an admin makes a ruling, or gives a verdict or takes one from someone else's document. Every ruling on a kind is kept with who made it. Only a clerk or an admin sends a list. Only a customer changes their own ticks and wording, or opens or reopens their inquiry.
 
@@ -41,15 +50,18 @@ The proofs take Stet's store and sign-in on trust, and say nothing of a call tha
 
 ## What's checked as it runs
 - That only an admin sets someone else's name.
+- That an answer uses a kind's papers in order, which is how a list knows how many it needs. Its type refuses any other.
 - That no description which seems to have a number is saved. Its type refuses one, and a claim keeps that test on both its title and its details.
 
 ## What's only tested
 - That each mutation saves what was asked, and each query passes on the right answer. src/routes.tests compares the server with a plain model on generated actions.
 - What the page shows, including its figures, lists, warnings and diagram. That includes the warning that a document can't be moved to two gaps, which is tried for every hand of two documents.
 - That a suggestion on a list which is still current would fill its gap. That's tried for every change of one ruling among three kinds.
-- Which of two equally good answers is given, and that a kind is suggested only once. The matching is proved to put identity first and then address, and the advice is compared with a slow model for every hand of four documents.
+- Which of two equally good answers is given, and that a kind is suggested only once. The matching is proved to put identity first and then address, and the advice is compared with a slow model for every hand of four documents, and of three kinds with up to three papers each.
 - That no mutation's reply tells a customer or a specialist what the queries don't, and that no reply tells a clerk what someone holds before they ask for a list. src/access.tests plays each scene with and without the secret, and finds new exports by itself.
-- Spotting a number in a description, which goes by its digits, so one that's spelled out gets through.
+- Spotting a number in a description.
+- That a dialog prints without the screen behind it. Those tests need Chromium.
+- That data from before separate papers counted gives the same answers and lists. test/old_data.mjs starts the built server on some.
 - The mail, screens that are out of date, people who act at once, lost replies, crashes and restarts.
 
 ## Stet's parts
