@@ -3,6 +3,7 @@ import extra/data_table { Query }
 import server/access_test { Customer }
 import server/scenarios { TestClient, anonymous, checkpoint }
 import server/two_worlds
+import ../share/account_types { AccountType, first_type_id, standard_account }
 import ../share/advice { Advice }
 import ../share/papers { Kind }
 import ../share/unlisted { Wording }
@@ -13,6 +14,7 @@ import ./desk { asking, clerk }
 import ./inquiry { say_how_many, set_ticks }
 import ./lists { Proposal, complete_set, customer_id, proposal_for, send_list }
 import ./main { play }
+import ./offers { change_type, savings }
 import ./people { invited }
 import ./rulebook { change_kind, kind_id, open_rulebook }
 import ./reset
@@ -142,6 +144,9 @@ fn rule_in_each_way(specialist: TestClient) {
 // two_worlds can't make up these calls' arguments by itself.
 fn try_other_calls(outsider: TestClient, id: Str, ticked_id: Str = "passport") {
   _ = outsider.post_call(Server.inquiry.set_count(ticked_id, 2))
+  _ = outsider.post_call(Server.offers.add(savings))
+  reworded = AccountType { ..standard_account, description: "Reworded." }
+  _ = outsider.post_call(Server.offers.change(first_type_id, Edit.of(standard_account, reworded)))
 
   wording = Wording { title: "Card", details: "From the town hall." }
   described = Described { number: 1, wording, verdict: :waiting, kind: none }
@@ -177,16 +182,17 @@ fn set_up_users(name: Str) -> Customer {
     staff: [copy admin, copy desk_clerk, copy specialist],
     staff_only: [
       "/_calls/people/* /_calls/desk/* /_calls/lists/send /_calls/rulebook/* /_calls/referrals/*",
+      "/_calls/offers/*",
     ],
     refused: [
       (signed_out, "/_calls/account/me"),
       (
         desk_clerk,
         all_but(
-          "/_calls/rulebook/entries /_calls/rulebook/entry /_calls/desk/* /_calls/lists/send"
+          "/_calls/rulebook/entries /_calls/rulebook/entry /_calls/offers/entries /_calls/offers/entry /_calls/desk/* /_calls/lists/send"
         ),
       ),
-      (specialist, all_but("/_calls/rulebook/* /_calls/referrals/*")),
+      (specialist, all_but("/_calls/rulebook/* /_calls/offers/* /_calls/referrals/*")),
     ],
     leavers: [(leaver, admin.new_call(Server.people.set_disabled(leaver_id, true)))],
   }
@@ -196,6 +202,15 @@ fn set_up_users(name: Str) -> Customer {
 // each.
 fn use_each_export(name: Str, user: TestClient, desk_clerk: TestClient, specialist: TestClient) {
   specialist.send(Server.rulebook.add_common())
+  not_taken =
+    Set.of(["Student card", "Tax notice"].map(kind_name => kind_id(specialist, kind_name)))
+  _ = specialist.send(Server.offers.add(AccountType {
+    ..savings,
+    name: "Type of {name}",
+    not_taken,
+  }))
+
+  change_type(specialist, "Type of {name}", it => it.is_on_offer = false)
   set_ticks(user, complete_set + ["Bank statement"])
   say_how_many(user, "Bank statement", 2)
   user.send(Server.inquiry.ask_for_list())
@@ -203,11 +218,11 @@ fn use_each_export(name: Str, user: TestClient, desk_clerk: TestClient, speciali
   spare = copy described_by(user)[2]
   reworded = Wording { ..spare.wording, details: "It belongs to {name}." }
   _ = user.send(Server.descriptions.reword(spare.number, Edit.of(spare.wording, reworded)))
-  user.send(Server.descriptions.remove(Seen.of(described_by(user)[2])))
 
   one_off = Kind { name: "Kind of {name}", is_listed: false }
   specialist.send(
     Server.referrals.recognize_as_new(next_referral(specialist, "Card of {name}"), one_off)
   )
   send_list(desk_clerk, name, "Welcome, {name}.")
+  user.send(Server.descriptions.remove(Seen.of(described_by(user)[2])))
 }

@@ -1,5 +1,6 @@
 // Documents that newcomers often hold, to start an empty rulebook from. The rulings are typical
 // ones and no bank's policy, so the specialist is asked to review them.
+import ../share/account_types { AccountType }
 import ../share/papers { Accepted, Group, Kind, KindName, Proof, Remark }
 
 pub const common_kinds: List<Kind> = [
@@ -26,6 +27,12 @@ pub const common_kinds: List<Kind> = [
   kind("Scholarship letter", :other, [:income], "For this academic year"),
   kind("Tax notice", :other, [:address, :income], "From the last year"),
 ]
+
+pub const basic_account = AccountType {
+  name: "Basic account",
+  description: "A simple account for receiving money and paying bills.",
+  needs: Accepted { identity: true, address: true },
+}
 
 fn kind(
   name: KindName,

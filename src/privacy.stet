@@ -13,6 +13,7 @@ import ./desk { Desk, Inquiry }
 import ./folders { Numbered }
 import ./inquiry { OwnInquiry }
 import ./lists { OwnLetters }
+import ./offers { TypeEntry, TypePage }
 import ./referrals { Pile, Referral, Referrals }
 import ./roles
 import ./rulebook { Entry, EntryPage }
@@ -30,6 +31,8 @@ pub type Question =
   | referral(customer_id: Text, number: Int)
   | rulebook
   | kind(id: Text)
+  | types
+  | account_type(id: Text)
 
 type Outcome =
   | me(Me)
@@ -41,6 +44,8 @@ type Outcome =
   | referral(Referral)
   | rulebook(List<Entry>)
   | kind(EntryPage)
+  | types(List<TypeEntry>)
+  | account_type(TypePage)
   | refused(CallError)
   | failed(error.Error)
 
@@ -50,6 +55,7 @@ table action_for(question: Question) -> Action? {
   :desk(_, _) or :desk_inquiry(_)     => :work_desk
   :referrals(_, _) or :referral(_, _) => :rule
   :rulebook or :kind(_)               => :read_rulebook
+  :types or :account_type(_)          => :read_rulebook
 }
 
 spec fn refusal(user: User, action: Action) -> CallError? {
@@ -73,6 +79,8 @@ fn ask(user: User, db: State, question: Question) -> Outcome {
     :referral(customer_id, number) => :referral(referrals.one(user, db, customer_id, number))
     :rulebook => :rulebook(rulebook.entries(user, db))
     :kind(id) => :kind(rulebook.entry(user, db, id))
+    :types => :types(offers.entries(user, db))
+    :account_type(id) => :account_type(offers.entry(user, db, id))
   } catch refusal {
     match refusal {
       CallError(e) => :refused(e)
@@ -92,6 +100,8 @@ pub fn specialist_learns_nothing_else(
 ) -> ProofOnly<Bool> fails nothing {
   proved require roles.with_rank(user.role) is :specialist
   proved require identical(a.rulings, b.rulings) and identical(a.history, b.history)
+  proved require identical(a.type_rulings, b.type_rulings)
+    and identical(a.type_history, b.type_history)
   proved require identical(a.descriptions, b.descriptions)
   proved require every id: Text {
     if id == user.id or has_ruled(a, id) { a.names.row(id) == b.names.row(id) }
@@ -106,15 +116,19 @@ pub fn specialist_learns_nothing_else(
   prove if question is :rulebook { identical(in_a, in_b) }
   prove if question is :referral(_, _) { identical(in_a, in_b) }
   prove if question is :kind(_) { identical(in_a, in_b) }
+  prove if question is :types { identical(in_a, in_b) }
+  prove if question is :account_type(_) { identical(in_a, in_b) }
   prove if question is :referrals(_, _) { identical(in_a, in_b) }
   proof_only(identical(in_a, in_b))
 }
 
 // A ruling or a verdict is shown with the name of whoever gave it.
 spec fn has_ruled(db: State, id: Text) -> Bool {
-  (any key: (Text, Int) { db.history.row(key)?.specialist_id == id }) or any key: (Text, Int) {
-    any reader: Reader { db.descriptions.row(key)?.read(reader)?.specialist_id == id }
-  }
+  (any key: (Text, Int) { db.history.row(key)?.specialist_id == id })
+    or (any key: (Text, Int) { db.type_history.row(key)?.specialist_id == id })
+    or any key: (Text, Int) {
+      any reader: Reader { db.descriptions.row(key)?.read(reader)?.specialist_id == id }
+    }
 }
 
 // ## Customers

@@ -8,6 +8,7 @@ import ./desk
 import ./inquiry
 import ./lists
 import ./notices
+import ./offers
 import ./people
 import ./referrals
 import ./reset
@@ -28,6 +29,7 @@ pub fn add(edit router: backend.Router) {
   desk.add_routes(edit router)
   inquiry.add_routes(edit router)
   lists.add_routes(edit router)
+  offers.add_routes(edit router)
   people.add_routes(edit router)
   referrals.add_routes(edit router)
   reset.add_routes(edit router)

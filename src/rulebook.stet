@@ -4,7 +4,8 @@ import server/backend { Tx, User }
 import ../share/papers { Kind }
 import ./access
 import ./account
-import ./common_kinds { common_kinds }
+import ./common_kinds { basic_account, common_kinds }
+import ./offers
 import ./state { Ruling, State }
 
 pub data Entry { key id: Text, kind: Kind }
@@ -35,11 +36,15 @@ export mutation add(user: User, edit db: State, edit tx: Tx, kind: Kind) -> Text
   add_kind(edit db, edit tx, kind)
 }
 
-// A kind that the rulebook already has keeps its ruling.
+// A kind or a type that the rulebook already has keeps its ruling.
 export mutation add_common(user: User, edit db: State, edit tx: Tx) {
   access.permit(user, :rule)
   for kind in common_kinds {
     if not is_taken(db, kind.name, none) { _ = add_kind(edit db, edit tx, kind) }
+  }
+
+  if not offers.is_taken(db, basic_account.name, none) {
+    _ = offers.add_type(edit db, edit tx, basic_account)
   }
 }
 

@@ -1,6 +1,7 @@
 // The tests that `State.rules` puts to every change. Each compares the saved data before and after
 // it. Those that look inside private rows are handed `read_as`, since they may not call it.
 import server/private_rows { Reader }
+import ../share/account_types { first_type_id }
 import ./access
 import ./folders
 import ./roles { Role }
@@ -37,6 +38,44 @@ pub fn new_names_are_apart(before: State, after: State) -> Bool {
     ruling => state.as_read(ruling.kind.name),
     name => after.rulings.count_by(it => it.name, name) <= 1,
   )
+}
+
+// ## Types of account
+
+pub fn types_are_by_specialist(before: State, after: State, role: Role) -> Bool {
+  after.type_rulings.all_changes(before.type_rulings, (_, _, _) => access.may(role, :rule))
+    and after.type_history.all_changes(before.type_history, (_, _, _) => access.may(role, :rule))
+}
+
+// This also stops one from being deleted.
+pub fn types_are_recorded(before: State, after: State, user_id: Str) -> Bool {
+  is_in_history = after.type_rulings.all_changes(before.type_rulings, (id, old_ruling, ruling) => {
+    ruling is some(made)
+      and made.specialist_id == user_id
+      and made.revision > (old_ruling?.revision else 0)
+      and after.type_history.get((id, made.revision)) == made
+  })
+
+  is_in_history
+    and after.type_history.all_new_values(
+      before.type_history,
+      made => made.specialist_id,
+      id => id == user_id,
+    )
+}
+
+// An index wouldn't do, since it has no entry for a first type that has never been edited.
+pub fn type_names_are_apart(before: State, after: State) -> Bool {
+  after.type_rulings.all_changes(before.type_rulings, (id, _, ruling) => {
+    name = state.as_read(ruling?.account_type.name else return true)
+    after.types().all((other_id, other) => other_id == id or state.as_read(other.name) != name)
+  })
+}
+
+pub fn first_type_stays_on_offer(before: State, after: State) -> Bool {
+  after.type_rulings.all_changes(before.type_rulings, (id, _, ruling) => {
+    id != first_type_id or ruling?.account_type.is_on_offer == true
+  })
 }
 
 // ## Inquiries

@@ -5,6 +5,7 @@ import server/members
 import server/private_rows { Private }
 import server/saved_state
 import server/store
+import ../share/account_types { AccountType, first_type_id, standard_account }
 import ../share/advice { Advice, OwnName }
 import ../share/papers { Kind, PaperCount, Remark }
 import ../share/unlisted { Verdict, Wording }
@@ -28,7 +29,10 @@ pub RulingIndexes is store.Indexes<Text, Ruling> {
   fn add_keys(edit self, _id: Text, ruling: Ruling) { @name.add(as_read(ruling.kind.name)) }
 }
 
-// What's left of a kind's name without its case, spaces, punctuation and invisible characters.
+// The same for a type of account.
+pub data TypeRuling { account_type: AccountType, revision: Int, specialist_id: Text, at: Moment }
+
+// What's left of a name without its case, spaces, punctuation and invisible characters.
 pub fn as_read(name: Str) -> Text {
   var kept = ""
   for c in unicode.nfkc(name).chars {
@@ -80,6 +84,10 @@ pub type State {
   pub rulings: store.Table<Text, Ruling, store.InMemory, RulingIndexes> = store.Table(),
   pub history: store.Table<(Text, Int), Ruling> = store.Table(),
 
+  // The same for types of account. Read them with `types`, since the first may have no row.
+  pub type_rulings: store.Table<Text, TypeRuling> = store.Table(),
+  pub type_history: store.Table<(Text, Int), TypeRuling> = store.Table(),
+
   // Each of these keys is a customer's id, or that and a number. A private row's owner is that
   // customer.
   pub ticks: store.Table<Text, Private<Ticks>> = store.Table(),
@@ -96,6 +104,21 @@ pub fn State.kinds(self) -> Map<Text, Kind> {
   claim every id: Text { result.get(id) == @rulings.row(id)?.kind }
 
   Map.of(@rulings.all().to_list(), ((id, ruling)) => (id, ruling.kind))
+}
+
+// The types of account, by id, oldest first.
+pub fn State.types(self) -> Map<Text, AccountType> {
+  claim every id: Text {
+    result.get(id) == match @type_rulings.row(id) {
+      some(ruling) => some(ruling.account_type)
+      none => if id == first_type_id { some(standard_account) } else { none }
+    }
+  }
+
+  var types = Map<Text, AccountType>()
+  types[first_type_id] = standard_account
+  for id, ruling in @type_rulings.all().to_map() { types[id] = ruling.account_type }
+  types
 }
 
 pub const database = saved_state.Database<State>.new()
@@ -125,9 +148,11 @@ pub State is saved_state.Stored {
     State {
       names,
       history,
+      type_history,
       lists,
       lapse_mails,
       rulings: _,
+      type_rulings: _,
       ticks: _,
       descriptions: _,
       requests: _,
@@ -154,6 +179,29 @@ pub State is saved_state.Stored {
     names_apart = rules.new_names_are_apart(before, after)
     kept_names_apart = tx.keeps_rule("no two kinds share a name", names_apart)
     proved require kept_names_apart
+
+    types_by_specialist = rules.types_are_by_specialist(before, after, role)
+    kept_types_by_specialist =
+      tx.keeps_rule("only a specialist changes a type of account", types_by_specialist)
+    proved require kept_types_by_specialist
+
+    type_history_fixed = type_history.all_old_rows(before.type_history, _ => false)
+    kept_type_history_fixed =
+      tx.keeps_rule("the record of changes to types is never changed", type_history_fixed)
+    proved require kept_type_history_fixed
+
+    types_recorded = rules.types_are_recorded(before, after, user_id)
+    kept_types_recorded =
+      tx.keeps_rule("each change to a type is recorded with who made it", types_recorded)
+    proved require kept_types_recorded
+
+    type_names_apart = rules.type_names_are_apart(before, after)
+    kept_type_names_apart = tx.keeps_rule("no two types share a name", type_names_apart)
+    proved require kept_type_names_apart
+
+    first_on_offer = rules.first_type_stays_on_offer(before, after)
+    kept_first_on_offer = tx.keeps_rule("the first type is always on offer", first_on_offer)
+    proved require kept_first_on_offer
 
     own = rules.ticks_are_own(before, after, user_id)
       and rules.wording_is_own(before, after, user_id, id => private_rows.read_as(id))

@@ -130,6 +130,53 @@ test "no two kinds share a name, but two that already do can still be ruled on" 
   )
 }
 
+fn force_type(edit db: State, id: Str, account_type: AccountType, revision: Int = 1) {
+  ruling = TypeRuling { account_type, revision, specialist_id: "sam", at: Moment.epoch() }
+  db.type_history.put((id, revision), ruling)
+  db.type_rulings.put(id, ruling)
+}
+
+const prepaid = AccountType { name: "Prepaid account" }
+
+fn with_prepaid() -> State {
+  var db = sample()
+  force_type(edit db, "prepaid", prepaid)
+  db
+}
+
+test "only a specialist changes a type of account" {
+  role = each(Role.all)
+  expect broken_rule("sam", role, db => force_type(edit db, "prepaid", prepaid))
+    == if role is :specialist | :admin { "" } else { "only a specialist changes a type of account" }
+}
+
+test "each change to a type is recorded with who made it, and none is deleted" {
+  (rule, before) = ("each change to a type is recorded with who made it", with_prepaid())
+  expect broken_rule("sam", :admin, before, db => force_type(edit db, "prepaid", prepaid, 2)) == ""
+  expect broken_rule("sue", :admin, before, db => force_type(edit db, "prepaid", prepaid, 2))
+    == rule
+  expect broken_rule("sam", :admin, before, db => db.type_rulings.remove("prepaid")) == rule
+  expect rule == broken_rule("sam", :admin, before, db => {
+    _ = db.type_rulings.update("prepaid", ruling => ruling.account_type.is_on_offer = false)
+  })
+
+  expect broken_rule("sam", :admin, before, db => db.type_history.remove(("prepaid", 1)))
+    == "the record of changes to types is never changed"
+}
+
+test "no two types share a name, even with a first type that was never edited" {
+  twin = AccountType { name: each("PREPAID-account", "standard  account") }
+  expect broken_rule("sam", :specialist, with_prepaid(), db => force_type(edit db, "twin", twin))
+    == "no two types share a name"
+}
+
+test "the first type is always on offer" {
+  withdrawn = AccountType { ..prepaid, is_on_offer: false }
+  expect broken_rule("sam", :specialist, db => force_type(edit db, "prepaid", withdrawn)) == ""
+  expect broken_rule("sam", :specialist, db => force_type(edit db, first_type_id, withdrawn))
+    == "the first type is always on offer"
+}
+
 test "only a customer says which documents they hold" {
   rule = "only a customer says which documents they hold"
   anns = Private("ann", Ticks { counts: Map() })

@@ -1,0 +1,22 @@
+// The types of account that the bank has, and what each asks of a customer's papers.
+import ./papers { Accepted, KindName, Remark }
+
+// The proofs that an account needs.
+pub type Needs = Accepted where it.identity, "Every account needs proof of identity."
+
+pub data AccountType {
+  name: KindName,
+  description: Remark = "",
+  needs: Needs = Accepted { identity: true },
+  not_taken: Set<Text> = Set(),  // the ids of the kinds of document that it doesn't take
+  is_on_offer: Bool = true,
+}
+
+pub const first_type_id = "first"
+
+// The first type as it starts. It's only saved once it's edited, so old data has it too.
+pub const standard_account = AccountType {
+  name: "Standard account",
+  description: "Our full account for everyday banking.",
+  needs: Accepted { identity: true, address: true, income: true },
+}

@@ -1,0 +1,125 @@
+import tasks
+import server/scenarios { TestClient, kill, start }
+import ../share/account_types { standard_account }
+import ../share/papers { Accepted, Proof }
+import ./account { joined }
+import ./desk { clerk }
+import ./main { play }
+import ./people { invited }
+import ./rulebook { open_rulebook }
+
+with scenarios
+
+pub fn type_id(staff: TestClient, name: Str) -> Text {
+  found = staff.send(Server.offers.entries()).first_where(entry => entry.account_type.name == name)
+  copy (found else panic("it isn't in the rulebook")).id
+}
+
+pub fn change_type(specialist: TestClient, name: Str, make_edit: fn(edit AccountType)) {
+  id = type_id(specialist, name)
+  saved = specialist.send(Server.offers.entry(id)).account_type
+  var edited = copy saved
+  make_edit(edit edited)
+  _ = specialist.send(Server.offers.change(id, Edit.of(saved, edited)))
+}
+
+pub const savings = AccountType {
+  name: "Savings account",
+  needs: Accepted { identity: true, income: true },
+}
+
+fn type_names(staff: TestClient) -> List<Text> {
+  staff.send(Server.offers.entries()).map(entry => Text(entry.account_type.name))
+}
+
+test "an empty rulebook has Standard account, which needs every proof and takes every kind" {
+  play(() => {
+    [first] = clerk().send(Server.offers.entries()) else never
+    AccountType { name, needs, not_taken, is_on_offer, .. } = first.account_type
+    expect name == "Standard account" and needs.proofs() == Proof.all
+    expect not_taken.is_empty() and is_on_offer
+  })
+}
+
+test "the common documents come with Basic account, unless a type has that name" {
+  play(() => {
+    sam = open_rulebook()
+    expect type_names(sam) == ["Standard account", "Basic account"]
+    expect sam.send(Server.offers.entries())[1].account_type.needs.proofs()
+      == [Proof.identity, :address]
+
+    change_type(sam, "Basic account", it => it.name = "Starter account")
+    change_type(sam, each("Standard account", "Starter account"), it => it.name = "BASIC account")
+    before = sam.send(Server.offers.entries())
+    sam.send(Server.rulebook.add_common())
+    expect sam.send(Server.offers.entries()) == before
+  })
+}
+
+test "each change is recorded with who made it, and the first type stays first" {
+  play(() => {
+    (sam, (sue, _)) = (open_rulebook(), invited("sue", :admin))
+    _ = sam.send(Server.offers.add(savings))
+    change_type(sam, "Standard account", it => it.name = "Full account")
+    change_type(sue, "Full account", it => it.needs = Accepted { identity: true })
+    change_type(sam, "Full account", _ => {})
+    kill()
+    start([])
+    expect type_names(sam) == ["Full account", "Basic account", "Savings account"]
+    expect clerk()
+        .send(Server.offers.entry(first_type_id)).history
+        .map(it => "{it.specialist}: {it.account_type.needs.proofs().size}")
+      == ["sue: 1", "sam: 3"]
+  })
+}
+
+test "a type is refused if its name is taken, it needs no identity, or it's the first and off offer" {
+  play(() => {
+    sam = open_rulebook()
+    before = sam.send(Server.offers.entries())
+    taken = "The rulebook already has a type of account with that name."
+    for name in ["basic  ACCOUNT", "Standard-account"] {
+      expect sam.send(Server.offers.add(AccountType { name })) fails e and e.message == taken
+    }
+
+    expect change_type(sam, "Standard account", it => it.name = "basic  ACCOUNT") fails e
+      and e.message == taken
+    expect change_type(sam, "Standard account", it => it.is_on_offer = false) fails e
+      and e.message == "The first type of account is always on offer."
+    expect change_type(sam, "Basic account", it => it.not_taken.add("made up")) fails e
+      and e.message == "That kind of document isn't in the rulebook."
+
+    // No page could send this, since its type can't hold it.
+    body = `{"account_type": {"name": "Nameless", "needs": {"address": true}}}`
+    reply = sam.with_header("idempotency-key", "nameless").post("/_calls/offers/add", body)
+    expect reply.status() == 400 and reply.contains("Every account needs proof of identity.")
+    expect sam.send(Server.offers.entries()) == before
+  })
+}
+
+test "neither a clerk nor a customer can change a type" {
+  play(() => {
+    (sam, outsider) = (open_rulebook(), if each(true, false) { clerk() } else { joined("ann") })
+    before = sam.send(Server.offers.entries())
+    refusal = "Only a specialist can rule on documents."
+    expect outsider.send(Server.offers.add(savings)) fails e and e.message == refusal
+    expect outsider.send(
+      Server.offers.change(first_type_id, Edit.of(standard_account, savings))
+    ) fails e and e.message == refusal
+    expect sam.send(Server.offers.entries()) == before
+  })
+}
+
+test "of three specialists who add one name or edit one type at once, one succeeds" {
+  play(() => {
+    staff = ["al", "bo", "cy"].map(name => invited(name, :specialist).0)
+    added = tasks.map_index(3, i => staff[i].post_call(Server.offers.add(savings)))
+    changed = tasks.map_index(3, i => {
+      renamed = AccountType { ..standard_account, name: "Account {i}" }
+      staff[i].post_call(Server.offers.change(first_type_id, Edit.of(standard_account, renamed)))
+    })
+
+    for replies in [added, changed] { expect replies.count(reply => reply.status() == 200) == 1 }
+    expect type_names(staff[0]).size == 2
+  })
+}
