@@ -46,6 +46,7 @@ form [role=combobox] { width: 100%; max-width: none }
 form > p { margin: 0 }
 .back + * { margin-top: 0.5rem }
 .me { color: inherit; text-decoration: none; --gap: 0.5rem }
+.tight { --gap: 0.375rem }
 .short-form { max-width: 28rem }
 
 /* A screen's work, with a narrower column beside it if there's room. */

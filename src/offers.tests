@@ -1,4 +1,5 @@
 import tasks
+import test_tabs { css }
 import server/scenarios { TestClient, kill, start }
 import ../share/account_types { standard_account }
 import ../share/papers { Accepted, Proof }
@@ -6,7 +7,7 @@ import ./account { joined }
 import ./desk { clerk }
 import ./main { play }
 import ./people { invited }
-import ./rulebook { open_rulebook }
+import ./rulebook { kind_id, open_rulebook }
 
 with scenarios
 
@@ -121,5 +122,73 @@ test "of three specialists who add one name or edit one type at once, one succee
 
     for replies in [added, changed] { expect replies.count(reply => reply.status() == 200) == 1 }
     expect type_names(staff[0]).size == 2
+  })
+}
+
+// ## The screens
+
+const not_taken_field = "Documents that it doesn't take, if any"
+
+test "a specialist adds a type and changes it, and both are shown" with test_tabs {
+  play(() => {
+    sam = open_rulebook()
+    tab = sam.open_tab("/rulebook")
+    tab.click("Types of account")
+    tab.click("Add a type")
+    expect tab.is_checked("Identity") and tab.is_disabled("Identity")
+    tab.type("Name", "basic account")
+    tab.type("A line that describes it", "For putting money by.")
+    tab.click("Income")
+    for name in ["Tax notice", "Payslip"] {
+      tab.type(not_taken_field, name)
+      tab.click(css("[role=option]", text: name))
+    }
+
+    tab.click("Add to the rulebook")
+    expect tab.is_visible("The rulebook already has a type of account with that name.")
+    tab.type("Name", "Savings account")
+    tab.click("Add to the rulebook")
+    expect tab.texts(css("tbody a")) == ["Standard account", "Basic account", "Savings account"]
+    expect tab.texts(css("tbody td"))[9..]
+      == ["For putting money by.", "Identity Income", "Payslip, Tax notice"]
+
+    tab.click("Savings account")
+    tab.click(css(".chip:first-child .chip-remove"))
+    tab.click("Address")
+    tab.click("Offer it to customers")
+    tab.click("Save the change")
+    expect tab.texts(css(".history .badge"))
+      == ["Identity", "Address", "Income", "Identity", "Income"]
+    expect tab.texts(css(".history p")) == [
+      "For putting money by.",
+      "Doesn't take: Tax notice",
+      "Off offer",
+      "For putting money by.",
+      "Doesn't take: Payslip, Tax notice",
+    ]
+    expect tab.texts(css(".history small")).all(line => line.starts_with("sam, Mar 1, 2027"))
+    tab.click(css(".back a"))
+    expect tab.texts(css("tbody td"))[8] == "Savings account Off offer"
+  })
+}
+
+test "a clerk reads the types, and the first one's history goes back to how it started"
+    with test_tabs {
+  play(() => {
+    sam = open_rulebook()
+    expect not sam.open_tab("/rulebook/types/{first_type_id}").is_visible("Offer it to customers")
+    payslip = kind_id(sam, "Payslip")
+    change_type(sam, "Standard account", it => {
+      it.name = "Full account"
+      it.not_taken.add(payslip)
+    })
+
+    tab = clerk().open_tab("/rulebook?part=types")
+    expect not tab.is_visible("Add a type")
+    tab.click("Full account")
+    [changed, started] = tab.texts(css(".history li")) else never
+    expect changed.contains("Doesn't take: Payslip") and not started.contains("Payslip")
+    expect started.contains("Then called “Standard account”") and started.ends_with("As it started")
+    expect not tab.is_visible("Save the change")
   })
 }

@@ -15,6 +15,7 @@ import ./referral_screen
 import ./referrals_screen
 import ./reset_screens
 import ./rulebook_screen
+import ./type_screens
 import ./welcome { Welcome }
 
 const config = site.Config {}

@@ -104,7 +104,7 @@ pub view KindFields(edit kind: Draft<Kind>) {
   </label>
 }
 
-view ProofBox(proof: Proof, edit is_accepted: Draft<Bool>) {
+pub view ProofBox(proof: Proof, edit is_accepted: Draft<Bool>) {
   <label class="choice proof-{proof.name}">
     <input type="checkbox" checked={edit @is_accepted}/>
     <ProofIcon proof={proof}/>

@@ -1,31 +1,60 @@
-// The staff's table of what the bank accepts.
+// The staff's tables of what the bank accepts.
 import fields
 import icons { Icon }
 import extra/data_table { DataTable }
+import widgets/tabs
 import ../../share/papers { Accepted, Proof }
 import ../../src/account
+import ../../src/offers
 import ../../src/rulebook { Entry }
 import ./layout { Shell }
+import ./type_screens { TypeTable }
 
-view RulebookScreen() at "/rulebook" in Shell {
+table Part | label: Str {
+  kinds    | "Kinds of document"
+  types    | "Types of account"
+}
+
+view RulebookScreen(edit part: Part = :kinds) at "/rulebook" in Shell {
   live entries = await Server.rulebook.entries()
+  live types = await Server.offers.entries()
   live me = await Server.account.me()
 
   <title>"Rulebook"</title>
   <header>
     <hgroup>
       <h1>"Rulebook"</h1>
-      <p>"The kinds of document that the bank knows, and what it accepts each one as."</p>
+      <p>"What the bank accepts each kind of document as, and what each type of account needs."</p>
     </hgroup>
     if @me.allowed.has(:rule) {
-      <a class="button primary" href="/rulebook/new"><Icon name={icons.plus}/>"Add a kind"</a>
+      match @part {
+        :kinds => <a class="button primary" href="/rulebook/new">
+          <Icon name={icons.plus}/>"Add a kind"
+        </a>
+        :types => <a class="button primary" href="/rulebook/types/new">
+          <Icon name={icons.plus}/>"Add a type"
+        </a>
+      }
     }
   </header>
-  if @entries.is_empty() {
-    <EmptyRulebook may_rule={@me.allowed.has(:rule)}/>
-  } else {
-    <KindTable entries={@entries}/>
-  }
+  <tabs.Tabs
+    id="parts"
+    aria-label="Rulebook"
+    items={Part.all}
+    selected={@part}
+    on.select={@part = value}
+  >
+    view label(each_part) { {each_part.label} }
+  </tabs.Tabs>
+  <tabs.Panel id="parts">
+    if @part is :types {
+      <TypeTable types={@types} kinds={@entries}/>
+    } else if @entries.is_empty() {
+      <EmptyRulebook may_rule={@me.allowed.has(:rule)}/>
+    } else {
+      <KindTable entries={@entries}/>
+    }
+  </tabs.Panel>
 }
 
 view EmptyRulebook(may_rule: Bool) {
