@@ -1,5 +1,5 @@
 // The types of account that the bank has, and what each asks of a customer's papers.
-import ./papers { Accepted, KindName, Remark }
+import ./papers { Accepted, Kind, KindName, Remark }
 
 // The proofs that an account needs.
 pub type Needs = Accepted where it.identity, "Every account needs proof of identity."
@@ -10,6 +10,16 @@ pub data AccountType {
   needs: Needs = Accepted { identity: true },
   not_taken: Set<Text> = Set(),  // the ids of the kinds of document that it doesn't take
   is_on_offer: Bool = true,
+}
+
+// The proofs that a paper of this kind could serve as in opening this account.
+pub fn AccountType.uses_for(self, kind_id: Str, kind: Kind) -> Accepted {
+  if @not_taken.has(kind_id) { return Accepted {} }
+  Accepted {
+    identity: kind.accepted.identity and @needs.identity,
+    address: kind.accepted.address and @needs.address,
+    income: kind.accepted.income and @needs.income,
+  }
 }
 
 pub const first_type_id = "first"

@@ -1,5 +1,7 @@
-// What a customer is told: a document to bring for each proof, or else what would fill the gap. It
-// has its own copy of every name and condition, so it still reads the same after a ruling changes.
+// What a customer is told: a document to bring for each proof that an account needs, or else what
+// would fill the gap. It has its own copy of every name and condition, so it still reads the same
+// after a ruling changes.
+import ./account_types { first_type_id }
 import ./papers { Proof }
 
 // One of a customer's separate papers. Those of each kind count from 1.
@@ -25,14 +27,22 @@ pub data Move { key to: Proof, name: Text }
 // says how the customer's own documents would shift along to cover it.
 pub data Remedy { key proof: Proof, papers: List<Paper>, moves: List<Move> }
 
-pub type Answer = bring(Paper) | gap(List<Remedy>)
+pub type Answer = bring(Paper) | gap(List<Remedy>) | not_needed
 
 pub fn Answer.kind_id(self) -> Text? {
   if self is :bring(paper) { paper.kind_id } else { none }
 }
 
+// The account that some advice is for. What was saved before there were types has these defaults.
+pub data AccountName { type_id: Text = first_type_id, name: Text = "Standard account" }
+
 // A kind's first proof has its first paper, and so on, so no paper serves as two proofs.
-pub data Advice { identity: Answer, address: Answer, income: Answer }
+pub data Advice {
+  account: AccountName = AccountName {},
+  identity: Answer,
+  address: Answer,
+  income: Answer,
+}
   where is_next_paper(identity, none, none)
     and is_next_paper(address, identity.kind_id(), none)
     and is_next_paper(income, identity.kind_id(), address.kind_id())
@@ -52,7 +62,12 @@ pub fn Advice.get(self, proof: Proof) -> read Answer {
 }
 
 pub fn Advice.covers(self, proof: Proof) -> Bool { @get(proof) is :bring(_) }
-pub fn Advice.gaps(self) -> List<Proof> { Proof.all.filter(proof => not @covers(proof)) }
+pub fn Advice.gaps(self) -> List<Proof> { Proof.all.filter(proof => @get(proof) is :gap(_)) }
+
+// The proofs that its account needs.
+pub fn Advice.proofs(self) -> List<Proof> {
+  Proof.all.filter(proof => @get(proof) is not :not_needed)
+}
 
 // How many papers of this kind there are to bring.
 pub fn Advice.count_of(self, kind_id: Str) -> Int {
@@ -98,5 +113,5 @@ proof fn count_three(names: [OwnName], own: OwnName, a: Int, b: Int, c: Int) {
 }
 
 pub fn Advice.is_complete(self) -> Bool {
-  @covers(:identity) and @covers(:address) and @covers(:income)
+  @identity is not :gap(_) and @address is not :gap(_) and @income is not :gap(_)
 }

@@ -1,5 +1,6 @@
 // Works out a customer's advice from the papers that they hold.
-import ../share/advice { Advice, Answer, Move, Paper, PaperId, Remedy }
+import ../share/account_types { AccountType }
+import ../share/advice { AccountName, Advice, Answer, Move, Paper, PaperId, Remedy }
 import ../share/papers { Accepted, Kind, Proof }
 import ./matching { Assignment }
 import ./promises { Plan }
@@ -7,16 +8,21 @@ import ./promises { Plan }
 // Kinds of document, by id.
 pub type Kinds = Map<Text, Kind>
 
+// Types of account, by id, oldest first.
+pub type Types = Map<Text, AccountType>
+
 // The papers of a customer's that count, each with its kind. A kind's papers are in their order.
 pub type Hand = Map<PaperId, Kind>
 
 // A gap's suggestions come from the kinds in `rulebook` that are on the checklist.
-pub fn advise(held: Hand, rulebook: Kinds) -> Advice {
-  // The customer holds each document that they're told to bring, and the bank accepts it.
+pub fn advise(held: Hand, rulebook: Kinds, type_id: Str, account: AccountType) -> Advice {
+  claim promises.is_for(result, type_id, account)
+
+  // The customer holds each document that they're told to bring, and the account takes it.
   claim every proof: Proof {
     if result.get(proof) is :bring(paper) {
       held.get(paper.id()) is some(kind)
-        and kind.accepted.has(proof)
+        and promises.serves(paper.kind_id, kind, proof, account)
         and paper.name == kind.name
         and paper.condition == kind.condition
     }
@@ -31,90 +37,95 @@ pub fn advise(held: Hand, rulebook: Kinds) -> Advice {
     }
   }
 
-  // As many proofs are covered as can be, even if that isn't all three.
-  claim promises.covers_most(result, held)
+  // As many proofs are covered as can be, even if that isn't all of them.
+  claim promises.covers_most(result, held, account)
 
-  // Nobody is told that something is missing when three of their documents would cover everything.
-  claim every a, for_identity in held {
-    every b, for_address in held {
-      every c, for_income in held {
-        if a != b
-            and a != c
-            and b != c
-            and for_identity.accepted.identity
-            and for_address.accepted.address
-            and for_income.accepted.income {
-          result.is_complete()
-        }
-      }
-    }
+  // Nobody is told that something is missing when their documents would cover everything.
+  claim every plan: Plan {
+    if plan.opens(held, account) { result.is_complete() }
   }
 
   // Whatever is suggested for a gap would fill it, and every listed kind that would is suggested.
   claim every gap: Proof {
     if result.get(gap) is :gap(remedies) {
-      promises.all_would_fill(remedies, promises.plan_in(result), gap, held, rulebook)
-        and promises.none_is_left_out(remedies, promises.plan_in(result), gap, held, rulebook)
+      promises.all_would_fill(remedies, promises.plan_in(result), gap, held, rulebook, account)
+        and promises.none_is_left_out(
+          remedies,
+          promises.plan_in(result),
+          gap,
+          held,
+          rulebook,
+          account,
+        )
     }
   }
 
-  chosen = matching.best(documents(held))
+  chosen = matching.best(documents(held, account))
 
   // The claims speak of ids, and `best` of positions.
   prove every plan: Plan {
-    if plan.works(held) { plan.covered_count() <= chosen.covered_count() }
+    if plan.works(held, account) { plan.covered_count() <= chosen.covered_count() }
   } by {
-    prove by_position(plan, held).is_valid(documents(held))
-  }
-
-  prove every a, _ in held {
-    every b, _ in held {
-      every c, _ in held {
-        if Plan { identity: a, address: b, income: c }.works(held) { chosen.covered_count() == 3 }
-      }
-    }
+    prove by_position(plan, held).is_valid(documents(held, account))
   }
 
   Advice {
-    identity: answer(held, chosen, :identity, rulebook),
-    address: answer(held, chosen, :address, rulebook),
-    income: answer(held, chosen, :income, rulebook),
+    account: AccountName { type_id, name: account.name },
+    identity: answer(held, chosen, :identity, rulebook, account),
+    address: answer(held, chosen, :address, rulebook, account),
+    income: answer(held, chosen, :income, rulebook, account),
   }
 }
 
 // An Assignment counts documents in this order.
-fn documents(held: Hand) -> List<Accepted> { held.map((_, kind) => kind.accepted) }
+fn documents(held: Hand, account: AccountType) -> List<Accepted> {
+  held.map((id, kind) => account.uses_for(id.kind_id, kind))
+}
 
-fn answer(held: Hand, chosen: Assignment, proof: Proof, rulebook: Kinds) -> Answer {
-  proved require chosen.is_best(documents(held))
+fn answer(
+  held: Hand,
+  chosen: Assignment,
+  proof: Proof,
+  rulebook: Kinds,
+  account: AccountType,
+) -> Answer {
+  proved require chosen.is_best(documents(held, account))
   claim (result is :bring(_)) == chosen.covers(proof)
+  claim (result is :not_needed) == not account.needs.has(proof)
 
+  if not account.needs.has(proof) { return :not_needed }
   match chosen.get(proof) {
     some(at) => :bring(paper(held.key_at(at), held.value_at(at)))
-    none => :gap(remedies_for(held, chosen, proof, rulebook))
+    none => :gap(remedies_for(held, chosen, proof, rulebook, account))
   }
 }
 
 // Each kind is suggested once, in the way that moves the fewest documents.
-fn remedies_for(held: Hand, chosen: Assignment, gap: Proof, rulebook: Kinds) -> List<Remedy> {
-  proved require chosen.is_best(documents(held)) and not chosen.covers(gap)
-  claim promises.all_would_fill(result, by_id(chosen, held), gap, held, rulebook)
-  claim promises.none_is_left_out(result, by_id(chosen, held), gap, held, rulebook)
+fn remedies_for(
+  held: Hand,
+  chosen: Assignment,
+  gap: Proof,
+  rulebook: Kinds,
+  account: AccountType,
+) -> List<Remedy> {
+  proved require chosen.is_best(documents(held, account)) and not chosen.covers(gap)
+  claim promises.all_would_fill(result, by_id(chosen, held), gap, held, rulebook, account)
+  claim promises.none_is_left_out(result, by_id(chosen, held), gap, held, rulebook, account)
 
   var found = List<Remedy>(), known = Set<Text>()
-  ways = ways_to_fill(held, chosen, gap)
+  ways = ways_to_fill(held, chosen, gap, account)
   for at, way in ways {
     // What's been found is right, and each kind that an earlier way could use is suggested.
-    invariant promises.all_would_fill(found, by_id(chosen, held), gap, held, rulebook)
+    invariant promises.all_would_fill(found, by_id(chosen, held), gap, held, rulebook, account)
     invariant every id: Text { known.has(id) == promises.suggests(found, id) }
 
     invariant every done in ways[..at] {
       every id, kind in rulebook {
-        if promises.could_add(id, kind, done.proof, held) { known.has(id) }
+        if promises.could_add(id, kind, done.proof, held, account) { known.has(id) }
       }
     }
 
-    papers = new_papers(held, rulebook, way.proof, edit known)
+    papers = new_papers(held, rulebook, way.proof, account, edit known)
     if not papers.is_empty() { found.push(Remedy { ..way, papers }) }
   }
 
@@ -122,39 +133,50 @@ fn remedies_for(held: Hand, chosen: Assignment, gap: Proof, rulebook: Kinds) -> 
 }
 
 // Each proof that a new document could serve as, with no papers yet. The fewest moves come first.
-fn ways_to_fill(held: Hand, chosen: Assignment, gap: Proof) -> List<Remedy> {
-  proved require chosen.is_best(documents(held)) and not chosen.covers(gap)
-  claim every way in result { promises.makes_room(way, by_id(chosen, held), gap, held) }
+fn ways_to_fill(held: Hand, chosen: Assignment, gap: Proof, account: AccountType) -> List<Remedy> {
+  proved require chosen.is_best(documents(held, account)) and not chosen.covers(gap)
+  claim every way in result {
+    promises.makes_room(way, by_id(chosen, held), gap, held, account)
+  }
+
   claim every opened: Proof {
     every plan: Plan {
-      if plan.works(held) and plan.lacks_only(opened, by_id(chosen, held), gap) {
+      if plan.works(held, account) and plan.lacks_only(opened, by_id(chosen, held), gap) {
         any way in result { way.proof == opened }
       }
     }
   }
 
-  var ways = Proof.all.filter_map(proof => way_to_fill(held, chosen, gap, proof))
+  var ways = Proof.all.filter_map(proof => way_to_fill(held, chosen, gap, proof, account))
   ways.sort_by(way => way.moves.size)
   ways
 }
 
-fn way_to_fill(held: Hand, chosen: Assignment, gap: Proof, opened: Proof) -> Remedy? {
-  proved require chosen.is_best(documents(held)) and not chosen.covers(gap)
+fn way_to_fill(
+  held: Hand,
+  chosen: Assignment,
+  gap: Proof,
+  opened: Proof,
+  account: AccountType,
+) -> Remedy? {
+  proved require chosen.is_best(documents(held, account)) and not chosen.covers(gap)
   claim if result is some(way) {
-    way.proof == opened and promises.makes_room(way, by_id(chosen, held), gap, held)
+    way.proof == opened and promises.makes_room(way, by_id(chosen, held), gap, held, account)
   }
 
   claim if result is none {
     every plan: Plan {
-      not (plan.works(held) and plan.lacks_only(opened, by_id(chosen, held), gap))
+      not (plan.works(held, account) and plan.lacks_only(opened, by_id(chosen, held), gap))
     }
   }
 
-  found = matching.make_room(documents(held), chosen, gap, opened)
+  found = matching.make_room(documents(held, account), chosen, gap, opened)
   prove every plan: Plan {
-    if plan.works(held) and plan.lacks_only(opened, by_id(chosen, held), gap) { found is not none }
+    if plan.works(held, account) and plan.lacks_only(opened, by_id(chosen, held), gap) {
+      found is not none
+    }
   } by {
-    prove by_position(plan, held).is_valid(documents(held))
+    prove by_position(plan, held).is_valid(documents(held, account))
   }
 
   moved = try found
@@ -162,7 +184,10 @@ fn way_to_fill(held: Hand, chosen: Assignment, gap: Proof, opened: Proof) -> Rem
 }
 
 fn moves(held: Hand, before: Assignment, after: Assignment) -> List<Move> {
-  proved require before.is_valid(documents(held)) and after.is_valid(documents(held))
+  proved require every proof: Proof {
+    if after.get(proof) is some(at) { at < held.size }
+  }
+
   claim by_id(after, held).comes_from(by_id(before, held), result, held)
 
   Proof.all.filter_map(to => {
@@ -171,11 +196,17 @@ fn moves(held: Hand, before: Assignment, after: Assignment) -> List<Move> {
   })
 }
 
-// One more paper of each kind on the checklist that would count as `proof`, apart from the kinds
+// One more paper of each kind on the checklist that would serve as `proof`, apart from the kinds
 // that are already `known`.
-fn new_papers(held: Hand, rulebook: Kinds, proof: Proof, edit known: Set<Text>) -> List<Paper> {
+fn new_papers(
+  held: Hand,
+  rulebook: Kinds,
+  proof: Proof,
+  account: AccountType,
+  edit known: Set<Text>,
+) -> List<Paper> {
   claim every found in result {
-    promises.is_on_offer(found, proof, rulebook)
+    promises.is_on_offer(found, proof, rulebook, account)
       and promises.is_one_more(found.id(), held)
       and not (old known).has(found.kind_id)
   }
@@ -185,19 +216,19 @@ fn new_papers(held: Hand, rulebook: Kinds, proof: Proof, edit known: Set<Text>) 
   }
 
   claim every id, kind in rulebook {
-    if promises.could_add(id, kind, proof, held) { known.has(id) }
+    if promises.could_add(id, kind, proof, held, account) { known.has(id) }
   }
 
   var papers = List<Paper>()
   for id, kind in rulebook {
     // The prover can find this by itself, but only after a long search.
     invariant every found in papers {
-      promises.is_on_offer(found, proof, rulebook)
+      promises.is_on_offer(found, proof, rulebook, account)
         and promises.is_one_more(found.id(), held)
         and not (old known).has(found.kind_id)
     }
 
-    if not kind.is_listed or not kind.accepted.has(proof) { continue }
+    if not kind.is_listed or not account.uses_for(id, kind).has(proof) { continue }
     next = next_paper(held, id)
     if (next.ordinal == 1 or kind.counts_each) and known.add(id) { papers.push(paper(next, kind)) }
   }

@@ -1,3 +1,4 @@
+import ../share/account_types { first_type_id, standard_account }
 import ./common_kinds { common_kinds }
 
 // One paper of each of these kinds.
@@ -5,12 +6,16 @@ pub fn one_each(kinds: Kinds) -> Hand {
   Map.of(kinds.keys(), kind_id => (PaperId { kind_id }, kinds[kind_id]))
 }
 
+pub fn standard_advice(held: Hand, rulebook: Kinds) -> Advice {
+  advise(held, rulebook, first_type_id, standard_account)
+}
+
 // The advice for someone who holds these of the common kinds, whose ids are their names.
 fn advice_for(names: [Str]) -> Advice {
   everything: Kinds = Map.of(common_kinds, kind => (Text(kind.name), kind))
   var held = copy everything
   held.retain((name, _) => names.has(name))
-  advise(one_each(held), everything)
+  standard_advice(one_each(held), everything)
 }
 
 pub fn remedies(answer: Answer) -> List<Remedy> {
@@ -40,7 +45,8 @@ test "a passport can fill a gap in income, if two documents move along" {
 }
 
 test "a gap has no remedies if the bank accepts nothing for it" {
-  expect advise(Map(), Map()) == Advice { identity: :gap([]), address: :gap([]), income: :gap([]) }
+  expect standard_advice(Map(), Map())
+    == Advice { identity: :gap([]), address: :gap([]), income: :gap([]) }
 }
 
 // ## A slow model, which shares no code with the matching
@@ -71,13 +77,17 @@ pub const every_ruling: List<Accepted> = List.filled_by(8, bits => Accepted {
   income: bits & 4 != 0,
 })
 
+pub const every_need: List<Accepted> = every_ruling.filter(needs => needs.identity)
+
 test "nothing more could be covered, and just the kinds that would fill a gap are suggested" {
   documents = [each(every_ruling), each(every_ruling), each(every_ruling), each(every_ruling)]
   (held, unheld) = (numbered("held", documents), numbered("unheld", every_ruling))
   var suggestible = copy held
   for id, kind in unheld { suggestible[id] = kind }
 
-  advice = advise(one_each(held), suggestible)
+  account = AccountType { name: "Account", needs: each(every_need) }
+  advice = advise(one_each(held), suggestible, "id", account)
+  expect advice.proofs() == account.needs.proofs()
   covered = Proof.all.filter(proof => advice.covers(proof))
   for gap in advice.gaps() {
     expect not can_cover(documents, covered + [gap])
@@ -89,6 +99,20 @@ test "nothing more could be covered, and just the kinds that would fill a gap ar
       unheld.keys().filter(id => can_cover(documents + [unheld[id].accepted], covered + [gap]))
     expect suggested.sorted() == would_fill
     for remedy in remedies(advice.get(gap)) { check_moves(advice, gap, remedy, suggestible) }
+  }
+}
+
+test "to an account, a kind that it doesn't take is as good as one that isn't in the rulebook" {
+  kinds = numbered("kind", [each(every_ruling), each(every_ruling), each(every_ruling)])
+  account = AccountType { name: "Account", needs: each(every_need) }
+  for refused in kinds.keys() {
+    var held = copy kinds, rest = copy kinds
+    held.retain((id, _) => id != "kind 2")
+    choosy = AccountType { ..account, not_taken: Set.of([refused]) }
+    advice = advise(one_each(held), kinds, "id", choosy)
+    held.retain((id, _) => id != refused)
+    rest.retain((id, _) => id != refused)
+    expect advice == advise(one_each(held), rest, "id", account)
   }
 }
 
@@ -111,6 +135,7 @@ test "with several papers of a kind, ties go by the rulebook, and one more is su
   set_time_limit(2m)
   var kinds = numbered("kind", [each(every_ruling), each(every_ruling), each(every_ruling)])
   for id in kinds.keys() { kinds[id].counts_each = true }
+  account = AccountType { name: "Account", needs: each(every_need) }
   for counts in 0..64 {
     var held: Hand = Map()
     for at, kind_id in kinds.keys() {
@@ -119,12 +144,13 @@ test "with several papers of a kind, ties go by the rulebook, and one more is su
       }
     }
 
-    check_separate_papers(held, kinds)
+    check_separate_papers(held, kinds, account)
   }
 }
 
-fn check_separate_papers(held: Hand, kinds: Kinds) {
-  (advice, documents) = (advise(held, kinds), held.values().map(kind => kind.accepted))
+fn check_separate_papers(held: Hand, kinds: Kinds, account: AccountType) {
+  (advice, documents) =
+    (advise(held, kinds, "id", account), held.values().map(kind => kind.accepted))
   covered = Proof.all.filter(proof => advice.covers(proof))
 
   // Each proof has the first paper that leaves enough for those after it.

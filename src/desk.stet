@@ -9,7 +9,7 @@ import ../share/advice { PaperId }
 import ../share/papers { Kind, Proof }
 import ./access
 import ./account
-import ./advising { Kinds }
+import ./advising { Kinds, Types }
 import ./descriptions { Described }
 import ./folders { Assessment, Folder }
 import ./lists { Letter, Proposal }
@@ -55,7 +55,7 @@ pub data Inquiry {
 // Whoever asked first comes first, unless the query says otherwise.
 export query list(user: User, db: State, tray: Tray, query: Query) -> Desk {
   access.permit(user, :work_desk)
-  (kinds, words) = (db.kinds(), query.search_words())
+  (kinds, types, words) = (db.kinds(), db.types(), query.search_words())
   var rows = List<DeskRow>(), counts = Tray.all.map(_ => 0)
   for customer_id, request in db.requests.all().to_map() {
     name = account.name_of(db, customer_id)
@@ -67,7 +67,7 @@ export query list(user: User, db: State, tray: Tray, query: Query) -> Desk {
       continue
     }
 
-    (its_tray, row) = summarize(db, user, customer_id, kinds)
+    (its_tray, row) = summarize(db, user, customer_id, kinds, types)
     counts[Int(its_tray)] += 1
     if its_tray == tray { rows.push(row) }
   }
@@ -83,9 +83,15 @@ export query list(user: User, db: State, tray: Tray, query: Query) -> Desk {
   Desk { page: query.page_of(rows), counts }
 }
 
-fn summarize(db: State, user: User, customer_id: Str, kinds: Kinds) -> (Tray, DeskRow) {
+fn summarize(
+  db: State,
+  user: User,
+  customer_id: Str,
+  kinds: Kinds,
+  types: Types,
+) -> (Tray, DeskRow) {
   folder = folders.open(db, access.desk_reader(db, user, customer_id))
-  today = folder.assess(kinds)
+  today = folder.assess(kinds, types)
   Ticket { tray, asked_at, .. } = Ticket(customer_id, folder, today)
   name = account.name_of(db, customer_id)
   (
@@ -103,7 +109,7 @@ fn summarize(db: State, user: User, customer_id: Str, kinds: Kinds) -> (Tray, De
 export query one(user: User, db: State, customer_id: Text) -> Inquiry {
   reader = access.desk_reader(db, user, customer_id)
   (folder, letters) = (folders.open(db, reader), lists.letters(db, reader))
-  today = folder.assess(db.kinds())
+  today = folder.assess(db.kinds(), db.types())
   Inquiry {
     name: account.name_of(db, customer_id),
     ticket: Ticket(customer_id, folder, today),
@@ -125,6 +131,6 @@ export query one(user: User, db: State, customer_id: Text) -> Inquiry {
 export mutation close(user: User, edit db: State, seen: Seen<Ticket>) {
   customer_id = seen.value.customer_id
   folder = folders.open(db, access.desk_reader(db, user, customer_id))
-  seen.check_unchanged(Ticket(customer_id, folder, folder.assess(db.kinds())))
+  seen.check_unchanged(Ticket(customer_id, folder, folder.assess(db.kinds(), db.types())))
   _ = db.requests.update(customer_id, request => request.stage = :closed)
 }

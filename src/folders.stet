@@ -2,9 +2,10 @@
 // only access.stet gives out.
 import server/private_rows { Private, Reader }
 import server/store
+import ../share/account_types { AccountType, first_type_id }
 import ../share/advice { Advice, OwnName, PaperId }
 import ../share/papers { Kind, PaperCount, Proof }
-import ./advising { Hand, Kinds }
+import ./advising { Hand, Kinds, Types }
 import ./promises { Plan }
 import ./standing { Tray }
 import ./state { Description, Request, SentList, State }
@@ -79,20 +80,24 @@ pub fn inside<T: Copy + Owned>(row: Private<T>, reader: Reader) -> T {
 
 pub fn Folder.is_empty(self) -> Bool { @ticked.is_empty() and @descriptions.is_empty() }
 
-pub fn Folder.assess(self, kinds: Kinds) -> Assessment {
+pub fn Folder.assess(self, kinds: Kinds, types: Types) -> Assessment {
+  require types.has(first_type_id)
+  spec its_account = types[first_type_id]
+
   // The rule on new lists calls this too, so only these claims would notice a slip in it.
   claim every id: PaperId {
     result.held.get(id) == if @holds(id, kinds) { kinds.get(id.kind_id) } else { none }
   }
 
-  claim promises.is_right(result.advice, result.held, kinds)
+  claim promises.is_for(result.advice, first_type_id, its_account)
+  claim promises.is_right(result.advice, result.held, kinds, its_account)
 
   // No kind serves as more proofs than the customer has papers of it that count.
   claim every id: Text { result.advice.count_of(id) <= @papers_that_count(id, kinds) }
 
   // Nobody is told that something is missing when those papers would cover everything.
   claim every ids: (Text, Text, Text) {
-    if @could_bring(ids, kinds) { result.advice.is_complete() }
+    if @could_bring(ids, kinds, its_account) { result.advice.is_complete() }
   }
 
   // Each name is the title of a description that was recognized as its kind, and none is used
@@ -102,19 +107,27 @@ pub fn Folder.assess(self, kinds: Kinds) -> Assessment {
   }
 
   claim result.is_held_back
-    == (promises.plan_in(result.advice).covered_count() < 3
+    == (not promises.plan_in(result.advice).opens(result.held, its_account)
       and any _, description in @descriptions {
         description.verdict is :waiting | :unclear(_) | :answered(_)
       })
 
   claim result.is_out_of_date
-    == (@newest_list is some(list) and any proof: Proof {
-      not promises.reads_true(list.advice.get(proof), proof, result.advice, result.held, kinds)
-        or @points_to_nothing(list, proof)
-    })
+    == (@newest_list is some(list)
+      and (list.advice.account != result.advice.account or any proof: Proof {
+        not promises.reads_true(
+          list.advice.get(proof),
+          proof,
+          result.advice,
+          result.held,
+          kinds,
+          its_account,
+        ) or @points_to_nothing(list, proof)
+      }))
 
   claim if @newest_list is some(list) and not result.is_out_of_date {
-    promises.is_safe_to_follow(list.advice, result.held, kinds)
+    promises.is_for(list.advice, first_type_id, its_account)
+      and promises.is_safe_to_follow(list.advice, result.held, kinds, its_account)
   }
 
   // An open inquiry is only set aside while its list is current, or a verdict is awaited.
@@ -133,16 +146,17 @@ pub fn Folder.assess(self, kinds: Kinds) -> Assessment {
   }
 
   (held, all_names) = (@held(kinds), @own_names())
-  advice = advising.advise(held, kinds)
+  account = types[first_type_id]
+  advice = advising.advise(held, kinds, first_type_id, account)
   prove every ids: (Text, Text, Text) {
-    if @could_bring(ids, kinds) { advice.is_complete() }
+    if @could_bring(ids, kinds, account) { advice.is_complete() }
   } by {
-    prove first_papers(ids).works(held)
+    prove first_papers(ids, account).opens(held, account)
   }
 
   is_held_back = standing.is_held_back(advice, @awaits_verdict())
   is_out_of_date = @newest_list is some(list)
-    and not (standing.still_holds(list.advice, advice, held, kinds)
+    and not (standing.still_holds(list.advice, advice, held, kinds, account)
       and standing.own_names_hold(list.advice, list.own_names, all_names))
   tray = @request.map(request => standing.tray(request.stage, is_out_of_date, is_held_back))
   own_names = advice.names_shown(all_names)
@@ -224,26 +238,49 @@ spec fn Folder.papers_that_count(self, kind_id: Text, kinds: Kinds) -> Int {
   if kind.counts_each { max(ticked, described) } else { min(1, ticked + described) }
 }
 
-// These kinds are accepted as identity, address and income, and there's a paper for each use.
-spec fn Folder.could_bring(self, ids: (Text, Text, Text), kinds: Kinds) -> Bool {
-  (identity, address, income) = ids
-  kinds.get(identity)?.accepted.identity == true
-    and kinds.get(address)?.accepted.address == true
-    and kinds.get(income)?.accepted.income == true
-    and every id in [identity, address, income] {
-      [identity, address, income].count(other => other == id) <= @papers_that_count(id, kinds)
+// These kinds would serve as identity, address and income, and there's a paper for each use. The
+// kind for a proof that the account doesn't need is ignored.
+spec fn Folder.could_bring(
+  self,
+  ids: (Text, Text, Text),
+  kinds: Kinds,
+  account: AccountType,
+) -> Bool {
+  every proof: Proof {
+    if kind_for(proof, ids, account) is some(id) {
+      kinds.get(id) is some(kind)
+        and promises.serves(id, kind, proof, account)
+        and Proof.all.count(other => kind_for(other, ids, account) == id)
+          <= @papers_that_count(id, kinds)
     }
+  }
 }
 
-spec fn first_papers(ids: (Text, Text, Text)) -> Plan {
-  (identity, address, income) = ids
+spec fn kind_for(proof: Proof, ids: (Text, Text, Text), account: AccountType) -> Text? {
+  if not account.needs.has(proof) { return none }
+  match proof {
+    :identity => ids.0
+    :address => ids.1
+    :income => ids.2
+  }
+}
+
+spec fn first_papers(ids: (Text, Text, Text), account: AccountType) -> Plan {
+  (identity, address, income) = (
+    kind_for(:identity, ids, account),
+    kind_for(:address, ids, account),
+    kind_for(:income, ids, account),
+  )
   Plan {
-    identity: PaperId { kind_id: identity },
-    address: PaperId { kind_id: address, ordinal: if address == identity { 2 } else { 1 } },
-    income: PaperId {
-      kind_id: income,
-      ordinal: [identity, address, income].count(id => id == income),
-    },
+    identity: identity.map(kind_id => PaperId { kind_id }),
+    address: address.map(kind_id => PaperId {
+      kind_id,
+      ordinal: if identity == kind_id { 2 } else { 1 },
+    }),
+    income: income.map(kind_id => PaperId {
+      kind_id,
+      ordinal: [identity, address, income].count(id => id == kind_id),
+    }),
   }
 }
 

@@ -36,7 +36,8 @@ export query mine(user: User, db: State) -> OwnInquiry {
   })
 
   checklist.retain(item => item.kind.is_listed or item.is_ticked)
-  Assessment { advice, own_names, is_held_back, is_out_of_date, tray, .. } = folder.assess(kinds)
+  Assessment { advice, own_names, is_held_back, is_out_of_date, tray, .. } =
+    folder.assess(kinds, db.types())
   OwnInquiry {
     checklist,
     descriptions: descriptions.all_shown(db, folder),

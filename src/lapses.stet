@@ -2,7 +2,7 @@
 // of every change and can't reply to anyone, so a specialist doesn't learn who was mailed.
 import server/private_rows { Reader }
 import server/saved_state { Tx }
-import ./advising { Kinds }
+import ./advising { Kinds, Types }
 import ./folders
 import ./notices
 import ./state { State }
@@ -38,6 +38,7 @@ fn lapsed_lists(
   if customer_ids.is_empty() { return [] }
 
   (old_kinds, kinds) = (before.kinds(), after.kinds())
+  (old_types, types) = (before.types(), after.types())
   customer_ids.filter_map(customer_id => {
     is_open = after.requests.get(customer_id)?.stage is some(:asked | :answered)
     if not is_open { return none }
@@ -45,19 +46,20 @@ fn lapsed_lists(
     if number == 0 or after.lapse_mails.has((customer_id, number)) { return none }
 
     reader = read_as(customer_id)
-    has_lapsed =
-      is_out_of_date(after, kinds, reader) and not is_out_of_date(before, old_kinds, reader)
+    has_lapsed = is_out_of_date(after, kinds, types, reader)
+      and not is_out_of_date(before, old_kinds, old_types, reader)
     if has_lapsed { some((customer_id, number)) } else { none }
   })
 }
 
-// A ruling may affect anyone who has asked for a list, and a verdict only its own customer. Whoever
-// made the change is left out.
+// A ruling on a kind or a type may affect anyone who has asked for a list, and a verdict only its
+// own customer. Whoever made the change is left out.
 fn may_be_affected(before: State, after: State, user_id: Str) -> List<Text> {
   claim every customer_id in result { customer_id != user_id }
 
   var customer_ids = List<Text>()
   has_same_rulings = after.rulings.all_changes(before.rulings, (_, _, _) => false)
+    and after.type_rulings.all_changes(before.type_rulings, (_, _, _) => false)
   if has_same_rulings {
     _ = after.descriptions.all_changes(before.descriptions, ((customer_id, _), _, _) => {
       if not customer_ids.has(customer_id) { customer_ids.push(customer_id) }
@@ -70,6 +72,6 @@ fn may_be_affected(before: State, after: State, user_id: Str) -> List<Text> {
   customer_ids.filter(customer_id => customer_id != user_id)
 }
 
-fn is_out_of_date(db: State, kinds: Kinds, reader: Reader) -> Bool {
-  folders.open(db, reader).assess(kinds).is_out_of_date
+fn is_out_of_date(db: State, kinds: Kinds, types: Types, reader: Reader) -> Bool {
+  folders.open(db, reader).assess(kinds, types).is_out_of_date
 }

@@ -12,6 +12,7 @@ import ./folders { describe_as, two_letters }
 import ./inquiry { say_how_many, set_ticks }
 import ./lists { complete_set, customer_id, send_list }
 import ./main { play }
+import ./offers { change_type }
 import ./referrals { next_referral }
 import ./rulebook { change_kind, kind_id, open_rulebook }
 import ./people
@@ -150,6 +151,18 @@ test "a new kind is mailed to someone whose list had nothing to suggest" {
     }
 
     expect all_mailed(since, "ann") == [1] and lapses_mailed(since, "bo").is_empty()
+  })
+}
+
+test "a change to a type is mailed as a ruling is, and the mail names no account" {
+  play(() => {
+    (sam, cleo, since, _) = (open_rulebook(), clerk(), checkpoint(), asking("ann", complete_set))
+    send_list(cleo, "ann")
+    change_type(sam, "Standard account", it => it.description = "Reworded.")
+    expect all_mailed(since, "ann").is_empty()
+    change_type(sam, "Standard account", it => it.needs.income = false)
+    expect all_mailed(since, "ann") == [1]
+    expect not last_as_reply(since.outgoing_calls("MAIL ann@example.com")).body.contains("account")
   })
 }
 

@@ -30,7 +30,7 @@ pub data OwnLetters { letters: List<Letter>, is_out_of_date: Bool, is_closed: Bo
 
 export query mine(user: User, db: State) -> OwnLetters {
   reader = access.own_reader(user)
-  today = folders.open(db, reader).assess(db.kinds())
+  today = folders.open(db, reader).assess(db.kinds(), db.types())
   OwnLetters {
     letters: letters(db, reader),
     is_out_of_date: today.is_out_of_date,
@@ -63,7 +63,7 @@ pub fn letters(db: State, reader: Reader) -> List<Letter> {
 export mutation send(user: User, edit db: State, edit tx: Tx, seen: Seen<Proposal>, note: Remark) {
   customer_id = seen.value.customer_id
   folder = folders.open(db, access.desk_reader(db, user, customer_id))
-  Assessment { advice, own_names, is_held_back, tray, .. } = folder.assess(db.kinds())
+  Assessment { advice, own_names, is_held_back, tray, .. } = folder.assess(db.kinds(), db.types())
   if tray == :closed {
     fail calls.invalid("This inquiry has been closed, so nothing was sent.")
   }

@@ -142,7 +142,7 @@ pub fn customer_learns_nothing_else(
   b: State,
 ) -> ProofOnly<Bool> fails nothing {
   proved require roles.with_rank(user.role) is :customer
-  proved require identical(a.rulings, b.rulings)
+  proved require identical(a.rulings, b.rulings) and identical(a.type_rulings, b.type_rulings)
   proved require identical(a.ticks.row(user.id), b.ticks.row(user.id))
   proved require identical(a.requests.row(user.id), b.requests.row(user.id))
   proved require agree_for(user.id, a.descriptions, b.descriptions)

@@ -1,27 +1,48 @@
 // What a customer is promised about their advice, for claims to use. It speaks of documents by id,
 // and shares no code with the matching, so that a slip there can't change it too.
+import ../share/account_types { AccountType }
 import ../share/advice { Advice, Answer, Move, OwnName, Paper, PaperId, Remedy }
 import ../share/papers { Kind, Proof }
 import ./advising { Hand, Kinds }
 
-// All that's promised of advice for someone who holds these papers.
-pub spec fn is_right(advice: Advice, held: Hand, rulebook: Kinds) -> Bool {
-  plan_in(advice).works(held) and covers_most(advice, held) and every proof: Proof {
-    match advice.get(proof) {
-      :bring(paper) => held.get(paper.id()) is some(kind)
-        and paper.name == kind.name
-        and paper.condition == kind.condition
-      :gap(remedies) => all_would_fill(remedies, plan_in(advice), proof, held, rulebook)
-        and none_is_left_out(remedies, plan_in(advice), proof, held, rulebook)
-    }
+// The account needs this proof, and takes this kind of document, which the bank accepts as it.
+pub spec fn serves(kind_id: Text, kind: Kind, proof: Proof, account: AccountType) -> Bool {
+  account.needs.has(proof) and not account.not_taken.has(kind_id) and kind.accepted.has(proof)
+}
+
+// The advice has this account's name, and speaks of just the proofs that it needs.
+pub spec fn is_for(advice: Advice, type_id: Text, account: AccountType) -> Bool {
+  advice.account.type_id == type_id and advice.account.name == account.name and every proof: Proof {
+    (advice.get(proof) is :not_needed) == not account.needs.has(proof)
   }
 }
 
+// All that's promised of advice for someone who holds these papers.
+pub spec fn is_right(advice: Advice, held: Hand, rulebook: Kinds, account: AccountType) -> Bool {
+  plan_in(advice).works(held, account)
+    and covers_most(advice, held, account)
+    and every proof: Proof {
+      match advice.get(proof) {
+        :bring(paper) => held.get(paper.id()) is some(kind)
+          and paper.name == kind.name
+          and paper.condition == kind.condition
+        :gap(remedies) => all_would_fill(remedies, plan_in(advice), proof, held, rulebook, account)
+          and none_is_left_out(remedies, plan_in(advice), proof, held, rulebook, account)
+        :not_needed => not account.needs.has(proof)
+      }
+    }
+}
+
 // Nobody who goes by an earlier list is turned away, or looks for a document in vain.
-pub spec fn is_safe_to_follow(sent: Advice, held: Hand, rulebook: Kinds) -> Bool {
-  plan_in(sent).works(held) and covers_most(sent, held) and every proof: Proof {
+pub spec fn is_safe_to_follow(
+  sent: Advice,
+  held: Hand,
+  rulebook: Kinds,
+  account: AccountType,
+) -> Bool {
+  plan_in(sent).works(held, account) and covers_most(sent, held, account) and every proof: Proof {
     if sent.get(proof) is :gap(remedies) {
-      every remedy in remedies { still_applies(remedy, held, rulebook) }
+      every remedy in remedies { still_applies(remedy, held, rulebook, account) }
     }
   }
 }
@@ -34,24 +55,33 @@ pub spec fn reads_true(
   today: Advice,
   held: Hand,
   rulebook: Kinds,
+  account: AccountType,
 ) -> Bool {
   match (sent, today.get(proof)) {
     (:bring(paper), _) => held.get(paper.id()) is some(kind)
-      and kind.accepted.has(proof)
+      and serves(paper.kind_id, kind, proof, account)
       and paper == Paper { ..paper, name: kind.name, condition: kind.condition }
-    (:gap(_), :bring(_)) => false
+    (:not_needed, _) => not account.needs.has(proof)
+    (:gap(_), :bring(_) | :not_needed) => false
     (:gap(remedies), :gap(remedies_today)) => (remedies.size > 0 or remedies_today.size == 0)
-      and every remedy in remedies { still_applies(remedy, held, rulebook) }
+      and every remedy in remedies { still_applies(remedy, held, rulebook, account) }
   }
 }
 
 // The branch would take each of a remedy's papers, and each document that it says to move.
-pub spec fn still_applies(remedy: Remedy, held: Hand, rulebook: Kinds) -> Bool {
+pub spec fn still_applies(
+  remedy: Remedy,
+  held: Hand,
+  rulebook: Kinds,
+  account: AccountType,
+) -> Bool {
   (every paper in remedy.papers {
-    is_on_offer(paper, remedy.proof, rulebook) and is_one_more(paper.id(), held)
+    is_on_offer(paper, remedy.proof, rulebook, account) and is_one_more(paper.id(), held)
   })
     and every move in remedy.moves {
-      any _, kind in held { kind.name == move.name and kind.accepted.has(move.to) }
+      any id, kind in held {
+        kind.name == move.name and serves(id.kind_id, kind, move.to, account)
+      }
     }
 }
 
@@ -78,13 +108,26 @@ pub spec fn Plan.get(self, proof: Proof) -> PaperId? {
   }
 }
 
-// The branch would take it: each document is held and accepted, and none serves as two proofs.
-pub spec fn Plan.works(self, held: Hand) -> Bool {
-  (if @identity is some(id) { held.get(id) is some(kind) and kind.accepted.identity })
-    and (if @address is some(id) { held.get(id) is some(kind) and kind.accepted.address })
-    and (if @income is some(id) { held.get(id) is some(kind) and kind.accepted.income })
+// The branch would take it: each document is held and serves, and none serves as two proofs.
+pub spec fn Plan.works(self, held: Hand, account: AccountType) -> Bool {
+  (if @identity is some(id) {
+    held.get(id) is some(kind) and serves(id.kind_id, kind, :identity, account)
+  })
+    and (if @address is some(id) {
+      held.get(id) is some(kind) and serves(id.kind_id, kind, :address, account)
+    })
+    and (if @income is some(id) {
+      held.get(id) is some(kind) and serves(id.kind_id, kind, :income, account)
+    })
     and (@identity is none or (@identity != @address and @identity != @income))
     and (@address is none or @address != @income)
+}
+
+// Each proof that the account needs has a separate paper that it takes.
+pub spec fn Plan.opens(self, held: Hand, account: AccountType) -> Bool {
+  @works(held, account) and every proof: Proof {
+    if account.needs.has(proof) { @get(proof) is not none }
+  }
 }
 
 pub spec fn Plan.covered_count(self) -> Int {
@@ -103,9 +146,9 @@ pub spec fn plan_in(advice: Advice) -> Plan {
 }
 
 // No other way of using these documents would cover more proofs.
-pub spec fn covers_most(advice: Advice, held: Hand) -> Bool {
+pub spec fn covers_most(advice: Advice, held: Hand, account: AccountType) -> Bool {
   every plan: Plan {
-    if plan.works(held) { plan.covered_count() <= plan_in(advice).covered_count() }
+    if plan.works(held, account) { plan.covered_count() <= plan_in(advice).covered_count() }
   }
 }
 
@@ -133,21 +176,27 @@ pub spec fn Plan.comes_from(self, current: Plan, moves: [Move], held: Hand) -> B
 }
 
 // After the remedy's moves, a new document for its proof would fill the gap and open no other.
-pub spec fn makes_room(remedy: Remedy, current: Plan, gap: Proof, held: Hand) -> Bool {
+pub spec fn makes_room(
+  remedy: Remedy,
+  current: Plan,
+  gap: Proof,
+  held: Hand,
+  account: AccountType,
+) -> Bool {
   any plan: Plan {
-    plan.works(held)
+    plan.works(held, account)
       and plan.comes_from(current, remedy.moves, held)
       and plan.lacks_only(remedy.proof, current, gap)
   }
 }
 
-// The paper is a kind on the checklist that's accepted as `proof`, in its ruling's own words.
+// The paper is a kind on the checklist that would serve as `proof`, in its ruling's own words.
 // It's only another of its kind if that would count.
-pub spec fn is_on_offer(paper: Paper, proof: Proof, rulebook: Kinds) -> Bool {
+pub spec fn is_on_offer(paper: Paper, proof: Proof, rulebook: Kinds, account: AccountType) -> Bool {
   rulebook.get(paper.kind_id) is some(kind)
     and kind.is_listed
     and (paper.ordinal == 1 or kind.counts_each)
-    and kind.accepted.has(proof)
+    and serves(paper.kind_id, kind, proof, account)
     and paper.name == kind.name
     and paper.condition == kind.condition
 }
@@ -160,9 +209,15 @@ pub spec fn is_one_more(id: PaperId, held: Hand) -> Bool {
 }
 
 // One more paper of this kind would count, and could be ticked to serve as `proof`.
-pub spec fn could_add(kind_id: Text, kind: Kind, proof: Proof, held: Hand) -> Bool {
+pub spec fn could_add(
+  kind_id: Text,
+  kind: Kind,
+  proof: Proof,
+  held: Hand,
+  account: AccountType,
+) -> Bool {
   kind.is_listed
-    and kind.accepted.has(proof)
+    and serves(kind_id, kind, proof, account)
     and (kind.counts_each or not held.has(PaperId { kind_id }))
 }
 
@@ -179,12 +234,13 @@ pub spec fn all_would_fill(
   gap: Proof,
   held: Hand,
   rulebook: Kinds,
+  account: AccountType,
 ) -> Bool {
   every remedy in remedies {
-    makes_room(remedy, current, gap, held)
+    makes_room(remedy, current, gap, held, account)
       and remedy.papers.size > 0
       and every paper in remedy.papers {
-        is_on_offer(paper, remedy.proof, rulebook) and is_one_more(paper.id(), held)
+        is_on_offer(paper, remedy.proof, rulebook, account) and is_one_more(paper.id(), held)
       }
   }
 }
@@ -196,12 +252,13 @@ pub spec fn none_is_left_out(
   gap: Proof,
   held: Hand,
   rulebook: Kinds,
+  account: AccountType,
 ) -> Bool {
   every opened: Proof {
     every plan: Plan {
-      if plan.works(held) and plan.lacks_only(opened, current, gap) {
+      if plan.works(held, account) and plan.lacks_only(opened, current, gap) {
         every id, kind in rulebook {
-          if could_add(id, kind, opened, held) { suggests(remedies, id) }
+          if could_add(id, kind, opened, held, account) { suggests(remedies, id) }
         }
       }
     }

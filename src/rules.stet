@@ -166,7 +166,7 @@ pub fn lists_are_true(before: State, after: State, read_as: fn(Str) -> Reader) -
   after.lists.all_changes(before.lists, ((customer_id, _), _, row) => {
     reader = read_as(customer_id)
     list = row?.read(reader) else return false
-    today = folders.open(before, reader).assess(before.kinds())
+    today = folders.open(before, reader).assess(before.kinds(), before.types())
     list.advice == today.advice and list.own_names == today.own_names and not today.is_held_back
   })
 }

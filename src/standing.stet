@@ -1,5 +1,6 @@
 // Where an inquiry stands. This is worked out afresh each time, so a change of ruling moves
 // inquiries from tray to tray without anyone having to find them.
+import ../share/account_types { AccountType }
 import ../share/advice { Advice, OwnName, Paper, PaperId, Remedy }
 import ../share/papers { Kind, Proof }
 import ./advising { Hand, Kinds }
@@ -21,32 +22,44 @@ pub table tray(stage: Stage, is_out_of_date: Bool, is_held_back: Bool) -> Tray {
 }
 
 // Whether a customer can still rely on a list, given the advice that they'd get today. The two may
-// differ harmlessly, as when the bank has come to accept one more kind.
-pub fn still_holds(sent: Advice, today: Advice, held: Hand, rulebook: Kinds) -> Bool {
+// differ harmlessly, as when the bank has come to accept one more kind. `account` is today's.
+pub fn still_holds(
+  sent: Advice,
+  today: Advice,
+  held: Hand,
+  rulebook: Kinds,
+  account: AccountType,
+) -> Bool {
   // Nobody is left to bring a document that won't be accepted, or to look for one that they don't
   // need.
   claim every proof: Proof {
     if result {
       match sent.get(proof) {
-        :bring(paper) => held.get(paper.id())?.accepted.has(proof) == true
-        :gap(_) => not today.covers(proof)
+        :bring(paper) => held.get(paper.id()) is some(kind)
+          and promises.serves(paper.kind_id, kind, proof, account)
+        :gap(_) => today.get(proof) is :gap(_)
+        :not_needed => not account.needs.has(proof)
       }
     }
   }
 
   // A list goes out of date for just the reasons that NOTES.md gives.
-  claim result == every proof: Proof {
-    promises.reads_true(sent.get(proof), proof, today, held, rulebook)
-  }
+  claim result
+    == (sent.account == today.account and every proof: Proof {
+      promises.reads_true(sent.get(proof), proof, today, held, rulebook, account)
+    })
 
+  if sent.account != today.account { return false }
   Proof.all.all(proof => match sent.get(proof) {
-    :bring(paper) => held.get(paper.id()) is some(kind) and is_still_accepted(paper, proof, kind)
+    :bring(paper) =>
+      held.get(paper.id()) is some(kind) and is_still_accepted(paper, proof, kind, account)
+    :not_needed => not account.needs.has(proof)
     :gap(remedies) => {
       :gap(remedies_today) = today.get(proof) else return false
 
       // The list said that nothing would fill this gap.
       if remedies.is_empty() { return remedies_today.is_empty() }
-      remedies.all(remedy => still_works(remedy, held, rulebook))
+      remedies.all(remedy => still_works(remedy, held, rulebook, account))
     }
   })
 }
@@ -68,19 +81,23 @@ pub fn own_names_hold(sent: Advice, sent_names: [OwnName], names_today: [OwnName
   shown.all(own => shown.count(other => other == own) <= names_today.count(other => other == own))
 }
 
-fn is_still_accepted(paper: Paper, proof: Proof, kind: Kind) -> Bool {
-  kind.accepted.has(proof) and kind.name == paper.name and kind.condition == paper.condition
+fn is_still_accepted(paper: Paper, proof: Proof, kind: Kind, account: AccountType) -> Bool {
+  account.uses_for(paper.kind_id, kind).has(proof)
+    and kind.name == paper.name
+    and kind.condition == paper.condition
 }
 
-fn still_works(remedy: Remedy, held: Hand, rulebook: Kinds) -> Bool {
+fn still_works(remedy: Remedy, held: Hand, rulebook: Kinds, account: AccountType) -> Bool {
   can_move = remedy.moves.all(move => {
-    held.any((_, kind) => kind.name == move.name and kind.accepted.has(move.to))
+    held.any(
+      (id, kind) => kind.name == move.name and account.uses_for(id.kind_id, kind).has(move.to)
+    )
   })
 
   can_move and remedy.papers.all(paper => {
     kind = rulebook.get(paper.kind_id) else return false
     kind.is_listed
-      and is_still_accepted(paper, remedy.proof, kind)
+      and is_still_accepted(paper, remedy.proof, kind, account)
       and would_add_one(paper.id(), kind, held)
   })
 }

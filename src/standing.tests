@@ -1,14 +1,21 @@
+import ../share/account_types { standard_account }
 import ../share/papers { Accepted, Kind }
-import ./advising { every_ruling, one_each, remedies }
+import ./advising { every_need, every_ruling, one_each, remedies, standard_advice }
 import ./common_kinds { common_kinds }
 
 // Whether a list that was sent to someone who held `then` still holds, after an edit of the
 // rulebook.
 fn holds(then: [Str], now: [Str], make_edit: fn(edit Kinds)) -> Bool {
   var kinds: Kinds = Map.of(common_kinds, kind => (Text(kind.name), kind))
-  sent = advising.advise(only(kinds, then), kinds)
+  sent = standard_advice(only(kinds, then), kinds)
   make_edit(edit kinds)
-  still_holds(sent, advising.advise(only(kinds, now), kinds), only(kinds, now), kinds)
+  still_holds(
+    sent,
+    standard_advice(only(kinds, now), kinds),
+    only(kinds, now),
+    kinds,
+    standard_account,
+  )
 }
 
 fn only(kinds: Kinds, names: [Str]) -> Hand {
@@ -67,13 +74,13 @@ test "a list is out of date if it says to move a document to a proof that it no 
   kinds["permit"] = Kind { name: "Permit", accepted: Accepted { identity: true, income: true } }
   kinds["bill"] = Kind { name: "Bill", accepted: Accepted { address: true } }
   kinds["passport"] = Kind { name: "Passport", accepted: Accepted { identity: true } }
-  sent = advising.advise(only(kinds, ["permit", "bill"]), kinds)
+  sent = standard_advice(only(kinds, ["permit", "bill"]), kinds)
   kinds["permit"].accepted = Accepted { identity: true, address: true }
   kinds["bill"].accepted.income = true
   held = only(kinds, ["permit", "bill"])
-  today = advising.advise(held, kinds)
+  today = standard_advice(held, kinds)
   expect today.identity == sent.identity and today.address == sent.address
-  expect not still_holds(sent, today, held, kinds)
+  expect not still_holds(sent, today, held, kinds, standard_account)
 }
 
 test "a list that suggests another statement is out of date once that wouldn't count" {
@@ -91,7 +98,37 @@ test "a list that had nothing to suggest is out of date once there is something"
     [Kind { name: "Payslip", accepted: Accepted { income: true } }],
     kind => (Text(kind.name), kind),
   )
-  expect not still_holds(advising.advise(Map(), Map()), advising.advise(Map(), kinds), Map(), kinds)
+  expect not still_holds(
+    standard_advice(Map(), Map()),
+    standard_advice(Map(), kinds),
+    Map(),
+    kinds,
+    standard_account,
+  )
+}
+
+// The same, for an edit of the list's account.
+fn holds_for(account: AccountType, hand: [Str], make_edit: fn(edit AccountType)) -> Bool {
+  kinds: Kinds = Map.of(common_kinds, kind => (Text(kind.name), kind))
+  held = only(kinds, hand)
+  var edited = copy account
+  make_edit(edit edited)
+  sent = advising.advise(held, kinds, "id", account)
+  still_holds(sent, advising.advise(held, kinds, "id", edited), held, kinds, edited)
+}
+
+test "a list is out of date if its account's name or proofs change, but not its description" {
+  (account, hand) = (AccountType { name: "Account", needs: each(every_need) }, each(enough, []))
+  needs = each(every_need)
+  expect holds_for(account, hand, it => it.needs = needs) == (needs == account.needs)
+  expect not holds_for(account, hand, it => it.name = "Renamed")
+  expect holds_for(account, hand, it => it.description = "Reworded.")
+}
+
+test "a list is out of date if its account stops taking a kind that it says to bring or suggests" {
+  expect not holds_for(standard_account, no_income, it => it.not_taken.add("Utility bill"))
+  expect not holds_for(standard_account, no_income, it => it.not_taken.add("Tax notice"))
+  expect holds_for(standard_account, no_income, it => it.not_taken.add("Passport"))
 }
 
 // Follows a list as a customer would, and says whether the branch would take all that they bring.
@@ -121,17 +158,17 @@ test "after any one ruling changes, a list holds just if it can still be followe
   var then: Kinds = Map()
   for at, name in names { then[name] = Kind { name, accepted: rulings[at] } }
 
-  sent = advising.advise(only(then, hand), then)
+  sent = standard_advice(only(then, hand), then)
   for name in names {
     for accepted in every_ruling {
       var now = copy then
       now[name].accepted = accepted
-      today = advising.advise(only(now, hand), now)
+      today = standard_advice(only(now, hand), now)
       has_news = sent.gaps().any(
         gap => today.covers(gap)
           or (remedies(sent.get(gap)).is_empty() and not remedies(today.get(gap)).is_empty())
       )
-      expect still_holds(sent, today, only(now, hand), now)
+      expect still_holds(sent, today, only(now, hand), now, standard_account)
         == (can_be_followed(sent, now) and not has_news)
     }
   }

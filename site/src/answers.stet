@@ -10,7 +10,8 @@ pub fn headline(advice: Advice) -> Text {
 }
 
 pub fn tally(advice: Advice) -> Text {
-  "{Proof.all.size - advice.gaps().size} of {Proof.all.size} proofs covered"
+  needed = advice.proofs().size
+  "{needed - advice.gaps().size} of {needed.with_noun("proof", "proofs")} covered"
 }
 
 pub fn paper_label(kind_name: Str, ordinal: Int) -> Text {
@@ -26,7 +27,7 @@ pub view Answers(
   is_brief: Bool = false,
 ) {
   <ul class="answers">
-    for proof in Proof.all {
+    for proof in advice.proofs() {
       <li class="proof-{proof.name}" class.gap={not advice.covers(proof)}>
         <Seal proof={proof} is_covered={advice.covers(proof)}/>
         <div>
@@ -45,6 +46,7 @@ pub view Answers(
               </p>
               <Remedies remedies={remedies} is_brief={is_brief}/>
             }
+            :not_needed => {}
           }
         </div>
       </li>
