@@ -127,7 +127,8 @@ label.how-many {
 
 /* The answer, proof by proof */
 .answer { background: var(--paper); --gap: 1rem }
-.answer > h2 { font-size: 1.4rem }
+.answer > hgroup > h2 { font-size: 1.4rem }
+.answer > hgroup { overflow-wrap: anywhere }
 .complete { color: var(--covered) }
 .answers { display: grid; gap: 1rem; margin: 0; padding: 0; list-style: none }
 .answers > li {

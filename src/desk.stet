@@ -19,6 +19,8 @@ import ./state { State }
 pub data DeskRow {
   key customer_id: Text,
   name: Text,
+  account_name: Text,
+  proofs: List<Proof>,  // those that their account needs
   gaps: List<Proof>,
   asked_at: Moment,
   is_out_of_date: Bool,
@@ -39,7 +41,8 @@ fn Ticket.new(customer_id: Str, folder: Folder, today: Assessment) -> Ticket {
   Ticket { customer_id, asked_at: request.asked_at, tray }
 }
 
-pub data HeldPaper { id: PaperId, kind: Kind }
+// `is_taken` is whether their account takes its kind.
+pub data HeldPaper { id: PaperId, kind: Kind, is_taken: Bool }
 
 pub data Inquiry {
   name: Text,
@@ -99,6 +102,8 @@ fn summarize(
     DeskRow {
       customer_id,
       name,
+      account_name: today.advice.account.name,
+      proofs: today.advice.proofs(),
       gaps: today.advice.gaps(),
       asked_at,
       is_out_of_date: today.is_out_of_date,
@@ -109,11 +114,17 @@ fn summarize(
 export query one(user: User, db: State, customer_id: Text) -> Inquiry {
   reader = access.desk_reader(db, user, customer_id)
   (folder, letters) = (folders.open(db, reader), lists.letters(db, reader))
-  today = folder.assess(db.kinds(), db.types())
+  types = db.types()
+  today = folder.assess(db.kinds(), types)
+  not_taken = types[today.advice.account.type_id].not_taken
   Inquiry {
     name: account.name_of(db, customer_id),
     ticket: Ticket(customer_id, folder, today),
-    held: today.held.map((id, kind) => HeldPaper { id, kind }),
+    held: today.held.map((id, kind) => HeldPaper {
+      id,
+      kind,
+      is_taken: not not_taken.has(id.kind_id),
+    }),
     descriptions: descriptions.all_shown(db, folder),
     proposal: Proposal {
       customer_id,

@@ -6,9 +6,10 @@ import ./descriptions { describe }
 import ./inquiry { holding, outcomes, set_ticks }
 import ./lists { complete_set, customer_id, proposal_for, send_list }
 import ./main { play }
+import ./offers { change_type }
 import ./people { invited }
 import ./referrals { next_referral, recognize_next }
-import ./rulebook { open_rulebook }
+import ./rulebook { kind_id, open_rulebook }
 
 with scenarios
 
@@ -27,7 +28,7 @@ pub fn tray_counts(clerk: TestClient) -> List<Int> {
 }
 
 fn column(tab: BrowserTab, number: Int) -> List<Text> {
-  tab.texts(css("tbody td")).chunks(4).map(cells => cells[number])
+  tab.texts(css("tbody td")).chunks(5).map(cells => cells[number])
 }
 
 test "the desk lists those who have asked, oldest first, with what each still needs"
@@ -41,7 +42,7 @@ test "the desk lists those who have asked, oldest first, with what each still ne
     expect anns_tab.is_visible("A clerk will send your list, and we'll email you when it's here.")
 
     tab = clerk().open_tab("/")
-    expect column(tab, 0) == ["bo", "ann"] and column(tab, 2) == ["Nothing", "Address, Income"]
+    expect column(tab, 0) == ["bo", "ann"] and column(tab, 3) == ["Nothing", "Address, Income"]
     expect tab.count(css("tbody .seal.gap")) == 2
     expect tab.texts(css("[role=tab] .badge")) == ["2", "0", "0", "0"]
     tab.click("Customer")
@@ -69,6 +70,29 @@ test "the diagram joins each document to the proofs that it's accepted as" with 
     expect tab.count(css(".diagram > svg path")) == 4 and tab.count(css("path.used")) == 2
     expect tab.attribute(css("path.used.proof-income"), "d") == "M0 37.5 C50 37.5 50 83.3 100 83.3"
     expect tab.attribute(css("path.proof-address"), "d") == "M0 12.5 C50 12.5 50 50 100 50"
+  })
+}
+
+test "the desk and its diagram have just the account's proofs, and the kinds that it takes"
+    with test_tabs {
+  play(() => {
+    (sam, cleo) = (open_rulebook(), clerk())
+    payslip = kind_id(sam, "Payslip")
+    change_type(sam, "Standard account", it => {
+      it.needs.address = false
+      it.not_taken.add(payslip)
+    })
+
+    _ = asking("ann", ["Driving license", "Utility bill", "Payslip"])
+    tab = cleo.open_tab("/")
+    expect column(tab, 1) == ["Standard account"] and column(tab, 3) == ["Income"]
+    expect tab.attribute(css(".seals"), "aria-label") == "1 of 2" and tab.count(css(".seal")) == 2
+    tab.click("ann")
+    expect tab.texts(css(".answer hgroup > *")) == ["1 of 2 proofs covered", "For Standard account"]
+    expect tab.texts(css(".diagram small"))
+      == ["Used for identity", "Spare", "This account doesn't take it"]
+    expect tab.count(css(".diagram .seal")) == 2 and tab.count(css(".diagram > svg path")) == 1
+    expect tab.attribute(css("path.used"), "d") == "M0 16.6 C50 16.6 50 25 100 25"
   })
 }
 

@@ -2,6 +2,7 @@
 import calls
 import server/backend { Now, User }
 import server/private_rows { Private }
+import ../share/account_types { AccountType }
 import ../share/advice { Advice, OwnName }
 import ../share/papers { Kind, PaperCount }
 import ./access
@@ -13,6 +14,7 @@ import ./state { Request, State, Ticks }
 pub data ChecklistItem { key id: Text, kind: Kind, is_ticked: Bool, count: PaperCount }
 
 pub data OwnInquiry {
+  account_type: AccountType,  // the one that they're answered for
   checklist: List<ChecklistItem>,
   descriptions: List<Described>,
   advice: Advice,
@@ -25,7 +27,7 @@ pub data OwnInquiry {
 
 export query mine(user: User, db: State) -> OwnInquiry {
   folder = folders.open(db, access.own_reader(user))
-  kinds = db.kinds()
+  (kinds, types) = (db.kinds(), db.types())
 
   // A kind that has been taken off the checklist stays there for those who had ticked it.
   var checklist = kinds.map((id, kind) => ChecklistItem {
@@ -37,8 +39,9 @@ export query mine(user: User, db: State) -> OwnInquiry {
 
   checklist.retain(item => item.kind.is_listed or item.is_ticked)
   Assessment { advice, own_names, is_held_back, is_out_of_date, tray, .. } =
-    folder.assess(kinds, db.types())
+    folder.assess(kinds, types)
   OwnInquiry {
+    account_type: types[advice.account.type_id],
     checklist,
     descriptions: descriptions.all_shown(db, folder),
     advice,

@@ -5,6 +5,7 @@ import ./account { joined }
 import ./common_kinds { common_kinds }
 import ./folders { describe_as }
 import ./main { play }
+import ./offers { change_type }
 import ./people { invited }
 import ./rulebook { change_kind, kind_id, open_rulebook }
 
@@ -121,6 +122,21 @@ test "a kind that's off the checklist still counts, but isn't offered or suggest
     expect not bo.open_tab("/").screen().contains("Payslip")
     expect bo.send(Server.inquiry.tick(each(kind_id(sam, "Payslip"), "made up"), true)) fails e
       and e.message.starts_with("That document is no longer on the checklist.")
+  })
+}
+
+test "the checklist and a description say if the account doesn't take a kind" with test_tabs {
+  play(() => {
+    (sam, ann) = (open_rulebook(), holding("ann", ["Passport", "Payslip"]))
+    describe_as(ann, sam, "Tax notice", ["Steuerbescheid"])
+    not_taken = Set.of(["Payslip", "Tax notice"].map(name => kind_id(sam, name)))
+    change_type(sam, "Standard account", it => it.not_taken = not_taken)
+    tab = ann.open_tab("/")
+    expect tab.texts(css(".choice:has(.warning) b")) == ["Payslip", "Tax notice"]
+    expect tab.texts(css(".description .badge")) == ["This account doesn't take it"]
+    expect outcomes(tab) == ["Passport", "Missing", "Missing"]
+    expect tab.texts(css(".proof-income .remedy li"))
+      == ["Employment contract", "Bank statement", "Benefits letter", "Scholarship letter"]
   })
 }
 

@@ -10,6 +10,7 @@ import ./descriptions { describe, described_by }
 import ./desk { asking, clerk, tray_counts }
 import ./inquiry { outcomes, set_ticks }
 import ./main { play }
+import ./offers { change_type }
 import ./people { invited }
 import ./referrals { recognize_next }
 import ./rulebook { change_kind, open_rulebook }
@@ -50,6 +51,27 @@ test "a clerk sends a list, and its customer alone can read it" with test_tabs {
     expect anns_tab.texts(css(".remedy li small"))[0] == "From the last three months"
     expect anns_tab.is_visible("From cleo: We open at nine.")
     expect joined("bo").open_tab("/lists?number=1").is_visible("No list yet")
+  })
+}
+
+test "a list names its account, and asks for as many documents as that needs" with test_tabs {
+  play(() => {
+    (sam, cleo, ann) = (open_rulebook(), clerk(), asking("ann", complete_set))
+    send_list(cleo, "ann")
+    change_type(sam, "Standard account", it => {
+      it.name = "Prepaid account"
+      it.needs = Accepted { identity: true }
+    })
+
+    send_list(cleo, "ann")
+    tab = ann.open_tab("/lists")
+    expect tab.is_visible("For ann, to open Prepaid account") and outcomes(tab) == ["Passport"]
+    expect tab.is_visible("Bring this document to the branch.")
+    expect tab.texts(css(".sent-list > .muted"))
+      == ["1 of 1 proof covered", "3 of 3 proofs covered"]
+    tab.click("List 1")
+    expect tab.is_visible("For ann, to open Standard account")
+    expect tab.is_visible("Bring these three documents to the branch.")
   })
 }
 

@@ -1,10 +1,10 @@
 // A described document and its verdict, as customers and staff both see them.
 import ../../share/unlisted { Verdict }
 import ../../src/descriptions { Described }
-import ./proof_parts { ProofBadges }
+import ./proof_parts { NotTaken, ProofBadges }
 
 // `children` is drawn at the foot, for buttons.
-pub view DescriptionCard(described: Described, children: view()) {
+pub view DescriptionCard(described: Described, is_taken: Bool = true, children: view()) {
   <article class="card description">
     <header class="row">
       <h3>{described.wording.title}</h3>
@@ -19,7 +19,8 @@ pub view DescriptionCard(described: Described, children: view()) {
     }
     if described.kind is some(kind) {
       <p class="verdict">
-        <b>"Counts as: "</b>"{kind.name} " <ProofBadges accepted={kind.accepted}/>
+        <b>"Counts as: "</b>"{kind.name} "
+        if is_taken { <ProofBadges accepted={kind.accepted}/> } else { <NotTaken/> }
       </p>
     }
     children()

@@ -70,7 +70,10 @@ view Holdings(inquiry: Inquiry) {
     if inquiry.held.is_empty() {
       <p class="muted">"Nothing that the rulebook has."</p>
     } else {
-      <Diagram documents={inquiry.held.map(held => drawn(held, inquiry.proposal.advice))}/>
+      <Diagram
+        documents={inquiry.held.map(held => drawn(held, inquiry.proposal.advice))}
+        proofs={inquiry.proposal.advice.proofs()}
+      />
       <small class="muted">"A dotted line shows what else a document is accepted as."</small>
     }
   </section>
@@ -86,7 +89,7 @@ fn drawn(held: HeldPaper, advice: Advice) -> Drawn {
   used_for =
     Proof.all.first_where(proof => advice.get(proof) is :bring(paper) and paper.id() == held.id)
   name = answers.paper_label(held.kind.name, held.id.ordinal)
-  Drawn { name, accepted: held.kind.accepted, used_for }
+  Drawn { name, accepted: held.kind.accepted, used_for, is_taken: held.is_taken }
 }
 
 view ListToSend(inquiry: Inquiry) {
@@ -94,7 +97,10 @@ view ListToSend(inquiry: Inquiry) {
   live decision = calls.deciding_on(inquiry.proposal)
 
   <aside class="card stack answer" aria-label="The list to send">
-    <h2 class.complete={@advice.is_complete()}>{answers.tally(@advice)}</h2>
+    <hgroup>
+      <h2 class.complete={@advice.is_complete()}>{answers.tally(@advice)}</h2>
+      <p>"For {@advice.account.name}"</p>
+    </hgroup>
     <Answers
       advice={@advice}
       own_names={inquiry.proposal.own_names}

@@ -2,7 +2,6 @@
 import extra/data_table { Query }
 import widgets/relative_time { RelativeTime }
 import widgets/tabs
-import ../../share/papers { Proof }
 import ../../src/desk { DeskRow }
 import ../../src/standing { Tray }
 import ./layout { Shell }
@@ -32,6 +31,7 @@ view DeskScreen(
 
   live columns = [
     data_table.column("name", "Customer"),
+    data_table.column("account_name", "Account", sortable: false),
     data_table.column("covered", "Covered", has_data: false),
     data_table.column("gaps", "Still needed", has_data: false),
     data_table.column("asked_at", "Asked"),
@@ -78,13 +78,14 @@ view DeskCell(row: DeskRow, field: Str) {
       <a class="row-link" href="/desk/{row.customer_id}">{row.name}</a>
       if row.is_out_of_date { " " <span class="badge warning">"List out of date"</span> }
     }
+    "account_name" => "{row.account_name}"
     "covered" => {
       <span
         class="seals"
         role="img"
-        aria-label="{Proof.all.size - row.gaps.size} of {Proof.all.size}"
+        aria-label="{row.proofs.size - row.gaps.size} of {row.proofs.size}"
       >
-        for proof in Proof.all {
+        for proof in row.proofs {
           <Seal proof={proof} is_covered={not row.gaps.has(proof)}/>
         }
       </span>

@@ -1,11 +1,11 @@
-// Draws a customer's documents beside the three proofs. A solid line shows what a document is used
-// for, and a dotted one what else it's accepted as.
+// Draws a customer's documents beside an account's proofs. A solid line shows what a document is
+// used for, and a dotted one what else it's accepted as.
 import ../../share/papers { Accepted, Proof }
 import ./proof_parts { Seal }
 
-pub data Drawn { name: Text, accepted: Accepted, used_for: Proof? }
+pub data Drawn { name: Text, accepted: Accepted, used_for: Proof?, is_taken: Bool = true }
 
-pub view Diagram(documents: List<Drawn>) {
+pub view Diagram(documents: List<Drawn>, proofs: List<Proof>) {
   // Putting the documents in the order of their proofs keeps the solid lines from crossing.
   live in_order =
     documents.sorted_by(document => document.used_for.map(proof => Int(proof)) else Proof.all.size)
@@ -20,8 +20,8 @@ pub view Diagram(documents: List<Drawn>) {
     </ul>
     <svg viewBox="0 0 100 100" preserveAspectRatio="none" aria-hidden="true">
       for row, document in @in_order key row {
-        for proof in document.accepted.proofs() {
-          (from, to) = (middle(row, @in_order.size), middle(Int(proof), Proof.all.size))
+        for at, proof in proofs if document.is_taken and document.accepted.has(proof) key proof {
+          (from, to) = (middle(row, @in_order.size), middle(at, proofs.size))
           <path
             class="proof-{proof.name}"
             class.used={document.used_for == proof}
@@ -31,7 +31,7 @@ pub view Diagram(documents: List<Drawn>) {
       }
     </svg>
     <ul aria-hidden="true">
-      for proof in Proof.all {
+      for proof in proofs {
         <li>
           <Seal proof={proof} is_covered={documents.any(document => document.used_for == proof)}/>
           <span class="wide-only">{proof.label}</span>
@@ -46,5 +46,6 @@ fn middle(row: Int, row_count: Int) -> F64 { F64((2 * row + 1) * 500 / row_count
 
 fn use_of(document: Drawn) -> Text {
   if document.used_for is some(proof) { return "Used for {proof.name}" }
+  if not document.is_taken { return "This account doesn't take it" }
   if document.accepted.proofs().is_empty() { "Not accepted" } else { "Spare" }
 }

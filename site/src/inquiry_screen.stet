@@ -1,11 +1,11 @@
 // A customer's screen: what they hold on one side, and what that comes to on the other.
-import ../../share/papers { Group, Proof }
+import ../../share/papers { Group }
 import ../../src/inquiry { ChecklistItem, OwnInquiry }
 import ./answers { Answers }
 import ./layout { Shell }
 import ./next_step { NextStep }
 import ./own_descriptions { OwnDescriptions }
-import ./proof_parts { ProofBadges, Seal }
+import ./proof_parts { NotTaken, ProofBadges, Seal }
 
 view InquiryScreen() at "/inquiry" in Shell {
   live mine = await Server.inquiry.mine()
@@ -14,7 +14,7 @@ view InquiryScreen() at "/inquiry" in Shell {
   <hgroup>
     <h1>"Which papers do you have?"</h1>
     <p>
-      "To open an account you need three proofs, each from a different document. Tick all that you hold, and we'll find the best way to use them. We never ask for their numbers. "
+      "Each proof that your account needs has to come from a different document. Tick all that you hold, and we'll find the best way to use them. We never ask for their numbers. "
       <a href="#unlisted">"Can't find yours?"</a>
     </p>
   </hgroup>
@@ -28,22 +28,22 @@ view InquiryScreen() at "/inquiry" in Shell {
   }
   <div class="with-aside">
     <div class="stack roomy">
-      <Checklist items={@mine.checklist}/>
-      <OwnDescriptions all={@mine.descriptions}/>
+      <Checklist items={@mine.checklist} not_taken={@mine.account_type.not_taken}/>
+      <OwnDescriptions all={@mine.descriptions} not_taken={@mine.account_type.not_taken}/>
     </div>
     <aside id="answer" class="card stack answer" aria-label="Your answer">
       <AnswerSoFar mine={@mine}/>
     </aside>
   </div>
   <a class="tally" href="#answer">
-    for proof in Proof.all {
+    for proof in @mine.advice.proofs() {
       <Seal proof={proof} is_covered={@mine.advice.covers(proof)}/>
     }
     "See your answer"
   </a>
 }
 
-view Checklist(items: List<ChecklistItem>) {
+view Checklist(items: List<ChecklistItem>, not_taken: Set<Text>) {
   if items.is_empty() {
     <p class="empty">"The bank hasn't listed any documents yet."</p>
   }
@@ -51,13 +51,15 @@ view Checklist(items: List<ChecklistItem>) {
     <fieldset>
       <legend>{group.label}</legend>
       <div class="choices">
-        for item in items if item.kind.group == group { <ChecklistBox item={item}/> }
+        for item in items if item.kind.group == group {
+          <ChecklistBox item={item} is_taken={not not_taken.has(item.id)}/>
+        }
       </div>
     </fieldset>
   }
 }
 
-view ChecklistBox(item: ChecklistItem) {
+view ChecklistBox(item: ChecklistItem, is_taken: Bool) {
   // The tick shows at once, and goes back if the server refuses it.
   live is_ticked = Server.inquiry.tick.pending_for(item.id)?.is_ticked else item.is_ticked
   live count = Server.inquiry.set_count.pending_for(item.id)?.count else item.count
@@ -73,7 +75,7 @@ view ChecklistBox(item: ChecklistItem) {
       <span class="described">
         <b>{item.kind.name}</b>
         if not item.kind.condition.is_blank() { <small>{item.kind.condition}</small> }
-        <ProofBadges accepted={item.kind.accepted}/>
+        if is_taken { <ProofBadges accepted={item.kind.accepted}/> } else { <NotTaken/> }
       </span>
     </label>
     if @is_ticked and item.kind.counts_each {
@@ -95,9 +97,10 @@ view ChecklistBox(item: ChecklistItem) {
 
 view AnswerSoFar(mine: OwnInquiry) {
   if mine.has_begun {
-    <h2 role="status" class.complete={mine.advice.is_complete()}>
-      {answers.headline(mine.advice)}
-    </h2>
+    <hgroup role="status">
+      <h2 class.complete={mine.advice.is_complete()}>{answers.headline(mine.advice)}</h2>
+      <p>"For {mine.advice.account.name}"</p>
+    </hgroup>
     <Answers
       advice={mine.advice}
       own_names={mine.own_names}
@@ -106,9 +109,12 @@ view AnswerSoFar(mine: OwnInquiry) {
     />
     <NextStep mine={mine}/>
   } else {
-    <h2 role="status">"Tick a document to begin"</h2>
+    <hgroup role="status">
+      <h2>"Tick a document to begin"</h2>
+      <p>"For {mine.advice.account.name}"</p>
+    </hgroup>
     <ul class="answers">
-      for proof in Proof.all {
+      for proof in mine.advice.proofs() {
         <li class="gap proof-{proof.name}">
           <Seal proof={proof} is_covered={false}/>
           <div><h3>{proof.label}</h3><p class="muted">{proof.question}</p></div>

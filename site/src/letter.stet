@@ -11,13 +11,13 @@ pub view LetterSheet(letter: Letter) {
     <header>
       <hgroup>
         <h2>"What to bring"</h2>
-        <p>"For {letter.customer}, to open an account"</p>
+        <p>"For {letter.customer}, to open {letter.advice.account.name}"</p>
       </hgroup>
       <span class="stamp" class.complete={@gaps.is_empty()}>{answers.headline(letter.advice)}</span>
     </header>
     <p class="summary">
       if @gaps.is_empty() {
-        "Bring these three documents to the branch."
+        "Bring {these_documents(letter.advice.proofs().size)} to the branch."
       } else {
         "You still need proof of {locale.list(@gaps)}. Here is what counts so far, and what would complete it."
       }
@@ -32,6 +32,12 @@ pub view LetterSheet(letter: Letter) {
   </article>
 }
 
+table these_documents(count: Int) -> Str {
+  1    => "this document"
+  2    => "these two documents"
+  else => "these three documents"
+}
+
 pub view PrintButton() {
   <button class="screen-only" on.click={Window.print()}><Icon name={icons.printer}/>"Print"</button>
 }
@@ -39,7 +45,11 @@ pub view PrintButton() {
 // A line in a list of letters. `children` is the link or the button that opens it.
 pub view LetterLine(letter: Letter, children: view()) {
   <li class="sent-list">
-    <div>children()<small>"{locale.date_time(letter.sent_at)}, from {letter.clerk}"</small></div>
+    <div>
+      children()
+      <small>{letter.advice.account.name}</small>
+      <small>"{locale.date_time(letter.sent_at)}, from {letter.clerk}"</small>
+    </div>
     <span class="muted">{answers.tally(letter.advice)}</span>
   </li>
 }

@@ -8,7 +8,7 @@ import ../../src/descriptions { Described }
 import ./description_parts { DescriptionCard }
 import ./layout { Field }
 
-pub view OwnDescriptions(all: List<Described>) {
+pub view OwnDescriptions(all: List<Described>, not_taken: Set<Text>) {
   var is_adding = false
 
   <section id="unlisted" class="stack">
@@ -16,7 +16,9 @@ pub view OwnDescriptions(all: List<Described>) {
       <h2>"Have something that isn't listed?"</h2>
       <p>"Tell us about it in your own words, and a specialist will say what it can prove."</p>
     </hgroup>
-    for described in all { <OwnDescription described={described}/> }
+    for described in all {
+      <OwnDescription described={described} not_taken={not_taken}/>
+    }
     if @is_adding {
       <NewDescriptionForm on.close={@is_adding = false}/>
     } else if all.size < max_descriptions {
@@ -31,7 +33,8 @@ pub view OwnDescriptions(all: List<Described>) {
   </section>
 }
 
-view OwnDescription(described: Described) {
+view OwnDescription(described: Described, not_taken: Set<Text>) {
+  live is_taken = not (described.verdict is :counts_as(kind_id) and not_taken.has(kind_id))
   live title = described.wording.title
   live decision = calls.deciding_on(described)
   var is_editing = false
@@ -39,7 +42,7 @@ view OwnDescription(described: Described) {
   if @is_editing {
     <DescriptionEditor described={described} on.close={@is_editing = false}/>
   } else {
-    <DescriptionCard described={described}>
+    <DescriptionCard described={described} is_taken={@is_taken}>
       <div class="row">
         verb = if described.verdict is :unclear(_) { "Answer" } else { "Edit" }
         <button class="small" aria-label="{verb} {@title}" on.click={@is_editing = true}>

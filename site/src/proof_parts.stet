@@ -23,3 +23,10 @@ pub view ProofBadges(accepted: Accepted) {
     if accepted.proofs().is_empty() { <span class="badge">"Not accepted"</span> }
   </span>
 }
+
+// Stands in for those badges where the customer's account doesn't take a kind.
+pub view NotTaken() {
+  <span class="proof-badges">
+    <span class="badge warning">"This account doesn't take it"</span>
+  </span>
+}

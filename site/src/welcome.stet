@@ -1,5 +1,5 @@
 // What a visitor sees: what the desk is for, and the form to sign in or join.
-import ../../share/papers { Accepted }
+import ../../share/papers { Accepted, Proof }
 import ./diagram { Diagram, Drawn }
 import ./layout { Brand }
 import ./sign_in { SignInForm }
@@ -31,14 +31,16 @@ pub view Welcome() {
     <div class="stack">
       <ol class="steps">
         <li><b>"Tick what you hold. "</b>"A specialist looks at anything that isn't listed."</li>
-        <li><b>"See how it fits. "</b>"We try every way to cover identity, address and income."</li>
+        <li>
+          <b>"See how it fits. "</b>"We try every way to cover the proofs that your account needs."
+        </li>
         <li>
           <b>"Get your list. "</b>"A clerk tells you what to bring, and what would fill any gap."
         </li>
       </ol>
       <div class="card stack answer">
         <small class="muted">"An example"</small>
-        <Diagram documents={example}/>
+        <Diagram documents={example} proofs={Proof.all}/>
       </div>
     </div>
   </main>
