@@ -103,6 +103,7 @@ label.choice:has(.described) { align-items: start }
 label.choice:has(.described) > input { margin-top: 0.2rem }
 .described { display: grid; gap: 0.2rem; min-width: 0; font-weight: 400; overflow-wrap: anywhere }
 .described b { font-weight: 600 }
+.accounts > .alert { max-width: none }
 .tile { display: grid; grid-template: 1fr / minmax(0, 1fr) }
 .tile:has(.how-many) > .choice { border-end-start-radius: 0; border-end-end-radius: 0 }
 label.how-many {

@@ -11,7 +11,7 @@ import ./account { joined, mailed_code, signed_in }
 import ./descriptions { Described, describe, described_by }
 import ./referrals { Pile, Referral, next_referral, recognize_next }
 import ./desk { asking, clerk }
-import ./inquiry { say_how_many, set_ticks }
+import ./inquiry { choose_account, say_how_many, set_ticks }
 import ./lists { Proposal, complete_set, customer_id, proposal_for, send_list }
 import ./main { play }
 import ./offers { change_type, savings }
@@ -28,6 +28,7 @@ test "each route keeps users apart" with scenarios {
     :shared("/_calls/reset/*"),
     :shared_input("POST /_calls/inquiry/tick", "kind_id"),  // The checklist is everyone's.
     :shared_input("POST /_calls/inquiry/set_count", "kind_id"),
+    :shared_input("POST /_calls/inquiry/choose", "type_id"),
   ])
 }
 
@@ -49,12 +50,14 @@ test "only an admin can tell what someone's email address is" with scenarios {
   })
 }
 
-test "another customer can't tell what someone holds, has described or was sent" with scenarios {
+test "another customer can't tell what someone chose, holds, has described or was sent"
+    with scenarios {
   set_time_limit(5m)
   two_worlds.run(play, worlds => {
     (sam, cleo, ann, bo) =
       (open_rulebook(), clerk(), asking("ann", complete_set), asking("bo", ["Passport"]))
     _ = worlds.secretly(owner: ann, outsiders: [bo, anonymous()], () => {
+      choose_account(ann, "Basic account")
       set_ticks(ann, ["Benefits letter"])
       say_how_many(ann, "Benefits letter", 2)
       describe(ann, "Card")
@@ -67,7 +70,7 @@ test "another customer can't tell what someone holds, has described or was sent"
   })
 }
 
-test "a clerk can't tell what someone holds until they ask for a list" with scenarios {
+test "a clerk can't tell what someone chose or holds until they ask for a list" with scenarios {
   set_time_limit(5m)
   two_worlds.run(play, worlds => {
     (sam, cleo, ann) = (open_rulebook(), clerk(), joined("ann"))
@@ -75,6 +78,7 @@ test "a clerk can't tell what someone holds until they ask for a list" with scen
     (anns_id, passport) = (next_referral(sam).value.customer_id, kind_id(sam, "Passport"))
     _ = asking("bo", ["Passport"])
     _ = worlds.secretly(owner: ann, outsiders: [cleo], () => {
+      choose_account(ann, "Basic account")
       describe(ann, "Permit")
       ann.post_call(Server.inquiry.tick(passport, true))
     })
@@ -101,18 +105,22 @@ test "a specialist can't tell whose description they're reading" with scenarios 
   })
 }
 
-test "a specialist can't tell what someone has ticked, asked for or been sent" with scenarios {
+test "a specialist can't tell what someone has chosen, ticked, asked for or been sent"
+    with scenarios {
   set_time_limit(5m)
   two_worlds.run(play, worlds => {
     (sam, cleo, ann) = (open_rulebook(), clerk(), joined("ann"))
     for title in ["Card", "Permit", "Pass", "Letter", "Spare"] { describe(ann, title) }
     _ = worlds.secretly(owner: ann, outsiders: [sam], () => {
+      choose_account(ann, "Basic account")
       set_ticks(ann, complete_set)
       ann.send(Server.inquiry.ask_for_list())
       cleo.post_call(Server.lists.send(proposal_for(cleo, "ann"), "A private note."))
     })
 
-    change_kind(sam, "Payslip", kind => kind.accepted.income = false)  // Her list lapses, if any.
+    // Her list lapses, if she has one.
+    change_kind(sam, "Utility bill", kind => kind.accepted.address = false)
+    change_type(sam, "Basic account", it => it.is_on_offer = false)
     rule_in_each_way(sam)
   })
 }
@@ -212,6 +220,7 @@ fn use_each_export(name: Str, user: TestClient, desk_clerk: TestClient, speciali
 
   change_type(specialist, "Type of {name}", it => it.is_on_offer = false)
   set_ticks(user, complete_set + ["Bank statement"])
+  choose_account(user, "Basic account")
   say_how_many(user, "Bank statement", 2)
   user.send(Server.inquiry.ask_for_list())
   for title in ["Card", "Permit", "Spare"] { describe(user, "{title} of {name}") }

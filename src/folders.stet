@@ -12,6 +12,7 @@ import ./state { Description, Request, SentList, State }
 
 // All that the bank has on a customer's inquiry. Descriptions go by their numbers.
 pub data Folder {
+  chosen_id: Text,  // their type of account, whether or not it's on offer
   ticked: Map<Text, PaperCount>,
   descriptions: Map<Int, Description>,
   request: Request?,
@@ -29,7 +30,8 @@ pub data Assessment {
 }
 
 pub fn open(db: State, reader: Reader) -> Folder {
-  // It has all of this customer's ticks and descriptions, and nobody else's.
+  // It has this customer's choice and all of their ticks and descriptions, and nobody else's.
+  claim result.chosen_id == (db.choices.row(reader.owner)?.read(reader)?.type_id else first_type_id)
   claim result.ticked == (db.ticks.row(reader.owner)?.read(reader)?.counts else Map())
   claim every number: Int {
     result.descriptions.get(number) == db.descriptions.row((reader.owner, number))?.read(reader)
@@ -43,6 +45,7 @@ pub fn open(db: State, reader: Reader) -> Folder {
 
   id = reader.owner
   Folder {
+    chosen_id: db.choices.get(id).map(row => inside(row, reader).type_id) else first_type_id,
     ticked: db.ticks.get(id).map(row => inside(row, reader).counts) else Map(),
     descriptions: by_number(own_rows(db.descriptions, reader)),
     request: db.requests.get(id),
@@ -82,14 +85,15 @@ pub fn Folder.is_empty(self) -> Bool { @ticked.is_empty() and @descriptions.is_e
 
 pub fn Folder.assess(self, kinds: Kinds, types: Types) -> Assessment {
   require types.has(first_type_id)
-  spec its_account = types[first_type_id]
+  spec its_id = if types.get(@chosen_id)?.is_on_offer == true { @chosen_id } else { first_type_id }
+  spec its_account = types[its_id]
 
   // The rule on new lists calls this too, so only these claims would notice a slip in it.
   claim every id: PaperId {
     result.held.get(id) == if @holds(id, kinds) { kinds.get(id.kind_id) } else { none }
   }
 
-  claim promises.is_for(result.advice, first_type_id, its_account)
+  claim promises.is_for(result.advice, its_id, its_account)
   claim promises.is_right(result.advice, result.held, kinds, its_account)
 
   // No kind serves as more proofs than the customer has papers of it that count.
@@ -126,7 +130,7 @@ pub fn Folder.assess(self, kinds: Kinds, types: Types) -> Assessment {
       }))
 
   claim if @newest_list is some(list) and not result.is_out_of_date {
-    promises.is_for(list.advice, first_type_id, its_account)
+    promises.is_for(list.advice, its_id, its_account)
       and promises.is_safe_to_follow(list.advice, result.held, kinds, its_account)
   }
 
@@ -146,8 +150,9 @@ pub fn Folder.assess(self, kinds: Kinds, types: Types) -> Assessment {
   }
 
   (held, all_names) = (@held(kinds), @own_names())
-  account = types[first_type_id]
-  advice = advising.advise(held, kinds, first_type_id, account)
+  type_id = @answered_for(types)
+  account = types[type_id]
+  advice = advising.advise(held, kinds, type_id, account)
   prove every ids: (Text, Text, Text) {
     if @could_bring(ids, kinds, account) { advice.is_complete() }
   } by {
@@ -178,6 +183,14 @@ pub fn Folder.own_names(self) -> List<OwnName> {
     :counts_as(kind_id) = description.verdict else return none
     OwnName { kind_id, title: description.wording.title }
   })
+}
+
+fn Folder.answered_for(self, types: Types) -> Text {
+  if types.get(@chosen_id) is some(chosen) and chosen.is_on_offer {
+    @chosen_id
+  } else {
+    first_type_id
+  }
 }
 
 fn Folder.awaits_verdict(self) -> Bool {

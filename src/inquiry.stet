@@ -8,12 +8,15 @@ import ../share/papers { Kind, PaperCount }
 import ./access
 import ./descriptions { Described }
 import ./folders { Assessment }
+import ./offers { TypeEntry }
 import ./standing { Tray }
-import ./state { Request, State, Ticks }
+import ./state { Choice, Request, State, Ticks }
 
 pub data ChecklistItem { key id: Text, kind: Kind, is_ticked: Bool, count: PaperCount }
 
 pub data OwnInquiry {
+  offers: List<TypeEntry>,
+  withdrawn: Text?,           // the name of their choice, while that's off offer
   account_type: AccountType,  // the one that they're answered for
   checklist: List<ChecklistItem>,
   descriptions: List<Described>,
@@ -41,6 +44,14 @@ export query mine(user: User, db: State) -> OwnInquiry {
   Assessment { advice, own_names, is_held_back, is_out_of_date, tray, .. } =
     folder.assess(kinds, types)
   OwnInquiry {
+    offers: types
+      .map((id, account_type) => TypeEntry { id, account_type })
+      .filter(offer => offer.account_type.is_on_offer),
+    withdrawn: if advice.account.type_id == folder.chosen_id {
+      none
+    } else {
+      types[folder.chosen_id].name
+    },
     account_type: types[advice.account.type_id],
     checklist,
     descriptions: descriptions.all_shown(db, folder),
@@ -51,6 +62,15 @@ export query mine(user: User, db: State) -> OwnInquiry {
     has_begun: not folder.is_empty(),
     tray,
   }
+}
+
+export mutation choose(user: User, edit db: State, type_id: Text) {
+  access.permit(user, :inquire)
+  if db.types().get(type_id)?.is_on_offer != true {
+    fail calls.invalid("That account is no longer on offer.")
+  }
+
+  db.choices.put(user.id, Private(user.id, Choice { type_id }))
 }
 
 export mutation tick(user: User, edit db: State, kind_id: Text, is_ticked: Bool) {

@@ -1,11 +1,13 @@
 import json
 import test_tabs { BrowserTab, css }
 import server/scenarios { TestClient, becomes_true, kill, start, wait }
+import ../share/account_types { first_type_id }
 import ./account { joined }
 import ./common_kinds { common_kinds }
+import ./desk { clerk }
 import ./folders { describe_as }
 import ./main { play }
-import ./offers { change_type }
+import ./offers { change_type, savings }
 import ./people { invited }
 import ./rulebook { change_kind, kind_id, open_rulebook }
 
@@ -23,6 +25,12 @@ pub fn say_how_many(customer: TestClient, name: Str, count: PaperCount) {
   }
 }
 
+pub fn choose_account(customer: TestClient, name: Str) {
+  found =
+    customer.send(Server.inquiry.mine()).offers.first_where(it => it.account_type.name == name)
+  customer.send(Server.inquiry.choose((found else panic("it isn't on offer")).id))
+}
+
 // A new customer, who has ticked these.
 pub fn holding(name: Str, kind_names: [Str]) -> TestClient {
   customer = joined(name)
@@ -37,10 +45,10 @@ test "the checklist has each kind under its heading, with what it's accepted as"
   play(() => {
     _ = open_rulebook()
     tab = joined("ann").open_tab("/")
-    expect tab.texts(css("legend"))
+    expect tab.texts(css(".checklist legend"))
       == ["Passports and ID cards", "Home and bills", "Work and money", "Other papers"]
-    expect tab.texts(css(".choice b")) == common_kinds.map(kind => Text(kind.name))
-    expect tab.texts(css(".choice .badge"))[..8] == [
+    expect tab.texts(css(".checklist b")) == common_kinds.map(kind => Text(kind.name))
+    expect tab.texts(css(".checklist .badge"))[..8] == [
       "Identity", "Identity", "Identity", "Address", "Identity", "Address", "Identity",
       "Not accepted",
     ]
@@ -161,6 +169,8 @@ test "staff can't make an inquiry" {
     (staff, _) = invited("cleo", each(:clerk, :specialist, :admin))
     expect staff.send(Server.inquiry.tick(passport, true)) fails e
       and e.message == "Only a customer can make an inquiry."
+    expect staff.send(Server.inquiry.choose(first_type_id)) fails e
+      and e.message == "Only a customer can make an inquiry."
   })
 }
 
@@ -226,5 +236,91 @@ test "the server takes only one, two or three" {
         ann.with_header("idempotency-key", "count-{count}").post("/_calls/inquiry/set_count", body)
       expect reply.status() == if 1 <= count <= 3 { 200 } else { 400 }
     }
+  })
+}
+
+// ## Choosing an account
+
+test "a customer starts on the first account, and chooses among those on offer" with test_tabs {
+  play(() => {
+    (sam, ann, bo) = (open_rulebook(), joined("ann"), joined("bo"))
+    _ = sam.send(Server.offers.add(AccountType { ..savings, is_on_offer: false }))
+    tab = ann.open_tab("/")
+    expect tab.texts(css(".accounts .choice")) == [
+      "Standard account Our full account for everyday banking. Needs Identity Address Income",
+      "Basic account A simple account for receiving money and paying bills. Needs Identity Address",
+    ]
+    expect tab.is_checked("Standard account") and not tab.screen().contains("three proofs")
+
+    tab.click("Basic account")
+    kill()
+    start([])
+    tab.reload()
+    expect tab.is_checked("Basic account") and tab.is_visible("For Basic account")
+    expect tab.texts(css(".answers h3")) == ["Identity", "Address"]
+    expect not tab.is_visible("Ask for my list") and bo.open_tab("/").is_checked("Standard account")
+  })
+}
+
+test "a license alone leaves address as Basic account's only gap" with test_tabs {
+  play(() => {
+    (_, cy) = (open_rulebook(), holding("cy", ["Driving license"]))
+    tab = cy.open_tab("/")
+    tab.click("Basic account")
+    expect outcomes(tab) == ["Driving license", "Missing"] and tab.count(css(".tally .seal")) == 2
+    tab.click("More ways, by rearranging")
+    expect tab.texts(css(".remedy p"))[1]
+      == "Or use your Driving license for address, and prove identity with one of these:"
+    expect tab.texts(css("details li")).has("Passport")
+    suggested = tab.texts(css(".remedy li"))
+    expect suggested.has("Utility bill") and not suggested.has("Payslip")
+
+    tab.click("Ask for my list")
+    expect clerk().open_tab("/").texts(css("tbody td"))[..4]
+      == ["cy", "Basic account", "", "Address"]
+  })
+}
+
+test "a customer whose choice is off offer is answered for the first, until it returns or they choose"
+    with test_tabs {
+  play(() => {
+    (sam, ann) = (open_rulebook(), holding("ann", ["Passport", "Utility bill"]))
+    choose_account(ann, "Basic account")
+    change_type(sam, "Basic account", it => it.is_on_offer = false)
+    tab = ann.open_tab("/")
+    expect tab.texts(css(".alert")) == [
+      "Basic account is no longer on offer. Your answer is for Standard account until it returns or you choose again.",
+    ]
+    expect outcomes(tab) == ["Passport", "Utility bill", "Missing"]
+
+    has_chosen = each(true, false)
+    if has_chosen { tab.click("Standard account") }
+    expect tab.count(css(".alert")) == if has_chosen { 0 } else { 1 }
+    change_type(sam, "Basic account", it => it.is_on_offer = true)
+    tab.reload()
+    expect tab.count(css(".alert")) == 0
+    expect tab.is_checked(if has_chosen { "Standard account" } else { "Basic account" })
+  })
+}
+
+test "an account that's off offer can't be chosen, even from a screen that still has it"
+    with test_tabs {
+  play(() => {
+    (sam, ann) = (open_rulebook(), joined("ann"))
+    id = sam.send(Server.offers.add(savings))
+    choose_account(ann, "Basic account")
+    tab = ann.open_tab("/")
+    tab.set_network(:offline)
+    tab.click("Savings account")
+    change_type(sam, "Savings account", it => it.is_on_offer = false)
+    before = ann.send(Server.inquiry.mine())
+    tab.set_network(:ok)
+    expect becomes_true(20s, () => tab.screen().contains("That account is no longer on offer."))
+    expect becomes_true(20s, () => tab.is_checked("Basic account"))
+    for refused in [id, "made up"] {
+      expect ann.send(Server.inquiry.choose(refused)) fails e and e.kind is :invalid
+    }
+
+    expect ann.send(Server.inquiry.mine()) == before
   })
 }

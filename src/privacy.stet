@@ -91,7 +91,7 @@ fn ask(user: User, db: State, question: Question) -> Outcome {
 
 // ## Specialists
 
-// Nothing that they're sent depends on a customer's name, ticks, request or lists.
+// Nothing that they're sent depends on a customer's name, choice, ticks, request or lists.
 pub fn specialist_learns_nothing_else(
   user: User,
   question: Question,
@@ -133,8 +133,8 @@ spec fn has_ruled(db: State, id: Text) -> Bool {
 
 // ## Customers
 
-// Nothing that they're sent depends on another customer's name, ticks, descriptions, request or
-// lists.
+// Nothing that they're sent depends on another customer's name, choice, ticks, descriptions,
+// request or lists.
 pub fn customer_learns_nothing_else(
   user: User,
   question: Question,
@@ -143,6 +143,7 @@ pub fn customer_learns_nothing_else(
 ) -> ProofOnly<Bool> fails nothing {
   proved require roles.with_rank(user.role) is :customer
   proved require identical(a.rulings, b.rulings) and identical(a.type_rulings, b.type_rulings)
+  proved require identical(a.choices.row(user.id), b.choices.row(user.id))
   proved require identical(a.ticks.row(user.id), b.ticks.row(user.id))
   proved require identical(a.requests.row(user.id), b.requests.row(user.id))
   proved require agree_for(user.id, a.descriptions, b.descriptions)

@@ -86,6 +86,12 @@ pub fn ticks_are_own(before: State, after: State, user_id: Str) -> Bool {
   })
 }
 
+pub fn choices_are_own(before: State, after: State, user_id: Str) -> Bool {
+  after.choices.all_changes(before.choices, (id, _, row) => {
+    id == user_id and (row is none or row?.owner == id)
+  })
+}
+
 pub fn wording_is_own(
   before: State,
   after: State,

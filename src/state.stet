@@ -59,6 +59,9 @@ data TicksV1 { kind_ids: List<Text> }
 
 pub TicksV1 is store.Row
 
+// The type of account that a customer last chose, which may since have gone off offer.
+pub data Choice { type_id: Text }
+
 pub data Description {
   wording: Wording,
   written_at: Moment,
@@ -91,6 +94,7 @@ pub type State {
   // Each of these keys is a customer's id, or that and a number. A private row's owner is that
   // customer.
   pub ticks: store.Table<Text, Private<Ticks>> = store.Table(),
+  pub choices: store.Table<Text, Private<Choice>> = store.Table(),
   pub descriptions: store.Table<(Text, Int), Private<Description>> = store.Table(),
   pub requests: store.Table<Text, Request> = store.Table(),
   pub lists: store.Table<(Text, Int), Private<SentList>> = store.Table(),
@@ -154,6 +158,7 @@ pub State is saved_state.Stored {
       rulings: _,
       type_rulings: _,
       ticks: _,
+      choices: _,
       descriptions: _,
       requests: _,
     } = after
@@ -207,6 +212,10 @@ pub State is saved_state.Stored {
       and rules.wording_is_own(before, after, user_id, id => private_rows.read_as(id))
     kept_own = tx.keeps_rule("only a customer says which documents they hold", own)
     proved require kept_own
+
+    own_choice = rules.choices_are_own(before, after, user_id)
+    kept_own_choice = tx.keeps_rule("only a customer chooses their account", own_choice)
+    proved require kept_own_choice
 
     verdicts =
       rules.verdicts_are_by_specialist(before, after, user_id, role, id => private_rows.read_as(id))

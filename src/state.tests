@@ -189,6 +189,13 @@ test "only a customer says which documents they hold" {
   expect broken_rule("bo", each(Role.all), db => db.descriptions.remove(("ann", 1))) == rule
 }
 
+test "only a customer chooses their account" {
+  anns = Private("ann", Choice { type_id: first_type_id })
+  expect broken_rule("ann", :customer, db => db.choices.put("ann", anns)) == ""
+  expect broken_rule("bo", each(Role.all), db => db.choices.put(each("ann", "bo"), anns))
+    == "only a customer chooses their account"
+}
+
 test "only a specialist gives a verdict" {
   verdict: Verdict = each(:counts_as("passport"), :declined("No."), :unclear("Which?"))
   rule = "only a specialist gives a verdict"

@@ -32,7 +32,7 @@ view DeskInquiryScreen(customer_id: Text) at "/desk/{customer_id}" in Shell {
   </header>
   if @inquiry.is_out_of_date {
     <p class="alert warning">
-      "Their last list is out of date, because a ruling or their documents have changed."
+      "Their last list is out of date, because a ruling, their documents or their choice of account has changed."
     </p>
   }
   <div class="with-aside">

@@ -1,6 +1,7 @@
 // A customer's screen: what they hold on one side, and what that comes to on the other.
 import ../../share/papers { Group }
 import ../../src/inquiry { ChecklistItem, OwnInquiry }
+import ./account_choice { AccountChoice }
 import ./answers { Answers }
 import ./layout { Shell }
 import ./next_step { NextStep }
@@ -28,6 +29,7 @@ view InquiryScreen() at "/inquiry" in Shell {
   }
   <div class="with-aside">
     <div class="stack roomy">
+      <AccountChoice mine={@mine}/>
       <Checklist items={@mine.checklist} not_taken={@mine.account_type.not_taken}/>
       <OwnDescriptions all={@mine.descriptions} not_taken={@mine.account_type.not_taken}/>
     </div>
@@ -48,7 +50,7 @@ view Checklist(items: List<ChecklistItem>, not_taken: Set<Text>) {
     <p class="empty">"The bank hasn't listed any documents yet."</p>
   }
   for group in Group.all if items.any(item => item.kind.group == group) {
-    <fieldset>
+    <fieldset class="checklist">
       <legend>{group.label}</legend>
       <div class="choices">
         for item in items if item.kind.group == group {

@@ -55,7 +55,7 @@ view Warning(mine: OwnLetters, number: Int) {
   } else if mine.is_out_of_date {
     <p class="alert warning">
       <span>
-        "This list is out of date, because your documents or the bank's rules have changed. "
+        "This list is out of date, because your documents, your choice of account or the bank's rules have changed. "
         if not mine.is_closed { "A clerk will send you a new one. " }
         <a href="/inquiry">"See today's answer"</a>
       </span>
