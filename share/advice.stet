@@ -115,3 +115,6 @@ proof fn count_three(names: [OwnName], own: OwnName, a: Int, b: Int, c: Int) {
 pub fn Advice.is_complete(self) -> Bool {
   @identity is not :gap(_) and @address is not :gap(_) and @income is not :gap(_)
 }
+
+// Another account that a customer's papers would open, and what to bring for it.
+pub data OtherAccount { advice: Advice, own_names: List<OwnName> } where advice.is_complete()

@@ -196,6 +196,21 @@ label.how-many {
   font-size: 0.85rem;
   font-weight: 400;
 }
+.other-account {
+  padding: 0.875rem;
+  border: 1px solid var(--covered);
+  border-radius: var(--radius);
+  background: var(--card);
+  overflow-wrap: anywhere;
+  break-inside: avoid;
+  --gap: 0.625rem;
+}
+.other-account > h3 { color: var(--covered); font-size: 1rem }
+.other-account > .verdict { font-size: 0.875rem }
+.other-account > button { height: auto; white-space: normal }
+.other-account .answers { gap: 0.5rem }
+.other-account .seal { width: 1.875rem; height: 1.875rem }
+.other-account .seal svg { width: 1rem; height: 1rem }
 .next-step { padding-top: 1rem; border-top: 1px solid var(--border); --gap: 0.625rem }
 .next-step p { margin: 0 }
 

@@ -1,6 +1,6 @@
 // Works out a customer's advice from the papers that they hold.
 import ../share/account_types { AccountType }
-import ../share/advice { AccountName, Advice, Answer, Move, Paper, PaperId, Remedy }
+import ../share/advice { AccountName, Advice, Answer, Move, OtherAccount, OwnName, Paper, PaperId, Remedy }
 import ../share/papers { Accepted, Kind, Proof }
 import ./matching { Assignment }
 import ./promises { Plan }
@@ -75,6 +75,27 @@ pub fn advise(held: Hand, rulebook: Kinds, type_id: Str, account: AccountType) -
     address: answer(held, chosen, :address, rulebook, account),
     income: answer(held, chosen, :income, rulebook, account),
   }
+}
+
+// The accounts on offer that these papers would fully cover, oldest first.
+pub fn accounts_opened(held: Hand, types: Types, own_names: [OwnName]) -> List<OtherAccount> {
+  claim every other in result {
+    promises.would_open(other.advice, held, types)
+      and other.own_names == other.advice.names_shown(own_names)
+  }
+
+  claim promises.names_all_that_open(result, held, types)
+
+  var opened = List<OtherAccount>()
+  for type_id, account in types {
+    if not account.is_on_offer { continue }
+    advice = advise(held, Map(), type_id, account)  // The rulebook is only for suggestions.
+    if advice.is_complete() {
+      opened.push(OtherAccount { advice, own_names: advice.names_shown(own_names) })
+    }
+  }
+
+  opened
 }
 
 // An Assignment counts documents in this order.

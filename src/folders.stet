@@ -3,7 +3,7 @@
 import server/private_rows { Private, Reader }
 import server/store
 import ../share/account_types { AccountType, first_type_id }
-import ../share/advice { Advice, OwnName, PaperId }
+import ../share/advice { Advice, OtherAccount, OwnName, PaperId }
 import ../share/papers { Kind, PaperCount, Proof }
 import ./advising { Hand, Kinds, Types }
 import ./promises { Plan }
@@ -24,6 +24,7 @@ pub data Assessment {
   held: Hand,
   advice: Advice,
   own_names: List<OwnName>,  // those that the advice shows
+  others: List<OtherAccount>,
   is_held_back: Bool,
   is_out_of_date: Bool,  // whether the newest list is
   tray: Tray?,           // none until the customer asks for a list
@@ -110,6 +111,25 @@ pub fn Folder.assess(self, kinds: Kinds, types: Types) -> Assessment {
     result.own_names.count(other => other == own) <= @times_recognized(own)
   }
 
+  // Nobody is told that their papers would open an account unless each proof that it needs has a
+  // separate paper that it takes.
+  claim if result.advice.is_complete() {
+    promises.plan_in(result.advice).opens(result.held, its_account)
+  }
+
+  claim every other in result.others {
+    promises.would_open(other.advice, result.held, types)
+      and other.advice.account.type_id != its_id
+      and every id: Text { other.advice.count_of(id) <= @papers_that_count(id, kinds) }
+  }
+
+  // An answer with a gap leaves out no account on offer that the papers would open.
+  claim if result.advice.is_complete() {
+    result.others.is_empty()
+  } else {
+    promises.names_all_that_open(result.others, result.held, types)
+  }
+
   claim result.is_held_back
     == (not promises.plan_in(result.advice).opens(result.held, its_account)
       and any _, description in @descriptions {
@@ -159,13 +179,14 @@ pub fn Folder.assess(self, kinds: Kinds, types: Types) -> Assessment {
     prove first_papers(ids, account).opens(held, account)
   }
 
+  others = if advice.is_complete() { [] } else { advising.accounts_opened(held, types, all_names) }
   is_held_back = standing.is_held_back(advice, @awaits_verdict())
   is_out_of_date = @newest_list is some(list)
     and not (standing.still_holds(list.advice, advice, held, kinds, account)
       and standing.own_names_hold(list.advice, list.own_names, all_names))
   tray = @request.map(request => standing.tray(request.stage, is_out_of_date, is_held_back))
   own_names = advice.names_shown(all_names)
-  Assessment { held, advice, own_names, is_held_back, is_out_of_date, tray }
+  Assessment { held, advice, own_names, others, is_held_back, is_out_of_date, tray }
 }
 
 // What the customer calls each document that a specialist has recognized, earliest first.

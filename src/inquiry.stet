@@ -3,7 +3,7 @@ import calls
 import server/backend { Now, User }
 import server/private_rows { Private }
 import ../share/account_types { AccountType }
-import ../share/advice { Advice, OwnName }
+import ../share/advice { Advice, OtherAccount, OwnName }
 import ../share/papers { Kind, PaperCount }
 import ./access
 import ./descriptions { Described }
@@ -22,6 +22,7 @@ pub data OwnInquiry {
   descriptions: List<Described>,
   advice: Advice,
   own_names: List<OwnName>,
+  others: List<OtherAccount>,
   is_held_back: Bool,
   is_out_of_date: Bool,
   has_begun: Bool,
@@ -41,7 +42,7 @@ export query mine(user: User, db: State) -> OwnInquiry {
   })
 
   checklist.retain(item => item.kind.is_listed or item.is_ticked)
-  Assessment { advice, own_names, is_held_back, is_out_of_date, tray, .. } =
+  Assessment { advice, own_names, others, is_held_back, is_out_of_date, tray, .. } =
     folder.assess(kinds, types)
   OwnInquiry {
     offers: types
@@ -57,6 +58,7 @@ export query mine(user: User, db: State) -> OwnInquiry {
     descriptions: descriptions.all_shown(db, folder),
     advice,
     own_names,
+    others,
     is_held_back,
     is_out_of_date,
     has_begun: not folder.is_empty(),

@@ -38,8 +38,16 @@ pub fn holding(name: Str, kind_names: [Str]) -> TestClient {
   customer
 }
 
-// What the screen says for identity, address and income.
-pub fn outcomes(tab: BrowserTab) -> List<Text> { tab.texts(css(".answers .outcome")) }
+// What the screen says for each proof that the account needs.
+pub fn outcomes(tab: BrowserTab) -> List<Text> {
+  tab.texts(css(":not(.other-account) > .answers .outcome"))
+}
+
+// Each other account that the screen names, followed by its proofs and what to bring for them.
+pub fn also_opened(tab: BrowserTab) -> List<Text> {
+  tab.texts(css(".other-account h3, .other-account .outcome"))
+    .map(line => line.replace("Your papers would open ", ""))
+}
 
 test "the checklist has each kind under its heading, with what it's accepted as" with test_tabs {
   play(() => {
@@ -322,5 +330,67 @@ test "an account that's off offer can't be chosen, even from a screen that still
     }
 
     expect ann.send(Server.inquiry.mine()) == before
+  })
+}
+
+// ## What else their papers would open
+
+test "each other account comes with its own use of the papers, oldest first" with test_tabs {
+  play(() => {
+    (sam, bo) = (open_rulebook(), holding("bo", ["Passport", "Bank statement"]))
+    _ = sam.send(Server.offers.add(savings))
+    tab = bo.open_tab("/")
+    expect outcomes(tab) == ["Passport", "Bank statement", "Missing"]
+    expect also_opened(tab).chunks(5).map(lines => lines.join(", ")) == [
+      "Basic account, Identity, Passport, Address, Bank statement",
+      "Savings account, Identity, Passport, Income, Bank statement",
+    ]
+
+    tab.click("Switch to Savings account")
+    expect tab.is_checked("Savings account") and tab.is_visible("Your papers will do")
+    expect also_opened(tab).is_empty()
+
+    tab.click("Bank statement")
+    expect tab.is_visible("1 of 2 proofs covered") and also_opened(tab).is_empty()
+    expect tab.texts(css(".answers h3")) == ["Identity", "Income"]
+    expect tab.texts(css(".remedy li")) == [
+      "Payslip",
+      "Employment contract",
+      "Bank statement",
+      "Benefits letter",
+      "Scholarship letter",
+      "Tax notice",
+    ]
+  })
+}
+
+test "an account isn't named if it's off offer, or would need a paper twice or one that it doesn't take"
+    with test_tabs {
+  play(() => {
+    (sam, ann) = (open_rulebook(), holding("ann", ["Driving license"]))
+    expect also_opened(ann.open_tab("/")).is_empty()
+    set_ticks(ann, ["Utility bill"])
+    expect also_opened(ann.open_tab("/"))[0] == "Basic account"
+
+    (bill, is_withdrawn) = (kind_id(sam, "Utility bill"), each(true, false))
+    change_type(sam, "Basic account", it => {
+      if is_withdrawn { it.is_on_offer = false } else { it.not_taken.add(bill) }
+    })
+
+    expect also_opened(ann.open_tab("/")).is_empty()
+  })
+}
+
+test "another account warns of separate papers, as its own answer would" with test_tabs {
+  play(() => {
+    (sam, cy) = (open_rulebook(), joined("cy"))
+    change_kind(sam, "Benefits letter", kind => kind.accepted.identity = true)
+    describe_as(cy, sam, "Benefits letter", ["Housing letter", "Child letter"])
+    tab = cy.open_tab("/")
+    as_other = tab.texts(css(".other-account p"))
+    expect as_other.has("The one that you described as “Child letter”")
+    expect tab.count(css(".other-account .verdict")) == 2
+    tab.click("Switch to Basic account")
+    expect tab.texts(css(".answers p, .answer > .verdict")) == as_other
   })
 }

@@ -1,9 +1,9 @@
 // What a customer is promised about their advice, for claims to use. It speaks of documents by id,
 // and shares no code with the matching, so that a slip there can't change it too.
 import ../share/account_types { AccountType }
-import ../share/advice { Advice, Answer, Move, OwnName, Paper, PaperId, Remedy }
+import ../share/advice { Advice, Answer, Move, OtherAccount, OwnName, Paper, PaperId, Remedy }
 import ../share/papers { Kind, Proof }
-import ./advising { Hand, Kinds }
+import ./advising { Hand, Kinds, Types }
 
 // The account needs this proof, and takes this kind of document, which the bank accepts as it.
 pub spec fn serves(kind_id: Text, kind: Kind, proof: Proof, account: AccountType) -> Bool {
@@ -93,6 +93,35 @@ pub spec fn name_for(proof: Proof, sent: Advice, own_names: [OwnName]) -> OwnNam
 
 pub spec fn times_named(own: OwnName, sent: Advice, own_names: [OwnName]) -> Int {
   Proof.all.count(proof => name_for(proof, sent, own_names) == own)
+}
+
+// ## Other accounts
+
+// The advice names an account that's on offer, and has a separate paper that it takes for each
+// proof that it needs, in the words of that paper's ruling.
+pub spec fn would_open(advice: Advice, held: Hand, types: Types) -> Bool {
+  types.get(advice.account.type_id) is some(account)
+    and account.is_on_offer
+    and is_for(advice, advice.account.type_id, account)
+    and plan_in(advice).opens(held, account)
+    and every proof: Proof {
+      if advice.get(proof) is :bring(paper) {
+        held.get(paper.id()) is some(kind)
+          and paper.name == kind.name
+          and paper.condition == kind.condition
+      }
+    }
+}
+
+// Every account on offer that these papers would open is named, however they'd have to be used.
+pub spec fn names_all_that_open(others: [OtherAccount], held: Hand, types: Types) -> Bool {
+  every type_id, account in types {
+    every plan: Plan {
+      if account.is_on_offer and plan.opens(held, account) {
+        any other in others { other.advice.account.type_id == type_id }
+      }
+    }
+  }
 }
 
 // ## Covering the proofs

@@ -1,7 +1,7 @@
 // A customer's advice, proof by proof.
 import icons { Icon }
 import locale
-import ../../share/advice { Advice, OwnName, Remedy }
+import ../../share/advice { Advice, OtherAccount, OwnName, Remedy }
 import ../../share/papers { Proof }
 import ./proof_parts { Seal }
 
@@ -68,6 +68,17 @@ pub view Answers(
     <p class="verdict">
       "Your {name} can serve as only one proof, so use it for at most one of these gaps."
     </p>
+  }
+}
+
+// `button` is drawn at the foot of each.
+pub view OtherAccounts(others: List<OtherAccount>, button: view(OtherAccount)) {
+  for other in others key other.advice.account.type_id {
+    <section class="stack other-account">
+      <h3>"Your papers would open {other.advice.account.name}"</h3>
+      <Answers advice={other.advice} own_names={other.own_names}/>
+      button(other)
+    </section>
   }
 }
 

@@ -2,7 +2,7 @@
 import ../../share/papers { Group }
 import ../../src/inquiry { ChecklistItem, OwnInquiry }
 import ./account_choice { AccountChoice }
-import ./answers { Answers }
+import ./answers { Answers, OtherAccounts }
 import ./layout { Shell }
 import ./next_step { NextStep }
 import ./own_descriptions { OwnDescriptions }
@@ -109,6 +109,13 @@ view AnswerSoFar(mine: OwnInquiry) {
       awaits_verdict={mine.is_held_back}
       is_brief={true}
     />
+    <OtherAccounts others={mine.others}>
+      view button(other) {
+        <button on.click={await Server.inquiry.choose(other.advice.account.type_id)}>
+          "Switch to {other.advice.account.name}"
+        </button>
+      }
+    </OtherAccounts>
     <NextStep mine={mine}/>
   } else {
     <hgroup role="status">
