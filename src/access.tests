@@ -165,7 +165,7 @@ fn try_other_calls(outsider: TestClient, id: Str, ticked_id: Str = "passport") {
   advice = Advice { identity: :gap([]), address: :gap([]), income: :gap([]) }
   _ = outsider.post_call(
     Server.lists.send(
-      Seen.of(Proposal { customer_id: id, advice, own_names: [], sent_count: 0 }),
+      Seen.of(Proposal { customer_id: id, advice, own_names: [], others: [], sent_count: 0 }),
       "",
     )
   )

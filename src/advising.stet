@@ -1,6 +1,8 @@
 // Works out a customer's advice from the papers that they hold.
 import ../share/account_types { AccountType }
-import ../share/advice { AccountName, Advice, Answer, Move, OtherAccount, OwnName, Paper, PaperId, Remedy }
+import ../share/advice {
+  AccountName, Advice, Answer, Move, OtherAccount, OwnName, Paper, PaperId, Remedy,
+}
 import ../share/papers { Accepted, Kind, Proof }
 import ./matching { Assignment }
 import ./promises { Plan }

@@ -130,6 +130,7 @@ export query one(user: User, db: State, customer_id: Text) -> Inquiry {
       customer_id,
       advice: today.advice,
       own_names: today.own_names,
+      others: today.others,
       sent_count: letters.size,
     },
     is_held_back: today.is_held_back,

@@ -138,16 +138,25 @@ pub fn Folder.assess(self, kinds: Kinds, types: Types) -> Assessment {
 
   claim result.is_out_of_date
     == (@newest_list is some(list)
-      and (list.advice.account != result.advice.account or any proof: Proof {
-        not promises.reads_true(
-          list.advice.get(proof),
-          proof,
-          result.advice,
-          result.held,
-          kinds,
-          its_account,
-        ) or @points_to_nothing(list, proof)
-      }))
+      and (list.advice.account != result.advice.account
+        or (any proof: Proof {
+          not promises.reads_true(
+            list.advice.get(proof),
+            proof,
+            result.advice,
+            result.held,
+            kinds,
+            its_account,
+          )
+        })
+        or @points_to_nothing(list.advice, list.own_names)
+        or (any other in list.others {
+          not promises.would_open(other.advice, result.held, types)
+            or @points_to_nothing(other.advice, other.own_names)
+        })
+        or (not list.advice.is_complete()
+          and list.others.is_empty()
+          and not result.others.is_empty())))
 
   claim if @newest_list is some(list) and not result.is_out_of_date {
     promises.is_for(list.advice, its_id, its_account)
@@ -183,7 +192,12 @@ pub fn Folder.assess(self, kinds: Kinds, types: Types) -> Assessment {
   is_held_back = standing.is_held_back(advice, @awaits_verdict())
   is_out_of_date = @newest_list is some(list)
     and not (standing.still_holds(list.advice, advice, held, kinds, account)
-      and standing.own_names_hold(list.advice, list.own_names, all_names))
+      and standing.own_names_hold(list.advice, list.own_names, all_names)
+      and list.others.all(other => {
+        standing.still_opens(other, held, types)
+          and standing.own_names_hold(other.advice, other.own_names, all_names)
+      })
+      and (not list.others.is_empty() or others.is_empty()))
   tray = @request.map(request => standing.tray(request.stage, is_out_of_date, is_held_back))
   own_names = advice.names_shown(all_names)
   Assessment { held, advice, own_names, others, is_held_back, is_out_of_date, tray }
@@ -323,8 +337,10 @@ spec fn Folder.times_recognized(self, own: OwnName) -> Int {
     .count(it => it.wording.title == own.title and it.verdict == :counts_as(own.kind_id))
 }
 
-// The list says to bring a described document for this proof, which no longer counts as its kind.
-spec fn Folder.points_to_nothing(self, list: SentList, proof: Proof) -> Bool {
-  promises.name_for(proof, list.advice, list.own_names) is some(own)
-    and @times_recognized(own) < promises.times_named(own, list.advice, list.own_names)
+// The advice says to bring a described document, which no longer counts as its kind.
+spec fn Folder.points_to_nothing(self, sent: Advice, own_names: [OwnName]) -> Bool {
+  any proof: Proof {
+    promises.name_for(proof, sent, own_names) is some(own)
+      and @times_recognized(own) < promises.times_named(own, sent, own_names)
+  }
 }

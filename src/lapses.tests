@@ -28,7 +28,7 @@ pub fn lapses_mailed(since: Checkpoint, name: Str) -> List<Int> {
 }
 
 // The same, once any that are on their way have come.
-fn all_mailed(since: Checkpoint, name: Str) -> List<Int> {
+pub fn all_mailed(since: Checkpoint, name: Str) -> List<Int> {
   wait(10s)
   lapses_mailed(since, name)
 }

@@ -2,7 +2,7 @@
 import calls { Seen }
 import server/backend { Tx, User }
 import server/private_rows { Private, Reader }
-import ../share/advice { Advice, OwnName }
+import ../share/advice { Advice, OtherAccount, OwnName }
 import ../share/papers { Remark }
 import ./access
 import ./account
@@ -18,12 +18,19 @@ pub data Letter {
   sent_at: Moment,
   advice: Advice,
   own_names: List<OwnName>,
+  others: List<OtherAccount>,
   note: Text,
 }
 
 // What a clerk is about to send. It has the count of earlier lists so that two clerks can't both
 // send the same one.
-pub data Proposal { customer_id: Text, advice: Advice, own_names: List<OwnName>, sent_count: Int }
+pub data Proposal {
+  customer_id: Text,
+  advice: Advice,
+  own_names: List<OwnName>,
+  others: List<OtherAccount>,
+  sent_count: Int,
+}
 
 // `is_out_of_date` is about the newest letter.
 pub data OwnLetters { letters: List<Letter>, is_out_of_date: Bool, is_closed: Bool }
@@ -40,22 +47,23 @@ export query mine(user: User, db: State) -> OwnLetters {
 
 // The newest comes first.
 pub fn letters(db: State, reader: Reader) -> List<Letter> {
-  // Every list that was sent can be read, just as it was saved, whatever the rulings are today.
+  // Every list that was sent can be read, just as it was saved, whatever the rulebook says today.
   claim every number: Int {
     if db.lists.row((reader.owner, number))?.read(reader) is some(sent) {
       any letter in result {
         letter.number == number
           and letter.advice == sent.advice
           and letter.own_names == sent.own_names
+          and letter.others == sent.others
           and letter.note == sent.note
       }
     }
   }
 
   folders.own_rows(db.lists, reader).reversed().map(((number, sent)) => {
-    SentList { advice, own_names, note, clerk_id, sent_at } = sent
+    SentList { advice, own_names, others, note, clerk_id, sent_at } = sent
     (customer, clerk) = (account.name_of(db, reader.owner), account.name_of(db, clerk_id))
-    Letter { number, customer, clerk, sent_at, advice, own_names, note }
+    Letter { number, customer, clerk, sent_at, advice, own_names, others, note }
   })
 }
 
@@ -63,20 +71,21 @@ pub fn letters(db: State, reader: Reader) -> List<Letter> {
 export mutation send(user: User, edit db: State, edit tx: Tx, seen: Seen<Proposal>, note: Remark) {
   customer_id = seen.value.customer_id
   folder = folders.open(db, access.desk_reader(db, user, customer_id))
-  Assessment { advice, own_names, is_held_back, tray, .. } = folder.assess(db.kinds(), db.types())
+  Assessment { advice, own_names, others, is_held_back, tray, .. } =
+    folder.assess(db.kinds(), db.types())
   if tray == :closed {
     fail calls.invalid("This inquiry has been closed, so nothing was sent.")
   }
 
   sent_count = db.lists.count_under(customer_id)
-  seen.check_unchanged(Proposal { customer_id, advice, own_names, sent_count })
+  seen.check_unchanged(Proposal { customer_id, advice, own_names, others, sent_count })
   if is_held_back {
     fail calls.invalid(
       "A document that the customer described might fill a gap. Wait for its ruling."
     )
   }
 
-  list = SentList { advice, own_names, note, clerk_id: user.id, sent_at: tx.now }
+  list = SentList { advice, own_names, others, note, clerk_id: user.id, sent_at: tx.now }
 
   db.lists.insert((customer_id, sent_count + 1), Private(customer_id, list))
   _ = db.requests.update(customer_id, request => request.stage = :answered)

@@ -2,6 +2,7 @@
 // it. Those that look inside private rows are handed `read_as`, since they may not call it.
 import server/private_rows { Reader }
 import ../share/account_types { first_type_id }
+import ../share/advice { Advice, OwnName }
 import ./access
 import ./folders
 import ./roles { Role }
@@ -173,7 +174,10 @@ pub fn lists_are_true(before: State, after: State, read_as: fn(Str) -> Reader) -
     reader = read_as(customer_id)
     list = row?.read(reader) else return false
     today = folders.open(before, reader).assess(before.kinds(), before.types())
-    list.advice == today.advice and list.own_names == today.own_names and not today.is_held_back
+    list.advice == today.advice
+      and list.own_names == today.own_names
+      and list.others == today.others
+      and not today.is_held_back
   })
 }
 
@@ -182,9 +186,13 @@ pub fn lists_are_true(before: State, after: State, read_as: fn(Str) -> Reader) -
 pub fn lists_hide_no_titles(before: State, after: State, read_as: fn(Str) -> Reader) -> Bool {
   after.lists.all_changes(before.lists, ((customer_id, _), _, row) => {
     list = row?.read(read_as(customer_id)) else return false
-    list.own_names.all(own => {
-      list.own_names.count(other => other.kind_id == own.kind_id)
-        <= list.advice.count_of(own.kind_id)
-    })
+    shows_all(list.advice, list.own_names)
+      and list.others.all(other => shows_all(other.advice, other.own_names))
+  })
+}
+
+fn shows_all(advice: Advice, own_names: [OwnName]) -> Bool {
+  own_names.all(own => {
+    own_names.count(other => other.kind_id == own.kind_id) <= advice.count_of(own.kind_id)
   })
 }

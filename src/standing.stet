@@ -1,9 +1,9 @@
 // Where an inquiry stands. This is worked out afresh each time, so a change of ruling moves
 // inquiries from tray to tray without anyone having to find them.
 import ../share/account_types { AccountType }
-import ../share/advice { Advice, OwnName, Paper, PaperId, Remedy }
+import ../share/advice { Advice, OtherAccount, OwnName, Paper, PaperId, Remedy }
 import ../share/papers { Kind, Proof }
-import ./advising { Hand, Kinds }
+import ./advising { Hand, Kinds, Types }
 import ./promises
 
 pub type Stage = asked | answered | closed
@@ -62,6 +62,17 @@ pub fn still_holds(
       remedies.all(remedy => still_works(remedy, held, rulebook, account))
     }
   })
+}
+
+// Whether another account that a list names is still on offer, and what to bring for it still
+// holds.
+pub fn still_opens(sent: OtherAccount, held: Hand, types: Types) -> Bool {
+  claim result == promises.would_open(sent.advice, held, types)
+
+  type_id = sent.advice.account.type_id
+  account = types.get(type_id) else return false
+  today = advising.advise(held, Map(), type_id, account)
+  account.is_on_offer and still_holds(sent.advice, today, held, Map(), account)
 }
 
 // Whether each described document that a list says to bring still counts as its kind. The customer

@@ -6,7 +6,7 @@ import server/private_rows { Private }
 import server/saved_state
 import server/store
 import ../share/account_types { AccountType, first_type_id, standard_account }
-import ../share/advice { Advice, OwnName }
+import ../share/advice { Advice, OtherAccount, OwnName }
 import ../share/papers { Kind, PaperCount, Remark }
 import ../share/unlisted { Verdict, Wording }
 import ./lapses
@@ -75,6 +75,7 @@ pub data Request { stage: Stage, asked_at: Moment }
 pub data SentList {
   advice: Advice,
   own_names: List<OwnName> = [],
+  others: List<OtherAccount> = [],
   note: Remark,
   clerk_id: Text,
   sent_at: Moment,

@@ -1,7 +1,7 @@
 // These tests break each rule in `State.rules` on purpose. The mutations never do, so nothing else
 // would notice if a rule were weakened or removed.
 
-import ../share/advice { Paper }
+import ../share/advice { AccountName, Paper }
 
 // Ann holds a passport and a document that Sam has declined, and has been sent a list.
 fn sample() -> State {
@@ -40,8 +40,14 @@ fn set_stage(edit db: State, customer_id: Str, stage: Stage) {
 }
 
 // Sends Ann a list from Cleo, without any of the mutation's checks.
-fn force_list(edit db: State, number: Int, advice: Advice, own_names: List<OwnName> = []) {
-  list = SentList { advice, own_names, note: "", clerk_id: "cleo", sent_at: Moment.epoch() }
+fn force_list(
+  edit db: State,
+  number: Int,
+  advice: Advice,
+  own_names: List<OwnName> = [],
+  others: List<OtherAccount> = [],
+) {
+  list = SentList { advice, own_names, others, note: "", clerk_id: "cleo", sent_at: Moment.epoch() }
   db.lists.put(("ann", number), Private("ann", list))
 }
 
@@ -312,6 +318,32 @@ test "a list keeps only the titles that it shows" {
   shown = OwnName { kind_id: "passport", title: "Anmeldung" }
   hidden = OwnName { kind_id: each("passport", "visa"), title: "My clinic card" }
   expect broken_rule("cleo", :clerk, db => force_list(edit db, 2, with_passport, [shown, hidden]))
+    == "a list keeps only the titles that it shows"
+}
+
+const for_prepaid = OtherAccount {
+  advice: Advice {
+    account: AccountName { type_id: "prepaid", name: "Prepaid account" },
+    identity: :bring(passport),
+    address: :not_needed,
+    income: :not_needed,
+  },
+  own_names: [],
+}
+
+// The rule that stops Cleo from sending Ann a second list, which names these other accounts.
+fn broken_by_naming(others: List<OtherAccount>, before: State) -> Text {
+  broken_rule("cleo", :clerk, before, db => force_list(edit db, 2, with_passport, others: others))
+}
+
+test "a list names just the other accounts that the papers would open, with no hidden title" {
+  rule = "a list says what the customer's documents come to"
+  expect broken_by_naming([for_prepaid], with_prepaid()) == ""
+  expect broken_by_naming([], with_prepaid()) == rule
+  expect broken_by_naming([for_prepaid], sample()) == rule
+
+  hidden = OwnName { kind_id: "visa", title: "My clinic card" }
+  expect broken_by_naming([OtherAccount { ..for_prepaid, own_names: [hidden] }], with_prepaid())
     == "a list keeps only the titles that it shows"
 }
 

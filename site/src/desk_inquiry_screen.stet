@@ -8,7 +8,7 @@ import ../../share/advice { Advice }
 import ../../share/papers { Proof }
 import ../../src/desk { HeldPaper, Inquiry, Ticket }
 import ../../src/lists { Letter }
-import ./answers { Answers }
+import ./answers { Answers, OtherAccounts }
 import ./description_parts { DescriptionCard }
 import ./desk_screen { tray_label }
 import ./diagram { Diagram, Drawn }
@@ -107,6 +107,7 @@ view ListToSend(inquiry: Inquiry) {
       awaits_verdict={inquiry.is_held_back}
       is_brief={true}
     />
+    <OtherAccounts others={inquiry.proposal.others}/>
     if inquiry.ticket.tray is :closed {
       <p class="next-step">
         "This inquiry is closed. It opens again if the customer asks for a list."

@@ -2,7 +2,7 @@
 import icons { Icon }
 import locale
 import ../../src/lists { Letter }
-import ./answers { Answers }
+import ./answers { Answers, OtherAccounts }
 
 pub view LetterSheet(letter: Letter) {
   live gaps = letter.advice.gaps().map(proof => Text(proof.name))
@@ -23,6 +23,7 @@ pub view LetterSheet(letter: Letter) {
       }
     </p>
     <Answers advice={letter.advice} own_names={letter.own_names}/>
+    <OtherAccounts others={letter.others}/>
     if not letter.note.is_blank() {
       <p class="verdict written"><b>"From {letter.clerk}: "</b>{letter.note}</p>
     }
