@@ -4,6 +4,7 @@
 import calls { Seen }
 import extra/data_table { Query }
 import server/scenarios { TestClient, checkpoint, kill, start, wait }
+import ../share/account_types { AccountType, first_type_id, standard_account }
 import ../share/advice { Advice, OwnName, Remedy }
 import ../share/papers { Accepted, Kind, PaperCount, Proof }
 import ../share/unlisted { Verdict, Wording }
@@ -14,6 +15,7 @@ import ./desk { clerk }
 import ./lapses { lapses_mailed }
 import ./lists { Letter, customer_id }
 import ./main { play }
+import ./offers { change_type }
 import ./people { invited }
 import ./rulebook { change_kind }
 import ./standing { Stage, Tray }
@@ -23,6 +25,7 @@ with scenarios
 // With so few of each, actions often meet on the same one.
 type Who = ann | bo
 type Which = Int where 0 <= it < 4
+type WhichType = Int where 0 <= it < 3
 
 type Action =
   | toggle(Which)
@@ -37,6 +40,12 @@ type Action =
   | accept_as(Which, Accepted)
   | set_listed(Which, Bool)
   | set_counts_each(Which, Bool)
+  | choose(WhichType)
+  | add_type(address: Bool, income: Bool)
+  | set_needs(WhichType, address: Bool, income: Bool)
+  | toggle_taken(WhichType, Which)
+  | toggle_offer(WhichType)
+  | rename(WhichType)
   | send
   | close
   | restart
@@ -47,17 +56,35 @@ data Customer {
   client: TestClient,
   id: Text,
   ticked: List<Text>,  // a kind's id for each paper of it
+  chosen: Int = 0,     // a position among the bank's types
   written: List<Written> = [],
   stage: Stage = :asked,
   letters: List<Letter> = [],  // as they first read, newest first
+  sent_for: List<Offer> = [],  // the newest one's account and then its others, as they were
   was_current: Bool = true,    // whether the newest was, before the latest action
   lapsed: List<Int> = [],      // the lists that they should have been mailed about
 }
 
-// `ids` and `kinds` are the rulebook, in order.
-data Bank { sam: TestClient, cleo: TestClient, ids: List<Text>, kinds: Map<Text, Kind> }
+data Offer { id: Text, terms: AccountType }
+
+// `ids`, `kinds` and `types` are the rulebook, in order.
+data Bank {
+  sam: TestClient,
+  cleo: TestClient,
+  ids: List<Text>,
+  kinds: Map<Text, Kind>,
+  types: List<Offer>,
+}
 
 // ## The model
+
+fn Customer.account(self, bank: Bank) -> Offer {
+  bank.types[if bank.types[@chosen].terms.is_on_offer { @chosen } else { 0 }]
+}
+
+fn Offer.takes(self, bank: Bank, id: Text, proof: Proof) -> Bool {
+  bank.kinds[id].accepted.has(proof) and not @terms.not_taken.has(id)
+}
 
 fn Customer.titles(self, id: Text) -> List<Text> {
   @written.filter(it => it.verdict == :counts_as(id)).map(it => it.title)
@@ -85,16 +112,26 @@ fn Customer.own_names(self, advice: Advice) -> List<OwnName> {
 }
 
 // The most of these proofs that the documents could cover, by trying every way.
-fn most_covered(bank: Bank, ids: [Text], proofs: [Proof]) -> Int {
+fn most_covered(bank: Bank, offer: Offer, ids: [Text], proofs: [Proof]) -> Int {
   proof = proofs.first() else return 0
-  var most = most_covered(bank, ids, proofs[1..])
+  var most = most_covered(bank, offer, ids, proofs[1..])
   for at, id in ids {
-    if bank.kinds[id].accepted.has(proof) {
-      most = max(most, 1 + most_covered(bank, ids[..at] + ids[at + 1..], proofs[1..]))
+    if offer.takes(bank, id, proof) {
+      most = max(most, 1 + most_covered(bank, offer, ids[..at] + ids[at + 1..], proofs[1..]))
     }
   }
 
   most
+}
+
+fn Customer.gap_count(self, bank: Bank, offer: Offer) -> Int {
+  proofs = offer.terms.needs.proofs()
+  proofs.size - most_covered(bank, offer, @held(bank), proofs)
+}
+
+fn Customer.others(self, bank: Bank) -> List<Offer> {
+  if @gap_count(bank, @account(bank)) == 0 { return [] }
+  bank.types.filter(offer => offer.terms.is_on_offer and @gap_count(bank, offer) == 0)
 }
 
 fn Customer.has_enough(self, bank: Bank, advice: Advice, id: Text) -> Bool {
@@ -103,44 +140,65 @@ fn Customer.has_enough(self, bank: Bank, advice: Advice, id: Text) -> Bool {
 }
 
 fn Customer.is_held_back(self, bank: Bank) -> Bool {
-  most_covered(bank, @held(bank), Proof.all) < 3
+  @gap_count(bank, @account(bank)) > 0
     and @written.any(it => it.verdict is :waiting | :unclear(_) | :answered(_))
 }
 
 // The model's kinds keep their names and conditions.
 fn Customer.can_follow(self, bank: Bank, remedy: Remedy) -> Bool {
-  held = @held(bank)
+  (held, offer) = (@held(bank), @account(bank))
   can_move = remedy.moves.all(move => {
-    held.any(id => bank.kinds[id].name == move.name and bank.kinds[id].accepted.has(move.to))
+    held.any(id => bank.kinds[id].name == move.name and offer.takes(bank, id, move.to))
   })
 
   can_move and remedy.papers.all(paper => {
     kind = bank.kinds[paper.kind_id]
     already = held.count(id => id == paper.kind_id)
     kind.is_listed
-      and kind.accepted.has(remedy.proof)
+      and offer.takes(bank, paper.kind_id, remedy.proof)
       and paper.ordinal == already + 1
       and (already == 0 or kind.counts_each)
   })
 }
 
-fn Customer.is_out_of_date(self, bank: Bank, today: Advice) -> Bool {
-  letter = @letters.first() else return false
+// Whether the account that some advice was `sent_for` has its name and proofs, and still takes each
+// paper to bring.
+fn Customer.can_bring(
+  self,
+  bank: Bank,
+  sent_for: Offer,
+  advice: Advice,
+  own_names: [OwnName],
+) -> Bool {
+  offer = bank.types.first_where(it => it.id == sent_for.id) else never
   var left = copy @written
-  for own in letter.own_names {
-    at = left.find(Written { title: own.title, verdict: :counts_as(own.kind_id) }) else return true
+  for own in own_names {
+    at = left.find(Written { title: own.title, verdict: :counts_as(own.kind_id) }) else return false
     left.remove(at)
   }
 
-  Proof.all.any(proof => {
-    if letter.advice.get(proof).kind_id() is some(id) {
-      return not @has_enough(bank, letter.advice, id) or not bank.kinds[id].accepted.has(proof)
-    }
+  offer.terms.is_on_offer
+    and (offer.terms.name, offer.terms.needs) == (sent_for.terms.name, sent_for.terms.needs)
+    and Proof.all.all(proof => {
+      id = advice.get(proof).kind_id() else return true
+      @has_enough(bank, advice, id) and offer.takes(bank, id, proof)
+    })
+}
 
+fn Customer.is_out_of_date(self, bank: Bank, today: Advice) -> Bool {
+  letter = @letters.first() else return false
+  if @sent_for[0].id != @account(bank).id { return true }
+  if not @can_bring(bank, @sent_for[0], letter.advice, letter.own_names) { return true }
+  for at, other in letter.others {
+    if not @can_bring(bank, @sent_for[at + 1], other.advice, other.own_names) { return true }
+  }
+
+  letter.advice.gaps().any(proof => {
     (then, now) = (remedies(letter.advice.get(proof)), remedies(today.get(proof)))
     today.covers(proof)
       or then.any(remedy => not @can_follow(bank, remedy))
       or then.is_empty() != now.is_empty()
+      or (letter.others.is_empty() and not @others(bank).is_empty())
   })
 }
 
@@ -148,7 +206,12 @@ fn Customer.note_any_lapse(edit self, bank: Bank, action: Action) {
   is_current = not @is_out_of_date(bank, @client.send(Server.inquiry.mine()).advice)
   is_verdict = action is :recognize(_) | :query | :decline
   is_ruling = action is :accept_as(_, _) | :set_listed(_, _) | :set_counts_each(_, _)
-  has_lapsed = (is_verdict or is_ruling) and @was_current and not is_current
+  is_type_change = action is :add_type(_, _)
+    | :set_needs(_, _, _)
+    | :toggle_taken(_, _)
+    | :toggle_offer(_)
+    | :rename(_)
+  has_lapsed = (is_verdict or is_ruling or is_type_change) and @was_current and not is_current
   if has_lapsed and @stage is not :closed and not @lapsed.has(@letters.size) {
     @lapsed.push(@letters.size)
   }
@@ -211,6 +274,32 @@ fn act(edit bank: Bank, edit customer: Customer, action: Action, step: Int) {
     :accept_as(which, accepted) => revise(edit bank, which, kind => kind.accepted = accepted)
     :set_listed(which, is_listed) => revise(edit bank, which, kind => kind.is_listed = is_listed)
     :set_counts_each(which, is_on) => revise(edit bank, which, kind => kind.counts_each = is_on)
+    :choose(which) => if bank.types.get(which) is some(offer) {
+      told = customer.client.send(Server.inquiry.mine()).others
+        .first_where(it => it.advice.account.type_id == offer.id)
+      expect is_taken(customer.client.post_call(Server.inquiry.choose(offer.id)))
+        == offer.terms.is_on_offer
+      if offer.terms.is_on_offer { customer.chosen = which }
+
+      // What they were told of it is just what they get on choosing it.
+      if told is some(other) {
+        expect customer.client.send(Server.inquiry.mine()).advice == other.advice
+      }
+    }
+    :add_type(address, income) => add_type(edit bank, "Account {step}", address, income)
+    :set_needs(which, address, income) => revise_type(edit bank, which, it => {
+      it.needs = Accepted { identity: true, address, income }
+    })
+    :toggle_taken(which, which_kind) => {
+      id = copy bank.ids[which_kind]
+      revise_type(edit bank, which, it => if not it.not_taken.add(id) {
+        it.not_taken.swap_remove(id)
+      })
+    }
+    :toggle_offer(which) => if which > 0 {
+      revise_type(edit bank, which, it => it.is_on_offer = not it.is_on_offer)
+    }
+    :rename(which) => revise_type(edit bank, which, it => it.name = "Account {step}")
     :send => send(bank, edit customer, "Note {step}")
     :close => {
       ticket = bank.cleo.send(Server.desk.one(customer.id)).ticket
@@ -248,6 +337,18 @@ fn revise(edit bank: Bank, which: Which, make_edit: fn(edit Kind)) {
   make_edit(edit bank.kinds[id])
 }
 
+fn add_type(edit bank: Bank, name: Text, address: Bool, income: Bool) {
+  terms = AccountType { name, needs: Accepted { identity: true, address, income } }
+  id = bank.sam.send(Server.offers.add(terms))
+  bank.types.push(Offer { id, terms })
+}
+
+fn revise_type(edit bank: Bank, which: WhichType, make_edit: fn(edit AccountType)) {
+  if which >= bank.types.size { return }
+  change_type(bank.sam, bank.types[which].terms.name, make_edit)
+  make_edit(edit bank.types[which].terms)
+}
+
 fn send(bank: Bank, edit customer: Customer, note: Text) {
   proposal = bank.cleo.send(Server.desk.one(customer.id)).proposal
   is_allowed = customer.stage is not :closed and not customer.is_held_back(bank)
@@ -255,14 +356,34 @@ fn send(bank: Bank, edit customer: Customer, note: Text) {
   if not is_allowed { return }
 
   letter = copy customer.client.send(Server.lists.mine()).letters[0]
-  expect letter.advice == proposal.advice and letter.note == note
+  expect letter.advice == proposal.advice
+    and letter.others == proposal.others
+    and letter.note == note
   expect letter.own_names == customer.own_names(letter.advice)
   expect letter.number == customer.letters.size + 1
   customer.letters.insert(0, letter)
+  customer.sent_for = [customer.account(bank)] + customer.others(bank)
   customer.stage = :answered
 }
 
 // ## Comparing them
+
+fn compare_advice(
+  bank: Bank,
+  customer: Customer,
+  offer: Offer,
+  advice: Advice,
+  own_names: [OwnName],
+) {
+  expect (advice.account.type_id, advice.account.name) == (offer.id, Text(offer.terms.name))
+  expect advice.proofs() == offer.terms.needs.proofs()
+  expect advice.gaps().size == customer.gap_count(bank, offer)
+  expect own_names == customer.own_names(advice)
+  expect customer.can_bring(bank, offer, advice, own_names)
+  for gap in advice.gaps() {
+    expect remedies(advice.get(gap)).all(remedy => customer.can_follow(bank, remedy))
+  }
+}
 
 fn compare(bank: Bank, customer: Customer) {
   (mine, held) = (customer.client.send(Server.inquiry.mine()), customer.held(bank))
@@ -276,12 +397,15 @@ fn compare(bank: Bank, customer: Customer) {
 
   expect mine.descriptions.map(it => Written { title: it.wording.title, verdict: it.verdict })
     == customer.written
-  expect mine.own_names == customer.own_names(mine.advice)
-  expect 3 - mine.advice.gaps().size == most_covered(bank, held, Proof.all)
-  for proof in Proof.all {
-    if mine.advice.get(proof).kind_id() is some(id) {
-      expect customer.has_enough(bank, mine.advice, id) and bank.kinds[id].accepted.has(proof)
-    }
+
+  (chosen, others) = (bank.types[customer.chosen].terms, customer.others(bank))
+  expect mine.offers.map(it => Offer { id: it.id, terms: it.account_type })
+    == bank.types.filter(it => it.terms.is_on_offer)
+  expect mine.withdrawn == if chosen.is_on_offer { none } else { some(Text(chosen.name)) }
+  expect mine.account_type == customer.account(bank).terms and mine.others.size == others.size
+  compare_advice(bank, customer, customer.account(bank), mine.advice, mine.own_names)
+  for at, other in mine.others {
+    compare_advice(bank, customer, others[at], other.advice, other.own_names)
   }
 
   (is_held_back, is_out_of_date) =
@@ -298,7 +422,7 @@ fn compare(bank: Bank, customer: Customer) {
 
   at_desk = bank.cleo.send(Server.desk.one(customer.id))
   expect at_desk.proposal.advice == mine.advice and at_desk.held.map(it => it.id.kind_id) == held
-  expect at_desk.proposal.own_names == mine.own_names
+  expect at_desk.proposal.own_names == mine.own_names and at_desk.proposal.others == mine.others
   expect at_desk.letters == customer.letters and at_desk.descriptions == mine.descriptions
   expect (at_desk.is_held_back, at_desk.is_out_of_date, at_desk.ticket.tray)
     == (is_held_back, is_out_of_date, tray)
@@ -306,8 +430,8 @@ fn compare(bank: Bank, customer: Customer) {
   rows = bank.cleo.send(Server.desk.list(tray, Query {})).page.rows
   expect rows
       .filter(row => row.customer_id == customer.id)
-      .map(row => (row.gaps, row.is_out_of_date))
-    == [(mine.advice.gaps(), is_out_of_date)]
+      .map(row => (row.account_name, row.proofs, row.gaps, row.is_out_of_date))
+    == [(mine.advice.account.name, mine.advice.proofs(), mine.advice.gaps(), is_out_of_date)]
 }
 
 const first_kinds: List<Kind> = [
@@ -317,10 +441,19 @@ const first_kinds: List<Kind> = [
   Kind { name: "Payslip", accepted: Accepted { income: true } },
 ]
 
-// Both customers begin with a list, which has a gap for Ann and none for Bo.
+// Both customers begin with a list, which has no gap for Bo. Ann's has one, and names Basic
+// account.
 fn play_out(actions: [(Who, Action)]) {
   play(() => {
-    var bank = Bank { sam: invited("sam", :specialist).0, cleo: clerk(), ids: [], kinds: Map() }
+    var bank = Bank {
+      sam: invited("sam", :specialist).0,
+      cleo: clerk(),
+      ids: [],
+      kinds: Map(),
+      types: [Offer { id: first_type_id, terms: standard_account }],
+    }
+
+    add_type(edit bank, "Basic account", true, false)
     for kind in first_kinds {
       id = bank.sam.send(Server.rulebook.add(kind))
       bank.ids.push(id)
@@ -404,6 +537,35 @@ test "the server agrees with the model as separate papers come and go" {
     :toggle(1),
     :set_count(1, 2),
     :toggle(1),
+  ]
+
+  play_out(turns.map(action => (Who.ann, action)))
+}
+
+test "the server agrees with the model as accounts come and go" {
+  turns: List<Action> = [
+    :add_type(false, true),
+    :send,
+    :toggle_taken(2, 1),
+    :toggle_taken(2, 1),
+    :choose(2),
+    :describe,
+    :send,
+    :toggle_offer(2),
+    :choose(2),
+    :restart,
+    :recognize(1),
+    :send,
+    :toggle_offer(2),
+    :choose(1),
+    :set_needs(1, true, true),
+    :toggle_taken(1, 0),
+    :send,
+    :rename(0),
+    :toggle_offer(2),
+    :toggle_taken(0, 0),
+    :send,
+    :add_type(false, false),
   ]
 
   play_out(turns.map(action => (Who.ann, action)))
