@@ -1,0 +1,2 @@
+
+1133122677 31326 46 2 5577
