@@ -79,8 +79,15 @@ pub fn advise(held: Hand, rulebook: Kinds, type_id: Str, account: AccountType) -
   }
 }
 
-// The accounts on offer that these papers would fully cover, oldest first.
-pub fn accounts_opened(held: Hand, types: Types, own_names: [OwnName]) -> List<OtherAccount> {
+// The accounts on offer that these papers would fully cover, oldest first. They leave a gap in the
+// customer's own, so that isn't tried again.
+pub fn accounts_opened(
+  held: Hand,
+  types: Types,
+  own_id: Str,
+  own_names: [OwnName],
+) -> List<OtherAccount> {
+  proved require types.get(own_id) is some(own) and every plan: Plan { not plan.opens(held, own) }
   claim every other in result {
     promises.would_open(other.advice, held, types)
       and other.own_names == other.advice.names_shown(own_names)
@@ -90,7 +97,7 @@ pub fn accounts_opened(held: Hand, types: Types, own_names: [OwnName]) -> List<O
 
   var opened = List<OtherAccount>()
   for type_id, account in types {
-    if not account.is_on_offer { continue }
+    if type_id == own_id or not account.is_on_offer { continue }
     advice = advise(held, Map(), type_id, account)  // The rulebook is only for suggestions.
     if advice.is_complete() {
       opened.push(OtherAccount { advice, own_names: advice.names_shown(own_names) })

@@ -111,6 +111,16 @@ pub fn Folder.assess(self, kinds: Kinds, types: Types) -> Assessment {
     result.own_names.count(other => other == own) <= @times_recognized(own)
   }
 
+  claim every other in result.others {
+    every own: OwnName {
+      other.own_names.count(it => it == own) <= @times_recognized(own)
+    }
+  }
+
+  // There's at most one name for each paper to bring.
+  claim promises.shows_every_name(result.advice, result.own_names)
+  claim every other in result.others { promises.shows_every_name(other.advice, other.own_names) }
+
   // Nobody is told that their papers would open an account unless each proof that it needs has a
   // separate paper that it takes.
   claim if result.advice.is_complete() {
@@ -150,13 +160,7 @@ pub fn Folder.assess(self, kinds: Kinds, types: Types) -> Assessment {
           )
         })
         or @points_to_nothing(list.advice, list.own_names)
-        or (any other in list.others {
-          not promises.would_open(other.advice, result.held, types)
-            or @points_to_nothing(other.advice, other.own_names)
-        })
-        or (not list.advice.is_complete()
-          and list.others.is_empty()
-          and not result.others.is_empty())))
+        or @misleads_about_others(list, result.others, result.held, types)))
 
   claim if @newest_list is some(list) and not result.is_out_of_date {
     promises.is_for(list.advice, its_id, its_account)
@@ -188,19 +192,38 @@ pub fn Folder.assess(self, kinds: Kinds, types: Types) -> Assessment {
     prove first_papers(ids, account).opens(held, account)
   }
 
-  others = if advice.is_complete() { [] } else { advising.accounts_opened(held, types, all_names) }
+  others = if advice.is_complete() {
+    []
+  } else {
+    advising.accounts_opened(held, types, type_id, all_names)
+  }
+
   is_held_back = standing.is_held_back(advice, @awaits_verdict())
   is_out_of_date = @newest_list is some(list)
     and not (standing.still_holds(list.advice, advice, held, kinds, account)
       and standing.own_names_hold(list.advice, list.own_names, all_names)
-      and list.others.all(other => {
-        standing.still_opens(other, held, types)
-          and standing.own_names_hold(other.advice, other.own_names, all_names)
-      })
-      and (not list.others.is_empty() or others.is_empty()))
+      and @others_hold(list, others, held, types))
   tray = @request.map(request => standing.tray(request.stage, is_out_of_date, is_held_back))
   own_names = advice.names_shown(all_names)
   Assessment { held, advice, own_names, others, is_held_back, is_out_of_date, tray }
+}
+
+// Whether what a list says of other accounts still holds, given those that would be named `today`.
+fn Folder.others_hold(
+  self,
+  list: SentList,
+  today: [OtherAccount],
+  held: Hand,
+  types: Types,
+) -> Bool {
+  claim result == not @misleads_about_others(list, today, held, types)
+
+  if list.others.is_empty() { return list.advice.is_complete() or today.is_empty() }
+  all_names = @own_names()
+  list.others.all(other => {
+    standing.still_opens(other, held, types)
+      and standing.own_names_hold(other.advice, other.own_names, all_names)
+  })
 }
 
 // What the customer calls each document that a specialist has recognized, earliest first.
@@ -343,4 +366,19 @@ spec fn Folder.points_to_nothing(self, sent: Advice, own_names: [OwnName]) -> Bo
     promises.name_for(proof, sent, own_names) is some(own)
       and @times_recognized(own) < promises.times_named(own, sent, own_names)
   }
+}
+
+// What the list says of another account is no longer so, or it has a gap and should now name one.
+spec fn Folder.misleads_about_others(
+  self,
+  list: SentList,
+  today: [OtherAccount],
+  held: Hand,
+  types: Types,
+) -> Bool {
+  (not list.advice.is_complete() and list.others.size == 0 and today.size > 0)
+    or any other in list.others {
+      not promises.would_open(other.advice, held, types)
+        or @points_to_nothing(other.advice, other.own_names)
+    }
 }

@@ -95,6 +95,12 @@ pub spec fn times_named(own: OwnName, sent: Advice, own_names: [OwnName]) -> Int
   Proof.all.count(proof => name_for(proof, sent, own_names) == own)
 }
 
+pub spec fn shows_every_name(advice: Advice, own_names: [OwnName]) -> Bool {
+  every id: Text {
+    own_names.count(own => own.kind_id == id) <= advice.count_of(id)
+  }
+}
+
 // ## Other accounts
 
 // The advice names an account that's on offer, and has a separate paper that it takes for each

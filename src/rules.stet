@@ -5,6 +5,7 @@ import ../share/account_types { first_type_id }
 import ../share/advice { Advice, OwnName }
 import ./access
 import ./folders
+import ./promises
 import ./roles { Role }
 import ./state { State }
 
@@ -192,6 +193,8 @@ pub fn lists_hide_no_titles(before: State, after: State, read_as: fn(Str) -> Rea
 }
 
 fn shows_all(advice: Advice, own_names: [OwnName]) -> Bool {
+  claim if promises.shows_every_name(advice, own_names) { result }
+
   own_names.all(own => {
     own_names.count(other => other.kind_id == own.kind_id) <= advice.count_of(own.kind_id)
   })

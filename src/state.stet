@@ -120,9 +120,13 @@ pub fn State.types(self) -> Map<Text, AccountType> {
     }
   }
 
+  // If the first has been edited, its row replaces this and keeps its place.
   var types = Map<Text, AccountType>()
   types[first_type_id] = standard_account
-  for id, ruling in @type_rulings.all().to_map() { types[id] = ruling.account_type }
+  for id, ruling in Map.of(@type_rulings.all().to_list(), row => row) {
+    types[id] = ruling.account_type
+  }
+
   types
 }
 
