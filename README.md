@@ -1,27 +1,31 @@
 # What Papers Will Do
 
-A bank's inquiry desk. Newcomers tick the kinds of document that they hold, and see at once whether those cover identity, address and income. A specialist keeps the rulebook and rules on documents that aren't listed. A clerk sends each customer a list of what to bring and what would fill any gap, and an inquiry comes back to the desk if its list goes out of date. If a ruling or a verdict did that, the customer is mailed.
+A bank's inquiry desk. Newcomers choose a type of account and tick the kinds of document that they hold. They see at once whether those cover the proofs that it needs, among identity, address and income, and if not, which other accounts they would open. A specialist keeps the rulebook of kinds and types, and rules on documents that aren't listed. A clerk sends each customer a list of what to bring and what would fill any gap, and an inquiry comes back to the desk if its list goes out of date. If a change to the rulebook or a verdict did that, the customer is mailed.
 
     ADMIN_EMAIL=you@example.com ADMIN_PASSWORD=… stet run --watch    # http://127.0.0.1:8081
     stet test
     stet prove
 
-Sign in as that admin, start the rulebook from common documents, and invite a clerk and a specialist under People. Customers join by themselves. `stet run` prints each mail, with its code or link. It needs Node 22.15 or later. Any admin can demote or disable another.
+Sign in as that admin, start the rulebook from common documents, which adds Basic account beside Standard account, and invite a clerk and a specialist under People. Customers join by themselves. `stet run` prints each mail, with its code or link. It needs Node 22.15 or later. Any admin can demote or disable another.
 
 NOTES.md has the rules and the open questions. In the code, start with src/matching.stet and src/advising.stet, which work out the answer. src/state.stet has the saved data and its rules, and src/access.stet says who may do what. site/ is the page, and share/ has what both sides use.
 
 ## Limits
 - **One paper that's entered twice can't be detected.** Ticked as one kind and recognized as another, it can be given as two proofs. So can one that's described twice, if separate papers of its kind each count. The form says not to describe what's ticked, and an answer or a list that uses a described document along with another warns that they must be separate papers.
 - **The check for numbers goes by digits.** It lets through a number with few digits, such as ABCDE1234F, one with words between its groups, and one that's spelled out. It refuses some honest words, such as "W-2 2024" and "P60 2023/24".
+- **The oldest lists keep titles that they don't show.** Early releases saved a list with the title of every recognized description. A sent list is never changed, so its customer and the clerks are still served those, even once the description is removed.
 - **A mail can arrive twice** if the server stops just as the relay takes it.
 
 ## What's proved
 **The answer** (src/advising.stet and src/folders.stet, in the terms of src/promises.stet)
-- **No kind serves as more proofs than the customer has papers of it that count.** Each paper that they're told to bring is of a kind that they ticked or had recognized, and is accepted as that proof. That starts from the saved rows, so it takes their word that the papers are separate.
-- **As many proofs are covered as can be,** so nobody is told that something is missing when those papers would cover everything.
-- **Whatever is suggested for a gap would fill it,** after the moves that are given with it. Every kind on the checklist is suggested if one more paper of it would count and fill the gap, even a kind that they hold. That takes one gap at a time.
-- **No description names two papers,** and one only names a paper of the kind that it was recognized as. That the earliest ones are used, in order, is only tested.
-- **A list is judged out of date for just the reasons in NOTES.md.** Until then, each document to bring is still held and accepted, and no other assignment would cover more. Each suggestion is still on the checklist as it's worded, and each move is to a proof that the document is accepted as.
+- **It's for the account that the customer chose,** or for the first while that's off offer. It has that account's name, and speaks of just the proofs that it needs.
+- **No kind serves as more proofs than the customer has papers of it that count.** Each paper that they're told to bring is of a kind that they ticked or had recognized, which is accepted as that proof and which the account takes. That starts from the saved rows, so it takes their word that the papers are separate.
+- **As many of the account's proofs are covered as can be,** so nobody is told that something is missing when those papers would cover everything.
+- **Whatever is suggested for a gap would fill it,** after the moves that are given with it. Every kind on the checklist that the account takes is suggested if one more paper of it would count and fill the gap, even a kind that they hold. That takes one gap at a time.
+- **Nobody is told that their papers would open an account unless each proof that it needs has a separate paper that it takes.** That goes for their own account and for each other one that's named, which is also on offer.
+- **An answer with a gap leaves out no account on offer that the papers would open,** and one with no gap names none. That they come oldest first, once each, and with the same papers as if they'd been chosen, is only tested.
+- **No description names two papers** for one account, and one only names a paper of the kind that it was recognized as. That the earliest ones are used, in order, is only tested.
+- **A list is judged out of date for just the reasons in NOTES.md.** Until then, it's for the account that the customer is answered for, each document to bring is still held, accepted and taken, each other account that it names would still open, and no other assignment would cover more. Each suggestion is still on the checklist as it's worded, and each move is to a proof that the document is accepted as.
 - **An open inquiry is only out of the tray to send** while it's marked as answered and its list isn't out of date, or while it has a gap and a verdict is awaited.
 
 These stop at `Folder.assess`, which the queries call. That the queries and the page pass its answer on unchanged is only tested.
@@ -31,41 +35,44 @@ These stop at `Folder.assess`, which the queries call. That the queries and the 
 **The lists that are picked for a mail about a lapse** (src/lapses.stet) are each their customer's newest, in an open inquiry, with no such mail on record, and never belong to whoever made the change. That just those which have lapsed are picked, and that each is then mailed and recorded, is only tested.
 
 **Every mutation** (src/state.stet and src/rules.stet), including any that's added later
-- **A new list is that answer,** for the documents and rulings of the moment. It keeps just that answer's titles, and at most one for each paper to bring. It names no gap while a verdict is awaited, and only goes to an open inquiry. An inquiry is only marked as answered along with a new list.
-- **A list that has been sent is never changed or removed.** The function that reads a customer's lists returns each one's advice, names and note as they were saved.
+- **A new list is that answer,** for the choice, documents and rulebook of the moment. It keeps just that answer's other accounts and titles, with at most one title for each paper to bring. It names no gap while a verdict is awaited, and only goes to an open inquiry. An inquiry is only marked as answered along with a new list.
+- **A list that has been sent is never changed or removed.** The function that reads a customer's lists returns each one's account, advice, other accounts, titles and note as they were saved, whatever has happened to those accounts.
 - **The record of a lapse's mail is never changed or removed.**
-- **No kind is given a name that another has,** and a described document is only recognized as a kind in the rulebook. Which names count as the same is only tested, and a Latin and a Cyrillic letter that look alike still make two.
-- **The wrong person can't act.** Only a specialist or an admin makes a ruling, or gives a verdict or takes one from someone else's document. Every ruling on a kind is kept with who made it. Only a clerk or an admin sends a list. Only a customer changes their own ticks and wording, or opens or reopens their inquiry.
+- **No kind or type is deleted, and the first type is never taken off offer.**
+- **No kind or type is given a name that another has,** and a described document is only recognized as a kind in the rulebook. Which names count as the same is only tested, and a Latin and a Cyrillic letter that look alike still make two.
+- **The wrong person can't act.** Only a specialist or an admin makes a ruling, changes a type, or gives a verdict or takes one from someone else's document. Every change to a kind or a type is kept with who made it. Only a clerk or an admin sends a list. Only a customer changes their own choice, ticks and wording, or opens or reopens their inquiry.
 
 These are about changes, so rows that an earlier release saved aren't looked at again. They don't say that a mutation saves what was asked, or ever succeeds, which is only tested.
 
 **Who can learn what** (src/access.stet and src/privacy.stet)
-- **Ticks, descriptions and lists can be read only** by their customer, or by a clerk or an admin once that customer has asked for a list. Specialists and admins can also read any description, and the server's rules can read everything. That doesn't cover a copy made after a row is read.
-- **No query's reply to a customer depends on another customer's** name, ticks, descriptions, request or lists, even in a count or a refusal.
-- **No query's reply to a specialist depends on a customer's** name, ticks, request or lists.
+- **Choices, ticks, descriptions and lists can be read only** by their customer, or by a clerk or an admin once that customer has asked for a list. Specialists and admins can also read any description, and the server's rules can read everything. That doesn't cover a copy made after a row is read.
+- **No query's reply to a customer depends on another customer's** name, choice, ticks, descriptions, request or lists, even in a count or a refusal.
+- **No query's reply to a specialist depends on a customer's** name, choice, ticks, request or lists.
 
-The last two cover the queries listed in `privacy.Question`, which are all but the admin's list of people. They leave out the name of someone who sent that customer a list or made a ruling, since it's shown with their work. They say nothing of a mutation's reply, mail or timing.
+The last two cover the queries listed in `privacy.Question`, which are all but the admin's list of people. They leave out the name of someone who sent that customer a list or changed the rulebook, since it's shown with their work. They say nothing of a mutation's reply, mail or timing.
 
 The proofs take Stet's store and sign-in on trust, and say nothing of a call that panics.
 
 ## What's checked as it runs
 - That only an admin sets someone else's name.
+- That every type of account needs identity. Its type refuses any other.
 - That an answer uses a kind's papers in order, which is how a list knows how many it needs. Its type refuses any other.
 - That no description which seems to have a number is saved. Its type refuses one, and a claim keeps that test on both its title and its details.
 
 ## What's only tested
 - That each mutation saves what was asked, and each query passes on the right answer. src/routes.tests compares the server with a plain model on generated actions.
+- That an account which is off offer can't be chosen.
 - What the page shows, including its figures, lists, warnings and diagram. That includes the warning that a document can't be moved to two gaps, which is tried for every hand of two documents.
 - That a suggestion on a list which is still current would fill its gap. That's tried for every change of one ruling among three kinds.
-- Which of two equally good answers is given, and that a kind is suggested only once. The matching is proved to put identity first and then address, and the advice is compared with a slow model for every hand of four documents, and of three kinds with up to three papers each.
-- That no mutation's reply tells a customer or a specialist what the queries don't, and that no reply tells a clerk what someone holds before they ask for a list. src/access.tests plays each scene with and without the secret, and finds new exports by itself.
+- Which of two equally good answers is given, and that a kind is suggested only once. The matching is proved to put identity first and then address, and the advice is compared with a slow model for every hand of four documents, and of three kinds with up to three papers each, under each set of proofs that an account can need.
+- That no mutation's reply tells a customer or a specialist what the queries don't, and that no reply tells a clerk what someone chose or holds before they ask for a list. src/access.tests plays each scene with and without the secret, and finds new exports by itself.
 - Spotting a number in a description.
 - That a dialog prints without the screen behind it. Those tests need Chromium.
-- That data from before separate papers counted gives the same answers and lists. test/old_data.mjs starts the built server on some.
+- That data from earlier releases gives the same answers and lists. test/old_data.mjs starts the built server on some from before separate papers counted, and test/before_types.mjs on some from before there were types.
 - The mail, screens that are out of date, people who act at once, lost replies, crashes and restarts.
 
 ## Stet's parts
-The page uses the look, data_table, tabs, dialog, toasts, menus, combobox, relative_time, avatar and icons. The checklist has plain checkboxes and not combobox's MultiSelect, since a newcomer has to see the choices and their conditions, and may not know what to type. Short lists of letters and rulings aren't tables.
+The page uses the look, data_table, tabs, dialog, toasts, menus, combobox, relative_time, avatar and icons. A type's form picks the kinds that it doesn't take with combobox's MultiSelect. The checklist has plain checkboxes and not that, since a newcomer has to see the choices and their conditions, and may not know what to type. The choice of account has radio buttons for the same reason. Short lists of letters and rulings aren't tables.
 
 ## Putting it online
 Stet's pages are experimental, and `stet doc KNOWN.pages` lists their known bugs.
