@@ -1,7 +1,7 @@
 # Notes
 
 ## Open questions
-None.
+- **Should a preferred document be the identity even if that costs a proof?** The ticket on preferences says that whoever holds it brings it as identity, but rule 2 and SPEC.md forbid a gap that another assignment would cover. With only a passport, a residence permit and a payslip, the permit is the one proof of address. For now rule 2 wins, so that customer brings the passport as identity and the permit as address.
 
 ## Rules that always hold
 1. No paper serves as two proofs, and none serves as a proof that the bank doesn't accept it for. No kind serves as more proofs than the customer has papers of it that count.
@@ -18,6 +18,8 @@ None.
 12. A customer is mailed at most once that a list is out of date, and no mail names a document or a type of account.
 13. Nobody is told that their papers would open an account unless each proof that it needs has a separate paper that it takes.
 14. An answer with a gap leaves out no account on offer that the customer's papers would open.
+15. A preference makes no difference to the answer of a customer who doesn't hold that kind, or to an answer for another account.
+16. Setting, changing or clearing a preference never puts a list out of date, and mails nobody.
 
 ### Who may see and do what
 | Person | Sees | Does |
@@ -30,6 +32,8 @@ None.
 
 ## Other rules
 - A type of account has a name, a line that describes it, the proofs that it needs, any kinds that it doesn't take, and whether it's on offer. It always needs identity. Its name and its line have the limits of a kind's name and condition.
+- A type may prefer one kind as identity, and starts with none. The kind has to be accepted as identity when it's named. While it isn't, or the account doesn't take it, the preference is kept and does nothing.
+- A customer who holds the preferred kind, ticked or recognized, brings it as identity unless fewer proofs would then be covered. In that case they're answered as if there were no preference. No answer or list mentions a preference.
 - A type is never deleted, and no two have names that read alike, by the same test as for kinds.
 - There's always a first type. It starts as "Standard account", which needs all three proofs and takes every kind. It can be edited, but never taken off offer.
 - A customer starts on the first type, and may choose any that's on offer. If their choice goes off offer, they're told so, and are answered for the first until it returns or they choose again.
@@ -41,7 +45,7 @@ None.
 - With the choice off, a kind counts once. The customer's number is kept but can't be changed, and counts again if the choice comes back on.
 - Where a kind is used more than once, the answer and the list say that each is a separate paper. The earliest description names the earliest of those proofs, the next names the next, and none names two. Rewording a description doesn't change its place.
 - An answer or a list that uses a described document along with any other says that they must be separate papers. So does a list that an earlier release sent.
-- If not everything can be covered, identity comes first and then address. Of two kinds that would do, the one that joined the rulebook first is used, even for a second proof.
+- If not everything can be covered, identity comes first and then address. Of two kinds that would do, the one that joined the rulebook first is used, even for a second proof. A preferred identity is settled before either, so it can leave a gap in address in place of one in income.
 - A kind that the customer already holds is suggested as another one.
 - Each gap's suggestions are worked out alone. If two gaps offer to move the same document, the answer and the list say that it can fill only one.
 - A tick is taken to mean that the document meets its kind's condition, such as being recent. The branch checks that.
@@ -51,7 +55,7 @@ None.
 - A specialist reads any name that a customer writes in a description, and can tell which descriptions are one person's.
 - A customer can describe up to ten documents. A description is refused if it has more than four digits in a run of words that have digits, which rules out full dates too.
 - Asking for a list takes at least one tick or description. After that, clerks see the customer's later changes too.
-- A list is out of date once a document to bring is no longer held or accepted, fewer papers of a kind count than it says to bring, the description that it points to is removed or no longer counts as that kind, a name or condition on it changes, a gap is covered, or a suggestion would no longer work as written. A newly accepted kind only makes it so if a gap had no suggestions.
+- A list is out of date once a document to bring is no longer held or accepted, fewer papers of a kind count than it says to bring, the description that it points to is removed or no longer counts as that kind, a name or condition on it changes, a gap is covered, or a suggestion would no longer work as written. A newly accepted kind only makes it so if a gap had no suggestions. Whether a gap is covered goes by the preference that its account had when the list was sent.
 - It's also out of date once the customer is answered for a different type, its account's name or proofs change, or its account no longer takes a kind that it says to bring or suggests.
 - So is a list that names another account, once that's off offer, or what the list says of it would be out of date as a list of its own. An account that the papers would newly open only makes it so if the list has a gap and names no other.
 - A list that was sent before there were types is for Standard account as it starts.
