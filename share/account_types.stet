@@ -10,6 +10,7 @@ pub data AccountType {
   needs: Needs = Accepted { identity: true },
   not_taken: Set<Text> = Set(),  // the ids of the kinds of document that it doesn't take
   is_on_offer: Bool = true,
+  preferred_id: Text? = none,  // the kind of document that it prefers as identity
 }
 
 // The proofs that a paper of this kind could serve as in opening this account.

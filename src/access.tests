@@ -216,6 +216,7 @@ fn use_each_export(name: Str, user: TestClient, desk_clerk: TestClient, speciali
     ..savings,
     name: "Type of {name}",
     not_taken,
+    preferred_id: kind_id(specialist, "Residence permit"),
   }))
 
   change_type(specialist, "Type of {name}", it => it.is_on_offer = false)

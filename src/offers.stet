@@ -78,10 +78,24 @@ fn record(edit db: State, tx: Tx, id: Str, account_type: AccountType) {
     fail calls.invalid("That kind of document isn't in the rulebook.")
   }
 
-  revision = (db.type_rulings.get(id)?.revision else 0) + 1
+  // A preference that it already has is kept, whatever has happened to that kind's ruling.
+  saved = db.type_rulings.get(id)
+  if account_type.preferred_id is some(kind_id) and saved?.account_type.preferred_id != kind_id {
+    check_preferable(db, kind_id)
+  }
+
+  revision = (saved?.revision else 0) + 1
   ruling = TypeRuling { account_type, revision, specialist_id: tx.user_id, at: tx.now }
   db.type_history.insert((id, revision), ruling)
   db.type_rulings.put(id, ruling)
+}
+
+fn check_preferable(db: State, kind_id: Str) {
+  ruling =
+    db.rulings.get(kind_id) else fail calls.invalid("That kind of document isn't in the rulebook.")
+  if not ruling.kind.accepted.identity {
+    fail calls.invalid("That kind of document isn't accepted as identity.")
+  }
 }
 
 // Whether a name reads like any type's, apart from the one that has `own_id`.

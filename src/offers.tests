@@ -7,7 +7,7 @@ import ./account { joined }
 import ./desk { clerk }
 import ./main { play }
 import ./people { invited }
-import ./rulebook { kind_id, open_rulebook }
+import ./rulebook { change_kind, kind_id, open_rulebook }
 
 with scenarios
 
@@ -22,6 +22,11 @@ pub fn change_type(specialist: TestClient, name: Str, make_edit: fn(edit Account
   var edited = copy saved
   make_edit(edit edited)
   _ = specialist.send(Server.offers.change(id, Edit.of(saved, edited)))
+}
+
+pub fn prefer(specialist: TestClient, type_name: Str, kind_name: Text?) {
+  id = kind_name.map(name => kind_id(specialist, name))
+  change_type(specialist, type_name, it => it.preferred_id = id)
 }
 
 pub const savings = AccountType {
@@ -149,8 +154,8 @@ test "a specialist adds a type and changes it, and both are shown" with test_tab
     tab.type("Name", "Savings account")
     tab.click("Add to the rulebook")
     expect tab.texts(css("tbody a")) == ["Standard account", "Basic account", "Savings account"]
-    expect tab.texts(css("tbody td"))[9..]
-      == ["For putting money by.", "Identity Income", "Payslip, Tax notice"]
+    expect tab.texts(css("tbody td"))[11..]
+      == ["For putting money by.", "Identity Income", "Payslip, Tax notice", ""]
 
     tab.click("Savings account")
     tab.click(css(".chip:first-child .chip-remove"))
@@ -168,7 +173,7 @@ test "a specialist adds a type and changes it, and both are shown" with test_tab
     ]
     expect tab.texts(css(".history small")).all(line => line.starts_with("sam, Mar 1, 2027"))
     tab.click(css(".back a"))
-    expect tab.texts(css("tbody td"))[8] == "Savings account Off offer"
+    expect tab.texts(css("tbody td"))[10] == "Savings account Off offer"
   })
 }
 
@@ -190,5 +195,92 @@ test "a clerk reads the types, and the first one's history goes back to how it s
     expect changed.contains("Doesn't take: Payslip") and not started.contains("Payslip")
     expect started.contains("Then called “Standard account”") and started.ends_with("As it started")
     expect not tab.is_visible("Save the change")
+  })
+}
+
+// ## Preferring a document as identity
+
+fn preferences(staff: TestClient) -> List<Text?> {
+  staff.send(Server.offers.entries()).map(entry => entry.account_type.preferred_id)
+}
+
+test "only a specialist can name a preference, and only for a kind that's accepted as identity" {
+  play(() => {
+    sam = open_rulebook()
+    expect preferences(sam) == [none, none]
+    prefer(sam, "Standard account", "Residence permit")
+    before = (preferences(sam), sam.send(Server.offers.entry(first_type_id)))
+    saved = copy before.1.account_type
+    for (id, refusal) in [
+      (kind_id(sam, "Utility bill"), "That kind of document isn't accepted as identity."),
+      ("made up", "That kind of document isn't in the rulebook."),
+    ] {
+      expect change_type(sam, "Standard account", it => it.preferred_id = id) fails e
+        and e.message == refusal
+      expect sam.send(Server.offers.add(AccountType { ..savings, preferred_id: id })) fails e
+        and e.message == refusal
+    }
+
+    edited = AccountType { ..saved, preferred_id: kind_id(sam, "Passport") }
+    for outsider in [clerk(), joined("ann")] {
+      expect outsider.send(Server.offers.change(first_type_id, Edit.of(saved, edited))) fails e
+        and e.message == "Only a specialist can rule on documents."
+    }
+
+    expect (preferences(sam), sam.send(Server.offers.entry(first_type_id))) == before
+  })
+}
+
+const preferred_field = "Document that it prefers as identity, if any"
+
+test "a preference is set, changed and cleared in the form, and each is in the history"
+    with test_tabs {
+  play(() => {
+    (sam, (sue, _)) = (open_rulebook(), invited("sue", :admin))
+    tab = sam.open_tab("/rulebook/types/new")
+    tab.type("Name", "Savings account")
+    tab.type(preferred_field, "card")
+    expect tab.texts(css("[role=option]")) == ["National ID card"]
+    tab.click(css("[role=option]"))
+    tab.click("Add to the rulebook")
+    expect tab.texts(css("tbody td")).chunks(5).map(cells => cells[4])
+      == ["", "", "National ID card"]
+
+    sues_tab = sue.open_tab("/rulebook/types/{type_id(sue, "Savings account")}")
+    expect sues_tab.value(preferred_field) == "National ID card"
+    for name in ["Utility bill", "Residence permit", ""] {
+      sues_tab.type(preferred_field, name)
+      sues_tab.click("Save the change")
+      expect sues_tab.screen().contains("Choose a document that's accepted as identity")
+        == (name == "Utility bill")
+    }
+
+    expect sues_tab.texts(css(".history li")).map(line => line.cut(',').0) == [
+      "Identity sue",
+      "Identity Prefers as identity: Residence permit sue",
+      "Identity Prefers as identity: National ID card sam",
+    ]
+    expect preferences(sam) == [none, none, none]
+  })
+}
+
+test "a type keeps a preference that's no longer accepted as identity, and can still be edited"
+    with test_tabs {
+  play(() => {
+    sam = open_rulebook()
+    prefer(sam, "Standard account", "Residence permit")
+    change_kind(sam, "Residence permit", kind => kind.accepted.identity = false)
+    tab = sam.open_tab("/rulebook/types/{first_type_id}")
+    expect tab.value(preferred_field) == "Residence permit"
+    tab.focus(preferred_field)
+    tab.type("A line that describes it", "Reworded.")
+    tab.click("Save the change")
+    expect tab.texts(css(".history li:first-child p"))
+      == ["Reworded.", "Prefers as identity: Residence permit"]
+
+    // It can't be named afresh, for this type or another.
+    expect prefer(sam, "Basic account", "Residence permit") fails e and e.kind is :invalid
+    prefer(sam, "Standard account", none)
+    expect prefer(sam, "Standard account", "Residence permit") fails e and e.kind is :invalid
   })
 }

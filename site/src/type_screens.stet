@@ -23,19 +23,22 @@ data TypeRow {
   description: Text,
   needs: Accepted,
   not_taken: Text,
+  preferred: Text,
   is_on_offer: Bool,
 }
 
 TypeRow is fields.Fields
 
 fn TypeRow.new(entry: TypeEntry, kinds: [Entry]) -> TypeRow {
-  AccountType { name, description, needs, not_taken, is_on_offer } = entry.account_type
+  AccountType { name, description, needs, not_taken, is_on_offer, preferred_id } =
+    entry.account_type
   TypeRow {
     id: entry.id,
     name,
     description,
     needs,
     not_taken: names_of(not_taken, kinds),
+    preferred: name_of(preferred_id, kinds) else "",
     is_on_offer,
   }
 }
@@ -44,12 +47,17 @@ fn names_of(kind_ids: Set<Text>, kinds: [Entry]) -> Text {
   kinds.filter(entry => kind_ids.has(entry.id)).map(entry => entry.kind.name).join(", ")
 }
 
+fn name_of(kind_id: Text?, kinds: [Entry]) -> Text? {
+  kinds.first_where(entry => entry.id == kind_id)?.kind.name
+}
+
 pub view TypeTable(types: List<TypeEntry>, kinds: List<Entry>) {
   live columns = [
     data_table.column("name", "Account"),
     data_table.column("description", "Description", sortable: false, cell_class: "wrap"),
     data_table.column("proofs", "Needs", has_data: false),
     data_table.column("not_taken", "Doesn't take", sortable: false, cell_class: "wrap"),
+    data_table.column("preferred", "Prefers as identity", sortable: false, cell_class: "wrap"),
   ]
   live rows = types.map(entry => TypeRow(entry, kinds))
   live table = data_table.table(@rows, row => row.id, @columns)
@@ -162,6 +170,7 @@ view TypeFields(edit account_type: Draft<AccountType>, kinds: List<Entry>, is_fi
     </div>
   </fieldset>
   <KindsNotTaken kind_ids={edit @account_type.not_taken} kinds={kinds}/>
+  <PreferredKind kind_id={edit @account_type.preferred_id} kinds={kinds}/>
   if is_first {
     <p class="muted">"Customers start on this account, so it's always on offer."</p>
   } else {
@@ -175,7 +184,7 @@ view TypeFields(edit account_type: Draft<AccountType>, kinds: List<Entry>, is_fi
 view KindsNotTaken(edit kind_ids: Draft<Set<Text>>, kinds: List<Entry>) {
   var typed = ""
   live chosen = @kind_ids.value() else Set()
-  live options = kinds.map(entry => Option { value: entry.id, label: entry.kind.name })
+  live options = kinds.map(option_for)
 
   <div class="stack tight" form-part={edit @kind_ids}>
     <label for="not-taken">"Documents that it doesn't take, if any"</label>
@@ -190,6 +199,31 @@ view KindsNotTaken(edit kind_ids: Draft<Set<Text>>, kinds: List<Entry>) {
   </div>
 }
 
+// The kind that's saved is shown even if it's no longer accepted as identity, and so isn't offered.
+view PreferredKind(edit kind_id: Draft<Text?>, kinds: List<Entry>) {
+  var typed = ""
+  live chosen = kinds.first_where(entry => entry.id == @kind_id.value())
+  live options = kinds.filter(
+    entry => entry.kind.accepted.identity and text_search.contains(entry.kind.name, @typed)
+  )
+
+  <div>
+    <label>
+      "Document that it prefers as identity, if any"
+      <combobox.SelectField
+        value={edit @kind_id}
+        options={@options.map(option_for)}
+        saved={@chosen.map(option_for)}
+        on.search={@typed = value}
+        not_an_option="Choose a document that's accepted as identity, or leave this blank."
+        placeholder="Search the rulebook"
+      />
+    </label>
+  </div>
+}
+
+fn option_for(entry: Entry) -> Option { Option { value: entry.id, label: entry.kind.name } }
+
 // `children` says who made it so.
 view PastType(past: AccountType, name_now: Str, kinds: List<Entry>, children: view()) {
   <li>
@@ -197,6 +231,7 @@ view PastType(past: AccountType, name_now: Str, kinds: List<Entry>, children: vi
     if not past.description.is_blank() { <p>{past.description}</p> }
     if past.name != name_now { <p>"Then called “{past.name}”"</p> }
     if not past.not_taken.is_empty() { <p>"Doesn't take: {names_of(past.not_taken, kinds)}"</p> }
+    if name_of(past.preferred_id, kinds) is some(name) { <p>"Prefers as identity: {name}"</p> }
     if not past.is_on_offer { <p>"Off offer"</p> }
     <small class="muted">children()</small>
   </li>
