@@ -62,7 +62,7 @@ pub fn advise(held: Hand, rulebook: Kinds, type_id: Str, account: AccountType) -
     }
   }
 
-  chosen = matching.best(documents(held, account))
+  chosen = matching.best_preferring(documents(held, account), preferred_paper(held, account))
 
   // The claims speak of ids, and `best` of positions.
   prove every plan: Plan {
@@ -110,6 +110,12 @@ pub fn accounts_opened(
 // An Assignment counts documents in this order.
 fn documents(held: Hand, account: AccountType) -> List<Accepted> {
   held.map((id, kind) => account.uses_for(id.kind_id, kind))
+}
+
+// Where the first paper of the kind that the account prefers is, if they hold one.
+fn preferred_paper(held: Hand, account: AccountType) -> Size? {
+  kind_id = try account.preferred_id
+  Size(try held.position(PaperId { kind_id }))
 }
 
 fn answer(

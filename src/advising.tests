@@ -137,24 +137,37 @@ test "with several papers of a kind, ties go by the rulebook, and one more is su
   for id in kinds.keys() { kinds[id].counts_each = true }
   account = AccountType { name: "Account", needs: each(every_need) }
   for counts in 0..64 {
-    var held: Hand = Map()
-    for at, kind_id in kinds.keys() {
-      for ordinal in 1..=counts / 4.pow(at) % 4 {
-        held[PaperId { kind_id, ordinal }] = kinds[kind_id]
-      }
-    }
-
-    check_separate_papers(held, kinds, account)
+    check_separate_papers(hand_of(kinds, counts), kinds, account)
   }
+}
+
+// Each digit of `counts`, in base four, is how many papers of a kind are held.
+fn hand_of(kinds: Kinds, counts: Int) -> Hand {
+  var held: Hand = Map()
+  for at, kind_id in kinds.keys() {
+    for ordinal in 1..=counts / 4.pow(at) % 4 {
+      held[PaperId { kind_id, ordinal }] = kinds[kind_id]
+    }
+  }
+
+  held
 }
 
 fn check_separate_papers(held: Hand, kinds: Kinds, account: AccountType) {
   (advice, documents) =
     (advise(held, kinds, "id", account), held.values().map(kind => kind.accepted))
   covered = Proof.all.filter(proof => advice.covers(proof))
+  check_ties(advice, held, held.keys(), covered)
+  for gap in advice.gaps() {
+    expect not can_cover(documents, covered.filter(proof => Int(proof) < Int(gap)) + [gap])
+  }
 
-  // Each proof has the first paper that leaves enough for those after it.
-  var left = held.keys()
+  check_suggestions(advice, held, kinds)
+}
+
+// Each proof has the first of the papers that leaves enough for those after it.
+fn check_ties(advice: Advice, held: Hand, papers: [PaperId], covered: [Proof]) {
+  var left: List<PaperId> = papers
   for at, proof in covered {
     :bring(used) = advice.get(proof) else never
     expect some(used.id()) == left.first_where(id => {
@@ -164,9 +177,12 @@ fn check_separate_papers(held: Hand, kinds: Kinds, account: AccountType) {
 
     left.retain(id => id != used.id())
   }
+}
 
+fn check_suggestions(advice: Advice, held: Hand, kinds: Kinds) {
+  documents = held.values().map(kind => kind.accepted)
+  covered = Proof.all.filter(proof => advice.covers(proof))
   for gap in advice.gaps() {
-    expect not can_cover(documents, covered.filter(proof => Int(proof) < Int(gap)) + [gap])
     suggested = remedies(advice.get(gap)).flat_map(remedy => remedy.papers)
     expect suggested.map(found => found.kind_id).sorted()
       == kinds.keys().filter(id => can_cover(documents + [kinds[id].accepted], covered + [gap]))
@@ -174,4 +190,45 @@ fn check_separate_papers(held: Hand, kinds: Kinds, account: AccountType) {
       expect found.ordinal == held.count((id, _) => id.kind_id == found.kind_id) + 1
     }
   }
+}
+
+// The most proofs that the documents could cover, with the earlier proofs first.
+fn best_cover(documents: [Accepted], proofs: [Proof]) -> List<Proof> {
+  var covered = List<Proof>()
+  for proof in proofs {
+    if can_cover(documents, covered + [proof]) { covered.push(proof) }
+  }
+
+  covered
+}
+
+test "a preferred paper is the identity unless that costs a proof, and otherwise nothing changes" {
+  set_time_limit(2m)
+  var kinds = numbered("kind", [each(every_ruling), each(every_ruling), each(every_ruling)])
+  for id in kinds.keys() { kinds[id].counts_each = true }
+  account = AccountType { name: "Account", needs: each(every_need) }
+  for counts in 0..64 {
+    for kind_id in kinds.keys() {
+      check_preference(hand_of(kinds, counts), kinds, account, kind_id)
+    }
+  }
+}
+
+fn check_preference(held: Hand, kinds: Kinds, account: AccountType, kind_id: Text) {
+  (wanted, needed) = (PaperId { kind_id }, account.needs.proofs())
+  advice = advise(held, kinds, "id", AccountType { ..account, preferred_id: kind_id })
+  documents = held.values().map(kind => kind.accepted)
+  left = held.keys().filter(id => id != wanted)
+  rest = best_cover(left.map(id => held[id].accepted), needed[1..])
+  if not held.has(wanted)
+      or not kinds[kind_id].accepted.identity
+      or 1 + rest.size < best_cover(documents, needed).size {
+    expect advice == advise(held, kinds, "id", account)
+    return
+  }
+
+  expect advice.identity is :bring(used) and used.id() == wanted
+  expect Proof.all.filter(proof => advice.covers(proof))[1..] == rest
+  check_ties(advice, held, left, rest)
+  check_suggestions(advice, held, kinds)
 }

@@ -1,14 +1,15 @@
-// Scenes about how many papers of a kind count.
+// Scenes about how many papers of a kind count, and which are used.
 import calls { Seen }
 import test_tabs { BrowserTab, css }
 import server/scenarios { TestClient }
 import ./descriptions { describe, described_by }
 import ./desk { asking, clerk }
-import ./inquiry { outcomes, say_how_many, set_ticks }
+import ./inquiry { also_opened, choose_account, outcomes, say_how_many, set_ticks }
 import ./lists { complete_set, customer_id, send_list }
 import ./main { play }
+import ./offers { change_type, prefer }
 import ./referrals { recognize_next }
-import ./rulebook { change_kind, open_rulebook }
+import ./rulebook { change_kind, kind_id, open_rulebook }
 
 with scenarios
 
@@ -178,5 +179,72 @@ test "the forms for a description say not to describe what's ticked" with test_t
     expect tab.is_visible(
       "Don't describe a document that you've ticked. If you're unsure, untick it and describe it here."
     )
+  })
+}
+
+// ## A preferred identity
+
+const permit = "Residence permit"
+
+// Returns the specialist.
+pub fn rulebook_preferring_permit() -> TestClient {
+  sam = open_rulebook()
+  prefer(sam, "Standard account", permit)
+  sam
+}
+
+test "the preferred kind is the identity in the answer, at the desk and on a list" with test_tabs {
+  play(() => {
+    (sam, ann) = (rulebook_preferring_permit(), asking("ann", complete_set + [permit]))
+    for tab in answers_and_list(ann, "ann") {
+      expect outcomes(tab) == [permit, "Utility bill", "Payslip"]
+      expect not tab.screen().lower_ascii().contains("prefer")
+    }
+
+    if each(true, false) {
+      choose_account(ann, "Basic account")
+      expect outcomes(ann.open_tab("/")) == ["Passport", permit]
+    } else {
+      change_kind(sam, permit, kind => kind.accepted.identity = false)
+      expect to_bring(ann) == ["Passport", permit, "Payslip"]
+    }
+  })
+}
+
+test "a preference never leaves a gap that the papers would cover" {
+  play(() => {
+    (_, flo) = (rulebook_preferring_permit(), asking("flo", ["Passport", permit]))
+    expect to_bring(flo) == ["Passport", permit, "Missing"]
+    set_ticks(flo, ["Bank statement"])
+    expect to_bring(flo) == ["Passport", permit, "Bank statement"]
+    say_how_many(flo, "Bank statement", 2)
+    expect to_bring(flo) == [permit, "Bank statement", "Bank statement"]
+  })
+}
+
+test "each other account goes by its own preference" with test_tabs {
+  play(() => {
+    prefer(rulebook_preferring_permit(), "Basic account", "National ID card")
+    cy = asking("cy", ["Passport", "National ID card", "Tenancy agreement"])
+    for tab in answers_and_list(cy, "cy") {
+      expect outcomes(tab) == ["Passport", "Tenancy agreement", "Missing"]
+      expect also_opened(tab)
+        == ["Basic account", "Identity", "National ID card", "Address", "Tenancy agreement"]
+    }
+  })
+}
+
+test "a recognized document is preferred too, while the account takes its kind" with test_tabs {
+  play(() => {
+    (sam, di) = (rulebook_preferring_permit(), asking("di", complete_set))
+    describe_as(di, sam, permit, ["Blue card"])
+    expect di.open_tab("/").texts(css(".answers .proof-identity p"))[..2]
+      == [permit, "The one that you described as “Blue card”"]
+
+    id = kind_id(sam, permit)
+    change_type(sam, "Standard account", it => it.not_taken.add(id))
+    expect to_bring(di) == ["Passport", "Utility bill", "Payslip"]
+    change_type(sam, "Standard account", it => it.not_taken = Set())
+    expect to_bring(di) == [permit, "Utility bill", "Payslip"]
   })
 }

@@ -85,6 +85,28 @@ pub fn best(documents: [Accepted]) -> Assignment {
   found
 }
 
+// The same, but `preferred` serves as identity unless fewer proofs would then be covered.
+pub fn best_preferring(documents: [Accepted], preferred: Size?) -> Assignment {
+  proved require if preferred is some(at) { at < documents.size }
+  claim result.is_best(documents)
+  claim if preferred is some(at)
+      and any other: Assignment { other.identity == at and other.is_best(documents) } {
+    result.identity == at
+  } else {
+    result == best(documents)
+  }
+
+  usual = best(documents)
+  at = preferred else return usual
+  if not documents[at].identity { return usual }
+  wanted = best_with(documents, at)
+  if proofs_covered(wanted) < proofs_covered(usual) { usual } else { wanted }
+}
+
+fn proofs_covered(assignment: Assignment) -> Int {
+  Proof.all.count(proof => assignment.covers(proof))
+}
+
 // The best assignment that has this document, or none, as its proof of identity.
 fn best_with(documents: [Accepted], identity: Size?) -> Assignment {
   proved require Assignment { identity }.is_valid(documents)

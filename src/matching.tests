@@ -25,3 +25,15 @@ test "identity is covered before address, and address before income" {
 test "of two documents that would do, the first is used" {
   expect best([bill, bill, passport, passport]) == Assignment { identity: 2, address: 0 }
 }
+
+test "a preferred document is the identity, unless that would cost a proof" {
+  expect best_preferring([passport, license, bill], 1) == Assignment { identity: 1, address: 2 }
+  expect best_preferring([passport, license], 1) == Assignment { identity: 0, address: 1 }
+  expect best_preferring([passport, bill], 1) == Assignment { identity: 0, address: 1 }
+}
+
+test "a preferred document is the identity even if the gap is then in address, and not income" {
+  documents = [Accepted { identity: true, income: true }, license]
+  expect best_preferring(documents, none) == Assignment { identity: 0, address: 1 }
+  expect best_preferring(documents, 1) == Assignment { identity: 1, income: 0 }
+}
