@@ -25,6 +25,7 @@ pub data Assessment {
   advice: Advice,
   own_names: List<OwnName>,  // those that the advice shows
   others: List<OtherAccount>,
+  preferred_id: Text?,  // the account's, for a new list to keep
   is_held_back: Bool,
   is_out_of_date: Bool,  // whether the newest list is
   tray: Tray?,           // none until the customer asks for a list
@@ -96,6 +97,7 @@ pub fn Folder.assess(self, kinds: Kinds, types: Types) -> Assessment {
 
   claim promises.is_for(result.advice, its_id, its_account)
   claim promises.is_right(result.advice, result.held, kinds, its_account)
+  claim result.preferred_id == its_account.preferred_id
 
   // No kind serves as more proofs than the customer has papers of it that count.
   claim every id: Text { result.advice.count_of(id) <= @papers_that_count(id, kinds) }
@@ -153,7 +155,10 @@ pub fn Folder.assess(self, kinds: Kinds, types: Types) -> Assessment {
           not promises.reads_true(
             list.advice.get(proof),
             proof,
-            result.advice,
+            advising.advise(result.held, kinds, its_id, AccountType {
+              ..its_account,
+              preferred_id: list.preferred_id,
+            }),
             result.held,
             kinds,
             its_account,
@@ -200,12 +205,39 @@ pub fn Folder.assess(self, kinds: Kinds, types: Types) -> Assessment {
 
   is_held_back = standing.is_held_back(advice, @awaits_verdict())
   is_out_of_date = @newest_list is some(list)
-    and not (standing.still_holds(list.advice, advice, held, kinds, account)
+    and not (advice_holds(list, advice, held, kinds, account)
       and standing.own_names_hold(list.advice, list.own_names, all_names)
       and @others_hold(list, others, held, types))
   tray = @request.map(request => standing.tray(request.stage, is_out_of_date, is_held_back))
   own_names = advice.names_shown(all_names)
-  Assessment { held, advice, own_names, others, is_held_back, is_out_of_date, tray }
+  Assessment {
+    held,
+    advice,
+    own_names,
+    others,
+    preferred_id: account.preferred_id,
+    is_held_back,
+    is_out_of_date,
+    tray,
+  }
+}
+
+// A preference can move a gap from income to address. So that a change of preference can't put a
+// list out of date, the list is compared with what its own preference comes to today.
+fn advice_holds(
+  list: SentList,
+  today: Advice,
+  held: Hand,
+  kinds: Kinds,
+  account: AccountType,
+) -> Bool {
+  if list.preferred_id == account.preferred_id {
+    return standing.still_holds(list.advice, today, held, kinds, account)
+  }
+
+  as_preferred_then = AccountType { ..account, preferred_id: list.preferred_id }
+  comparable = advising.advise(held, kinds, today.account.type_id, as_preferred_then)
+  standing.still_holds(list.advice, comparable, held, kinds, account)
 }
 
 // Whether what a list says of other accounts still holds, given those that would be named `today`.

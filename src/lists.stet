@@ -61,7 +61,7 @@ pub fn letters(db: State, reader: Reader) -> List<Letter> {
   }
 
   folders.own_rows(db.lists, reader).reversed().map(((number, sent)) => {
-    SentList { advice, own_names, others, note, clerk_id, sent_at } = sent
+    SentList { advice, own_names, others, note, clerk_id, sent_at, .. } = sent
     (customer, clerk) = (account.name_of(db, reader.owner), account.name_of(db, clerk_id))
     Letter { number, customer, clerk, sent_at, advice, own_names, others, note }
   })
@@ -71,7 +71,7 @@ pub fn letters(db: State, reader: Reader) -> List<Letter> {
 export mutation send(user: User, edit db: State, edit tx: Tx, seen: Seen<Proposal>, note: Remark) {
   customer_id = seen.value.customer_id
   folder = folders.open(db, access.desk_reader(db, user, customer_id))
-  Assessment { advice, own_names, others, is_held_back, tray, .. } =
+  Assessment { advice, own_names, others, preferred_id, is_held_back, tray, .. } =
     folder.assess(db.kinds(), db.types())
   if tray == :closed {
     fail calls.invalid("This inquiry has been closed, so nothing was sent.")
@@ -85,7 +85,15 @@ export mutation send(user: User, edit db: State, edit tx: Tx, seen: Seen<Proposa
     )
   }
 
-  list = SentList { advice, own_names, others, note, clerk_id: user.id, sent_at: tx.now }
+  list = SentList {
+    advice,
+    own_names,
+    others,
+    preferred_id,
+    note,
+    clerk_id: user.id,
+    sent_at: tx.now,
+  }
 
   db.lists.insert((customer_id, sent_count + 1), Private(customer_id, list))
   _ = db.requests.update(customer_id, request => request.stage = :answered)

@@ -178,6 +178,7 @@ pub fn lists_are_true(before: State, after: State, read_as: fn(Str) -> Reader) -
     list.advice == today.advice
       and list.own_names == today.own_names
       and list.others == today.others
+      and list.preferred_id == today.preferred_id
       and not today.is_held_back
   })
 }

@@ -76,6 +76,7 @@ pub data SentList {
   advice: Advice,
   own_names: List<OwnName> = [],
   others: List<OtherAccount> = [],
+  preferred_id: Text? = none,  // its account's, at the time
   note: Remark,
   clerk_id: Text,
   sent_at: Moment,

@@ -46,8 +46,18 @@ fn force_list(
   advice: Advice,
   own_names: List<OwnName> = [],
   others: List<OtherAccount> = [],
+  preferred_id: Text? = none,
 ) {
-  list = SentList { advice, own_names, others, note: "", clerk_id: "cleo", sent_at: Moment.epoch() }
+  list = SentList {
+    advice,
+    own_names,
+    others,
+    preferred_id,
+    note: "",
+    clerk_id: "cleo",
+    sent_at: Moment.epoch(),
+  }
+
   db.lists.put(("ann", number), Private("ann", list))
 }
 
@@ -295,6 +305,9 @@ test "an inquiry is only answered by a new list" {
 test "a list says what the customer's documents come to" {
   rule = "a list says what the customer's documents come to"
   expect broken_rule("cleo", :clerk, db => force_list(edit db, 2, with_nothing)) == rule
+  expect rule == broken_rule("cleo", :clerk, db => {
+    force_list(edit db, 2, with_passport, preferred_id: "passport")
+  })
 
   var unsettled = sample()
   force_description(edit unsettled, "Anmeldung", each(:waiting, :unclear("Which?")))
