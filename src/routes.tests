@@ -46,6 +46,7 @@ type Action =
   | toggle_taken(WhichType, Which)
   | toggle_offer(WhichType)
   | rename(WhichType)
+  | prefer(WhichType, Which?)
   | send
   | close
   | restart
@@ -129,6 +130,45 @@ fn Customer.gap_count(self, bank: Bank, offer: Offer) -> Int {
   proofs.size - most_covered(bank, offer, @held(bank), proofs)
 }
 
+// The proofs that the documents cover, with the earlier ones first.
+fn first_covered(bank: Bank, offer: Offer, ids: [Text], proofs: [Proof]) -> List<Proof> {
+  var covered = List<Proof>()
+  for proof in proofs {
+    if most_covered(bank, offer, ids, covered + [proof]) > covered.size { covered.push(proof) }
+  }
+
+  covered
+}
+
+// The proofs that are covered with the preferred kind as identity. It's none if that can't be the
+// identity, or would cost a proof.
+fn Customer.covered_as_preferred(self, bank: Bank, offer: Offer) -> List<Proof>? {
+  (id, held, proofs) = (try offer.terms.preferred_id, @held(bank), offer.terms.needs.proofs())
+  at = try held.find(id)
+  rest = first_covered(bank, offer, held[..at] + held[at + 1..], proofs[1..])
+  costs_a_proof = 1 + rest.size < most_covered(bank, offer, held, proofs)
+  if offer.takes(bank, id, :identity) and not costs_a_proof {
+    [Proof.identity] + rest
+  } else {
+    none
+  }
+}
+
+fn Customer.covered(self, bank: Bank, offer: Offer) -> List<Proof> {
+  @covered_as_preferred(bank, offer)
+    else first_covered(bank, offer, @held(bank), offer.terms.needs.proofs())
+}
+
+// Whether one more paper from the checklist would cover all of these proofs.
+fn Customer.could_cover(self, bank: Bank, proofs: [Proof]) -> Bool {
+  held = @held(bank)
+  bank.kinds.any((id, kind) => {
+    kind.is_listed
+      and (kind.counts_each or not held.has(id))
+      and most_covered(bank, @account(bank), held + [id], proofs) == proofs.size
+  })
+}
+
 fn Customer.others(self, bank: Bank) -> List<Offer> {
   if @gap_count(bank, @account(bank)) == 0 { return [] }
   bank.types.filter(offer => offer.terms.is_on_offer and @gap_count(bank, offer) == 0)
@@ -185,7 +225,7 @@ fn Customer.can_bring(
     })
 }
 
-fn Customer.is_out_of_date(self, bank: Bank, today: Advice) -> Bool {
+fn Customer.is_out_of_date(self, bank: Bank) -> Bool {
   letter = @letters.first() else return false
   if @sent_for[0].id != @account(bank).id { return true }
   if not @can_bring(bank, @sent_for[0], letter.advice, letter.own_names) { return true }
@@ -193,17 +233,21 @@ fn Customer.is_out_of_date(self, bank: Bank, today: Advice) -> Bool {
     if not @can_bring(bank, @sent_for[at + 1], other.advice, other.own_names) { return true }
   }
 
+  var offer = @account(bank)
+  offer.terms.preferred_id = @sent_for[0].terms.preferred_id
+  covered = @covered(bank, offer)
   letter.advice.gaps().any(proof => {
-    (then, now) = (remedies(letter.advice.get(proof)), remedies(today.get(proof)))
-    today.covers(proof)
+    then = remedies(letter.advice.get(proof))
+    covered.has(proof)
       or then.any(remedy => not @can_follow(bank, remedy))
-      or then.is_empty() != now.is_empty()
+      or then.is_empty() == @could_cover(bank, covered + [proof])
       or (letter.others.is_empty() and not @others(bank).is_empty())
   })
 }
 
 fn Customer.note_any_lapse(edit self, bank: Bank, action: Action) {
-  is_current = not @is_out_of_date(bank, @client.send(Server.inquiry.mine()).advice)
+  is_current = not @is_out_of_date(bank)
+  if action is :prefer(_, _) { expect is_current == @was_current }
   is_verdict = action is :recognize(_) | :query | :decline
   is_ruling = action is :accept_as(_, _) | :set_listed(_, _) | :set_counts_each(_, _)
   is_type_change = action is :add_type(_, _)
@@ -300,6 +344,14 @@ fn act(edit bank: Bank, edit customer: Customer, action: Action, step: Int) {
       revise_type(edit bank, which, it => it.is_on_offer = not it.is_on_offer)
     }
     :rename(which) => revise_type(edit bank, which, it => it.name = "Account {step}")
+    :prefer(which, which_kind) => if bank.types.get(which) is some(offer) {
+      id = which_kind.map(at => bank.ids[at])
+      edited = AccountType { ..offer.terms, preferred_id: id }
+      is_allowed = edited == offer.terms or id.map(it => bank.kinds[it].accepted.identity) != false
+      change = Server.offers.change(offer.id, calls.Edit.of(offer.terms, edited))
+      expect is_taken(bank.sam.post_call(change)) == is_allowed
+      if is_allowed { bank.types[which].terms = edited }
+    }
     :send => send(bank, edit customer, "Note {step}")
     :close => {
       ticket = bank.cleo.send(Server.desk.one(customer.id)).ticket
@@ -378,6 +430,11 @@ fn compare_advice(
   expect (advice.account.type_id, advice.account.name) == (offer.id, Text(offer.terms.name))
   expect advice.proofs() == offer.terms.needs.proofs()
   expect advice.gaps().size == customer.gap_count(bank, offer)
+  expect Proof.all.filter(proof => advice.covers(proof)) == customer.covered(bank, offer)
+  if customer.covered_as_preferred(bank, offer) is not none {
+    expect advice.identity.kind_id() == offer.terms.preferred_id
+  }
+
   expect own_names == customer.own_names(advice)
   expect customer.can_bring(bank, offer, advice, own_names)
   for gap in advice.gaps() {
@@ -408,8 +465,7 @@ fn compare(bank: Bank, customer: Customer) {
     compare_advice(bank, customer, others[at], other.advice, other.own_names)
   }
 
-  (is_held_back, is_out_of_date) =
-    (customer.is_held_back(bank), customer.is_out_of_date(bank, mine.advice))
+  (is_held_back, is_out_of_date) = (customer.is_held_back(bank), customer.is_out_of_date(bank))
   var tray: Tray = if is_held_back { :waiting } else { :to_send }
   if customer.stage is :answered and not is_out_of_date { tray = :sent }
   if customer.stage is :closed { tray = :closed }
@@ -566,6 +622,34 @@ test "the server agrees with the model as accounts come and go" {
     :toggle_taken(0, 0),
     :send,
     :add_type(false, false),
+  ]
+
+  play_out(turns.map(action => (Who.ann, action)))
+}
+
+test "the server agrees with the model as preferences come and go" {
+  turns: List<Action> = [
+    :toggle(2),
+    :prefer(0, 1),
+    :prefer(0, 0),
+    :send,
+    :toggle(3),
+    :prefer(1, 2),
+    :toggle(2),
+    :toggle(1),
+    :accept_as(3, Accepted { identity: true, income: true }),
+    :send,
+    :prefer(0, none),
+    :restart,
+    :set_listed(2, false),
+    :send,
+    :prefer(0, 0),
+    :toggle_taken(0, 0),
+    :toggle_taken(0, 0),
+    :accept_as(0, Accepted { address: true }),
+    :rename(0),
+    :prefer(0, 0),
+    :choose(1),
   ]
 
   play_out(turns.map(action => (Who.ann, action)))
