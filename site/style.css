@@ -127,7 +127,7 @@ label.how-many {
 .verdict { padding: 0.625rem 0.875rem; border-radius: var(--radius); background: var(--muted) }
 
 /* The answer, proof by proof */
-.answer { background: var(--paper); --gap: 1rem }
+.answer, #answer { background: var(--paper); --gap: 1rem }
 .answer > hgroup > h2 { font-size: 1.4rem }
 .answer > hgroup { overflow-wrap: anywhere }
 .complete { color: var(--covered) }
@@ -205,9 +205,10 @@ label.how-many {
   break-inside: avoid;
   --gap: 0.625rem;
 }
-.other-account > h3 { color: var(--covered); font-size: 1rem }
-.other-account > .verdict { font-size: 0.875rem }
-.other-account > button { height: auto; white-space: normal }
+.its-name, .its-papers { --gap: 0.625rem }
+.its-name > h3 { color: var(--covered); font-size: 1rem }
+.its-papers > .verdict { font-size: 0.875rem }
+.its-name > button { height: auto; white-space: normal }
 .other-account .answers { gap: 0.5rem }
 .other-account .seal { width: 1.875rem; height: 1.875rem }
 .other-account .seal svg { width: 1rem; height: 1rem }
@@ -235,12 +236,28 @@ label.how-many {
 #answer, #unlisted { scroll-margin-top: 4.5rem }
 @media (min-width: 60rem) {
   .tally { display: none }
-  #answer { position: sticky; top: 5rem; max-height: calc(100dvh - 6rem); overflow-y: auto }
-  #answer .next-step {
+  #answer { position: sticky; top: 5rem; max-height: calc(100dvh - 8rem) }
+  #answer > .answer { margin: -1rem; padding: 1rem; overflow-y: auto }
+
+  /* However long the answer is, the first other account's name and button wait at its foot. They
+     couldn't leave a section that had a box, so its two halves draw that between them. */
+  #answer .other-account { display: contents }
+  #answer .other-account > * { padding: 0.875rem; border: inherit; background: inherit }
+  #answer .other-account > .its-name {
+    padding-bottom: 0.625rem;
+    border-bottom: 0;
+    border-radius: var(--radius) var(--radius) 0 0;
+  }
+  #answer .other-account > .its-papers {
+    margin-top: -1rem;
+    padding-top: 0;
+    border-top: 0;
+    border-radius: 0 0 var(--radius) var(--radius);
+  }
+  #answer .other-account:first-of-type > .its-name {
     position: sticky;
-    bottom: 0;
-    background: var(--paper);
-    box-shadow: 0 2rem var(--paper), 0 -0.5rem 0.5rem var(--paper);
+    bottom: -1rem;
+    box-shadow: 0 -0.5rem 0.5rem var(--paper);
   }
 }
 

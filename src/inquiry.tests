@@ -6,8 +6,9 @@ import ./account { joined }
 import ./common_kinds { common_kinds }
 import ./desk { clerk }
 import ./folders { describe_as }
+import ./lists { send_list }
 import ./main { play }
-import ./offers { change_type, savings }
+import ./offers { change_type, prefer, savings }
 import ./people { invited }
 import ./rulebook { change_kind, kind_id, open_rulebook }
 
@@ -40,7 +41,7 @@ pub fn holding(name: Str, kind_names: [Str]) -> TestClient {
 
 // What the screen says for each proof that the account needs.
 pub fn outcomes(tab: BrowserTab) -> List<Text> {
-  tab.texts(css(":not(.other-account) > .answers .outcome"))
+  tab.texts(css(":not(.its-papers) > .answers .outcome"))
 }
 
 // Each other account that the screen names, followed by its proofs and what to bring for them.
@@ -392,5 +393,46 @@ test "another account warns of separate papers, as its own answer would" with te
     expect tab.count(css(".other-account .verdict")) == 2
     tab.click("Switch to Basic account")
     expect tab.texts(css(".answers p, .answer > .verdict")) == as_other
+  })
+}
+
+// Whether all of an element is in the window, and in the part of the answer that's scrolled to.
+fn is_in_sight(tab: BrowserTab, target: Str) -> Bool {
+  (box, answer) = (tab.bounding_box(target), tab.bounding_box(css(".answer")))
+  box.y >= max(answer.y, 0.0) and box.y + box.height <= min(answer.y + answer.height, 800.0)
+}
+
+test "another account's name and button are in sight, however long the answer is" with test_tabs {
+  set_time_limit(2m)
+  play(() => {
+    (sam, ed, is_long) = (open_rulebook(), joined("ed"), each(false, true))
+    prefer(sam, "Standard account", "Residence permit")
+    if is_long {
+      _ = sam.send(Server.offers.add(savings))
+      describe_as(ed, sam, "Driving license", ["Führerschein"])
+    }
+
+    tab = ed.open_tab("/")
+    tab.resize(1280, 800)
+    tab.click("Driving license")
+    tab.click("Bank statement")
+    expect outcomes(tab)[2] == "Missing"
+    if is_long {
+      tab.click("Ask for my list")
+      send_list(clerk(), "ed")
+      tab.reload()
+      tab.click("More ways, by rearranging")
+    } else {
+      expect is_in_sight(tab, css(".gap .outcome"))
+    }
+
+    for pixels in [-2000.0, 400.0] {
+      tab.scroll_by(css(".checklist legend", text: "Home and bills"), 0.0, pixels)
+      expect is_in_sight(tab, css("h3", text: "Your papers would open Basic account"))
+      expect is_in_sight(tab, "Switch to Basic account")
+    }
+
+    tab.click("Switch to Basic account")
+    expect tab.is_visible("Your papers will do")
   })
 }

@@ -114,7 +114,7 @@ test "a list that names another account outlasts its rewording and a new one, bu
     change_type(sam, "Basic account", it => it.description = "Reworded.")
     _ = sam.send(Server.offers.add(prepaid))
     expect is_current(flo) and all_mailed(since, "flo").is_empty()
-    expect flo.open_tab("/").texts(css(".other-account > h3"))
+    expect flo.open_tab("/").texts(css(".its-name > h3"))
       == ["Your papers would open Basic account", "Your papers would open Prepaid account"]
 
     change_type(sam, "Basic account", it => it.name = "Starter account")

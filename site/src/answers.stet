@@ -71,13 +71,17 @@ pub view Answers(
   }
 }
 
-// `button` is drawn at the foot of each.
+// `button` is drawn under each one's name.
 pub view OtherAccounts(others: List<OtherAccount>, button: view(OtherAccount)) {
   for other in others key other.advice.account.type_id {
     <section class="stack other-account">
-      <h3>"Your papers would open {other.advice.account.name}"</h3>
-      <Answers advice={other.advice} own_names={other.own_names}/>
-      button(other)
+      <div class="stack its-name">
+        <h3>"Your papers would open {other.advice.account.name}"</h3>
+        button(other)
+      </div>
+      <div class="stack its-papers">
+        <Answers advice={other.advice} own_names={other.own_names}/>
+      </div>
     </section>
   }
 }

@@ -33,8 +33,9 @@ view InquiryScreen() at "/inquiry" in Shell {
       <Checklist items={@mine.checklist} not_taken={@mine.account_type.not_taken}/>
       <OwnDescriptions all={@mine.descriptions} not_taken={@mine.account_type.not_taken}/>
     </div>
-    <aside id="answer" class="card stack answer" aria-label="Your answer">
-      <AnswerSoFar mine={@mine}/>
+    <aside id="answer" class="card stack" aria-label="Your answer">
+      <div class="stack answer"><AnswerSoFar mine={@mine}/></div>
+      if @mine.has_begun { <NextStep mine={@mine}/> }
     </aside>
   </div>
   <a class="tally" href="#answer">
@@ -116,7 +117,6 @@ view AnswerSoFar(mine: OwnInquiry) {
         </button>
       }
     </OtherAccounts>
-    <NextStep mine={mine}/>
   } else {
     <hgroup role="status">
       <h2>"Tick a document to begin"</h2>
