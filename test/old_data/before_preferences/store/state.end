@@ -1,0 +1,2 @@
+
+324659562 36670 52 2 6198
