@@ -41,6 +41,7 @@ pub fn advise(held: Hand, rulebook: Kinds, type_id: Str, account: AccountType) -
 
   // As many proofs are covered as can be, even if that isn't all of them.
   claim promises.covers_most(result, held, account)
+  claim promises.follows_preference(result, held, account)
 
   // Nobody is told that something is missing when their documents would cover everything.
   claim every plan: Plan {
@@ -79,6 +80,21 @@ pub fn advise(held: Hand, rulebook: Kinds, type_id: Str, account: AccountType) -
   }
 }
 
+// Someone who doesn't hold the preferred kind is told just what they would be with no preference.
+pub proof fn unheld_preference_changes_nothing(
+  held: Hand,
+  rulebook: Kinds,
+  type_id: Str,
+  account: AccountType,
+) {
+  require every id, _ in held { id.kind_id != account.preferred_id }
+
+  spec plain = AccountType { ..account, preferred_id: none }
+  claim if advise(held, rulebook, type_id, account) returns advice {
+    if advise(held, rulebook, type_id, plain) returns usual { advice == usual }
+  }
+}
+
 // The accounts on offer that these papers would fully cover, oldest first. They leave a gap in the
 // customer's own, so that isn't tried again.
 pub fn accounts_opened(
@@ -90,6 +106,7 @@ pub fn accounts_opened(
   proved require types.get(own_id) is some(own) and every plan: Plan { not plan.opens(held, own) }
   claim every other in result {
     promises.would_open(other.advice, held, types)
+      and promises.follows_preference(other.advice, held, types[other.advice.account.type_id])
       and other.own_names == other.advice.names_shown(own_names)
   }
 

@@ -131,6 +131,11 @@ pub fn Folder.assess(self, kinds: Kinds, types: Types) -> Assessment {
 
   claim every other in result.others {
     promises.would_open(other.advice, result.held, types)
+      and promises.follows_preference(
+        other.advice,
+        result.held,
+        types[other.advice.account.type_id],
+      )
       and other.advice.account.type_id != its_id
       and every id: Text { other.advice.count_of(id) <= @papers_that_count(id, kinds) }
   }
@@ -328,7 +333,63 @@ fn add_papers(edit held: Hand, kind_id: Str, kind: Kind, count: Int) {
   for ordinal in 1..=count { held[PaperId { kind_id, ordinal }] = kind }
 }
 
+// Setting, changing or clearing a preference makes no difference to whether a list is out of date.
+// Nothing calls this code.
+pub fn preference_lapses_no_list(
+  folder: Folder,
+  kinds: Kinds,
+  before: Types,
+  after: Types,
+) -> ProofOnly<Bool> {
+  proved require before.has(first_type_id) and differ_only_in_preferences(before, after)
+  claim result
+
+  (was, now) = (folder.assess(kinds, before), folder.assess(kinds, after))
+  prove identical(was.held, now.held)
+
+  // The same other accounts would open.
+  prove every advice: Advice {
+    promises.would_open(advice, was.held, before) == promises.would_open(advice, was.held, after)
+  }
+
+  prove if was.others.size > 0 { now.others.size > 0 } by {
+    if was.others.size > 0 {
+      prove promises.plan_in(was.others[0].advice)
+        .opens(was.held, after[was.others[0].advice.account.type_id])
+    }
+  }
+
+  prove if now.others.size > 0 { was.others.size > 0 } by {
+    if now.others.size > 0 {
+      prove promises.plan_in(now.others[0].advice)
+        .opens(was.held, before[now.others[0].advice.account.type_id])
+    }
+  }
+
+  // Both compare the list with the same advice, and judge it alike.
+  list = folder.newest_list else return proof_only(was.is_out_of_date == now.is_out_of_date)
+  spec id = was.advice.account.type_id
+  prove every today: Advice {
+    every proof: Proof {
+      promises.reads_true(list.advice.get(proof), proof, today, was.held, kinds, before[id])
+        == promises.reads_true(list.advice.get(proof), proof, today, was.held, kinds, after[id])
+    }
+  }
+
+  proof_only(was.is_out_of_date == now.is_out_of_date)
+}
+
 // ## What the claims mean
+
+spec fn differ_only_in_preferences(before: Types, after: Types) -> Bool {
+  every id: Text {
+    identical(before.get(id).map(without_preference), after.get(id).map(without_preference))
+  }
+}
+
+spec fn without_preference(account: AccountType) -> AccountType {
+  AccountType { ..account, preferred_id: none }
+}
 
 spec fn Folder.holds(self, id: PaperId, kinds: Kinds) -> Bool {
   1 <= id.ordinal <= @papers_that_count(id.kind_id, kinds)

@@ -21,6 +21,7 @@ pub spec fn is_for(advice: Advice, type_id: Text, account: AccountType) -> Bool 
 pub spec fn is_right(advice: Advice, held: Hand, rulebook: Kinds, account: AccountType) -> Bool {
   plan_in(advice).works(held, account)
     and covers_most(advice, held, account)
+    and follows_preference(advice, held, account)
     and every proof: Proof {
       match advice.get(proof) {
         :bring(paper) => held.get(paper.id()) is some(kind)
@@ -184,6 +185,19 @@ pub spec fn plan_in(advice: Advice) -> Plan {
 pub spec fn covers_most(advice: Advice, held: Hand, account: AccountType) -> Bool {
   every plan: Plan {
     if plan.works(held, account) { plan.covered_count() <= plan_in(advice).covered_count() }
+  }
+}
+
+// The kind that the account prefers is the identity, if there's a way to use it as that and still
+// cover as many proofs.
+pub spec fn follows_preference(advice: Advice, held: Hand, account: AccountType) -> Bool {
+  kind_id = account.preferred_id else return true
+  every plan: Plan {
+    if plan.works(held, account)
+        and plan.identity == PaperId { kind_id }
+        and plan.covered_count() >= plan_in(advice).covered_count() {
+      plan_in(advice).identity == plan.identity
+    }
   }
 }
 
