@@ -1,6 +1,6 @@
 # What Papers Will Do
 
-A bank's inquiry desk. Newcomers choose a type of account and tick the kinds of document that they hold. They see at once whether those cover the proofs that it needs, among identity, address and income, and if not, which other accounts they would open. A specialist keeps the rulebook of kinds and types, and rules on documents that aren't listed. A clerk sends each customer a list of what to bring and what would fill any gap, and an inquiry comes back to the desk if its list goes out of date. If a change to the rulebook or a verdict did that, the customer is mailed.
+A bank's inquiry desk. Newcomers choose a type of account and tick the kinds of document that they hold. They see at once whether those cover the proofs that it needs, among identity, address and income, and if not, which other accounts they would open. A type of account may prefer one kind of document as identity. A specialist keeps the rulebook of kinds and types, and rules on documents that aren't listed. A clerk sends each customer a list of what to bring and what would fill any gap, and an inquiry comes back to the desk if its list goes out of date. If a change to the rulebook or a verdict did that, the customer is mailed.
 
     ADMIN_EMAIL=you@example.com ADMIN_PASSWORD=… stet run --watch    # http://127.0.0.1:8081
     stet test
@@ -21,6 +21,8 @@ NOTES.md has the rules and the open questions. In the code, start with src/match
 - **It's for the account that the customer chose,** or for the first while that's off offer. It has that account's name, and speaks of just the proofs that it needs.
 - **No kind serves as more proofs than the customer has papers of it that count.** Each paper that they're told to bring is of a kind that they ticked or had recognized, which is accepted as that proof and which the account takes. That starts from the saved rows, so it takes their word that the papers are separate.
 - **As many of the account's proofs are covered as can be,** so nobody is told that something is missing when those papers would cover everything.
+- **The kind that an account prefers is the identity** whenever the customer has a paper of it that could be, with as many proofs covered. That goes for each other account that's named too. Someone who doesn't hold that kind gets just the advice for that account that they would with no preference.
+- **Setting, changing or clearing a preference makes no difference to whether a list is out of date.** That it mails nobody is only tested.
 - **Whatever is suggested for a gap would fill it,** after the moves that are given with it. Every kind on the checklist that the account takes is suggested if one more paper of it would count and fill the gap, even a kind that they hold. That takes one gap at a time.
 - **Nobody is told that their papers would open an account unless each proof that it needs has a separate paper that it takes.** That goes for their own account and for each other one that's named, which is also on offer.
 - **An answer with a gap leaves out no account on offer that the papers would open,** and one with no gap names none. That they come oldest first, once each, and with the same papers as if they'd been chosen, is only tested.
@@ -35,7 +37,7 @@ These stop at `Folder.assess`, which the queries call. That the queries and the 
 **The lists that are picked for a mail about a lapse** (src/lapses.stet) are each their customer's newest, in an open inquiry, with no such mail on record, and never belong to whoever made the change. That just those which have lapsed are picked, and that each is then mailed and recorded, is only tested.
 
 **Every mutation** (src/state.stet and src/rules.stet), including any that's added later
-- **A new list is that answer,** for the choice, documents and rulebook of the moment. It keeps just that answer's other accounts and titles, with at most one title for each paper to bring. It names no gap while a verdict is awaited, and only goes to an open inquiry. An inquiry is only marked as answered along with a new list.
+- **A new list is that answer,** for the choice, documents and rulebook of the moment. It keeps just that answer's other accounts and titles, with at most one title for each paper to bring, and its account's preference. It names no gap while a verdict is awaited, and only goes to an open inquiry. An inquiry is only marked as answered along with a new list.
 - **A list that has been sent is never changed or removed.** The function that reads a customer's lists returns each one's account, advice, other accounts, titles and note as they were saved, whatever has happened to those accounts.
 - **The record of a lapse's mail is never changed or removed.**
 - **No kind or type is deleted, and the first type is never taken off offer.**
@@ -61,18 +63,18 @@ The proofs take Stet's store and sign-in on trust, and say nothing of a call tha
 
 ## What's only tested
 - That each mutation saves what was asked, and each query passes on the right answer. src/routes.tests compares the server with a plain model on generated actions.
-- That an account which is off offer can't be chosen.
+- That an account which is off offer can't be chosen, and that a kind which isn't accepted as identity can't be named as a preference.
 - What the page shows, including its figures, lists, warnings and diagram. That includes the warning that a document can't be moved to two gaps, which is tried for every hand of two documents.
 - That a suggestion on a list which is still current would fill its gap. That's tried for every change of one ruling among three kinds.
-- Which of two equally good answers is given, and that a kind is suggested only once. The matching is proved to put identity first and then address, and the advice is compared with a slow model for every hand of four documents, and of three kinds with up to three papers each, under each set of proofs that an account can need.
+- Which of two equally good answers is given, and that a kind is suggested only once. Where no preference applies, the matching is proved to put identity first and then address. The advice is compared with a slow model for every hand of four documents, and of three kinds with up to three papers each, under each set of proofs that an account can need. The hands of three kinds are also tried with each kind preferred.
 - That no mutation's reply tells a customer or a specialist what the queries don't, and that no reply tells a clerk what someone chose or holds before they ask for a list. src/access.tests plays each scene with and without the secret, and finds new exports by itself.
 - Spotting a number in a description.
-- That a dialog prints without the screen behind it. Those tests need Chromium.
-- That data from earlier releases gives the same answers and lists. test/old_data.mjs starts the built server on some from before separate papers counted, and test/before_types.mjs on some from before there were types.
+- That a dialog prints without the screen behind it, and that the button to switch accounts is in sight in a window of 1280 by 800. Those tests need Chromium, and so do those of the field for a preference.
+- That data from earlier releases gives the same answers and lists. test/old_data.mjs starts the built server on some from before separate papers counted, test/before_types.mjs on some from before there were types, and test/before_preferences.mjs on some from before they had preferences.
 - The mail, screens that are out of date, people who act at once, lost replies, crashes and restarts.
 
 ## Stet's parts
-The page uses the look, data_table, tabs, dialog, toasts, menus, combobox, relative_time, avatar and icons. A type's form picks the kinds that it doesn't take with combobox's MultiSelect. The checklist has plain checkboxes and not that, since a newcomer has to see the choices and their conditions, and may not know what to type. The choice of account has radio buttons for the same reason. Short lists of letters and rulings aren't tables.
+The page uses the look, data_table, tabs, dialog, toasts, menus, combobox, relative_time, avatar and icons. A type's form picks the kinds that it doesn't take with combobox's MultiSelect, and the one that it prefers with its SelectField. The checklist has plain checkboxes and not a MultiSelect, since a newcomer has to see the choices and their conditions, and may not know what to type. The choice of account has radio buttons for the same reason. Short lists of letters and rulings aren't tables.
 
 ## Putting it online
 Stet's pages are experimental, and `stet doc KNOWN.pages` lists their known bugs.
