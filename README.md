@@ -18,42 +18,51 @@ NOTES.md has the rules and the open questions. In the code, start with src/match
 
 ## What's proved
 **The answer** (src/advising.stet and src/folders.stet, in the terms of src/promises.stet)
-- **It's for the account that the customer chose,** or for the first while that's off offer. It has that account's name, and speaks of just the proofs that it needs.
-- **No kind serves as more proofs than the customer has papers of it that count.** Each paper that they're told to bring is of a kind that they ticked or had recognized, which is accepted as that proof and which the account takes. That starts from the saved rows, so it takes their word that the papers are separate.
-- **As many of the account's proofs are covered as can be,** so nobody is told that something is missing when those papers would cover everything.
-- **The kind that an account prefers is the identity** whenever the customer has a paper of it that could be, with as many proofs covered. That goes for each other account that's named too. Someone who doesn't hold that kind gets just the advice for that account that they would with no preference.
+
+A customer's papers here are those that count. A kind counts once, unless its ruling says that separate papers each count. Then it's the larger of the number that they ticked and the number of their descriptions that were recognized as it. So one ticked bank statement and one described count as one, and a paper that's entered as two kinds counts as two.
+
+- **It's for the account that the customer chose,** or for the first account while their choice is off offer. It has that account's name, and speaks of just the proofs that it needs.
+- **No paper serves as two proofs.** Each one that they're told to bring is theirs, is accepted as that proof, and is of a kind that the account takes.
+- **As many of the account's proofs are covered as can be,** so nobody is told that something is missing when their papers would cover everything.
+- **The kind that an account prefers is the identity,** if the customer holds it, it can serve as that, and no fewer proofs are then covered. That goes for each other account that's named too. For someone who doesn't hold that kind, the preference changes neither what to bring nor what's suggested.
+- **Whatever is suggested for a gap would fill it,** once the customer's papers are rearranged as it says. Every kind on the checklist is suggested if one more paper of it would count and fill the gap. Each gap is taken alone, so suggestions for two gaps may not work together.
+- **Nobody is told that their papers would open an account unless each proof that it needs has a separate paper that it takes.** That goes for their own account and for any other that's named. No account that's off offer is named.
+- **An answer with a gap names every other account on offer that the papers would open,** and one with no gap names none. That they come oldest first, once each, and with the same papers as if they'd been chosen, is only tested.
+- **A description's title stands for at most one paper** to bring for an account, and only for one of the kind that it was recognized as. That the earliest descriptions are used, in order, is only tested.
+- **A customer's newest list is out of date for just the reasons in NOTES.md.** While it's current:
+  - It's for the same account as their answer, and each other account that it names would still open.
+  - Each paper to bring is still held, accepted and taken.
+  - No other use of their papers would cover more proofs, though today's answer may use other papers, or have its gap in another proof.
+  - Each kind that it suggests is still on the checklist as it's worded, and each paper that it says to use for another proof is accepted as that. That the suggestion would still fill its gap is only tested.
 - **Setting, changing or clearing a preference makes no difference to whether a list is out of date.** That it mails nobody is only tested.
-- **Whatever is suggested for a gap would fill it,** after the moves that are given with it. Every kind on the checklist that the account takes is suggested if one more paper of it would count and fill the gap, even a kind that they hold. That takes one gap at a time.
-- **Nobody is told that their papers would open an account unless each proof that it needs has a separate paper that it takes.** That goes for their own account and for each other one that's named, which is also on offer.
-- **An answer with a gap leaves out no account on offer that the papers would open,** and one with no gap names none. That they come oldest first, once each, and with the same papers as if they'd been chosen, is only tested.
-- **No description names two papers** for one account, and one only names a paper of the kind that it was recognized as. That the earliest ones are used, in order, is only tested.
-- **A list is judged out of date for just the reasons in NOTES.md.** Until then, it's for the account that the customer is answered for, each document to bring is still held, accepted and taken, each other account that it names would still open, and no other assignment would cover more. Each suggestion is still on the checklist as it's worded, and each move is to a proof that the document is accepted as.
-- **An open inquiry is only out of the tray to send** while it's marked as answered and its list isn't out of date, or while it has a gap and a verdict is awaited.
+- **An open inquiry is in the "To send" tray** unless it has been answered and its list is current, or it has a gap and a description awaits a verdict.
 
-These stop at `Folder.assess`, which the queries call. That the queries and the page pass its answer on unchanged is only tested.
+These are about the answer as the server works it out. That it reaches the customer's and the clerk's screens unchanged is only tested.
 
-**A reworded description** (src/descriptions.stet) is with the specialist whenever the call succeeds.
+**A description that's reworded** (src/descriptions.stet) is marked as waiting for the specialist whenever the call succeeds.
 
-**The lists that are picked for a mail about a lapse** (src/lapses.stet) are each their customer's newest, in an open inquiry, with no such mail on record, and never belong to whoever made the change. That just those which have lapsed are picked, and that each is then mailed and recorded, is only tested.
+**Mail about a list that's out of date** (src/lapses.stet). A list is only picked for this if it's its customer's newest, their inquiry is open, someone else made the change, and no such mail is on record for it. That just the lists which have gone out of date are picked, and that each is then mailed and recorded, is only tested.
 
-**Every mutation** (src/state.stet and src/rules.stet), including any that's added later
-- **A new list is that answer,** for the choice, documents and rulebook of the moment. It keeps just that answer's other accounts and titles, with at most one title for each paper to bring, and its account's preference. It names no gap while a verdict is awaited, and only goes to an open inquiry. An inquiry is only marked as answered along with a new list.
-- **A list that has been sent is never changed or removed.** The function that reads a customer's lists returns each one's account, advice, other accounts, titles and note as they were saved, whatever has happened to those accounts.
-- **The record of a lapse's mail is never changed or removed.**
+**Every change to the saved data** (src/state.stet and src/rules.stet), including by a mutation that's added later
+- **A new list is the customer's answer at that moment,** with the same other accounts, and with its account's preference. It keeps only the titles that it shows. It names no gap while a verdict is awaited, and only goes to an open inquiry. An inquiry is only marked as answered along with a new list.
+- **A list that has been sent is never changed or removed.** The server reads back its account, advice, other accounts, titles and note as they were saved, whatever has happened to the rulebook.
+- **The record that a customer was mailed about an out-of-date list is never changed or removed.**
 - **No kind or type is deleted, and the first type is never taken off offer.**
-- **No kind or type is given a name that another has,** and a described document is only recognized as a kind in the rulebook. Which names count as the same is only tested, and a Latin and a Cyrillic letter that look alike still make two.
-- **The wrong person can't act.** Only a specialist or an admin makes a ruling, changes a type, or gives a verdict or takes one from someone else's document. Every change to a kind or a type is kept with who made it. Only a clerk or an admin sends a list. Only a customer changes their own choice, ticks and wording, or opens or reopens their inquiry.
+- **No kind or type is given a name that another has.** Which names count as the same is only tested, and a Latin and a Cyrillic letter that look alike still make two.
+- **A described document is only recognized as a kind that's in the rulebook.**
+- **The wrong person can't act.** Only a specialist or an admin changes a kind or a type, gives a verdict, or takes one from someone else's document. Only a clerk or an admin sends a list. Nobody but the customer changes their choice, ticks and wording, or opens or reopens their inquiry.
+- **Every change to a kind or a type is kept, with who made it.**
 
-These are about changes, so rows that an earlier release saved aren't looked at again. They don't say that a mutation saves what was asked, or ever succeeds, which is only tested.
+These say nothing of rows that an earlier release saved. That a mutation saves what was asked, or ever succeeds, is only tested.
 
 **Who can learn what** (src/access.stet and src/privacy.stet)
-- **Choices, ticks, descriptions and lists can be read only** by their customer, or by a clerk or an admin once that customer has asked for a list. Specialists and admins can also read any description, and the server's rules can read everything. That doesn't cover a copy made after a row is read.
+- **Choices, ticks, descriptions and lists can be read only** by their customer, or by a clerk or an admin once that customer has asked for a list. Specialists and admins can also read any description, and the server reads everything to check its rules and pick whom to mail. This is about opening a saved row, and not about where its contents go next.
 - **No query's reply to a customer depends on another customer's** name, choice, ticks, descriptions, request or lists, even in a count or a refusal.
-- **No query's reply to a specialist depends on a customer's** name, choice, ticks, request or lists.
+- **No query's reply to a specialist depends on a customer's** name, choice, ticks, request or lists. A description does come with its customer's id, so a specialist can tell which are one person's.
 
-The last two cover the queries listed in `privacy.Question`, which are all but the admin's list of people. They leave out the name of someone who sent that customer a list or changed the rulebook, since it's shown with their work. They say nothing of a mutation's reply, mail or timing.
+The last two cover the queries listed in `privacy.Question`, which are all but the admin's list of people. They make an exception of names that are shown with someone's work, such as the clerk's on a list. They say nothing of a mutation's reply, mail or timing.
 
-The proofs take Stet's store and sign-in on trust, and say nothing of a call that panics.
+The proofs take Stet's store and sign-in on trust, and say nothing of a call that panics. They go by the role that a person has. That only an admin can give a role is only tested.
 
 ## What's checked as it runs
 - That only an admin sets someone else's name.
