@@ -32,3 +32,26 @@ README.md or NOTES.md names each of these gaps. Each was tried, and could hurt s
 8. **A customer who is made a clerk** can't open their own lists as a customer, and can send themselves a new one.
 9. **The Switch button can still be out of sight** at 1280 by 800. A second account's needs the panel to be scrolled. With two questions from the specialist at the top of the page, the first one's is cut off until the page is scrolled.
 10. **The oldest lists keep a title that they don't show.** In test/old_data, Cy removes "Child benefit letter", and the desk is still served that title.
+
+## 2027-01-09, a second look, at f74fca6
+This went where the review above didn't. There's one new bug, in a specialist's form. The code is the same, so the two bugs above still stand. Each case starts from the common documents.
+
+### What was tried
+- **Mail, through an SMTP relay:** full and unknown mailboxes among good ones, and addresses in other scripts. A bad address held up nobody, and a full mailbox got its mail five minutes later.
+- **10,000 customers,** of whom 8,335 had a list. The desk took 66 ms, and a ruling that lapsed every list took 107 ms. The server was killed after 655 of those mails, and each customer still got just one.
+- **Accounts:** inviting a member, inviting twice, joining while invited, withdrawing, resetting a password, two admins demoting each other at once, demoting or disabling a clerk whose screen is open, and Back after signing out.
+- **The store:** a second server on the same folder, and a file cut short. The server refused to start on either.
+- **In Chromium:** printing a list of two pages, in dark mode and after a session has ended; windows from 320 pixels wide; markup in names; ticks and choices whose requests are late or whose replies are lost; a description's number used again under an open form; two clerks on one inquiry; and each picker, with text that's typed and not picked. Only a very long word with no break spilled off a screen.
+
+### Bug
+**A document that's typed under "Documents that it doesn't take" is dropped, though the form says that it's saved.**
+- Input: Sam opens Standard account, types "Payslip" in that field, and clicks "Save the change" without picking it from the list.
+- Right answer: the account stops taking payslips, or he's stopped and told to pick one. The preference field just below saves a name that's typed in full, and "It counts as" says "Choose one of the options."
+- What it did: it said "The change is saved.", and the field still read "Payslip", but the account still took every kind. Bo, with Passport, Utility bill and Payslip, was told "Your papers will do", with the payslip as income. The only signs are that the name isn't drawn as a chip, and isn't in the history. "Add a type" drops it too. Pressing Enter or clicking the option first works.
+
+### For the owner to decide
+Each of these was seen, and an owner could have wanted it. None is in the list above.
+1. **Unticking a kind that's off the checklist can't be undone.** A customer has Passport, Utility bill and Scholarship letter, and the letter is taken off the checklist. Its box looks like any other, but one click removes it with no warning, and income is missing. They have to describe it, and wait for a verdict.
+2. **The check for numbers refuses more honest words than README.md suggests.** The form asks whether a document shows an amount, but refuses "It shows 850.00 a month". It refuses "Issued in 2023. 2 pages, with my photo." too. In a language with no spaces, a whole sentence counts as one word, so "从2019年到2024年的租房合同" is refused, while "From 2019 to 2024" is saved.
+3. **Two specialists can't both add a kind that an account doesn't take.** Sam adds Student card while Sue saves Tax notice. He's told only "This changed while you were editing.", and "Keep mine" makes the account take tax notices again. Her change does show in the history beside the form.
+4. **The desk isn't told when a customer can't be reached.** A disabled customer's inquiry looks like any other, and the clerk is told "The list has been sent". The mails for that list and for an earlier lapse are dropped, and don't go once the account is enabled again. A mail that the relay refuses for good is only noted in the server's log.
