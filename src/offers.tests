@@ -1,10 +1,12 @@
 import tasks
-import test_tabs { css }
+import test_tabs { BrowserTab, css }
 import server/scenarios { TestClient, kill, start }
 import ../share/account_types { standard_account }
 import ../share/papers { Accepted, Proof }
 import ./account { joined }
 import ./desk { clerk }
+import ./inquiry { holding, outcomes }
+import ./lists { complete_set }
 import ./main { play }
 import ./people { invited }
 import ./rulebook { change_kind, kind_id, open_rulebook }
@@ -134,6 +136,11 @@ test "of three specialists who add one name or edit one type at once, one succee
 
 const not_taken_field = "Documents that it doesn't take, if any"
 
+fn pick_not_taken(tab: BrowserTab, name: Str) {
+  tab.type(not_taken_field, name)
+  tab.click(css("[role=option]", text: name))
+}
+
 test "a specialist adds a type and changes it, and both are shown" with test_tabs {
   play(() => {
     sam = open_rulebook()
@@ -144,11 +151,7 @@ test "a specialist adds a type and changes it, and both are shown" with test_tab
     tab.type("Name", "basic account")
     tab.type("A line that describes it", "For putting money by.")
     tab.click("Income")
-    for name in ["Tax notice", "Payslip"] {
-      tab.type(not_taken_field, name)
-      tab.click(css("[role=option]", text: name))
-    }
-
+    for name in ["Tax notice", "Payslip"] { pick_not_taken(tab, name) }
     tab.click("Add to the rulebook")
     expect tab.is_visible("The rulebook already has a type of account with that name.")
     tab.type("Name", "Savings account")
@@ -195,6 +198,49 @@ test "a clerk reads the types, and the first one's history goes back to how it s
     expect changed.contains("Doesn't take: Payslip") and not started.contains("Payslip")
     expect started.contains("Then called “Standard account”") and started.ends_with("As it started")
     expect not tab.is_visible("Save the change")
+  })
+}
+
+fn expect_told_to_pick(tab: BrowserTab) {
+  expect tab.texts(css(".field-error")) == ["Pick a document from the list, or clear this text."]
+  expect tab.is_focused(not_taken_field) and tab.count(css(".toast")) == 0
+}
+
+test "a change isn't saved while a document's name is typed and not picked" with test_tabs {
+  play(() => {
+    (sam, bo) = (open_rulebook(), holding("bo", complete_set))
+    tab = sam.open_tab("/rulebook/types/{first_type_id}")
+    tab.type("A line that describes it", "Reworded.")
+    tab.type(not_taken_field, "Payslip")
+    if each(true, false) { tab.click("Save the change") } else { tab.press("enter") }
+    expect_told_to_pick(tab)
+    expect sam.send(Server.offers.entry(first_type_id)).history.is_empty()
+
+    pick_not_taken(tab, "Payslip")
+    tab.click("Save the change")
+    expect tab.is_visible("The change is saved.")
+    expect tab.texts(css(".history li:first-child p")) == ["Reworded.", "Doesn't take: Payslip"]
+    expect outcomes(bo.open_tab("/")) == ["Passport", "Utility bill", "Missing"]
+  })
+}
+
+test "a type isn't added until only spaces are left after the documents that were picked"
+    with test_tabs {
+  play(() => {
+    sam = open_rulebook()
+    tab = sam.open_tab("/rulebook/types/new")
+    tab.type("Name", "Savings account")
+    pick_not_taken(tab, "Tax notice")
+    tab.type(not_taken_field, "Pay")
+    tab.click("Add to the rulebook")
+    expect_told_to_pick(tab)
+    expect type_names(sam).size == 2
+
+    tab.type(not_taken_field, each("", "  ", "\u{a0}\u{3000}"))
+    tab.click("Add to the rulebook")
+    [_, _, added] = sam.send(Server.offers.entries()) else never
+    expect added.account_type.name == "Savings account"
+    expect added.account_type.not_taken == Set.of([kind_id(sam, "Tax notice")])
   })
 }
 
