@@ -20,6 +20,7 @@
 14. An answer with a gap leaves out no account on offer that the customer's papers would open.
 15. A preference makes no difference to the answer of a customer who doesn't hold that kind, or to an answer for another account.
 16. Setting, changing or clearing a preference never puts a list out of date, and mails nobody.
+17. A form that says that it's saved has left out nothing that was entered in it.
 
 ### Who may see and do what
 | Person | Sees | Does |
@@ -32,6 +33,7 @@
 
 ## Other rules
 - A type of account has a name, a line that describes it, the proofs that it needs, any kinds that it doesn't take, and whether it's on offer. It always needs identity. Its name and its line have the limits of a kind's name and condition.
+- A type isn't saved or added while anything but spaces is left typed among the documents that it doesn't take. That field says to pick a document or clear the text.
 - A type may prefer one kind as identity, and starts with none. The kind has to be accepted as identity when it's named. While it isn't, or the account doesn't take it, the preference is kept and does nothing.
 - A customer who holds the preferred kind, ticked or recognized, brings it as identity unless fewer proofs would then be covered. In that case they're answered as if there were no preference. No answer or list mentions a preference.
 - A type is never deleted, and no two have names that read alike, by the same test as for kinds.

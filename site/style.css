@@ -43,6 +43,7 @@ main > hgroup, main > .alert { margin-bottom: 1.5rem }
 main > .alert, .with-aside form { max-width: none }
 [role=tablist] { flex-wrap: wrap; row-gap: 0 }
 form [role=combobox] { width: 100%; max-width: none }
+.multi-select .field-error { flex-basis: 100%; margin: 0; padding: 0 0.5rem 0.25rem }
 form > p { margin: 0 }
 .back + * { margin-top: 0.5rem }
 .me { color: inherit; text-decoration: none; --gap: 0.5rem }

@@ -52,12 +52,8 @@ fn saved_address(staff: TestClient, form: Form) -> Text {
   }
 }
 
-fn text_fields(tab: BrowserTab) -> List<Text> {
-  tab.texts(css("form label:is([for], :has(input:not([type=checkbox]), textarea))"))
-}
-
-fn take_step(tab: BrowserTab, step: Step) {
-  (fields, boxes) = (text_fields(tab), tab.texts(css("form label:has([type=checkbox]:enabled)")))
+fn take_step(tab: BrowserTab, fields: [Text], step: Step) {
+  boxes = tab.texts(css("form label:has([type=checkbox]:enabled)"))
   match step {
     :enter(at, words) => tab.type(fields[at % fields.size], words.text)
     :paste(at, words) => tab.paste(fields[at % fields.size], words.text)
@@ -72,8 +68,8 @@ fn take_step(tab: BrowserTab, step: Step) {
 }
 
 // All that someone would take the form to hold.
-fn reading(tab: BrowserTab) -> List<Text> {
-  text_fields(tab).map(field => "{field}: {tab.value(field).trim()}")
+fn reading(tab: BrowserTab, fields: [Text]) -> List<Text> {
+  fields.map(field => "{field}: {tab.value(field).trim()}")
     + tab.texts(css(".chip, form label:has([type=checkbox]:checked)"))
 }
 
@@ -85,15 +81,20 @@ test "a form that says that it's saved has left out nothing that was entered in 
   play(() => {
     sam = open_rulebook()
     tab = sam.open_tab(address(sam, form))
+    fields = tab.texts(css("form label:is([for], :has(input:not([type=checkbox]), textarea))"))
     tab.type("Name", "Example")
-    for step in steps { take_step(tab, step) }
+    for step in steps { take_step(tab, fields, step) }
 
-    (entered, before) = (reading(tab), rulebook_now(sam))
+    (entered, before) = (reading(tab, fields), rulebook_now(sam))
     tab.press_in(css("form button.primary"), "enter")
     if tab.count(css(".toast")) > 0 {
-      expect reading(sam.open_tab(saved_address(sam, form))) == entered
+      expect reading(sam.open_tab(saved_address(sam, form)), fields) == entered
     } else {
       expect tab.count(css(".field-error")) > 0 and rulebook_now(sam) == before
+
+      // Only a name is required, so no other field stops the form unless something is in it.
+      [stopped_at] = fields.filter(field => tab.is_focused(field)) else never
+      expect stopped_at == "Name" or not tab.value(stopped_at).is_blank()
     }
   })
 }

@@ -212,7 +212,7 @@ test "a change isn't saved while a document's name is typed and not picked" with
     tab = sam.open_tab("/rulebook/types/{first_type_id}")
     tab.type("A line that describes it", "Reworded.")
     tab.type(not_taken_field, "Payslip")
-    if each(true, false) { tab.click("Save the change") } else { tab.press("enter") }
+    tab.click("Save the change")
     expect_told_to_pick(tab)
     expect sam.send(Server.offers.entry(first_type_id)).history.is_empty()
 

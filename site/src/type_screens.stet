@@ -181,6 +181,8 @@ view TypeFields(edit account_type: Draft<AccountType>, kinds: List<Entry>, is_fi
   }
 }
 
+// Text that hasn't been picked isn't in the draft, so it has to stop the form. The form only heeds
+// the problem of an input that names its part.
 view KindsNotTaken(edit kind_ids: Draft<Set<Text>>, kinds: List<Entry>) {
   var typed = ""
   live chosen = @kind_ids.value() else Set()
@@ -195,6 +197,8 @@ view KindsNotTaken(edit kind_ids: Draft<Set<Text>>, kinds: List<Entry>) {
       on.search={@typed = value}
       on.change={@kind_ids.set(Set.of(value.map(option => option.value)))}
       placeholder="Search the rulebook"
+      form-part={edit @kind_ids}
+      form-problem={if not @typed.is_blank() { "Pick a document from the list, or clear this text." }}
     />
   </div>
 }
