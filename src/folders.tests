@@ -1,10 +1,11 @@
 // Scenes about how many papers of a kind count, and which are used.
 import calls { Seen }
 import test_tabs { BrowserTab, css }
-import server/scenarios { TestClient }
+import server/scenarios { TestClient, checkpoint }
 import ./descriptions { describe, described_by }
 import ./desk { asking, clerk }
 import ./inquiry { also_opened, choose_account, outcomes, say_how_many, set_ticks }
+import ./lapses { all_mailed }
 import ./lists { complete_set, customer_id, send_list }
 import ./main { play }
 import ./offers { change_type, prefer }
@@ -134,6 +135,48 @@ test "the earliest descriptions name the earliest proofs, and none names two" wi
       expect tab.texts(css(".separate")) == [
         "Benefits letter: bring three separate papers, one for identity, one for address, and one for income.",
       ]
+    }
+  })
+}
+
+// ## One kind suggested for several gaps
+
+fn one_gap_warnings(tab: BrowserTab) -> List<Text> {
+  tab.texts(css(".verdict")).filter(line => line.contains("only one gap"))
+}
+
+test "a kind that counts once is named as filling one gap, and a list keeps that as it was sent"
+    with test_tabs {
+  play(() => {
+    (sam, cy, since) = (open_rulebook(), asking("cy", ["Passport"]), checkpoint())
+    tabs = answers_and_list(cy, "cy")
+    both = "Employment contract and Tax notice can each fill only one gap, however many you have."
+    for tab in tabs { expect one_gap_warnings(tab) == [both] }
+
+    change_kind(sam, "Tax notice", kind => kind.counts_each = true)
+    for tab in tabs { tab.reload() }
+    [answer, desk, list] = tabs else never
+    for tab in [answer, desk] {
+      expect one_gap_warnings(tab)
+        == ["Employment contract can fill only one gap, however many you have."]
+    }
+
+    expect one_gap_warnings(list) == [both] and not cy.send(Server.lists.mine()).is_out_of_date
+    expect all_mailed(since, "cy").is_empty()
+
+    answer.click("Basic account")
+    expect outcomes(answer) == ["Passport", "Missing"] and one_gap_warnings(answer).is_empty()
+  })
+}
+
+test "a kind that's suggested for a second gap by rearranging is named too" with test_tabs {
+  play(() => {
+    (_, held) = (open_rulebook(), each("Bank statement", "Utility bill"))
+    named =
+      "Residence permit and Driving license can each fill only one gap, however many you have."
+    for tab in answers_and_list(asking("di", [held]), "di") {
+      expect outcomes(tab) == ["Missing", held, "Missing"]
+      expect one_gap_warnings(tab) == if held == "Bank statement" { [named] } else { [] }
     }
   })
 }
