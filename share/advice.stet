@@ -42,6 +42,9 @@ pub data Advice {
   identity: Answer,
   address: Answer,
   income: Answer,
+
+  // The names of the kinds that are suggested for several gaps, and count once.
+  one_gap_only: List<Text> = [],
 }
   where is_next_paper(identity, none, none)
     and is_next_paper(address, identity.kind_id(), none)

@@ -63,6 +63,8 @@ pub fn advise(held: Hand, rulebook: Kinds, type_id: Str, account: AccountType) -
     }
   }
 
+  claim promises.names_what_fills_one_gap(result, rulebook)
+
   chosen = matching.best_preferring(documents(held, account), preferred_paper(held, account))
 
   // The claims speak of ids, and `best` of positions.

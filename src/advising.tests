@@ -202,6 +202,34 @@ fn best_cover(documents: [Accepted], proofs: [Proof]) -> List<Proof> {
   covered
 }
 
+// A document that would have to move for both gaps has its own warning, which lists.tests tries.
+test "whoever finds a paper of one kind for each gap that suggests it fills them, or was warned" {
+  var kinds = numbered("kind", [each(every_ruling), each(every_ruling), each(every_ruling)])
+  kinds["kind 0"].counts_each = each(true, false)
+  kinds["kind 2"].counts_each = each(true, false)
+  account = AccountType { name: "Account", needs: each(every_need) }
+
+  // They hold at most one paper of each of the first two kinds.
+  for counts in [0, 1, 4, 5] {
+    held = hand_of(kinds, counts)
+    advice = advise(held, kinds, "id", account)
+    for id, kind in kinds {
+      ways = advice.gaps()
+        .flat_map(gap => remedies(advice.get(gap)))
+        .filter(remedy => names(remedy).has(id))
+      found =
+        List.filled(if kind.counts_each { ways.size } else { min(ways.size, 1) }, kind.accepted)
+      covered = best_cover(held.values().map(it => it.accepted) + found, advice.proofs())
+      filled = covered.size - Proof.all.count(proof => advice.covers(proof))
+      if advice.one_gap_only.has(id) {
+        expect filled == 1 and ways.size > 1
+      } else {
+        expect filled == ways.size or ways.all(remedy => not remedy.moves.is_empty())
+      }
+    }
+  }
+}
+
 test "a preferred paper is the identity unless that costs a proof, and otherwise nothing changes" {
   set_time_limit(2m)
   var kinds = numbered("kind", [each(every_ruling), each(every_ruling), each(every_ruling)])

@@ -22,6 +22,7 @@ pub spec fn is_right(advice: Advice, held: Hand, rulebook: Kinds, account: Accou
   plan_in(advice).works(held, account)
     and covers_most(advice, held, account)
     and follows_preference(advice, held, account)
+    and names_what_fills_one_gap(advice, rulebook)
     and every proof: Proof {
       match advice.get(proof) {
         :bring(paper) => held.get(paper.id()) is some(kind)
@@ -273,6 +274,28 @@ pub spec fn could_add(
 pub spec fn suggests(remedies: [Remedy], kind_id: Text) -> Bool {
   any remedy in remedies {
     any paper in remedy.papers { paper.kind_id == kind_id }
+  }
+}
+
+pub spec fn is_suggested_twice(advice: Advice, kind_id: Text) -> Bool {
+  any first: Proof {
+    any second: Proof {
+      first != second
+        and advice.get(first) is :gap(for_first)
+        and advice.get(second) is :gap(for_second)
+        and suggests(for_first, kind_id)
+        and suggests(for_second, kind_id)
+    }
+  }
+}
+
+// Nobody is sent to find a paper of one kind for each of two gaps without being told if only one
+// would count, and no other kind is said to fill only one.
+pub spec fn names_what_fills_one_gap(advice: Advice, rulebook: Kinds) -> Bool {
+  every name: Text {
+    advice.one_gap_only.has(name) == any id, kind in rulebook {
+      kind.name == name and not kind.counts_each and is_suggested_twice(advice, id)
+    }
   }
 }
 

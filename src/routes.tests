@@ -440,6 +440,12 @@ fn compare_advice(
   for gap in advice.gaps() {
     expect remedies(advice.get(gap)).all(remedy => customer.can_follow(bank, remedy))
   }
+
+  suggested = advice.gaps().flat_map(gap => remedies(advice.get(gap))).flat_map(it => it.papers)
+  expect advice.one_gap_only
+    == bank.ids
+      .filter(id => not bank.kinds[id].counts_each and suggested.count(it => it.kind_id == id) > 1)
+      .map(id => Text(bank.kinds[id].name))
 }
 
 fn compare(bank: Bank, customer: Customer) {

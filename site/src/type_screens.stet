@@ -198,7 +198,9 @@ view KindsNotTaken(edit kind_ids: Draft<Set<Text>>, kinds: List<Entry>) {
       on.change={@kind_ids.set(Set.of(value.map(option => option.value)))}
       placeholder="Search the rulebook"
       form-part={edit @kind_ids}
-      form-problem={if not @typed.is_blank() { "Pick a document from the list, or clear this text." }}
+      form-problem={
+        if not @typed.is_blank() { "Pick a document from the list, or clear this text." }
+      }
     />
   </div>
 }
