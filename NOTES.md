@@ -21,6 +21,7 @@
 15. A preference makes no difference to the answer of a customer who doesn't hold that kind, or to an answer for another account.
 16. Setting, changing or clearing a preference never puts a list out of date, and mails nobody.
 17. A form that says that it's saved has left out nothing that was entered in it.
+18. An answer or a new list that suggests one kind for several gaps says so if that kind can fill only one.
 
 ### Who may see and do what
 | Person | Sees | Does |
@@ -50,6 +51,7 @@
 - If not everything can be covered, identity comes first and then address. Of two kinds that would do, the one that joined the rulebook first is used, even for a second proof. A preferred identity is settled before either, so it can leave a gap in address in place of one in income.
 - A kind that the customer already holds is suggested as another one.
 - Each gap's suggestions are worked out alone. If two gaps offer to move the same document, the answer and the list say that it can fill only one.
+- If a kind that counts once is suggested for more than one gap, by rearranging or not, the answer, the desk and a new list name it, and say that it can fill only one gap however many the customer has. A list keeps the names that it was sent with, which are none for an earlier release's, and they never put it out of date.
 - A tick is taken to mean that the document meets its kind's condition, such as being recent. The branch checks that.
 - A kind is never deleted, and no two share a name. Names that differ only in case, width, spaces, punctuation or invisible characters count as one. A kind that's taken off the checklist isn't offered or suggested, but still counts for those who hold it.
 - The common documents' rulings are examples. Loading them never replaces a ruling. It adds "Basic account", which needs identity and address, unless a type's name reads like that.

@@ -74,12 +74,15 @@ pub fn advise(held: Hand, rulebook: Kinds, type_id: Str, account: AccountType) -
     prove by_position(plan, held).is_valid(documents(held, account))
   }
 
-  Advice {
+  var advice = Advice {
     account: AccountName { type_id, name: account.name },
     identity: answer(held, chosen, :identity, rulebook, account),
     address: answer(held, chosen, :address, rulebook, account),
     income: answer(held, chosen, :income, rulebook, account),
   }
+
+  advice.one_gap_only = one_gap_only(advice, rulebook)
+  advice
 }
 
 // Someone who doesn't hold the preferred kind is told just what they would be with no preference.
@@ -289,6 +292,40 @@ fn new_papers(
   }
 
   papers
+}
+
+// Each gap's suggestions are worked out alone, so two may name a kind of which only one paper
+// counts.
+fn one_gap_only(advice: Advice, rulebook: Kinds) -> List<Text> {
+  claim every name: Text {
+    result.has(name) == any id, kind in rulebook {
+      kind.name == name and not kind.counts_each and promises.is_suggested_twice(advice, id)
+    }
+  }
+
+  repeated = suggested_twice(advice)
+  rulebook.filter_map((id, kind) => {
+    if not kind.counts_each and repeated.has(id) { Text(kind.name) } else { none }
+  })
+}
+
+fn suggested_twice(advice: Advice) -> Set<Text> {
+  claim every id: Text { result.has(id) == promises.is_suggested_twice(advice, id) }
+
+  if advice.gaps().size < 2 { return Set() }
+  identity = kinds_suggested(advice.identity)
+  address = kinds_suggested(advice.address)
+  income = kinds_suggested(advice.income)
+  address.intersection(income).union(identity.filter(id => address.has(id) or income.has(id)))
+}
+
+fn kinds_suggested(answer: Answer) -> Set<Text> {
+  claim every id: Text {
+    result.has(id) == (answer is :gap(found) and promises.suggests(found, id))
+  }
+
+  :gap(remedies) = answer else return Set()
+  Set.of(remedies.flat_map(remedy => remedy.papers.map(found => found.kind_id)))
 }
 
 fn next_paper(held: Hand, kind_id: Str) -> PaperId {

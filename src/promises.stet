@@ -278,15 +278,7 @@ pub spec fn suggests(remedies: [Remedy], kind_id: Text) -> Bool {
 }
 
 pub spec fn is_suggested_twice(advice: Advice, kind_id: Text) -> Bool {
-  any first: Proof {
-    any second: Proof {
-      first != second
-        and advice.get(first) is :gap(for_first)
-        and advice.get(second) is :gap(for_second)
-        and suggests(for_first, kind_id)
-        and suggests(for_second, kind_id)
-    }
-  }
+  Proof.all.count(gap => advice.get(gap) is :gap(remedies) and suggests(remedies, kind_id)) > 1
 }
 
 // Nobody is sent to find a paper of one kind for each of two gaps without being told if only one

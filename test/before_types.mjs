@@ -8,7 +8,8 @@ import { mailed, signIn, start, stop, waitForLog } from "./old_data/server.mjs";
 for (const { name, advice, lists } of await start("before_types")) {
   const customer = await signIn(name);
   const mine = await customer("inquiry/mine");
-  assert.deepEqual([mine.advice, mine.others], [advice, []]);
+  const one_gap_only = name === "ivy" ? ["Employment contract", "Tax notice"] : [];
+  assert.deepEqual([mine.advice, mine.others], [{ ...advice, one_gap_only }, []]);
   assert.deepEqual(await customer("lists/mine"), lists);
 }
 

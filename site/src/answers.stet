@@ -64,6 +64,12 @@ pub view Answers(
       "Each gap needs a document of its own, since one can't serve as two proofs."
     </p>
   }
+  if not advice.one_gap_only.is_empty() {
+    can = if advice.one_gap_only.size == 1 { "can" } else { "can each" }
+    <p class="verdict">
+      "{locale.list(advice.one_gap_only)} {can} fill only one gap, however many you have."
+    </p>
+  }
   for name in moved_for_two_gaps(advice) {
     <p class="verdict">
       "Your {name} can serve as only one proof, so use it for at most one of these gaps."

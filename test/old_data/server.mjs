@@ -23,9 +23,11 @@ export async function start(folder) {
 
 export const stop = () => server.kill();
 
-// Every paper was once the first of its kind, and all advice was for Standard account alone.
+// Every paper was once the first of its kind. All advice was for Standard account alone, and named
+// no kind as filling only one gap.
 function withNewFields(key, value) {
-  if (key === "advice") return { account: { type_id: "first", name: "Standard account" }, ...value };
+  const account = { type_id: "first", name: "Standard account" };
+  if (key === "advice") return { account, one_gap_only: [], ...value };
   if (key === "letters") return value.map((letter) => ({ others: [], ...letter }));
   return value?.kind_id && "condition" in value ? { ordinal: 1, ...value } : value;
 }
