@@ -78,6 +78,29 @@ test "a statement that's both ticked and described counts once" {
   })
 }
 
+const not_added = "This isn't added to the number that you ticked. Include it under “How many separate papers?”, if you haven't already."
+
+test "a described statement says to include it in the number, while that kind is ticked"
+    with test_tabs {
+  play(() => {
+    (sam, ann) = (open_rulebook(), asking("ann", ["Passport", "Bank statement"]))
+    describe_as(ann, sam, "Bank statement", ["Statement from my second bank"])
+    tab = ann.open_tab("/")
+    expect outcomes(tab)[2] == "Missing" and tab.is_visible(not_added)
+    cleo = clerk()
+    expect not cleo.open_tab("/desk/{customer_id(cleo, "ann")}").is_visible(not_added)
+
+    tab.type("How many separate papers? Bank statement", "2")
+    expect tab.is_visible("Your papers will do") and tab.is_visible(not_added)
+    tab.click("Bank statement")
+    expect not tab.is_visible(not_added)
+
+    flo = asking("flo", ["Driving license"])
+    describe_as(flo, sam, "Driving license", ["Führerschein"])
+    expect not flo.open_tab("/").is_visible(not_added)
+  })
+}
+
 test "the clerk's diagram has a row for each paper that counts" with test_tabs {
   play(() => {
     (sam, cleo, cy) = (open_rulebook(), clerk(), asking("cy", ["Passport"]))
