@@ -101,6 +101,40 @@ test "a described statement says to include it in the number, while that kind is
   })
 }
 
+test "no paper that could count goes uncounted unless its description says what to do"
+    with test_tabs {
+  set_time_limit(2m)
+  play(() => {
+    (sam, cleo, ann) = (open_rulebook(), clerk(), asking("ann", ["Passport", "Benefits letter"]))
+    (id, ticked) = (kind_id(sam, "Bank statement"), each(0..=3))
+    if ticked > 0 {
+      set_ticks(ann, ["Bank statement"])
+      say_how_many(ann, "Bank statement", PaperCount(ticked))
+    }
+
+    describe_as(ann, sam, "Bank statement", ["First", "Second"])
+    describe_as(ann, sam, "Passport", ["Reisepass"])
+    describe(ann, "Still waiting")
+    (tab, at_desk) = (ann.open_tab("/"), Server.desk.one(customer_id(cleo, "ann")))
+
+    // These go through every mix of counting each, being on the checklist and being taken.
+    for bits in 0..8 {
+      counts_each = bits & 1 != 0
+      change_kind(sam, "Bank statement", kind => {
+        kind.counts_each = counts_each
+        kind.is_listed = bits & 2 != 0
+      })
+
+      change_type(sam, "Standard account", it => it.not_taken = Set.of([id][..bits / 4]))
+      tab.reload()
+      counted = cleo.send(at_desk).held.count(paper => paper.id.kind_id == id)
+      is_short = counts_each and counted < ticked + 2
+      expect tab.texts(css(".description")).map(card => card.contains(not_added))
+        == [is_short, is_short, false, false]
+    }
+  })
+}
+
 test "the clerk's diagram has a row for each paper that counts" with test_tabs {
   play(() => {
     (sam, cleo, cy) = (open_rulebook(), clerk(), asking("cy", ["Passport"]))
