@@ -45,6 +45,7 @@
 - An answer or a list with a gap names every other type on offer that the papers would fully cover, oldest first, each with what to bring as if it had been chosen. With no gap, it names none. Beside the checklist, the first one's name and its button to switch stay in sight, however long the answer is.
 - A kind's ruling says whether separate papers of it each count. That starts off, and is off for kinds that were saved before there was a choice. Of the common documents, it's on for Bank statement and Benefits letter.
 - A customer who ticks such a kind can say that they hold one, two or three. That starts at one, and unticking forgets it. They hold the larger of that number and the number of their descriptions that are recognized as the kind.
+- While such a kind is ticked, each description that's recognized as it tells its customer that it isn't added to their number, and to include it under "How many separate papers?".
 - With the choice off, a kind counts once. The customer's number is kept but can't be changed, and counts again if the choice comes back on.
 - Where a kind is used more than once, the answer and the list say that each is a separate paper. The earliest description names the earliest of those proofs, the next names the next, and none names two. Rewording a description doesn't change its place.
 - An answer or a list that uses a described document along with any other says that they must be separate papers. So does a list that an earlier release sent.

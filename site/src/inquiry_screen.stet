@@ -31,7 +31,11 @@ view InquiryScreen() at "/inquiry" in Shell {
     <div class="stack roomy">
       <AccountChoice mine={@mine}/>
       <Checklist items={@mine.checklist} not_taken={@mine.account_type.not_taken}/>
-      <OwnDescriptions all={@mine.descriptions} not_taken={@mine.account_type.not_taken}/>
+      <OwnDescriptions
+        all={@mine.descriptions}
+        checklist={@mine.checklist}
+        not_taken={@mine.account_type.not_taken}
+      />
     </div>
     <aside id="answer" class="card stack" aria-label="Your answer">
       <div class="stack answer"><AnswerSoFar mine={@mine}/></div>

@@ -5,10 +5,15 @@ import icons { Icon }
 import widgets/dialog
 import ../../share/unlisted { Wording, max_descriptions }
 import ../../src/descriptions { Described }
+import ../../src/inquiry { ChecklistItem }
 import ./description_parts { DescriptionCard }
 import ./layout { Field }
 
-pub view OwnDescriptions(all: List<Described>, not_taken: Set<Text>) {
+pub view OwnDescriptions(
+  all: List<Described>,
+  checklist: List<ChecklistItem>,
+  not_taken: Set<Text>,
+) {
   var is_adding = false
 
   <section id="unlisted" class="stack">
@@ -17,7 +22,7 @@ pub view OwnDescriptions(all: List<Described>, not_taken: Set<Text>) {
       <p>"Tell us about it in your own words, and a specialist will say what it can prove."</p>
     </hgroup>
     for described in all {
-      <OwnDescription described={described} not_taken={not_taken}/>
+      <OwnDescription described={described} checklist={checklist} not_taken={not_taken}/>
     }
     if @is_adding {
       <NewDescriptionForm on.close={@is_adding = false}/>
@@ -33,7 +38,8 @@ pub view OwnDescriptions(all: List<Described>, not_taken: Set<Text>) {
   </section>
 }
 
-view OwnDescription(described: Described, not_taken: Set<Text>) {
+view OwnDescription(described: Described, checklist: List<ChecklistItem>, not_taken: Set<Text>) {
+  live its_item = checklist.first_where(item => described.verdict == :counts_as(item.id))
   live is_taken = not (described.verdict is :counts_as(kind_id) and not_taken.has(kind_id))
   live title = described.wording.title
   live decision = calls.deciding_on(described)
@@ -43,6 +49,11 @@ view OwnDescription(described: Described, not_taken: Set<Text>) {
     <DescriptionEditor described={described} on.close={@is_editing = false}/>
   } else {
     <DescriptionCard described={described} is_taken={@is_taken}>
+      if @its_item is some(item) and item.is_ticked and item.kind.counts_each {
+        <p class="verdict">
+          "This isn't added to the number that you ticked. Include it under “How many separate papers?”, if you haven't already."
+        </p>
+      }
       <div class="row">
         verb = if described.verdict is :unclear(_) { "Answer" } else { "Edit" }
         <button class="small" aria-label="{verb} {@title}" on.click={@is_editing = true}>
