@@ -3,7 +3,8 @@ import test_tabs { BrowserTab, css }
 import server/scenarios { TestClient, becomes_true, wait }
 import ./account { joined }
 import ./descriptions { describe }
-import ./inquiry { holding, outcomes, set_ticks }
+import ./folders { describe_as }
+import ./inquiry { choose_account, holding, outcomes, set_ticks }
 import ./lists { complete_set, customer_id, proposal_for, send_list }
 import ./main { play }
 import ./offers { change_type }
@@ -93,6 +94,25 @@ test "the desk and its diagram have just the account's proofs, and the kinds tha
       == ["Used for identity", "Spare", "This account doesn't take it"]
     expect tab.count(css(".diagram .seal")) == 2 and tab.count(css(".diagram > svg path")) == 1
     expect tab.attribute(css("path.used"), "d") == "M0 16.6 C50 16.6 50 25 100 25"
+  })
+}
+
+test "a description at the desk says if the customer's account doesn't take it" with test_tabs {
+  play(() => {
+    (sam, cleo, gus) = (open_rulebook(), clerk(), asking("gus", ["Passport"]))
+    describe_as(gus, sam, "Residence permit", ["Blue card"])
+    permit = kind_id(sam, "Residence permit")
+    change_type(sam, "Standard account", it => it.not_taken.add(permit))
+    tab = cleo.open_tab("/desk/{customer_id(cleo, "gus")}")
+    expect tab.texts(css(".description .badge")) == ["This account doesn't take it"]
+
+    // A specialist isn't told which account he wants.
+    expect sam.open_tab("/referrals/{customer_id(cleo, "gus")}/1").texts(css(".description .badge"))
+      == ["Identity", "Address"]
+
+    choose_account(gus, "Basic account")
+    tab.reload()
+    expect tab.texts(css(".description .badge")) == ["Identity", "Address"]
   })
 }
 
