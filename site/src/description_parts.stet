@@ -3,8 +3,11 @@ import ../../share/unlisted { Verdict }
 import ../../src/descriptions { Described }
 import ./proof_parts { NotTaken, ProofBadges }
 
-// `children` is drawn at the foot, for buttons.
-pub view DescriptionCard(described: Described, is_taken: Bool = true, children: view()) {
+// `not_taken` has the kinds that the customer's account doesn't take. `children` is drawn at the
+// foot, for buttons.
+pub view DescriptionCard(described: Described, not_taken: Set<Text>, children: view()) {
+  live is_taken = not (described.verdict is :counts_as(kind_id) and not_taken.has(kind_id))
+
   <article class="card description">
     <header class="row">
       <h3>{described.wording.title}</h3>
@@ -20,7 +23,7 @@ pub view DescriptionCard(described: Described, is_taken: Bool = true, children: 
     if described.kind is some(kind) {
       <p class="verdict">
         <b>"Counts as: "</b>"{kind.name} "
-        if is_taken { <ProofBadges accepted={kind.accepted}/> } else { <NotTaken/> }
+        if @is_taken { <ProofBadges accepted={kind.accepted}/> } else { <NotTaken/> }
       </p>
     }
     children()

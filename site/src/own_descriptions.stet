@@ -40,7 +40,6 @@ pub view OwnDescriptions(
 
 view OwnDescription(described: Described, checklist: List<ChecklistItem>, not_taken: Set<Text>) {
   live its_item = checklist.first_where(item => described.verdict == :counts_as(item.id))
-  live is_taken = not (described.verdict is :counts_as(kind_id) and not_taken.has(kind_id))
   live title = described.wording.title
   live decision = calls.deciding_on(described)
   var is_editing = false
@@ -48,7 +47,7 @@ view OwnDescription(described: Described, checklist: List<ChecklistItem>, not_ta
   if @is_editing {
     <DescriptionEditor described={described} on.close={@is_editing = false}/>
   } else {
-    <DescriptionCard described={described} is_taken={@is_taken}>
+    <DescriptionCard described={described} not_taken={not_taken}>
       if @its_item is some(item) and item.is_ticked and item.kind.counts_each {
         <p class="verdict">
           "This isn't added to the number that you ticked. Include it under “How many separate papers?”, if you haven't already."
