@@ -41,7 +41,7 @@
 - There's always a first type. It starts as "Standard account", which needs all three proofs and takes every kind. It can be edited, but never taken off offer.
 - A customer starts on the first type, and may choose any that's on offer. If their choice goes off offer, they're told so, and are answered for the first until it returns or they choose again.
 - An answer, a list and an inquiry at the desk are for one account, and name it. A proof that it doesn't need takes no paper, and is never counted or called missing. An awaited verdict holds back a list only if that account has a gap.
-- A kind that the account doesn't take is neither used nor suggested. The checklist says so, and so does a description that was recognized as it. It can still be ticked, since another account may take it.
+- A kind that the account doesn't take is neither used nor suggested. The checklist says so, and so does a description that was recognized as it, on its customer's screen and at the desk. It can still be ticked, since another account may take it.
 - An answer or a list with a gap names every other type on offer that the papers would fully cover, oldest first, each with what to bring as if it had been chosen. With no gap, it names none. Beside the checklist, the first one's name and its button to switch stay in sight, however long the answer is.
 - A kind's ruling says whether separate papers of it each count. That starts off, and is off for kinds that were saved before there was a choice. Of the common documents, it's on for Bank statement and Benefits letter.
 - A customer who ticks such a kind can say that they hold one, two or three. That starts at one, and unticking forgets it. They hold the larger of that number and the number of their descriptions that are recognized as the kind.

@@ -41,13 +41,13 @@ fn Ticket.new(customer_id: Str, folder: Folder, today: Assessment) -> Ticket {
   Ticket { customer_id, asked_at: request.asked_at, tray }
 }
 
-// `is_taken` is whether their account takes its kind.
-pub data HeldPaper { id: PaperId, kind: Kind, is_taken: Bool }
+pub data HeldPaper { id: PaperId, kind: Kind }
 
 pub data Inquiry {
   name: Text,
   ticket: Ticket,
   held: List<HeldPaper>,
+  not_taken: Set<Text>,  // the kinds that their account doesn't take
   descriptions: List<Described>,
   proposal: Proposal,
   is_held_back: Bool,
@@ -116,15 +116,11 @@ export query one(user: User, db: State, customer_id: Text) -> Inquiry {
   (folder, letters) = (folders.open(db, reader), lists.letters(db, reader))
   types = db.types()
   today = folder.assess(db.kinds(), types)
-  not_taken = types[today.advice.account.type_id].not_taken
   Inquiry {
     name: account.name_of(db, customer_id),
     ticket: Ticket(customer_id, folder, today),
-    held: today.held.map((id, kind) => HeldPaper {
-      id,
-      kind,
-      is_taken: not not_taken.has(id.kind_id),
-    }),
+    held: today.held.map((id, kind) => HeldPaper { id, kind }),
+    not_taken: types[today.advice.account.type_id].not_taken,
     descriptions: descriptions.all_shown(db, folder),
     proposal: Proposal {
       customer_id,

@@ -485,6 +485,7 @@ fn compare(bank: Bank, customer: Customer) {
   at_desk = bank.cleo.send(Server.desk.one(customer.id))
   expect at_desk.proposal.advice == mine.advice and at_desk.held.map(it => it.id.kind_id) == held
   expect at_desk.proposal.own_names == mine.own_names and at_desk.proposal.others == mine.others
+  expect at_desk.not_taken == customer.account(bank).terms.not_taken
   expect at_desk.letters == customer.letters and at_desk.descriptions == mine.descriptions
   expect (at_desk.is_held_back, at_desk.is_out_of_date, at_desk.ticket.tray)
     == (is_held_back, is_out_of_date, tray)

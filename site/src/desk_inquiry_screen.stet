@@ -4,7 +4,6 @@ import locale
 import router
 import widgets/dialog
 import widgets/toasts
-import ../../share/advice { Advice }
 import ../../share/papers { Proof }
 import ../../src/desk { HeldPaper, Inquiry, Ticket }
 import ../../src/lists { Letter }
@@ -71,7 +70,7 @@ view Holdings(inquiry: Inquiry) {
       <p class="muted">"Nothing that the rulebook has."</p>
     } else {
       <Diagram
-        documents={inquiry.held.map(held => drawn(held, inquiry.proposal.advice))}
+        documents={inquiry.held.map(held => drawn(held, inquiry))}
         proofs={inquiry.proposal.advice.proofs()}
       />
       <small class="muted">"A dotted line shows what else a document is accepted as."</small>
@@ -80,16 +79,19 @@ view Holdings(inquiry: Inquiry) {
   if not inquiry.descriptions.is_empty() {
     <section class="stack">
       <h2>"What they described"</h2>
-      for described in inquiry.descriptions { <DescriptionCard described={described}/> }
+      for described in inquiry.descriptions {
+        <DescriptionCard described={described} not_taken={inquiry.not_taken}/>
+      }
     </section>
   }
 }
 
-fn drawn(held: HeldPaper, advice: Advice) -> Drawn {
+fn drawn(held: HeldPaper, inquiry: Inquiry) -> Drawn {
+  (advice, is_taken) = (inquiry.proposal.advice, not inquiry.not_taken.has(held.id.kind_id))
   used_for =
     Proof.all.first_where(proof => advice.get(proof) is :bring(paper) and paper.id() == held.id)
   name = answers.paper_label(held.kind.name, held.id.ordinal)
-  Drawn { name, accepted: held.kind.accepted, used_for, is_taken: held.is_taken }
+  Drawn { name, accepted: held.kind.accepted, used_for, is_taken }
 }
 
 view ListToSend(inquiry: Inquiry) {

@@ -33,7 +33,8 @@ view ReferralScreen(
   <BackLink href="/referrals">"Unfamiliar documents"</BackLink>
   <h1>"What is this document?"</h1>
   <div class="with-aside first">
-    <DescriptionCard described={@referral.described}>
+    // A specialist isn't told which account the customer wants.
+    <DescriptionCard described={@referral.described} not_taken={Set()}>
       if @referral.ruled_by is some(name) {
         <small class="muted">"Ruled on by {name}. A new ruling replaces this one."</small>
       }
