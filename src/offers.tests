@@ -330,3 +330,46 @@ test "a type keeps a preference that's no longer accepted as identity, and can s
     expect prefer(sam, "Standard account", "Residence permit") fails e and e.kind is :invalid
   })
 }
+
+// ## Two specialists in one form
+
+fn not_take(specialist: TestClient, kind_names: [Str]) {
+  ids = Set.of(kind_names.map(name => kind_id(specialist, name)))
+  change_type(specialist, "Standard account", it => it.not_taken = ids)
+}
+
+// What the form says of someone else's changes, field by field.
+fn told_of_theirs(tab: BrowserTab) -> List<Text> { tab.texts(css(".field-error, .theirs")) }
+
+const asked_to_choose = "This changed while you were editing. Keep mine Use theirs"
+
+test "a specialist is shown by name the preference that someone else saved" with test_tabs {
+  play(() => {
+    (sam, (sue, _)) = (open_rulebook(), invited("sue", :specialist))
+    tab = sam.open_tab("/rulebook/types/{first_type_id}")
+    tab.type(preferred_field, "National ID card")
+    prefer(sue, "Standard account", "Residence permit")
+    tab.click("Save the change")
+    expect not tab.screen().contains(kind_id(sam, "Residence permit"))
+    expect told_of_theirs(tab) == [asked_to_choose, "Someone else saved “Residence permit”."]
+  })
+}
+
+test "a specialist is shown by name the documents that someone else saved as not taken"
+    with test_tabs {
+  play(() => {
+    (sam, (sue, _)) = (open_rulebook(), invited("sue", :specialist))
+    tab = sam.open_tab("/rulebook/types/{first_type_id}")
+    pick_not_taken(tab, "Student card")
+    not_take(sue, ["Tax notice", "Payslip"])
+    tab.click("Save the change")
+    expect told_of_theirs(tab)
+      == [asked_to_choose, "Someone else saved “Payslip” and “Tax notice”."]
+
+    tab.click("Use theirs")
+    tab.click("Save the change")
+    expect tab.is_visible("The change is saved.")
+    expect sam.send(Server.offers.entry(first_type_id)).account_type.not_taken
+      == Set.of(["Tax notice", "Payslip"].map(name => kind_id(sam, name)))
+  })
+}
