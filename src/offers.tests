@@ -1,6 +1,6 @@
 import tasks
 import test_tabs { BrowserTab, css }
-import server/scenarios { TestClient, kill, start }
+import server/scenarios { TestClient, kill, start, wait }
 import ../share/account_types { standard_account }
 import ../share/papers { Accepted, Proof }
 import ./account { joined }
@@ -371,5 +371,64 @@ test "a specialist is shown by name the documents that someone else saved as not
     expect tab.is_visible("The change is saved.")
     expect sam.send(Server.offers.entry(first_type_id)).account_type.not_taken
       == Set.of(["Tax notice", "Payslip"].map(name => kind_id(sam, name)))
+  })
+}
+
+// What one person does to both fields, which begin with Passport.
+table Move | names: List<Text> {
+  leave    | ["Passport"]
+  clear    | []
+  to_card  | ["National ID card"]
+  to_other | ["Refugee travel document"]
+}
+
+fn save_in_both(specialist: TestClient, move: Move) {
+  not_take(specialist, move.names.map(name => name[..]))
+  prefer(specialist, "Standard account", move.names.first())
+}
+
+test "whatever two specialists do to a picker, the second can tell what he's choosing between"
+    with test_tabs {
+  set_time_limit(2m)
+  play(() => {
+    (sam, (sue, _)) = (open_rulebook(), invited("sue", :specialist))
+    (his, hers) = (each(Move.leave, :clear, :to_card), each(Move.leave, :clear, :to_other))
+    save_in_both(sue, :leave)
+    tab = sam.open_tab("/rulebook/types/{first_type_id}")
+    tab.type("A line that describes it", "Reworded.")
+    if his != :leave {
+      tab.click(css(".chip-remove"))
+      for name in his.names { pick_not_taken(tab, name) }
+      tab.type(preferred_field, his.names.join(""))
+    }
+
+    // His screen may or may not have heard of her change by the time that he saves.
+    save_in_both(sue, hers)
+    if each(false, true) { wait(15s) }
+    tab.click("Save the change")
+    screen = tab.screen()
+    expect not sam.send(Server.rulebook.entries()).any(entry => screen.contains(entry.id))
+
+    is_news = hers != :leave and hers != his
+    has_clashed = is_news and his != :leave
+    notice = if has_clashed { asked_to_choose } else { "This changed while you were editing." }
+    saved = if hers.names is [name] { "saved “{name}”" } else { "left this empty" }
+    at_field: List<Text> = if is_news { [notice, "Someone else {saved}."] } else { [] }
+    expect told_of_theirs(tab) == at_field + at_field
+
+    keeps_his = if has_clashed { each(true, false) } else { his != :leave }
+    if has_clashed {
+      button = if keeps_his { "Keep mine" } else { "Use theirs" }
+      for field in ["#not-taken", "label [role=combobox]"] {
+        tab.click(css("form > :has({field}) button", text: button))
+      }
+    }
+
+    tab.click("Save the change")
+    kept = (if keeps_his { his } else { hers }).names.map(name => kind_id(sam, name))
+    AccountType { description, not_taken, preferred_id, .. } =
+      sam.send(Server.offers.entry(first_type_id)).account_type
+    expect description == "Reworded." and not_taken.keys() == kept and preferred_id == kept.first()
+    expect told_of_theirs(tab).is_empty()
   })
 }
