@@ -36,6 +36,7 @@
 - A type of account has a name, a line that describes it, the proofs that it needs, any kinds that it doesn't take, and whether it's on offer. It always needs identity. Its name and its line have the limits of a kind's name and condition.
 - A type isn't saved or added while anything but spaces is left typed among the documents that it doesn't take. That field says to pick a document or clear the text.
 - A type may prefer one kind as identity, and starts with none. The kind has to be accepted as identity when it's named. While it isn't, or the account doesn't take it, the preference is kept and does nothing.
+- If someone else changes a type's preference or the documents that it doesn't take while a specialist is editing it, that field names what they saved, or says that they left it empty. If both changed it, "Keep mine" and "Use theirs" choose one whole value or the other.
 - A customer who holds the preferred kind, ticked or recognized, brings it as identity unless fewer proofs would then be covered. In that case they're answered as if there were no preference. No answer or list mentions a preference.
 - A type is never deleted, and no two have names that read alike, by the same test as for kinds.
 - There's always a first type. It starts as "Standard account", which needs all three proofs and takes every kind. It can be edited, but never taken off offer.

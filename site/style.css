@@ -45,6 +45,8 @@ main > .alert, .with-aside form { max-width: none }
 form [role=combobox] { width: 100%; max-width: none }
 .multi-select .field-error { flex-basis: 100%; margin: 0; padding: 0 0.5rem 0.25rem }
 form > p { margin: 0 }
+.theirs { margin: 0.375rem 0 0; font-size: 0.9rem; font-weight: 600; overflow-wrap: anywhere }
+.theirs:not(.field-error + *) { display: none }
 .back + * { margin-top: 0.5rem }
 .me { color: inherit; text-decoration: none; --gap: 0.5rem }
 .tight { --gap: 0.375rem }

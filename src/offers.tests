@@ -409,8 +409,8 @@ test "whatever two specialists do to a picker, the second can tell what he's cho
     screen = tab.screen()
     expect not sam.send(Server.rulebook.entries()).any(entry => screen.contains(entry.id))
 
-    is_news = hers != :leave and hers != his
-    has_clashed = is_news and his != :leave
+    is_news = hers != :leave
+    has_clashed = is_news and his != :leave and his != hers
     notice = if has_clashed { asked_to_choose } else { "This changed while you were editing." }
     saved = if hers.names is [name] { "saved “{name}”" } else { "left this empty" }
     at_field: List<Text> = if is_news { [notice, "Someone else {saved}."] } else { [] }
@@ -424,8 +424,10 @@ test "whatever two specialists do to a picker, the second can tell what he's cho
       }
     }
 
+    chosen = if keeps_his { his } else { hers }
+    expect tab.value(preferred_field) == chosen.names.join("")
     tab.click("Save the change")
-    kept = (if keeps_his { his } else { hers }).names.map(name => kind_id(sam, name))
+    kept = chosen.names.map(name => kind_id(sam, name))
     AccountType { description, not_taken, preferred_id, .. } =
       sam.send(Server.offers.entry(first_type_id)).account_type
     expect description == "Reworded." and not_taken.keys() == kept and preferred_id == kept.first()

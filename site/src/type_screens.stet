@@ -94,7 +94,7 @@ view NewTypeScreen() at "/rulebook/types/new" in Shell {
         router.push("/rulebook?part=types")
       }
     >
-      <TypeFields account_type={edit @draft} kinds={@kinds} is_first={false}/>
+      <TypeFields account_type={edit @draft} saved={none} kinds={@kinds} is_first={false}/>
       <footer>
         <button class="primary">"Add to the rulebook"</button>
         <button type="button" on.click={router.push("/rulebook?part=types")}>"Cancel"</button>
@@ -146,7 +146,12 @@ view TypeEditor(id: Text, saved: AccountType, kinds: List<Entry>) {
       toasts.show("The change is saved.", kind: :success)
     }
   >
-    <TypeFields account_type={edit @draft} kinds={kinds} is_first={id == first_type_id}/>
+    <TypeFields
+      account_type={edit @draft}
+      saved={saved}
+      kinds={kinds}
+      is_first={id == first_type_id}
+    />
     <p class="muted">
       "A change applies to every inquiry at once. Lists that were sent keep their wording."
     </p>
@@ -154,7 +159,12 @@ view TypeEditor(id: Text, saved: AccountType, kinds: List<Entry>) {
   </form>
 }
 
-view TypeFields(edit account_type: Draft<AccountType>, kinds: List<Entry>, is_first: Bool) {
+view TypeFields(
+  edit account_type: Draft<AccountType>,
+  saved: read AccountType?,
+  kinds: List<Entry>,
+  is_first: Bool,
+) {
   <Field label="Name" value={edit @account_type.name} required autocomplete="off"/>
   <Field label="A line that describes it" value={edit @account_type.description}/>
   <fieldset>
@@ -169,8 +179,18 @@ view TypeFields(edit account_type: Draft<AccountType>, kinds: List<Entry>, is_fi
       <ProofBox proof={:income} is_accepted={edit @account_type.needs.income}/>
     </div>
   </fieldset>
-  <KindsNotTaken kind_ids={edit @account_type.not_taken} kinds={kinds}/>
-  <PreferredKind kind_id={edit @account_type.preferred_id} kinds={kinds}/>
+  <div>
+    <KindsNotTaken kind_ids={edit @account_type.not_taken} kinds={kinds}/>
+    if saved is some(theirs) {
+      <Theirs kinds={kinds.filter(entry => theirs.not_taken.has(entry.id))}/>
+    }
+  </div>
+  <div>
+    <PreferredKind kind_id={edit @account_type.preferred_id} kinds={kinds}/>
+    if saved is some(theirs) {
+      <Theirs kinds={kinds.filter(entry => theirs.preferred_id == entry.id)}/>
+    }
+  </div>
   if is_first {
     <p class="muted">"Customers start on this account, so it's always on offer."</p>
   } else {
@@ -213,7 +233,8 @@ view PreferredKind(edit kind_id: Draft<Text?>, kinds: List<Entry>) {
     entry => entry.kind.accepted.identity and text_search.contains(entry.kind.name, @typed)
   )
 
-  <div>
+  // With the part on its input alone, the form would quote someone else's choice by its id.
+  <div form-part={edit @kind_id}>
     <label>
       "Document that it prefers as identity, if any"
       <combobox.SelectField
@@ -226,6 +247,20 @@ view PreferredKind(edit kind_id: Draft<Text?>, kinds: List<Entry>) {
       />
     </label>
   </div>
+}
+
+// Names the kinds that are saved in a picker. The form only says that someone else has changed
+// them, and style.css shows this just while that notice is before it.
+view Theirs(kinds: List<Entry>) {
+  live names = kinds.map(entry => Text("“{entry.kind.name}”"))
+
+  <p class="theirs" role="alert">
+    if @names.is_empty() {
+      "Someone else left this empty."
+    } else {
+      "Someone else saved {locale.list(@names)}."
+    }
+  </p>
 }
 
 fn option_for(entry: Entry) -> Option { Option { value: entry.id, label: entry.kind.name } }
