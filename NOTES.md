@@ -1,7 +1,7 @@
 # Notes
 
 ## Open questions
-- **Should a preferred document be the identity even if that costs a proof?** The ticket on preferences says that whoever holds it brings it as identity, but rule 2 and SPEC.md forbid a gap that another assignment would cover. With only a passport, a residence permit and a payslip, the permit is the one proof of address. For now rule 2 wins, so that customer brings the passport as identity and the permit as address.
+None.
 
 ## Rules that always hold
 1. No paper serves as two proofs, and none serves as a proof that the bank doesn't accept it for. No kind serves as more proofs than the customer has papers of it that count.
@@ -59,7 +59,7 @@
 - The common documents' rulings are examples. Loading them never replaces a ruling. It adds "Basic account", which needs identity and address, unless a type's name reads like that.
 - A specialist says that a described document is a known kind or a new one, asks about it, or declines it, and can change that later. Rewording a description takes away its verdict, and is how a customer answers a question. Sending the same words again is refused, unless the specialist already has them.
 - A specialist reads any name that a customer writes in a description, and can tell which descriptions are one person's.
-- A customer can describe up to ten documents. A description is refused if it has more than four digits in a run of words that have digits, which rules out full dates too.
+- A customer can describe up to ten documents. A description is refused if it has more than four digits in a run of words that have digits. That refuses a date such as 3/4/1990, but "Born 12 March 1990" and 1/2/27 are saved.
 - Asking for a list takes at least one tick or description. After that, clerks see the customer's later changes too.
 - A list is out of date once a document to bring is no longer held or accepted, fewer papers of a kind count than it says to bring, the description that it points to is removed or no longer counts as that kind, a name or condition on it changes, a gap is covered, or a suggestion would no longer work as written. A newly accepted kind only makes it so if a gap had no suggestions. Whether a gap is covered goes by the preference that its account had when the list was sent.
 - It's also out of date once the customer is answered for a different type, its account's name or proofs change, or its account no longer takes a kind that it says to bring or suggests.

@@ -13,7 +13,7 @@ NOTES.md has the rules and the open questions. In the code, start with src/match
 ## Limits
 - **One paper that's entered twice can't be detected.** Ticked as one kind and recognized as another, it can be given as two proofs. So can one that's described twice, if separate papers of its kind each count. The form says not to describe what's ticked, and an answer or a list that uses a described document along with another warns that they must be separate papers.
 - **Two separate papers can count as one.** A described paper isn't added to the number that's ticked for its kind, since the two may be one paper. So one ticked bank statement and another that's described count as one, until the customer says that they have two. The description tells them to.
-- **The check for numbers goes by digits.** It lets through a number with few digits, such as ABCDE1234F, one with words between its groups, and one that's spelled out. It refuses some honest words, such as "W-2 2024" and "P60 2023/24".
+- **The check for numbers goes by digits.** It lets through a number with few digits, such as ABCDE1234F, one with words between its groups, and one that's spelled out. So a date such as "12 March 1990" is saved. It refuses some honest words, such as "W-2 2024" and "P60 2023/24".
 - **The oldest lists keep titles that they don't show.** Early releases saved a list with the title of every recognized description. A sent list is never changed, so its customer and the clerks are still served those, even once the description is removed.
 - **A mail can arrive twice** if the server stops just as the relay takes it.
 

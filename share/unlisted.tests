@@ -17,6 +17,10 @@ test "a year or a form's name isn't a document's number" {
   expect not has_number(each("", "Form I-94", "My P60 for 2024", "From 2019 to 2024"))
 }
 
+test "a date passes if its month is a word, or it has only four digits" {
+  expect not has_number(each("Born 12 March 1990", "1/2/27"))
+}
+
 type Digit = Int where 0 <= it <= 9
 
 test "five digits are noticed in any text, however they're spaced" (
