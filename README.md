@@ -27,6 +27,7 @@ A customer's papers here are those that count. A kind counts once, unless its ru
 - **As many of the account's proofs are covered as can be,** so nobody is told that something is missing when their papers would cover everything.
 - **The kind that an account prefers is the identity,** if the customer holds it, it can serve as that, and no fewer proofs are then covered. That goes for each other account that's named too. For someone who doesn't hold that kind, the preference changes neither what to bring nor what's suggested.
 - **Whatever is suggested for a gap would fill it,** once the customer's papers are rearranged as it says. Every kind on the checklist is suggested if one more paper of it would count and fill the gap. Each gap is taken alone, so suggestions for two gaps may not work together.
+- **A kind that counts once is named as filling only one gap if it's suggested for more than one,** by rearranging or not, and no other kind is. That they come in the rulebook's order, once each, is only tested.
 - **Nobody is told that their papers would open an account unless each proof that it needs has a separate paper that it takes.** That goes for their own account and for any other that's named. No account that's off offer is named.
 - **An answer with a gap names every other account on offer that the papers would open,** and one with no gap names none. That they come oldest first, once each, and with the same papers as if they'd been chosen, is only tested.
 - **A description's title stands for at most one paper** to bring for an account, and only for one of the kind that it was recognized as. That the earliest descriptions are used, in order, is only tested.
@@ -75,16 +76,18 @@ The proofs take Stet's store and sign-in on trust, and say nothing of a call tha
 - That each mutation saves what was asked, and each query passes on the right answer. src/routes.tests compares the server with a plain model on generated actions.
 - That an account which is off offer can't be chosen, and that a kind which isn't accepted as identity can't be named as a preference.
 - What the page shows, including its figures, lists, warnings and diagram. That includes the warning that a document can't be moved to two gaps, which is tried for every hand of two documents.
+- That a form which says that it's saved has left out nothing. src/forms.tests fills in the forms for kinds and types in generated ways, and other forms are only tried by example.
+- That a specialist is shown by name what someone else saved in a type's two pickers.
 - That a suggestion on a list which is still current would fill its gap. That's tried for every change of one ruling among three kinds.
 - Which of two equally good answers is given, and that a kind is suggested only once. Where no preference applies, the matching is proved to put identity first and then address. The advice is compared with a slow model for every hand of four documents, and of three kinds with up to three papers each, under each set of proofs that an account can need. The hands of three kinds are also tried with each kind preferred.
 - That no mutation's reply tells a customer or a specialist what the queries don't, and that no reply tells a clerk what someone chose or holds before they ask for a list. src/access.tests plays each scene with and without the secret, and finds new exports by itself.
 - Spotting a number in a description.
-- That a dialog prints without the screen behind it, and that the button to switch accounts is in sight in a window of 1280 by 800. Those tests need Chromium, and so do those of the field for a preference.
-- That data from earlier releases gives the same answers and lists. test/old_data.mjs starts the built server on some from before separate papers counted, test/before_types.mjs on some from before there were types, and test/before_preferences.mjs on some from before they had preferences.
+- That a dialog prints without the screen behind it, and that the button to switch accounts is in sight in a window of 1280 by 800. Those tests need Chromium, and so do those of a type's two pickers.
+- That data from earlier releases gives the same answers and lists. test/old_data.mjs starts the built server on some from before separate papers counted, test/before_types.mjs on some from before there were types, test/before_preferences.mjs on some from before they had preferences, and test/before_warnings.mjs on some from before a kind was named as filling only one gap.
 - The mail, screens that are out of date, people who act at once, lost replies, crashes and restarts.
 
 ## Stet's parts
-The page uses the look, data_table, tabs, dialog, toasts, menus, combobox, relative_time, avatar and icons. A type's form picks the kinds that it doesn't take with combobox's MultiSelect, and the one that it prefers with its SelectField. The checklist has plain checkboxes and not a MultiSelect, since a newcomer has to see the choices and their conditions, and may not know what to type. The choice of account has radio buttons for the same reason. Short lists of letters and rulings aren't tables.
+The page uses the look, data_table, tabs, dialog, toasts, menus, combobox, relative_time, avatar and icons. A type's form picks the kinds that it doesn't take with combobox's MultiSelect, and the one that it prefers with its SelectField. A form's notice of someone else's change can't name what's in those, so a line of our own follows it. The checklist has plain checkboxes and not a MultiSelect, since a newcomer has to see the choices and their conditions, and may not know what to type. The choice of account has radio buttons for the same reason. Short lists of letters and rulings aren't tables.
 
 ## Putting it online
 Stet's pages are experimental, and `stet doc KNOWN.pages` lists their known bugs.

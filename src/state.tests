@@ -305,6 +305,8 @@ test "an inquiry is only answered by a new list" {
 test "a list says what the customer's documents come to" {
   rule = "a list says what the customer's documents come to"
   expect broken_rule("cleo", :clerk, db => force_list(edit db, 2, with_nothing)) == rule
+  warning = Advice { ..with_passport, one_gap_only: ["passport"] }
+  expect broken_rule("cleo", :clerk, db => force_list(edit db, 2, warning)) == rule
   expect rule == broken_rule("cleo", :clerk, db => {
     force_list(edit db, 2, with_passport, preferred_id: "passport")
   })
