@@ -309,7 +309,7 @@ fn one_gap_only(advice: Advice, rulebook: Kinds) -> List<Text> {
   })
 }
 
-fn suggested_twice(advice: Advice) -> Set<Text> {
+fn suggested_twice(advice: Advice) -> Set<Str> {
   claim every id: Text { result.has(id) == promises.is_suggested_twice(advice, id) }
 
   if advice.gaps().size < 2 { return Set() }
@@ -319,13 +319,13 @@ fn suggested_twice(advice: Advice) -> Set<Text> {
   address.intersection(income).union(identity.filter(id => address.has(id) or income.has(id)))
 }
 
-fn kinds_suggested(answer: Answer) -> Set<Text> {
+fn kinds_suggested(answer: Answer) -> Set<Str> {
   claim every id: Text {
     result.has(id) == (answer is :gap(found) and promises.suggests(found, id))
   }
 
   :gap(remedies) = answer else return Set()
-  Set.of(remedies.flat_map(remedy => remedy.papers.map(found => found.kind_id)))
+  Set.of(remedies.flat_map(remedy => remedy.papers.map(found => found.kind_id[..])))
 }
 
 fn next_paper(held: Hand, kind_id: Str) -> PaperId {
