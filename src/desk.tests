@@ -5,6 +5,7 @@ import ./account { joined }
 import ./descriptions { describe }
 import ./folders { describe_as }
 import ./inquiry { choose_account, holding, outcomes, set_ticks }
+import ./lapses { close }
 import ./lists { complete_set, customer_id, proposal_for, send_list }
 import ./main { play }
 import ./offers { change_type }
@@ -127,6 +128,31 @@ test "an inquiry with a gap waits for the specialist, and one with none doesn't"
   })
 }
 
+test "an inquiry that has only a description waits, and can be sent once that's recognized"
+    with test_tabs {
+  play(() => {
+    (sam, cleo, gus) = (open_rulebook(), clerk(), joined("gus"))
+    describe(gus, "Blue card")
+    gus.send(Server.inquiry.ask_for_list())
+    tab = cleo.open_tab("/")
+    tab.click(css("[role=tab]", text: "Awaiting a ruling 1"))
+    tab.click("gus")
+    expect tab.is_visible("Nothing that the rulebook has.") and not tab.is_visible("Send the list")
+    expect outcomes(tab) == ["Not covered yet", "Not covered yet", "Not covered yet"]
+
+    recognize_next(sam, "Residence permit")
+    tab.visit("/desk")
+    expect tray_counts(cleo) == [1, 0, 0, 0]
+    tab.click("gus")
+    expect outcomes(tab) == ["Residence permit", "Missing", "Missing"]
+
+    sues_tab = invited("sue", :specialist).0.open_tab("/")
+    sues_tab.click(css("[role=tab]", text: "Ruled on 1"))
+    sues_tab.click("Blue card")
+    expect sues_tab.is_visible("Ruled on by sam. A new ruling replaces this one.")
+  })
+}
+
 test "nobody can ask for a list before they've named a document" with test_tabs {
   play(() => {
     ann = joined("ann")
@@ -165,6 +191,27 @@ test "a closed inquiry keeps its list, and stays closed until its customer asks 
 
     ann.open_tab("/").click("Ask for my list")
     expect tray_counts(cleo) == [1, 0, 0, 0]
+  })
+}
+
+test "a customer who asks again after a Close goes to the back of the tray" with test_tabs {
+  play(() => {
+    (_, cleo, ann) = (open_rulebook(), clerk(), asking("ann", ["Passport"]))
+    for name in ["bo", "cy"] {
+      wait(1m)
+      _ = asking(name, ["Passport"])
+    }
+
+    close(cleo, "ann")
+    anns_tab = ann.open_tab("/")
+    expect anns_tab.is_visible("The desk has closed your inquiry. You can ask again.")
+    wait(1m)
+    anns_tab.click("Ask for my list")
+
+    tab = cleo.open_tab("/")
+    expect column(tab, 0) == ["bo", "cy", "ann"]
+    tab.click("Asked")
+    expect column(tab, 0) == ["ann", "cy", "bo"]
   })
 }
 

@@ -142,6 +142,25 @@ test "a kind that's off the checklist still counts, but isn't offered or suggest
   })
 }
 
+test "a kind that's off the checklist has no box once it's unticked, but can be described"
+    with test_tabs {
+  play(() => {
+    letter = "Scholarship letter"
+    (sam, flo) = (open_rulebook(), holding("flo", ["Passport", "Utility bill", letter]))
+    change_kind(sam, letter, kind => kind.is_listed = false)
+    tab = flo.open_tab("/")
+    expect outcomes(tab)[2] == letter
+    tab.click(letter)
+    expect not tab.texts(css(".checklist b")).has(letter) and outcomes(tab)[2] == "Missing"
+
+    describe_as(flo, sam, letter, ["Grant letter"])
+    tab.reload()
+    expect tab.texts(css(".answers .proof-income p"))[..2]
+      == [letter, "The one that you described as “Grant letter”"]
+    expect not tab.texts(css(".checklist b")).has(letter)
+  })
+}
+
 test "the checklist and a description say if the account doesn't take a kind" with test_tabs {
   play(() => {
     (sam, ann) = (open_rulebook(), holding("ann", ["Passport", "Payslip"]))

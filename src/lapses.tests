@@ -45,7 +45,7 @@ fn count_each_statement(specialist: TestClient, is_on: Bool) {
   change_kind(specialist, "Bank statement", kind => kind.counts_each = is_on)
 }
 
-fn close(cleo: TestClient, name: Str) {
+pub fn close(cleo: TestClient, name: Str) {
   ticket = cleo.send(Server.desk.one(customer_id(cleo, name))).ticket
   cleo.send(Server.desk.close(Seen.of(ticket)))
 }

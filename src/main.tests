@@ -1,6 +1,8 @@
 // Scenes run the real main on a simulated network, disk and clock.
+import test_tabs { css, open_tab }
 import server/scenarios
-import ./account { joined }  // so that stet eval has it
+import ./account { join_by_form, joined, sign_in_by_form }
+import ./inquiry { also_opened, outcomes }
 
 // Starts the server and runs a scene.
 pub fn play(scene: fn()) {
@@ -13,4 +15,31 @@ pub fn play(scene: fn()) {
   ]
 
   scenarios.run(main, settings: settings, scene)
+}
+
+// These are README.md's steps, so change both together.
+test "the README's example follows one inquiry to its list" with scenarios, test_tabs {
+  play(() => {
+    (admin, hal) = (open_tab("/"), open_tab("/", browser: "private window"))
+    sign_in_by_form(admin, "admin", "a-password")
+    admin.click("Start from common documents")
+
+    join_by_form(hal, "Hal")
+    hal.click("Passport")
+    hal.click("Driving license")
+    expect outcomes(hal) == ["Passport", "Driving license", "Missing"]
+    expect also_opened(hal)
+      == ["Basic account", "Identity", "Passport", "Address", "Driving license"]
+    hal.click("Bank statement")
+    expect hal.is_visible("Your papers will do")
+    hal.click("Ask for my list")
+
+    admin.click("Desk")
+    admin.click("Hal")
+    admin.click("Send the list")
+
+    hal.click("Your list")
+    expect hal.texts(css(".letter :is(h3, .outcome)"))
+      == ["Identity", "Passport", "Address", "Driving license", "Income", "Bank statement"]
+  })
 }

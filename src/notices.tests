@@ -1,7 +1,11 @@
-import server/scenarios { Checkpoint, becomes_true, checkpoint, last_as_reply }
+import test_tabs
+import server/scenarios { Checkpoint, becomes_true, checkpoint, last_as_reply, wait }
+import ./account { signed_in }
+import ./inquiry { outcomes }
+import ./people
 import ./descriptions { describe }
 import ./desk { asking, clerk }
-import ./lists { complete_set, send_list }
+import ./lists { complete_set, customer_id, send_list }
 import ./main { play }
 import ./referrals { next_referral }
 import ./rulebook { open_rulebook }
@@ -36,5 +40,20 @@ test "a customer is mailed when the specialist has a question" {
     text = mail_to_ann(since)
     expect text.contains("https://app.example/inquiry#unlisted")
       and not text.lower_ascii().contains("club")
+  })
+}
+
+test "a disabled customer's mail is dropped, but they can read their list once they're enabled"
+    with test_tabs {
+  play(() => {
+    (_, cleo, _) = (open_rulebook(), clerk(), asking("ed", complete_set))
+    (admin, id, since) = (signed_in("admin"), customer_id(cleo, "ed"), checkpoint())
+    admin.send(Server.people.set_disabled(id, true))
+    send_list(cleo, "ed")
+    wait(1m)
+    admin.send(Server.people.set_disabled(id, false))
+    wait(20m)
+    expect since.outgoing_calls("MAIL ed@example.com").is_empty()
+    expect outcomes(signed_in("ed").open_tab("/lists")) == ["Passport", "Utility bill", "Payslip"]
   })
 }

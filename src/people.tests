@@ -1,6 +1,6 @@
-import test_tabs { open_tab }
+import test_tabs { css, open_tab }
 import server/scenarios { TestClient, anonymous, checkpoint }
-import ./account { mailed_code, signed_in }
+import ./account { joined, mailed_code, signed_in }
 import ./main { play }
 import ./people
 import ./reset
@@ -37,6 +37,22 @@ test "an admin invites another, demotes them, and disables them" with scenarios,
     office.click("Change ann@example.com")
     office.click("Disable")
     expect ann.send(Server.people.list()) fails e and e.kind is :signed_out
+  })
+}
+
+test "a withdrawn invitation's link is refused, and its address can join as a customer"
+    with scenarios, test_tabs {
+  play(() => {
+    (admin, since) = (signed_in("admin"), checkpoint())
+    admin.send(Server.people.invite("di", "di@example.com", :clerk))
+    (office, code) = (admin.open_tab("/people"), mailed_code("di", since))
+    expect office.texts(css("tbody td:first-child")) == ["Admin", "di Invited"]
+
+    office.click("Change di@example.com")
+    office.click("Withdraw the invitation")
+    expect office.texts(css("tbody td:first-child")) == ["Admin"]
+    expect anonymous().send(Server.reset.set_password(code, "a-password")) fails _
+    expect joined("di").send(Server.account.me()).role is :customer
   })
 }
 

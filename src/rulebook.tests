@@ -63,6 +63,24 @@ test "a specialist adds a kind and changes it, and both rulings are shown" with 
   })
 }
 
+test "a kind that's renamed and taken off the checklist says so, in the table and its history"
+    with test_tabs {
+  play(() => {
+    change_kind(open_rulebook(), "Payslip", kind => {
+      kind.name = "Wage slip"
+      kind.is_listed = false
+    })
+
+    tab = invited("cleo", :clerk).0.open_tab("/rulebook")
+    expect tab.texts(css("tbody td:first-child:has(.badge)")) == ["Wage slip Off the checklist"]
+    tab.click("Wage slip")
+    expect tab.texts(css(".history li")).map(line => line.cut(',').0) == [
+      "Income From the last three months Off the checklist sam",
+      "Income From the last three months Then called “Payslip” sam",
+    ]
+  })
+}
+
 test "whether separate papers each count starts off, and is recorded with the ruling"
     with test_tabs {
   play(() => {
