@@ -6,6 +6,7 @@ import ../share/account_types { AccountType, first_type_id }
 import ../share/advice { Advice, OtherAccount, OwnName, PaperId }
 import ../share/papers { Kind, PaperCount, Proof }
 import ./advising { Hand, Kinds, Types }
+import ./counting
 import ./promises { Plan }
 import ./standing { Tray }
 import ./state { Description, Request, SentList, State }
@@ -92,7 +93,8 @@ pub fn Folder.assess(self, kinds: Kinds, types: Types) -> Assessment {
 
   // The rule on new lists calls this too, so only these claims would notice a slip in it.
   claim every id: PaperId {
-    result.held.get(id) == if @holds(id, kinds) { kinds.get(id.kind_id) } else { none }
+    result.held.get(id)
+      == if counting.holds(self, id, kinds) { kinds.get(id.kind_id) } else { none }
   }
 
   claim promises.is_for(result.advice, its_id, its_account)
@@ -100,7 +102,9 @@ pub fn Folder.assess(self, kinds: Kinds, types: Types) -> Assessment {
   claim result.preferred_id == its_account.preferred_id
 
   // No kind serves as more proofs than the customer has papers of it that count.
-  claim every id: Text { result.advice.count_of(id) <= @papers_that_count(id, kinds) }
+  claim every id: Text {
+    result.advice.count_of(id) <= counting.papers_that_count(self, id, kinds)
+  }
 
   // Nobody is told that something is missing when those papers would cover everything.
   claim every ids: (Text, Text, Text) {
@@ -110,12 +114,12 @@ pub fn Folder.assess(self, kinds: Kinds, types: Types) -> Assessment {
   // Each name is the title of a description that was recognized as its kind, and none is used
   // twice.
   claim every own: OwnName {
-    result.own_names.count(other => other == own) <= @times_recognized(own)
+    result.own_names.count(other => other == own) <= counting.times_recognized(self, own)
   }
 
   claim every other in result.others {
     every own: OwnName {
-      other.own_names.count(it => it == own) <= @times_recognized(own)
+      other.own_names.count(it => it == own) <= counting.times_recognized(self, own)
     }
   }
 
@@ -137,7 +141,9 @@ pub fn Folder.assess(self, kinds: Kinds, types: Types) -> Assessment {
         types[other.advice.account.type_id],
       )
       and other.advice.account.type_id != its_id
-      and every id: Text { other.advice.count_of(id) <= @papers_that_count(id, kinds) }
+      and every id: Text {
+        other.advice.count_of(id) <= counting.papers_that_count(self, id, kinds)
+      }
   }
 
   // An answer with a gap leaves out no account on offer that the papers would open.
@@ -192,7 +198,7 @@ pub fn Folder.assess(self, kinds: Kinds, types: Types) -> Assessment {
     )
   }
 
-  (held, all_names) = (@held(kinds), @own_names())
+  (held, all_names) = (counting.hand(self, kinds), counting.own_names(self))
   type_id = @answered_for(types)
   account = types[type_id]
   advice = advising.advise(held, kinds, type_id, account)
@@ -256,27 +262,10 @@ fn Folder.others_hold(
   claim result == not @misleads_about_others(list, today, held, types)
 
   if list.others.is_empty() { return list.advice.is_complete() or today.is_empty() }
-  all_names = @own_names()
+  all_names = counting.own_names(self)
   list.others.all(other => {
     standing.still_opens(other, held, types)
       and standing.own_names_hold(other.advice, other.own_names, all_names)
-  })
-}
-
-// What the customer calls each document that a specialist has recognized, earliest first.
-pub fn Folder.own_names(self) -> List<OwnName> {
-  claim every own: OwnName {
-    result.count(other => other == own) == @times_recognized(own)
-  }
-
-  claim every id: Text {
-    result.count(own => own.kind_id == id)
-      == @descriptions.values().count(it => it.verdict == :counts_as(id))
-  }
-
-  @descriptions.values().filter_map(description => {
-    :counts_as(kind_id) = description.verdict else return none
-    OwnName { kind_id, title: description.wording.title }
   })
 }
 
@@ -290,47 +279,6 @@ fn Folder.answered_for(self, types: Types) -> Text {
 
 fn Folder.awaits_verdict(self) -> Bool {
   @descriptions.any((_, description) => not description.verdict.is_settled())
-}
-
-// They're in the rulebook's order, so that the advice doesn't depend on the order of the ticks.
-fn Folder.held(self, kinds: Kinds) -> Hand {
-  claim every id: PaperId {
-    result.get(id) == if @holds(id, kinds) { kinds.get(id.kind_id) } else { none }
-  }
-
-  own_names = @own_names()
-  var held: Hand = Map()
-  for kind_id, kind in kinds {
-    invariant every id: PaperId {
-      held.get(id)
-        == if @holds(id, kinds) and not _rest.has(id.kind_id) {
-          kinds.get(id.kind_id)
-        } else {
-          none
-        }
-    }
-
-    // These aren't added up, since people tick what they've also described.
-    ticked: Int = @ticked.get(kind_id) else 0
-    entered = max(ticked, own_names.count(own => own.kind_id == kind_id))
-    count = if kind.counts_each { entered } else { min(entered, 1) }
-    add_papers(edit held, kind_id, kind, count)
-  }
-
-  held
-}
-
-fn add_papers(edit held: Hand, kind_id: Str, kind: Kind, count: Int) {
-  claim every id: PaperId {
-    held.get(id)
-      == if id.kind_id == kind_id and 1 <= id.ordinal <= count {
-        some(kind)
-      } else {
-        (old held).get(id)
-      }
-  }
-
-  for ordinal in 1..=count { held[PaperId { kind_id, ordinal }] = kind }
 }
 
 // Setting, changing or clearing a preference makes no difference to whether a list is out of date.
@@ -391,17 +339,6 @@ spec fn without_preference(account: AccountType) -> AccountType {
   AccountType { ..account, preferred_id: none }
 }
 
-spec fn Folder.holds(self, id: PaperId, kinds: Kinds) -> Bool {
-  1 <= id.ordinal <= @papers_that_count(id.kind_id, kinds)
-}
-
-spec fn Folder.papers_that_count(self, kind_id: Text, kinds: Kinds) -> Int {
-  kind = kinds.get(kind_id) else return 0
-  ticked: Int = @ticked.get(kind_id) else 0
-  described = @descriptions.values().count(it => it.verdict == :counts_as(kind_id))
-  if kind.counts_each { max(ticked, described) } else { min(1, ticked + described) }
-}
-
 // These kinds would serve as identity, address and income, and there's a paper for each use. The
 // kind for a proof that the account doesn't need is ignored.
 spec fn Folder.could_bring(
@@ -415,7 +352,7 @@ spec fn Folder.could_bring(
       kinds.get(id) is some(kind)
         and promises.serves(id, kind, proof, account)
         and Proof.all.count(other => kind_for(other, ids, account) == id)
-          <= @papers_that_count(id, kinds)
+          <= counting.papers_that_count(self, id, kinds)
     }
   }
 }
@@ -448,16 +385,11 @@ spec fn first_papers(ids: (Text, Text, Text), account: AccountType) -> Plan {
   }
 }
 
-spec fn Folder.times_recognized(self, own: OwnName) -> Int {
-  @descriptions.values()
-    .count(it => it.wording.title == own.title and it.verdict == :counts_as(own.kind_id))
-}
-
 // The advice says to bring a described document, which no longer counts as its kind.
 spec fn Folder.points_to_nothing(self, sent: Advice, own_names: [OwnName]) -> Bool {
   any proof: Proof {
     promises.name_for(proof, sent, own_names) is some(own)
-      and @times_recognized(own) < promises.times_named(own, sent, own_names)
+      and counting.times_recognized(self, own) < promises.times_named(own, sent, own_names)
   }
 }
 
