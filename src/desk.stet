@@ -11,9 +11,9 @@ import ./access
 import ./account
 import ./advising { Kinds, Types }
 import ./descriptions { Described }
-import ./folders { Assessment, Folder }
+import ./folders { Folder }
 import ./lists { Letter, Proposal }
-import ./standing { Tray }
+import ./standing { Assessment, Tray }
 import ./state { State }
 
 pub data DeskRow {
@@ -94,7 +94,7 @@ fn summarize(
   types: Types,
 ) -> (Tray, DeskRow) {
   folder = folders.open(db, access.desk_reader(db, user, customer_id))
-  today = folder.assess(kinds, types)
+  today = standing.assess(folder, kinds, types)
   Ticket { tray, asked_at, .. } = Ticket(customer_id, folder, today)
   name = account.name_of(db, customer_id)
   (
@@ -102,9 +102,9 @@ fn summarize(
     DeskRow {
       customer_id,
       name,
-      account_name: today.advice.account.name,
-      proofs: today.advice.proofs(),
-      gaps: today.advice.gaps(),
+      account_name: today.answer.advice.account.name,
+      proofs: today.answer.advice.proofs(),
+      gaps: today.answer.advice.gaps(),
       asked_at,
       is_out_of_date: today.is_out_of_date,
     },
@@ -115,21 +115,21 @@ export query one(user: User, db: State, customer_id: Text) -> Inquiry {
   reader = access.desk_reader(db, user, customer_id)
   (folder, letters) = (folders.open(db, reader), lists.letters(db, reader))
   types = db.types()
-  today = folder.assess(db.kinds(), types)
+  today = standing.assess(folder, db.kinds(), types)
   Inquiry {
     name: account.name_of(db, customer_id),
     ticket: Ticket(customer_id, folder, today),
-    held: today.held.map((id, kind) => HeldPaper { id, kind }),
-    not_taken: types[today.advice.account.type_id].not_taken,
+    held: today.answer.held.map((id, kind) => HeldPaper { id, kind }),
+    not_taken: today.answer.account.not_taken,
     descriptions: descriptions.all_shown(db, folder),
     proposal: Proposal {
       customer_id,
-      advice: today.advice,
-      own_names: today.own_names,
-      others: today.others,
+      advice: today.answer.advice,
+      own_names: today.answer.own_names,
+      others: today.answer.others,
       sent_count: letters.size,
     },
-    is_held_back: today.is_held_back,
+    is_held_back: today.answer.is_held_back,
     is_out_of_date: today.is_out_of_date,
     letters,
   }
@@ -139,6 +139,6 @@ export query one(user: User, db: State, customer_id: Text) -> Inquiry {
 export mutation close(user: User, edit db: State, seen: Seen<Ticket>) {
   customer_id = seen.value.customer_id
   folder = folders.open(db, access.desk_reader(db, user, customer_id))
-  seen.check_unchanged(Ticket(customer_id, folder, folder.assess(db.kinds(), db.types())))
+  seen.check_unchanged(Ticket(customer_id, folder, standing.assess(folder, db.kinds(), db.types())))
   _ = db.requests.update(customer_id, request => request.stage = :closed)
 }

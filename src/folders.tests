@@ -24,7 +24,11 @@ pub fn describe_as(customer: TestClient, specialist: TestClient, kind_name: Str,
 // The kind that today's answer gives for identity, address and income.
 fn to_bring(customer: TestClient) -> List<Text> {
   advice = customer.send(Server.inquiry.mine()).advice
-  Proof.all.map(proof => if advice.get(proof) is :bring(paper) { paper.name } else { "Missing" })
+  papers.Proof.all.map(proof => if advice.get(proof) is :bring(paper) {
+    paper.name
+  } else {
+    "Missing"
+  })
 }
 
 pub const two_letters: [Str] = ["Housing benefit letter", "Child benefit letter"]
@@ -178,7 +182,7 @@ test "the earliest descriptions name the earliest proofs, and none names two" wi
     say_how_many(cy, "Benefits letter", 3)
     describe_as(cy, sam, "Benefits letter", two_letters)
     for tab in answers_and_list(cy, "cy") {
-      named = Proof.all.map(proof => {
+      named = papers.Proof.all.map(proof => {
         tab.texts(css(".answers .proof-{proof.name} p"))
           .filter(line => line.contains("described"))
           .join("")

@@ -6,10 +6,11 @@ import ../share/account_types { AccountType }
 import ../share/advice { Advice, OtherAccount, OwnName }
 import ../share/papers { Kind, PaperCount }
 import ./access
+import ./answering { TodaysAnswer }
 import ./descriptions { Described }
-import ./folders { Assessment }
+import ./folders
 import ./offers { TypeEntry }
-import ./standing { Tray }
+import ./standing { Assessment, Tray }
 import ./state { Choice, Request, State, Ticks }
 
 pub data ChecklistItem { key id: Text, kind: Kind, is_ticked: Bool, count: PaperCount }
@@ -42,8 +43,8 @@ export query mine(user: User, db: State) -> OwnInquiry {
   })
 
   checklist.retain(item => item.kind.is_listed or item.is_ticked)
-  Assessment { advice, own_names, others, is_held_back, is_out_of_date, tray, .. } =
-    folder.assess(kinds, types)
+  Assessment { answer, is_out_of_date, tray } = standing.assess(folder, kinds, types)
+  TodaysAnswer { account, advice, own_names, others, is_held_back, .. } = take answer
   OwnInquiry {
     offers: types
       .map((id, account_type) => TypeEntry { id, account_type })
@@ -53,7 +54,7 @@ export query mine(user: User, db: State) -> OwnInquiry {
     } else {
       types[folder.chosen_id].name
     },
-    account_type: types[advice.account.type_id],
+    account_type: account,
     checklist,
     descriptions: descriptions.all_shown(db, folder),
     advice,

@@ -5,6 +5,7 @@ import server/saved_state { Tx }
 import ./advising { Kinds, Types }
 import ./folders
 import ./notices
+import ./standing
 import ./state { State }
 
 pub fn report(before: State, edit after: State, edit tx: Tx, read_as: fn(Str) -> Reader) {
@@ -73,5 +74,5 @@ fn may_be_affected(before: State, after: State, user_id: Str) -> List<Text> {
 }
 
 fn is_out_of_date(db: State, kinds: Kinds, types: Types, reader: Reader) -> Bool {
-  folders.open(db, reader).assess(kinds, types).is_out_of_date
+  standing.assess(folders.open(db, reader), kinds, types).is_out_of_date
 }

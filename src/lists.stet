@@ -6,8 +6,10 @@ import ../share/advice { Advice, OtherAccount, OwnName }
 import ../share/papers { Remark }
 import ./access
 import ./account
-import ./folders { Assessment }
+import ./answering { TodaysAnswer }
+import ./folders
 import ./notices
+import ./standing
 import ./state { SentList, State }
 
 // A list as it was sent. A customer's lists are numbered from 1.
@@ -37,7 +39,7 @@ pub data OwnLetters { letters: List<Letter>, is_out_of_date: Bool, is_closed: Bo
 
 export query mine(user: User, db: State) -> OwnLetters {
   reader = access.own_reader(user)
-  today = folders.open(db, reader).assess(db.kinds(), db.types())
+  today = standing.assess(folders.open(db, reader), db.kinds(), db.types())
   OwnLetters {
     letters: letters(db, reader),
     is_out_of_date: today.is_out_of_date,
@@ -71,12 +73,12 @@ pub fn letters(db: State, reader: Reader) -> List<Letter> {
 export mutation send(user: User, edit db: State, edit tx: Tx, seen: Seen<Proposal>, note: Remark) {
   customer_id = seen.value.customer_id
   folder = folders.open(db, access.desk_reader(db, user, customer_id))
-  Assessment { advice, own_names, others, preferred_id, is_held_back, tray, .. } =
-    folder.assess(db.kinds(), db.types())
-  if tray == :closed {
+  if folder.request?.stage == :closed {
     fail calls.invalid("This inquiry has been closed, so nothing was sent.")
   }
 
+  TodaysAnswer { account, advice, own_names, others, is_held_back, .. } =
+    answering.answer(folder, db.kinds(), db.types())
   sent_count = db.lists.count_under(customer_id)
   seen.check_unchanged(Proposal { customer_id, advice, own_names, others, sent_count })
   if is_held_back {
@@ -89,7 +91,7 @@ export mutation send(user: User, edit db: State, edit tx: Tx, seen: Seen<Proposa
     advice,
     own_names,
     others,
-    preferred_id,
+    preferred_id: account.preferred_id,
     note,
     clerk_id: user.id,
     sent_at: tx.now,

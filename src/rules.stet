@@ -4,6 +4,7 @@ import server/private_rows { Reader }
 import ../share/account_types { first_type_id }
 import ../share/advice { Advice, OwnName }
 import ./access
+import ./answering
 import ./folders
 import ./promises
 import ./roles { Role }
@@ -174,11 +175,11 @@ pub fn lists_are_true(before: State, after: State, read_as: fn(Str) -> Reader) -
   after.lists.all_changes(before.lists, ((customer_id, _), _, row) => {
     reader = read_as(customer_id)
     list = row?.read(reader) else return false
-    today = folders.open(before, reader).assess(before.kinds(), before.types())
+    today = answering.answer(folders.open(before, reader), before.kinds(), before.types())
     list.advice == today.advice
       and list.own_names == today.own_names
       and list.others == today.others
-      and list.preferred_id == today.preferred_id
+      and list.preferred_id == today.account.preferred_id
       and not today.is_held_back
   })
 }
