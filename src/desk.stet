@@ -113,8 +113,7 @@ fn summarize(
 
 export query one(user: User, db: State, customer_id: Text) -> Inquiry {
   reader = access.desk_reader(db, user, customer_id)
-  (folder, letters) = (folders.open(db, reader), lists.letters(db, reader))
-  types = db.types()
+  (folder, types) = (folders.open(db, reader), db.types())
   today = standing.assess(folder, db.kinds(), types)
   Inquiry {
     name: account.name_of(db, customer_id),
@@ -122,16 +121,10 @@ export query one(user: User, db: State, customer_id: Text) -> Inquiry {
     held: today.answer.held.map((id, kind) => HeldPaper { id, kind }),
     not_taken: today.answer.account.not_taken,
     descriptions: descriptions.all_shown(db, folder),
-    proposal: Proposal {
-      customer_id,
-      advice: today.answer.advice,
-      own_names: today.answer.own_names,
-      others: today.answer.others,
-      sent_count: letters.size,
-    },
+    proposal: Proposal(db, customer_id, today.answer),
     is_held_back: today.answer.is_held_back,
     is_out_of_date: today.is_out_of_date,
-    letters,
+    letters: lists.letters(db, reader),
   }
 }
 

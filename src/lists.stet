@@ -34,6 +34,16 @@ pub data Proposal {
   sent_count: Int,
 }
 
+pub fn Proposal.new(db: State, customer_id: Str, today: TodaysAnswer) -> Proposal {
+  Proposal {
+    customer_id,
+    advice: today.advice,
+    own_names: today.own_names,
+    others: today.others,
+    sent_count: db.lists.count_under(customer_id),
+  }
+}
+
 // `is_out_of_date` is about the newest letter.
 pub data OwnLetters { letters: List<Letter>, is_out_of_date: Bool, is_closed: Bool }
 
@@ -77,27 +87,26 @@ export mutation send(user: User, edit db: State, edit tx: Tx, seen: Seen<Proposa
     fail calls.invalid("This inquiry has been closed, so nothing was sent.")
   }
 
-  TodaysAnswer { account, advice, own_names, others, is_held_back, .. } =
-    answering.answer(folder, db.kinds(), db.types())
-  sent_count = db.lists.count_under(customer_id)
-  seen.check_unchanged(Proposal { customer_id, advice, own_names, others, sent_count })
-  if is_held_back {
+  today = answering.answer(folder, db.kinds(), db.types())
+  proposal = Proposal(db, customer_id, today)
+  seen.check_unchanged(proposal)
+  if today.is_held_back {
     fail calls.invalid(
       "A document that the customer described might fill a gap. Wait for its ruling."
     )
   }
 
   list = SentList {
-    advice,
-    own_names,
-    others,
-    preferred_id: account.preferred_id,
+    advice: today.advice,
+    own_names: today.own_names,
+    others: today.others,
+    preferred_id: today.account.preferred_id,
     note,
     clerk_id: user.id,
     sent_at: tx.now,
   }
 
-  db.lists.insert((customer_id, sent_count + 1), Private(customer_id, list))
+  db.lists.insert((customer_id, proposal.sent_count + 1), Private(customer_id, list))
   _ = db.requests.update(customer_id, request => request.stage = :answered)
   notices.queue(edit tx, customer_id, :list)
 }
