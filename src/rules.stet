@@ -1,6 +1,7 @@
 // The tests that `State.rules` puts to every change. Each compares the saved data before and after
 // it. Those that look inside private rows are handed `read_as`, since they may not call it.
 import server/private_rows { Reader }
+import server/store
 import ../share/account_types { first_type_id }
 import ../share/advice { Advice, OwnName }
 import ./access
@@ -8,31 +9,66 @@ import ./answering
 import ./folders
 import ./promises
 import ./roles { Role }
-import ./state { State }
+import ./state { Ruling, RulingIndexes, State, TypeRuling }
 
-// ## The rulebook
+// ## Rulings, whether on kinds or on types of account
 
-pub fn rulings_are_by_specialist(before: State, after: State, role: Role) -> Bool {
-  after.rulings.all_changes(before.rulings, (_, _, _) => access.may(role, :rule))
+pub data Rulings<R: Signed, By: store.Indexes<Text, R>> {
+  in_force: read store.Table<Text, R, store.InMemory, By>,
+  history: read store.Table<(Text, Int), R>,
+}
+
+pub fn on_kinds(db: State) -> Rulings<Ruling, RulingIndexes> {
+  Rulings { in_force: db.rulings, history: db.history }
+}
+
+pub fn on_types(db: State) -> Rulings<TypeRuling, store.NoIndexes> {
+  Rulings { in_force: db.type_rulings, history: db.type_history }
+}
+
+pub trait Signed: Copy + Owned + Equal {
+  number(self) -> Int
+  made_by(self) -> Text
+}
+
+pub Ruling is Signed {
+  fn number(self) -> Int { @revision }
+  fn made_by(self) -> Text { @specialist_id }
+}
+
+pub TypeRuling is Signed {
+  fn number(self) -> Int { @revision }
+  fn made_by(self) -> Text { @specialist_id }
+}
+
+pub fn are_by_specialist<R: Signed, By: store.Indexes<Text, R>>(
+  before: Rulings<R, By>,
+  after: Rulings<R, By>,
+  role: Role,
+) -> Bool {
+  after.in_force.all_changes(before.in_force, (_, _, _) => access.may(role, :rule))
     and after.history.all_changes(before.history, (_, _, _) => access.may(role, :rule))
 }
 
-// A revision has to be a new one, or an earlier ruling could be put back and leave no trace.
-pub fn rulings_are_recorded(before: State, after: State, user_id: Str) -> Bool {
-  is_in_history = after.rulings.all_changes(before.rulings, (id, old_ruling, ruling) => {
+// A revision has to be a new one, or an earlier ruling could be put back and leave no trace. This
+// also stops a kind or a type from being deleted.
+pub fn are_recorded<R: Signed, By: store.Indexes<Text, R>>(
+  before: Rulings<R, By>,
+  after: Rulings<R, By>,
+  user_id: Str,
+) -> Bool {
+  is_in_history = after.in_force.all_changes(before.in_force, (id, old_ruling, ruling) => {
     ruling is some(made)
-      and made.specialist_id == user_id
-      and made.revision > (old_ruling?.revision else 0)
-      and after.history.get((id, made.revision)) == made
+      and made.made_by() == user_id
+      and made.number() > (old_ruling?.number() else 0)
+      and after.history.get((id, made.number())) == made
   })
 
   is_in_history
-    and after.history.all_new_values(
-      before.history,
-      made => made.specialist_id,
-      id => id == user_id,
-    )
+    and after.history.all_new_values(before.history, made => made.made_by(), id => id == user_id)
 }
+
+// ## Kinds of document
 
 // If two kinds' names read alike, a customer could tick both for one document.
 pub fn new_names_are_apart(before: State, after: State) -> Bool {
@@ -44,28 +80,6 @@ pub fn new_names_are_apart(before: State, after: State) -> Bool {
 }
 
 // ## Types of account
-
-pub fn types_are_by_specialist(before: State, after: State, role: Role) -> Bool {
-  after.type_rulings.all_changes(before.type_rulings, (_, _, _) => access.may(role, :rule))
-    and after.type_history.all_changes(before.type_history, (_, _, _) => access.may(role, :rule))
-}
-
-// This also stops one from being deleted.
-pub fn types_are_recorded(before: State, after: State, user_id: Str) -> Bool {
-  is_in_history = after.type_rulings.all_changes(before.type_rulings, (id, old_ruling, ruling) => {
-    ruling is some(made)
-      and made.specialist_id == user_id
-      and made.revision > (old_ruling?.revision else 0)
-      and after.type_history.get((id, made.revision)) == made
-  })
-
-  is_in_history
-    and after.type_history.all_new_values(
-      before.type_history,
-      made => made.specialist_id,
-      id => id == user_id,
-    )
-}
 
 // An index wouldn't do, since it has no entry for a first type that has never been edited.
 pub fn type_names_are_apart(before: State, after: State) -> Bool {

@@ -174,7 +174,7 @@ pub State is saved_state.Stored {
     only_own_name = names.all_changes(before.names, (member_id, _, _) => member_id == user_id)
     tx.guard_rule("only an admin can set someone else's name", only_own_name or role is :admin)
 
-    by_specialist = rules.rulings_are_by_specialist(before, after, role)
+    by_specialist = rules.are_by_specialist(rules.on_kinds(before), rules.on_kinds(after), role)
     kept_by_specialist =
       tx.keeps_rule("only a specialist says what the bank accepts", by_specialist)
     proved require kept_by_specialist
@@ -183,7 +183,7 @@ pub State is saved_state.Stored {
     kept_history_fixed = tx.keeps_rule("the record of rulings is never changed", history_fixed)
     proved require kept_history_fixed
 
-    recorded = rules.rulings_are_recorded(before, after, user_id)
+    recorded = rules.are_recorded(rules.on_kinds(before), rules.on_kinds(after), user_id)
     kept_recorded = tx.keeps_rule("each ruling is recorded with who made it", recorded)
     proved require kept_recorded
 
@@ -191,7 +191,8 @@ pub State is saved_state.Stored {
     kept_names_apart = tx.keeps_rule("no two kinds share a name", names_apart)
     proved require kept_names_apart
 
-    types_by_specialist = rules.types_are_by_specialist(before, after, role)
+    types_by_specialist =
+      rules.are_by_specialist(rules.on_types(before), rules.on_types(after), role)
     kept_types_by_specialist =
       tx.keeps_rule("only a specialist changes a type of account", types_by_specialist)
     proved require kept_types_by_specialist
@@ -201,7 +202,7 @@ pub State is saved_state.Stored {
       tx.keeps_rule("the record of changes to types is never changed", type_history_fixed)
     proved require kept_type_history_fixed
 
-    types_recorded = rules.types_are_recorded(before, after, user_id)
+    types_recorded = rules.are_recorded(rules.on_types(before), rules.on_types(after), user_id)
     kept_types_recorded =
       tx.keeps_rule("each change to a type is recorded with who made it", types_recorded)
     proved require kept_types_recorded
