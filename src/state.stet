@@ -154,120 +154,31 @@ pub State is saved_state.Stored {
   // This runs after every change, whichever mutation, job or sign-up made it. If a rule is broken,
   // nothing is saved. state.tests breaks each one on purpose.
   fn rules(before: State, after: State, edit tx: saved_state.Tx) {
-    // A new table won't compile until it's listed here. Those marked _ are tested in rules.stet.
+    // A new table won't compile until it's listed here. Those marked _ have rules in rules.stet.
     State {
       names,
-      history,
-      type_history,
-      lists,
-      lapse_mails,
       rulings: _,
+      history: _,
       type_rulings: _,
+      type_history: _,
       ticks: _,
       choices: _,
       descriptions: _,
       requests: _,
+      lists: _,
+      lapse_mails,
     } = after
 
-    (user_id, role) = (copy tx.user_id, roles.with_rank(tx.role))
-
-    only_own_name = names.all_changes(before.names, (member_id, _, _) => member_id == user_id)
+    role = roles.with_rank(tx.role)
+    only_own_name = names.all_changes(before.names, (member_id, _, _) => member_id == tx.user_id)
     tx.guard_rule("only an admin can set someone else's name", only_own_name or role is :admin)
 
-    by_specialist = rules.are_by_specialist(rules.on_kinds(before), rules.on_kinds(after), role)
-    kept_by_specialist =
-      tx.keeps_rule("only a specialist says what the bank accepts", by_specialist)
-    proved require kept_by_specialist
+    rules.keep_for_kinds(before, after, edit tx, role)
+    rules.keep_for_types(before, after, edit tx, role)
+    rules.keep_for_inquiries(before, after, edit tx, role, id => private_rows.read_as(id))
+    rules.keep_for_lists(before, after, edit tx, role, id => private_rows.read_as(id))
 
-    history_fixed = history.all_old_rows(before.history, _ => false)
-    kept_history_fixed = tx.keeps_rule("the record of rulings is never changed", history_fixed)
-    proved require kept_history_fixed
-
-    recorded = rules.are_recorded(rules.on_kinds(before), rules.on_kinds(after), user_id)
-    kept_recorded = tx.keeps_rule("each ruling is recorded with who made it", recorded)
-    proved require kept_recorded
-
-    names_apart = rules.new_names_are_apart(before, after)
-    kept_names_apart = tx.keeps_rule("no two kinds share a name", names_apart)
-    proved require kept_names_apart
-
-    types_by_specialist =
-      rules.are_by_specialist(rules.on_types(before), rules.on_types(after), role)
-    kept_types_by_specialist =
-      tx.keeps_rule("only a specialist changes a type of account", types_by_specialist)
-    proved require kept_types_by_specialist
-
-    type_history_fixed = type_history.all_old_rows(before.type_history, _ => false)
-    kept_type_history_fixed =
-      tx.keeps_rule("the record of changes to types is never changed", type_history_fixed)
-    proved require kept_type_history_fixed
-
-    types_recorded = rules.are_recorded(rules.on_types(before), rules.on_types(after), user_id)
-    kept_types_recorded =
-      tx.keeps_rule("each change to a type is recorded with who made it", types_recorded)
-    proved require kept_types_recorded
-
-    type_names_apart = rules.type_names_are_apart(before, after)
-    kept_type_names_apart = tx.keeps_rule("no two types share a name", type_names_apart)
-    proved require kept_type_names_apart
-
-    first_on_offer = rules.first_type_stays_on_offer(before, after)
-    kept_first_on_offer = tx.keeps_rule("the first type is always on offer", first_on_offer)
-    proved require kept_first_on_offer
-
-    own = rules.ticks_are_own(before, after, user_id)
-      and rules.wording_is_own(before, after, user_id, id => private_rows.read_as(id))
-    kept_own = tx.keeps_rule("only a customer says which documents they hold", own)
-    proved require kept_own
-
-    own_choice = rules.choices_are_own(before, after, user_id)
-    kept_own_choice = tx.keeps_rule("only a customer chooses their account", own_choice)
-    proved require kept_own_choice
-
-    verdicts =
-      rules.verdicts_are_by_specialist(before, after, user_id, role, id => private_rows.read_as(id))
-    kept_verdicts = tx.keeps_rule("only a specialist gives a verdict", verdicts)
-    proved require kept_verdicts
-
-    known = rules.verdicts_name_known_kinds(before, after, id => private_rows.read_as(id))
-    kept_known = tx.keeps_rule("a document only counts as a kind in the rulebook", known)
-    proved require kept_known
-
-    in_turn = rules.requests_are_in_turn(before, after, user_id, role)
-    kept_in_turn = tx.keeps_rule(
-      "only its customer opens an inquiry to the desk, and only a clerk answers it",
-      in_turn,
-    )
-    proved require kept_in_turn
-
-    lists_fixed = lists.all_old_rows(before.lists, _ => false)
-    kept_lists_fixed =
-      tx.keeps_rule("a list that has been sent is never changed or removed", lists_fixed)
-    proved require kept_lists_fixed
-
-    by_clerk =
-      rules.lists_are_by_clerk(before, after, user_id, role, id => private_rows.read_as(id))
-    kept_by_clerk = tx.keeps_rule("only a clerk sends a list", by_clerk)
-    proved require kept_by_clerk
-
-    lists_in_turn = rules.lists_are_in_turn(before, after)
-    kept_lists_in_turn =
-      tx.keeps_rule("a list answers an open inquiry, and takes the next number", lists_in_turn)
-    proved require kept_lists_in_turn
-
-    answered = rules.answers_have_lists(before, after)
-    kept_answered = tx.keeps_rule("an inquiry is only answered by a new list", answered)
-    proved require kept_answered
-
-    no_hidden_titles = rules.lists_hide_no_titles(before, after, id => private_rows.read_as(id))
-    kept_no_hidden_titles =
-      tx.keeps_rule("a list keeps only the titles that it shows", no_hidden_titles)
-    proved require kept_no_hidden_titles
-
-    true_lists = rules.lists_are_true(before, after, id => private_rows.read_as(id))
-    kept_true_lists = tx.keeps_rule("a list says what the customer's documents come to", true_lists)
-    proved require kept_true_lists
-
+    // Keep a `proved require` here. Without one, the groups' wouldn't be passed on to each change.
     mails_fixed = lapse_mails.all_old_rows(before.lapse_mails, _ => false)
     kept_mails_fixed = tx.keeps_rule("a lapse that was mailed is never forgotten", mails_fixed)
     proved require kept_mails_fixed
