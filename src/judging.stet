@@ -68,8 +68,7 @@ fn still_holds(
 
   if sent.account != today.account { return false }
   Proof.all.all(proof => match sent.get(proof) {
-    :bring(paper) =>
-      held.get(paper.id()) is some(kind) and is_still_accepted(paper, proof, kind, account)
+    :bring(paper) => can_still_bring(paper, proof, held, account)
     :not_needed => not account.needs.has(proof)
     :gap(remedies) => {
       :gap(remedies_today) = today.get(proof) else return false
@@ -79,6 +78,10 @@ fn still_holds(
       remedies.all(remedy => still_works(remedy, held, rulebook, account))
     }
   })
+}
+
+fn can_still_bring(paper: Paper, proof: Proof, held: Hand, account: AccountType) -> Bool {
+  held.get(paper.id()) is some(kind) and is_still_accepted(paper, proof, kind, account)
 }
 
 fn is_still_accepted(paper: Paper, proof: Proof, kind: Kind, account: AccountType) -> Bool {
@@ -144,10 +147,13 @@ fn others_hold(list: SentList, folder: Folder, today: TodaysAnswer, types: Types
 fn still_opens(sent: OtherAccount, held: Hand, types: Types) -> Bool {
   claim result == promises.would_open(sent.advice, held, types)
 
-  type_id = sent.advice.account.type_id
-  account = types.get(type_id) else return false
-  today = advising.advise(held, Map(), type_id, account)
-  account.is_on_offer and still_holds(sent.advice, today, held, Map(), account)
+  account = types.get(sent.advice.account.type_id) else return false
+  if not account.is_on_offer or account.name != sent.advice.account.name { return false }
+  Proof.all.all(proof => match sent.advice.get(proof) {
+    :bring(paper) => can_still_bring(paper, proof, held, account)
+    :not_needed => not account.needs.has(proof)
+    :gap(_) => false
+  })
 }
 
 // ## What the claims mean

@@ -2,6 +2,7 @@
 // of every change and can't reply to anyone, so a specialist doesn't learn who was mailed.
 import server/private_rows { Reader }
 import server/saved_state { Tx }
+import server/store
 import ./advising { Kinds, Types }
 import ./folders
 import ./notices
@@ -58,19 +59,35 @@ fn lapsed_lists(
 fn may_be_affected(before: State, after: State, user_id: Str) -> List<Text> {
   claim every customer_id in result { customer_id != user_id }
 
-  var customer_ids = List<Text>()
-  has_same_rulings = after.rulings.all_changes(before.rulings, (_, _, _) => false)
-    and after.type_rulings.all_changes(before.type_rulings, (_, _, _) => false)
-  if has_same_rulings {
-    _ = after.descriptions.all_changes(before.descriptions, ((customer_id, _), _, _) => {
-      if not customer_ids.has(customer_id) { customer_ids.push(customer_id) }
-      true
-    })
+  has_same_rulebook = is_unchanged(before.rulings, after.rulings)
+    and is_unchanged(before.type_rulings, after.type_rulings)
+  customer_ids = if has_same_rulebook {
+    with_changed_descriptions(before, after)
   } else {
-    customer_ids = after.requests.all().keys()
+    after.requests.all().keys()
   }
 
   customer_ids.filter(customer_id => customer_id != user_id)
+}
+
+// `all_changes` only reads the rows that this change edited, where `==` would read them all. A test
+// that no row can pass is true of them all only if there are none.
+fn is_unchanged<R: Copy + Owned + Equal, By: store.Indexes<Text, R>>(
+  before: store.Table<Text, R, store.InMemory, By>,
+  after: store.Table<Text, R, store.InMemory, By>,
+) -> Bool {
+  after.all_changes(before, (_, _, _) => false)
+}
+
+// A table has no loop over the rows that changed, so this visits them with a test that all pass.
+fn with_changed_descriptions(before: State, after: State) -> List<Text> {
+  var customer_ids = List<Text>()
+  _ = after.descriptions.all_changes(before.descriptions, ((customer_id, _), _, _) => {
+    if not customer_ids.has(customer_id) { customer_ids.push(customer_id) }
+    true
+  })
+
+  customer_ids
 }
 
 fn is_out_of_date(db: State, kinds: Kinds, types: Types, reader: Reader) -> Bool {
