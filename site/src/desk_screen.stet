@@ -22,6 +22,8 @@ view DeskScreen(
   edit page_size: Int = 25,
 ) at "/desk" in Shell {
   live query = Query { search: @search, sort: @sort, page: @page, page_size: @page_size }
+
+  // An awaited query can only use the screen's parameters, so this can't be passed `@query`.
   live found = await Server.desk.list(@tray, Query {
     search: @search,
     sort: @sort,

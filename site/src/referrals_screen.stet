@@ -19,6 +19,8 @@ view ReferralsScreen(
   edit page_size: Int = 25,
 ) at "/referrals" in Shell {
   live query = Query { search: @search, sort: @sort, page: @page, page_size: @page_size }
+
+  // An awaited query can only use the screen's parameters, so this can't be passed `@query`.
   live found = await Server.referrals.list(@pile, Query {
     search: @search,
     sort: @sort,
