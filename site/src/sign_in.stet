@@ -1,6 +1,5 @@
 // Signing in and joining. Either one loads the page afresh, at the same address.
 import calls
-import ../../share/joining { anyone_may_join }
 import ../../src/account
 import ./layout { Field }
 
@@ -28,14 +27,12 @@ pub view SignInForm() {
         <a href="/forgot-password" rel="external">"Forgot your password?"</a>
       </form>
     }
-    if anyone_may_join {
-      <div class="stack next-step">
-        if not @is_joining { <p>"Is this your first visit?"</p> }
-        <button class.primary={not @is_joining} on.click={@is_joining = not @is_joining}>
-          if @is_joining { "Back" } else { "Start an inquiry" }
-        </button>
-      </div>
-    }
+    <div class="stack next-step">
+      if not @is_joining { <p>"Is this your first visit?"</p> }
+      <button class.primary={not @is_joining} on.click={@is_joining = not @is_joining}>
+        if @is_joining { "Back" } else { "Start an inquiry" }
+      </button>
+    </div>
   </div>
 }
 
