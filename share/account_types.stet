@@ -1,11 +1,11 @@
 // The types of account that the bank has, and what each asks of a customer's papers.
-import ./papers { Accepted, Kind, KindName, Remark }
+import ./papers { Accepted, Kind, RulebookName, Remark }
 
 // The proofs that an account needs.
 pub type Needs = Accepted where it.identity, "Every account needs proof of identity."
 
 pub data AccountType {
-  name: KindName,
+  name: RulebookName,
   description: Remark = "",
   needs: Needs = Accepted { identity: true },
   not_taken: Set<Text> = Set(),  // the ids of the kinds of document that it doesn't take

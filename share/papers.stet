@@ -30,8 +30,9 @@ pub table Group | label: Str {
   other         | "Other papers"
 }
 
-// A form shows the message that follows each `where`.
-pub type KindName = Text
+// The name of a kind of document or a type of account. A form shows the message that follows each
+// `where`.
+pub type RulebookName = Text
   where not it.is_blank() and it.char_count() <= 80, "Enter a name of up to 80 characters."
 
 pub type Remark = Text where it.char_count() <= 500, "Keep this to 500 characters."
@@ -41,7 +42,7 @@ pub type PaperCount = Int where 1 <= it <= 3, "Choose one, two or three."
 
 // A kind of document, and the specialist's ruling on it.
 pub data Kind {
-  name: KindName,
+  name: RulebookName,
   group: Group = :other,
   accepted: Accepted = Accepted {},
   condition: Remark = "",     // such as how recent it has to be

@@ -264,7 +264,7 @@ fn new_papers(
   edit known: Set<Text>,
 ) -> List<Paper> {
   claim every found in result {
-    promises.is_on_offer(found, proof, rulebook, account)
+    promises.can_be_suggested(found, proof, rulebook, account)
       and promises.is_one_more(found.id(), held)
       and not (old known).has(found.kind_id)
   }
@@ -281,7 +281,7 @@ fn new_papers(
   for id, kind in rulebook {
     // The prover can find this by itself, but only after a long search.
     invariant every found in papers {
-      promises.is_on_offer(found, proof, rulebook, account)
+      promises.can_be_suggested(found, proof, rulebook, account)
         and promises.is_one_more(found.id(), held)
         and not (old known).has(found.kind_id)
     }

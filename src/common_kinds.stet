@@ -1,7 +1,7 @@
 // Documents that newcomers often hold, to start an empty rulebook from. The rulings are typical
 // ones and no bank's policy, so the specialist is asked to review them.
 import ../share/account_types { AccountType }
-import ../share/papers { Accepted, Group, Kind, KindName, Proof, Remark }
+import ../share/papers { Accepted, Group, Kind, RulebookName, Proof, Remark }
 
 pub const common_kinds: List<Kind> = [
   kind("Passport", :personal, [:identity], "In date, from any country"),
@@ -35,7 +35,7 @@ pub const basic_account = AccountType {
 }
 
 fn kind(
-  name: KindName,
+  name: RulebookName,
   group: Group,
   proofs: [Proof],
   condition: Remark,

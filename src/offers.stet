@@ -66,7 +66,7 @@ pub fn add_type(edit db: State, edit tx: Tx, account_type: AccountType) -> Text 
 }
 
 fn record(edit db: State, tx: Tx, id: Str, account_type: AccountType) {
-  if is_taken(db, account_type.name, id) {
+  if is_name_in_use(db, account_type.name, id) {
     fail calls.invalid("The rulebook already has a type of account with that name.", field: "name")
   }
 
@@ -99,6 +99,6 @@ fn check_preferable(db: State, kind_id: Str) {
 }
 
 // Whether a name reads like any type's, apart from the one that has `own_id`.
-pub fn is_taken(db: State, name: Str, own_id: Text?) -> Bool {
+pub fn is_name_in_use(db: State, name: Str, own_id: Text?) -> Bool {
   db.types().any((id, other) => id != own_id and state.as_read(other.name) == state.as_read(name))
 }

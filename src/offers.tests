@@ -85,13 +85,13 @@ test "a type is refused if its name is taken, it needs no identity, or it's the 
   play(() => {
     sam = open_rulebook()
     before = sam.send(Server.offers.entries())
-    taken = "The rulebook already has a type of account with that name."
+    in_use = "The rulebook already has a type of account with that name."
     for name in ["basic  ACCOUNT", "Standard-account"] {
-      expect sam.send(Server.offers.add(AccountType { name })) fails e and e.message == taken
+      expect sam.send(Server.offers.add(AccountType { name })) fails e and e.message == in_use
     }
 
     expect change_type(sam, "Standard account", it => it.name = "basic  ACCOUNT") fails e
-      and e.message == taken
+      and e.message == in_use
     expect change_type(sam, "Standard account", it => it.is_on_offer = false) fails e
       and e.message == "The first type of account is always on offer."
     expect change_type(sam, "Basic account", it => it.not_taken.add("made up")) fails e

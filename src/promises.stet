@@ -78,7 +78,7 @@ pub spec fn still_applies(
   account: AccountType,
 ) -> Bool {
   (every paper in remedy.papers {
-    is_on_offer(paper, remedy.proof, rulebook, account) and is_one_more(paper.id(), held)
+    can_be_suggested(paper, remedy.proof, rulebook, account) and is_one_more(paper.id(), held)
   })
     and every move in remedy.moves {
       any id, kind in held {
@@ -242,7 +242,12 @@ pub spec fn makes_room(
 
 // The paper is a kind on the checklist that would serve as `proof`, in its ruling's own words.
 // It's only another of its kind if that would count.
-pub spec fn is_on_offer(paper: Paper, proof: Proof, rulebook: Kinds, account: AccountType) -> Bool {
+pub spec fn can_be_suggested(
+  paper: Paper,
+  proof: Proof,
+  rulebook: Kinds,
+  account: AccountType,
+) -> Bool {
   rulebook.get(paper.kind_id) is some(kind)
     and kind.is_listed
     and (paper.ordinal == 1 or kind.counts_each)
@@ -304,7 +309,7 @@ pub spec fn all_would_fill(
     makes_room(remedy, current, gap, held, account)
       and remedy.papers.size > 0
       and every paper in remedy.papers {
-        is_on_offer(paper, remedy.proof, rulebook, account) and is_one_more(paper.id(), held)
+        can_be_suggested(paper, remedy.proof, rulebook, account) and is_one_more(paper.id(), held)
       }
   }
 }

@@ -270,7 +270,7 @@ fn act(edit bank: Bank, edit customer: Customer, action: Action, step: Int) {
     :toggle(which) => {
       (id, was_ticked) = (copy bank.ids[which], customer.ticked.has(bank.ids[which]))
       is_allowed = was_ticked or bank.kinds[id].is_listed
-      expect is_taken(customer.client.post_call(Server.inquiry.tick(id, not was_ticked)))
+      expect has_succeeded(customer.client.post_call(Server.inquiry.tick(id, not was_ticked)))
         == is_allowed
       if was_ticked {
         customer.ticked.retain(other => other != id)
@@ -281,7 +281,8 @@ fn act(edit bank: Bank, edit customer: Customer, action: Action, step: Int) {
     :set_count(which, count) => {
       id = copy bank.ids[which]
       is_allowed = customer.ticked.has(id) and bank.kinds[id].counts_each
-      expect is_taken(customer.client.post_call(Server.inquiry.set_count(id, count))) == is_allowed
+      expect has_succeeded(customer.client.post_call(Server.inquiry.set_count(id, count)))
+        == is_allowed
       if is_allowed {
         customer.ticked = customer.ticked.filter(other => other != id) + List.filled(count, id)
       }
@@ -309,7 +310,7 @@ fn act(edit bank: Bank, edit customer: Customer, action: Action, step: Int) {
     }
     :ask_for_list => {
       has_begun = not customer.ticked.is_empty() or not customer.written.is_empty()
-      expect is_taken(customer.client.post_call(Server.inquiry.ask_for_list())) == has_begun
+      expect has_succeeded(customer.client.post_call(Server.inquiry.ask_for_list())) == has_begun
       if has_begun and customer.stage is :closed { customer.stage = :asked }
     }
     :recognize(which) => give_verdict(bank, edit customer, :counts_as(bank.ids[which]))
@@ -321,7 +322,7 @@ fn act(edit bank: Bank, edit customer: Customer, action: Action, step: Int) {
     :choose(which) => if bank.types.get(which) is some(offer) {
       told = customer.client.send(Server.inquiry.mine()).others
         .first_where(it => it.advice.account.type_id == offer.id)
-      expect is_taken(customer.client.post_call(Server.inquiry.choose(offer.id)))
+      expect has_succeeded(customer.client.post_call(Server.inquiry.choose(offer.id)))
         == offer.terms.is_on_offer
       if offer.terms.is_on_offer { customer.chosen = which }
 
@@ -349,7 +350,7 @@ fn act(edit bank: Bank, edit customer: Customer, action: Action, step: Int) {
       edited = AccountType { ..offer.terms, preferred_id: id }
       is_allowed = edited == offer.terms or id.map(it => bank.kinds[it].accepted.identity) != false
       change = Server.offers.change(offer.id, calls.Edit.of(offer.terms, edited))
-      expect is_taken(bank.sam.post_call(change)) == is_allowed
+      expect has_succeeded(bank.sam.post_call(change)) == is_allowed
       if is_allowed { bank.types[which].terms = edited }
     }
     :send => send(bank, edit customer, "Note {step}")
@@ -365,7 +366,7 @@ fn act(edit bank: Bank, edit customer: Customer, action: Action, step: Int) {
   }
 }
 
-fn is_taken(reply: scenarios.Reply) -> Bool {
+fn has_succeeded(reply: scenarios.Reply) -> Bool {
   expect reply.status() is 200 | 400
   reply.status() == 200
 }
@@ -404,7 +405,8 @@ fn revise_type(edit bank: Bank, which: WhichType, make_edit: fn(edit AccountType
 fn send(bank: Bank, edit customer: Customer, note: Text) {
   proposal = bank.cleo.send(Server.desk.one(customer.id)).proposal
   is_allowed = customer.stage is not :closed and not customer.is_held_back(bank)
-  expect is_taken(bank.cleo.post_call(Server.lists.send(Seen.of(proposal), note))) == is_allowed
+  expect has_succeeded(bank.cleo.post_call(Server.lists.send(Seen.of(proposal), note)))
+    == is_allowed
   if not is_allowed { return }
 
   letter = copy customer.client.send(Server.lists.mine()).letters[0]

@@ -40,10 +40,10 @@ export mutation add(user: User, edit db: State, edit tx: Tx, kind: Kind) -> Text
 export mutation add_common(user: User, edit db: State, edit tx: Tx) {
   access.permit(user, :rule)
   for kind in common_kinds {
-    if not is_taken(db, kind.name, none) { _ = add_kind(edit db, edit tx, kind) }
+    if not is_name_in_use(db, kind.name, none) { _ = add_kind(edit db, edit tx, kind) }
   }
 
-  if not offers.is_taken(db, basic_account.name, none) {
+  if not offers.is_name_in_use(db, basic_account.name, none) {
     _ = offers.add_type(edit db, edit tx, basic_account)
   }
 }
@@ -75,7 +75,7 @@ pub fn add_kind(edit db: State, edit tx: Tx, kind: Kind) -> Text {
 
 fn record(edit db: State, tx: Tx, id: Str, kind: Kind) {
   saved = db.rulings.get(id)
-  if saved?.kind.name != kind.name and is_taken(db, kind.name, saved?.kind.name) {
+  if saved?.kind.name != kind.name and is_name_in_use(db, kind.name, saved?.kind.name) {
     fail calls.invalid("The rulebook already has a kind with that name.", field: "name")
   }
 
@@ -86,7 +86,7 @@ fn record(edit db: State, tx: Tx, id: Str, kind: Kind) {
 }
 
 // Whether a name reads like any kind's, apart from the one that has `own_name`.
-fn is_taken(db: State, name: Str, own_name: Text?) -> Bool {
+fn is_name_in_use(db: State, name: Str, own_name: Text?) -> Bool {
   is_own = own_name is some(own) and state.as_read(own) == state.as_read(name)
   db.rulings.count_by(it => it.name, state.as_read(name)) > if is_own { 1 } else { 0 }
 }

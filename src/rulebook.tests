@@ -128,9 +128,9 @@ test "two kinds can't have one name, however it's typed" {
     (sam, _) = invited("sam", :specialist)
     _ = sam.send(Server.rulebook.add(visa))
     _ = sam.send(Server.rulebook.add(Kind { name: "Lease" }))
-    taken = "The rulebook already has a kind with that name."
-    expect sam.send(Server.rulebook.add(Kind { name: " VISA" })) fails e and e.message == taken
-    expect change_kind(sam, "Lease", kind => kind.name = "visa") fails e and e.message == taken
+    in_use = "The rulebook already has a kind with that name."
+    expect sam.send(Server.rulebook.add(Kind { name: " VISA" })) fails e and e.message == in_use
+    expect change_kind(sam, "Lease", kind => kind.name = "visa") fails e and e.message == in_use
   })
 }
 
@@ -170,11 +170,12 @@ test "no export gives a kind a name that reads like another's" (first: Spelling,
     (sam, twin) = (open_rulebook(), spelled(second))
     _ = sam.send(Server.rulebook.add(spelled(first)))
     describe(joined("ann"), "Card")
-    taken = "The rulebook already has a kind with that name."
-    expect sam.send(Server.rulebook.add(twin)) fails e and e.message == taken
-    expect change_kind(sam, "Payslip", kind => kind.name = twin.name) fails e and e.message == taken
+    in_use = "The rulebook already has a kind with that name."
+    expect sam.send(Server.rulebook.add(twin)) fails e and e.message == in_use
+    expect change_kind(sam, "Payslip", kind => kind.name = twin.name) fails e
+      and e.message == in_use
     expect sam.send(Server.referrals.recognize_as_new(next_referral(sam), twin)) fails e
-      and e.message == taken
+      and e.message == in_use
 
     // A kind's own name can be tidied.
     change_kind(sam, spelled(first).name, kind => kind.name = twin.name)
