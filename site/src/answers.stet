@@ -1,9 +1,8 @@
 // A customer's advice, proof by proof.
 import icons { Icon }
-import locale
 import ../../share/advice { Advice, OtherAccount, OwnName, Remedy }
-import ../../share/papers { Proof }
 import ./proof_parts { Seal }
+import ./warnings { Warnings }
 
 pub fn headline(advice: Advice) -> Text {
   if advice.is_complete() { "Your papers will do" } else { tally(advice) }
@@ -52,29 +51,7 @@ pub view Answers(
       </li>
     }
   </ul>
-  <SeparatePapers advice={advice}/>
-  if Proof.all.count(proof => advice.covers(proof)) > 1
-      and not advice.names_shown(own_names).is_empty() {
-    <p class="verdict">
-      "These must all be separate papers. One that you entered twice, such as by ticking it and describing it, can serve only once."
-    </p>
-  }
-  if advice.gaps().size > 1 {
-    <p class="muted">
-      "Each gap needs a document of its own, since one can't serve as two proofs."
-    </p>
-  }
-  if not advice.one_gap_only.is_empty() {
-    can = if advice.one_gap_only.size == 1 { "can" } else { "can each" }
-    <p class="verdict">
-      "{locale.list(advice.one_gap_only)} {can} fill only one gap, however many you have."
-    </p>
-  }
-  for name in moved_for_two_gaps(advice) {
-    <p class="verdict">
-      "Your {name} can serve as only one proof, so use it for at most one of these gaps."
-    </p>
-  }
+  <Warnings advice={advice} own_names={own_names}/>
 }
 
 // `button` is drawn under each one's name.
@@ -90,32 +67,6 @@ pub view OtherAccounts(others: List<OtherAccount>, button: view(OtherAccount)) {
       </div>
     </section>
   }
-}
-
-// Says so if a kind serves as more than one proof.
-view SeparatePapers(advice: Advice) {
-  for proof in Proof.all {
-    if advice.get(proof) is :bring(paper) and paper.ordinal == 2 {
-      served = Proof.all.filter(other => advice.get(other).kind_id() == paper.kind_id)
-      count = if served.size == 2 { "two" } else { "three" }
-      each_use = locale.list(served.map(other => Text("one for {other.name}")))
-      <p class="verdict separate">
-        <b>"{paper.name}: bring {count} separate papers, "</b>"{each_use}."
-      </p>
-    }
-  }
-}
-
-// Each gap's remedies are worked out alone, so two gaps may each say to move the same document.
-fn moved_for_two_gaps(advice: Advice) -> List<Text> {
-  Proof.all.filter_map(proof => {
-    :bring(paper) = advice.get(proof) else return none
-    gap_count = Proof.all.count(
-      gap => advice.get(gap) is :gap(remedies)
-        and remedies.any(remedy => remedy.moves.any(move => move.name == paper.name))
-    )
-    if gap_count > 1 { paper.name } else { none }
-  })
 }
 
 view Remedies(remedies: List<Remedy>, is_brief: Bool) {
