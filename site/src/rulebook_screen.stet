@@ -1,14 +1,11 @@
-// The staff's tables of what the bank accepts.
-import fields
+// The staff's screen of what the bank accepts, with a tab for kinds and one for types.
 import icons { Icon }
-import extra/data_table { DataTable }
 import widgets/tabs
-import ../../share/papers { Accepted, Proof }
 import ../../src/account
 import ../../src/offers
-import ../../src/rulebook { Entry }
+import ../../src/rulebook
 import ./layout { Shell }
-import ./type_screens { TypeTable }
+import ./rulebook_tables { KindTable, TypeTable }
 
 table Part | label: Str {
   kinds    | "Kinds of document"
@@ -70,57 +67,4 @@ view EmptyRulebook(may_rule: Bool) {
       <p>"A specialist hasn't added any kinds of document yet."</p>
     }
   </div>
-}
-
-// An entry as the table sorts, searches and filters it.
-data KindRow {
-  id: Text,
-  name: Text,
-  group: Text,
-  accepted: Accepted,
-  condition: Text,
-  is_listed: Bool,
-}
-
-KindRow is fields.Fields
-
-fn KindRow.new(entry: Entry) -> KindRow {
-  papers.Kind { name, group, accepted, condition, is_listed, counts_each: _ } = entry.kind
-  KindRow { id: entry.id, name, group: group.label, accepted, condition, is_listed }
-}
-
-view KindTable(entries: List<Entry>) {
-  live columns = [
-    data_table.column("name", "Document"),
-    data_table.column("group", "Heading", filter: true),
-    data_table.column("accepted.identity", "Identity"),
-    data_table.column("accepted.address", "Address"),
-    data_table.column("accepted.income", "Income"),
-    data_table.column("condition", "Condition", sortable: false, cell_class: "wrap"),
-  ]
-  live rows = entries.map(entry => KindRow(entry))
-  live table = data_table.table(@rows, row => row.id, @columns, default_sort: "name")
-
-  <DataTable table={@table} label="Kinds of document">
-    view cell(row, field) {
-      match field {
-        "name" => {
-          <a class="row-link" href="/rulebook/{row.id}">{row.name}</a>
-          if not row.is_listed { " " <span class="badge">"Off the checklist"</span> }
-        }
-        "accepted.identity" => <Mark accepted={row.accepted} proof={:identity}/>
-        "accepted.address" => <Mark accepted={row.accepted} proof={:address}/>
-        "accepted.income" => <Mark accepted={row.accepted} proof={:income}/>
-        else => "{@table.cell_text(row, field)}"
-      }
-    }
-  </DataTable>
-}
-
-view Mark(accepted: Accepted, proof: Proof) {
-  if accepted.has(proof) {
-    <span class="badge proof-{proof.name}">"Yes"</span>
-  } else {
-    <span class="muted">"No"</span>
-  }
 }
