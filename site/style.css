@@ -20,6 +20,7 @@
   background: color-mix(in srgb, var(--proof) 12%, transparent);
 }
 
+/* Headings and the brand */
 h2 { font-family: var(--font-heading); font-size: 1.25rem }
 .brand { font-family: var(--font-heading) }
 main .brand {
@@ -38,19 +39,30 @@ main .brand svg {
   color: var(--primary-foreground);
   background: var(--primary);
 }
+.me { color: inherit; text-decoration: none; --gap: 0.5rem }
+
+/* The parts of any screen */
 main > hgroup, main > .alert { margin-bottom: 1.5rem }
+main > .alert { max-width: none }
 .alert, .verdict { overflow-wrap: anywhere }
-main > .alert, .with-aside form { max-width: none }
 [role=tablist] { flex-wrap: wrap; row-gap: 0 }
+.back + * { margin-top: 0.5rem }
+.back a { display: inline-flex; align-items: center; gap: 0.375rem; text-decoration: none }
+.proof-badges { display: inline-flex; flex-wrap: wrap; gap: 0.25rem }
+.tight { --gap: 0.375rem }
+
+/* Forms */
+.with-aside form { max-width: none }
+.short-form { max-width: 28rem }
+form > p { margin: 0 }
 form [role=combobox] { width: 100%; max-width: none }
 .multi-select .field-error { flex-basis: 100%; margin: 0; padding: 0 0.5rem 0.25rem }
-form > p { margin: 0 }
+
+/* What's saved in one of a type's pickers (`Theirs`, in type_fields.stet). It's always drawn, but is
+   only news once someone else has changed it. Stet then puts its notice of that just before this
+   line, so the line is hidden unless it follows one. */
 .theirs { margin: 0.375rem 0 0; font-size: 0.9rem; font-weight: 600; overflow-wrap: anywhere }
 .theirs:not(.field-error + *) { display: none }
-.back + * { margin-top: 0.5rem }
-.me { color: inherit; text-decoration: none; --gap: 0.5rem }
-.tight { --gap: 0.375rem }
-.short-form { max-width: 28rem }
 
 /* A screen's work, with a narrower column beside it if there's room. */
 .with-aside { display: grid; gap: 2rem; grid-template-columns: minmax(0, 1fr); align-items: start }
@@ -58,9 +70,6 @@ form > p { margin: 0 }
   .with-aside { grid-template-columns: minmax(0, 1fr) 24rem; gap: 2.5rem }
   .with-aside.first { grid-template-columns: 24rem minmax(0, 1fr) }
 }
-
-.back a { display: inline-flex; align-items: center; gap: 0.375rem; text-decoration: none }
-.proof-badges { display: inline-flex; flex-wrap: wrap; gap: 0.25rem }
 
 /* A checkbox or a radio button that's drawn as a tile. */
 .choices {
@@ -88,6 +97,7 @@ label.choice:has(:checked) {
 label.choice > input { flex: none; margin: 0 }
 label.choice > svg { flex: none; color: var(--proof) }
 
+/* The past rulings on a kind or a type */
 .history { display: grid; gap: 1rem; margin: 0; padding: 0; list-style: none }
 .history li {
   display: grid;
