@@ -7,17 +7,20 @@ import ../share/account_types { AccountType, first_type_id, standard_account }
 import ../share/advice { Advice }
 import ../share/papers { Kind }
 import ../share/unlisted { Wording }
-import ./account { joined, mailed_code, signed_in }
-import ./descriptions { Described, describe, described_by }
-import ./referrals { Pile, Referral, next_referral, recognize_next }
-import ./desk { asking, clerk }
-import ./inquiry { choose_account, say_how_many, set_ticks }
-import ./lists { Proposal, complete_set, customer_id, proposal_for, send_list }
+import ./descriptions { Described }
+import ./helpers {
+  asking, change_kind, change_type, choose_account, clerk, complete_set, customer_id, describe,
+  described_by, invited, joined, kind_id, mailed_code, next_referral, open_rulebook, proposal_for,
+  recognize_next, savings, say_how_many, send_list, set_ticks, signed_in,
+}
+import ./inquiry
+import ./lists { Proposal }
 import ./main { play }
-import ./offers { change_type, savings }
-import ./people { invited }
-import ./rulebook { change_kind, kind_id, open_rulebook }
+import ./offers
+import ./people
+import ./referrals { Pile, Referral }
 import ./reset
+import ./rulebook
 
 // This fails if a user can see or change what's another's, or use what's only for staff. It finds
 // each export by itself.

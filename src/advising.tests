@@ -1,25 +1,11 @@
-import ../share/account_types { first_type_id, standard_account }
-import ./common_kinds { common_kinds }
-
-// One paper of each of these kinds.
-pub fn one_each(kinds: Kinds) -> Hand {
-  Map.of(kinds.keys(), kind_id => (PaperId { kind_id }, kinds[kind_id]))
+import ./samples {
+  common_rulebook, every_need, every_ruling, one_each, only, remedies, standard_advice,
 }
 
-pub fn standard_advice(held: Hand, rulebook: Kinds) -> Advice {
-  advise(held, rulebook, first_type_id, standard_account)
-}
-
-// The advice for someone who holds these of the common kinds, whose ids are their names.
+// The advice for someone who holds these of the common kinds.
 fn advice_for(names: [Str]) -> Advice {
-  everything: Kinds = Map.of(common_kinds, kind => (Text(kind.name), kind))
-  var held = copy everything
-  held.retain((name, _) => names.has(name))
-  standard_advice(one_each(held), everything)
-}
-
-pub fn remedies(answer: Answer) -> List<Remedy> {
-  if answer is :gap(found) { found } else { [] }
+  kinds = common_rulebook()
+  standard_advice(only(kinds, names), kinds)
 }
 
 fn names(remedy: Remedy) -> List<Text> { remedy.papers.map(paper => paper.name) }
@@ -70,14 +56,6 @@ fn numbered(prefix: Str, documents: [Accepted]) -> Kinds {
 
   kinds
 }
-
-pub const every_ruling: List<Accepted> = List.filled_by(8, bits => Accepted {
-  identity: bits & 1 != 0,
-  address: bits & 2 != 0,
-  income: bits & 4 != 0,
-})
-
-pub const every_need: List<Accepted> = every_ruling.filter(needs => needs.identity)
 
 test "nothing more could be covered, and just the kinds that would fill a gap are suggested" {
   documents = [each(every_ruling), each(every_ruling), each(every_ruling), each(every_ruling)]

@@ -1,19 +1,9 @@
 import test_tabs { BrowserTab, css }
-import server/scenarios { TestClient, wait }
-import ./account { joined }
-import ./inquiry { holding, outcomes }
+import server/scenarios { wait }
+import ./helpers { describe, described_by, holding, joined, open_rulebook, outcomes }
 import ./main { play }
-import ./rulebook { open_rulebook }
 
 with scenarios
-
-pub fn describe(customer: TestClient, title: Str) {
-  customer.send(Server.descriptions.add(Wording { title, details: "From the town hall." }))
-}
-
-pub fn described_by(customer: TestClient) -> List<Described> {
-  customer.send(Server.inquiry.mine()).descriptions
-}
 
 const details_label = "Who issued it, and what does it show?"
 

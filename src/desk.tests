@@ -1,33 +1,15 @@
 import calls { Seen }
 import test_tabs { BrowserTab, css }
-import server/scenarios { TestClient, becomes_true, wait }
-import ./account { joined }
-import ./descriptions { describe }
-import ./folders { describe_as }
-import ./inquiry { choose_account, holding, outcomes, set_ticks }
-import ./lapses { close }
-import ./lists { complete_set, customer_id, proposal_for, send_list }
+import server/scenarios { becomes_true, wait }
+import ./helpers {
+  asking, change_type, choose_account, clerk, close, complete_set, customer_id, describe,
+  describe_as, holding, invited, joined, next_referral, open_rulebook, outcomes, recognize_next,
+  send_list, set_not_taken, set_ticks, tray_counts,
+}
+import ./inquiry
 import ./main { play }
-import ./offers { change_type }
-import ./people { invited }
-import ./referrals { next_referral, recognize_next }
-import ./rulebook { kind_id, open_rulebook }
 
 with scenarios
-
-// A new customer, who has ticked these and asked for a list.
-pub fn asking(name: Str, kind_names: [Str]) -> TestClient {
-  customer = holding(name, kind_names)
-  customer.send(Server.inquiry.ask_for_list())
-  customer
-}
-
-pub fn clerk(name: Str = "cleo") -> TestClient { invited(name, :clerk).0 }
-
-// How many inquiries are to send, awaiting a ruling, sent and closed.
-pub fn tray_counts(clerk: TestClient) -> List<Int> {
-  clerk.send(Server.desk.list(:to_send, Query {})).counts
-}
 
 fn column(tab: BrowserTab, number: Int) -> List<Text> {
   tab.texts(css("tbody td")).chunks(5).map(cells => cells[number])
@@ -79,12 +61,8 @@ test "the desk and its diagram have just the account's proofs, and the kinds tha
     with test_tabs {
   play(() => {
     (sam, cleo) = (open_rulebook(), clerk())
-    payslip = kind_id(sam, "Payslip")
-    change_type(sam, "Standard account", it => {
-      it.needs.address = false
-      it.not_taken.add(payslip)
-    })
-
+    change_type(sam, "Standard account", it => it.needs.address = false)
+    set_not_taken(sam, "Standard account", ["Payslip"])
     _ = asking("ann", ["Driving license", "Utility bill", "Payslip"])
     tab = cleo.open_tab("/")
     expect column(tab, 1) == ["Standard account"] and column(tab, 3) == ["Income"]
@@ -102,8 +80,7 @@ test "a description at the desk says if the customer's account doesn't take it" 
   play(() => {
     (sam, cleo, gus) = (open_rulebook(), clerk(), asking("gus", ["Passport"]))
     describe_as(gus, sam, "Residence permit", ["Blue card"])
-    permit = kind_id(sam, "Residence permit")
-    change_type(sam, "Standard account", it => it.not_taken.add(permit))
+    set_not_taken(sam, "Standard account", ["Residence permit"])
     tab = cleo.open_tab("/desk/{customer_id(cleo, "gus")}")
     expect tab.texts(css(".description .badge")) == ["This account doesn't take it"]
 

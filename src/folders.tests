@@ -1,37 +1,19 @@
 // Scenes about how many papers of a kind count, and which are used.
 import calls { Seen }
 import test_tabs { BrowserTab, css }
-import server/scenarios { TestClient, checkpoint }
-import ./descriptions { describe, described_by }
-import ./desk { asking, clerk }
-import ./inquiry { also_opened, choose_account, outcomes, say_how_many, set_ticks }
-import ./lapses { all_mailed }
-import ./lists { complete_set, customer_id, send_list }
+import server/scenarios { checkpoint }
+import ./descriptions
+import ./desk
+import ./helpers {
+  all_mailed, also_opened, answers_and_list, asking, change_kind, choose_account, clerk,
+  complete_set, customer_id, describe, describe_as, described_by, is_current, kind_id,
+  open_rulebook, outcomes, prefer, rulebook_preferring_permit, say_how_many, send_list,
+  set_not_taken, set_ticks, to_bring, two_letters,
+}
+import ./inquiry
 import ./main { play }
-import ./offers { change_type, prefer }
-import ./referrals { recognize_next }
-import ./rulebook { change_kind, kind_id, open_rulebook }
 
 with scenarios
-
-pub fn describe_as(customer: TestClient, specialist: TestClient, kind_name: Str, titles: [Str]) {
-  for title in titles {
-    describe(customer, title)
-    recognize_next(specialist, kind_name)
-  }
-}
-
-// The kind that today's answer gives for identity, address and income.
-fn to_bring(customer: TestClient) -> List<Text> {
-  advice = customer.send(Server.inquiry.mine()).advice
-  papers.Proof.all.map(proof => if advice.get(proof) is :bring(paper) {
-    paper.name
-  } else {
-    "Missing"
-  })
-}
-
-pub const two_letters: [Str] = ["Housing benefit letter", "Child benefit letter"]
 
 test "two letters that are recognized as one kind are two proofs" {
   play(() => {
@@ -55,10 +37,10 @@ test "a list names each letter in turn, and is out of date once one is removed" 
       .has("The one that you described as “Housing benefit letter”")
     expect tab.texts(css(".proof-income p"))
       .has("The one that you described as “Child benefit letter”")
-    expect not cy.send(Server.lists.mine()).is_out_of_date
+    expect is_current(cy)
 
     cy.send(Server.descriptions.remove(Seen.of(described_by(cy)[1])))
-    expect cy.send(Server.lists.mine()).is_out_of_date
+    expect not is_current(cy)
     expect to_bring(cy) == ["Passport", "Benefits letter", "Missing"]
   })
 }
@@ -70,7 +52,7 @@ test "a list that gives one title twice needs two descriptions with that title" 
     send_list(cleo, "cy")
     removed = each(0, 1, 2)
     cy.send(Server.descriptions.remove(Seen.of(described_by(cy)[removed])))
-    expect cy.send(Server.lists.mine()).is_out_of_date == (removed != 2)
+    expect is_current(cy) == (removed == 2)
   })
 }
 
@@ -129,7 +111,7 @@ test "no paper that could count goes uncounted unless its description says what 
         kind.is_listed = bits & 2 != 0
       })
 
-      change_type(sam, "Standard account", it => it.not_taken = Set.of([id][..bits / 4]))
+      set_not_taken(sam, "Standard account", if bits & 4 != 0 { ["Bank statement"] } else { [] })
       tab.reload()
       counted = cleo.send(at_desk).held.count(paper => paper.id.kind_id == id)
       is_short = counts_each and counted < ticked + 2
@@ -150,17 +132,6 @@ test "the clerk's diagram has a row for each paper that counts" with test_tabs {
     expect tab.texts(css(".diagram small"))
       == ["Used for identity", "Used for address", "Used for income", "Spare"]
   })
-}
-
-// The customer's answer, the clerk's copy of it, and the list that the clerk then sends.
-fn answers_and_list(customer: TestClient, name: Str) -> List<BrowserTab> {
-  cleo = clerk()
-  send_list(cleo, name)
-  [
-    customer.open_tab("/inquiry"),
-    cleo.open_tab("/desk/{customer_id(cleo, name)}"),
-    customer.open_tab("/lists"),
-  ]
 }
 
 test "an answer and a list ask for two separate statements" with test_tabs {
@@ -222,7 +193,7 @@ test "a kind that counts once is named as filling one gap, and a list keeps that
         == ["Employment contract can fill only one gap, however many you have."]
     }
 
-    expect one_gap_warnings(list) == [both] and not cy.send(Server.lists.mine()).is_out_of_date
+    expect one_gap_warnings(list) == [both] and is_current(cy)
     expect all_mailed(since, "cy").is_empty()
 
     answer.click("Basic account")
@@ -290,13 +261,6 @@ test "the forms for a description say not to describe what's ticked" with test_t
 
 const permit = "Residence permit"
 
-// Returns the specialist.
-pub fn rulebook_preferring_permit() -> TestClient {
-  sam = open_rulebook()
-  prefer(sam, "Standard account", permit)
-  sam
-}
-
 test "the preferred kind is the identity in the answer, at the desk and on a list" with test_tabs {
   play(() => {
     (sam, ann) = (rulebook_preferring_permit(), asking("ann", complete_set + [permit]))
@@ -345,10 +309,9 @@ test "a recognized document is preferred too, while the account takes its kind" 
     expect di.open_tab("/").texts(css(".answers .proof-identity p"))[..2]
       == [permit, "The one that you described as “Blue card”"]
 
-    id = kind_id(sam, permit)
-    change_type(sam, "Standard account", it => it.not_taken.add(id))
+    set_not_taken(sam, "Standard account", [permit])
     expect to_bring(di) == ["Passport", "Utility bill", "Payslip"]
-    change_type(sam, "Standard account", it => it.not_taken = Set())
+    set_not_taken(sam, "Standard account", [])
     expect to_bring(di) == [permit, "Utility bill", "Payslip"]
   })
 }

@@ -3,9 +3,10 @@
 import test_tabs { BrowserTab, css }
 import server/scenarios { TestClient }
 import ../share/account_types { first_type_id }
+import ./helpers { open_rulebook }
 import ./main { play }
 import ./offers
-import ./rulebook { open_rulebook }
+import ./rulebook
 
 with scenarios
 

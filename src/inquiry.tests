@@ -1,54 +1,16 @@
 import json
 import test_tabs { BrowserTab, css }
-import server/scenarios { TestClient, becomes_true, kill, start, wait }
+import server/scenarios { becomes_true, kill, start, wait }
 import ../share/account_types { first_type_id }
-import ./account { joined }
 import ./common_kinds { common_kinds }
-import ./desk { clerk }
-import ./folders { describe_as }
-import ./lists { send_list }
+import ./helpers {
+  also_opened, change_kind, change_type, choose_account, clerk, describe_as, holding, invited,
+  joined, kind_id, open_rulebook, outcomes, prefer, savings, say_how_many, send_list, set_not_taken,
+  set_ticks,
+}
 import ./main { play }
-import ./offers { change_type, prefer, savings }
-import ./people { invited }
-import ./rulebook { change_kind, kind_id, open_rulebook }
 
 with scenarios
-
-pub fn set_ticks(customer: TestClient, names: [Str], is_ticked: Bool = true) {
-  for item in customer.send(Server.inquiry.mine()).checklist {
-    if names.has(item.kind.name) { customer.send(Server.inquiry.tick(item.id, is_ticked)) }
-  }
-}
-
-pub fn say_how_many(customer: TestClient, name: Str, count: PaperCount) {
-  for item in customer.send(Server.inquiry.mine()).checklist {
-    if item.kind.name == name { customer.send(Server.inquiry.set_count(item.id, count)) }
-  }
-}
-
-pub fn choose_account(customer: TestClient, name: Str) {
-  found =
-    customer.send(Server.inquiry.mine()).offers.first_where(it => it.account_type.name == name)
-  customer.send(Server.inquiry.choose((found else panic("it isn't on offer")).id))
-}
-
-// A new customer, who has ticked these.
-pub fn holding(name: Str, kind_names: [Str]) -> TestClient {
-  customer = joined(name)
-  set_ticks(customer, kind_names)
-  customer
-}
-
-// What the screen says for each proof that the account needs.
-pub fn outcomes(tab: BrowserTab) -> List<Text> {
-  tab.texts(css(":not(.its-papers) > .answers .outcome"))
-}
-
-// Each other account that the screen names, followed by its proofs and what to bring for them.
-pub fn also_opened(tab: BrowserTab) -> List<Text> {
-  tab.texts(css(".other-account h3, .other-account .outcome"))
-    .map(line => line.replace("Your papers would open ", ""))
-}
 
 test "the checklist has each kind under its heading, with what it's accepted as" with test_tabs {
   play(() => {
@@ -165,8 +127,7 @@ test "the checklist and a description say if the account doesn't take a kind" wi
   play(() => {
     (sam, ann) = (open_rulebook(), holding("ann", ["Passport", "Payslip"]))
     describe_as(ann, sam, "Tax notice", ["Steuerbescheid"])
-    not_taken = Set.of(["Payslip", "Tax notice"].map(name => kind_id(sam, name)))
-    change_type(sam, "Standard account", it => it.not_taken = not_taken)
+    set_not_taken(sam, "Standard account", ["Payslip", "Tax notice"])
     tab = ann.open_tab("/")
     expect tab.texts(css(".choice:has(.warning) b")) == ["Payslip", "Tax notice"]
     expect tab.texts(css(".description .badge")) == ["This account doesn't take it"]
@@ -392,10 +353,11 @@ test "an account isn't named if it's off offer, or would need a paper twice or o
     set_ticks(ann, ["Utility bill"])
     expect also_opened(ann.open_tab("/"))[0] == "Basic account"
 
-    (bill, is_withdrawn) = (kind_id(sam, "Utility bill"), each(true, false))
-    change_type(sam, "Basic account", it => {
-      if is_withdrawn { it.is_on_offer = false } else { it.not_taken.add(bill) }
-    })
+    if each(true, false) {
+      change_type(sam, "Basic account", it => it.is_on_offer = false)
+    } else {
+      set_not_taken(sam, "Basic account", ["Utility bill"])
+    }
 
     expect also_opened(ann.open_tab("/")).is_empty()
   })

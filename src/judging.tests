@@ -1,12 +1,11 @@
 import ../share/account_types { standard_account }
 import ../share/papers { Accepted, Kind }
-import ./advising { every_need, every_ruling, one_each, remedies, standard_advice }
-import ./common_kinds { common_kinds }
+import ./samples { common_rulebook, every_need, every_ruling, only, remedies, standard_advice }
 
 // Whether a list that was sent to someone who held `then` still holds, after an edit of the
 // rulebook.
 fn holds(then: [Str], now: [Str], make_edit: fn(edit Kinds)) -> Bool {
-  var kinds: Kinds = Map.of(common_kinds, kind => (Text(kind.name), kind))
+  var kinds = common_rulebook()
   sent = standard_advice(only(kinds, then), kinds)
   make_edit(edit kinds)
   still_holds(
@@ -16,12 +15,6 @@ fn holds(then: [Str], now: [Str], make_edit: fn(edit Kinds)) -> Bool {
     kinds,
     standard_account,
   )
-}
-
-fn only(kinds: Kinds, names: [Str]) -> Hand {
-  var found = copy kinds
-  found.retain((name, _) => names.has(name))
-  one_each(found)
 }
 
 const enough: [Str] = ["National ID card", "Utility bill", "Payslip"]
@@ -109,7 +102,7 @@ test "a list that had nothing to suggest is out of date once there is something"
 
 // The same, for an edit of the list's account.
 fn holds_for(account: AccountType, hand: [Str], make_edit: fn(edit AccountType)) -> Bool {
-  kinds: Kinds = Map.of(common_kinds, kind => (Text(kind.name), kind))
+  kinds = common_rulebook()
   held = only(kinds, hand)
   var edited = copy account
   make_edit(edit edited)

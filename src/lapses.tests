@@ -1,38 +1,24 @@
 import calls { Edit, Seen }
 import tasks
 import test_tabs { css }
-import server/scenarios {
-  Checkpoint, TestClient, becomes_true, checkpoint, kill, last_as_reply, start, wait,
-}
+import server/scenarios { TestClient, becomes_true, checkpoint, kill, last_as_reply, start }
 import ../share/account_types { first_type_id }
 import ../share/papers { Accepted, Kind, Proof }
-import ./account { signed_in }
-import ./descriptions { describe, described_by }
-import ./desk { asking, clerk, tray_counts }
-import ./folders { describe_as, rulebook_preferring_permit, two_letters }
-import ./inquiry { outcomes, say_how_many, set_ticks }
-import ./lists { complete_set, customer_id, send_list }
+import ./descriptions
+import ./helpers {
+  all_mailed, asking, change_kind, change_type, clerk, close, complete_set, customer_id, describe,
+  describe_as, described_by, invited, is_current, kind_id, lapses_mailed, next_referral,
+  open_rulebook, outcomes, prefer, rulebook_preferring_permit, say_how_many, send_list, set_ticks,
+  signed_in, tray_counts, two_letters,
+}
+import ./inquiry
+import ./lists
 import ./main { play }
-import ./offers { change_type, prefer }
-import ./referrals { next_referral }
-import ./rulebook { change_kind, kind_id, open_rulebook }
 import ./people
+import ./referrals
+import ./rulebook
 
 with scenarios
-
-// The number of the list in each mail that has told this customer of a lapse.
-pub fn lapses_mailed(since: Checkpoint, name: Str) -> List<Int> {
-  since.outgoing_calls("MAIL {name}@example.com").filter_map(sent => {
-    body = copy last_as_reply([sent]).body
-    body.cut_text("/lists?number=").1?.trim().to_int()
-  })
-}
-
-// The same, once any that are on their way have come.
-pub fn all_mailed(since: Checkpoint, name: Str) -> List<Int> {
-  wait(10s)
-  lapses_mailed(since, name)
-}
 
 fn with_two_statements(cleo: TestClient, name: Str) -> TestClient {
   customer = asking(name, ["Passport", "Bank statement"])
@@ -43,11 +29,6 @@ fn with_two_statements(cleo: TestClient, name: Str) -> TestClient {
 
 fn count_each_statement(specialist: TestClient, is_on: Bool) {
   change_kind(specialist, "Bank statement", kind => kind.counts_each = is_on)
-}
-
-pub fn close(cleo: TestClient, name: Str) {
-  ticket = cleo.send(Server.desk.one(customer_id(cleo, name))).ticket
-  cleo.send(Server.desk.close(Seen.of(ticket)))
 }
 
 test "a list's lapse is mailed once, and not at all if the inquiry is closed" with test_tabs {
@@ -99,7 +80,7 @@ test "a customer's own change isn't mailed, and nor is a ruling on a list that's
       set_ticks(cy, ["Passport"], is_ticked: false)
     }
 
-    expect cy.send(Server.lists.mine()).is_out_of_date
+    expect not is_current(cy)
     change_kind(sam, "Passport", kind => kind.condition = "Biometric")
     expect all_mailed(since, "cy").is_empty()
   })
@@ -176,7 +157,7 @@ test "a new preference changes the answer, but the list stays current and nobody
     as_sent = bo.send(Server.lists.mine())
     expect outcomes(bo.open_tab("/lists")) == ["Passport", "Utility bill", "Payslip"]
 
-    prefer(people.invited("sue", :specialist).0, "Standard account", "National ID card")
+    prefer(invited("sue", :specialist).0, "Standard account", "National ID card")
     expect outcomes(bo.open_tab("/")) == ["National ID card", "Utility bill", "Payslip"]
     expect bo.send(Server.lists.mine()) == as_sent and not as_sent.is_out_of_date
     expect all_mailed(since, "bo").is_empty() and tray_counts(cleo) == [0, 0, 1, 0]

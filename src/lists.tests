@@ -1,38 +1,22 @@
 import tasks
 import test_tabs { BrowserTab, css }
-import extra/data_table { Query }
-import server/scenarios { TestClient, becomes_true, kill, start, wait }
+import server/scenarios { becomes_true, kill, start }
 import ../share/papers { Accepted, Kind, Proof }
-import ./account { joined }
-import ./advising { every_ruling, remedies }
 import ./common_kinds { common_kinds }
-import ./descriptions { describe, described_by }
-import ./desk { asking, clerk, tray_counts }
-import ./inquiry { outcomes, set_ticks }
+import ./descriptions
+import ./desk
+import ./helpers {
+  asking, change_kind, change_type, clerk, close, complete_set, customer_id, describe, described_by,
+  invited, is_current, joined, open_rulebook, outcomes, proposal_for, recognize_next, send_list,
+  set_ticks, tray_counts,
+}
+import ./inquiry
 import ./main { play }
-import ./offers { change_type }
-import ./people { invited }
-import ./referrals { recognize_next }
-import ./rulebook { change_kind, open_rulebook }
-import ./standing
+import ./referrals
+import ./rulebook
+import ./samples { every_ruling, remedies }
 
 with scenarios
-
-pub const complete_set: [Str] = ["Passport", "Utility bill", "Payslip"]
-
-pub fn customer_id(clerk: TestClient, name: Str) -> Text {
-  rows = standing.Tray.all.flat_map(tray => clerk.send(Server.desk.list(tray, Query {})).page.rows)
-  copy (rows.first_where(row => row.name == name) else panic("they haven't asked")).customer_id
-}
-
-// What this clerk would see on opening the customer's inquiry now.
-pub fn proposal_for(clerk: TestClient, name: Str) -> Seen<Proposal> {
-  Seen.of(clerk.send(Server.desk.one(customer_id(clerk, name))).proposal)
-}
-
-pub fn send_list(clerk: TestClient, name: Str, note: Remark = "") {
-  clerk.send(Server.lists.send(proposal_for(clerk, name), note))
-}
 
 test "a clerk sends a list, and its customer alone can read it" with test_tabs {
   play(() => {
@@ -213,7 +197,7 @@ test "a title that a list doesn't show is gone once its description is removed" 
     expect cleo.post_call(at_desk).contains("My clinic card")
 
     gus.send(Server.descriptions.remove(Seen.of(described_by(gus)[0])))
-    expect not gus.send(Server.lists.mine()).is_out_of_date
+    expect is_current(gus)
     expect not cleo.post_call(at_desk).contains("My clinic card")
     expect not gus.post_call(Server.lists.mine()).contains("My clinic card")
     expect not gus.post_call(Server.inquiry.mine()).contains("My clinic card")
@@ -232,7 +216,7 @@ test "a list is out of date if the described document that it names stops counti
     number = each(1, 2)
     seen = Seen.of(sam.send(Server.referrals.one(customer_id(cleo, "ann"), number)))
     sam.send(Server.referrals.decline(seen, "It has expired."))
-    expect ann.send(Server.lists.mine()).is_out_of_date == (number == 1)
+    expect is_current(ann) == (number != 1)
     expect tray_counts(cleo) == if number == 1 { [1, 0, 0, 0] } else { [0, 0, 1, 0] }
   })
 }
@@ -267,10 +251,7 @@ test "a customer is warned of an old list, and promised a new one unless their i
     expect not ann.open_tab("/").is_visible("Your last list is out of date.")
     set_ticks(ann, ["Payslip"], is_ticked: false)
     is_closed = each(true, false)
-    if is_closed {
-      ticket = cleo.send(Server.desk.one(customer_id(cleo, "ann"))).ticket
-      cleo.send(Server.desk.close(Seen.of(ticket)))
-    }
+    if is_closed { close(cleo, "ann") }
 
     expect ann.open_tab("/").is_visible("Your last list is out of date.")
     [warning] = ann.open_tab("/lists").texts(css(".alert")) else never

@@ -1,8 +1,8 @@
-// Scenes run the real main on a simulated network, disk and clock.
+// Scenes run the real main on a simulated network, disk and clock. `joined` is imported for
+// `stet eval`.
 import test_tabs { css, open_tab }
 import server/scenarios
-import ./account { join_by_form, joined, sign_in_by_form }
-import ./inquiry { also_opened, outcomes }
+import ./helpers { also_opened, join_by_form, joined, outcomes, sign_in_by_form }
 
 // Starts the server and runs a scene.
 pub fn play(scene: fn()) {

@@ -1,14 +1,12 @@
 import test_tabs
 import server/scenarios { Checkpoint, becomes_true, checkpoint, last_as_reply, wait }
-import ./account { signed_in }
-import ./inquiry { outcomes }
-import ./people
-import ./descriptions { describe }
-import ./desk { asking, clerk }
-import ./lists { complete_set, customer_id, send_list }
+import ./helpers {
+  asking, clerk, complete_set, customer_id, describe, next_referral, open_rulebook, outcomes,
+  send_list, signed_in,
+}
 import ./main { play }
-import ./referrals { next_referral }
-import ./rulebook { open_rulebook }
+import ./people
+import ./referrals
 
 with scenarios
 

@@ -3,38 +3,14 @@ import test_tabs { BrowserTab, css }
 import server/scenarios { TestClient, kill, start, wait }
 import ../share/account_types { standard_account }
 import ../share/papers { Accepted, Proof }
-import ./account { joined }
-import ./desk { clerk }
-import ./inquiry { holding, outcomes }
-import ./lists { complete_set }
+import ./helpers {
+  change_kind, change_type, clerk, complete_set, holding, invited, joined, kind_id, open_rulebook,
+  outcomes, prefer, savings, set_not_taken, type_id,
+}
 import ./main { play }
-import ./people { invited }
-import ./rulebook { change_kind, kind_id, open_rulebook }
+import ./rulebook
 
 with scenarios
-
-pub fn type_id(staff: TestClient, name: Str) -> Text {
-  found = staff.send(Server.offers.entries()).first_where(entry => entry.account_type.name == name)
-  copy (found else panic("it isn't in the rulebook")).id
-}
-
-pub fn change_type(specialist: TestClient, name: Str, make_edit: fn(edit AccountType)) {
-  id = type_id(specialist, name)
-  saved = specialist.send(Server.offers.entry(id)).account_type
-  var edited = copy saved
-  make_edit(edit edited)
-  _ = specialist.send(Server.offers.change(id, Edit.of(saved, edited)))
-}
-
-pub fn prefer(specialist: TestClient, type_name: Str, kind_name: Text?) {
-  id = kind_name.map(name => kind_id(specialist, name))
-  change_type(specialist, type_name, it => it.preferred_id = id)
-}
-
-pub const savings = AccountType {
-  name: "Savings account",
-  needs: Accepted { identity: true, income: true },
-}
 
 fn type_names(staff: TestClient) -> List<Text> {
   staff.send(Server.offers.entries()).map(entry => Text(entry.account_type.name))
@@ -333,11 +309,6 @@ test "a type keeps a preference that's no longer accepted as identity, and can s
 
 // ## Two specialists in one form
 
-fn not_take(specialist: TestClient, kind_names: [Str]) {
-  ids = Set.of(kind_names.map(name => kind_id(specialist, name)))
-  change_type(specialist, "Standard account", it => it.not_taken = ids)
-}
-
 // What the form says of someone else's changes, field by field.
 fn told_of_theirs(tab: BrowserTab) -> List<Text> { tab.texts(css(".field-error, .theirs")) }
 
@@ -361,7 +332,7 @@ test "a specialist is shown by name the documents that someone else saved as not
     (sam, (sue, _)) = (open_rulebook(), invited("sue", :specialist))
     tab = sam.open_tab("/rulebook/types/{first_type_id}")
     pick_not_taken(tab, "Student card")
-    not_take(sue, ["Tax notice", "Payslip"])
+    set_not_taken(sue, "Standard account", ["Tax notice", "Payslip"])
     tab.click("Save the change")
     expect told_of_theirs(tab)
       == [asked_to_choose, "Someone else saved “Payslip” and “Tax notice”."]
@@ -383,7 +354,7 @@ table Move | names: List<Text> {
 }
 
 fn save_in_both(specialist: TestClient, move: Move) {
-  not_take(specialist, move.names.map(name => name[..]))
+  set_not_taken(specialist, "Standard account", move.names.map(name => name[..]))
   prefer(specialist, "Standard account", move.names.first())
 }
 

@@ -1,30 +1,20 @@
 // Scenes about what a list says of accounts, and how long that holds.
 import calls { Seen }
 import test_tabs { css }
-import server/scenarios { TestClient, checkpoint }
-import ./descriptions { describe, described_by }
-import ./desk { asking, clerk, tray_counts }
-import ./folders { describe_as }
-import ./inquiry { also_opened, choose_account, outcomes, set_ticks }
-import ./lapses { all_mailed }
-import ./lists { customer_id, proposal_for, send_list }
+import server/scenarios { checkpoint }
+import ./descriptions
+import ./helpers {
+  all_mailed, also_opened, asking, change_kind, change_type, choose_account, clerk, customer_id,
+  describe, describe_as, described_by, is_current, open_rulebook, outcomes, prepaid, proposal_for,
+  send_list, set_not_taken, tray_counts,
+}
+import ./lists
 import ./main { play }
-import ./offers { change_type }
-import ./rulebook { change_kind, kind_id, open_rulebook }
+import ./offers
 
 with scenarios
 
 const hostel_letter = "Letter from a hostel or shelter"
-const prepaid = AccountType { name: "Prepaid account" }
-
-fn is_current(customer: TestClient) -> Bool {
-  not customer.send(Server.lists.mine()).is_out_of_date
-}
-
-fn stop_taking(specialist: TestClient, type_name: Str, kind_name: Str) {
-  id = kind_id(specialist, kind_name)
-  change_type(specialist, type_name, it => it.not_taken.add(id))
-}
 
 test "a newcomer with no income is told of Basic account, switches, and gets a list for it"
     with test_tabs {
@@ -61,7 +51,7 @@ test "a list reads as it did once its account stops taking one of its papers" wi
     as_sent = tab.texts(css(".letter"))
     expect outcomes(tab) == ["Passport", hostel_letter, "Payslip"]
 
-    stop_taking(sam, "Standard account", hostel_letter)
+    set_not_taken(sam, "Standard account", [hostel_letter])
     tab.reload()
     expect tab.texts(css(".letter")) == as_sent and not is_current(di)
     expect all_mailed(since, "di") == [1]
@@ -130,7 +120,7 @@ test "a list is out of date once what it says of another account no longer holds
     ann = asking("ann", ["Passport", "Tenancy agreement", "Utility bill"])
 
     // The bill and its title are then only on the list for the other account.
-    stop_taking(sam, "Basic account", "Tenancy agreement")
+    set_not_taken(sam, "Basic account", ["Tenancy agreement"])
     describe_as(ann, sam, "Utility bill", ["Stromrechnung"])
     send_list(cleo, "ann")
     as_sent = ann.send(Server.lists.mine()).letters
@@ -139,7 +129,7 @@ test "a list is out of date once what it says of another account no longer holds
       0 => change_type(sam, "Basic account", it => it.is_on_offer = false)
       1 => change_type(sam, "Basic account", it => it.needs.address = false)
       2 => change_type(sam, "Basic account", it => it.needs.income = true)
-      3 => stop_taking(sam, "Basic account", "Utility bill")
+      3 => set_not_taken(sam, "Basic account", ["Tenancy agreement", "Utility bill"])
       4 => change_kind(sam, "Utility bill", kind => kind.condition = "From last month")
       else => ann.send(Server.descriptions.remove(Seen.of(described_by(ann)[0])))
     }

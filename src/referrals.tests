@@ -3,26 +3,14 @@ import tasks
 import test_tabs { css }
 import server/scenarios { TestClient, becomes_true, wait }
 import ../share/unlisted { Wording }
-import ./account { joined }
-import ./descriptions { describe, described_by }
-import ./desk { asking }
-import ./inquiry { holding, outcomes }
+import ./helpers {
+  asking, change_kind, describe, described_by, holding, invited, joined, kind_id, next_referral,
+  open_rulebook, outcomes, recognize_next,
+}
+import ./inquiry
 import ./main { play }
-import ./people { invited }
-import ./rulebook { change_kind, kind_id, open_rulebook }
 
 with scenarios
-
-// The description that has waited longest, as a specialist sees it.
-pub fn next_referral(specialist: TestClient, search: Str = "") -> Seen<Referral> {
-  row = copy specialist.send(Server.referrals.list(:waiting, Query { search })).page.rows[0]
-  Seen.of(specialist.send(Server.referrals.one(row.customer_id, row.number)))
-}
-
-pub fn recognize_next(specialist: TestClient, kind_name: Str) {
-  id = kind_id(specialist, kind_name)
-  specialist.send(Server.referrals.recognize(next_referral(specialist), id))
-}
 
 fn reword_first(customer: TestClient) {
   saved = copy described_by(customer)[0]

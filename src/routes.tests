@@ -8,16 +8,13 @@ import ../share/account_types { AccountType, first_type_id, standard_account }
 import ../share/advice { Advice, OwnName, Remedy }
 import ../share/papers { Accepted, Kind, PaperCount, Proof }
 import ../share/unlisted { Verdict, Wording }
-import ./account { joined }
-import ./advising { remedies }
-import ./descriptions { describe, described_by }
-import ./desk { clerk }
-import ./lapses { lapses_mailed }
-import ./lists { Letter, customer_id }
+import ./helpers {
+  change_kind, change_type, clerk, close, customer_id, describe, described_by, invited, joined,
+  lapses_mailed, prefer,
+}
+import ./lists { Letter }
 import ./main { play }
-import ./offers { change_type }
-import ./people { invited }
-import ./rulebook { change_kind }
+import ./samples { remedies }
 import ./standing { Stage, Tray }
 
 with scenarios
@@ -55,6 +52,7 @@ data Written { title: Text, verdict: Verdict = :waiting }
 
 data Customer {
   client: TestClient,
+  name: Text,
   id: Text,
   ticked: List<Text>,  // a kind's id for each paper of it
   chosen: Int = 0,     // a position among the bank's types
@@ -355,8 +353,7 @@ fn act(edit bank: Bank, edit customer: Customer, action: Action, step: Int) {
     }
     :send => send(bank, edit customer, "Note {step}")
     :close => {
-      ticket = bank.cleo.send(Server.desk.one(customer.id)).ticket
-      bank.cleo.send(Server.desk.close(Seen.of(ticket)))
+      close(bank.cleo, customer.name)
       customer.stage = :closed
     }
     :restart => {
@@ -529,7 +526,7 @@ fn play_out(actions: [(Who, Action)]) {
       (client, ticked) = (joined(who.name), bank.ids[..2 + Int(who)])
       for id in ticked { client.send(Server.inquiry.tick(id, true)) }
       client.send(Server.inquiry.ask_for_list())
-      Customer { client, id: customer_id(bank.cleo, who.name), ticked }
+      Customer { client, name: who.name, id: customer_id(bank.cleo, who.name), ticked }
     })
 
     for edit customer in customers { send(bank, edit customer, "Welcome.") }
@@ -538,9 +535,9 @@ fn play_out(actions: [(Who, Action)]) {
       act(edit bank, edit customers[Int(who)], action, step)
       for edit customer in customers { customer.note_any_lapse(bank, action) }
       wait(2s)
-      for at, customer in customers {
+      for customer in customers {
         compare(bank, customer)
-        expect lapses_mailed(since, Who.all[at].name) == customer.lapsed
+        expect lapses_mailed(since, customer.name) == customer.lapsed
       }
     }
   })

@@ -1,39 +1,19 @@
 import test_tabs { css }
-import server/scenarios { TestClient, anonymous }
+import server/scenarios { anonymous }
 import ../share/papers { Accepted }
-import ./account { joined }
-import ./descriptions { describe }
+import ./helpers {
+  change_kind, clerk, describe, invited, joined, kind_id, next_referral, open_rulebook,
+}
 import ./main { play }
-import ./people { invited }
-import ./referrals { next_referral }
+import ./referrals
 
 with scenarios
-
-// Returns a specialist, who has filled the rulebook with the common kinds.
-pub fn open_rulebook() -> TestClient {
-  (sam, _) = invited("sam", :specialist)
-  sam.send(Server.rulebook.add_common())
-  sam
-}
-
-pub fn kind_id(staff: TestClient, name: Str) -> Text {
-  found = staff.send(Server.rulebook.entries()).first_where(entry => entry.kind.name == name)
-  copy (found else panic("it isn't in the rulebook")).id
-}
-
-pub fn change_kind(specialist: TestClient, name: Str, make_edit: fn(edit Kind)) {
-  id = kind_id(specialist, name)
-  saved = specialist.send(Server.rulebook.entry(id)).kind
-  var edited = copy saved
-  make_edit(edit edited)
-  _ = specialist.send(Server.rulebook.change(id, Edit.of(saved, edited)))
-}
 
 const visa = Kind { name: "Visa", accepted: Accepted { identity: true } }
 
 test "the rulebook starts empty, and only staff can open it" with test_tabs {
   play(() => {
-    tab = invited("cleo", :clerk).0.open_tab("/rulebook")
+    tab = clerk().open_tab("/rulebook")
     expect tab.is_visible("The rulebook is empty")
     outsider = joined("ann").open_tab("/rulebook")
     expect outsider.is_visible("Only the bank's staff can open the rulebook.")
@@ -71,7 +51,7 @@ test "a kind that's renamed and taken off the checklist says so, in the table an
       kind.is_listed = false
     })
 
-    tab = invited("cleo", :clerk).0.open_tab("/rulebook")
+    tab = clerk().open_tab("/rulebook")
     expect tab.texts(css("tbody td:first-child:has(.badge)")) == ["Wage slip Off the checklist"]
     tab.click("Wage slip")
     expect tab.texts(css(".history li")).map(line => line.cut(',').0) == [

@@ -2,6 +2,7 @@
 // would notice if a rule were weakened or removed.
 
 import ../share/advice { AccountName, Paper }
+import ./helpers { prepaid }
 
 // Ann holds a passport and a document that Sam has declined, and has been sent a list.
 fn sample() -> State {
@@ -151,8 +152,6 @@ fn force_type(edit db: State, id: Str, account_type: AccountType, revision: Int 
   db.type_history.put((id, revision), ruling)
   db.type_rulings.put(id, ruling)
 }
-
-const prepaid = AccountType { name: "Prepaid account" }
 
 fn with_prepaid() -> State {
   var db = sample()
