@@ -1,6 +1,6 @@
 import test_tabs { BrowserTab, css }
 import server/scenarios { wait }
-import ./helpers { describe, described_by, holding, joined, open_rulebook, outcomes }
+import ./helpers { asking, describe, described_by, holding, joined, open_rulebook, outcomes }
 import ./main { play }
 
 with scenarios
@@ -90,5 +90,17 @@ test "nobody can reword or remove another customer's description" {
     rewording = Server.descriptions.reword(anns.number, Edit.of(anns.wording, anns.wording))
     expect bo.send(rewording) fails e and e.kind is :not_found
     expect bo.send(Server.descriptions.remove(Seen.of(anns))) fails e and e.kind is :not_found
+  })
+}
+
+test "the forms for a description say not to describe what's ticked" with test_tabs {
+  play(() => {
+    (_, ann) = (open_rulebook(), asking("ann", ["Passport"]))
+    describe(ann, "Card")
+    tab = ann.open_tab("/")
+    tab.click(each("Describe a document", "Edit Card"))
+    expect tab.is_visible(
+      "Don't describe a document that you've ticked. If you're unsure, untick it and describe it here."
+    )
   })
 }

@@ -138,6 +138,8 @@ pub fn set_not_taken(specialist: TestClient, type_name: Str, kind_names: [Str]) 
 
 pub const complete_set: [Str] = ["Passport", "Utility bill", "Payslip"]
 
+pub const hostel_letter = "Letter from a hostel or shelter"
+
 // A new customer, who has ticked these.
 pub fn holding(name: Str, kind_names: [Str]) -> TestClient {
   customer = joined(name)

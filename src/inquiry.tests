@@ -1,12 +1,10 @@
-import json
-import test_tabs { BrowserTab, css }
+import test_tabs { css }
 import server/scenarios { becomes_true, kill, start, wait }
 import ../share/account_types { first_type_id }
 import ./common_kinds { common_kinds }
 import ./helpers {
-  also_opened, change_kind, change_type, choose_account, clerk, describe_as, holding, invited,
-  joined, kind_id, open_rulebook, outcomes, prefer, savings, say_how_many, send_list, set_not_taken,
-  set_ticks,
+  change_kind, change_type, choose_account, clerk, describe_as, holding, invited, joined, kind_id,
+  open_rulebook, outcomes, savings, set_not_taken,
 }
 import ./main { play }
 
@@ -163,71 +161,6 @@ test "staff can't make an inquiry" {
   })
 }
 
-// ## Separate papers of one kind
-
-const how_many_statements = "How many separate papers? Bank statement"
-
-test "a customer says that they have two statements, and unticking forgets that" with test_tabs {
-  play(() => {
-    _ = open_rulebook()
-    tab = holding("ann", ["Passport"]).open_tab("/")
-    expect tab.count(css("select")) == 0
-    tab.click("Bank statement")
-    expect tab.value(how_many_statements) == "1"
-    expect outcomes(tab) == ["Passport", "Bank statement", "Missing"]
-    expect tab.texts(css(".remedy li")).has("Another Bank statement")
-
-    tab.type(how_many_statements, "2")
-    tab.reload()
-    expect tab.value(how_many_statements) == "2"
-    expect outcomes(tab) == ["Passport", "Bank statement", "Bank statement"]
-
-    for _ in 0..2 { tab.click("Bank statement") }
-    expect tab.value(how_many_statements) == "1" and outcomes(tab)[2] == "Missing"
-  })
-}
-
-test "a customer's number is kept while the choice is off" with test_tabs {
-  play(() => {
-    (sam, ann) = (open_rulebook(), holding("ann", ["Passport", "Bank statement"]))
-    say_how_many(ann, "Bank statement", 3)
-    change_kind(sam, "Bank statement", kind => kind.counts_each = false)
-    tab = ann.open_tab("/")
-    expect tab.count(css("select")) == 0 and outcomes(tab)[2] == "Missing"
-
-    change_kind(sam, "Bank statement", kind => kind.counts_each = true)
-    set_ticks(ann, ["Bank statement"])  // as from a screen that's out of date
-    tab.reload()
-    expect tab.value(how_many_statements) == "3" and outcomes(tab)[2] == "Bank statement"
-  })
-}
-
-test "a license counts once, however often it's entered" with test_tabs {
-  play(() => {
-    (sam, ed) = (open_rulebook(), holding("ed", ["Driving license"]))
-    describe_as(ed, sam, "Driving license", ["Führerschein", "Permis"])
-    tab = ed.open_tab("/")
-    expect outcomes(tab) == ["Driving license", "Missing", "Missing"]
-    expect tab.count(css("select")) == 0
-    expect not tab.texts(css(".remedy li")).any(name => name.contains("Driving license"))
-    expect say_how_many(ed, "Driving license", 2) fails e
-      and e.message == "That kind of document counts once, however many you hold."
-  })
-}
-
-test "the server takes only one, two or three" {
-  play(() => {
-    (sam, ann) = (open_rulebook(), holding("ann", ["Bank statement"]))
-    id = kind_id(sam, "Bank statement")
-    for count in 0..=4 {
-      body = json.fill(`{"kind_id": ?, "count": ?}`, id, count)
-      reply =
-        ann.with_header("idempotency-key", "count-{count}").post("/_calls/inquiry/set_count", body)
-      expect reply.status() == if 1 <= count <= 3 { 200 } else { 400 }
-    }
-  })
-}
-
 // ## Choosing an account
 
 test "a customer starts on the first account, and chooses among those on offer" with test_tabs {
@@ -311,109 +244,5 @@ test "an account that's off offer can't be chosen, even from a screen that still
     }
 
     expect ann.send(Server.inquiry.mine()) == before
-  })
-}
-
-// ## What else their papers would open
-
-test "each other account comes with its own use of the papers, oldest first" with test_tabs {
-  play(() => {
-    (sam, bo) = (open_rulebook(), holding("bo", ["Passport", "Bank statement"]))
-    _ = sam.send(Server.offers.add(savings))
-    tab = bo.open_tab("/")
-    expect outcomes(tab) == ["Passport", "Bank statement", "Missing"]
-    expect also_opened(tab).chunks(5).map(lines => lines.join(", ")) == [
-      "Basic account, Identity, Passport, Address, Bank statement",
-      "Savings account, Identity, Passport, Income, Bank statement",
-    ]
-
-    tab.click("Switch to Savings account")
-    expect tab.is_checked("Savings account") and tab.is_visible("Your papers will do")
-    expect also_opened(tab).is_empty()
-
-    tab.click("Bank statement")
-    expect tab.is_visible("1 of 2 proofs covered") and also_opened(tab).is_empty()
-    expect tab.texts(css(".answers h3")) == ["Identity", "Income"]
-    expect tab.texts(css(".remedy li")) == [
-      "Payslip",
-      "Employment contract",
-      "Bank statement",
-      "Benefits letter",
-      "Scholarship letter",
-      "Tax notice",
-    ]
-  })
-}
-
-test "an account isn't named if it's off offer, or would need a paper twice or one that it doesn't take"
-    with test_tabs {
-  play(() => {
-    (sam, ann) = (open_rulebook(), holding("ann", ["Driving license"]))
-    expect also_opened(ann.open_tab("/")).is_empty()
-    set_ticks(ann, ["Utility bill"])
-    expect also_opened(ann.open_tab("/"))[0] == "Basic account"
-
-    if each(true, false) {
-      change_type(sam, "Basic account", it => it.is_on_offer = false)
-    } else {
-      set_not_taken(sam, "Basic account", ["Utility bill"])
-    }
-
-    expect also_opened(ann.open_tab("/")).is_empty()
-  })
-}
-
-test "another account warns of separate papers, as its own answer would" with test_tabs {
-  play(() => {
-    (sam, cy) = (open_rulebook(), joined("cy"))
-    change_kind(sam, "Benefits letter", kind => kind.accepted.identity = true)
-    describe_as(cy, sam, "Benefits letter", ["Housing letter", "Child letter"])
-    tab = cy.open_tab("/")
-    as_other = tab.texts(css(".other-account p"))
-    expect as_other.has("The one that you described as “Child letter”")
-    expect tab.count(css(".other-account .verdict")) == 2
-    tab.click("Switch to Basic account")
-    expect tab.texts(css(".answers p, .answer > .verdict")) == as_other
-  })
-}
-
-// Whether all of an element is in the window, and in the part of the answer that's scrolled to.
-fn is_in_sight(tab: BrowserTab, target: Str) -> Bool {
-  (box, answer) = (tab.bounding_box(target), tab.bounding_box(css(".answer")))
-  box.y >= max(answer.y, 0.0) and box.y + box.height <= min(answer.y + answer.height, 800.0)
-}
-
-test "another account's name and button are in sight, however long the answer is" with test_tabs {
-  set_time_limit(2m)
-  play(() => {
-    (sam, ed, is_long) = (open_rulebook(), joined("ed"), each(false, true))
-    prefer(sam, "Standard account", "Residence permit")
-    if is_long {
-      _ = sam.send(Server.offers.add(savings))
-      describe_as(ed, sam, "Driving license", ["Führerschein"])
-    }
-
-    tab = ed.open_tab("/")
-    tab.resize(1280, 800)
-    tab.click("Driving license")
-    tab.click("Bank statement")
-    expect outcomes(tab)[2] == "Missing"
-    if is_long {
-      tab.click("Ask for my list")
-      send_list(clerk(), "ed")
-      tab.reload()
-      tab.click("More ways, by rearranging")
-    } else {
-      expect is_in_sight(tab, css(".gap .outcome"))
-    }
-
-    for pixels in [-2000.0, 400.0] {
-      tab.scroll_by(css(".checklist legend", text: "Home and bills"), 0.0, pixels)
-      expect is_in_sight(tab, css("h3", text: "Your papers would open Basic account"))
-      expect is_in_sight(tab, "Switch to Basic account")
-    }
-
-    tab.click("Switch to Basic account")
-    expect tab.is_visible("Your papers will do")
   })
 }

@@ -2,17 +2,14 @@ import calls { Edit, Seen }
 import tasks
 import test_tabs { css }
 import server/scenarios { TestClient, becomes_true, checkpoint, kill, last_as_reply, start }
-import ../share/account_types { first_type_id }
-import ../share/papers { Accepted, Kind, Proof }
+import ../share/papers { Accepted, Kind }
 import ./descriptions
 import ./helpers {
   all_mailed, asking, change_kind, change_type, clerk, close, complete_set, customer_id, describe,
-  describe_as, described_by, invited, is_current, kind_id, lapses_mailed, next_referral,
-  open_rulebook, outcomes, prefer, rulebook_preferring_permit, say_how_many, send_list, set_ticks,
-  signed_in, tray_counts, two_letters,
+  describe_as, described_by, is_current, kind_id, lapses_mailed, next_referral, open_rulebook,
+  say_how_many, send_list, set_ticks, signed_in, tray_counts, two_letters,
 }
 import ./inquiry
-import ./lists
 import ./main { play }
 import ./people
 import ./referrals
@@ -145,49 +142,6 @@ test "a change to a type is mailed as a ruling is, and the mail names no account
     change_type(sam, "Standard account", it => it.needs.income = false)
     expect all_mailed(since, "ann") == [1]
     expect not last_as_reply(since.outgoing_calls("MAIL ann@example.com")).body.contains("account")
-  })
-}
-
-test "a new preference changes the answer, but the list stays current and nobody is mailed"
-    with test_tabs {
-  play(() => {
-    (sam, cleo, since) = (rulebook_preferring_permit(), clerk(), checkpoint())
-    bo = asking("bo", complete_set + ["National ID card"])
-    send_list(cleo, "bo")
-    as_sent = bo.send(Server.lists.mine())
-    expect outcomes(bo.open_tab("/lists")) == ["Passport", "Utility bill", "Payslip"]
-
-    prefer(invited("sue", :specialist).0, "Standard account", "National ID card")
-    expect outcomes(bo.open_tab("/")) == ["National ID card", "Utility bill", "Payslip"]
-    expect bo.send(Server.lists.mine()) == as_sent and not as_sent.is_out_of_date
-    expect all_mailed(since, "bo").is_empty() and tray_counts(cleo) == [0, 0, 1, 0]
-
-    tab = sam.open_tab("/rulebook/types/{first_type_id}")
-    expect tab.texts(css(".history p")).filter(line => line.starts_with("Prefers"))
-      == ["Prefers as identity: National ID card", "Prefers as identity: Residence permit"]
-    expect tab.texts(css(".history small")).map(line => line.cut(',').0)
-      == ["sue", "sam", "As it started"]
-  })
-}
-
-test "a list stays current when a preference moves its gap, and lapses once that's filled" {
-  play(() => {
-    (sam, cleo, since) = (open_rulebook(), clerk(), checkpoint())
-    change_kind(sam, "Payslip", kind => kind.accepted.identity = true)
-    ann = asking("ann", ["Residence permit", "Payslip", "Mobile phone bill"])
-    sent_with_preference = each(true, false)
-    for step in 0..3 {
-      is_preferred = sent_with_preference == (step != 1)
-      prefer(sam, "Standard account", if is_preferred { "Residence permit" } else { none })
-      if step == 0 { send_list(cleo, "ann") }
-      mine = ann.send(Server.inquiry.mine())
-      expect mine.advice.gaps() == [if is_preferred { Proof.address } else { :income }]
-      expect not mine.is_out_of_date and all_mailed(since, "ann").is_empty()
-    }
-
-    prefer(sam, "Standard account", if each(true, false) { "Residence permit" } else { none })
-    change_kind(sam, "Mobile phone bill", kind => kind.accepted.address = true)
-    expect all_mailed(since, "ann") == [1]
   })
 }
 

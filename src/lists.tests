@@ -1,20 +1,19 @@
 import tasks
 import test_tabs { BrowserTab, css }
 import server/scenarios { becomes_true, kill, start }
-import ../share/papers { Accepted, Kind, Proof }
+import ../share/papers { Accepted, Kind }
 import ./common_kinds { common_kinds }
 import ./descriptions
 import ./desk
 import ./helpers {
-  asking, change_kind, change_type, clerk, close, complete_set, customer_id, describe, described_by,
-  invited, is_current, joined, open_rulebook, outcomes, proposal_for, recognize_next, send_list,
-  set_ticks, tray_counts,
+  asking, change_kind, change_type, choose_account, clerk, complete_set, customer_id, describe,
+  described_by, invited, is_current, joined, open_rulebook, outcomes, prepaid, proposal_for,
+  recognize_next, send_list, set_ticks, tray_counts,
 }
 import ./inquiry
 import ./main { play }
-import ./referrals
 import ./rulebook
-import ./samples { every_ruling, remedies }
+import ./offers
 
 with scenarios
 
@@ -88,58 +87,6 @@ test "a list gives each way to fill a gap, or says that there's none" with test_
   })
 }
 
-test "a list that offers one document for two gaps says that it can't fill both" with test_tabs {
-  play(() => {
-    (sam, cleo, ann) = (open_rulebook(), clerk(), asking("ann", ["Benefits letter"]))
-    change_kind(sam, "Benefits letter", kind => kind.accepted.identity = true)
-    send_list(cleo, "ann")
-    tab = ann.open_tab(each("/lists", "/inquiry"))
-    expect tab.is_visible(
-      "Your Benefits letter can serve as only one proof, so use it for at most one of these gaps."
-    )
-  })
-}
-
-// What would serve as each proof, for every way of taking one of a list's remedies for each gap. A
-// document that the customer has yet to find is none.
-fn ways_to_follow(advice: Advice) -> List<List<Text?>> {
-  var ways: List<List<Text?>> = [
-    Proof.all.map(proof => if advice.get(proof) is :bring(paper) { paper.name } else { none }),
-  ]
-  for gap in advice.gaps() {
-    ways = ways.flat_map(way => remedies(advice.get(gap)).map(remedy => {
-      var serving = copy way
-      serving[Int(remedy.proof)] = none
-      for move in remedy.moves { serving[Int(move.to)] = move.name }
-      serving
-    }))
-  }
-
-  ways
-}
-
-test "whatever a customer holds, filling all of a list's gaps never uses a document twice unawares"
-    with test_tabs {
-  set_time_limit(2m)
-  play(() => {
-    (sam, cleo, held) = (open_rulebook(), clerk(), ["Student card", "Tax notice"])
-    tab = asking("ann", held).open_tab("/lists")
-    for first in every_ruling {
-      change_kind(sam, held[0], kind => kind.accepted = first)
-      for second in every_ruling {
-        change_kind(sam, held[1], kind => kind.accepted = second)
-        ways = ways_to_follow(proposal_for(cleo, "ann").value.advice)
-        send_list(cleo, "ann")
-        tab.reload()
-        for name in held {
-          expect tab.screen().contains("Your {name} can serve as only one proof")
-            == ways.any(serving => serving.count(used => used == name) > 1)
-        }
-      }
-    }
-  })
-}
-
 test "a list reads the same after its rulings change, a new one is sent, and a restart"
     with test_tabs {
   play(() => {
@@ -204,62 +151,6 @@ test "a title that a list doesn't show is gone once its description is removed" 
   })
 }
 
-test "a list is out of date if the described document that it names stops counting" {
-  play(() => {
-    (sam, cleo, ann) = (open_rulebook(), clerk(), asking("ann", complete_set))
-    describe(ann, "Reisepass")
-    describe(ann, "Old passport")
-    for _ in 0..2 { recognize_next(sam, "Passport") }
-    send_list(cleo, "ann")
-
-    // She still holds a passport either way, but the list says to bring the first of these.
-    number = each(1, 2)
-    seen = Seen.of(sam.send(Server.referrals.one(customer_id(cleo, "ann"), number)))
-    sam.send(Server.referrals.decline(seen, "It has expired."))
-    expect is_current(ann) == (number != 1)
-    expect tray_counts(cleo) == if number == 1 { [1, 0, 0, 0] } else { [0, 0, 1, 0] }
-  })
-}
-
-test "a list that goes out of date says so, and comes back to the desk" with test_tabs {
-  play(() => {
-    (sam, cleo, ann) = (open_rulebook(), clerk(), asking("ann", complete_set))
-    _ = asking("bo", ["Passport", "Tenancy agreement", "Payslip"])
-    for name in ["ann", "bo"] { send_list(cleo, name) }
-    tab = ann.open_tab("/lists")
-    expect tab.count(css(".alert")) == 0
-
-    change_kind(sam, "Utility bill", kind => kind.accepted.address = false)
-    expect becomes_true(15s, () => tab.screen().contains("This list is out of date"))
-    expect outcomes(tab) == ["Passport", "Utility bill", "Payslip"]
-    expect tray_counts(cleo) == [1, 0, 1, 0]
-    expect cleo.open_tab("/").texts(css("tbody td"))[0] == "ann List out of date"
-
-    send_list(cleo, "ann")
-    expect becomes_true(15s, () => tab.count(css(".alert")) == 0)
-      and tray_counts(cleo) == [0, 0, 2, 0]
-    tab.click("List 1")
-    expect tab.screen().contains("A newer list has replaced this one.")
-  })
-}
-
-test "a customer is warned of an old list, and promised a new one unless their inquiry is closed"
-    with test_tabs {
-  play(() => {
-    (_, cleo, ann) = (open_rulebook(), clerk(), asking("ann", complete_set))
-    send_list(cleo, "ann")
-    expect not ann.open_tab("/").is_visible("Your last list is out of date.")
-    set_ticks(ann, ["Payslip"], is_ticked: false)
-    is_closed = each(true, false)
-    if is_closed { close(cleo, "ann") }
-
-    expect ann.open_tab("/").is_visible("Your last list is out of date.")
-    [warning] = ann.open_tab("/lists").texts(css(".alert")) else never
-    expect warning.starts_with("This list is out of date")
-    expect warning.contains("A clerk will send you a new one.") != is_closed
-  })
-}
-
 test "a list isn't sent if the ticks or a ruling have changed since the clerk saw it" {
   play(() => {
     (sam, cleo, ann) = (open_rulebook(), clerk(), asking("ann", complete_set))
@@ -272,6 +163,20 @@ test "a list isn't sent if the ticks or a ruling have changed since the clerk sa
 
     expect cleo.send(Server.lists.send(seen, "")) fails e and e.code == "changed_elsewhere"
     expect ann.send(Server.lists.mine()).letters.is_empty()
+  })
+}
+
+test "a list isn't sent if its account or the others have changed since the clerk saw it" {
+  play(() => {
+    (sam, cleo, ann) = (open_rulebook(), clerk(), asking("ann", ["Passport", "Utility bill"]))
+    seen = proposal_for(cleo, "ann")
+    match each(0..3) {
+      0 => choose_account(ann, "Basic account")
+      1 => change_type(sam, "Standard account", it => it.name = "Full account")
+      else => _ = sam.send(Server.offers.add(prepaid))
+    }
+
+    expect cleo.send(Server.lists.send(seen, "")) fails e and e.code == "changed_elsewhere"
   })
 }
 

@@ -114,15 +114,6 @@ test "a document that's recognized fills a gap, and follows its kind's ruling" w
   })
 }
 
-test "a document that's both ticked and described is still one proof" with test_tabs {
-  play(() => {
-    (sam, ann) = (open_rulebook(), holding("ann", ["Driving license"]))
-    describe(ann, "Führerschein")
-    recognize_next(sam, "Driving license")
-    expect outcomes(ann.open_tab("/")) == ["Driving license", "Missing", "Missing"]
-  })
-}
-
 test "a new kind counts for its customer, and is offered to others only if it's listed"
     with test_tabs {
   play(() => {

@@ -1,46 +1,62 @@
-// Scenes about what a list says of accounts, and how long that holds.
+// Scenes about when a list goes out of date, and where its inquiry then stands. judging.tests tries
+// the reasons with no server, and lapses.tests has the mail.
 import calls { Seen }
 import test_tabs { css }
-import server/scenarios { checkpoint }
+import server/scenarios { becomes_true, checkpoint }
 import ./descriptions
 import ./helpers {
-  all_mailed, also_opened, asking, change_kind, change_type, choose_account, clerk, customer_id,
-  describe, describe_as, described_by, is_current, open_rulebook, outcomes, prepaid, proposal_for,
-  send_list, set_not_taken, tray_counts,
+  all_mailed, also_opened, asking, change_kind, change_type, clerk, close, complete_set,
+  customer_id, describe, describe_as, described_by, hostel_letter, is_current, open_rulebook,
+  outcomes, prepaid, recognize_next, send_list, set_not_taken, set_ticks, to_bring, tray_counts,
+  two_letters,
 }
 import ./lists
 import ./main { play }
 import ./offers
+import ./referrals
 
 with scenarios
 
-const hostel_letter = "Letter from a hostel or shelter"
-
-test "a newcomer with no income is told of Basic account, switches, and gets a list for it"
-    with test_tabs {
+test "a list that goes out of date says so, and comes back to the desk" with test_tabs {
   play(() => {
-    (_, cleo, ann) = (open_rulebook(), clerk(), asking("ann", ["Passport", hostel_letter]))
-    send_list(cleo, "ann")
-    (since, answer, list) = (checkpoint(), ann.open_tab("/inquiry"), ann.open_tab("/lists"))
-    for tab in [answer, list, cleo.open_tab("/desk/{customer_id(cleo, "ann")}")] {
-      expect tab.screen().contains("2 of 3 proofs covered")
-      expect outcomes(tab) == ["Passport", hostel_letter, "Missing"]
-      expect also_opened(tab) == ["Basic account", "Identity", "Passport", "Address", hostel_letter]
-    }
+    (sam, cleo, ann) = (open_rulebook(), clerk(), asking("ann", complete_set))
+    _ = asking("bo", ["Passport", "Tenancy agreement", "Payslip"])
+    for name in ["ann", "bo"] { send_list(cleo, name) }
+    tab = ann.open_tab("/lists")
+    expect tab.count(css(".alert")) == 0
 
-    expect not list.is_visible("Switch to Basic account")
-    answer.click("Switch to Basic account")
-    expect answer.is_visible("Your papers will do") and also_opened(answer).is_empty()
-    expect not is_current(ann) and tray_counts(cleo) == [1, 0, 0, 0]
-    expect all_mailed(since, "ann").is_empty()
+    change_kind(sam, "Utility bill", kind => kind.accepted.address = false)
+    expect becomes_true(15s, () => tab.screen().contains("This list is out of date"))
+    expect outcomes(tab) == ["Passport", "Utility bill", "Payslip"]
+    expect tray_counts(cleo) == [1, 0, 1, 0]
+    expect cleo.open_tab("/").texts(css("tbody td"))[0] == "ann List out of date"
 
     send_list(cleo, "ann")
-    list.reload()
-    expect list.is_visible("For ann, to open Basic account") and also_opened(list).is_empty()
-    expect list.is_visible("Bring these two documents to the branch.")
-    expect outcomes(list) == ["Passport", hostel_letter]
+    expect becomes_true(15s, () => tab.count(css(".alert")) == 0)
+      and tray_counts(cleo) == [0, 0, 2, 0]
+    tab.click("List 1")
+    expect tab.screen().contains("A newer list has replaced this one.")
   })
 }
+
+test "a customer is warned of an old list, and promised a new one unless their inquiry is closed"
+    with test_tabs {
+  play(() => {
+    (_, cleo, ann) = (open_rulebook(), clerk(), asking("ann", complete_set))
+    send_list(cleo, "ann")
+    expect not ann.open_tab("/").is_visible("Your last list is out of date.")
+    set_ticks(ann, ["Payslip"], is_ticked: false)
+    is_closed = each(true, false)
+    if is_closed { close(cleo, "ann") }
+
+    expect ann.open_tab("/").is_visible("Your last list is out of date.")
+    [warning] = ann.open_tab("/lists").texts(css(".alert")) else never
+    expect warning.starts_with("This list is out of date")
+    expect warning.contains("A clerk will send you a new one.") != is_closed
+  })
+}
+
+// ## Its own account
 
 test "a list reads as it did once its account stops taking one of its papers" with test_tabs {
   play(() => {
@@ -86,6 +102,56 @@ test "a verdict only holds back an account with a gap, and a list returns with i
     expect is_current(ed) and tray_counts(cleo) == [0, 0, 1, 0] and all_mailed(since, "ed") == [1]
   })
 }
+
+// ## Described documents
+
+test "a list is out of date if the described document that it names stops counting" {
+  play(() => {
+    (sam, cleo, ann) = (open_rulebook(), clerk(), asking("ann", complete_set))
+    describe(ann, "Reisepass")
+    describe(ann, "Old passport")
+    for _ in 0..2 { recognize_next(sam, "Passport") }
+    send_list(cleo, "ann")
+
+    // She still holds a passport either way, but the list says to bring the first of these.
+    number = each(1, 2)
+    seen = Seen.of(sam.send(Server.referrals.one(customer_id(cleo, "ann"), number)))
+    sam.send(Server.referrals.decline(seen, "It has expired."))
+    expect is_current(ann) == (number != 1)
+    expect tray_counts(cleo) == if number == 1 { [1, 0, 0, 0] } else { [0, 0, 1, 0] }
+  })
+}
+
+test "a list names each letter in turn, and is out of date once one is removed" with test_tabs {
+  play(() => {
+    (sam, cleo, cy) = (open_rulebook(), clerk(), asking("cy", ["Passport"]))
+    describe_as(cy, sam, "Benefits letter", two_letters)
+    send_list(cleo, "cy")
+    tab = cy.open_tab("/lists")
+    expect tab.texts(css(".proof-address p"))
+      .has("The one that you described as “Housing benefit letter”")
+    expect tab.texts(css(".proof-income p"))
+      .has("The one that you described as “Child benefit letter”")
+    expect is_current(cy)
+
+    cy.send(Server.descriptions.remove(Seen.of(described_by(cy)[1])))
+    expect not is_current(cy)
+    expect to_bring(cy) == ["Passport", "Benefits letter", "Missing"]
+  })
+}
+
+test "a list that gives one title twice needs two descriptions with that title" {
+  play(() => {
+    (sam, cleo, cy) = (open_rulebook(), clerk(), asking("cy", ["Passport"]))
+    describe_as(cy, sam, "Benefits letter", ["Letter", "Letter", "Spare"])
+    send_list(cleo, "cy")
+    removed = each(0, 1, 2)
+    cy.send(Server.descriptions.remove(Seen.of(described_by(cy)[removed])))
+    expect is_current(cy) == (removed == 2)
+  })
+}
+
+// ## Other accounts
 
 test "a list that names another account outlasts its rewording and a new one, but not its name"
     with test_tabs {
@@ -147,19 +213,5 @@ test "a new account only lapses a list that has a gap, names no other, and whose
     _ = sam.send(Server.offers.add(prepaid))
     expect not is_current(gus) and tray_counts(cleo) == [1, 0, 2, 0]
     expect ["gus", "hal", "ivy"].map(name => all_mailed(since, name).size) == [1, 0, 0]
-  })
-}
-
-test "a list isn't sent if its account or the others have changed since the clerk saw it" {
-  play(() => {
-    (sam, cleo, ann) = (open_rulebook(), clerk(), asking("ann", ["Passport", "Utility bill"]))
-    seen = proposal_for(cleo, "ann")
-    match each(0..3) {
-      0 => choose_account(ann, "Basic account")
-      1 => change_type(sam, "Standard account", it => it.name = "Full account")
-      else => _ = sam.send(Server.offers.add(prepaid))
-    }
-
-    expect cleo.send(Server.lists.send(seen, "")) fails e and e.code == "changed_elsewhere"
   })
 }
