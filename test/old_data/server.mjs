@@ -1,4 +1,5 @@
-// Runs the built server on a store that an earlier release saved.
+// Runs the built server on a store that an earlier release saved. Each script test/before_*.mjs has
+// a folder here with its name.
 import assert from "node:assert/strict";
 import { spawn } from "node:child_process";
 import { cpSync, readFileSync } from "node:fs";

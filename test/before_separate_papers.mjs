@@ -1,11 +1,10 @@
 #!/usr/bin/env node
-// Starts the built server on data that was saved before separate papers counted. old_data/ has that
-// store, and what that release told its three customers. Ann ticked a statement, Cy has two
-// letters of one kind, and a ruling has put Gus's list out of date.
+// Starts the built server on data that was saved before separate papers counted. Ann ticked a
+// statement, Cy has two letters of one kind, and a ruling has put Gus's list out of date.
 import assert from "node:assert/strict";
 import { mailed, signIn, start, stop, waitForLog } from "./old_data/server.mjs";
 
-for (const { name, advice, lists } of await start(".")) {
+for (const { name, advice, lists } of await start("before_separate_papers")) {
   const customer = await signIn(name);
   const mine = await customer("inquiry/mine");
   assert(mine.checklist.every((item) => item.kind.counts_each === false && item.count === 1));
