@@ -21,7 +21,7 @@ pub table may(role: Role, action: Action) -> Bool {
 // Anyone can become a customer, so that role mustn't reach the bank's side of the desk.
 claim every action: Action { may(:customer, action) == (action is :inquire) }
 
-// The rules in state.stet ask the same table as the mutations do, so only these would notice a slip
+// The rules in rules.stet ask the same table as the mutations do, so only these would notice a slip
 // in it.
 claim every role: Role { may(role, :rule) == (role is :specialist | :admin) }
 claim every role: Role { may(role, :work_desk) == (role is :clerk | :admin) }

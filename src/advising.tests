@@ -180,7 +180,7 @@ fn best_cover(documents: [Accepted], proofs: [Proof]) -> List<Proof> {
   covered
 }
 
-// A document that would have to move for both gaps has its own warning, which lists.tests tries.
+// A document that would have to move for both gaps has its own warning, which warnings.tests tries.
 test "whoever finds a paper of one kind for each gap that suggests it fills them, or was warned" {
   var kinds = numbered("kind", [each(every_ruling), each(every_ruling), each(every_ruling)])
   kinds["kind 0"].counts_each = each(true, false)
