@@ -60,6 +60,14 @@ pub fn preference_lapses_no_list(
   (was, now) = (earlier.answer, later.answer)
   prove identical(was.held, now.held)
 
+  // Their own account has a gap under both or neither.
+  prove was.advice.is_complete() == now.advice.is_complete() by {
+    prove promises.plan_in(was.advice).opens(was.held, was.account)
+      == promises.plan_in(was.advice).opens(now.held, now.account)
+    prove promises.plan_in(now.advice).opens(was.held, was.account)
+      == promises.plan_in(now.advice).opens(now.held, now.account)
+  }
+
   // The same other accounts would open.
   prove every advice: Advice {
     promises.would_open(advice, was.held, before) == promises.would_open(advice, was.held, after)
