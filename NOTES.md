@@ -66,4 +66,5 @@ None.
 
 ### People and old data
 - **Staff can't make inquiries,** so a customer who is given a role can no longer open their own screens or lists. Their inquiry stays at the desk, and they may handle it themselves.
-- **Nothing is deleted for its age.** What was saved before a feature existed reads as if it weren't used: a kind counts once, and a list is for Standard account as it starts, and names no kind as filling only one gap.
+- **Nothing is deleted for its age.**
+- **What was saved before a feature existed** reads as if that weren't used: a kind counts once, and a list is for Standard account as it starts, and names no kind as filling only one gap.

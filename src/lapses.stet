@@ -70,8 +70,8 @@ fn may_be_affected(before: State, after: State, user_id: Str) -> List<Text> {
   customer_ids.filter(customer_id => customer_id != user_id)
 }
 
-// `all_changes` only reads the rows that this change edited, where `==` would read them all. A test
-// that no row can pass is true of them all only if there are none.
+// `all_changes` is cheap, since it only reads the rows that this change edited. They can all pass a
+// test that always fails only if there are none.
 fn is_unchanged<R: Copy + Owned + Equal, By: store.Indexes<Text, R>>(
   before: store.Table<Text, R, store.InMemory, By>,
   after: store.Table<Text, R, store.InMemory, By>,
